@@ -1,0 +1,17 @@
+# Notes
+
+## Open questions about the spec
+
+- **What does "clamp" mean for the axis that an inverse lookup solves along?** Decided: a value that the curve never reaches is clamped to the nearest one that it does reach. So asking for more lift than there is gives the stall angle, flagged as clamped and unreachable, and not the last angle in the table.
+- **Does an answer on an extended axis count, when the table itself has one too?** Decided: yes, since a lookup there gives the wanted value. The result is flagged as several and extended.
+- **How much shape does a curve keep in several dimensions?** Decided: along a grid line it rises, falls and stays level just where the stored values do, and everywhere it stays within its cell's corners. Between grid lines, the curves of two rows that nearly touch may cross. An inverse lookup reports the extra answers that this makes.
+
+## Rules that must always hold
+
+1. A query on a grid point gives back exactly the number that I stored there.
+2. A query outside my table is always flagged, and is clamped, extended or refused as that axis says. A query inside it is never flagged.
+3. Inside the table, a value is never above or below all the corners of its cell.
+4. The slopes are the slopes of the values that I'm given.
+5. When several inputs give the value that I want, I'm told so, and never handed one of them as if it were the only one.
+6. Looking up an inverse's answer gives the value that I wanted, unless it's flagged as unreachable.
+7. A bad table or a wrongly sized batch is refused before anything is written, and never makes the library read outside my arrays.

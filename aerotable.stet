@@ -1,0 +1,3 @@
+// Interpolates batches of points in many-dimensional tables with uneven axes.
+
+pub module
