@@ -1,0 +1,71 @@
+// One axis of a table: its grid points, and where a coordinate falls among them.
+
+import ./flags { Flags }
+
+// The largest size of a grid point or a value. It leaves room for their differences in a double.
+export const max_magnitude = 1e300
+
+pub fn is_in_range(number: F64) -> Bool { number.abs() <= max_magnitude }
+
+// What happens to a coordinate that's beyond an axis's ends. `refuse` is first so that an axis
+// which C has zeroed gets it.
+pub type Edge = refuse | clamp | extend
+
+pub type Breakpoints = List<F64> where it.size > 0 and find_bad_point(it) is none
+
+// Returns the position of the first point that's out of range, or isn't above the one before it.
+pub fn find_bad_point(points: [F64]) -> Size? {
+  for at, point in points {
+    if not is_in_range(point) or (at > 0 and point <= points[at - 1]) { return at }
+  }
+
+  none
+}
+
+pub data Axis { points: Breakpoints, edge: Edge }
+
+// A coordinate, as a fraction of the way from the grid point `anchor` to its neighbor `far`. A grid
+// point is always its own anchor, with a fraction of 0, so the last one's neighbor is below it.
+// Beyond an end the fraction is negative. If `far` is the anchor, the value is level there.
+pub data Position { anchor: Size, far: Size, fraction: F64 }
+
+// Applies the edge policy. A NaN is always refused, and there's no extending to infinity.
+pub fn Axis.flags_at(self, x: F64) -> Flags {
+  if @points[0] <= x <= @points[@points.size - 1] { return 0 }
+  if x.is_nan() { return flags.refused }
+
+  match @edge {
+    :refuse => flags.refused
+    :clamp => flags.clamped
+    :extend => if x.is_finite() { flags.extended } else { flags.refused }
+  }
+}
+
+// Finds the cell for a coordinate that isn't refused.
+pub fn Axis.locate(self, x: F64) -> Position {
+  last = @points.size - 1
+  anchor = @last_at_or_below(x)
+  is_outside = x < @points[0] or x > @points[last]
+  if last == 0 or (is_outside and @edge == :clamp) {
+    return Position { anchor, far: anchor, fraction: 0.0 }
+  }
+
+  far = if anchor == last { last - 1 } else { anchor + 1 }
+  origin = @points[anchor]
+  Position { anchor, far, fraction: (x - origin) / (@points[far] - origin) }
+}
+
+// Returns the last grid point that isn't above x, or the first one if they all are.
+fn Axis.last_at_or_below(self, x: F64) -> Size {
+  var low = 0, count = @points.size
+  while count > 1 {
+    decreases count
+
+    // Queries can fall anywhere, so this adds a product to save a branch that's hard to predict.
+    half = count / 2
+    low += half * Int(@points[low + half] <= x)
+    count -= half
+  }
+
+  low
+}
