@@ -1,3 +1,49 @@
 // Interpolates batches of points in many-dimensional tables with uneven axes.
 
 pub module
+
+import ./src/axis
+import ./src/flags
+import ./src/grid { Grid }
+import ./src/lookup { Reader }
+
+pub type PointId = grid.PointId
+
+pub type AxisSpec = grid.AxisSpec
+pub type BadTable = grid.BadTable
+pub type Edge = axis.Edge
+pub type Flags = flags.Flags
+pub type Reading = lookup.Reading
+
+// Why a whole batch was refused. Nothing has been written.
+pub type BadBatch =
+  // There isn't one coordinate for each axis, for each result.
+  | wrong_points_size
+
+// A table never changes once it's made, so any number of threads can query it at once.
+pub type Table { grid: Grid }
+
+// Checks a table and copies it, so the caller's arrays aren't needed afterward. The value at grid
+// point (i, j, ...) is values[first + i * axes[0].stride + j * axes[1].stride + ...].
+export fn Table.new(axes: [AxisSpec], values: [F64], first: Int) -> Table fails BadTable {
+  Table { grid: Grid.new(axes, values, first) }
+}
+
+// Writes a reading for each point. `points` has the first point's coordinates, in the order of the
+// axes, then the second's, and so on. Returns the flags of all the readings together.
+export fn Table.lookup(self, points: [F64], edit readings: [Reading]) -> Flags fails BadBatch {
+  rank = @grid.axes.size
+  if not has_rows(points, readings.size, rank) { fail :wrong_points_size }
+
+  var reader = Reader.new(@grid), raised: Flags = 0
+  for i in 0..readings.size {
+    readings[i] = reader.read(@grid, points[i * rank..(i + 1) * rank])
+    raised |= readings[i].flags
+  }
+
+  raised
+}
+
+fn has_rows(numbers: [F64], count: Size, rank: Size) -> Bool {
+  count.checked_mul(rank) == numbers.size
+}

@@ -1,0 +1,19 @@
+// Short ways to make a table and to query one point of it.
+
+import aerotable { AxisSpec, Edge, Reading, Table }
+
+pub fn one_axis(points: [F64], values: [F64], edge: Edge = :refuse) -> Table {
+  Table.new([AxisSpec { points, stride: 1, edge }], values, 0)
+}
+
+pub fn blank_readings(count: Size) -> List<Reading> {
+  List.filled(count, Reading { value: -1.0, flags: 99 })
+}
+
+pub fn reading_at(sheet: Table, point: [F64]) -> Reading {
+  var readings = blank_readings(1)
+  _ = sheet.lookup(point, edit readings)
+  readings[0]
+}
+
+pub fn value_at(sheet: Table, point: [F64]) -> F64 { reading_at(sheet, point).value }
