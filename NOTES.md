@@ -15,3 +15,9 @@
 5. When several inputs give the value that I want, I'm told so, and never handed one of them as if it were the only one.
 6. Looking up an inverse's answer gives the value that I wanted, unless it's flagged as unreachable.
 7. A bad table or a wrongly sized batch is refused before anything is written, and never makes the library read outside my arrays.
+
+## Other rules
+
+- A slope at a grid point is that of the cell above it, or of the cell below at an axis's last point.
+- A slope that's too steep for a double is infinite, and isn't flagged.
+- An axis may have a single point. The table is level along it, and any other coordinate is outside it.

@@ -19,6 +19,8 @@ pub type Reading = lookup.Reading
 pub type BadBatch =
   // There isn't one coordinate for each axis, for each result.
   | wrong_points_size
+  // The slopes are neither empty nor the same size as the points.
+  | wrong_slopes_size
 
 // A table never changes once it's made, so any number of threads can query it at once.
 pub type Table { grid: Grid }
@@ -29,15 +31,20 @@ export fn Table.new(axes: [AxisSpec], values: [F64], first: Int) -> Table fails 
   Table { grid: Grid.new(axes, values, first) }
 }
 
-// Writes a reading for each point. `points` has the first point's coordinates, in the order of the
-// axes, then the second's, and so on. Returns the flags of all the readings together.
-export fn Table.lookup(self, points: [F64], edit readings: [Reading]) -> Flags fails BadBatch {
+// Writes a reading for each point, and returns the flags of all the readings together. `points` has
+// the first point's coordinates, in the order of the axes, then the second's, and so on. `slopes`
+// gets the slope along each axis, in the same layout. Leave it empty if you don't need them.
+export fn Table.lookup(self, points: [F64], edit readings: [Reading], edit slopes: [F64]) -> Flags
+    fails BadBatch {
   rank = @grid.axes.size
   if not has_rows(points, readings.size, rank) { fail :wrong_points_size }
+  if not slopes.is_empty() and slopes.size != points.size { fail :wrong_slopes_size }
 
+  slopes_each = if slopes.is_empty() { 0 } else { rank }
   var reader = Reader.new(@grid), raised: Flags = 0
   for i in 0..readings.size {
-    readings[i] = reader.read(@grid, points[i * rank..(i + 1) * rank])
+    point = points[i * rank..(i + 1) * rank]
+    readings[i] = reader.read(@grid, point, edit slopes[i * slopes_each..(i + 1) * slopes_each])
     raised |= readings[i].flags
   }
 

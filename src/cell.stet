@@ -9,7 +9,8 @@ import ./curve
 import ./grid { Grid }
 
 // One axis of the net. It has `width` layers, of `layer_size` values each.
-data Span { width: Size = 1, layer_size: Size = 1, fraction: F64 = 0.0 }
+// `run` is the signed distance from the anchor to the far point.
+data Span { width: Size = 1, layer_size: Size = 1, fraction: F64 = 0.0, run: F64 = 0.0 }
 
 // Scratch space, which is made once for a batch.
 pub type Cell { spans: List<Span>, offsets: List<Int>, net: List<F64> }
@@ -30,7 +31,8 @@ pub fn Cell.gather(edit self, grid: Grid, positions: [Position]) {
   var size = 1, stride = 1, origin = 0
   for k, position in positions {
     width = if position.far == position.anchor { 1 } else { 2 }
-    @spans[k] = Span { width, layer_size: size, fraction: position.fraction }
+    run = grid.axes[k].points[position.far] - grid.axes[k].points[position.anchor]
+    @spans[k] = Span { width, layer_size: size, fraction: position.fraction, run }
     if width == 2 {
       @add_layer(1, size, (position.far - position.anchor) * stride)
     }
@@ -51,6 +53,23 @@ inline fn Cell.add_layer(edit self, layer: Size, layer_size: Size, step: Int) {
 // Returns the value at the gathered positions, and uses up the net.
 pub fn Cell.value(edit self) -> F64 { fold_all(edit @net, @spans) }
 
+// Does the same as `value`, and also writes the slope along each axis.
+pub fn Cell.value_and_slopes(edit self, edit slopes: [F64]) -> F64 {
+  for k, span in reverse @spans {
+    if span.width == 1 {
+      slopes[k] = 0.0
+      continue
+    }
+
+    // The rates along this axis are a small table of their own, over the axes that are left.
+    // Dividing comes last, so that a slope too steep for a double is infinite and not NaN.
+    fold_with_rates(edit @net, span)
+    slopes[k] = fold_all(edit @net[span.layer_size..], @spans[..k]) / span.run
+  }
+
+  @net[0]
+}
+
 fn fold_all(edit net: [F64], spans: [Span]) -> F64 {
   for span in reverse spans { fold(edit net, span) }
   net[0]
@@ -58,13 +77,16 @@ fn fold_all(edit net: [F64], spans: [Span]) -> F64 {
 
 inline fn fold(edit net: [F64], span: Span) {
   (size, t) = (span.layer_size, span.fraction)
-
-  // On a grid point no arithmetic is done, so the stored value comes back bit for bit.
   if t == 0.0 { return }
+  for i in 0..size { net[i] = curve.line_at(net[i], net[size + i], t) }
+}
 
-  if t < 0.0 {
-    for i in 0..size { net[i] = curve.beyond(net[i], net[size + i], t) }
-  } else {
-    for i in 0..size { net[i] = curve.between(net[i], net[size + i], t) }
+// Also leaves in layer 1 how fast each value changes with the fraction.
+inline fn fold_with_rates(edit net: [F64], span: Span) {
+  (size, t) = (span.layer_size, span.fraction)
+  for i in 0..size {
+    (start, end) = (net[i], net[size + i])
+    net[i] = curve.line_at(start, end, t)
+    net[size + i] = end - start
   }
 }

@@ -16,17 +16,21 @@ pub fn Reader.new(grid: Grid) -> Reader {
   Reader { positions: List.filled(grid.axes.size, start), cell: Cell.new(grid) }
 }
 
-pub fn Reader.read(edit self, grid: Grid, point: [F64]) -> Reading {
+// `slopes` has room for one slope for each axis, or is empty if they aren't wanted.
+pub fn Reader.read(edit self, grid: Grid, point: [F64], edit slopes: [F64]) -> Reading {
   var raised: Flags = 0
   for k, each_axis in grid.axes { raised |= each_axis.flags_at(point[k]) }
-  if flags.has(raised, flags.refused) { return refusal(raised) }
+  if flags.has(raised, flags.refused) { return refuse(raised, edit slopes) }
 
   for k, each_axis in grid.axes { @positions[k] = each_axis.locate(point[k]) }
   @cell.gather(grid, @positions)
-  value = @cell.value()
-  if value.is_nan() { return refusal(raised) }  // It was extended out of range.
+  value = if slopes.is_empty() { @cell.value() } else { @cell.value_and_slopes(edit slopes) }
+  if value.is_nan() { return refuse(raised, edit slopes) }  // It was extended out of range.
 
   Reading { value, flags: raised }
 }
 
-fn refusal(raised: Flags) -> Reading { Reading { value: F64.nan(), flags: raised | flags.refused } }
+fn refuse(raised: Flags, edit slopes: [F64]) -> Reading {
+  slopes.fill(F64.nan())
+  Reading { value: F64.nan(), flags: raised | flags.refused }
+}

@@ -11,9 +11,15 @@ pub fn blank_readings(count: Size) -> List<Reading> {
 }
 
 pub fn reading_at(sheet: Table, point: [F64]) -> Reading {
-  var readings = blank_readings(1)
-  _ = sheet.lookup(point, edit readings)
+  var readings = blank_readings(1), no_slopes = List<F64>()
+  _ = sheet.lookup(point, edit readings, edit no_slopes)
   readings[0]
+}
+
+pub fn slopes_at(sheet: Table, point: [F64]) -> List<F64> {
+  var readings = blank_readings(1), slopes = List.filled(point.size, -1.0)
+  _ = sheet.lookup(point, edit readings, edit slopes)
+  slopes
 }
 
 pub fn value_at(sheet: Table, point: [F64]) -> F64 { reading_at(sheet, point).value }

@@ -1,6 +1,6 @@
 import aerotable { AxisSpec, Edge, Reading, Table }
 import /src/flags
-import ./helpers { blank_readings, one_axis, reading_at, value_at }
+import ./helpers { blank_readings, one_axis, reading_at, slopes_at, value_at }
 
 // Holds x * y + 10, which linear interpolation gives exactly.
 fn saddle(x_edge: Edge, y_edge: Edge) -> Table {
@@ -24,12 +24,15 @@ test "each axis follows its own policy" {
 }
 
 test "a refused point gets NaN, and the rest of its batch is answered" {
-  var readings = blank_readings(3)
-  raised = saddle(:refuse, :clamp).lookup([1.0, 3.0, 6.0, 3.0, 1.0, 9.0], edit readings)
+  var readings = blank_readings(3), slopes = List.filled(6, -1.0)
+  raised =
+    saddle(:refuse, :clamp).lookup([1.0, 3.0, 6.0, 3.0, 1.0, 9.0], edit readings, edit slopes)
   expect raised == flags.refused | flags.clamped
   expect readings[0] == Reading { value: 13.0, flags: 0 }
   expect readings[1].value.is_nan() and readings[1].flags == flags.refused
   expect readings[2] == Reading { value: 14.0, flags: flags.clamped }
+  expect slopes[..2] == [3.0, 1.0] and slopes[4..] == [4.0, 0.0]
+  expect slopes[2..4].all(slope => slope.is_nan())
 }
 
 test "a grid point gives the stored bits, however unlike its neighbors they are" {
@@ -50,13 +53,35 @@ test "extending out of range is refused" {
 }
 
 test "a batch of the wrong size is refused, and nothing is written" {
-  var readings = blank_readings(2)
+  var readings = blank_readings(2), slopes = List<F64>()
   points = List.filled(each(0, 2, 3, 5, 6), 2.0)
-  expect saddle(:clamp, :clamp).lookup(points, edit readings) fails :wrong_points_size
+  expect saddle(:clamp, :clamp).lookup(points, edit readings, edit slopes) fails :wrong_points_size
   expect readings == blank_readings(2)
 }
 
 test "an empty batch is fine" {
-  var readings = blank_readings(0)
-  expect saddle(:clamp, :clamp).lookup([], edit readings) == 0
+  var readings = blank_readings(0), slopes = List<F64>()
+  expect saddle(:clamp, :clamp).lookup([], edit readings, edit slopes) == 0
+}
+
+test "slopes of the wrong size are refused, and nothing is written" {
+  var readings = blank_readings(2), slopes = List.filled(each(1, 2, 3, 5), -1.0)
+  expect saddle(:clamp, :clamp)
+    .lookup([2.0; 4], edit readings, edit slopes) fails :wrong_slopes_size
+  expect readings == blank_readings(2) and slopes.all(slope => slope == -1.0)
+}
+
+test "slopes are per unit of each axis, inside and where it's extended" {
+  (x, y) = (each(-3.0, 0.0, 0.5, 1.0, 2.0, 5.0, 7.0), each(0.0, 2.0, 2.5, 4.0, 8.0))
+  expect slopes_at(saddle(:extend, :extend), [x, y]) == [y, x]
+}
+
+test "a grid point has the slope of the cell above it, or below it at the last one" {
+  sheet = one_axis([0.0, 1.0, 3.0], [0.0, 4.0, 2.0], edge: :clamp)
+  expect [0.0, 1.0, 3.0, 3.5].map(x => slopes_at(sheet, [x])[0]) == [4.0, -1.0, -1.0, 0.0]
+}
+
+test "a slope too steep for a double is infinite" {
+  sheet = one_axis([0.0, 1e-300], [1e300, 0.0])
+  expect slopes_at(sheet, [5e-301]) == [-F64.infinity()]
 }
