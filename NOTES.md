@@ -21,3 +21,5 @@
 - A slope at a grid point is that of the cell above it, or of the cell below at an axis's last point.
 - A slope that's too steep for a double is infinite, and isn't flagged.
 - An axis may have a single point. The table is level along it, and any other coordinate is outside it.
+- A smooth axis's slopes at its inner grid points are PCHIP's. At each end it's the slope of the last cell's straight line, so a smooth axis is extended just as a linear one is.
+- With several smooth axes, values are continuous everywhere, and slopes are continuous along grid lines. Elsewhere a slope may step a little from one cell to the next, and values depend a little on the order of the axes.

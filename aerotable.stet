@@ -11,6 +11,7 @@ pub type PointId = grid.PointId
 
 pub type AxisSpec = grid.AxisSpec
 pub type BadTable = grid.BadTable
+pub type Curve = axis.Curve
 pub type Edge = axis.Edge
 pub type Flags = flags.Flags
 pub type Reading = lookup.Reading

@@ -11,6 +11,9 @@ pub fn is_in_range(number: F64) -> Bool { number.abs() <= max_magnitude }
 // which C has zeroed gets it.
 pub type Edge = refuse | clamp | extend
 
+// How values are joined along an axis: by straight lines, or by cubic curves that don't overshoot.
+pub type Curve = linear | smooth
+
 pub type Breakpoints = List<F64> where it.size > 0 and find_bad_point(it) is none
 
 // Returns the position of the first point that's out of range, or isn't above the one before it.
@@ -22,12 +25,15 @@ pub fn find_bad_point(points: [F64]) -> Size? {
   none
 }
 
-pub data Axis { points: Breakpoints, edge: Edge }
+pub data Axis { points: Breakpoints, edge: Edge, curve: Curve = :linear }
 
 // A coordinate, as a fraction of the way from the grid point `anchor` to its neighbor `far`. A grid
 // point is always its own anchor, with a fraction of 0, so the last one's neighbor is below it.
 // Beyond an end the fraction is negative. If `far` is the anchor, the value is level there.
 pub data Position { anchor: Size, far: Size, fraction: F64 }
+
+// Says whether the axis has any curves. Through two points, the smooth curve is a straight line.
+pub fn Axis.is_curved(self) -> Bool { @curve == :smooth and @points.size > 2 }
 
 // Applies the edge policy. A NaN is always refused, and there's no extending to infinity.
 pub fn Axis.flags_at(self, x: F64) -> Flags {
@@ -68,4 +74,10 @@ fn Axis.last_at_or_below(self, x: F64) -> Size {
   }
 
   low
+}
+
+// Returns the grid point that's on the other side of `point` from its neighbor `across`.
+pub fn Axis.next_out(self, point: Size, across: Size) -> Size? {
+  outer = 2 * point - across
+  if 0 <= outer < @points.size { outer } else { none }
 }

@@ -3,21 +3,35 @@
 // They're gathered into a small dense array, the net, with the first axis varying fastest. Along
 // each axis, layer 0 is at the position's anchor and layer 1 at its far point. Folding an axis
 // interpolates its layers into layer 0, so once every axis is folded, net[0] is the answer.
+//
+// A curved axis has two more layers. They're gathered from the next grid point out on each side,
+// and then replaced by Bezier control values. Every axis gets its control values before any axis is
+// folded. That keeps them all within the cell's corners, and makes the surface a plain cubic along
+// each axis, whose crossings an inverse lookup can count. Running PCHIP on one axis's results to
+// fold the next, as is usual, would give a cubic only along the last.
 
-import ./axis { Position }
-import ./curve
+import ./axis { Axis, Position }
+import ./curve { Cubic, Weights }
 import ./grid { Grid }
 
-// One axis of the net. It has `width` layers, of `layer_size` values each.
-// `run` is the signed distance from the anchor to the far point.
-data Span { width: Size = 1, layer_size: Size = 1, fraction: F64 = 0.0, run: F64 = 0.0 }
+// How many layers an axis has in the net.
+table Shape | width: Size {
+  level     | 1
+  straight  | 2
+  curved    | 4
+}
+
+// One axis of the net. `run` is the signed distance from the anchor to the far point.
+data Span { shape: Shape = :level, layer_size: Size = 1, fraction: F64 = 0.0, run: F64 = 0.0 }
 
 // Scratch space, which is made once for a batch.
 pub type Cell { spans: List<Span>, offsets: List<Int>, net: List<F64> }
 
 pub fn Cell.new(grid: Grid) -> Cell {
   var size = 1
-  for each_axis in grid.axes { size *= min(each_axis.points.size, 2) }
+  for each_axis in grid.axes {
+    size *= if each_axis.is_curved() { Shape.curved.width } else { min(each_axis.points.size, 2) }
+  }
 
   Cell {
     spans: List.filled(grid.axes.size, Span {}),
@@ -26,28 +40,63 @@ pub fn Cell.new(grid: Grid) -> Cell {
   }
 }
 
-// Fills the net with the values around a position on each axis.
+// Fills the net for a position on each axis.
 pub fn Cell.gather(edit self, grid: Grid, positions: [Position]) {
   var size = 1, stride = 1, origin = 0
   for k, position in positions {
-    width = if position.far == position.anchor { 1 } else { 2 }
-    run = grid.axes[k].points[position.far] - grid.axes[k].points[position.anchor]
-    @spans[k] = Span { width, layer_size: size, fraction: position.fraction, run }
-    if width == 2 {
-      @add_layer(1, size, (position.far - position.anchor) * stride)
+    Position { anchor, far, fraction } = position
+    along = grid.axes[k]
+    shape = shape_at(along, position)
+    run = along.points[far] - along.points[anchor]
+    @spans[k] = Span { shape, layer_size: size, fraction, run }
+
+    if shape != :level { @add_layer(1, size, (far - anchor) * stride) }
+    if shape == :curved {
+      // Past an end of the axis, the anchor fills the layer. `control` won't look at it.
+      @add_layer(2, size, ((along.next_out(anchor, far) else anchor) - anchor) * stride)
+      @add_layer(3, size, ((along.next_out(far, anchor) else anchor) - anchor) * stride)
     }
 
-    origin += position.anchor * stride
-    stride *= grid.axes[k].points.size
-    size *= width
+    origin += anchor * stride
+    stride *= along.points.size
+    size *= shape.width
   }
 
   for i in 0..size { @net[i] = grid.values[origin + @offsets[i]] }
+  for k, span in @spans {
+    if span.shape == :curved {
+      place_controls(edit @net[..size], span.layer_size, grid.axes[k], positions[k])
+    }
+  }
+}
+
+// An extension is straight, whatever the axis's curve.
+fn shape_at(along: Axis, position: Position) -> Shape {
+  if position.far == position.anchor { return :level }
+  if along.is_curved() and position.fraction >= 0.0 { :curved } else { :straight }
 }
 
 // Sets a layer's offsets to those of layer 0, moved by `step` in the grid's values.
 inline fn Cell.add_layer(edit self, layer: Size, layer_size: Size, step: Int) {
   for i in 0..layer_size { @offsets[layer * layer_size + i] = @offsets[i] + step }
+}
+
+fn place_controls(edit net: [F64], size: Size, along: Axis, position: Position) {
+  at_anchor = weights_at(along, position.anchor, position.far)
+  at_far = weights_at(along, position.far, position.anchor)
+  for block in 0..net.size by 4 * size {
+    for i in block..block + size {
+      (start, end) = (net[i], net[size + i])
+      net[2 * size + i] = curve.control(net[2 * size + i], start, end, at_anchor)
+      net[3 * size + i] = curve.control(net[3 * size + i], end, start, at_far)
+    }
+  }
+}
+
+fn weights_at(along: Axis, point: Size, across: Size) -> Weights? {
+  outer = try along.next_out(point, across)
+  x = along.points[point]
+  Weights.new((along.points[across] - x).abs(), (along.points[outer] - x).abs())
 }
 
 // Returns the value at the gathered positions, and uses up the net.
@@ -56,7 +105,7 @@ pub fn Cell.value(edit self) -> F64 { fold_all(edit @net, @spans) }
 // Does the same as `value`, and also writes the slope along each axis.
 pub fn Cell.value_and_slopes(edit self, edit slopes: [F64]) -> F64 {
   for k, span in reverse @spans {
-    if span.width == 1 {
+    if span.shape == :level {
       slopes[k] = 0.0
       continue
     }
@@ -78,15 +127,37 @@ fn fold_all(edit net: [F64], spans: [Span]) -> F64 {
 inline fn fold(edit net: [F64], span: Span) {
   (size, t) = (span.layer_size, span.fraction)
   if t == 0.0 { return }
-  for i in 0..size { net[i] = curve.line_at(net[i], net[size + i], t) }
+
+  if span.shape == :curved {
+    for i in 0..size { net[i] = cubic_from(net, i, size).at(t) }
+  } else {
+    for i in 0..size { net[i] = curve.line_at(net[i], net[size + i], t) }
+  }
 }
 
 // Also leaves in layer 1 how fast each value changes with the fraction.
 inline fn fold_with_rates(edit net: [F64], span: Span) {
   (size, t) = (span.layer_size, span.fraction)
-  for i in 0..size {
-    (start, end) = (net[i], net[size + i])
-    net[i] = curve.line_at(start, end, t)
-    net[size + i] = end - start
+  if span.shape == :curved {
+    for i in 0..size {
+      cubic = cubic_from(net, i, size)
+      net[i] = cubic.at(t)
+      net[size + i] = cubic.rate(t)
+    }
+  } else {
+    for i in 0..size {
+      (start, end) = (net[i], net[size + i])
+      net[i] = curve.line_at(start, end, t)
+      net[size + i] = end - start
+    }
+  }
+}
+
+inline fn cubic_from(net: [F64], i: Size, layer_size: Size) -> Cubic {
+  Cubic {
+    start: net[i],
+    end: net[layer_size + i],
+    near_start: net[2 * layer_size + i],
+    near_end: net[3 * layer_size + i],
   }
 }

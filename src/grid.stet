@@ -1,6 +1,6 @@
 // Checks a caller's strided table, and copies it into a grid of the library's own.
 
-import ./axis { Axis, Edge }
+import ./axis { Axis, Curve, Edge }
 
 // How the caller describes one axis.
 pub data AxisSpec {
@@ -11,6 +11,7 @@ pub data AxisSpec {
   // negative, or 0 if the values don't depend on this axis.
   stride: Int,
   edge: Edge = :refuse,
+  curve: Curve = :linear,
 }
 
 pub data PointId { axis: Size, point: Size }
@@ -42,7 +43,7 @@ pub fn Grid.new(specs: [AxisSpec], values: [F64], first: Int) -> Grid fails BadT
       fail :bad_point(PointId { axis: index, point })
     }
 
-    axes.push(Axis { points: copy described.points, edge: described.edge })
+    axes.push(Axis { points: copy described.points, edge: described.edge, curve: described.curve })
   }
 
   if not is_within(specs, first, values.size) { fail :out_of_bounds }

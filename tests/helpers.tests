@@ -1,9 +1,14 @@
 // Short ways to make a table and to query one point of it.
 
-import aerotable { AxisSpec, Edge, Reading, Table }
+import aerotable { AxisSpec, Curve, Edge, Reading, Table }
 
-pub fn one_axis(points: [F64], values: [F64], edge: Edge = :refuse) -> Table {
-  Table.new([AxisSpec { points, stride: 1, edge }], values, 0)
+pub fn one_axis(
+  points: [F64],
+  values: [F64],
+  edge: Edge = :refuse,
+  curve: Curve = :linear,
+) -> Table {
+  Table.new([AxisSpec { points, stride: 1, edge, curve }], values, 0)
 }
 
 pub fn blank_readings(count: Size) -> List<Reading> {
