@@ -1,0 +1,143 @@
+// A slow, plain interpolator, written from the textbook formulas, and random tables to try it on.
+// It shares no code with the library, and uses it only to make the table that it's compared with.
+
+import aerotable { AxisSpec, Curve, Edge, Table }
+import random { Rng }
+
+pub data ModelAxis { points: List<F64>, edge: Edge, curve: Curve, stride: Int = 0 }
+pub data Model { axes: List<ModelAxis>, values: List<F64>, first: Int }
+
+// Makes a table of up to four axes, in a shuffled layout with reversed axes and NaN for padding.
+// Half of the tables have only a few different values, so that there are ties and plateaus.
+pub fn random_model(edit rng: Rng) -> Model {
+  var axes = List<ModelAxis>()
+  for _ in 0..=rng.below(4) { axes.push(random_axis(edit rng)) }
+
+  var order = List.filled_by(axes.size, k => k), size = 1 + rng.below(2), first = 0
+  rng.shuffle(edit order)
+  for k in order {
+    is_reversed = rng.below(3) == 0
+    axes[k].stride = if is_reversed { -size } else { size }
+    if is_reversed { first += size * (axes[k].points.size - 1) }
+    size = size * axes[k].points.size + rng.below(2)
+  }
+
+  var model = Model { axes, values: List.filled(size, F64.nan()), first }
+  has_ties = rng.below(2) == 0
+  for indexes in model.grid_points() {
+    at = model.offset(indexes)
+    model.values[at] = if has_ties { F64(rng.below(4)) * 0.7 } else { 20.0 * rng.float() - 10.0 }
+  }
+
+  model
+}
+
+fn random_axis(edit rng: Rng) -> ModelAxis {
+  var points: List<F64> = [10.0 * rng.float() - 5.0]
+  for i in 0..rng.below(6) { points.push(points[i] + 0.25 + 3.0 * rng.float()) }
+  ModelAxis { points, edge: Edge.all[rng.below(3)], curve: Curve.all[rng.below(2)] }
+}
+
+// Each coordinate is a grid point, or else anywhere up to `margin` beyond the axis's ends.
+pub fn Model.random_point(self, edit rng: Rng, margin: F64) -> List<F64> {
+  var point = List<F64>()
+  for axis in @axes {
+    (low, high) = (axis.low() - margin, axis.high() + margin)
+    anywhere = low + (high - low) * rng.float()
+    point.push(if rng.below(3) == 0 { axis.points[rng.below(axis.points.size)] } else { anywhere })
+  }
+
+  point
+}
+
+pub fn Model.build(self) -> Table {
+  var specs = List<AxisSpec>()
+  for axis in @axes {
+    specs.push(AxisSpec {
+      points: axis.points,
+      stride: axis.stride,
+      edge: axis.edge,
+      curve: axis.curve,
+    })
+  }
+
+  Table.new(specs, @values, @first)
+}
+
+pub fn ModelAxis.low(self) -> F64 { @points[0] }
+pub fn ModelAxis.high(self) -> F64 { @points[@points.size - 1] }
+
+// Returns every way of taking one item from each list.
+pub fn combinations(choices: [List<Int>]) -> List<List<Int>> {
+  [first, ..] = choices else return [[]]
+  combinations(choices[1..]).flat_map(rest => first.map(item => [item] + rest))
+}
+
+pub fn Model.grid_points(self) -> List<List<Int>> {
+  combinations(@axes.map(axis => List.filled_by(axis.points.size, i => i)))
+}
+
+fn Model.offset(self, indexes: [Int]) -> Int {
+  var at = @first
+  for k, index in indexes { at += index * @axes[k].stride }
+  at
+}
+
+pub fn Model.stored(self, indexes: [Int]) -> F64 { @values[@offset(indexes)] }
+
+// The value is a weighted sum of control values, whose indexes count in thirds of a cell.
+pub fn Model.value(self, point: [F64]) -> F64 {
+  terms = List.filled_by(@axes.size, k => @axes[k].terms(point[k]))
+  var total = 0.0
+  for picks in combinations(terms.map(list => List.filled_by(list.size, i => i))) {
+    var weight = 1.0
+    for k, pick in picks { weight *= terms[k][pick].weight }
+    thirds = List.filled_by(picks.size, k => terms[k][picks[k]].third)
+    total += weight * @control(thirds)
+  }
+
+  total
+}
+
+data Term { third: Int, weight: F64 }
+
+fn ModelAxis.terms(self, query: F64) -> List<Term> {
+  if @points.size == 1 { return [Term { third: 0, weight: 1.0 }] }
+
+  x = if @edge == :clamp { query.clamp(@low(), @high()) } else { query }
+  var cell = 0
+  while cell + 2 < @points.size and x > @points[cell + 1] { cell += 1 }
+  t = (x - @points[cell]) / (@points[cell + 1] - @points[cell])
+  s = 1.0 - t
+  if @curve == :linear or @points.size == 2 or x < @low() or x > @high() {
+    return [Term { third: 3 * cell, weight: s }, Term { third: 3 * cell + 3, weight: t }]
+  }
+
+  bernstein = [s * s * s, 3.0 * s * s * t, 3.0 * s * t * t, t * t * t]
+  List.filled_by(4, j => Term { third: 3 * cell + j, weight: bernstein[j] })
+}
+
+// A control value is a third of a cell along the tangent at the nearest grid point, on the last
+// axis where it isn't at one.
+fn Model.control(self, thirds: [Int]) -> F64 {
+  k = thirds.find_last_where(third => third % 3 != 0) else return @stored(thirds.map(n => n / 3))
+  xs = @axes[k].points
+  (cell, nearest) = (thirds[k] / 3, (thirds[k] + 1) / 3)
+  (from, to) = (max(nearest - 1, 0), min(nearest + 2, xs.size))
+  ys = List.filled_by(to - from, i => @control(thirds[..k] + [3 * (from + i)] + thirds[k + 1..]))
+  step = (xs[cell + 1] - xs[cell]) / 3.0 * F64(thirds[k] - 3 * nearest)
+  ys[nearest - from] + step * tangent(xs[from..to], ys)
+}
+
+// Returns the slope through two points, or PCHIP's slope at the middle one of three.
+fn tangent(xs: [F64], ys: [F64]) -> F64 {
+  left = (ys[1] - ys[0]) / (xs[1] - xs[0])
+  if xs.size == 2 { return left }
+
+  right = (ys[2] - ys[1]) / (xs[2] - xs[1])
+  if left * right <= 0.0 { return 0.0 }
+
+  (h0, h1) = (xs[1] - xs[0], xs[2] - xs[1])
+  (w0, w1) = (2.0 * h1 + h0, h1 + 2.0 * h0)
+  (w0 + w1) / (w0 / left + w1 / right)
+}
