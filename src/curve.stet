@@ -1,5 +1,6 @@
 // Interpolation between two neighboring grid points.
 
+import arrays
 import ./axis
 
 // Returns the value at t on the straight line that has a at 0 and b at 1. No arithmetic is done at
@@ -60,6 +61,66 @@ pub inline fn Cubic.rate(self, t: F64) -> F64 {
   s = 1.0 - t
   (first, second, third) = @rises()
   3.0 * (s * s * first + 2.0 * s * t * second + t * t * third)
+}
+
+// Returns the values of t inside the cell where the curve has a peak or a trough, in order.
+pub fn Cubic.turning_points(self) -> [F64?; 2] {
+  var turns = @level_points()
+
+  // Rounding can move a level point from an end to just inside it, where it would be counted as a
+  // second answer. So one is kept only if the curve really does turn back there.
+  var before = @start
+  for i in 0..2 {
+    some(t) = turns[i] else continue
+    value = @at(t)
+    after = if i == 0 and turns[1] is some(next) { @at(next) } else { @end }
+    if lesser(before, after) <= value <= greater(before, after) {
+      turns[i] = none
+    } else {
+      before = value
+    }
+  }
+
+  turns
+}
+
+// Returns the roots of `rate` that are inside the cell, in order.
+fn Cubic.level_points(self) -> [F64?; 2] {
+  (first, second, third) = @rises()
+  (least, most) = (lesser(first, lesser(second, third)), greater(first, greater(second, third)))
+  if least >= 0.0 or most <= 0.0 { return [none, none] }
+
+  // Scaling keeps the squares from overflowing or vanishing.
+  scale = greater(most, -least)
+  (a, b, c) = (first / scale, second / scale, third / scale)
+  discriminant = b * b - a * c
+  if discriminant <= 0.0 { return [none, none] }
+
+  // This form of the quadratic formula doesn't cancel, and still works if the rate is linear.
+  q = (a - b) + discriminant.sqrt().copysign(a - b)
+  (one, other) = (q / (a - 2.0 * b + c), a / q)
+  arrays.map([lesser(one, other), greater(one, other)], t => if 0.0 < t < 1.0 { t } else { none })
+}
+
+// Newton's method nearly always ends within this many steps. If it doesn't, bisection is sure to.
+const newton_steps = 20
+const bisection_steps = 54
+
+// Returns the t at which the curve has the wanted value, given a stretch where it crosses that
+// once.
+pub fn Cubic.solve(self, wanted: F64, low_t: F64, high_t: F64, is_rising: Bool) -> F64 {
+  var low = low_t, high = high_t, t = 0.5 * (low_t + high_t)
+  for step in 0..newton_steps + bisection_steps {
+    miss = @at(t) - wanted
+    if miss == 0.0 { break }
+    if (miss < 0.0) == is_rising { low = t } else { high = t }
+
+    newton = t - miss / @rate(t)
+    if (newton - t).abs() <= F64.epsilon() * t { break }
+    t = if step < newton_steps and low < newton < high { newton } else { 0.5 * (low + high) }
+  }
+
+  t
 }
 
 inline fn Cubic.rises(self) -> (F64, F64, F64) {

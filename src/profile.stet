@@ -1,0 +1,121 @@
+// A table's values along one axis, with the other coordinates fixed, and the search of them for a
+// wanted value.
+//
+// The curve is cut at knots, which are its grid points and the turning points between them. From
+// one knot to the next it only rises, only falls or stays level, so the knots' values alone say
+// how often it meets a wanted value.
+
+import ./curve { Cubic }
+
+// The curve across one cell.
+pub type Arc = straight(F64, F64) | curved(Cubic)
+
+// The curve from one knot to the next. It's part of the arc that runs from `origin` to `far`, or of
+// that arc's extension. On a cubic, it's the part from `low_t` to `high_t`.
+data Piece { origin: F64, far: F64, arc: Arc, low_t: F64 = 0.0, high_t: F64 = 1.0 }
+
+// Piece i joins knots i and i + 1.
+pub type Profile { xs: List<F64> = [], values: List<F64> = [], pieces: List<Piece> = [] }
+
+pub data Answers { lowest: F64, highest: F64, are_several: Bool }
+
+pub fn Profile.new() -> Profile { Profile {} }
+
+pub fn Profile.start(edit self, x: F64, value: F64) {
+  @xs.clear()
+  @values.clear()
+  @pieces.clear()
+  @xs.push(x)
+  @values.push(value)
+}
+
+// Adds the cell from the last knot to the grid point `far`.
+pub fn Profile.add_cell(edit self, far: F64, arc: Arc) {
+  var piece = Piece { origin: @xs[@xs.size - 1], far, arc }
+  if arc is :curved(cubic) {
+    for turn in cubic.turning_points() {
+      some(t) = turn else continue
+      @add_knot(Piece { ..piece, high_t: t }, curve.between(piece.origin, far, t), cubic.at(t))
+      piece.low_t = t
+    }
+  }
+
+  @add_knot(piece, far, arc.ends().1)
+}
+
+fn Profile.add_knot(edit self, piece: Piece, x: F64, value: F64) {
+  @pieces.push(piece)
+  @xs.push(x)
+  @values.push(value)
+}
+
+pub fn Arc.ends(self) -> (F64, F64) {
+  match self {
+    :straight(start, end) => (start, end)
+    :curved(cubic) => (cubic.start, cubic.end)
+  }
+}
+
+// Continues both ends to knots at infinity, along their cells' straight lines.
+pub fn Profile.extend_ends(edit self) {
+  var below = Piece { origin: @xs[0], far: @xs[0], arc: :straight(@values[0], @values[0]) }
+  var above = below
+  if @pieces.first() is some(first) and @pieces.last() is some(last) {
+    (low, after_low) = first.arc.ends()
+    (before_high, high) = last.arc.ends()
+    below = Piece { origin: first.origin, far: first.far, arc: :straight(low, after_low) }
+    above = Piece { origin: last.far, far: last.origin, arc: :straight(high, before_high) }
+  }
+
+  @pieces.insert(0, below)
+  @xs.insert(0, -F64.infinity())
+  @values.insert(0, below.limit())
+  @add_knot(above, F64.infinity(), above.limit())
+}
+
+// Returns the value that the piece's line tends to, as it goes back past its origin.
+fn Piece.limit(self) -> F64 {
+  (start, end) = @arc.ends()
+  if start == end { start } else { F64.infinity().copysign(start - end) }
+}
+
+// Returns the value nearest to `wanted` that the curve reaches.
+pub fn Profile.nearest_value(self, wanted: F64) -> F64 {
+  var low = @values[0], high = @values[0]
+  for value in @values { (low, high) = (min(low, value), max(high, value)) }
+  wanted.clamp(low, high)
+}
+
+pub fn Profile.solve(self, wanted: F64) -> Answers? {
+  (first, last) = try find_meetings(@values, wanted)
+  lowest = @answer_at(first, wanted)
+  highest = if last == first { lowest } else { @answer_at(last, wanted) }
+  Answers { lowest, highest, are_several: last != first }
+}
+
+// Returns the first and last knots where the curve meets the wanted value, either at the knot or on
+// the way to the next. A level stretch meets it at both of its knots.
+fn find_meetings(values: [F64], wanted: F64) -> (Size, Size)? {
+  var found: (Size, Size)? = none
+  for i, value in values {
+    crosses = values.get(i + 1) is some(next) and (value < wanted < next or value > wanted > next)
+    if value == wanted or crosses {
+      found = (if found is some((first, _)) { first } else { i }, i)
+    }
+  }
+
+  found
+}
+
+fn Profile.answer_at(self, knot: Size, wanted: F64) -> F64 {
+  if @values[knot] == wanted { return @xs[knot] }
+
+  piece = @pieces[knot]
+  t = match piece.arc {
+    :straight(start, end) => (wanted - start) / (end - start)
+    :curved(cubic) => cubic.solve(wanted, piece.low_t, piece.high_t, @values[knot] < wanted)
+  }
+
+  // The clamp only takes off rounding, which could put an answer just outside the table.
+  (piece.origin + t * (piece.far - piece.origin)).clamp(@xs[knot], @xs[knot + 1])
+}
