@@ -23,3 +23,5 @@
 - An axis may have a single point. The table is level along it, and any other coordinate is outside it.
 - A smooth axis's slopes at its inner grid points are PCHIP's. At each end it's the slope of the last cell's straight line, so a smooth axis is extended just as a linear one is.
 - With several smooth axes, values are continuous everywhere, and slopes are continuous along grid lines. Elsewhere a slope may step a little from one cell to the next, and values depend a little on the order of the axes.
+- A level stretch at the wanted value is several answers, and `lowest` and `highest` include its ends. If it's extended, that end is infinite. The level values beyond an axis that clamps aren't answers.
+- An inverse lookup is refused if another axis is extended so far that any part of the curve is out of range.

@@ -5,6 +5,7 @@ pub module
 import ./src/axis
 import ./src/flags
 import ./src/grid { Grid }
+import ./src/inverse { Solver }
 import ./src/lookup { Reader }
 
 pub type PointId = grid.PointId
@@ -15,6 +16,7 @@ pub type Curve = axis.Curve
 pub type Edge = axis.Edge
 pub type Flags = flags.Flags
 pub type Reading = lookup.Reading
+pub type Solution = inverse.Solution
 
 // Why a whole batch was refused. Nothing has been written.
 pub type BadBatch =
@@ -22,6 +24,10 @@ pub type BadBatch =
   | wrong_points_size
   // The slopes are neither empty nor the same size as the points.
   | wrong_slopes_size
+  // There isn't one wanted value for each solution.
+  | wrong_wanted_size
+  // The axis to solve along isn't one of the table's.
+  | no_such_axis
 
 // A table never changes once it's made, so any number of threads can query it at once.
 pub type Table { grid: Grid }
@@ -47,6 +53,30 @@ export fn Table.lookup(self, points: [F64], edit readings: [Reading], edit slope
     point = points[i * rank..(i + 1) * rank]
     readings[i] = reader.read(@grid, point, edit slopes[i * slopes_each..(i + 1) * slopes_each])
     raised |= readings[i].flags
+  }
+
+  raised
+}
+
+// For each point, finds the coordinate on axis number `along` that gives its wanted value. The
+// points are laid out as for a lookup, and their own coordinates on that axis are ignored. Returns
+// the flags of all the solutions together.
+export fn Table.solve(
+  self,
+  along: Int,
+  points: [F64],
+  wanted: [F64],
+  edit solutions: [Solution],
+) -> Flags fails BadBatch {
+  rank = @grid.axes.size
+  if not 0 <= along < rank { fail :no_such_axis }
+  if not has_rows(points, solutions.size, rank) { fail :wrong_points_size }
+  if wanted.size != solutions.size { fail :wrong_wanted_size }
+
+  var solver = Solver.new(@grid, along), raised: Flags = 0
+  for i in 0..solutions.size {
+    solutions[i] = solver.solve(@grid, points[i * rank..(i + 1) * rank], wanted[i])
+    raised |= solutions[i].flags
   }
 
   raised

@@ -35,9 +35,11 @@ pub data Position { anchor: Size, far: Size, fraction: F64 }
 // Says whether the axis has any curves. Through two points, the smooth curve is a straight line.
 pub fn Axis.is_curved(self) -> Bool { @curve == :smooth and @points.size > 2 }
 
+pub fn Axis.covers(self, x: F64) -> Bool { @points[0] <= x <= @points[@points.size - 1] }
+
 // Applies the edge policy. A NaN is always refused, and there's no extending to infinity.
 pub fn Axis.flags_at(self, x: F64) -> Flags {
-  if @points[0] <= x <= @points[@points.size - 1] { return 0 }
+  if @covers(x) { return 0 }
   if x.is_nan() { return flags.refused }
 
   match @edge {
@@ -51,8 +53,7 @@ pub fn Axis.flags_at(self, x: F64) -> Flags {
 pub fn Axis.locate(self, x: F64) -> Position {
   last = @points.size - 1
   anchor = @last_at_or_below(x)
-  is_outside = x < @points[0] or x > @points[last]
-  if last == 0 or (is_outside and @edge == :clamp) {
+  if last == 0 or (@edge == :clamp and not @covers(x)) {
     return Position { anchor, far: anchor, fraction: 0.0 }
   }
 

@@ -13,6 +13,7 @@
 import ./axis { Axis, Position }
 import ./curve { Cubic, Weights }
 import ./grid { Grid }
+import ./profile { Arc }
 
 // How many layers an axis has in the net.
 table Shape | width: Size {
@@ -117,6 +118,20 @@ pub fn Cell.value_and_slopes(edit self, edit slopes: [F64]) -> F64 {
   }
 
   @net[0]
+}
+
+// Folds every axis but one, and returns the curve across the cell along that one. Its ends are
+// exactly what `value` gives at those grid points. This uses up the net.
+pub fn Cell.arc_along(edit self, k: Size) -> Arc {
+  Span { shape, layer_size, .. } = @spans[k]
+  _ = fold_all(edit @net, @spans[k + 1..])
+  for layer in 0..shape.width { _ = fold_all(edit @net[layer * layer_size..], @spans[..k]) }
+
+  match shape {
+    :level => :straight(@net[0], @net[0])
+    :straight => :straight(@net[0], @net[layer_size])
+    :curved => :curved(cubic_from(@net, 0, layer_size))
+  }
 }
 
 fn fold_all(edit net: [F64], spans: [Span]) -> F64 {

@@ -5,13 +5,19 @@
 // arrays for results are often uninitialized.
 pub type Flags = u32
 
-// A coordinate was outside an axis that clamps, and was moved to that axis's nearest end.
+// A coordinate or a wanted value was beyond an axis that clamps, and the nearest one was used.
 export const clamped: Flags = 1
 
-// A coordinate was outside an axis that extends, and the table was continued in a straight line.
+// A coordinate or an answer is outside an axis that extends, on a straight line from its end.
 export const extended: Flags = 2
 
 // There's no result, and NaN stands in its place.
 export const refused: Flags = 4
+
+// More than one coordinate gives the wanted value.
+export const several: Flags = 8
+
+// No coordinate gives the wanted value. This comes with `clamped` or `refused`.
+export const unreachable: Flags = 16
 
 pub fn has(flags: Flags, flag: Flags) -> Bool { (flags & flag) != 0 }

@@ -56,6 +56,14 @@ pub fn Arc.ends(self) -> (F64, F64) {
   }
 }
 
+pub fn Arc.has_nan(self) -> Bool {
+  match self {
+    :straight(start, end) => start.is_nan() or end.is_nan()
+    :curved(Cubic { start, near_start, near_end, end }) =>
+      [start, near_start, near_end, end].any(value => value.is_nan())
+  }
+}
+
 // Continues both ends to knots at infinity, along their cells' straight lines.
 pub fn Profile.extend_ends(edit self) {
   var below = Piece { origin: @xs[0], far: @xs[0], arc: :straight(@values[0], @values[0]) }

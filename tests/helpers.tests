@@ -1,6 +1,6 @@
 // Short ways to make a table and to query one point of it.
 
-import aerotable { AxisSpec, Curve, Edge, Reading, Table }
+import aerotable { AxisSpec, Curve, Edge, Reading, Solution, Table }
 
 pub fn one_axis(
   points: [F64],
@@ -28,3 +28,13 @@ pub fn slopes_at(sheet: Table, point: [F64]) -> List<F64> {
 }
 
 pub fn value_at(sheet: Table, point: [F64]) -> F64 { reading_at(sheet, point).value }
+
+pub fn blank_solutions(count: Size) -> List<Solution> {
+  List.filled(count, Solution { lowest: -1.0, highest: -1.0, flags: 99 })
+}
+
+pub fn solution_at(sheet: Table, along: Int, point: [F64], wanted: F64) -> Solution {
+  var solutions = blank_solutions(1)
+  _ = sheet.solve(along, point, [wanted], edit solutions)
+  solutions[0]
+}

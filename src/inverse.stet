@@ -1,0 +1,79 @@
+// Solves backward along one axis of a grid, for one point at a time.
+
+import ./axis { Axis, Position }
+import ./cell { Cell }
+import ./flags { Flags }
+import ./grid { Grid }
+import ./profile { Profile }
+
+// The lowest and highest coordinates that give a wanted value. They're the same unless the flags
+// have `several`, and they're NaN just when the flags have `refused`.
+pub data Solution { lowest: F64, highest: F64, flags: Flags }
+
+// Scratch space, which is made once for a batch.
+pub type Solver { along: Size, positions: List<Position>, cell: Cell, profile: Profile }
+
+pub fn Solver.new(grid: Grid, along: Size) -> Solver {
+  positions = List.filled(grid.axes.size, Position { anchor: 0, far: 0, fraction: 0.0 })
+  Solver { along, positions, cell: Cell.new(grid), profile: Profile.new() }
+}
+
+pub fn Solver.solve(edit self, grid: Grid, point: [F64], wanted: F64) -> Solution {
+  var raised: Flags = if wanted.is_nan() { flags.refused } else { 0 }
+  for k, each_axis in grid.axes {
+    if k != @along { raised |= each_axis.flags_at(point[k]) }
+  }
+
+  if flags.has(raised, flags.refused) { return refusal(raised) }
+
+  for k, each_axis in grid.axes {
+    if k != @along { @positions[k] = each_axis.locate(point[k]) }
+  }
+
+  if not @trace(grid) { return refusal(raised) }
+
+  found = search(edit @profile, grid.axes[@along], wanted)
+  Solution { ..found, flags: found.flags | raised }
+}
+
+// Follows the curve along the whole axis, since a second answer could be in any cell. Returns false
+// if another axis is extended so far that part of the curve is out of range.
+fn Solver.trace(edit self, grid: Grid) -> Bool {
+  xs = grid.axes[@along].points
+
+  // An axis with one point has no cells, but still needs its value.
+  for anchor in 0..max(xs.size - 1, 1) {
+    far = min(anchor + 1, xs.size - 1)
+    @positions[@along] = Position { anchor, far, fraction: 0.0 }
+    @cell.gather(grid, @positions)
+    arc = @cell.arc_along(@along)
+    if arc.has_nan() { return false }
+
+    if anchor == 0 { @profile.start(xs[0], arc.ends().0) }
+    if far != anchor { @profile.add_cell(xs[far], arc) }
+  }
+
+  true
+}
+
+// Applies the edge policy of the axis that's solved along.
+fn search(edit line: Profile, along: Axis, wanted: F64) -> Solution {
+  // A lookup refuses to extend to a value that's out of range, so that has no answer.
+  if along.edge == :extend and axis.is_in_range(wanted) { line.extend_ends() }
+
+  target = if along.edge == :clamp { line.nearest_value(wanted) } else { wanted }
+  answers = line.solve(target) else return refusal(flags.unreachable)
+
+  var raised: Flags = 0
+  if target != wanted { raised |= flags.clamped | flags.unreachable }
+  if answers.are_several { raised |= flags.several }
+  if not (along.covers(answers.lowest) and along.covers(answers.highest)) {
+    raised |= flags.extended
+  }
+
+  Solution { lowest: answers.lowest, highest: answers.highest, flags: raised }
+}
+
+fn refusal(raised: Flags) -> Solution {
+  Solution { lowest: F64.nan(), highest: F64.nan(), flags: raised | flags.refused }
+}

@@ -1,0 +1,101 @@
+import aerotable { AxisSpec, Curve, Edge, Solution, Table }
+import /src/flags
+import ./helpers { blank_solutions, one_axis, solution_at, value_at }
+
+// Lift that stalls at 16 degrees.
+fn lift(edge: Edge, curve: Curve = :linear) -> Table {
+  one_axis([0.0, 8.0, 16.0, 20.0], [0.25, 1.0, 1.5, 1.0], edge, curve)
+}
+
+fn angle_for(sheet: Table, wanted: F64) -> Solution { solution_at(sheet, 0, [F64.nan()], wanted) }
+fn only(x: F64, raised: u32 = 0) -> Solution { Solution { lowest: x, highest: x, flags: raised } }
+
+fn is_refused(solution: Solution, other_flags: u32) -> Bool {
+  solution.lowest.is_nan()
+    and solution.highest.is_nan()
+    and solution.flags == flags.refused | other_flags
+}
+
+test "below the stall there's one answer, and around it there are several" {
+  sheet = lift(each(Edge.refuse, Edge.clamp))
+  expect angle_for(sheet, 0.25) == only(0.0)
+  expect angle_for(sheet, 0.625) == only(4.0)
+  expect angle_for(sheet, 1.0) == Solution { lowest: 8.0, highest: 20.0, flags: flags.several }
+  expect angle_for(sheet, 1.25) == Solution { lowest: 12.0, highest: 18.0, flags: flags.several }
+}
+
+test "the peak is one answer, and the next double down is several" {
+  sheet = lift(each(Edge.all), each(Curve.all))
+  expect angle_for(sheet, 1.5) == only(16.0)
+  expect angle_for(sheet, F64(1.5).nextafter(0.0)).flags == flags.several
+}
+
+test "both answers on a smooth curve give the wanted value" {
+  sheet = lift(:refuse, :smooth)
+  found = angle_for(sheet, 1.3)
+  expect found.flags == flags.several and 8.0 < found.lowest < 16.0 < found.highest < 20.0
+  expect value_at(sheet, [each(found.lowest, found.highest)]).is_near(1.3, 1e-15)
+}
+
+test "a value that's never reached follows the axis's policy" {
+  too_much = each(F64(1.5).nextafter(2.0), 2.0, F64.infinity())
+  expect angle_for(lift(:clamp), too_much) == only(16.0, flags.clamped | flags.unreachable)
+  expect angle_for(lift(:clamp), -too_much) == only(0.0, flags.clamped | flags.unreachable)
+  expect is_refused(angle_for(lift(:refuse), too_much), flags.unreachable)
+  expect is_refused(angle_for(lift(:extend), too_much), flags.unreachable)
+  expect is_refused(angle_for(lift(:extend), -F64.infinity()), flags.unreachable)
+}
+
+test "answers on an extension count, and are flagged" {
+  both = flags.several | flags.extended
+  expect angle_for(lift(:extend), 0.625) == Solution { lowest: 4.0, highest: 23.0, flags: both }
+  expect angle_for(lift(:extend), -0.5) == Solution { lowest: -8.0, highest: 32.0, flags: both }
+
+  ramp = one_axis([0.0, 2.0], [0.0, 1.0], :extend)
+  expect angle_for(ramp, 3.0) == only(6.0, flags.extended)
+  expect angle_for(ramp, 1.0) == only(2.0)
+}
+
+test "an axis with one point can be solved along" {
+  expect angle_for(one_axis([3.0], [7.0]), 7.0) == only(3.0)
+  expect angle_for(one_axis([3.0], [7.0], :clamp), 8.0)
+    == only(3.0, flags.clamped | flags.unreachable)
+
+  far = F64.infinity()
+  expect angle_for(one_axis([3.0], [7.0], :extend), 7.0)
+    == Solution { lowest: -far, highest: far, flags: flags.several | flags.extended }
+}
+
+// Holds x + 10 y.
+fn plane(y_edge: Edge) -> Table {
+  x = AxisSpec { points: [0.0, 4.0], stride: 1 }
+  Table.new(
+    [x, AxisSpec { points: [0.0, 1.0], stride: 2, edge: y_edge }],
+    [0.0, 4.0, 10.0, 14.0],
+    0,
+  )
+}
+
+test "the other axes follow their own policies" {
+  expect solution_at(plane(:refuse), 1, [2.0, 99.0], 7.0) == only(0.5)
+  expect solution_at(plane(:clamp), 0, [99.0, 2.0], 11.0) == only(1.0, flags.clamped)
+  expect solution_at(plane(:extend), 0, [99.0, 2.0], 21.0) == only(1.0, flags.extended)
+  expect is_refused(solution_at(plane(:refuse), 0, [0.0, 2.0], 11.0), 0)
+  expect is_refused(solution_at(plane(:extend), 0, [0.0, 1e308], 11.0), flags.extended)
+  expect is_refused(solution_at(plane(:clamp), 1, [0.0, 0.0], F64.nan()), 0)
+}
+
+test "each point of a batch has its own wanted value" {
+  var solutions = blank_solutions(2)
+  expect plane(:clamp).solve(0, [0.0, 0.5, 0.0, 3.0], [6.0, 13.0], edit solutions) == flags.clamped
+  expect solutions == [only(1.0), only(3.0, flags.clamped)]
+}
+
+test "a bad batch is refused, and nothing is written" {
+  var solutions = blank_solutions(1)
+  sheet = plane(:clamp)
+  expect sheet.solve(each(-1, 2), [0.0, 0.0], [1.0], edit solutions) fails :no_such_axis
+  expect sheet.solve(0, [0.0], [1.0], edit solutions) fails :wrong_points_size
+  expect sheet.solve(0, [0.0, 0.0], [1.0, 1.0], edit solutions) fails :wrong_wanted_size
+  expect solutions == blank_solutions(1)
+}
