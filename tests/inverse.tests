@@ -99,3 +99,15 @@ test "a bad batch is refused, and nothing is written" {
   expect sheet.solve(0, [0.0, 0.0], [1.0, 1.0], edit solutions) fails :wrong_wanted_size
   expect solutions == blank_solutions(1)
 }
+
+test "two answers inside one cell are found, though no grid point shows them" {
+  // Halfway between these rows, the curve from x = 1 to 2 is (1 - t (1 - t)^2) / 2.
+  rows = AxisSpec { points: [0.0, 1.0], stride: 4 }
+  x = AxisSpec { points: [0.0, 1.0, 2.0, 3.0], stride: 1, curve: :smooth }
+  sheet = Table.new([rows, x], [0.0, 0.0, 1.0, 2.0, 2.0, 1.0, 0.0, -1.0], 0)
+
+  found = solution_at(sheet, 1, [0.5, 0.0], 0.4375)
+  expect found.flags == flags.several
+  expect found.lowest.is_near(1.0 + (3.0 - F64(5.0).sqrt()) / 4.0, 1e-14)
+  expect found.highest.is_near(1.5, 1e-14)
+}

@@ -1,0 +1,85 @@
+// The rules for inverse lookups, on random tables. Each is judged by ordinary lookups.
+
+import aerotable { AxisSpec, Table }
+import random
+import /src/flags
+import ./helpers { solution_at, value_at }
+import ./model { random_model }
+
+fn value_along(sheet: Table, along: Size, point: [F64], x: F64) -> F64 {
+  value_at(sheet, point[..along] + [x] + point[along + 1..])
+}
+
+test "an answer gives the wanted value, and no crossing is missed" (seed: u64) {
+  var rng = random.new(seed)
+  plain = random_model(edit rng)
+  (sheet, along) = (plain.build(), rng.below(plain.axes.size))
+  axis = plain.axes[along]
+  point = plain.random_point(edit rng, 0.3)
+  if value_along(sheet, along, point, axis.low()).is_nan() { return }
+
+  margin = if axis.edge == :extend { 5.0 } else { 0.0 }
+  (from, to) = (axis.low() - margin, axis.high() + margin)
+  xs = List.filled_by(201, i => min(from + (to - from) * F64(i) / 200.0, to))
+  samples = xs.map(x => value_along(sheet, along, point, x))
+
+  for _ in 0..10 {
+    wanted = samples[rng.below(samples.size)] + rng.float().powi(4) * (rng.float() - 0.5)
+    found = solution_at(sheet, along, point, wanted)
+    if flags.has(found.flags, flags.unreachable) {
+      expect samples.all(value => value < wanted + 1e-12)
+        or samples.all(value => value > wanted - 1e-12)
+      expect flags.has(found.flags, flags.refused) == (axis.edge != :clamp)
+      if axis.edge == :clamp {
+        miss = (value_along(sheet, along, point, found.lowest) - wanted).abs()
+        expect samples.all(value => (value - wanted).abs() >= miss - 1e-12)
+      }
+
+      continue
+    }
+
+    for x in [found.lowest, found.highest] {
+      if x.is_finite() {
+        expect value_along(sheet, along, point, x).is_near(wanted, 1e-11 * (1.0 + x.abs()))
+      }
+
+      if not axis.low() <= x <= axis.high() { expect flags.has(found.flags, flags.extended) }
+    }
+
+    expect flags.has(found.flags, flags.several) == (found.lowest < found.highest)
+    for i in 1..xs.size {
+      if (samples[i - 1] - wanted) * (samples[i] - wanted) < -1e-20 {
+        expect found.lowest <= xs[i] and xs[i - 1] <= found.highest
+      }
+    }
+  }
+}
+
+test "the value at a grid point solves back to that point" (seed: u64) {
+  var rng = random.new(seed)
+  plain = random_model(edit rng)
+  (sheet, along) = (plain.build(), rng.below(plain.axes.size))
+  point = plain.random_point(edit rng, 0.0)
+  for x in plain.axes[along].points {
+    found = solution_at(sheet, along, point, value_along(sheet, along, point, x))
+    expect found.lowest <= x <= found.highest
+    expect not flags.has(found.flags, flags.unreachable)
+  }
+}
+
+test "rows that all rise along the only smooth axis have one answer" (seed: u64) {
+  var rng = random.new(seed)
+  var values = List<F64>()
+  for i in 0..15 {
+    values.push(if i % 5 == 0 { rng.float() } else { values[i - 1] + 1e-6 + rng.float().powi(6) })
+  }
+
+  rows = AxisSpec { points: [0.0, 1.0, 4.0], stride: 5 }
+  columns = AxisSpec { points: [0.0, 0.1, 3.0, 3.5, 9.0], stride: 1, curve: :smooth }
+  sheet = Table.new([rows, columns], values, 0)
+  for _ in 0..30 {
+    point = [4.0 * rng.float(), 9.0 * rng.float()]
+    found = solution_at(sheet, 1, point, value_at(sheet, point))
+    expect found.flags == 0 and found.lowest.is_near(point[1], 1e-5)
+  }
+}
