@@ -30,6 +30,18 @@ pub type BadTable =
   // There are more grid points than memory could be addressed for.
   | too_large
 
+// Says what's wrong, for a log. Free the text with aerotable_drop_Text.
+export fn BadTable.message(self) -> Text {
+  match self {
+    :no_axes => "the table has no axes"
+    :empty_axis(index) => "axis {index} has no points"
+    :bad_point(id) => "point {id.point} of axis {id.axis} is out of range or out of order"
+    :out_of_bounds => "the strides lead outside the values"
+    :bad_value(at) => "value {at} is NaN or out of range"
+    :too_large => "the table has too many grid points"
+  }
+}
+
 // The values are packed, with the first axis varying fastest.
 pub type Grid { pub readonly axes: List<Axis>, pub readonly values: List<F64> }
 

@@ -64,3 +64,6 @@ test "a grid that can't be addressed is refused" {
   specs = List.filled(70, AxisSpec { points: two, stride: 0 })
   expect Grid.new(specs, counting, 0) fails :too_large
 }
+
+expect BadTable.bad_point(PointId { axis: 1, point: 2 }).message()
+  == "point 2 of axis 1 is out of range or out of order"
