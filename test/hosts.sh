@@ -11,3 +11,6 @@ compile() {
 compile examples/flight.c dist/flight
 dist/flight > dist/flight.out
 diff test/flight.expected dist/flight.out
+
+compile test/from_c.c dist/from_c
+dist/from_c
