@@ -14,3 +14,5 @@ diff test/flight.expected dist/flight.out
 
 compile test/from_c.c dist/from_c
 dist/from_c
+
+compile examples/timing.c dist/timing
