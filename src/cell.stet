@@ -53,7 +53,7 @@ pub fn Cell.gather(edit self, grid: Grid, positions: [Position]) {
 
     if shape != :level { @add_layer(1, size, (far - anchor) * stride) }
     if shape == :curved {
-      // Past an end of the axis, the anchor fills the layer. `control` won't look at it.
+      // Past an end of the axis, the anchor fills the layer. It's never looked at.
       @add_layer(2, size, ((along.next_out(anchor, far) else anchor) - anchor) * stride)
       @add_layer(3, size, ((along.next_out(far, anchor) else anchor) - anchor) * stride)
     }
@@ -82,15 +82,33 @@ inline fn Cell.add_layer(edit self, layer: Size, layer_size: Size, step: Int) {
   for i in 0..layer_size { @offsets[layer * layer_size + i] = @offsets[i] + step }
 }
 
-fn place_controls(edit net: [F64], size: Size, along: Axis, position: Position) {
+// Replaces an axis's outer layers with control values. Most of a smooth lookup's time goes here.
+simd fn place_controls(edit net: [F64], size: Size, along: Axis, position: Position) {
   at_anchor = weights_at(along, position.anchor, position.far)
   at_far = weights_at(along, position.far, position.anchor)
-  for block in 0..net.size by 4 * size {
-    for i in block..block + size {
-      (start, end) = (net[i], net[size + i])
-      net[2 * size + i] = curve.control(net[2 * size + i], start, end, at_anchor)
-      net[3 * size + i] = curve.control(net[3 * size + i], end, start, at_far)
+  half = 2 * size
+  for at in 0..net.size by 2 * half {
+    edit block = net[at..at + 2 * half]
+    place_pair(block[..half], edit block[half..], at_anchor, at_far)
+  }
+}
+
+// The layers are passed apart, so that the loops over them can be vectorized.
+inline fn place_pair(inner: [F64], edit outer: [F64], at_anchor: Weights?, at_far: Weights?) {
+  size = inner.size / 2
+  place_layer(edit outer[..size], inner[..size], inner[size..], at_anchor)
+  place_layer(edit outer[size..], inner[size..], inner[..size], at_far)
+}
+
+inline fn place_layer(edit outers: [F64], starts: [F64], ends: [F64], weights: Weights?) {
+  require starts.size == outers.size, ends.size == outers.size
+
+  if weights is some(both) {
+    for i in 0..outers.size {
+      outers[i] = curve.control(outers[i], starts[i], ends[i], both)
     }
+  } else {
+    for i in 0..outers.size { outers[i] = curve.end_control(starts[i], ends[i]) }
   }
 }
 

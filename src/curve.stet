@@ -31,16 +31,17 @@ pub fn Weights.new(own_width: F64, other_width: F64) -> Weights {
 }
 
 // Returns the Bezier control value beside `start`, in the cell from `start` to `end`. `outer` is
-// the value on start's other side. At an end of the axis there are no weights, and the curve leaves
-// along the cell's own straight line.
-pub inline fn control(outer: F64, start: F64, end: F64, weights: Weights?) -> F64 {
-  some(Weights { own, other }) = weights else return between(start, end, 1.0 / 3.0)
-
+// the value on start's other side.
+pub inline fn control(outer: F64, start: F64, end: F64, weights: Weights) -> F64 {
   // At a peak, a trough or the edge of a plateau, the curve has to leave level.
   (rise, outer_rise) = (end - start, start - outer)
   carries_on = lesser(rise, outer_rise) > 0.0 or greater(rise, outer_rise) < 0.0
-  between(start, end, if carries_on { outer_rise / (own * outer_rise + other * rise) } else { 0.0 })
+  fraction = outer_rise / (weights.own * outer_rise + weights.other * rise)
+  between(start, end, if carries_on { fraction } else { 0.0 })
 }
+
+// At an end of the axis, the curve leaves along the cell's own straight line.
+pub inline fn end_control(start: F64, end: F64) -> F64 { between(start, end, 1.0 / 3.0) }
 
 // A Bezier curve from `start` at 0 to `end` at 1, with a control value near each.
 pub data Cubic { start: F64, near_start: F64, near_end: F64, end: F64 }
