@@ -43,6 +43,20 @@ export fn Table.new(axes: [AxisSpec], values: [F64], first: Int) -> Table fails 
 // gets the slope along each axis, in the same layout. Leave it empty if you don't need them.
 export fn Table.lookup(self, points: [F64], edit readings: [Reading], edit slopes: [F64]) -> Flags
     fails BadBatch {
+  spec axes = @grid.axes
+  claim succeeds
+    == (points.size == readings.size * axes.size
+      and (slopes.is_empty() or slopes.size == points.size))
+  claim if fails {
+    identical(readings, old readings) and identical(slopes, old slopes)
+  }
+
+  claim if succeeds {
+    every i in 0..readings.size {
+      lookup.is_flagged_rightly(readings[i], axes, points[i * axes.size..(i + 1) * axes.size])
+    }
+  }
+
   rank = @grid.axes.size
   if not has_rows(points, readings.size, rank) { fail :wrong_points_size }
   if not slopes.is_empty() and slopes.size != points.size { fail :wrong_slopes_size }
@@ -50,6 +64,10 @@ export fn Table.lookup(self, points: [F64], edit readings: [Reading], edit slope
   slopes_each = if slopes.is_empty() { 0 } else { rank }
   var reader = Reader.new(@grid), raised: Flags = 0
   for i in 0..readings.size {
+    invariant every j in 0..i {
+      lookup.is_flagged_rightly(readings[j], axes, points[j * rank..(j + 1) * rank])
+    }
+
     point = points[i * rank..(i + 1) * rank]
     readings[i] = reader.read(@grid, point, edit slopes[i * slopes_each..(i + 1) * slopes_each])
     raised |= readings[i].flags
@@ -68,6 +86,13 @@ export fn Table.solve(
   wanted: [F64],
   edit solutions: [Solution],
 ) -> Flags fails BadBatch {
+  spec axes = @grid.axes
+  claim succeeds
+    == (0 <= along < axes.size
+      and points.size == solutions.size * axes.size
+      and wanted.size == solutions.size)
+  claim if fails { identical(solutions, old solutions) }
+
   rank = @grid.axes.size
   if not 0 <= along < rank { fail :no_such_axis }
   if not has_rows(points, solutions.size, rank) { fail :wrong_points_size }

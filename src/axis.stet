@@ -39,6 +39,15 @@ pub fn Axis.covers(self, x: F64) -> Bool { @points[0] <= x <= @points[@points.si
 
 // Applies the edge policy. A NaN is always refused, and there's no extending to infinity.
 pub fn Axis.flags_at(self, x: F64) -> Flags {
+  claim result == 0
+    or result == flags.clamped
+    or result == flags.extended
+    or result == flags.refused
+  claim (result == 0) == not @is_outside(x)
+  claim (result == flags.clamped) == @must_clamp(x)
+  claim (result == flags.extended) == @must_extend(x)
+  claim (result == flags.refused) == @must_refuse(x)
+
   if @covers(x) { return 0 }
   if x.is_nan() { return flags.refused }
 
@@ -47,6 +56,22 @@ pub fn Axis.flags_at(self, x: F64) -> Flags {
     :clamp => flags.clamped
     :extend => if x.is_finite() { flags.extended } else { flags.refused }
   }
+}
+
+pub spec fn Axis.is_outside(self, x: F64) -> Bool {
+  x.is_nan() or x < @points[0] or x > @points[@points.size - 1]
+}
+
+pub spec fn Axis.must_clamp(self, x: F64) -> Bool {
+  @is_outside(x) and @edge == :clamp and not x.is_nan()
+}
+
+pub spec fn Axis.must_extend(self, x: F64) -> Bool {
+  @is_outside(x) and @edge == :extend and x.is_finite()
+}
+
+pub spec fn Axis.must_refuse(self, x: F64) -> Bool {
+  @is_outside(x) and not @must_clamp(x) and not @must_extend(x)
 }
 
 // Finds the cell for a coordinate that isn't refused.

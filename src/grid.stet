@@ -44,6 +44,7 @@ export fn BadTable.message(self) -> Text {
 
 // The values are packed, with the first axis varying fastest.
 pub type Grid { pub readonly axes: List<Axis>, pub readonly values: List<F64> }
+  claim @axes.size > 0
 
 pub fn Grid.new(specs: [AxisSpec], values: [F64], first: Int) -> Grid fails BadTable {
   if specs.is_empty() { fail :no_axes }

@@ -1,6 +1,6 @@
 // Looks up one point at a time in a grid.
 
-import ./axis { Position }
+import ./axis { Axis, Position }
 import ./cell { Cell }
 import ./flags { Flags }
 import ./grid { Grid }
@@ -18,8 +18,10 @@ pub fn Reader.new(grid: Grid) -> Reader {
 
 // `slopes` has room for one slope for each axis, or is empty if they aren't wanted.
 pub fn Reader.read(edit self, grid: Grid, point: [F64], edit slopes: [F64]) -> Reading {
-  var raised: Flags = 0
-  for k, each_axis in grid.axes { raised |= each_axis.flags_at(point[k]) }
+  require point.size == grid.axes.size
+  claim is_flagged_rightly(result, grid.axes, point)
+
+  raised = edge_flags(grid.axes, point)
   if flags.has(raised, flags.refused) { return refuse(raised, edit slopes) }
 
   for k, each_axis in grid.axes { @positions[k] = each_axis.locate(point[k]) }
@@ -28,6 +30,40 @@ pub fn Reader.read(edit self, grid: Grid, point: [F64], edit slopes: [F64]) -> R
   if value.is_nan() { return refuse(raised, edit slopes) }  // It was extended out of range.
 
   Reading { value, flags: raised }
+}
+
+// Says that a reading is flagged as its axes' policies demand.
+pub spec fn is_flagged_rightly(reading: Reading, axes: [Axis], point: [F64]) -> Bool {
+  point.size == axes.size
+    and flags.has(reading.flags, flags.clamped)
+      == (any k in 0..axes.size { axes[k].must_clamp(point[k]) })
+    and flags.has(reading.flags, flags.extended)
+      == (any k in 0..axes.size { axes[k].must_extend(point[k]) })
+    and flags.has(reading.flags, flags.refused) == reading.value.is_nan()
+    and (every k in 0..axes.size {
+      if axes[k].must_refuse(point[k]) { reading.value.is_nan() }
+    })
+    and (every k in 0..axes.size {
+      if axes[k].is_outside(point[k]) { reading.flags != 0 }
+    })
+}
+
+fn edge_flags(axes: [Axis], point: [F64]) -> Flags {
+  require point.size == axes.size
+  claim flags.has(result, flags.clamped) == any k in 0..axes.size { axes[k].must_clamp(point[k]) }
+  claim flags.has(result, flags.extended) == any k in 0..axes.size { axes[k].must_extend(point[k]) }
+  claim flags.has(result, flags.refused) == any k in 0..axes.size { axes[k].must_refuse(point[k]) }
+
+  var raised: Flags = 0
+  for at, along in axes {
+    invariant flags.has(raised, flags.clamped) == any k in 0..at { axes[k].must_clamp(point[k]) }
+    invariant flags.has(raised, flags.extended) == any k in 0..at { axes[k].must_extend(point[k]) }
+    invariant flags.has(raised, flags.refused) == any k in 0..at { axes[k].must_refuse(point[k]) }
+
+    raised |= along.flags_at(point[at])
+  }
+
+  raised
 }
 
 fn refuse(raised: Flags, edit slopes: [F64]) -> Reading {
