@@ -18,11 +18,21 @@ pub type Breakpoints = List<F64> where it.size > 0 and find_bad_point(it) is non
 
 // Returns the position of the first point that's out of range, or isn't above the one before it.
 pub fn find_bad_point(points: [F64]) -> Size? {
+  claim (result is none) == (points.all(is_in_range) and is_rising(points))
+
   for at, point in points {
+    invariant points[..at].all(is_in_range) and is_rising(points[..at])
+
     if not is_in_range(point) or (at > 0 and point <= points[at - 1]) { return at }
   }
 
   none
+}
+
+spec fn is_rising(points: [F64]) -> Bool {
+  every j in 0..points.size {
+    every i in 0..j { points[i] < points[j] }
+  }
 }
 
 pub data Axis { points: Breakpoints, edge: Edge, curve: Curve = :linear }
@@ -76,6 +86,19 @@ pub spec fn Axis.must_refuse(self, x: F64) -> Bool {
 
 // Finds the cell for a coordinate that isn't refused.
 pub fn Axis.locate(self, x: F64) -> Position {
+  claim every i, point in @points {
+    if point == x { result.anchor == i and result.fraction == 0.0 }
+  }
+
+  claim if @covers(x) and not @points.has(x) {
+    result.far == result.anchor + 1 and @points[result.anchor] < x < @points[result.far]
+  }
+
+  claim if @must_clamp(x) {
+    result.far == result.anchor
+      and result.anchor == if x < @points[0] { 0 } else { @points.size - 1 }
+  }
+
   last = @points.size - 1
   anchor = @last_at_or_below(x)
   if last == 0 or (@edge == :clamp and not @covers(x)) {
@@ -89,8 +112,16 @@ pub fn Axis.locate(self, x: F64) -> Position {
 
 // Returns the last grid point that isn't above x, or the first one if they all are.
 fn Axis.last_at_or_below(self, x: F64) -> Size {
+  claim result < @points.size and (result == 0 or @points[result] <= x)
+  claim result + 1 == @points.size or not @points[result + 1] <= x
+
   var low = 0, count = @points.size
   while count > 1 {
+    invariant low >= 0
+      and count >= 1
+      and low + count <= @points.size
+      and (low == 0 or @points[low] <= x)
+    invariant every i in low + count..@points.size { not @points[i] <= x }
     decreases count
 
     // Queries can fall anywhere, so this adds a product to save a branch that's hard to predict.

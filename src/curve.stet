@@ -11,7 +11,14 @@ pub inline fn line_at(a: F64, b: F64, t: F64) -> F64 {
 
 // Returns the value that's a fraction t of the way from a to b. The clamp only takes off rounding.
 pub inline fn between(a: F64, b: F64, t: F64) -> F64 {
+  claim never_passes(result, a, b)
+
   (a + t * (b - a)).clamp(lesser(a, b), greater(a, b))
+}
+
+// Says that a value is neither above both a and b, nor below both.
+spec fn never_passes(value: F64, a: F64, b: F64) -> Bool {
+  not (value > a and value > b) and not (value < a and value < b)
 }
 
 // Continues the line through a and b to a negative t. A value that's out of range becomes NaN,
@@ -33,6 +40,8 @@ pub fn Weights.new(own_width: F64, other_width: F64) -> Weights {
 // Returns the Bezier control value beside `start`, in the cell from `start` to `end`. `outer` is
 // the value on start's other side.
 pub inline fn control(outer: F64, start: F64, end: F64, weights: Weights) -> F64 {
+  claim never_passes(result, start, end)
+
   // At a peak, a trough or the edge of a plateau, the curve has to leave level.
   (rise, outer_rise) = (end - start, start - outer)
   carries_on = lesser(rise, outer_rise) > 0.0 or greater(rise, outer_rise) < 0.0
@@ -48,6 +57,9 @@ pub data Cubic { start: F64, near_start: F64, near_end: F64, end: F64 }
 
 // Returns the value at a t from 0 to 1. The clamp only takes off rounding.
 pub inline fn Cubic.at(self, t: F64) -> F64 {
+  spec four = [@start, @near_start, @near_end, @end]
+  claim not four.all(value => result > value) and not four.all(value => result < value)
+
   if t == 0.0 { return @start }
 
   s = 1.0 - t

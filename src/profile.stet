@@ -15,7 +15,8 @@ pub type Arc = straight(F64, F64) | curved(Cubic)
 data Piece { origin: F64, far: F64, arc: Arc, low_t: F64 = 0.0, high_t: F64 = 1.0 }
 
 // Piece i joins knots i and i + 1.
-pub type Profile { xs: List<F64> = [], values: List<F64> = [], pieces: List<Piece> = [] }
+pub type Profile { xs: List<F64> = [0.0], values: List<F64> = [0.0], pieces: List<Piece> = [] }
+  claim @xs.size == @pieces.size + 1 and @values.size == @xs.size
 
 pub data Answers { lowest: F64, highest: F64, are_several: Bool }
 
@@ -95,6 +96,14 @@ pub fn Profile.nearest_value(self, wanted: F64) -> F64 {
 }
 
 pub fn Profile.solve(self, wanted: F64) -> Answers? {
+  spec size = @values.size
+  claim (result is not none) == any i in 0..size { meets(@values, i, wanted) }
+  claim if result is some(answers) {
+    answers.are_several == any j in 0..size {
+      any i in 0..j { meets(@values, i, wanted) and meets(@values, j, wanted) }
+    }
+  }
+
   (first, last) = try find_meetings(@values, wanted)
   lowest = @answer_at(first, wanted)
   highest = if last == first { lowest } else { @answer_at(last, wanted) }
@@ -104,8 +113,28 @@ pub fn Profile.solve(self, wanted: F64) -> Answers? {
 // Returns the first and last knots where the curve meets the wanted value, either at the knot or on
 // the way to the next. A level stretch meets it at both of its knots.
 fn find_meetings(values: [F64], wanted: F64) -> (Size, Size)? {
+  claim (result is none) == not any i in 0..values.size { meets(values, i, wanted) }
+  claim if result is some((first, last)) {
+    first <= last < values.size
+      and meets(values, first, wanted)
+      and meets(values, last, wanted)
+      and every i in 0..values.size {
+        if meets(values, i, wanted) { first <= i <= last }
+      }
+  }
+
   var found: (Size, Size)? = none
   for i, value in values {
+    invariant (found is none) == not any j in 0..i { meets(values, j, wanted) }
+    invariant if found is some((first, last)) {
+      first <= last < i
+        and meets(values, first, wanted)
+        and meets(values, last, wanted)
+        and every j in 0..i {
+          if meets(values, j, wanted) { first <= j <= last }
+        }
+    }
+
     crosses = values.get(i + 1) is some(next) and (value < wanted < next or value > wanted > next)
     if value == wanted or crosses {
       found = (if found is some((first, _)) { first } else { i }, i)
@@ -113,6 +142,42 @@ fn find_meetings(values: [F64], wanted: F64) -> (Size, Size)? {
   }
 
   found
+}
+
+spec fn meets(values: [F64], i: Int, wanted: F64) -> Bool {
+  0 <= i < values.size
+    and (values[i] == wanted
+      or (i + 1 < values.size and values[i] < wanted and values[i + 1] > wanted)
+      or (i + 1 < values.size and values[i] > wanted and values[i + 1] < wanted))
+}
+
+// Once two knots are on opposite sides of a value, the curve meets it somewhere between them.
+proof fn meets_between(values: [F64], from: Int, to: Int, wanted: F64) {
+  require 0 <= from < to < values.size, values.all(value => not value.is_nan())
+  require values[from] < wanted < values[to] or values[from] > wanted > values[to]
+  claim any i in from..to { meets(values, i, wanted) }
+  decreases to - from
+
+  if not meets(values, from, wanted) and not meets(values, from + 1, wanted) {
+    meets_between(values, from + 1, to, wanted)
+  }
+}
+
+// The harm: a curve that passes the wanted value and comes back, as at a stall, is never said to
+// have one answer or none.
+pub proof fn a_stall_has_several_answers(
+  line: Profile,
+  before: Size,
+  peak: Size,
+  after: Size,
+  wanted: F64,
+) {
+  require before < peak < after < line.values.size, line.values.all(value => not value.is_nan())
+  require line.values[before] < wanted < line.values[peak], line.values[after] < wanted
+  claim line.solve(wanted) is some(answers) and answers.are_several
+
+  meets_between(line.values, before, peak, wanted)
+  meets_between(line.values, peak, after, wanted)
 }
 
 fn Profile.answer_at(self, knot: Size, wanted: F64) -> F64 {
