@@ -43,17 +43,17 @@ export fn Table.new(axes: [AxisSpec], values: [F64], first: Int) -> Table fails 
 // gets the slope along each axis, in the same layout. Leave it empty if you don't need them.
 export fn Table.lookup(self, points: [F64], edit readings: [Reading], edit slopes: [F64]) -> Flags
     fails BadBatch {
-  spec axes = @grid.axes
+  spec axis_count = @grid.axes.size
   claim succeeds
-    == (points.size == readings.size * axes.size
+    == (points.size == readings.size * axis_count
       and (slopes.is_empty() or slopes.size == points.size))
   claim if fails {
     identical(readings, old readings) and identical(slopes, old slopes)
   }
 
   claim if succeeds {
-    every i in 0..readings.size {
-      lookup.is_flagged_rightly(readings[i], axes, points[i * axes.size..(i + 1) * axes.size])
+    every i, reading in readings {
+      keeps_rules(reading, @grid, points[i * axis_count..(i + 1) * axis_count])
     }
   }
 
@@ -65,7 +65,7 @@ export fn Table.lookup(self, points: [F64], edit readings: [Reading], edit slope
   var reader = Reader.new(@grid), raised: Flags = 0
   for i in 0..readings.size {
     invariant every j in 0..i {
-      lookup.is_flagged_rightly(readings[j], axes, points[j * rank..(j + 1) * rank])
+      keeps_rules(readings[j], @grid, points[j * rank..(j + 1) * rank])
     }
 
     point = points[i * rank..(i + 1) * rank]
@@ -74,6 +74,11 @@ export fn Table.lookup(self, points: [F64], edit readings: [Reading], edit slope
   }
 
   raised
+}
+
+spec fn keeps_rules(reading: Reading, stored: Grid, point: [F64]) -> Bool {
+  lookup.is_flagged_rightly(reading, stored.axes, point)
+    and lookup.is_exact_on_grid(reading, stored, point)
 }
 
 // For each point, finds the coordinate on axis number `along` that gives its wanted value. The
@@ -86,10 +91,10 @@ export fn Table.solve(
   wanted: [F64],
   edit solutions: [Solution],
 ) -> Flags fails BadBatch {
-  spec axes = @grid.axes
+  spec axis_count = @grid.axes.size
   claim succeeds
-    == (0 <= along < axes.size
-      and points.size == solutions.size * axes.size
+    == (0 <= along < axis_count
+      and points.size == solutions.size * axis_count
       and wanted.size == solutions.size)
   claim if fails { identical(solutions, old solutions) }
 

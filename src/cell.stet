@@ -12,7 +12,7 @@
 
 import ./axis { Axis, Position }
 import ./curve { Cubic, Weights }
-import ./grid { Grid }
+import ./grid { Grid, offset_of, stride_of }
 import ./profile { Arc }
 
 // How many layers an axis has in the net.
@@ -27,6 +27,15 @@ data Span { shape: Shape = :level, layer_size: Size = 1, fraction: F64 = 0.0, ru
 
 // Scratch space, which is made once for a batch.
 pub type Cell { spans: List<Span>, offsets: List<Int>, net: List<F64> }
+  claim @offsets.size > 0 and @offsets[0] == 0 and @net.size > 0
+
+// Says that the gathered positions are a grid point, so that there's nothing to interpolate.
+pub spec fn Cell.is_at_anchor(self) -> Bool { are_at_anchor(@spans) }
+pub spec fn Cell.anchor_value(self) -> F64 { @net[0] }
+
+spec fn are_at_anchor(spans: [Span]) -> Bool {
+  every span in spans { span.fraction == 0.0 and span.layer_size > 0 }
+}
 
 pub fn Cell.new(grid: Grid) -> Cell {
   var size = 1
@@ -43,8 +52,26 @@ pub fn Cell.new(grid: Grid) -> Cell {
 
 // Fills the net for a position on each axis.
 pub fn Cell.gather(edit self, grid: Grid, positions: [Position]) {
+  require positions.size == @spans.size, positions.size == grid.axes.size
+  claim if (every position in positions { position.fraction == 0.0 }) { @is_at_anchor() }
+  claim every indexes: [Int] {
+    if are_anchors(indexes, positions) { grid.stores(indexes, @anchor_value()) }
+  }
+
   var size = 1, stride = 1, origin = 0
   for k, position in positions {
+    invariant size > 0
+      and @offsets.size > 0
+      and @offsets[0] == 0
+      and stride == stride_of(grid.axes, k)
+    invariant every j in 0..k {
+      identical(@spans[j].fraction, positions[j].fraction) and @spans[j].layer_size > 0
+    }
+
+    invariant every indexes: [Int] {
+      if are_anchors(indexes, positions) { origin == offset_of(grid.axes, indexes, k) }
+    }
+
     Position { anchor, far, fraction } = position
     along = grid.axes[k]
     shape = shape_at(along, position)
@@ -71,6 +98,11 @@ pub fn Cell.gather(edit self, grid: Grid, positions: [Position]) {
   }
 }
 
+pub spec fn are_anchors(indexes: [Int], positions: [Position]) -> Bool {
+  indexes.size == positions.size
+    and every k in 0..positions.size { indexes[k] == positions[k].anchor }
+}
+
 // An extension is straight, whatever the axis's curve.
 fn shape_at(along: Axis, position: Position) -> Shape {
   if position.far == position.anchor { return :level }
@@ -79,11 +111,16 @@ fn shape_at(along: Axis, position: Position) -> Shape {
 
 // Sets a layer's offsets to those of layer 0, moved by `step` in the grid's values.
 inline fn Cell.add_layer(edit self, layer: Size, layer_size: Size, step: Int) {
+  proved require layer > 0
+
   for i in 0..layer_size { @offsets[layer * layer_size + i] = @offsets[i] + step }
 }
 
 // Replaces an axis's outer layers with control values. Most of a smooth lookup's time goes here.
 simd fn place_controls(edit net: [F64], size: Size, along: Axis, position: Position) {
+  require net.size > 0
+  claim identical(net[0], old net[0])
+
   at_anchor = weights_at(along, position.anchor, position.far)
   at_far = weights_at(along, position.far, position.anchor)
   half = 2 * size
@@ -119,10 +156,16 @@ fn weights_at(along: Axis, point: Size, across: Size) -> Weights? {
 }
 
 // Returns the value at the gathered positions, and uses up the net.
-pub fn Cell.value(edit self) -> F64 { fold_all(edit @net, @spans) }
+pub fn Cell.value(edit self) -> F64 {
+  claim if (old self).is_at_anchor() { identical(result, (old self).anchor_value()) }
+
+  fold_all(edit @net, @spans)
+}
 
 // Does the same as `value`, and also writes the slope along each axis.
 pub fn Cell.value_and_slopes(edit self, edit slopes: [F64]) -> F64 {
+  claim if (old self).is_at_anchor() { identical(result, (old self).anchor_value()) }
+
   for k, span in reverse @spans {
     if span.shape == :level {
       slopes[k] = 0.0

@@ -45,6 +45,33 @@ export fn BadTable.message(self) -> Text {
 // The values are packed, with the first axis varying fastest.
 pub type Grid { pub readonly axes: List<Axis>, pub readonly values: List<F64> }
   claim @axes.size > 0
+  claim every value in @values { axis.is_in_range(value) }
+
+// Returns the distance in the packed values between neighbors on axis k.
+pub spec fn stride_of(axes: [Axis], k: Int) -> Int {
+  if 0 < k <= axes.size { stride_of(axes, k - 1) * axes[k - 1].points.size } else { 1 }
+}
+
+// Returns a grid point's position in the packed values, going by its first k indexes.
+pub spec fn offset_of(axes: [Axis], indexes: [Int], k: Int) -> Int {
+  if 0 < k <= indexes.size {
+    offset_of(axes, indexes, k - 1) + indexes[k - 1] * stride_of(axes, k - 1)
+  } else {
+    0
+  }
+}
+
+pub spec fn Grid.is_point(self, indexes: [Int], point: [F64]) -> Bool {
+  indexes.size == @axes.size and point.size == @axes.size and every k in 0..@axes.size {
+    0 <= indexes[k] < @axes[k].points.size and @axes[k].points[indexes[k]] == point[k]
+  }
+}
+
+// Says that the grid has just these bits at a grid point.
+pub spec fn Grid.stores(self, indexes: [Int], value: F64) -> Bool {
+  at = offset_of(@axes, indexes, indexes.size)
+  0 <= at < @values.size and identical(@values[at], value)
+}
 
 pub fn Grid.new(specs: [AxisSpec], values: [F64], first: Int) -> Grid fails BadTable {
   if specs.is_empty() { fail :no_axes }
@@ -90,6 +117,10 @@ fn count_points(specs: [AxisSpec]) -> Size? {
 
 // Only the values at grid points are read, so padding between them may hold anything.
 fn pack(specs: [AxisSpec], values: [F64], first: Int, count: Size) -> List<F64> fails BadTable {
+  claim if succeeds {
+    every value in result { axis.is_in_range(value) }
+  }
+
   var packed = List<F64>(), indexes = List.filled(specs.size, 0), at = first
   packed.reserve(count)
   for _ in 0..count {

@@ -20,12 +20,24 @@ pub fn Reader.new(grid: Grid) -> Reader {
 pub fn Reader.read(edit self, grid: Grid, point: [F64], edit slopes: [F64]) -> Reading {
   require point.size == grid.axes.size
   claim is_flagged_rightly(result, grid.axes, point)
+  claim is_exact_on_grid(result, grid, point)
 
   raised = edge_flags(grid.axes, point)
   if flags.has(raised, flags.refused) { return refuse(raised, edit slopes) }
 
-  for k, each_axis in grid.axes { @positions[k] = each_axis.locate(point[k]) }
+  for k, along in grid.axes {
+    invariant every j in 0..k { is_anchored(@positions[j], grid.axes[j], point[j]) }
+
+    @positions[k] = along.locate(point[k])
+  }
+
   @cell.gather(grid, @positions)
+  prove every indexes: [Int] {
+    if grid.is_point(indexes, point) {
+      cell.are_anchors(indexes, @positions) and @cell.is_at_anchor() and raised == 0
+    }
+  }
+
   value = if slopes.is_empty() { @cell.value() } else { @cell.value_and_slopes(edit slopes) }
   if value.is_nan() { return refuse(raised, edit slopes) }  // It was extended out of range.
 
@@ -48,17 +60,32 @@ pub spec fn is_flagged_rightly(reading: Reading, axes: [Axis], point: [F64]) -> 
     })
 }
 
+// Says that if the point is a grid point, the reading is the stored value, with no flags.
+pub spec fn is_exact_on_grid(reading: Reading, grid: Grid, point: [F64]) -> Bool {
+  every indexes: [Int] {
+    if grid.is_point(indexes, point) { grid.stores(indexes, reading.value) and reading.flags == 0 }
+  }
+}
+
+spec fn is_anchored(position: Position, along: Axis, x: F64) -> Bool {
+  every i, point in along.points {
+    if point == x { position.anchor == i and position.fraction == 0.0 }
+  }
+}
+
 fn edge_flags(axes: [Axis], point: [F64]) -> Flags {
   require point.size == axes.size
   claim flags.has(result, flags.clamped) == any k in 0..axes.size { axes[k].must_clamp(point[k]) }
   claim flags.has(result, flags.extended) == any k in 0..axes.size { axes[k].must_extend(point[k]) }
   claim flags.has(result, flags.refused) == any k in 0..axes.size { axes[k].must_refuse(point[k]) }
+  claim (result == 0) == every k in 0..axes.size { not axes[k].is_outside(point[k]) }
 
   var raised: Flags = 0
   for at, along in axes {
     invariant flags.has(raised, flags.clamped) == any k in 0..at { axes[k].must_clamp(point[k]) }
     invariant flags.has(raised, flags.extended) == any k in 0..at { axes[k].must_extend(point[k]) }
     invariant flags.has(raised, flags.refused) == any k in 0..at { axes[k].must_refuse(point[k]) }
+    invariant (raised == 0) == every k in 0..at { not axes[k].is_outside(point[k]) }
 
     raised |= along.flags_at(point[at])
   }
