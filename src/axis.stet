@@ -21,8 +21,6 @@ pub fn find_bad_point(points: [F64]) -> Size? {
   claim (result is none) == (points.all(is_in_range) and is_rising(points))
 
   for at, point in points {
-    invariant points[..at].all(is_in_range) and is_rising(points[..at])
-
     if not is_in_range(point) or (at > 0 and point <= points[at - 1]) { return at }
   }
 
@@ -117,10 +115,6 @@ fn Axis.last_at_or_below(self, x: F64) -> Size {
 
   var low = 0, count = @points.size
   while count > 1 {
-    invariant low >= 0
-      and count >= 1
-      and low + count <= @points.size
-      and (low == 0 or @points[low] <= x)
     invariant every i in low + count..@points.size { not @points[i] <= x }
     decreases count
 

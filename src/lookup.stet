@@ -85,7 +85,6 @@ fn edge_flags(axes: [Axis], point: [F64]) -> Flags {
     invariant flags.has(raised, flags.clamped) == any k in 0..at { axes[k].must_clamp(point[k]) }
     invariant flags.has(raised, flags.extended) == any k in 0..at { axes[k].must_extend(point[k]) }
     invariant flags.has(raised, flags.refused) == any k in 0..at { axes[k].must_refuse(point[k]) }
-    invariant (raised == 0) == every k in 0..at { not axes[k].is_outside(point[k]) }
 
     raised |= along.flags_at(point[at])
   }

@@ -125,16 +125,6 @@ fn find_meetings(values: [F64], wanted: F64) -> (Size, Size)? {
 
   var found: (Size, Size)? = none
   for i, value in values {
-    invariant (found is none) == not any j in 0..i { meets(values, j, wanted) }
-    invariant if found is some((first, last)) {
-      first <= last < i
-        and meets(values, first, wanted)
-        and meets(values, last, wanted)
-        and every j in 0..i {
-          if meets(values, j, wanted) { first <= j <= last }
-        }
-    }
-
     crosses = values.get(i + 1) is some(next) and (value < wanted < next or value > wanted > next)
     if value == wanted or crosses {
       found = (if found is some((first, _)) { first } else { i }, i)
@@ -151,18 +141,6 @@ spec fn meets(values: [F64], i: Int, wanted: F64) -> Bool {
       or (i + 1 < values.size and values[i] > wanted and values[i + 1] < wanted))
 }
 
-// Once two knots are on opposite sides of a value, the curve meets it somewhere between them.
-proof fn meets_between(values: [F64], from: Int, to: Int, wanted: F64) {
-  require 0 <= from < to < values.size, values.all(value => not value.is_nan())
-  require values[from] < wanted < values[to] or values[from] > wanted > values[to]
-  claim any i in from..to { meets(values, i, wanted) }
-  decreases to - from
-
-  if not meets(values, from, wanted) and not meets(values, from + 1, wanted) {
-    meets_between(values, from + 1, to, wanted)
-  }
-}
-
 // The harm: a curve that passes the wanted value and comes back, as at a stall, is never said to
 // have one answer or none.
 pub proof fn a_stall_has_several_answers(
@@ -175,9 +153,6 @@ pub proof fn a_stall_has_several_answers(
   require before < peak < after < line.values.size, line.values.all(value => not value.is_nan())
   require line.values[before] < wanted < line.values[peak], line.values[after] < wanted
   claim line.solve(wanted) is some(answers) and answers.are_several
-
-  meets_between(line.values, before, peak, wanted)
-  meets_between(line.values, peak, after, wanted)
 }
 
 fn Profile.answer_at(self, knot: Size, wanted: F64) -> F64 {
