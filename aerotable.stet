@@ -1,22 +1,9 @@
 // Interpolates batches of points in many-dimensional tables with uneven axes.
 
-pub module
-
-import ./src/axis
-import ./src/flags
-import ./src/grid { Grid }
-import ./src/inverse { Solver }
-import ./src/lookup { Reader }
-
-pub type PointId = grid.PointId
-
-pub type AxisSpec = grid.AxisSpec
-pub type BadTable = grid.BadTable
-pub type Curve = axis.Curve
-pub type Edge = axis.Edge
-pub type Flags = flags.Flags
-pub type Reading = lookup.Reading
-pub type Solution = inverse.Solution
+import ./src/flags { Flags }
+import ./src/grid { AxisSpec, BadTable, Grid }
+import ./src/inverse { Solution, Solver }
+import ./src/lookup { Reader, Reading }
 
 // Why a whole batch was refused. Nothing has been written.
 pub type BadBatch =

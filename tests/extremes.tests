@@ -1,8 +1,11 @@
 // Whatever numbers a caller passes, nothing panics and no NaN goes unflagged.
 
-import aerotable { AxisSpec, Curve, Edge, Reading, Table }
 import random { Rng }
+import /aerotable { Table }
+import /src/axis { Curve, Edge }
 import /src/flags
+import /src/grid { AxisSpec }
+import /src/lookup { Reading }
 import ./helpers { reading_at, slopes_at, solution_at }
 
 const sizes = [0.0, 5e-324, 1e-310, 1e-300, 1e-17, 1.0, 1.0000000000000002, 3.0, 1e17, 9e299, 1e300]

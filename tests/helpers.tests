@@ -1,6 +1,10 @@
 // Short ways to make a table and to query one point of it.
 
-import aerotable { AxisSpec, Curve, Edge, Reading, Solution, Table }
+import /aerotable { Table }
+import /src/axis { Curve, Edge }
+import /src/grid { AxisSpec }
+import /src/inverse { Solution }
+import /src/lookup { Reading }
 
 pub fn one_axis(
   points: [F64],

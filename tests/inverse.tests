@@ -1,5 +1,8 @@
-import aerotable { AxisSpec, Curve, Edge, Solution, Table }
+import /aerotable { Table }
+import /src/axis { Curve, Edge }
 import /src/flags
+import /src/grid { AxisSpec }
+import /src/inverse { Solution }
 import ./helpers { blank_solutions, one_axis, solution_at, value_at }
 
 // Lift that stalls at 16 degrees.

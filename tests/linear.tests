@@ -1,5 +1,8 @@
-import aerotable { AxisSpec, Edge, Reading, Table }
+import /aerotable { Table }
+import /src/axis { Edge }
 import /src/flags
+import /src/grid { AxisSpec }
+import /src/lookup { Reading }
 import ./helpers { blank_readings, one_axis, reading_at, slopes_at, value_at }
 
 // Holds x * y + 10, which linear interpolation gives exactly.

@@ -1,8 +1,10 @@
 // A slow, plain interpolator, written from the textbook formulas, and random tables to try it on.
 // It shares no code with the library, and uses it only to make the table that it's compared with.
 
-import aerotable { AxisSpec, Curve, Edge, Table }
 import random { Rng }
+import /aerotable { Table }
+import /src/axis { Curve, Edge }
+import /src/grid { AxisSpec }
 
 pub data ModelAxis { points: List<F64>, edge: Edge, curve: Curve, stride: Int = 0 }
 pub data Model { axes: List<ModelAxis>, values: List<F64>, first: Int }

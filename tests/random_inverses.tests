@@ -1,8 +1,9 @@
 // The rules for inverse lookups, on random tables. Each is judged by ordinary lookups.
 
-import aerotable { AxisSpec, Table }
 import random
+import /aerotable { Table }
 import /src/flags
+import /src/grid { AxisSpec }
 import ./helpers { solution_at, value_at }
 import ./model { random_model }
 

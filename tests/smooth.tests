@@ -1,4 +1,5 @@
-import aerotable { AxisSpec, Table }
+import /aerotable { Table }
+import /src/grid { AxisSpec }
 import ./helpers { one_axis, slopes_at, value_at }
 
 // Lift that rises unevenly, stalls at 14 degrees, and levels off.
