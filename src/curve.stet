@@ -1,6 +1,5 @@
 // Interpolation between two neighboring grid points.
 
-import arrays
 import ./axis
 
 // Returns the value at t on the straight line that has a at 0 and b at 1. No arithmetic is done at
@@ -112,7 +111,11 @@ fn Cubic.level_points(self) -> [F64?; 2] {
   // This form of the quadratic formula doesn't cancel, and still works if the rate is linear.
   q = (a - b) + discriminant.sqrt().copysign(a - b)
   (one, other) = (q / (a - 2.0 * b + c), a / q)
-  arrays.map([lesser(one, other), greater(one, other)], t => if 0.0 < t < 1.0 { t } else { none })
+  [if_inside(lesser(one, other)), if_inside(greater(one, other))]
+}
+
+fn if_inside(t: F64) -> F64? {
+  if 0.0 < t < 1.0 { t } else { none }
 }
 
 // Newton's method nearly always ends within this many steps. If it doesn't, bisection is sure to.
