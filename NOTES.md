@@ -4,7 +4,7 @@
 
 - **What does "clamp" mean for the axis that an inverse lookup solves along?** Decided: a value that the curve never reaches is clamped to the nearest one that it does reach. So asking for more lift than there is gives the stall angle, flagged as clamped and unreachable, and not the last angle in the table.
 - **Does an answer on an extended axis count, when the table itself has one too?** Decided: yes, since a lookup there gives the wanted value. The result is flagged as several and extended.
-- **How much shape does a curve keep in several dimensions?** Decided: along a grid line it rises, falls and stays level just where the stored values do, and everywhere it stays within its cell's corners. Between grid lines, the curves of two rows that nearly touch may cross. An inverse lookup reports the extra answers that this makes.
+- **How much shape does a curve keep in several dimensions?** Decided: along a grid line it rises, falls and stays level just where the stored values do, and everywhere it stays within its cell's corners. Between grid lines, the smooth curves of two rows that nearly touch may cross, so the surface can dip along another axis where the stored values only rise. An inverse lookup reports the extra answers that this makes.
 
 ## Rules that must always hold
 
@@ -19,7 +19,8 @@
 ## Other rules
 
 - A slope at a grid point is that of the cell above it, or of the cell below at an axis's last point.
-- A slope that's too steep for a double is infinite, and isn't flagged.
+- A slope that's too steep for a double is infinite, and isn't flagged. On an extension, one that's worked out from numbers past 1e300 may be NaN.
+- An infinite coordinate is clamped on an axis that clamps, and refused on any other.
 - An axis may have a single point. The table is level along it, and any other coordinate is outside it.
 - A smooth axis's slopes at its inner grid points are PCHIP's. At each end it's the slope of the last cell's straight line, so a smooth axis is extended just as a linear one is.
 - With several smooth axes, values are continuous everywhere, and slopes are continuous along grid lines. Elsewhere a slope may step a little from one cell to the next, and values depend a little on the order of the axes.
