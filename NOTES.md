@@ -5,6 +5,7 @@
 - **What does "clamp" mean for the axis that an inverse lookup solves along?** Decided: a value that the curve never reaches is clamped to the nearest one that it does reach. So asking for more lift than there is gives the stall angle, flagged as clamped and unreachable, and not the last angle in the table.
 - **Does an answer on an extended axis count, when the table itself has one too?** Decided: yes, since a lookup there gives the wanted value. The result is flagged as several and extended.
 - **How much shape does a curve keep in several dimensions?** Decided: along a grid line it rises, falls and stays level just where the stored values do, and everywhere it stays within its cell's corners. Between grid lines, the smooth curves of two rows that nearly touch may cross, so the surface can dip along another axis where the stored values only rise. An inverse lookup reports the extra answers that this makes.
+- **How exactly does an inverse's answer give the wanted value (rule 6)?** Decided: as nearly as doubles allow. It may miss by the change from one double to the next along the axis, and by a lookup's own rounding, and that isn't flagged. An infinite `lowest` or `highest` isn't a coordinate to look up. It only says that an extended level stretch has no end.
 
 ## Rules that must always hold
 
@@ -25,4 +26,5 @@
 - A smooth axis's slopes at its inner grid points are PCHIP's. At each end it's the slope of the last cell's straight line, so a smooth axis is extended just as a linear one is.
 - With several smooth axes, values are continuous everywhere, and slopes are continuous along grid lines. Elsewhere a slope may step a little from one cell to the next, and values depend a little on the order of the axes.
 - A level stretch at the wanted value is several answers, and `lowest` and `highest` include its ends. If it's extended, that end is infinite. The level values beyond an axis that clamps aren't answers.
-- An inverse lookup is refused if another axis is extended so far that any part of the curve is out of range.
+- An inverse lookup is refused if another axis is extended so far that any part of the curve is out of range, or that a lookup at an answer would be refused.
+- An extension is refused if any row that it's worked out from goes past 1e300, or if the coordinate is more cell widths out than a double can count. An inverse has no answer there, so if it has none elsewhere, the wanted value is unreachable.

@@ -32,7 +32,19 @@ pub fn Solver.solve(edit self, grid: Grid, point: [F64], wanted: F64) -> Solutio
 
   if not @trace(grid) { return refusal(raised) }
 
-  found = search(edit @profile, grid.axes[@along], wanted)
+  // A lookup refuses to extend to a value that's out of range, so that has no answer.
+  along = grid.axes[@along]
+  if along.edge == :extend and axis.is_in_range(wanted) { @extend_ends(grid, wanted) }
+
+  found = search(@profile, along, wanted)
+
+  // A lookup rounds in another order, so it may go out of range where the traced curve just didn't.
+  if flags.has(raised, flags.extended) {
+    for x in [found.lowest, found.highest] {
+      if x.is_finite() and @is_refused_at(grid, x) { return refusal(raised) }
+    }
+  }
+
   Solution { ..found, flags: found.flags | raised }
 }
 
@@ -56,11 +68,29 @@ fn Solver.trace(edit self, grid: Grid) -> Bool {
   true
 }
 
-// Applies the edge policy of the axis that's solved along.
-fn search(edit line: Profile, along: Axis, wanted: F64) -> Solution {
-  // A lookup refuses to extend to a value that's out of range, so that has no answer.
-  if along.edge == :extend and axis.is_in_range(wanted) { line.extend_ends() }
+// Extends the curve past each end, unless it would cross the wanted value so far out that a lookup
+// is refused. No coordinate there gives that value, so it isn't an answer.
+fn Solver.extend_ends(edit self, grid: Grid, wanted: F64) {
+  @profile.extend_ends()
+  if @profile.first_crossing(wanted) is some(x) and @is_refused_at(grid, x) {
+    @profile.drop_first()
+  }
 
+  if @profile.last_crossing(wanted) is some(x) and @is_refused_at(grid, x) { @profile.drop_last() }
+}
+
+// Says whether a lookup would be refused at x, with the other coordinates where they are.
+fn Solver.is_refused_at(edit self, grid: Grid, x: F64) -> Bool {
+  along = grid.axes[@along]
+  if along.flags_at(x) == flags.refused { return true }
+
+  @positions[@along] = along.locate(x)
+  @cell.gather(grid, @positions)
+  @cell.value().is_nan()
+}
+
+// Finds the wanted value on the curve, or the nearest one if the axis clamps.
+fn search(line: Profile, along: Axis, wanted: F64) -> Solution {
   target = if along.edge == :clamp { line.nearest_value(wanted) } else { wanted }
   answers = line.solve(target) else return refusal(flags.unreachable)
 

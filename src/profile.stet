@@ -82,6 +82,30 @@ pub fn Profile.extend_ends(edit self) {
   @add_knot(above, F64.infinity(), above.limit())
 }
 
+// Returns where the first piece crosses the wanted value, if it does so between its knots.
+pub fn Profile.first_crossing(self, wanted: F64) -> F64? {
+  if crosses(@values, 0, wanted) { @answer_at(0, wanted) } else { none }
+}
+
+// Does the same for the last piece.
+pub fn Profile.last_crossing(self, wanted: F64) -> F64? {
+  knot = @pieces.size - 1
+  if crosses(@values, knot, wanted) { @answer_at(knot, wanted) } else { none }
+}
+
+pub fn Profile.drop_first(edit self) {
+  _ = @pieces.remove(0)
+  _ = @xs.remove(0)
+  _ = @values.remove(0)
+}
+
+pub fn Profile.drop_last(edit self) {
+  last = @pieces.size - 1
+  _ = @pieces.remove(last)
+  _ = @xs.remove(last + 1)
+  _ = @values.remove(last + 1)
+}
+
 // Returns the value that the piece's line tends to, as it goes back past its origin.
 fn Piece.limit(self) -> F64 {
   (start, end) = @arc.ends()
@@ -125,13 +149,17 @@ fn find_meetings(values: [F64], wanted: F64) -> (Size, Size)? {
 
   var found: (Size, Size)? = none
   for i, value in values {
-    crosses = values.get(i + 1) is some(next) and (value < wanted < next or value > wanted > next)
-    if value == wanted or crosses {
+    if value == wanted or crosses(values, i, wanted) {
       found = (if found is some((first, _)) { first } else { i }, i)
     }
   }
 
   found
+}
+
+inline fn crosses(values: [F64], knot: Size, wanted: F64) -> Bool {
+  next = values.get(knot + 1) else return false
+  values[knot] < wanted < next or values[knot] > wanted > next
 }
 
 spec fn meets(values: [F64], i: Int, wanted: F64) -> Bool {

@@ -33,6 +33,10 @@ pub fn slopes_at(sheet: Table, point: [F64]) -> List<F64> {
 
 pub fn value_at(sheet: Table, point: [F64]) -> F64 { reading_at(sheet, point).value }
 
+pub fn value_along(sheet: Table, along: Size, point: [F64], x: F64) -> F64 {
+  value_at(sheet, point[..along] + [x] + point[along + 1..])
+}
+
 pub fn blank_solutions(count: Size) -> List<Solution> {
   List.filled(count, Solution { lowest: -1.0, highest: -1.0, flags: 99 })
 }

@@ -59,6 +59,36 @@ test "answers on an extension count, and are flagged" {
   expect angle_for(ramp, 1.0) == only(2.0)
 }
 
+test "an extension has no answer where a lookup would be refused" {
+  ramp = one_axis([0.0, 1.0], [0.0, 1e-300], :extend)
+  expect is_refused(angle_for(ramp, each(1e10, -1e10)), flags.unreachable)
+  expect angle_for(ramp, 1e-10).lowest.is_near(1e290, 1e276)
+
+  // The answers that can be looked up are still given.
+  (points, far) = ([0.0, 1.0, 2.0], F64.infinity())
+  expect angle_for(one_axis(points, [0.0, 1e-300, -2e10], :extend), -1e10) == only(1.5)
+  expect angle_for(one_axis(points, [-2e10, 1e-300, 0.0], :extend), -1e10) == only(0.5)
+  expect angle_for(one_axis([0.0, 1.0, 2.0, 3.0], [0.0, 1e-300, -1e10, -1e10], :extend), -1e10)
+    == Solution { lowest: 2.0, highest: far, flags: flags.several | flags.extended }
+}
+
+test "an answer isn't given where a lookup would extend a row out of range" {
+  // Halfway between the rows, the curve is 0.5 at y = 1 and 1 at y = 2. But each row is steep.
+  x = AxisSpec { points: [0.0, 1.0], stride: 1 }
+  y = AxisSpec { points: [0.0, 1.0], stride: 2, edge: :extend }
+  sheet = Table.new([x, y], [1e10, -1e10, 0.0, 1.0], 0)
+  expect solution_at(sheet, 1, [0.5, 0.0], 1.0) == only(2.0, flags.extended)
+  expect is_refused(solution_at(sheet, 1, [0.5, 0.0], 1e295), flags.unreachable)
+}
+
+test "an answer isn't given where rounding takes another axis's extension out of range" {
+  x = AxisSpec { points: [0.0, 1.0], stride: 2, edge: :extend }
+  y = AxisSpec { points: [0.0, 1.0], stride: 1 }
+  sheet = Table.new([x, y], [0.0, 1e300, 1e284, 1e300], 0)
+  expect value_at(sheet, [-1e16, 0.55]).is_nan()
+  expect is_refused(solution_at(sheet, 1, [-1e16, 0.0], 1e299), flags.extended)
+}
+
 test "an axis with one point can be solved along" {
   expect angle_for(one_axis([3.0], [7.0]), 7.0) == only(3.0)
   expect angle_for(one_axis([3.0], [7.0], :clamp), 8.0)

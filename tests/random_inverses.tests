@@ -4,12 +4,8 @@ import random
 import /aerotable { Table }
 import /src/flags
 import /src/grid { AxisSpec }
-import ./helpers { solution_at, value_at }
+import ./helpers { solution_at, value_along, value_at }
 import ./model { random_model }
-
-fn value_along(sheet: Table, along: Size, point: [F64], x: F64) -> F64 {
-  value_at(sheet, point[..along] + [x] + point[along + 1..])
-}
 
 test "an answer gives the wanted value, and no crossing is missed" (seed: u64) {
   var rng = random.new(seed)
