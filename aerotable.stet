@@ -22,6 +22,10 @@ pub type Table { grid: Grid }
 // Checks a table and copies it, so the caller's arrays aren't needed afterward. The value at grid
 // point (i, j, ...) is values[first + i * axes[0].stride + j * axes[1].stride + ...].
 export fn Table.new(axes: [AxisSpec], values: [F64], first: Int) -> Table fails BadTable {
+  claim never panics
+  claim succeeds == grid.is_good_table(axes, values, first)
+  claim if succeeds { result.grid.is_copy_of(axes, values, first) }
+
   Table { grid: Grid.new(axes, values, first) }
 }
 
@@ -66,6 +70,23 @@ export fn Table.lookup(self, points: [F64], edit readings: [Reading], edit slope
 spec fn keeps_rules(reading: Reading, stored: Grid, point: [F64]) -> Bool {
   lookup.is_flagged_rightly(reading, stored.axes, point)
     and lookup.is_exact_on_grid(reading, stored, point)
+}
+
+// What `new` and `lookup` claim adds up to the rule in the caller's own terms.
+pub proof fn a_grid_point_gives_the_callers_bits(
+  axes: [AxisSpec],
+  values: [F64],
+  first: Int,
+  indexes: [Int],
+  point: [F64],
+  reading: Reading,
+) {
+  require grid.are_indexes(indexes, axes), point.size == axes.size
+  require every k in 0..axes.size { point[k] == axes[k].points[indexes[k]] }
+  claim if Table.new(axes, values, first) returns made and keeps_rules(reading, made.grid, point) {
+    identical(reading.value, values[first + grid.strided(axes, indexes, axes.size)])
+      and reading.flags == 0
+  }
 }
 
 // For each point, finds the coordinate on axis number `along` that gives its wanted value. The

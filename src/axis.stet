@@ -27,6 +27,10 @@ pub fn find_bad_point(points: [F64]) -> Size? {
   none
 }
 
+pub spec fn are_breakpoints(points: [F64]) -> Bool {
+  points.size > 0 and (every point in points { is_in_range(point) }) and is_rising(points)
+}
+
 spec fn is_rising(points: [F64]) -> Bool {
   every j in 0..points.size {
     every i in 0..j { points[i] < points[j] }

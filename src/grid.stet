@@ -1,6 +1,11 @@
 // Checks a caller's strided table, and copies it into a grid of the library's own.
 
+part proofs/grid
+
 import ./axis { Axis, Curve, Edge }
+
+// The most items that a list has room for.
+const max_grid_points = 1 << 48
 
 // How the caller describes one axis.
 pub data AxisSpec {
@@ -73,11 +78,78 @@ pub spec fn Grid.stores(self, indexes: [Int], value: F64) -> Bool {
   0 <= at < @values.size and identical(@values[at], value)
 }
 
+// Says that the indexes name a grid point of the caller's table.
+pub spec fn are_indexes(indexes: [Int], specs: [AxisSpec]) -> Bool {
+  indexes.size == specs.size and every k in 0..specs.size { 0 <= indexes[k] < specs[k].points.size }
+}
+
+// Returns how far a grid point's value is from the first one in the caller's array, going by its
+// first k indexes.
+pub spec fn strided(specs: [AxisSpec], indexes: [Int], k: Int) -> Int {
+  if 0 < k <= indexes.size and k <= specs.size {
+    strided(specs, indexes, k - 1) + indexes[k - 1] * specs[k - 1].stride
+  } else {
+    0
+  }
+}
+
+// Returns how many grid points the first k axes make.
+spec fn point_count(specs: [AxisSpec], k: Int) -> Int {
+  if 0 < k <= specs.size { point_count(specs, k - 1) * specs[k - 1].points.size } else { 1 }
+}
+
+// Says that the strides never lead outside an array of this size.
+pub spec fn stays_inside(specs: [AxisSpec], first: Int, size: Int) -> Bool {
+  every indexes: [Int] {
+    if are_indexes(indexes, specs) { 0 <= first + strided(specs, indexes, specs.size) < size }
+  }
+}
+
+// Says that there's nothing wrong with a caller's table.
+pub spec fn is_good_table(specs: [AxisSpec], values: [F64], first: Int) -> Bool {
+  specs.size > 0
+    and (every described in specs { axis.are_breakpoints(described.points) })
+    and point_count(specs, specs.size) <= max_grid_points
+    and stays_inside(specs, first, values.size)
+    and are_values_in_range(specs, values, first)
+}
+
+spec fn are_values_in_range(specs: [AxisSpec], values: [F64], first: Int) -> Bool {
+  every indexes: [Int] {
+    at = first + strided(specs, indexes, specs.size)
+    if are_indexes(indexes, specs) { 0 <= at < values.size and axis.is_in_range(values[at]) }
+  }
+}
+
+// Says that the grid has the caller's axes, and at each grid point the bits that the strides lead
+// to.
+pub spec fn Grid.is_copy_of(self, specs: [AxisSpec], values: [F64], first: Int) -> Bool {
+  are_copies(@axes, specs) and every indexes: [Int] {
+    at = first + strided(specs, indexes, specs.size)
+    if are_indexes(indexes, specs) { 0 <= at < values.size and @stores(indexes, values[at]) }
+  }
+}
+
+spec fn are_copies(axes: [Axis], specs: [AxisSpec]) -> Bool {
+  axes.size == specs.size and every k in 0..specs.size {
+    identical(axes[k].points[..], specs[k].points)
+      and axes[k].edge == specs[k].edge
+      and axes[k].curve == specs[k].curve
+  }
+}
+
 pub fn Grid.new(specs: [AxisSpec], values: [F64], first: Int) -> Grid fails BadTable {
+  claim never panics
+  claim succeeds == is_good_table(specs, values, first)
+  claim if succeeds { result.is_copy_of(specs, values, first) }
+
   if specs.is_empty() { fail :no_axes }
 
   var axes = List<Axis>()
   for index, described in specs {
+    invariant are_copies(axes, specs[..index])
+    invariant every k in 0..index { axis.are_breakpoints(specs[k].points) }
+
     if described.points.is_empty() { fail :empty_axis(index) }
     if axis.find_bad_point(described.points) is some(point) {
       fail :bad_point(PointId { axis: index, point })
@@ -88,15 +160,26 @@ pub fn Grid.new(specs: [AxisSpec], values: [F64], first: Int) -> Grid fails BadT
 
   if not is_within(specs, first, values.size) { fail :out_of_bounds }
   count = count_points(specs) else fail :too_large
-  Grid { axes, values: pack(specs, values, first, count) }
+  packed = Grid { axes, values: pack(specs, values, first, count) }
+  proof packing_makes_a_copy(packed, specs, values, first)
+  packed
 }
 
 // Says whether every grid point's position is in an array of this size.
 fn is_within(specs: [AxisSpec], first: Int, size: Size) -> Bool {
+  proved require have_points(specs)
+  claim never panics
+  claim result == stays_inside(specs, first, size)
+
+  proof reach_decides(specs, first, size)
   if not 0 <= first < size { return false }
 
   var lowest = first, highest = first
-  for described in specs {
+  for k, described in specs {
+    invariant lowest == first + reach_down(specs, k) and highest == first + reach_up(specs, k)
+    invariant 0 <= lowest <= highest < size
+
+    proof reach_grows(specs, k + 1, specs.size)
     reach = described.stride.checked_mul(described.points.size - 1) else return false
     if reach < -lowest or reach >= size - highest { return false }
     if reach < 0 { lowest += reach } else { highest += reach }
@@ -107,38 +190,96 @@ fn is_within(specs: [AxisSpec], first: Int, size: Size) -> Bool {
 
 // Strides that overlap can describe far more points than the caller has values.
 fn count_points(specs: [AxisSpec]) -> Size? {
-  var bytes = 8
-  for described in specs {
-    bytes = try Size.of(try bytes.checked_mul(described.points.size))
+  proved require have_points(specs)
+  claim never panics
+  claim (result is not none) == (point_count(specs, specs.size) <= max_grid_points)
+  claim if result is some(count) { count == point_count(specs, specs.size) }
+
+  var count = 1
+  for k, described in specs {
+    invariant count == point_count(specs, k) and 1 <= count <= max_grid_points
+
+    proof count_grows(specs, k + 1, specs.size)
+    count = try count.checked_mul(described.points.size)
+    if count > max_grid_points { return none }
   }
 
-  bytes / 8
+  count
 }
 
 // Only the values at grid points are read, so padding between them may hold anything.
 fn pack(specs: [AxisSpec], values: [F64], first: Int, count: Size) -> List<F64> fails BadTable {
+  spec rank = specs.size
+  proved require have_points(specs), stays_inside(specs, first, values.size)
+  proved require count == point_count(specs, rank), count <= max_grid_points
+  claim never panics
+  claim succeeds == are_values_in_range(specs, values, first)
+  claim if succeeds {
+    result.size == count and is_packed(result, specs, values, first)
+  }
+
   claim if succeeds {
     every value in result { axis.is_in_range(value) }
   }
 
+  prove every other: [Int] {
+    if are_indexes(other, specs) { 0 <= packed_at(specs, other, rank) < count }
+  } by {
+    packs_inside(specs, other, rank)
+  }
+
   var packed = List<F64>(), indexes = List.filled(specs.size, 0), at = first
   packed.reserve(count)
-  for _ in 0..count {
+  proof zeros_come_first(specs, indexes, rank)
+  for done in 0..count {
+    invariant packed.size == done and is_packed(packed, specs, values, first)
+    invariant every value in packed { axis.is_in_range(value) }
+    invariant are_indexes(indexes, specs) and at == first + strided(specs, indexes, rank)
+    invariant done == count or packed_at(specs, indexes, rank) == done
+
     if not axis.is_in_range(values[at]) { fail :bad_value(at) }
+    proof packs_one_more(packed, specs, values, first, indexes)
     packed.push(values[at])
-
-    // The indexes count up like an odometer.
-    for k, described in specs {
-      if indexes[k] + 1 < described.points.size {
-        indexes[k] += 1
-        at += described.stride
-        break
-      }
-
-      at -= indexes[k] * described.stride
-      indexes[k] = 0
-    }
+    advance(specs, edit indexes, edit at, proof_only(first), proof_only(values.size))
   }
 
   packed
+}
+
+// Counts the indexes up like an odometer, and moves their position in the caller's array with them.
+inline fn advance(
+  specs: [AxisSpec],
+  edit indexes: [Int],
+  edit at: Int,
+  first: ProofOnly<Int>,
+  size: ProofOnly<Size>,
+) {
+  spec rank = specs.size
+  spec next = packed_at(specs, old indexes, rank) + 1
+  proved require stays_inside(specs, first, size)
+  proved require are_indexes(indexes, specs), at == first + strided(specs, indexes, rank)
+  claim never panics
+  claim are_indexes(indexes, specs) and at == first + strided(specs, indexes, rank)
+  claim next == point_count(specs, rank) or next == packed_at(specs, indexes, rank)
+
+  for k, described in specs {
+    invariant are_indexes(indexes, specs) and at == first + strided(specs, indexes, rank)
+    invariant every j in 0..k { indexes[j] == 0 }
+    invariant packed_at(specs, indexes, rank) + point_count(specs, k) == next
+
+    if indexes[k] + 1 < described.points.size {
+      proof changing_an_index(specs, indexes, k, indexes[k] + 1, rank)
+      indexes[k] += 1
+      prove are_indexes(indexes, specs)
+      at += described.stride
+      return
+    }
+
+    proof changing_an_index(specs, indexes, k, 0, rank)
+    prove are_indexes(indexes.with_item_at(k, 0), specs)
+    at -= indexes[k] * described.stride
+    indexes[k] = 0
+  }
+
+  proof zeros_come_first(specs, indexes, rank)
 }

@@ -61,7 +61,7 @@ test "bad axes are named" {
 }
 
 test "a grid that can't be addressed is refused" {
-  specs = List.filled(70, AxisSpec { points: two, stride: 0 })
+  specs = List.filled(each(49, 53, 70), AxisSpec { points: two, stride: 0 })
   expect Grid.new(specs, counting, 0) fails :too_large
 }
 
