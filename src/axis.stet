@@ -1,6 +1,7 @@
 // One axis of a table: its grid points, and where a coordinate falls among them.
 
 import ./flags { Flags }
+import ./floats
 
 // The largest size of a grid point or a value. It leaves room for their differences in a double.
 export const max_magnitude = 1e300
@@ -86,8 +87,20 @@ pub spec fn Axis.must_refuse(self, x: F64) -> Bool {
   @is_outside(x) and not @must_clamp(x) and not @must_extend(x)
 }
 
+// Says that a position is in one of the axis's cells, on its extension, or level at a grid point.
+pub spec fn Axis.has(self, position: Position) -> Bool {
+  Position { anchor, far, fraction } = position
+  anchor < @points.size
+    and far < @points.size
+    and anchor - 1 <= far <= anchor + 1
+    and (far != anchor or fraction == 0.0)
+}
+
 // Finds the cell for a coordinate that isn't refused.
 pub fn Axis.locate(self, x: F64) -> Position {
+  claim never panics
+  claim @has(result)
+  claim if @covers(x) or @must_clamp(x) { 0.0 <= result.fraction <= 1.0 }
   claim every i, point in @points {
     if point == x { result.anchor == i and result.fraction == 0.0 }
   }
@@ -109,6 +122,7 @@ pub fn Axis.locate(self, x: F64) -> Position {
 
   far = if anchor == last { last - 1 } else { anchor + 1 }
   origin = @points[anchor]
+  proof floats.difference_is_finite(@points[far], origin)
   Position { anchor, far, fraction: (x - origin) / (@points[far] - origin) }
 }
 

@@ -1,6 +1,7 @@
 // Interpolation between two neighboring grid points.
 
-import ./axis
+import ./axis { is_in_range }
+import ./floats
 
 // Returns the value at t on the straight line that has a at 0 and b at 1. No arithmetic is done at
 // 0, so a stored value comes back bit for bit.
@@ -11,7 +12,10 @@ pub inline fn line_at(a: F64, b: F64, t: F64) -> F64 {
 // Returns the value that's a fraction t of the way from a to b. The clamp only takes off rounding.
 pub inline fn between(a: F64, b: F64, t: F64) -> F64 {
   claim never_passes(result, a, b)
+  claim result.is_nan() or not (a.is_nan() or b.is_nan())
+  claim if is_in_range(a) and is_in_range(b) and 0.0 <= t <= 1.0 { not result.is_nan() }
 
+  proof if is_in_range(a) and is_in_range(b) { floats.difference_is_finite(b, a) }
   (a + t * (b - a)).clamp(lesser(a, b), greater(a, b))
 }
 
@@ -24,14 +28,19 @@ spec fn never_passes(value: F64, a: F64, b: F64) -> Bool {
 // since it could overflow on a later axis, where a clamp would hide that.
 inline fn beyond(a: F64, b: F64, t: F64) -> F64 {
   value = a + t * (b - a)
-  if axis.is_in_range(value) { value } else { F64.nan() }
+  if is_in_range(value) { value } else { F64.nan() }
 }
 
 // How much a grid point's slope owes to a cell and to the cell on the point's other side.
 pub data Weights { own: F64, other: F64 }
 
+// `other` may be infinite, beside a cell that's far wider.
+pub spec fn Weights.are_sound(self) -> Bool { 1.0 <= @own <= 2.0 and @other >= 0.0 }
+
 // These make the slope Fritsch and Butland's weighted harmonic mean of the two cells', as in PCHIP.
 pub fn Weights.new(own_width: F64, other_width: F64) -> Weights {
+  claim if 0.0 < own_width <= 2e300 and 0.0 < other_width <= 2e300 { result.are_sound() }
+
   share = other_width / (own_width + other_width)
   Weights { own: 1.0 + share, other: (2.0 - share) * (other_width / own_width) }
 }
@@ -39,12 +48,20 @@ pub fn Weights.new(own_width: F64, other_width: F64) -> Weights {
 // Returns the Bezier control value beside `start`, in the cell from `start` to `end`. `outer` is
 // the value on start's other side.
 pub inline fn control(outer: F64, start: F64, end: F64, weights: Weights) -> F64 {
+  spec is_sound = is_in_range(outer) and is_in_range(start) and is_in_range(end)
   claim never_passes(result, start, end)
+  claim if is_sound and weights.are_sound() { not result.is_nan() }
+
+  proof if is_sound {
+    floats.difference_is_finite(end, start)
+    floats.difference_is_finite(start, outer)
+  }
 
   // At a peak, a trough or the edge of a plateau, the curve has to leave level.
   (rise, outer_rise) = (end - start, start - outer)
   carries_on = lesser(rise, outer_rise) > 0.0 or greater(rise, outer_rise) < 0.0
   fraction = outer_rise / (weights.own * outer_rise + weights.other * rise)
+  prove if is_sound and weights.are_sound() and carries_on { 0.0 <= fraction <= 1.0 }
   between(start, end, if carries_on { fraction } else { 0.0 })
 }
 
@@ -54,14 +71,30 @@ pub inline fn end_control(start: F64, end: F64) -> F64 { between(start, end, 1.0
 // A Bezier curve from `start` at 0 to `end` at 1, with a control value near each.
 pub data Cubic { start: F64, near_start: F64, near_end: F64, end: F64 }
 
+pub spec fn Cubic.is_in_range(self) -> Bool {
+  is_in_range(@start) and is_in_range(@near_start) and is_in_range(@near_end) and is_in_range(@end)
+}
+
 // Returns the value at a t from 0 to 1. The clamp only takes off rounding.
 pub inline fn Cubic.at(self, t: F64) -> F64 {
   spec four = [@start, @near_start, @near_end, @end]
   claim not four.all(value => result > value) and not four.all(value => result < value)
+  claim if t != 0.0 and four.any(value => value.is_nan()) { result.is_nan() }
+  claim if @is_in_range() and 0.0 <= t <= 1.0 { not result.is_nan() }
 
   if t == 0.0 { return @start }
 
   s = 1.0 - t
+  proof if @is_in_range() and 0.0 <= t <= 1.0 {
+    floats.difference_is_finite(@near_start, @start)
+    floats.difference_is_finite(@near_end, @start)
+    floats.difference_is_finite(@end, @start)
+    floats.a_part_is_no_larger(s, @near_start - @start)
+    floats.a_part_is_no_larger(t, @near_end - @start)
+    floats.a_part_is_no_larger(t * t * t, @end - @start)
+    floats.sum_is_finite(s * (@near_start - @start), t * (@near_end - @start))
+  }
+
   pull = 3.0 * s * t * (s * (@near_start - @start) + t * (@near_end - @start))
   low = lesser(lesser(@start, @end), lesser(@near_start, @near_end))
   high = greater(greater(@start, @end), greater(@near_start, @near_end))
