@@ -10,10 +10,13 @@
 // each axis, whose crossings an inverse lookup can count. Running PCHIP on one axis's results to
 // fold the next, as is usual, would give a cubic only along the last.
 
+part proofs/cell
+
 import ./axis { Axis, Position }
 import ./curve { Cubic, Weights }
 import ./grid { Grid, offset_of, stride_of }
 import ./profile { Arc }
+import ./surface { Query, control_beside, weights_of }
 
 // How many layers an axis has in the net.
 table Shape | width: Size {
@@ -37,6 +40,13 @@ spec fn are_at_anchor(spans: [Span]) -> Bool {
   every span in spans { span.fraction == 0.0 and span.layer_size > 0 }
 }
 
+// Says that the net has been gathered for a query, and hasn't been used up.
+pub spec fn Cell.holds(self, query: Query) -> Bool {
+  @spans.size == query.rank()
+    and (every k in 0..query.rank() { is_span_of(@spans[k], query, k) })
+    and has_controls(@net, query, query.rank())
+}
+
 pub fn Cell.new(grid: Grid) -> Cell {
   var size = 1
   for each_axis in grid.axes {
@@ -52,7 +62,13 @@ pub fn Cell.new(grid: Grid) -> Cell {
 
 // Fills the net for a position on each axis.
 pub fn Cell.gather(edit self, grid: Grid, positions: [Position]) {
+  spec query = Query { grid, positions }
   require positions.size == @spans.size, positions.size == grid.axes.size
+  proved require every k in 0..min(positions.size, grid.axes.size) {
+    grid.axes[k].has(positions[k])
+  }
+
+  claim @holds(query)
   claim if (every position in positions { position.fraction == 0.0 }) { @is_at_anchor() }
   claim every indexes: [Int] {
     if are_anchors(indexes, positions) { grid.stores(indexes, @anchor_value()) }
@@ -72,6 +88,10 @@ pub fn Cell.gather(edit self, grid: Grid, positions: [Position]) {
       if are_anchors(indexes, positions) { origin == offset_of(grid.axes, indexes, k) }
     }
 
+    invariant size == net_size(query, k) and are_offsets(@offsets, origin, query, k)
+    invariant every j in 0..k { is_span_of(@spans[j], query, j) }
+
+    spec before = @offsets
     Position { anchor, far, fraction } = position
     along = grid.axes[k]
     shape = shape_at(along, position)
@@ -85,16 +105,33 @@ pub fn Cell.gather(edit self, grid: Grid, positions: [Position]) {
       @add_layer(3, size, ((along.next_out(far, anchor) else anchor) - anchor) * stride)
     }
 
+    prove has_layer(@offsets, query, k, 1)
+    prove has_layer(@offsets, query, k, 2)
+    prove has_layer(@offsets, query, k, 3)
+    prove every i in 0..min(size, @offsets.size) { @offsets[i] == before[i] }
+    proof adding_an_axis(before, @offsets, origin, query, k)
     origin += anchor * stride
     stride *= along.points.size
     size *= shape.width
   }
 
-  for i in 0..size { @net[i] = grid.values[origin + @offsets[i]] }
+  for i in 0..size {
+    invariant i <= @net.size and i <= @offsets.size
+    invariant every j in 0..i { is_gathered(@net[j], grid, origin + @offsets[j]) }
+
+    @net[i] = grid.values[origin + @offsets[i]]
+  }
+
+  proof gathering(@net, @offsets, origin, query)
   for k, span in @spans {
+    invariant has_controls(@net, query, k)
+
+    spec before = @net
     if span.shape == :curved {
       place_controls(edit @net[..size], span.layer_size, grid.axes[k], positions[k])
     }
+
+    proof placing_controls(before, @net, query, k)
   }
 }
 
@@ -111,7 +148,10 @@ fn shape_at(along: Axis, position: Position) -> Shape {
 
 // Sets a layer's offsets to those of layer 0, moved by `step` in the grid's values.
 inline fn Cell.add_layer(edit self, layer: Size, layer_size: Size, step: Int) {
-  proved require layer > 0
+  proved require layer > 0, layer_size > 0
+  claim is_moved(@offsets, layer, layer_size, step)
+  claim @offsets.size == old @offsets.size
+  claim every i in 0..layer * layer_size { @offsets[i] == (old @offsets)[i] }
 
   for i in 0..layer_size { @offsets[layer * layer_size + i] = @offsets[i] + step }
 }
@@ -120,13 +160,22 @@ inline fn Cell.add_layer(edit self, layer: Size, layer_size: Size, step: Int) {
 simd fn place_controls(edit net: [F64], size: Size, along: Axis, position: Position) {
   require net.size > 0
   claim identical(net[0], old net[0])
+  claim are_placed(old net, net, size, along, position)
 
   at_anchor = weights_at(along, position.anchor, position.far)
   at_far = weights_at(along, position.far, position.anchor)
   half = 2 * size
+  spec var done = 0
   for at in 0..net.size by 2 * half {
+    invariant at == done * (4 * size)
+    invariant every i in at..net.size { identical(net[i], (old net)[i]) }
+    invariant every block in 0..done {
+      is_placed(old net, net, block * (4 * size), size, at_anchor, at_far)
+    }
+
     edit block = net[at..at + 2 * half]
     place_pair(block[..half], edit block[half..], at_anchor, at_far)
+    spec done += 1
   }
 }
 
@@ -139,6 +188,9 @@ inline fn place_pair(inner: [F64], edit outer: [F64], at_anchor: Weights?, at_fa
 
 inline fn place_layer(edit outers: [F64], starts: [F64], ends: [F64], weights: Weights?) {
   require starts.size == outers.size, ends.size == outers.size
+  claim every i in 0..outers.size {
+    identical(outers[i], control_beside((old outers)[i], starts[i], ends[i], weights))
+  }
 
   if weights is some(both) {
     for i in 0..outers.size {
@@ -150,6 +202,8 @@ inline fn place_layer(edit outers: [F64], starts: [F64], ends: [F64], weights: W
 }
 
 fn weights_at(along: Axis, point: Size, across: Size) -> Weights? {
+  claim identical(result, weights_of(along, point, across))
+
   outer = try along.next_out(point, across)
   x = along.points[point]
   Weights.new((along.points[across] - x).abs(), (along.points[outer] - x).abs())

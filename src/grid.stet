@@ -72,6 +72,11 @@ pub spec fn Grid.is_point(self, indexes: [Int], point: [F64]) -> Bool {
   }
 }
 
+// Returns the value at a grid point.
+pub spec fn Grid.stored(self, indexes: [Int]) -> F64 {
+  @values.get(offset_of(@axes, indexes, indexes.size)) else 0.0
+}
+
 // Says that the grid has just these bits at a grid point.
 pub spec fn Grid.stores(self, indexes: [Int], value: F64) -> Bool {
   at = offset_of(@axes, indexes, indexes.size)

@@ -18,6 +18,13 @@ pub fn Solver.new(grid: Grid, along: Size) -> Solver {
   Solver { along, positions, cell: Cell.new(grid), profile: Profile.new() }
 }
 
+// Says that every axis has a position, except the one that's solved along.
+spec fn Solver.is_located(self, grid: Grid) -> Bool {
+  every k in 0..min(@positions.size, grid.axes.size) {
+    k == @along or grid.axes[k].has(@positions[k])
+  }
+}
+
 pub fn Solver.solve(edit self, grid: Grid, point: [F64], wanted: F64) -> Solution {
   var raised: Flags = if wanted.is_nan() { flags.refused } else { 0 }
   for k, each_axis in grid.axes {
@@ -51,6 +58,9 @@ pub fn Solver.solve(edit self, grid: Grid, point: [F64], wanted: F64) -> Solutio
 // Follows the curve along the whole axis, since a second answer could be in any cell. Returns false
 // if another axis is extended so far that part of the curve is out of range.
 fn Solver.trace(edit self, grid: Grid) -> Bool {
+  proved require @is_located(grid)
+  claim @is_located(grid)
+
   xs = grid.axes[@along].points
 
   // An axis with one point has no cells, but still needs its value.
@@ -71,6 +81,9 @@ fn Solver.trace(edit self, grid: Grid) -> Bool {
 // Extends the curve past each end, unless it would cross the wanted value so far out that a lookup
 // is refused. No coordinate there gives that value, so it isn't an answer.
 fn Solver.extend_ends(edit self, grid: Grid, wanted: F64) {
+  proved require @is_located(grid)
+  claim @is_located(grid)
+
   @profile.extend_ends()
   if @profile.first_crossing(wanted) is some(x) and @is_refused_at(grid, x) {
     @profile.drop_first()
@@ -81,6 +94,9 @@ fn Solver.extend_ends(edit self, grid: Grid, wanted: F64) {
 
 // Says whether a lookup would be refused at x, with the other coordinates where they are.
 fn Solver.is_refused_at(edit self, grid: Grid, x: F64) -> Bool {
+  proved require @is_located(grid)
+  claim @is_located(grid)
+
   along = grid.axes[@along]
   if along.flags_at(x) == flags.refused { return true }
 

@@ -27,6 +27,7 @@ pub fn Reader.read(edit self, grid: Grid, point: [F64], edit slopes: [F64]) -> R
 
   for k, along in grid.axes {
     invariant every j in 0..k { is_anchored(@positions[j], grid.axes[j], point[j]) }
+    invariant every j in 0..k { grid.axes[j].has(@positions[j]) }
 
     @positions[k] = along.locate(point[k])
   }
