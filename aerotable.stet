@@ -69,6 +69,7 @@ export fn Table.lookup(self, points: [F64], edit readings: [Reading], edit slope
 
 spec fn keeps_rules(reading: Reading, stored: Grid, point: [F64]) -> Bool {
   lookup.is_flagged_rightly(reading, stored.axes, point)
+    and lookup.is_on_surface(reading, stored, point)
     and lookup.is_exact_on_grid(reading, stored, point)
 }
 

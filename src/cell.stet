@@ -10,7 +10,7 @@
 // each axis, whose crossings an inverse lookup can count. Running PCHIP on one axis's results to
 // fold the next, as is usual, would give a cubic only along the last.
 
-part proofs/cell
+part proofs/cell, proofs/fold
 
 import ./axis { Axis, Position }
 import ./curve { Cubic, Weights }
@@ -31,14 +31,6 @@ data Span { shape: Shape = :level, layer_size: Size = 1, fraction: F64 = 0.0, ru
 // Scratch space, which is made once for a batch.
 pub type Cell { spans: List<Span>, offsets: List<Int>, net: List<F64> }
   claim @offsets.size > 0 and @offsets[0] == 0 and @net.size > 0
-
-// Says that the gathered positions are a grid point, so that there's nothing to interpolate.
-pub spec fn Cell.is_at_anchor(self) -> Bool { are_at_anchor(@spans) }
-pub spec fn Cell.anchor_value(self) -> F64 { @net[0] }
-
-spec fn are_at_anchor(spans: [Span]) -> Bool {
-  every span in spans { span.fraction == 0.0 and span.layer_size > 0 }
-}
 
 // Says that the net has been gathered for a query, and hasn't been used up.
 pub spec fn Cell.holds(self, query: Query) -> Bool {
@@ -69,26 +61,11 @@ pub fn Cell.gather(edit self, grid: Grid, positions: [Position]) {
   }
 
   claim @holds(query)
-  claim if (every position in positions { position.fraction == 0.0 }) { @is_at_anchor() }
-  claim every indexes: [Int] {
-    if are_anchors(indexes, positions) { grid.stores(indexes, @anchor_value()) }
-  }
 
   var size = 1, stride = 1, origin = 0
   for k, position in positions {
-    invariant size > 0
-      and @offsets.size > 0
-      and @offsets[0] == 0
-      and stride == stride_of(grid.axes, k)
-    invariant every j in 0..k {
-      identical(@spans[j].fraction, positions[j].fraction) and @spans[j].layer_size > 0
-    }
-
-    invariant every indexes: [Int] {
-      if are_anchors(indexes, positions) { origin == offset_of(grid.axes, indexes, k) }
-    }
-
-    invariant size == net_size(query, k) and are_offsets(@offsets, origin, query, k)
+    invariant size == net_size(query, k) and stride == stride_of(grid.axes, k)
+    invariant @offsets.size > 0 and @offsets[0] == 0 and are_offsets(@offsets, origin, query, k)
     invariant every j in 0..k { is_span_of(@spans[j], query, j) }
 
     spec before = @offsets
@@ -135,11 +112,6 @@ pub fn Cell.gather(edit self, grid: Grid, positions: [Position]) {
   }
 }
 
-pub spec fn are_anchors(indexes: [Int], positions: [Position]) -> Bool {
-  indexes.size == positions.size
-    and every k in 0..positions.size { indexes[k] == positions[k].anchor }
-}
-
 // An extension is straight, whatever the axis's curve.
 fn shape_at(along: Axis, position: Position) -> Shape {
   if position.far == position.anchor { return :level }
@@ -159,7 +131,6 @@ inline fn Cell.add_layer(edit self, layer: Size, layer_size: Size, step: Int) {
 // Replaces an axis's outer layers with control values. Most of a smooth lookup's time goes here.
 simd fn place_controls(edit net: [F64], size: Size, along: Axis, position: Position) {
   require net.size > 0
-  claim identical(net[0], old net[0])
   claim are_placed(old net, net, size, along, position)
 
   at_anchor = weights_at(along, position.anchor, position.far)
@@ -210,19 +181,32 @@ fn weights_at(along: Axis, point: Size, across: Size) -> Weights? {
 }
 
 // Returns the value at the gathered positions, and uses up the net.
-pub fn Cell.value(edit self) -> F64 {
-  claim if (old self).is_at_anchor() { identical(result, (old self).anchor_value()) }
+pub fn Cell.value(edit self, query: ProofOnly<Query>) -> F64 {
+  proved require @holds(query)
+  claim identical(result, query.value())
+
+  proof {
+    starting_to_fold(@net, query)
+    folding_axes(@net, @spans, query, 0, query.anchors())
+    having_folded(after_folds(@net, @spans), query, query.anchors())
+  }
 
   fold_all(edit @net, @spans)
 }
 
 // Does the same as `value`, and also writes the slope along each axis.
-pub fn Cell.value_and_slopes(edit self, edit slopes: [F64]) -> F64 {
-  claim if (old self).is_at_anchor() { identical(result, (old self).anchor_value()) }
+pub fn Cell.value_and_slopes(edit self, edit slopes: [F64], query: ProofOnly<Query>) -> F64 {
+  proved require @holds(query)
+  claim identical(result, query.value())
 
+  proof starting_to_fold(@net, query)
   for k, span in reverse @spans {
+    invariant is_folded(@net, query, k, query.anchors())
+
+    spec before = @net
     if span.shape == :level {
       slopes[k] = 0.0
+      proof folding_an_axis(before, @net, span, query, k, query.anchors())
       continue
     }
 
@@ -230,8 +214,10 @@ pub fn Cell.value_and_slopes(edit self, edit slopes: [F64]) -> F64 {
     // Dividing comes last, so that a slope too steep for a double is infinite and not NaN.
     fold_with_rates(edit @net, span)
     slopes[k] = fold_all(edit @net[span.layer_size..], @spans[..k]) / span.run
+    proof folding_an_axis(before, @net, span, query, k, query.anchors())
   }
 
+  proof having_folded(@net, query, query.anchors())
   @net[0]
 }
 
@@ -250,11 +236,20 @@ pub fn Cell.arc_along(edit self, k: Size) -> Arc {
 }
 
 fn fold_all(edit net: [F64], spans: [Span]) -> F64 {
-  for span in reverse spans { fold(edit net, span) }
+  claim identical(net, after_folds(old net, spans)) and net.size > 0 and identical(result, net[0])
+
+  for k, span in reverse spans {
+    invariant identical(after_folds(net, spans[..k]), after_folds(old net, spans))
+
+    fold(edit net, span)
+  }
+
   net[0]
 }
 
 inline fn fold(edit net: [F64], span: Span) {
+  claim identical(net, after_fold(old net, span))
+
   (size, t) = (span.layer_size, span.fraction)
   if t == 0.0 { return }
 
@@ -267,6 +262,10 @@ inline fn fold(edit net: [F64], span: Span) {
 
 // Also leaves in layer 1 how fast each value changes with the fraction.
 inline fn fold_with_rates(edit net: [F64], span: Span) {
+  claim every i in 0..min(span.layer_size, net.size) {
+    identical(net[i], fold_at(old net, span, i))
+  }
+
   (size, t) = (span.layer_size, span.fraction)
   if span.shape == :curved {
     for i in 0..size {

@@ -49,7 +49,7 @@ export fn BadTable.message(self) -> Text {
 
 // The values are packed, with the first axis varying fastest.
 pub type Grid { pub readonly axes: List<Axis>, pub readonly values: List<F64> }
-  claim @axes.size > 0
+  claim @axes.size > 0 and @values.size == stride_of(@axes, @axes.size)
   claim every value in @values { axis.is_in_range(value) }
 
 // Returns the distance in the packed values between neighbors on axis k.
@@ -81,6 +81,14 @@ pub spec fn Grid.stored(self, indexes: [Int]) -> F64 {
 pub spec fn Grid.stores(self, indexes: [Int], value: F64) -> Bool {
   at = offset_of(@axes, indexes, indexes.size)
   0 <= at < @values.size and identical(@values[at], value)
+}
+
+pub proof fn has_a_value_at(grid: Grid, indexes: [Int]) {
+  require indexes.size == grid.axes.size
+  require every k in 0..indexes.size { 0 <= indexes[k] < grid.axes[k].points.size }
+  claim grid.stores(indexes, grid.stored(indexes))
+
+  offset_is_inside(grid.axes, indexes, indexes.size)
 }
 
 // Says that the indexes name a grid point of the caller's table.
@@ -165,6 +173,7 @@ pub fn Grid.new(specs: [AxisSpec], values: [F64], first: Int) -> Grid fails BadT
 
   if not is_within(specs, first, values.size) { fail :out_of_bounds }
   count = count_points(specs) else fail :too_large
+  proof copies_pack_alike(axes, specs, [], specs.size)
   packed = Grid { axes, values: pack(specs, values, first, count) }
   proof packing_makes_a_copy(packed, specs, values, first)
   packed

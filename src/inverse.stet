@@ -5,6 +5,7 @@ import ./cell { Cell }
 import ./flags { Flags }
 import ./grid { Grid }
 import ./profile { Profile }
+import ./surface { Query }
 
 // The lowest and highest coordinates that give a wanted value. They're the same unless the flags
 // have `several`, and they're NaN just when the flags have `refused`.
@@ -102,7 +103,7 @@ fn Solver.is_refused_at(edit self, grid: Grid, x: F64) -> Bool {
 
   @positions[@along] = along.locate(x)
   @cell.gather(grid, @positions)
-  @cell.value().is_nan()
+  @cell.value(proof_only(Query { grid, positions: @positions })).is_nan()
 }
 
 // Finds the wanted value on the curve, or the nearest one if the axis clamps.

@@ -4,6 +4,7 @@ import ./axis { Axis, Position }
 import ./cell { Cell }
 import ./flags { Flags }
 import ./grid { Grid }
+import ./surface { query_at, value_at }
 
 // The result for one query point. The value is NaN just when the flags have `refused`.
 pub data Reading { value: F64, flags: Flags }
@@ -20,26 +21,35 @@ pub fn Reader.new(grid: Grid) -> Reader {
 pub fn Reader.read(edit self, grid: Grid, point: [F64], edit slopes: [F64]) -> Reading {
   require point.size == grid.axes.size
   claim is_flagged_rightly(result, grid.axes, point)
+  claim is_on_surface(result, grid, point)
   claim is_exact_on_grid(result, grid, point)
+
+  prove every indexes: [Int] {
+    if grid.is_point(indexes, point) { grid.stores(indexes, value_at(grid, point)) }
+  } by {
+    if grid.is_point(indexes, point) {
+      surface.a_grid_point_has_its_stored_value(grid, point, indexes)
+    }
+  }
 
   raised = edge_flags(grid.axes, point)
   if flags.has(raised, flags.refused) { return refuse(raised, edit slopes) }
 
   for k, along in grid.axes {
-    invariant every j in 0..k { is_anchored(@positions[j], grid.axes[j], point[j]) }
-    invariant every j in 0..k { grid.axes[j].has(@positions[j]) }
+    invariant every j in 0..k { identical(@positions[j], grid.axes[j].locate(point[j])) }
 
     @positions[k] = along.locate(point[k])
   }
 
   @cell.gather(grid, @positions)
-  prove every indexes: [Int] {
-    if grid.is_point(indexes, point) {
-      cell.are_anchors(indexes, @positions) and @cell.is_at_anchor() and raised == 0
-    }
+  prove identical(@positions, query_at(grid, point).positions)
+  query: ProofOnly<surface.Query> = proof_only(query_at(grid, point))
+  value = if slopes.is_empty() {
+    @cell.value(query)
+  } else {
+    @cell.value_and_slopes(edit slopes, query)
   }
 
-  value = if slopes.is_empty() { @cell.value() } else { @cell.value_and_slopes(edit slopes) }
   if value.is_nan() { return refuse(raised, edit slopes) }  // It was extended out of range.
 
   Reading { value, flags: raised }
@@ -61,16 +71,19 @@ pub spec fn is_flagged_rightly(reading: Reading, axes: [Axis], point: [F64]) -> 
     })
 }
 
+// Says that unless an axis refuses the point, the reading is the surface's value there.
+pub spec fn is_on_surface(reading: Reading, grid: Grid, point: [F64]) -> Bool {
+  if point.size != grid.axes.size { return false }
+  if any k in 0..point.size { grid.axes[k].must_refuse(point[k]) } { return true }
+
+  value = value_at(grid, point)
+  if value.is_nan() { reading.value.is_nan() } else { identical(reading.value, value) }
+}
+
 // Says that if the point is a grid point, the reading is the stored value, with no flags.
 pub spec fn is_exact_on_grid(reading: Reading, grid: Grid, point: [F64]) -> Bool {
   every indexes: [Int] {
     if grid.is_point(indexes, point) { grid.stores(indexes, reading.value) and reading.flags == 0 }
-  }
-}
-
-spec fn is_anchored(position: Position, along: Axis, x: F64) -> Bool {
-  every i, point in along.points {
-    if point == x { position.anchor == i and position.fraction == 0.0 }
   }
 }
 

@@ -4,9 +4,11 @@
 // on every axis, and so has no offsets or scratch space. Rules about a value are proved of this
 // formula.
 
+part proofs/surface
+
 import ./axis { Axis, Position }
 import ./curve { Cubic, Weights }
-import ./grid { Grid }
+import ./grid { Grid, has_a_value_at }
 
 // A position on each axis of a grid.
 pub spec data Query { grid: Grid, positions: List<Position> }
@@ -75,4 +77,61 @@ pub spec fn weights_of(along: Axis, point: Int, across: Int) -> Weights? {
   if not (0 <= outer < xs.size and 0 <= point < xs.size and 0 <= across < xs.size) { return none }
 
   Weights.new((xs[across] - xs[point]).abs(), (xs[outer] - xs[point]).abs())
+}
+
+// Returns the value at these layers, once the axes from k on are folded. An axis whose fraction is
+// 0 has nothing to fold, and stays at its layer.
+pub spec fn Query.folded(self, k: Int, layers: [Int]) -> F64 {
+  require layers.size == @rank(), k >= 0
+  decreases @rank() - k
+
+  if k >= @rank() { return @control(@rank(), layers) }
+
+  t = @positions[k].fraction
+  if t == 0.0 { return @folded(k + 1, layers) }
+
+  start = @folded(k + 1, layers.with_item_at(k, 0))
+  end = @folded(k + 1, layers.with_item_at(k, 1))
+  if @width(k) < 4 { return curve.line_at(start, end, t) }
+
+  near_start = @folded(k + 1, layers.with_item_at(k, 2))
+  near_end = @folded(k + 1, layers.with_item_at(k, 3))
+  Cubic { start, near_start, near_end, end }.at(t)
+}
+
+// Returns layer 0 for every axis.
+pub spec fn Query.anchors(self) -> [Int] {
+  claim result.size == @rank() and every layer in result { layer == 0 }
+
+  range_list(0, @rank()).map(_ => 0)
+}
+
+pub spec fn Query.value(self) -> F64 { @folded(0, @anchors()) }
+
+pub spec fn query_at(grid: Grid, point: [F64]) -> Query {
+  require point.size == grid.axes.size
+  claim identical(result.grid, grid) and result.rank() == point.size
+  claim every k in 0..point.size {
+    identical(result.positions[k], grid.axes[k].locate(point[k]))
+  }
+
+  Query { grid, positions: range_list(0, point.size).map(k => grid.axes[k].locate(point[k])) }
+}
+
+// Returns what a lookup gives at a point that no axis refuses.
+pub spec fn value_at(grid: Grid, point: [F64]) -> F64 {
+  require point.size == grid.axes.size
+
+  query_at(grid, point).value()
+}
+
+pub proof fn a_grid_point_has_its_stored_value(grid: Grid, point: [F64], indexes: [Int]) {
+  require grid.is_point(indexes, point)
+  claim grid.stores(indexes, value_at(grid, point))
+
+  query = query_at(grid, point)
+  nothing_is_folded(query, 0)
+  anchors_are_kept(query, query.rank())
+  prove query.indexes(query.anchors()) == indexes
+  has_a_value_at(grid, indexes)
 }

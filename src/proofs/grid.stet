@@ -195,3 +195,12 @@ proof fn packing_makes_a_copy(packed: Grid, specs: [AxisSpec], values: [F64], fi
     }
   }
 }
+
+proof fn offset_is_inside(axes: [Axis], indexes: [Int], k: Int) {
+  require indexes.size == axes.size, 0 <= k <= axes.size
+  require every j in 0..axes.size { 0 <= indexes[j] < axes[j].points.size }
+  decreases k
+  claim 0 <= offset_of(axes, indexes, k) < stride_of(axes, k)
+
+  if k > 0 { offset_is_inside(axes, indexes, k - 1) }
+}
