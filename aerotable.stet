@@ -71,6 +71,7 @@ spec fn keeps_rules(reading: Reading, stored: Grid, point: [F64]) -> Bool {
   lookup.is_flagged_rightly(reading, stored.axes, point)
     and lookup.is_on_surface(reading, stored, point)
     and lookup.is_exact_on_grid(reading, stored, point)
+    and lookup.is_answered_within_corners(reading, stored, point)
 }
 
 // What `new` and `lookup` claim adds up to the rule in the caller's own terms.

@@ -23,7 +23,9 @@ pub fn Reader.read(edit self, grid: Grid, point: [F64], edit slopes: [F64]) -> R
   claim is_flagged_rightly(result, grid.axes, point)
   claim is_on_surface(result, grid, point)
   claim is_exact_on_grid(result, grid, point)
+  claim is_answered_within_corners(result, grid, point)
 
+  proof if surface.is_inside_or_clamped(grid.axes, point) { surface.never_overshoots(grid, point) }
   prove every indexes: [Int] {
     if grid.is_point(indexes, point) { grid.stores(indexes, value_at(grid, point)) }
   } by {
@@ -87,12 +89,23 @@ pub spec fn is_exact_on_grid(reading: Reading, grid: Grid, point: [F64]) -> Bool
   }
 }
 
+// Says that a point which is inside the table or clamped to it is never refused, and gets a value
+// within its cell's corners. One that's inside has no flags.
+pub spec fn is_answered_within_corners(reading: Reading, grid: Grid, point: [F64]) -> Bool {
+  if not surface.is_inside_or_clamped(grid.axes, point) { return true }
+
+  is_inside = every k in 0..point.size { not grid.axes[k].is_outside(point[k]) }
+  reading.flags == (if is_inside { 0 } else { flags.clamped })
+    and surface.is_within_corners(reading.value, grid, point)
+}
+
 fn edge_flags(axes: [Axis], point: [F64]) -> Flags {
   require point.size == axes.size
   claim flags.has(result, flags.clamped) == any k in 0..axes.size { axes[k].must_clamp(point[k]) }
   claim flags.has(result, flags.extended) == any k in 0..axes.size { axes[k].must_extend(point[k]) }
   claim flags.has(result, flags.refused) == any k in 0..axes.size { axes[k].must_refuse(point[k]) }
   claim (result == 0) == every k in 0..axes.size { not axes[k].is_outside(point[k]) }
+  claim result <= flags.clamped | flags.extended | flags.refused
 
   var raised: Flags = 0
   for at, along in axes {

@@ -6,8 +6,9 @@
 
 part proofs/surface
 
-import ./axis { Axis, Position }
+import ./axis { Axis, Position, is_in_range }
 import ./curve { Cubic, Weights }
+import ./floats
 import ./grid { Grid, has_a_value_at }
 
 // A position on each axis of a grid.
@@ -134,4 +135,43 @@ pub proof fn a_grid_point_has_its_stored_value(grid: Grid, point: [F64], indexes
   anchors_are_kept(query, query.rank())
   prove query.indexes(query.anchors()) == indexes
   has_a_value_at(grid, indexes)
+}
+
+// Says that no axis extends the point or refuses it.
+pub spec fn is_inside_or_clamped(axes: [Axis], point: [F64]) -> Bool {
+  point.size == axes.size and every k in 0..axes.size {
+    not axes[k].is_outside(point[k]) or axes[k].must_clamp(point[k])
+  }
+}
+
+// Says that the indexes are a corner of the point's cell. On an axis where the point is at a grid
+// point, or is clamped to one, only that one counts.
+pub spec fn is_corner(indexes: [Int], axes: [Axis], point: [F64]) -> Bool {
+  indexes.size == axes.size
+    and point.size == axes.size
+    and every k in 0..axes.size { is_beside(indexes[k], axes[k].points, point[k]) }
+}
+
+spec fn is_beside(i: Int, xs: [F64], x: F64) -> Bool {
+  0 <= i < xs.size and (i == 0 or xs[i - 1] < x) and (i == xs.size - 1 or x < xs[i + 1])
+}
+
+// Says that a value is a number, and is neither above all the corners of its cell nor below them
+// all.
+pub spec fn is_within_corners(value: F64, grid: Grid, point: [F64]) -> Bool {
+  (any indexes: [Int] {
+    is_corner(indexes, grid.axes, point) and grid.stored(indexes) <= value
+  })
+    and (any indexes: [Int] {
+      is_corner(indexes, grid.axes, point) and grid.stored(indexes) >= value
+    })
+}
+
+pub proof fn never_overshoots(grid: Grid, point: [F64]) {
+  require is_inside_or_clamped(grid.axes, point)
+  claim is_within_corners(value_at(grid, point), grid, point)
+
+  query = query_at(grid, point)
+  prove is_around(query, point)
+  folding_stays_within(query, point, 0, query.anchors())
 }

@@ -17,3 +17,113 @@ proof fn anchors_are_kept(query: Query, done: Int) {
 
   if done > 0 { anchors_are_kept(query, done - 1) }
 }
+
+proof fn weights_are_sound(along: Axis, point: Int, across: Int) {
+  require point != across
+  claim if weights_of(along, point, across) is some(weights) { weights.are_sound() }
+
+  (xs, outer) = (along.points, 2 * point - across)
+  if 0 <= outer < xs.size and 0 <= point < xs.size and 0 <= across < xs.size {
+    floats.difference_is_finite(xs[across], xs[point])
+    floats.difference_is_finite(xs[outer], xs[point])
+    prove xs[across] != xs[point] and xs[outer] != xs[point]
+  }
+}
+
+spec fn is_between(value: F64, a: F64, b: F64) -> Bool { a <= value <= b or b <= value <= a }
+
+proof fn control_is_between(
+  outer: F64,
+  start: F64,
+  end: F64,
+  along: Axis,
+  point: Int,
+  across: Int,
+) {
+  require is_in_range(outer), is_in_range(start), is_in_range(end), point != across
+  claim is_between(control_beside(outer, start, end, weights_of(along, point, across)), start, end)
+
+  weights_are_sound(along, point, across)
+}
+
+proof fn controls_are_in_range(query: Query, done: Int, layers: [Int]) {
+  spec k = done - 1
+
+  require query.has(layers), 0 <= done <= query.rank()
+  decreases done
+
+  claim is_in_range(query.control(done, layers))
+  claim if done > 0 and layers[k] >= 2 {
+    start = query.control(k, layers.with_item_at(k, 0))
+    end = query.control(k, layers.with_item_at(k, 1))
+    is_between(query.control(done, layers), start, end)
+  }
+
+  if done > 0 {
+    controls_are_in_range(query, k, layers)
+    if layers[k] >= 2 {
+      controls_are_in_range(query, k, layers.with_item_at(k, 0))
+      controls_are_in_range(query, k, layers.with_item_at(k, 1))
+      here = query.control(k, layers)
+      start = query.control(k, layers.with_item_at(k, 0))
+      end = query.control(k, layers.with_item_at(k, 1))
+      Position { anchor, far, .. } = query.positions[k]
+      control_is_between(here, start, end, query.grid.axes[k], anchor, far)
+      control_is_between(here, end, start, query.grid.axes[k], far, anchor)
+    }
+  }
+}
+
+// Says that on each axis, the grid points that a query gives any weight to are beside the point.
+spec fn is_around(query: Query, point: [F64]) -> Bool {
+  point.size == query.rank() and every k in 0..query.rank() {
+    Position { anchor, far, fraction } = query.positions[k]
+    xs = query.grid.axes[k].points
+    0.0 <= fraction <= 1.0
+      and is_beside(anchor, xs, point[k])
+      and (fraction == 0.0 or is_beside(far, xs, point[k]))
+  }
+}
+
+// Says that these layers have a part in the query's value.
+spec fn are_used(layers: [Int], query: Query) -> Bool {
+  query.has(layers)
+    and every k in 0..query.rank() { layers[k] == 0 or query.positions[k].fraction != 0.0 }
+}
+
+proof fn controls_stay_within(query: Query, point: [F64], done: Int, layers: [Int]) {
+  require is_around(query, point), are_used(layers, query), 0 <= done <= query.rank()
+  require every k in done..query.rank() { layers[k] < 2 }
+  decreases done
+  claim is_within_corners(query.control(done, layers), query.grid, point)
+
+  k = done - 1
+  controls_are_in_range(query, done, layers)
+  if done == 0 {
+    prove is_corner(query.indexes(layers), query.grid.axes, point)
+  } else if layers[k] < 2 {
+    controls_stay_within(query, point, k, layers)
+  } else {
+    controls_stay_within(query, point, k, layers.with_item_at(k, 0))
+    controls_stay_within(query, point, k, layers.with_item_at(k, 1))
+  }
+}
+
+proof fn folding_stays_within(query: Query, point: [F64], k: Int, layers: [Int]) {
+  require is_around(query, point), are_used(layers, query), 0 <= k <= query.rank()
+  decreases query.rank() - k
+  claim is_within_corners(query.folded(k, layers), query.grid, point)
+
+  if k == query.rank() {
+    controls_stay_within(query, point, k, layers)
+  } else if query.positions[k].fraction == 0.0 {
+    folding_stays_within(query, point, k + 1, layers)
+  } else {
+    folding_stays_within(query, point, k + 1, layers.with_item_at(k, 0))
+    folding_stays_within(query, point, k + 1, layers.with_item_at(k, 1))
+    if query.width(k) == 4 {
+      folding_stays_within(query, point, k + 1, layers.with_item_at(k, 2))
+      folding_stays_within(query, point, k + 1, layers.with_item_at(k, 3))
+    }
+  }
+}
