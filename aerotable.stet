@@ -48,6 +48,12 @@ export fn Table.lookup(self, points: [F64], edit readings: [Reading], edit slope
     }
   }
 
+  claim if succeeds {
+    every flag in flags.all {
+      flags.has(result, flag) == any reading in readings { flags.has(reading.flags, flag) }
+    }
+  }
+
   rank = @grid.axes.size
   if not has_rows(points, readings.size, rank) { fail :wrong_points_size }
   if not slopes.is_empty() and slopes.size != points.size { fail :wrong_slopes_size }
@@ -57,6 +63,10 @@ export fn Table.lookup(self, points: [F64], edit readings: [Reading], edit slope
   for i in 0..readings.size {
     invariant every j in 0..i {
       keeps_rules(readings[j], @grid, points[j * rank..(j + 1) * rank])
+    }
+
+    invariant every flag in flags.all {
+      flags.has(raised, flag) == any j in 0..i { flags.has(readings[j].flags, flag) }
     }
 
     point = points[i * rank..(i + 1) * rank]
@@ -107,6 +117,23 @@ export fn Table.solve(
       and points.size == solutions.size * axis_count
       and wanted.size == solutions.size)
   claim if fails { identical(solutions, old solutions) }
+  claim if succeeds {
+    every i, solution in solutions {
+      solves_rightly(
+        solution,
+        @grid,
+        along,
+        points[i * axis_count..(i + 1) * axis_count],
+        wanted[i],
+      )
+    }
+  }
+
+  claim if succeeds {
+    every flag in flags.all {
+      flags.has(result, flag) == any solution in solutions { flags.has(solution.flags, flag) }
+    }
+  }
 
   rank = @grid.axes.size
   if not 0 <= along < rank { fail :no_such_axis }
@@ -115,11 +142,30 @@ export fn Table.solve(
 
   var solver = Solver.new(@grid, along), raised: Flags = 0
   for i in 0..solutions.size {
+    invariant solver.along == along
+    invariant every j in 0..i {
+      solves_rightly(solutions[j], @grid, along, points[j * rank..(j + 1) * rank], wanted[j])
+    }
+
+    invariant every flag in flags.all {
+      flags.has(raised, flag) == any j in 0..i { flags.has(solutions[j].flags, flag) }
+    }
+
     solutions[i] = solver.solve(@grid, points[i * rank..(i + 1) * rank], wanted[i])
     raised |= solutions[i].flags
   }
 
   raised
+}
+
+spec fn solves_rightly(
+  solution: Solution,
+  stored: Grid,
+  along: Size,
+  point: [F64],
+  wanted: F64,
+) -> Bool {
+  inverse.is_flagged_rightly(solution, stored.axes, along, point, wanted)
 }
 
 fn has_rows(numbers: [F64], count: Size, rank: Size) -> Bool {

@@ -20,4 +20,6 @@ export const several: Flags = 8
 // No coordinate gives the wanted value. This comes with `clamped` or `refused`.
 export const unreachable: Flags = 16
 
+pub const all = [clamped, extended, refused, several, unreachable]
+
 pub fn has(flags: Flags, flag: Flags) -> Bool { (flags & flag) != 0 }

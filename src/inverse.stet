@@ -12,9 +12,16 @@ import ./surface { Query }
 pub data Solution { lowest: F64, highest: F64, flags: Flags }
 
 // Scratch space, which is made once for a batch.
-pub type Solver { along: Size, positions: List<Position>, cell: Cell, profile: Profile }
+pub type Solver {
+  pub readonly along: Size,
+  positions: List<Position>,
+  cell: Cell,
+  profile: Profile,
+}
 
 pub fn Solver.new(grid: Grid, along: Size) -> Solver {
+  claim result.along == along
+
   positions = List.filled(grid.axes.size, Position { anchor: 0, far: 0, fraction: 0.0 })
   Solver { along, positions, cell: Cell.new(grid), profile: Profile.new() }
 }
@@ -27,11 +34,12 @@ spec fn Solver.is_located(self, grid: Grid) -> Bool {
 }
 
 pub fn Solver.solve(edit self, grid: Grid, point: [F64], wanted: F64) -> Solution {
-  var raised: Flags = if wanted.is_nan() { flags.refused } else { 0 }
-  for k, each_axis in grid.axes {
-    if k != @along { raised |= each_axis.flags_at(point[k]) }
-  }
+  require point.size == grid.axes.size, @along < grid.axes.size
+  claim @along == old @along
+  claim is_flagged_rightly(result, grid.axes, @along, point, wanted)
 
+  var raised = other_flags(grid.axes, @along, point)
+  if wanted.is_nan() { raised |= flags.refused }
   if flags.has(raised, flags.refused) { return refusal(raised) }
 
   for k, each_axis in grid.axes {
@@ -56,11 +64,72 @@ pub fn Solver.solve(edit self, grid: Grid, point: [F64], wanted: F64) -> Solutio
   Solution { ..found, flags: found.flags | raised }
 }
 
+// Says that a solution is flagged as the other axes' policies demand, and that its own axis adds a
+// flag only for the reason that the flag stands for.
+pub spec fn is_flagged_rightly(
+  solution: Solution,
+  axes: [Axis],
+  along: Size,
+  point: [F64],
+  wanted: F64,
+) -> Bool {
+  if point.size != axes.size or along >= axes.size { return false }
+
+  Solution { lowest, highest, flags: raised } = solution
+  own = axes[along]
+  is_refused = flags.has(raised, flags.refused)
+  is_unreachable = flags.has(raised, flags.unreachable)
+  is_beyond = not is_refused and (own.is_outside(lowest) or own.is_outside(highest))
+  must_refuse = wanted.is_nan() or another_refuses(axes, along, point)
+
+  (every k in 0..axes.size {
+    if k != along and axes[k].is_outside(point[k]) { raised != 0 }
+  })
+    and flags.has(raised, flags.clamped)
+      == (another_clamps(axes, along, point) or (is_unreachable and not is_refused))
+    and flags.has(raised, flags.extended) == (another_extends(axes, along, point) or is_beyond)
+    and (is_refused or not must_refuse)
+    and (is_refused or not is_unreachable or own.edge == :clamp)
+    and (not is_refused or (lowest.is_nan() and highest.is_nan()))
+}
+
+pub spec fn another_clamps(axes: [Axis], along: Size, point: [F64]) -> Bool {
+  any k in 0..min(axes.size, point.size) { k != along and axes[k].must_clamp(point[k]) }
+}
+
+pub spec fn another_extends(axes: [Axis], along: Size, point: [F64]) -> Bool {
+  any k in 0..min(axes.size, point.size) { k != along and axes[k].must_extend(point[k]) }
+}
+
+pub spec fn another_refuses(axes: [Axis], along: Size, point: [F64]) -> Bool {
+  any k in 0..min(axes.size, point.size) { k != along and axes[k].must_refuse(point[k]) }
+}
+
+// Applies the edge policies of every axis but the one that's solved along.
+fn other_flags(axes: [Axis], along: Size, point: [F64]) -> Flags {
+  require point.size == axes.size
+  claim flags.has(result, flags.clamped) == another_clamps(axes, along, point)
+  claim flags.has(result, flags.extended) == another_extends(axes, along, point)
+  claim flags.has(result, flags.refused) == another_refuses(axes, along, point)
+  claim result <= flags.clamped | flags.extended | flags.refused
+
+  var raised: Flags = 0
+  for k, each_axis in axes {
+    invariant flags.has(raised, flags.clamped) == another_clamps(axes[..k], along, point)
+    invariant flags.has(raised, flags.extended) == another_extends(axes[..k], along, point)
+    invariant flags.has(raised, flags.refused) == another_refuses(axes[..k], along, point)
+
+    if k != along { raised |= each_axis.flags_at(point[k]) }
+  }
+
+  raised
+}
+
 // Follows the curve along the whole axis, since a second answer could be in any cell. Returns false
 // if another axis is extended so far that part of the curve is out of range.
 fn Solver.trace(edit self, grid: Grid) -> Bool {
   proved require @is_located(grid)
-  claim @is_located(grid)
+  claim @is_located(grid) and @along == old @along
 
   xs = grid.axes[@along].points
 
@@ -83,7 +152,7 @@ fn Solver.trace(edit self, grid: Grid) -> Bool {
 // is refused. No coordinate there gives that value, so it isn't an answer.
 fn Solver.extend_ends(edit self, grid: Grid, wanted: F64) {
   proved require @is_located(grid)
-  claim @is_located(grid)
+  claim @is_located(grid) and @along == old @along
 
   @profile.extend_ends()
   if @profile.first_crossing(wanted) is some(x) and @is_refused_at(grid, x) {
@@ -96,7 +165,7 @@ fn Solver.extend_ends(edit self, grid: Grid, wanted: F64) {
 // Says whether a lookup would be refused at x, with the other coordinates where they are.
 fn Solver.is_refused_at(edit self, grid: Grid, x: F64) -> Bool {
   proved require @is_located(grid)
-  claim @is_located(grid)
+  claim @is_located(grid) and @along == old @along
 
   along = grid.axes[@along]
   if along.flags_at(x) == flags.refused { return true }
