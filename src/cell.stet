@@ -223,16 +223,52 @@ pub fn Cell.value_and_slopes(edit self, edit slopes: [F64], query: ProofOnly<Que
 
 // Folds every axis but one, and returns the curve across the cell along that one. Its ends are
 // exactly what `value` gives at those grid points. This uses up the net.
-pub fn Cell.arc_along(edit self, k: Size) -> Arc {
+pub fn Cell.arc_along(edit self, k: Size, query: ProofOnly<Query>) -> Arc {
+  proved require @holds(query), k < query.rank(), query.positions[k].fraction == 0.0
+  claim identical(result, arc_of(query, k))
+
   Span { shape, layer_size, .. } = @spans[k]
+  proof {
+    starting_to_fold(@net, query)
+    folding_axes(@net, @spans[k + 1..], query, k + 1, query.anchors())
+  }
+
   _ = fold_all(edit @net, @spans[k + 1..])
-  for layer in 0..shape.width { _ = fold_all(edit @net[layer * layer_size..], @spans[..k]) }
+  spec layers = @net
+  for layer in 0..shape.width {
+    invariant every i in layer * layer_size..@net.size { identical(@net[i], layers[i]) }
+    invariant every done in 0..layer {
+      done * layer_size < @net.size
+        and identical(@net[done * layer_size], query.layer_value(k, done))
+    }
+
+    proof if layer * layer_size < @net.size {
+      prove identical(@net[layer * layer_size..], layers[layer * layer_size..])
+      folding_a_layer(layers, @spans[..k], query, k, layer)
+    }
+
+    _ = fold_all(edit @net[layer * layer_size..], @spans[..k])
+  }
 
   match shape {
     :level => :straight(@net[0], @net[0])
     :straight => :straight(@net[0], @net[layer_size])
     :curved => :curved(cubic_from(@net, 0, layer_size))
   }
+}
+
+pub spec fn arc_of(query: Query, k: Size) -> Arc {
+  require k < query.rank()
+
+  (start, end) = (query.layer_value(k, 0), query.layer_value(k, min(query.width(k) - 1, 1)))
+  if query.width(k) < 4 { return :straight(start, end) }
+
+  :curved(Cubic {
+    start,
+    near_start: query.layer_value(k, 2),
+    near_end: query.layer_value(k, 3),
+    end,
+  })
 }
 
 fn fold_all(edit net: [F64], spans: [Span]) -> F64 {

@@ -23,3 +23,12 @@ export const unreachable: Flags = 16
 pub const all = [clamped, extended, refused, several, unreachable]
 
 pub fn has(flags: Flags, flag: Flags) -> Bool { (flags & flag) != 0 }
+
+pub proof fn union_has_both(a: Flags, b: Flags) {
+  claim has(a | b, clamped) == (has(a, clamped) or has(b, clamped))
+  claim has(a | b, extended) == (has(a, extended) or has(b, extended))
+  claim has(a | b, refused) == (has(a, refused) or has(b, refused))
+  claim has(a | b, several) == (has(a, several) or has(b, several))
+  claim has(a | b, unreachable) == (has(a, unreachable) or has(b, unreachable))
+  claim ((a | b) == 0) == (a == 0 and b == 0)
+}

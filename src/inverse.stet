@@ -4,8 +4,8 @@ import ./axis { Axis, Position }
 import ./cell { Cell }
 import ./flags { Flags }
 import ./grid { Grid }
-import ./profile { Profile }
-import ./surface { Query }
+import ./profile { Arc, Profile }
+import ./surface { Query, values_along }
 
 // The lowest and highest coordinates that give a wanted value. They're the same unless the flags
 // have `several`, and they're NaN just when the flags have `refused`.
@@ -26,15 +26,18 @@ pub fn Solver.new(grid: Grid, along: Size) -> Solver {
   Solver { along, positions, cell: Cell.new(grid), profile: Profile.new() }
 }
 
-// Says that every axis has a position, except the one that's solved along.
-spec fn Solver.is_located(self, grid: Grid) -> Bool {
-  every k in 0..min(@positions.size, grid.axes.size) {
-    k == @along or grid.axes[k].has(@positions[k])
-  }
+// Says that every axis has the point's position, except the one that's solved along.
+spec fn Solver.is_at(self, grid: Grid, point: [F64]) -> Bool {
+  point.size == grid.axes.size
+    and @positions.size == point.size
+    and @along < point.size
+    and every k in 0..point.size {
+      k == @along or identical(@positions[k], grid.axes[k].locate(point[k]))
+    }
 }
 
 pub fn Solver.solve(edit self, grid: Grid, point: [F64], wanted: F64) -> Solution {
-  require point.size == grid.axes.size, @along < grid.axes.size
+  require point.size == grid.axes.size, @positions.size == point.size, @along < point.size
   claim @along == old @along
   claim is_flagged_rightly(result, grid.axes, @along, point, wanted)
 
@@ -46,21 +49,23 @@ pub fn Solver.solve(edit self, grid: Grid, point: [F64], wanted: F64) -> Solutio
     if k != @along { @positions[k] = each_axis.locate(point[k]) }
   }
 
-  if not @trace(grid) { return refusal(raised) }
+  at: ProofOnly<List<F64>> = proof_only(point)
+  if not @trace(grid, at) { return refusal(raised) }
 
   // A lookup refuses to extend to a value that's out of range, so that has no answer.
   along = grid.axes[@along]
-  if along.edge == :extend and axis.is_in_range(wanted) { @extend_ends(grid, wanted) }
+  if along.edge == :extend and axis.is_in_range(wanted) { @extend_ends(grid, wanted, at) }
 
   found = search(@profile, along, wanted)
 
   // A lookup rounds in another order, so it may go out of range where the traced curve just didn't.
   if flags.has(raised, flags.extended) {
     for x in [found.lowest, found.highest] {
-      if x.is_finite() and @is_refused_at(grid, x) { return refusal(raised) }
+      if x.is_finite() and @is_refused_at(grid, x, at) { return refusal(raised) }
     }
   }
 
+  proof flags.union_has_both(found.flags, raised)
   Solution { ..found, flags: found.flags | raised }
 }
 
@@ -111,7 +116,7 @@ fn other_flags(axes: [Axis], along: Size, point: [F64]) -> Flags {
   claim flags.has(result, flags.clamped) == another_clamps(axes, along, point)
   claim flags.has(result, flags.extended) == another_extends(axes, along, point)
   claim flags.has(result, flags.refused) == another_refuses(axes, along, point)
-  claim result <= flags.clamped | flags.extended | flags.refused
+  claim not flags.has(result, flags.several) and not flags.has(result, flags.unreachable)
 
   var raised: Flags = 0
   for k, each_axis in axes {
@@ -127,18 +132,18 @@ fn other_flags(axes: [Axis], along: Size, point: [F64]) -> Flags {
 
 // Follows the curve along the whole axis, since a second answer could be in any cell. Returns false
 // if another axis is extended so far that part of the curve is out of range.
-fn Solver.trace(edit self, grid: Grid) -> Bool {
-  proved require @is_located(grid)
-  claim @is_located(grid) and @along == old @along
+fn Solver.trace(edit self, grid: Grid, point: ProofOnly<List<F64>>) -> Bool {
+  proved require @is_at(grid, point)
+  claim @is_at(grid, point) and @along == old @along
 
   xs = grid.axes[@along].points
 
   // An axis with one point has no cells, but still needs its value.
   for anchor in 0..max(xs.size - 1, 1) {
+    invariant @is_at(grid, point) and @along == old @along
+
     far = min(anchor + 1, xs.size - 1)
-    @positions[@along] = Position { anchor, far, fraction: 0.0 }
-    @cell.gather(grid, @positions)
-    arc = @cell.arc_along(@along)
+    arc = @arc_between(grid, anchor, far, point)
     if arc.has_nan() { return false }
 
     if anchor == 0 { @profile.start(xs[0], arc.ends().0) }
@@ -148,24 +153,61 @@ fn Solver.trace(edit self, grid: Grid) -> Bool {
   true
 }
 
+// Returns the curve across one cell of the axis that's solved along.
+fn Solver.arc_between(
+  edit self,
+  grid: Grid,
+  anchor: Size,
+  far: Size,
+  point: ProofOnly<List<F64>>,
+) -> Arc {
+  spec line = values_along(grid, old @along, point)
+  proved require @is_at(grid, point), anchor <= far <= anchor + 1, far < line.size
+  claim @is_at(grid, point) and @along == old @along and identical(@profile, old @profile)
+  claim identical(result.ends(), (line[anchor], line[far]))
+  claim if not grid.axes[@along].is_curved() { result is :straight(_, _) }
+  claim result.has_nan() != result.is_in_range()
+  claim if result.has_nan() {
+    another_extends(grid.axes, @along, point) or another_refuses(grid.axes, @along, point)
+  }
+
+  @positions[@along] = Position { anchor, far, fraction: 0.0 }
+  @cell.gather(grid, @positions)
+  query: ProofOnly<Query> = proof_only(Query { grid, positions: @positions })
+  proof {
+    surface.ends_agree_with_lookups(query, @along, point, 0)
+    surface.ends_agree_with_lookups(query, @along, point, far - anchor)
+    surface.layers_are_in_range(query, @along, point, 0)
+    surface.layers_are_in_range(query, @along, point, far - anchor)
+    if query.width(@along) == 4 {
+      surface.layers_are_in_range(query, @along, point, 2)
+      surface.layers_are_in_range(query, @along, point, 3)
+    }
+  }
+
+  @cell.arc_along(@along, query)
+}
+
 // Extends the curve past each end, unless it would cross the wanted value so far out that a lookup
 // is refused. No coordinate there gives that value, so it isn't an answer.
-fn Solver.extend_ends(edit self, grid: Grid, wanted: F64) {
-  proved require @is_located(grid)
-  claim @is_located(grid) and @along == old @along
+fn Solver.extend_ends(edit self, grid: Grid, wanted: F64, point: ProofOnly<List<F64>>) {
+  proved require @is_at(grid, point)
+  claim @is_at(grid, point) and @along == old @along
 
   @profile.extend_ends()
-  if @profile.first_crossing(wanted) is some(x) and @is_refused_at(grid, x) {
+  if @profile.first_crossing(wanted) is some(x) and @is_refused_at(grid, x, point) {
     @profile.drop_first()
   }
 
-  if @profile.last_crossing(wanted) is some(x) and @is_refused_at(grid, x) { @profile.drop_last() }
+  if @profile.last_crossing(wanted) is some(x) and @is_refused_at(grid, x, point) {
+    @profile.drop_last()
+  }
 }
 
 // Says whether a lookup would be refused at x, with the other coordinates where they are.
-fn Solver.is_refused_at(edit self, grid: Grid, x: F64) -> Bool {
-  proved require @is_located(grid)
-  claim @is_located(grid) and @along == old @along
+fn Solver.is_refused_at(edit self, grid: Grid, x: F64, point: ProofOnly<List<F64>>) -> Bool {
+  proved require @is_at(grid, point)
+  claim @is_at(grid, point) and @along == old @along
 
   along = grid.axes[@along]
   if along.flags_at(x) == flags.refused { return true }
@@ -177,6 +219,17 @@ fn Solver.is_refused_at(edit self, grid: Grid, x: F64) -> Bool {
 
 // Finds the wanted value on the curve, or the nearest one if the axis clamps.
 fn search(line: Profile, along: Axis, wanted: F64) -> Solution {
+  claim if flags.has(result.flags, flags.refused) {
+    result.flags == flags.refused | flags.unreachable
+      and result.lowest.is_nan()
+      and result.highest.is_nan()
+  } else {
+    flags.has(result.flags, flags.extended)
+        == (along.is_outside(result.lowest) or along.is_outside(result.highest))
+      and flags.has(result.flags, flags.clamped) == flags.has(result.flags, flags.unreachable)
+      and (along.edge == :clamp or not flags.has(result.flags, flags.unreachable))
+  }
+
   target = if along.edge == :clamp { line.nearest_value(wanted) } else { wanted }
   answers = line.solve(target) else return refusal(flags.unreachable)
 
@@ -191,5 +244,6 @@ fn search(line: Profile, along: Axis, wanted: F64) -> Solution {
 }
 
 fn refusal(raised: Flags) -> Solution {
+  proof flags.union_has_both(raised, flags.refused)
   Solution { lowest: F64.nan(), highest: F64.nan(), flags: raised | flags.refused }
 }

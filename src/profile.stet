@@ -5,6 +5,7 @@
 // one knot to the next it only rises, only falls or stays level, so the knots' values alone say
 // how often it meets a wanted value.
 
+import ./axis { is_in_range }
 import ./curve { Cubic }
 
 // The curve across one cell.
@@ -54,6 +55,13 @@ pub fn Arc.ends(self) -> (F64, F64) {
   match self {
     :straight(start, end) => (start, end)
     :curved(cubic) => (cubic.start, cubic.end)
+  }
+}
+
+pub spec fn Arc.is_in_range(self) -> Bool {
+  match self {
+    :straight(start, end) => is_in_range(start) and is_in_range(end)
+    :curved(cubic) => cubic.is_in_range()
   }
 }
 

@@ -175,3 +175,63 @@ pub proof fn never_overshoots(grid: Grid, point: [F64]) {
   prove is_around(query, point)
   folding_stays_within(query, point, 0, query.anchors())
 }
+
+// Returns what lookups give at each grid point of one axis, with the other coordinates fixed.
+pub spec fn values_along(grid: Grid, along: Size, point: [F64]) -> [F64] {
+  spec xs = grid.axes[along].points
+
+  require point.size == grid.axes.size, along < point.size
+
+  claim result.size == xs.size
+  claim every i in 0..xs.size {
+    identical(result[i], value_at(grid, point.with_item_at(along, xs[i])))
+  }
+
+  grid.axes[along].points.map(x => value_at(grid, point.with_item_at(along, x)))
+}
+
+// Says that a query is at the point on every axis but one, and at a grid point on that one.
+pub spec fn Query.is_along(self, along: Size, point: [F64]) -> Bool {
+  point.size == @rank()
+    and along < @rank()
+    and @positions[along].fraction == 0.0
+    and every k in 0..@rank() {
+      k == along or identical(@positions[k], @grid.axes[k].locate(point[k]))
+    }
+}
+
+// Returns what's left in one of an axis's layers, once all the other axes are folded.
+pub spec fn Query.layer_value(self, along: Size, layer: Int) -> F64 {
+  require along < @rank()
+
+  @folded(0, @anchors().with_item_at(along, layer))
+}
+
+// The ends of the curve across a cell are exactly what lookups give there.
+pub proof fn ends_agree_with_lookups(query: Query, along: Size, point: [F64], layer: Int) {
+  require query.is_along(along, point), 0 <= layer < min(query.width(along), 2)
+  claim identical(
+    query.layer_value(along, layer),
+    values_along(query.grid, along, point)[query.index(along, layer)],
+  )
+
+  x = query.grid.axes[along].points[query.index(along, layer)]
+  there = query_at(query.grid, point.with_item_at(along, x))
+  folds_agree(query, query.anchors().with_item_at(along, layer), there, there.anchors(), along, 0)
+}
+
+// Only an extension can go out of range, and then it gives NaN.
+pub proof fn layers_are_in_range(query: Query, along: Size, point: [F64], layer: Int) {
+  spec value = query.layer_value(along, layer)
+
+  require query.is_along(along, point), 0 <= layer < query.width(along)
+
+  claim is_in_range(value)
+    or (value.is_nan() and any k in 0..query.rank() {
+      k != along
+        and query.grid.axes[k].is_outside(point[k])
+        and not query.grid.axes[k].must_clamp(point[k])
+    })
+
+  folds_are_in_range(query, 0, query.anchors().with_item_at(along, layer))
+}

@@ -137,3 +137,54 @@ proof fn having_folded(net: [F64], query: Query, rest: [Int]) {
 
   prove agree_from(0, rest, rest) and net_at(query, rest, 0) == 0
 }
+
+// Folding only writes to its axes' first layers.
+proof fn folds_leave_the_rest(net: [F64], spans: [Span], size: Int) {
+  require size >= 0, every span in spans { span.layer_size <= size }
+  decreases spans.size
+  claim every i in size..net.size { identical(after_folds(net, spans)[i], net[i]) }
+
+  if spans.last() is some(last) {
+    folds_leave_the_rest(after_fold(net, last), spans[..spans.size - 1], size)
+  }
+}
+
+proof fn net_grows(query: Query, j: Int, k: Int) {
+  require 0 <= j <= k <= query.rank()
+  decreases k
+  claim net_size(query, j) <= net_size(query, k)
+
+  if j < k { net_grows(query, j, k - 1) }
+}
+
+// Once the axes after k are folded, each of its layers is a net of its own, for the axes before it.
+proof fn folding_a_layer(net: [F64], spans: [Span], query: Query, k: Size, layer: Int) {
+  spec size = net_size(query, k)
+  spec own = net[layer * size..]
+
+  require k < query.rank(), spans.size == k, every j in 0..k { is_span_of(spans[j], query, j) }
+  require is_folded(net, query, k + 1, query.anchors()), query.positions[k].fraction == 0.0
+  require 0 <= layer < query.width(k), layer * size < net.size
+
+  claim identical(after_folds(own, spans)[0], query.layer_value(k, layer))
+  claim every i in size..own.size { identical(after_folds(own, spans)[i], own[i]) }
+
+  rest = query.anchors().with_item_at(k, layer)
+  prove every layers: [Int] {
+    at = net_at(query, layers, k)
+    if query.has(layers) and agree_from(k, layers, rest) {
+      0 <= at < own.size and identical(own[at], query.folded(k, layers))
+    }
+  } by {
+    if query.has(layers) and agree_from(k, layers, rest) {
+      is_in_net(query, layers, k)
+      prove agree_from(k + 1, layers, query.anchors())
+      prove net_at(query, layers, k + 1) == layer * size + net_at(query, layers, k)
+    }
+  }
+
+  folding_axes(own, spans, query, 0, rest)
+  having_folded(after_folds(own, spans), query, rest)
+  prove every j in 0..k { spans[j].layer_size <= size } by { net_grows(query, j, k) }
+  folds_leave_the_rest(own, spans, size)
+}

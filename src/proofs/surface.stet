@@ -127,3 +127,78 @@ proof fn folding_stays_within(query: Query, point: [F64], k: Int, layers: [Int])
     }
   }
 }
+
+proof fn folds_are_in_range(query: Query, k: Int, layers: [Int]) {
+  spec value = query.folded(k, layers)
+
+  require query.has(layers), 0 <= k <= query.rank()
+  decreases query.rank() - k
+
+  claim is_in_range(value) or value.is_nan()
+  claim if (every position in query.positions { 0.0 <= position.fraction <= 1.0 }) {
+    is_in_range(value)
+  }
+
+  if k == query.rank() {
+    controls_are_in_range(query, k, layers)
+  } else if query.positions[k].fraction == 0.0 {
+    folds_are_in_range(query, k + 1, layers)
+  } else {
+    folds_are_in_range(query, k + 1, layers.with_item_at(k, 0))
+    folds_are_in_range(query, k + 1, layers.with_item_at(k, 1))
+    if query.width(k) == 4 {
+      folds_are_in_range(query, k + 1, layers.with_item_at(k, 2))
+      folds_are_in_range(query, k + 1, layers.with_item_at(k, 3))
+    }
+  }
+}
+
+// Says that two queries' layers differ only in how they name one grid point of one axis.
+spec fn are_alike(a: Query, of_a: [Int], b: Query, of_b: [Int], along: Int) -> Bool {
+  identical(a.grid, b.grid)
+    and of_a.size == a.rank()
+    and of_b.size == b.rank()
+    and 0 <= along < a.rank()
+    and a.positions[along].fraction == 0.0
+    and b.positions[along].fraction == 0.0
+    and of_a[along] < 2
+    and of_b[along] < 2
+    and a.index(along, of_a[along]) == b.index(along, of_b[along])
+    and every k in 0..a.rank() {
+      k == along or (identical(a.positions[k], b.positions[k]) and of_a[k] == of_b[k])
+    }
+}
+
+proof fn controls_agree(a: Query, of_a: [Int], b: Query, of_b: [Int], along: Int, done: Int) {
+  require are_alike(a, of_a, b, of_b, along), 0 <= done <= a.rank()
+  decreases done
+  claim identical(a.control(done, of_a), b.control(done, of_b))
+
+  k = done - 1
+  if done == 0 {
+    prove a.indexes(of_a) == b.indexes(of_b)
+  } else {
+    controls_agree(a, of_a, b, of_b, along, k)
+    if k != along {
+      controls_agree(a, of_a.with_item_at(k, 0), b, of_b.with_item_at(k, 0), along, k)
+      controls_agree(a, of_a.with_item_at(k, 1), b, of_b.with_item_at(k, 1), along, k)
+    }
+  }
+}
+
+proof fn folds_agree(a: Query, of_a: [Int], b: Query, of_b: [Int], along: Int, k: Int) {
+  require are_alike(a, of_a, b, of_b, along), 0 <= k <= a.rank()
+  decreases a.rank() - k
+  claim identical(a.folded(k, of_a), b.folded(k, of_b))
+
+  if k == a.rank() {
+    controls_agree(a, of_a, b, of_b, along, k)
+  } else if a.positions[k].fraction == 0.0 {
+    folds_agree(a, of_a, b, of_b, along, k + 1)
+  } else {
+    folds_agree(a, of_a.with_item_at(k, 0), b, of_b.with_item_at(k, 0), along, k + 1)
+    folds_agree(a, of_a.with_item_at(k, 1), b, of_b.with_item_at(k, 1), along, k + 1)
+    folds_agree(a, of_a.with_item_at(k, 2), b, of_b.with_item_at(k, 2), along, k + 1)
+    folds_agree(a, of_a.with_item_at(k, 3), b, of_b.with_item_at(k, 3), along, k + 1)
+  }
+}
