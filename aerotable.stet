@@ -165,7 +165,9 @@ spec fn solves_rightly(
   point: [F64],
   wanted: F64,
 ) -> Bool {
-  inverse.is_flagged_rightly(solution, stored.axes, along, point, wanted)
+  along < stored.axes.size
+    and inverse.is_flagged_rightly(solution, stored.axes, along, point, wanted)
+    and inverse.is_in_order(solution, stored.axes[along])
 }
 
 fn has_rows(numbers: [F64], count: Size, rank: Size) -> Bool {

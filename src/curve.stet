@@ -19,6 +19,15 @@ pub inline fn between(a: F64, b: F64, t: F64) -> F64 {
   (a + t * (b - a)).clamp(lesser(a, b), greater(a, b))
 }
 
+pub proof fn between_rises(a: F64, b: F64, s: F64, t: F64) {
+  require is_in_range(a), is_in_range(b), a < b, 0.0 <= s <= t <= 1.0
+  claim between(a, b, s) <= between(a, b, t)
+
+  floats.difference_is_finite(b, a)
+  prove s * (b - a) <= t * (b - a)
+  prove a + s * (b - a) <= a + t * (b - a)
+}
+
 // Says that a value is neither above both a and b, nor below both.
 spec fn never_passes(value: F64, a: F64, b: F64) -> Bool {
   not (value > a and value > b) and not (value < a and value < b)
@@ -110,6 +119,8 @@ pub inline fn Cubic.rate(self, t: F64) -> F64 {
 
 // Returns the values of t inside the cell where the curve has a peak or a trough, in order.
 pub fn Cubic.turning_points(self) -> [F64?; 2] {
+  claim are_inside_in_order(result)
+
   var turns = @level_points()
 
   // Rounding can move a level point from an end to just inside it, where it would be counted as a
@@ -131,6 +142,8 @@ pub fn Cubic.turning_points(self) -> [F64?; 2] {
 
 // Returns the roots of `rate` that are inside the cell, in order.
 fn Cubic.level_points(self) -> [F64?; 2] {
+  claim are_inside_in_order(result)
+
   (first, second, third) = @rises()
   (least, most) = (lesser(first, lesser(second, third)), greater(first, greater(second, third)))
   if least >= 0.0 or most <= 0.0 { return [none, none] }
@@ -147,6 +160,11 @@ fn Cubic.level_points(self) -> [F64?; 2] {
   [if_inside(lesser(one, other)), if_inside(greater(one, other))]
 }
 
+pub spec fn are_inside_in_order(turns: [F64?; 2]) -> Bool {
+  (first, second) = (turns[0] else 0.0, turns[1] else 1.0)
+  0.0 <= first <= second <= 1.0
+}
+
 fn if_inside(t: F64) -> F64? {
   if 0.0 < t < 1.0 { t } else { none }
 }
@@ -158,8 +176,13 @@ const bisection_steps = 54
 // Returns the t at which the curve has the wanted value, given a stretch where it crosses that
 // once.
 pub fn Cubic.solve(self, wanted: F64, low_t: F64, high_t: F64, is_rising: Bool) -> F64 {
+  spec is_in_cell = 0.0 <= low_t <= 1.0 and 0.0 <= high_t <= 1.0
+  claim if is_in_cell { 0.0 <= result <= 1.0 }
+
   var low = low_t, high = high_t, t = 0.5 * (low_t + high_t)
   for step in 0..newton_steps + bisection_steps {
+    invariant if is_in_cell { 0.0 <= low <= 1.0 and 0.0 <= high <= 1.0 and 0.0 <= t <= 1.0 }
+
     miss = @at(t) - wanted
     if miss == 0.0 { break }
     if (miss < 0.0) == is_rising { low = t } else { high = t }

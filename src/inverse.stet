@@ -40,6 +40,7 @@ pub fn Solver.solve(edit self, grid: Grid, point: [F64], wanted: F64) -> Solutio
   require point.size == grid.axes.size, @positions.size == point.size, @along < point.size
   claim @along == old @along
   claim is_flagged_rightly(result, grid.axes, @along, point, wanted)
+  claim is_in_order(result, grid.axes[@along])
 
   var raised = other_flags(grid.axes, @along, point)
   if wanted.is_nan() { raised |= flags.refused }
@@ -98,6 +99,17 @@ pub spec fn is_flagged_rightly(
     and (not is_refused or (lowest.is_nan() and highest.is_nan()))
 }
 
+// Says that a solution which isn't refused has numbers for answers, which are in order, are the
+// same unless they're several, and are inside the axis unless it extends.
+pub spec fn is_in_order(solution: Solution, along: Axis) -> Bool {
+  Solution { lowest, highest, flags: raised } = solution
+  if flags.has(raised, flags.refused) { return true }
+
+  lowest <= highest
+    and (flags.has(raised, flags.several) or identical(lowest, highest))
+    and (along.edge == :extend or not (along.is_outside(lowest) or along.is_outside(highest)))
+}
+
 pub spec fn another_clamps(axes: [Axis], along: Size, point: [F64]) -> Bool {
   any k in 0..min(axes.size, point.size) { k != along and axes[k].must_clamp(point[k]) }
 }
@@ -135,12 +147,18 @@ fn other_flags(axes: [Axis], along: Size, point: [F64]) -> Flags {
 fn Solver.trace(edit self, grid: Grid, point: ProofOnly<List<F64>>) -> Bool {
   proved require @is_at(grid, point)
   claim @is_at(grid, point) and @along == old @along
+  claim if result { spans(@profile, grid.axes[@along]) }
 
   xs = grid.axes[@along].points
 
   // An axis with one point has no cells, but still needs its value.
   for anchor in 0..max(xs.size - 1, 1) {
     invariant @is_at(grid, point) and @along == old @along
+    invariant if anchor > 0 {
+      last = min(anchor, xs.size - 1)
+      @profile.runs_between(xs[0], xs[last])
+        and @profile.values[@profile.values.size - 1] == values_along(grid, @along, point)[last]
+    }
 
     far = min(anchor + 1, xs.size - 1)
     arc = @arc_between(grid, anchor, far, point)
@@ -151,6 +169,10 @@ fn Solver.trace(edit self, grid: Grid, point: ProofOnly<List<F64>>) -> Bool {
   }
 
   true
+}
+
+spec fn spans(line: Profile, along: Axis) -> Bool {
+  line.runs_between(along.points[0], along.points[along.points.size - 1])
 }
 
 // Returns the curve across one cell of the axis that's solved along.
@@ -191,7 +213,7 @@ fn Solver.arc_between(
 // Extends the curve past each end, unless it would cross the wanted value so far out that a lookup
 // is refused. No coordinate there gives that value, so it isn't an answer.
 fn Solver.extend_ends(edit self, grid: Grid, wanted: F64, point: ProofOnly<List<F64>>) {
-  proved require @is_at(grid, point)
+  proved require @is_at(grid, point), spans(@profile, grid.axes[@along])
   claim @is_at(grid, point) and @along == old @along
 
   @profile.extend_ends()
@@ -229,6 +251,8 @@ fn search(line: Profile, along: Axis, wanted: F64) -> Solution {
       and flags.has(result.flags, flags.clamped) == flags.has(result.flags, flags.unreachable)
       and (along.edge == :clamp or not flags.has(result.flags, flags.unreachable))
   }
+
+  claim if along.edge == :extend or spans(line, along) { is_in_order(result, along) }
 
   target = if along.edge == :clamp { line.nearest_value(wanted) } else { wanted }
   answers = line.solve(target) else return refusal(flags.unreachable)

@@ -7,6 +7,7 @@
 
 import ./axis { is_in_range }
 import ./curve { Cubic }
+import ./floats
 
 // The curve across one cell.
 pub type Arc = straight(F64, F64) | curved(Cubic)
@@ -16,14 +17,52 @@ pub type Arc = straight(F64, F64) | curved(Cubic)
 data Piece { origin: F64, far: F64, arc: Arc, low_t: F64 = 0.0, high_t: F64 = 1.0 }
 
 // Piece i joins knots i and i + 1.
-pub type Profile { xs: List<F64> = [0.0], values: List<F64> = [0.0], pieces: List<Piece> = [] }
+pub type Profile {
+  pub readonly xs: List<F64> = [0.0],
+  pub readonly values: List<F64> = [0.0],
+  pieces: List<Piece> = [],
+}
   claim @xs.size == @pieces.size + 1 and @values.size == @xs.size
+  claim are_in_order(@xs) and every value in @values { not value.is_nan() }
+  claim every i in 0..min(@pieces.size, @values.size - 1) {
+    @pieces[i].can_join(@values[i], @values[i + 1])
+  }
+
+pub spec fn are_in_order(xs: [F64]) -> Bool {
+  every j in 0..xs.size {
+    every i in 0..=j { xs[i] <= xs[j] }
+  }
+}
+
+// Says that between knots with these values, solving the piece never divides 0 by 0 or multiplies
+// it by infinity.
+spec fn Piece.can_join(self, from: F64, to: F64) -> Bool {
+  is_solvable = match @arc {
+    :straight(start, end) => (start != end or start == from or start == to)
+      and (@origin != @far or (start == end and from == to))
+    :curved(_) => @origin != @far and 0.0 <= @low_t <= 1.0 and 0.0 <= @high_t <= 1.0
+  }
+
+  is_solvable and is_in_range(@origin) and is_in_range(@far) and @arc.is_in_range()
+}
 
 pub data Answers { lowest: F64, highest: F64, are_several: Bool }
+
+// Says that the curve has these ends, and so hasn't been extended.
+pub spec fn Profile.runs_between(self, low: F64, high: F64) -> Bool {
+  @xs[0] == low
+    and @xs[@xs.size - 1] == high
+    and is_in_range(low)
+    and is_in_range(high)
+    and is_in_range(@values[0])
+}
 
 pub fn Profile.new() -> Profile { Profile {} }
 
 pub fn Profile.start(edit self, x: F64, value: F64) {
+  proved require is_in_range(x), is_in_range(value)
+  claim identical(@xs, [x]) and identical(@values, [value])
+
   @xs.clear()
   @values.clear()
   @pieces.clear()
@@ -33,10 +72,28 @@ pub fn Profile.start(edit self, x: F64, value: F64) {
 
 // Adds the cell from the last knot to the grid point `far`.
 pub fn Profile.add_cell(edit self, far: F64, arc: Arc) {
+  proved require @runs_between(@xs[0], @xs[@xs.size - 1]), is_in_range(far), @xs[@xs.size - 1] < far
+  proved require arc.is_in_range(), arc.ends().0 == @values[@values.size - 1]
+  claim @runs_between((old @xs)[0], far) and identical(@values[@values.size - 1], arc.ends().1)
+
   var piece = Piece { origin: @xs[@xs.size - 1], far, arc }
   if arc is :curved(cubic) {
-    for turn in cubic.turning_points() {
+    turns = cubic.turning_points()
+    for i, turn in turns {
+      invariant identical(piece, Piece {
+        origin: (old @xs)[old @xs.size - 1],
+        far,
+        arc,
+        low_t: piece.low_t,
+      })
+
+      invariant 0.0 <= piece.low_t <= 1.0
+        and (piece.low_t == 0.0 or any j in 0..i { turns[j] == piece.low_t })
+      invariant identical(@xs[0], (old @xs)[0]) and identical(@values[0], (old @values)[0])
+      invariant @xs[@xs.size - 1] <= curve.between(piece.origin, far, piece.low_t)
+
       some(t) = turn else continue
+      proof curve.between_rises(piece.origin, far, piece.low_t, t)
       @add_knot(Piece { ..piece, high_t: t }, curve.between(piece.origin, far, t), cubic.at(t))
       piece.low_t = t
     }
@@ -46,6 +103,11 @@ pub fn Profile.add_cell(edit self, far: F64, arc: Arc) {
 }
 
 fn Profile.add_knot(edit self, piece: Piece, x: F64, value: F64) {
+  proved require @xs[@xs.size - 1] <= x,
+    not value.is_nan(),
+    piece.can_join(@values[@values.size - 1], value)
+  claim identical(@xs, old @xs + [x]) and identical(@values, old @values + [value])
+
   @pieces.push(piece)
   @xs.push(x)
   @values.push(value)
@@ -75,6 +137,10 @@ pub fn Arc.has_nan(self) -> Bool {
 
 // Continues both ends to knots at infinity, along their cells' straight lines.
 pub fn Profile.extend_ends(edit self) {
+  proved require @runs_between(@xs[0], @xs[@xs.size - 1])
+  claim identical(@xs, [-F64.infinity()] + old @xs + [F64.infinity()])
+  claim identical(@values[1..@values.size - 1], old @values)
+
   var below = Piece { origin: @xs[0], far: @xs[0], arc: :straight(@values[0], @values[0]) }
   var above = below
   if @pieces.first() is some(first) and @pieces.last() is some(last) {
@@ -102,12 +168,19 @@ pub fn Profile.last_crossing(self, wanted: F64) -> F64? {
 }
 
 pub fn Profile.drop_first(edit self) {
+  claim old @xs.size > 1
+    and identical(@xs, (old @xs)[1..])
+    and identical(@values, (old @values)[1..])
+
   _ = @pieces.remove(0)
   _ = @xs.remove(0)
   _ = @values.remove(0)
 }
 
 pub fn Profile.drop_last(edit self) {
+  claim identical(@xs, (old @xs)[..old @xs.size - 1])
+    and identical(@values, (old @values)[..old @xs.size - 1])
+
   last = @pieces.size - 1
   _ = @pieces.remove(last)
   _ = @xs.remove(last + 1)
@@ -128,18 +201,53 @@ pub fn Profile.nearest_value(self, wanted: F64) -> F64 {
 }
 
 pub fn Profile.solve(self, wanted: F64) -> Answers? {
-  spec size = @values.size
-  claim (result is not none) == any i in 0..size { meets(@values, i, wanted) }
-  claim if result is some(answers) {
-    answers.are_several == any j in 0..size {
-      any i in 0..j { meets(@values, i, wanted) and meets(@values, j, wanted) }
-    }
-  }
+  claim misses_none(result, @xs, @values, wanted)
+  claim if result is some(answers) { invents_none(answers, @xs, @values, wanted) }
 
   (first, last) = try find_meetings(@values, wanted)
   lowest = @answer_at(first, wanted)
   highest = if last == first { lowest } else { @answer_at(last, wanted) }
   Answers { lowest, highest, are_several: last != first }
+}
+
+// Says that the answers span every place where these values meet the wanted one, and are several
+// if there's more than one such place.
+pub spec fn misses_none(found: Answers?, xs: [F64], values: [F64], wanted: F64) -> Bool {
+  some(answers) = found else return not any i in 0..values.size { meets(values, i, wanted) }
+  (answers.are_several or not meets_twice(values, wanted))
+    and xs.size == values.size
+    and every i in 0..xs.size {
+      if meets(values, i, wanted) {
+        answers.lowest <= xs[meeting_end(values, i, wanted)] and xs[i] <= answers.highest
+      }
+    }
+}
+
+// Says that each answer is at a place where these values meet the wanted one, and that they're
+// several only if there's more than one such place.
+pub spec fn invents_none(answers: Answers, xs: [F64], values: [F64], wanted: F64) -> Bool {
+  Answers { lowest, highest, are_several } = answers
+  is_at_a_meeting(lowest, xs, values, wanted)
+    and is_at_a_meeting(highest, xs, values, wanted)
+    and lowest <= highest
+    and if are_several { meets_twice(values, wanted) } else { identical(lowest, highest) }
+}
+
+spec fn is_at_a_meeting(x: F64, xs: [F64], values: [F64], wanted: F64) -> Bool {
+  xs.size == values.size and any i in 0..xs.size {
+    meets(values, i, wanted) and xs[i] <= x <= xs[meeting_end(values, i, wanted)]
+  }
+}
+
+// A meeting is either at its knot, or between that and the next.
+spec fn meeting_end(values: [F64], i: Int, wanted: F64) -> Int {
+  if values.get(i) == wanted { i } else { i + 1 }
+}
+
+pub spec fn meets_twice(values: [F64], wanted: F64) -> Bool {
+  any j in 0..values.size {
+    any i in 0..j { meets(values, i, wanted) and meets(values, j, wanted) }
+  }
 }
 
 // Returns the first and last knots where the curve meets the wanted value, either at the knot or on
@@ -170,7 +278,7 @@ inline fn crosses(values: [F64], knot: Size, wanted: F64) -> Bool {
   values[knot] < wanted < next or values[knot] > wanted > next
 }
 
-spec fn meets(values: [F64], i: Int, wanted: F64) -> Bool {
+pub spec fn meets(values: [F64], i: Int, wanted: F64) -> Bool {
   0 <= i < values.size
     and (values[i] == wanted
       or (i + 1 < values.size and values[i] < wanted and values[i + 1] > wanted)
@@ -192,9 +300,15 @@ pub proof fn a_stall_has_several_answers(
 }
 
 fn Profile.answer_at(self, knot: Size, wanted: F64) -> F64 {
+  claim if meets(@values, knot, wanted) {
+    @xs[knot] <= result <= @xs[meeting_end(@values, knot, wanted)]
+  }
+
   if @values[knot] == wanted { return @xs[knot] }
 
   piece = @pieces[knot]
+  proof floats.difference_is_finite(piece.far, piece.origin)
+  proof floats.difference_is_finite(piece.arc.ends().1, piece.arc.ends().0)
   t = match piece.arc {
     :straight(start, end) => (wanted - start) / (end - start)
     :curved(cubic) => cubic.solve(wanted, piece.low_t, piece.high_t, @values[knot] < wanted)
