@@ -168,6 +168,7 @@ spec fn solves_rightly(
   along < stored.axes.size
     and inverse.is_flagged_rightly(solution, stored.axes, along, point, wanted)
     and inverse.is_in_order(solution, stored.axes[along])
+    and inverse.agrees_with_lookups(solution, stored, along, point, wanted)
 }
 
 fn has_rows(numbers: [F64], count: Size, rank: Size) -> Bool {

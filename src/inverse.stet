@@ -4,7 +4,7 @@ import ./axis { Axis, Position }
 import ./cell { Cell }
 import ./flags { Flags }
 import ./grid { Grid }
-import ./profile { Arc, Profile }
+import ./profile { Answers, Arc, Profile, invents_none, misses_none }
 import ./surface { Query, values_along }
 
 // The lowest and highest coordinates that give a wanted value. They're the same unless the flags
@@ -41,6 +41,7 @@ pub fn Solver.solve(edit self, grid: Grid, point: [F64], wanted: F64) -> Solutio
   claim @along == old @along
   claim is_flagged_rightly(result, grid.axes, @along, point, wanted)
   claim is_in_order(result, grid.axes[@along])
+  claim agrees_with_lookups(result, grid, @along, point, wanted)
 
   var raised = other_flags(grid.axes, @along, point)
   if wanted.is_nan() { raised |= flags.refused }
@@ -55,9 +56,15 @@ pub fn Solver.solve(edit self, grid: Grid, point: [F64], wanted: F64) -> Solutio
 
   // A lookup refuses to extend to a value that's out of range, so that has no answer.
   along = grid.axes[@along]
-  if along.edge == :extend and axis.is_in_range(wanted) { @extend_ends(grid, wanted, at) }
+  spec values = values_along(grid, @along, point)
+  spec traced = @profile
+  if along.edge == :extend and axis.is_in_range(wanted) {
+    @extend_ends(grid, wanted, at)
+    proof extending_follows(@profile, traced, along.points, values)
+  }
 
   found = search(@profile, along, wanted)
+  proof profile.knots_hide_nothing(@profile, answers_of(found), along.points, values, wanted)
 
   // A lookup rounds in another order, so it may go out of range where the traced curve just didn't.
   if flags.has(raised, flags.extended) {
@@ -67,6 +74,7 @@ pub fn Solver.solve(edit self, grid: Grid, point: [F64], wanted: F64) -> Solutio
   }
 
   proof flags.union_has_both(found.flags, raised)
+  prove identical(answers_of(Solution { ..found, flags: found.flags | raised }), answers_of(found))
   Solution { ..found, flags: found.flags | raised }
 }
 
@@ -110,6 +118,76 @@ pub spec fn is_in_order(solution: Solution, along: Axis) -> Bool {
     and (along.edge == :extend or not (along.is_outside(lowest) or along.is_outside(highest)))
 }
 
+// Judges a solution by what lookups give at the grid points of the axis that it's solved along.
+// Wherever those meet the wanted value, the answers span it, and if they meet it twice, it's
+// flagged as several. If straight lines join them and don't extend, it has no other answers.
+pub spec fn agrees_with_lookups(
+  solution: Solution,
+  grid: Grid,
+  along: Size,
+  point: [F64],
+  wanted: F64,
+) -> Bool {
+  if point.size != grid.axes.size or along >= point.size { return false }
+  if wanted.is_nan() or another_refuses(grid.axes, along, point) { return true }
+
+  // The only other reason to give up is that another axis is extended too far.
+  is_refused = flags.has(solution.flags, flags.refused)
+  if is_refused and not flags.has(solution.flags, flags.unreachable) {
+    return another_extends(grid.axes, along, point)
+  }
+
+  own = grid.axes[along]
+  values = values_along(grid, along, point)
+  found = answers_of(solution)
+  misses_none(found, own.points, values, wanted)
+    and (not is_refused or own.edge != :clamp)
+    and if found is some(answers) and not own.is_curved() and own.edge != :extend {
+      invents_none(answers, own.points, values, wanted)
+    } else {
+      true
+    }
+}
+
+// The harm: if lookups rise past the wanted value and fall back, as at a stall, C is never handed
+// one answer or none. It's told that there are several, and gets one from each side of the peak.
+pub proof fn a_stall_is_flagged(
+  solution: Solution,
+  grid: Grid,
+  along: Size,
+  point: [F64],
+  wanted: F64,
+  before: Size,
+  peak: Size,
+  after: Size,
+) {
+  spec values = values_along(grid, along, point)
+
+  require agrees_with_lookups(solution, grid, along, point, wanted)
+  require not another_extends(grid.axes, along, point), not another_refuses(grid.axes, along, point)
+  require before < peak < after < values.size
+  require values[before] < wanted < values[peak], values[after] < wanted
+
+  claim flags.has(solution.flags, flags.several)
+    and not flags.has(solution.flags, flags.unreachable)
+  claim solution.lowest <= grid.axes[along].points[peak] <= solution.highest
+
+  prove every i in 0..values.size { not values[i].is_nan() } by {
+    surface.never_overshoots(grid, point.with_item_at(along, grid.axes[along].points[i]))
+  }
+
+  profile.meets_on_the_way(values, before, peak, wanted)
+  profile.meets_on_the_way(values, peak, after, wanted)
+}
+
+// Returns the answers that C reads from a solution, or none if it's flagged as unreachable.
+spec fn answers_of(solution: Solution) -> Answers? {
+  Solution { lowest, highest, flags: raised } = solution
+  if flags.has(raised, flags.unreachable) { return none }
+
+  Answers { lowest, highest, are_several: flags.has(raised, flags.several) }
+}
+
 pub spec fn another_clamps(axes: [Axis], along: Size, point: [F64]) -> Bool {
   any k in 0..min(axes.size, point.size) { k != along and axes[k].must_clamp(point[k]) }
 }
@@ -147,7 +225,12 @@ fn other_flags(axes: [Axis], along: Size, point: [F64]) -> Flags {
 fn Solver.trace(edit self, grid: Grid, point: ProofOnly<List<F64>>) -> Bool {
   proved require @is_at(grid, point)
   claim @is_at(grid, point) and @along == old @along
-  claim if result { spans(@profile, grid.axes[@along]) }
+  claim if result {
+    spans(@profile, grid.axes[@along])
+      and is_traced(@profile, grid.axes[@along], values_along(grid, @along, point))
+  } else {
+    another_extends(grid.axes, @along, point) or another_refuses(grid.axes, @along, point)
+  }
 
   xs = grid.axes[@along].points
 
@@ -158,6 +241,7 @@ fn Solver.trace(edit self, grid: Grid, point: ProofOnly<List<F64>>) -> Bool {
       last = min(anchor, xs.size - 1)
       @profile.runs_between(xs[0], xs[last])
         and @profile.values[@profile.values.size - 1] == values_along(grid, @along, point)[last]
+        and is_traced(@profile, grid.axes[@along], values_along(grid, @along, point)[..=last])
     }
 
     far = min(anchor + 1, xs.size - 1)
@@ -165,7 +249,18 @@ fn Solver.trace(edit self, grid: Grid, point: ProofOnly<List<F64>>) -> Bool {
     if arc.has_nan() { return false }
 
     if anchor == 0 { @profile.start(xs[0], arc.ends().0) }
-    if far != anchor { @profile.add_cell(xs[far], arc) }
+    spec before = @profile
+    prove is_traced(before, grid.axes[@along], values_along(grid, @along, point)[..=anchor])
+    if far != anchor {
+      @profile.add_cell(xs[far], arc)
+      proof tracing_a_cell(
+        before,
+        @profile,
+        grid.axes[@along],
+        values_along(grid, @along, point),
+        far,
+      )
+    }
   }
 
   true
@@ -173,6 +268,33 @@ fn Solver.trace(edit self, grid: Grid, point: ProofOnly<List<F64>>) -> Bool {
 
 spec fn spans(line: Profile, along: Axis) -> Bool {
   line.runs_between(along.points[0], along.points[along.points.size - 1])
+}
+
+// Says that a curve goes through these values at an axis's first grid points. If the axis isn't
+// curved, it has no other knots.
+spec fn is_traced(line: Profile, along: Axis, values: [F64]) -> Bool {
+  values.size <= along.points.size
+    and line.follows(along.points[..values.size], values)
+    and (along.is_curved()
+      or (identical(line.xs, along.points[..values.size]) and identical(line.values, values)))
+}
+
+proof fn tracing_a_cell(before: Profile, after: Profile, along: Axis, values: [F64], far: Int) {
+  spec last = after.xs.size - 1
+
+  require 0 < far < values.size,
+    values.size == along.points.size,
+    is_traced(before, along, values[..far])
+  require after.starts_with(before), along.is_curved() or last == before.xs.size
+  require identical(after.xs[last], along.points[far]), identical(after.values[last], values[far])
+
+  claim is_traced(after, along, values[..=far])
+
+  prove every i in 0..far { after.passes(along.points[i], values[i]) } by {
+    prove before.passes(along.points[..far][i], values[..far][i])
+  }
+
+  prove after.passes(along.points[far], values[far])
 }
 
 // Returns the curve across one cell of the axis that's solved along.
@@ -216,6 +338,8 @@ fn Solver.extend_ends(edit self, grid: Grid, wanted: F64, point: ProofOnly<List<
   proved require @is_at(grid, point), spans(@profile, grid.axes[@along])
   claim @is_at(grid, point) and @along == old @along
 
+  claim has_same_knots_inside(@profile, old @profile)
+
   @profile.extend_ends()
   if @profile.first_crossing(wanted) is some(x) and @is_refused_at(grid, x, point) {
     @profile.drop_first()
@@ -226,10 +350,28 @@ fn Solver.extend_ends(edit self, grid: Grid, wanted: F64, point: ProofOnly<List<
   }
 }
 
+// Says that a curve has all of another's knots, and at most one more before them.
+spec fn has_same_knots_inside(extended: Profile, line: Profile) -> Bool {
+  from = if extended.xs[0].is_finite() { 0 } else { 1 }
+  from + line.xs.size <= extended.xs.size and every i in 0..line.xs.size {
+    identical(extended.xs[from + i], line.xs[i])
+      and identical(extended.values[from + i], line.values[i])
+  }
+}
+
+proof fn extending_follows(extended: Profile, line: Profile, xs: [F64], values: [F64]) {
+  require has_same_knots_inside(extended, line), line.follows(xs, values)
+  claim extended.follows(xs, values)
+
+  prove every i in 0..xs.size { extended.passes(xs[i], values[i]) } by {
+    prove line.passes(xs[i], values[i])
+  }
+}
+
 // Says whether a lookup would be refused at x, with the other coordinates where they are.
 fn Solver.is_refused_at(edit self, grid: Grid, x: F64, point: ProofOnly<List<F64>>) -> Bool {
   proved require @is_at(grid, point)
-  claim @is_at(grid, point) and @along == old @along
+  claim @is_at(grid, point) and @along == old @along and identical(@profile, old @profile)
 
   along = grid.axes[@along]
   if along.flags_at(x) == flags.refused { return true }
@@ -254,7 +396,17 @@ fn search(line: Profile, along: Axis, wanted: F64) -> Solution {
 
   claim if along.edge == :extend or spans(line, along) { is_in_order(result, along) }
 
+  claim misses_none(answers_of(result), line.xs, line.values, wanted)
+  claim if answers_of(result) is some(answers) {
+    invents_none(answers, line.xs, line.values, wanted)
+  }
+
+  claim if along.edge == :clamp and not wanted.is_nan() {
+    not flags.has(result.flags, flags.refused)
+  }
+
   target = if along.edge == :clamp { line.nearest_value(wanted) } else { wanted }
+  proof if along.edge == :clamp and not wanted.is_nan() { profile.has_no_gaps(line, target) }
   answers = line.solve(target) else return refusal(flags.unreachable)
 
   var raised: Flags = 0

@@ -5,6 +5,8 @@
 // one knot to the next it only rises, only falls or stays level, so the knots' values alone say
 // how often it meets a wanted value.
 
+part proofs/profile
+
 import ./axis { is_in_range }
 import ./curve { Cubic }
 import ./floats
@@ -57,6 +59,20 @@ pub spec fn Profile.runs_between(self, low: F64, high: F64) -> Bool {
     and is_in_range(@values[0])
 }
 
+pub spec fn Profile.passes(self, x: F64, value: F64) -> Bool {
+  any i in 0..@xs.size { @xs[i] == x and @values[i] == value }
+}
+
+// Says that the curve has a knot at each of these coordinates, with its value.
+pub spec fn Profile.follows(self, xs: [F64], values: [F64]) -> Bool {
+  xs.size == values.size and every i in 0..xs.size { @passes(xs[i], values[i]) }
+}
+
+// Says that a value is neither above all of the knots' values nor below them all.
+pub spec fn Profile.spans(self, wanted: F64) -> Bool {
+  (any value in @values { value <= wanted }) and (any value in @values { value >= wanted })
+}
+
 pub fn Profile.new() -> Profile { Profile {} }
 
 pub fn Profile.start(edit self, x: F64, value: F64) {
@@ -75,6 +91,7 @@ pub fn Profile.add_cell(edit self, far: F64, arc: Arc) {
   proved require @runs_between(@xs[0], @xs[@xs.size - 1]), is_in_range(far), @xs[@xs.size - 1] < far
   proved require arc.is_in_range(), arc.ends().0 == @values[@values.size - 1]
   claim @runs_between((old @xs)[0], far) and identical(@values[@values.size - 1], arc.ends().1)
+  claim @starts_with(old self) and (arc is :curved(_) or @xs.size == old @xs.size + 1)
 
   var piece = Piece { origin: @xs[@xs.size - 1], far, arc }
   if arc is :curved(cubic) {
@@ -89,7 +106,7 @@ pub fn Profile.add_cell(edit self, far: F64, arc: Arc) {
 
       invariant 0.0 <= piece.low_t <= 1.0
         and (piece.low_t == 0.0 or any j in 0..i { turns[j] == piece.low_t })
-      invariant identical(@xs[0], (old @xs)[0]) and identical(@values[0], (old @values)[0])
+      invariant @starts_with(old self)
       invariant @xs[@xs.size - 1] <= curve.between(piece.origin, far, piece.low_t)
 
       some(t) = turn else continue
@@ -100,6 +117,12 @@ pub fn Profile.add_cell(edit self, far: F64, arc: Arc) {
   }
 
   @add_knot(piece, far, arc.ends().1)
+}
+
+pub spec fn Profile.starts_with(self, earlier: Profile) -> Bool {
+  earlier.xs.size <= @xs.size and every i in 0..earlier.xs.size {
+    identical(@xs[i], earlier.xs[i]) and identical(@values[i], earlier.values[i])
+  }
 }
 
 fn Profile.add_knot(edit self, piece: Piece, x: F64, value: F64) {
@@ -195,8 +218,17 @@ fn Piece.limit(self) -> F64 {
 
 // Returns the value nearest to `wanted` that the curve reaches.
 pub fn Profile.nearest_value(self, wanted: F64) -> F64 {
+  claim wanted.is_nan() or @spans(result)
+  claim if @spans(wanted) { result == wanted }
+
   var low = @values[0], high = @values[0]
-  for value in @values { (low, high) = (min(low, value), max(high, value)) }
+  for i, value in @values {
+    invariant low <= high and @spans(low) and @spans(high)
+    invariant every j in 0..i { low <= @values[j] <= high }
+
+    (low, high) = (min(low, value), max(high, value))
+  }
+
   wanted.clamp(low, high)
 }
 

@@ -1,0 +1,126 @@
+// Lemmas that carry what's known about a profile's knots over to the grid points among them.
+
+part of profile
+
+// Returns the first knot, starting at `from`, that meets the wanted value.
+pub spec fn next_meeting(values: [F64], from: Int, wanted: F64) -> Int {
+  decreases values.size - from
+  claim result >= from
+
+  if from >= values.size or meets(values, from, wanted) { return from }
+  next_meeting(values, from + 1, wanted)
+}
+
+pub proof fn meets_on_the_way(values: [F64], from: Int, to: Int, wanted: F64) {
+  spec knot = next_meeting(values, from, wanted)
+
+  require 0 <= from < to < values.size, every value in values { not value.is_nan() }
+  require values[from] <= wanted < values[to] or values[from] >= wanted > values[to]
+  decreases to - from
+
+  claim knot < to and meets(values, knot, wanted)
+
+  if not meets(values, from, wanted) { meets_on_the_way(values, from + 1, to, wanted) }
+}
+
+// Returns a knot that's at this place on the curve.
+spec fn Profile.knot_at(self, x: F64, value: F64) -> Int {
+  claim if @passes(x, value) {
+    0 <= result < @xs.size and @xs[result] == x and @values[result] == value
+  }
+
+  range_list(0, @xs.size).find_where(i => @xs.get(i) == x and @values.get(i) == value) else 0
+}
+
+// Where two neighboring grid points' values meet the wanted one, so does a knot between them.
+proof fn a_knot_meets_too(line: Profile, xs: [F64], values: [F64], wanted: F64, i: Int) {
+  spec knot = next_meeting(line.values, line.knot_at(xs[i], values[i]), wanted)
+
+  require axis.are_breakpoints(xs), line.follows(xs, values), meets(values, i, wanted)
+
+  claim meets(line.values, knot, wanted) and xs[i] <= line.xs[knot]
+  claim line.xs[meeting_end(line.values, knot, wanted)] <= xs[meeting_end(values, i, wanted)]
+  claim if values[i] == wanted {
+    knot == line.knot_at(xs[i], values[i])
+  } else {
+    knot < line.knot_at(xs[i + 1], values[i + 1])
+  }
+
+  prove line.passes(xs[i], values[i])
+  if values[i] != wanted {
+    prove line.passes(xs[i + 1], values[i + 1])
+    from = line.knot_at(xs[i], values[i])
+    meets_on_the_way(line.values, from, line.knot_at(xs[i + 1], values[i + 1]), wanted)
+  }
+}
+
+proof fn two_knots_meet_too(line: Profile, xs: [F64], values: [F64], wanted: F64, i: Int, j: Int) {
+  require axis.are_breakpoints(xs), line.follows(xs, values)
+  require i < j, meets(values, i, wanted), meets(values, j, wanted)
+  claim meets_twice(line.values, wanted)
+
+  a_knot_meets_too(line, xs, values, wanted, i)
+  a_knot_meets_too(line, xs, values, wanted, j)
+  prove line.passes(xs[i], values[i])
+    and line.passes(xs[i + 1], values[i + 1])
+    and line.passes(xs[j], values[j])
+  prove line.knot_at(xs[i], values[i]) < line.knot_at(xs[i + 1], values[i + 1])
+  prove line.knot_at(xs[i + 1], values[i + 1]) <= line.knot_at(xs[j], values[j]) by {
+    cases j == i + 1
+  }
+}
+
+// Turning points and extensions can add answers, but never hide one that the grid points show.
+pub proof fn knots_hide_nothing(
+  line: Profile,
+  found: Answers?,
+  xs: [F64],
+  values: [F64],
+  wanted: F64,
+) {
+  require axis.are_breakpoints(xs), line.follows(xs, values)
+  require misses_none(found, line.xs, line.values, wanted)
+  claim misses_none(found, xs, values, wanted)
+
+  prove every i in 0..xs.size {
+    if meets(values, i, wanted) {
+      found is some(answers)
+        and answers.lowest <= xs[meeting_end(values, i, wanted)]
+        and xs[i] <= answers.highest
+    }
+  } by {
+    if meets(values, i, wanted) { a_knot_meets_too(line, xs, values, wanted, i) }
+  }
+
+  prove every j in 0..xs.size {
+    every i in 0..j {
+      if meets(values, i, wanted) and meets(values, j, wanted) { meets_twice(line.values, wanted) }
+    }
+  } by {
+    if meets(values, i, wanted) and meets(values, j, wanted) {
+      two_knots_meet_too(line, xs, values, wanted, i, j)
+    }
+  }
+}
+
+// A curve reaches every value between two that it has.
+pub proof fn has_no_gaps(line: Profile, wanted: F64) {
+  require line.spans(wanted)
+  claim any i in 0..line.values.size { meets(line.values, i, wanted) }
+
+  prove every low in 0..line.values.size {
+    every high in 0..line.values.size {
+      if line.values[low] < wanted < line.values[high] {
+        any i in 0..line.values.size { meets(line.values, i, wanted) }
+      }
+    }
+  } by {
+    if line.values[low] < wanted < line.values[high] {
+      meets_on_the_way(line.values, min(low, high), max(low, high), wanted)
+    }
+  }
+
+  prove every i in 0..line.values.size {
+    if line.values[i] == wanted { meets(line.values, i, wanted) }
+  }
+}
