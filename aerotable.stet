@@ -169,6 +169,7 @@ spec fn solves_rightly(
     and inverse.is_flagged_rightly(solution, stored.axes, along, point, wanted)
     and inverse.is_in_order(solution, stored.axes[along])
     and inverse.agrees_with_lookups(solution, stored, along, point, wanted)
+    and inverse.can_be_looked_up(solution, stored, along, point)
 }
 
 fn has_rows(numbers: [F64], count: Size, rank: Size) -> Bool {

@@ -1,11 +1,11 @@
 // Solves backward along one axis of a grid, for one point at a time.
 
-import ./axis { Axis, Position }
+import ./axis { Axis, Position, is_in_range }
 import ./cell { Cell }
 import ./flags { Flags }
 import ./grid { Grid }
 import ./profile { Answers, Arc, Profile, invents_none, misses_none }
-import ./surface { Query, values_along }
+import ./surface { Query, value_at, values_along }
 
 // The lowest and highest coordinates that give a wanted value. They're the same unless the flags
 // have `several`, and they're NaN just when the flags have `refused`.
@@ -42,6 +42,7 @@ pub fn Solver.solve(edit self, grid: Grid, point: [F64], wanted: F64) -> Solutio
   claim is_flagged_rightly(result, grid.axes, @along, point, wanted)
   claim is_in_order(result, grid.axes[@along])
   claim agrees_with_lookups(result, grid, @along, point, wanted)
+  claim can_be_looked_up(result, grid, @along, point)
 
   var raised = other_flags(grid.axes, @along, point)
   if wanted.is_nan() { raised |= flags.refused }
@@ -58,13 +59,18 @@ pub fn Solver.solve(edit self, grid: Grid, point: [F64], wanted: F64) -> Solutio
   along = grid.axes[@along]
   spec values = values_along(grid, @along, point)
   spec traced = @profile
-  if along.edge == :extend and axis.is_in_range(wanted) {
+  if along.edge == :extend and is_in_range(wanted) {
     @extend_ends(grid, wanted, at)
     proof extending_follows(@profile, traced, along.points, values)
   }
 
   found = search(@profile, along, wanted)
   proof profile.knots_hide_nothing(@profile, answers_of(found), along.points, values, wanted)
+
+  proof if not flags.has(found.flags, flags.refused) {
+    answer_has_a_value(found.lowest, @profile, grid, @along, point, wanted)
+    answer_has_a_value(found.highest, @profile, grid, @along, point, wanted)
+  }
 
   // A lookup rounds in another order, so it may go out of range where the traced curve just didn't.
   if flags.has(raised, flags.extended) {
@@ -186,6 +192,24 @@ spec fn answers_of(solution: Solution) -> Answers? {
   if flags.has(raised, flags.unreachable) { return none }
 
   Answers { lowest, highest, are_several: flags.has(raised, flags.several) }
+}
+
+// Says that a lookup at an answer isn't refused. Only several answers can reach to infinity.
+pub spec fn can_be_looked_up(solution: Solution, grid: Grid, along: Size, point: [F64]) -> Bool {
+  flags.has(solution.flags, flags.refused) or every x in [solution.lowest, solution.highest] {
+    if x.is_finite() {
+      has_value_at(x, grid, along, point)
+    } else {
+      flags.has(solution.flags, flags.several)
+    }
+  }
+}
+
+spec fn has_value_at(x: F64, grid: Grid, along: Size, point: [F64]) -> Bool {
+  point.size == grid.axes.size
+    and along < point.size
+    and not grid.axes[along].must_refuse(x)
+    and not value_at(grid, point.with_item_at(along, x)).is_nan()
 }
 
 pub spec fn another_clamps(axes: [Axis], along: Size, point: [F64]) -> Bool {
@@ -336,17 +360,34 @@ fn Solver.arc_between(
 // is refused. No coordinate there gives that value, so it isn't an answer.
 fn Solver.extend_ends(edit self, grid: Grid, wanted: F64, point: ProofOnly<List<F64>>) {
   proved require @is_at(grid, point), spans(@profile, grid.axes[@along])
+  proved require grid.axes[@along].edge == :extend, is_in_range(wanted)
   claim @is_at(grid, point) and @along == old @along
 
   claim has_same_knots_inside(@profile, old @profile)
+  claim extends_soundly(@profile, grid, @along, point, wanted)
 
   @profile.extend_ends()
-  if @profile.first_crossing(wanted) is some(x) and @is_refused_at(grid, x, point) {
+  if @profile.crossing(0, wanted) is some(x) and @is_refused_at(grid, x, point) {
     @profile.drop_first()
   }
 
-  if @profile.last_crossing(wanted) is some(x) and @is_refused_at(grid, x, point) {
+  last = @profile.xs.size - 2
+  if @profile.crossing(last, wanted) is some(x) and @is_refused_at(grid, x, point) {
     @profile.drop_last()
+  }
+}
+
+// Says that each answer beyond the axis's ends can be looked up, or else ends a level stretch.
+spec fn extends_soundly(line: Profile, grid: Grid, along: Size, point: [F64], wanted: F64) -> Bool {
+  along < grid.axes.size and every i in 0..line.xs.size {
+    own = grid.axes[along]
+    is_level = not line.xs[i].is_finite() and profile.meets_twice(line.values, wanted)
+    (line.values[i] != wanted or own.covers(line.xs[i]) or is_level)
+      and if line.crossing(i, wanted) is some(x) {
+        own.covers(x) or (x.is_finite() and has_value_at(x, grid, along, point))
+      } else {
+        true
+      }
   }
 }
 
@@ -368,17 +409,45 @@ proof fn extending_follows(extended: Profile, line: Profile, xs: [F64], values: 
   }
 }
 
+proof fn answer_has_a_value(
+  x: F64,
+  line: Profile,
+  grid: Grid,
+  along: Size,
+  point: [F64],
+  wanted: F64,
+) {
+  require point.size == grid.axes.size,
+    along < point.size,
+    not another_refuses(grid.axes, along, point)
+  require grid.axes[along].covers(x)
+    or (line.is_answer(x, wanted) and extends_soundly(line, grid, along, point, wanted))
+  claim if x.is_finite() {
+    another_extends(grid.axes, along, point) or has_value_at(x, grid, along, point)
+  } else {
+    profile.meets_twice(line.values, wanted) and not grid.axes[along].covers(x)
+  }
+
+  if grid.axes[along].covers(x) and not another_extends(grid.axes, along, point) {
+    surface.never_overshoots(grid, point.with_item_at(along, x))
+  }
+}
+
 // Says whether a lookup would be refused at x, with the other coordinates where they are.
 fn Solver.is_refused_at(edit self, grid: Grid, x: F64, point: ProofOnly<List<F64>>) -> Bool {
   proved require @is_at(grid, point)
   claim @is_at(grid, point) and @along == old @along and identical(@profile, old @profile)
+
+  claim result != has_value_at(x, grid, @along, point)
 
   along = grid.axes[@along]
   if along.flags_at(x) == flags.refused { return true }
 
   @positions[@along] = along.locate(x)
   @cell.gather(grid, @positions)
-  @cell.value(proof_only(Query { grid, positions: @positions })).is_nan()
+  spec query = surface.query_at(grid, point.with_item_at(@along, x))
+  prove identical(@positions, query.positions)
+  @cell.value(proof_only(query)).is_nan()
 }
 
 // Finds the wanted value on the curve, or the nearest one if the axis clamps.
@@ -404,6 +473,13 @@ fn search(line: Profile, along: Axis, wanted: F64) -> Solution {
   claim if along.edge == :clamp and not wanted.is_nan() {
     not flags.has(result.flags, flags.refused)
   }
+
+  claim if along.edge == :extend and answers_of(result) is some(answers) {
+    line.is_answer(answers.lowest, wanted) and line.is_answer(answers.highest, wanted)
+  }
+
+  claim along.edge == :clamp
+    or flags.has(result.flags, flags.refused) == (answers_of(result) is none)
 
   target = if along.edge == :clamp { line.nearest_value(wanted) } else { wanted }
   proof if along.edge == :clamp and not wanted.is_nan() { profile.has_no_gaps(line, target) }

@@ -57,6 +57,9 @@ pub spec fn Profile.runs_between(self, low: F64, high: F64) -> Bool {
     and is_in_range(low)
     and is_in_range(high)
     and is_in_range(@values[0])
+    and (@pieces.is_empty()
+      or (@pieces[0].arc.ends().0 == @values[0]
+        and @pieces[@pieces.size - 1].arc.ends().1 == @values[@pieces.size]))
 }
 
 pub spec fn Profile.passes(self, x: F64, value: F64) -> Bool {
@@ -107,6 +110,8 @@ pub fn Profile.add_cell(edit self, far: F64, arc: Arc) {
       invariant 0.0 <= piece.low_t <= 1.0
         and (piece.low_t == 0.0 or any j in 0..i { turns[j] == piece.low_t })
       invariant @starts_with(old self)
+      invariant (if @pieces.first() is some(first) { first.arc } else { arc }).ends().0
+        == @values[0]
       invariant @xs[@xs.size - 1] <= curve.between(piece.origin, far, piece.low_t)
 
       some(t) = turn else continue
@@ -130,6 +135,7 @@ fn Profile.add_knot(edit self, piece: Piece, x: F64, value: F64) {
     not value.is_nan(),
     piece.can_join(@values[@values.size - 1], value)
   claim identical(@xs, old @xs + [x]) and identical(@values, old @values + [value])
+  claim identical(@pieces, old @pieces + [piece])
 
   @pieces.push(piece)
   @xs.push(x)
@@ -162,7 +168,7 @@ pub fn Arc.has_nan(self) -> Bool {
 pub fn Profile.extend_ends(edit self) {
   proved require @runs_between(@xs[0], @xs[@xs.size - 1])
   claim identical(@xs, [-F64.infinity()] + old @xs + [F64.infinity()])
-  claim identical(@values[1..@values.size - 1], old @values)
+  claim identical(@values[1..@values.size - 1], old @values) and @has_limits()
 
   var below = Piece { origin: @xs[0], far: @xs[0], arc: :straight(@values[0], @values[0]) }
   var above = below
@@ -179,15 +185,27 @@ pub fn Profile.extend_ends(edit self) {
   @add_knot(above, F64.infinity(), above.limit())
 }
 
-// Returns where the first piece crosses the wanted value, if it does so between its knots.
-pub fn Profile.first_crossing(self, wanted: F64) -> F64? {
-  if crosses(@values, 0, wanted) { @answer_at(0, wanted) } else { none }
+// Returns where a piece crosses the wanted value, if it does so between its knots.
+pub fn Profile.crossing(self, piece: Size, wanted: F64) -> F64? {
+  claim never panics
+  claim if result is some(x) { piece + 1 < @xs.size and @xs[piece] <= x <= @xs[piece + 1] }
+
+  if crosses(@values, piece, wanted) { @answer_at(piece, wanted) } else { none }
 }
 
-// Does the same for the last piece.
-pub fn Profile.last_crossing(self, wanted: F64) -> F64? {
-  knot = @pieces.size - 1
-  if crosses(@values, knot, wanted) { @answer_at(knot, wanted) } else { none }
+// Says that x is a knot with the wanted value, or the crossing of that by a piece.
+pub spec fn Profile.is_answer(self, x: F64, wanted: F64) -> Bool {
+  any i in 0..@xs.size {
+    (@values[i] == wanted and @xs[i] == x) or identical(@crossing(i, wanted), some(x))
+  }
+}
+
+// Says that a knot at infinity only has a finite value if the curve is level out to it.
+pub spec fn Profile.has_limits(self) -> Bool {
+  every i in 0..@xs.size {
+    neighbor = if i == 0 { 1 } else { i - 1 }
+    @xs[i].is_finite() or not @values[i].is_finite() or @values.get(neighbor) == @values[i]
+  }
 }
 
 pub fn Profile.drop_first(edit self) {
@@ -203,6 +221,10 @@ pub fn Profile.drop_first(edit self) {
 pub fn Profile.drop_last(edit self) {
   claim identical(@xs, (old @xs)[..old @xs.size - 1])
     and identical(@values, (old @values)[..old @xs.size - 1])
+
+  claim every wanted: F64 {
+    @xs.size < 2 or identical(@crossing(0, wanted), (old self).crossing(0, wanted))
+  }
 
   last = @pieces.size - 1
   _ = @pieces.remove(last)
@@ -236,7 +258,15 @@ pub fn Profile.solve(self, wanted: F64) -> Answers? {
   claim misses_none(result, @xs, @values, wanted)
   claim if result is some(answers) { invents_none(answers, @xs, @values, wanted) }
 
+  claim if result is some(answers) {
+    @is_answer(answers.lowest, wanted) and @is_answer(answers.highest, wanted)
+  }
+
   (first, last) = try find_meetings(@values, wanted)
+  prove @values[first] == wanted
+    or identical(@crossing(first, wanted), some(@answer_at(first, wanted)))
+  prove @values[last] == wanted
+    or identical(@crossing(last, wanted), some(@answer_at(last, wanted)))
   lowest = @answer_at(first, wanted)
   highest = if last == first { lowest } else { @answer_at(last, wanted) }
   Answers { lowest, highest, are_several: last != first }
