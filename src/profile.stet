@@ -72,7 +72,7 @@ pub spec fn Profile.follows(self, xs: [F64], values: [F64]) -> Bool {
 }
 
 // Says that a value is neither above all of the knots' values nor below them all.
-pub spec fn Profile.spans(self, wanted: F64) -> Bool {
+pub spec fn Profile.reaches(self, wanted: F64) -> Bool {
   (any value in @values { value <= wanted }) and (any value in @values { value >= wanted })
 }
 
@@ -240,12 +240,12 @@ fn Piece.limit(self) -> F64 {
 
 // Returns the value nearest to `wanted` that the curve reaches.
 pub fn Profile.nearest_value(self, wanted: F64) -> F64 {
-  claim wanted.is_nan() or @spans(result)
-  claim if @spans(wanted) { result == wanted }
+  claim wanted.is_nan() or @reaches(result)
+  claim if @reaches(wanted) { result == wanted }
 
   var low = @values[0], high = @values[0]
   for i, value in @values {
-    invariant low <= high and @spans(low) and @spans(high)
+    invariant low <= high and @reaches(low) and @reaches(high)
     invariant every j in 0..i { low <= @values[j] <= high }
 
     (low, high) = (min(low, value), max(high, value))

@@ -105,7 +105,7 @@ pub proof fn knots_hide_nothing(
 
 // A curve reaches every value between two that it has.
 pub proof fn has_no_gaps(line: Profile, wanted: F64) {
-  require line.spans(wanted)
+  require line.reaches(wanted)
   claim any i in 0..line.values.size { meets(line.values, i, wanted) }
 
   prove every low in 0..line.values.size {

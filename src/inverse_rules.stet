@@ -1,0 +1,143 @@
+// What's claimed of every solution that's written for C.
+
+part of inverse
+
+// Says that a solution is flagged as the other axes' policies demand, and that its own axis adds a
+// flag only for the reason that the flag stands for.
+pub spec fn is_flagged_rightly(
+  solution: Solution,
+  axes: [Axis],
+  along: Size,
+  point: [F64],
+  wanted: F64,
+) -> Bool {
+  if point.size != axes.size or along >= axes.size { return false }
+
+  Solution { lowest, highest, flags: raised } = solution
+  own = axes[along]
+  is_refused = flags.has(raised, flags.refused)
+  is_unreachable = flags.has(raised, flags.unreachable)
+  is_beyond = not is_refused and (own.is_outside(lowest) or own.is_outside(highest))
+  must_refuse = wanted.is_nan() or another_refuses(axes, along, point)
+
+  (every k in 0..axes.size {
+    if k != along and axes[k].is_outside(point[k]) { raised != 0 }
+  })
+    and flags.has(raised, flags.clamped)
+      == (another_clamps(axes, along, point) or (is_unreachable and not is_refused))
+    and flags.has(raised, flags.extended) == (another_extends(axes, along, point) or is_beyond)
+    and (is_refused or not must_refuse)
+    and (is_refused or not is_unreachable or own.edge == :clamp)
+    and (not is_refused or (lowest.is_nan() and highest.is_nan()))
+}
+
+// Says that a solution which isn't refused has numbers for answers, which are in order, are the
+// same unless they're several, and are inside the axis unless it extends.
+pub spec fn is_in_order(solution: Solution, along: Axis) -> Bool {
+  Solution { lowest, highest, flags: raised } = solution
+  if flags.has(raised, flags.refused) { return true }
+
+  lowest <= highest
+    and (flags.has(raised, flags.several) or identical(lowest, highest))
+    and (along.edge == :extend or not (along.is_outside(lowest) or along.is_outside(highest)))
+}
+
+// Judges a solution by what lookups give at the grid points of the axis that it's solved along.
+// Wherever those meet the wanted value, the answers span it, and if they meet it twice, it's
+// flagged as several. If straight lines join them and don't extend, it has no other answers.
+pub spec fn agrees_with_lookups(
+  solution: Solution,
+  grid: Grid,
+  along: Size,
+  point: [F64],
+  wanted: F64,
+) -> Bool {
+  if point.size != grid.axes.size or along >= point.size { return false }
+  if wanted.is_nan() or another_refuses(grid.axes, along, point) { return true }
+
+  // The only other reason to give up is that another axis is extended too far.
+  is_refused = flags.has(solution.flags, flags.refused)
+  if is_refused and not flags.has(solution.flags, flags.unreachable) {
+    return another_extends(grid.axes, along, point)
+  }
+
+  own = grid.axes[along]
+  values = values_along(grid, along, point)
+  found = answers_of(solution)
+  misses_none(found, own.points, values, wanted)
+    and (not is_refused or own.edge != :clamp)
+    and if found is some(answers) and not own.is_curved() and own.edge != :extend {
+      invents_none(answers, own.points, values, wanted)
+    } else {
+      true
+    }
+}
+
+// The harm: if lookups rise past the wanted value and fall back, as at a stall, C is never handed
+// one answer or none. It's told that there are several, and gets one from each side of the peak.
+pub proof fn a_stall_is_flagged(
+  solution: Solution,
+  grid: Grid,
+  along: Size,
+  point: [F64],
+  wanted: F64,
+  before: Size,
+  peak: Size,
+  after: Size,
+) {
+  spec values = values_along(grid, along, point)
+
+  require agrees_with_lookups(solution, grid, along, point, wanted)
+  require not another_extends(grid.axes, along, point), not another_refuses(grid.axes, along, point)
+  require before < peak < after < values.size
+  require values[before] < wanted < values[peak], values[after] < wanted
+
+  claim flags.has(solution.flags, flags.several)
+    and not flags.has(solution.flags, flags.unreachable)
+  claim solution.lowest <= grid.axes[along].points[peak] <= solution.highest
+
+  prove every i in 0..values.size { not values[i].is_nan() } by {
+    surface.never_overshoots(grid, point.with_item_at(along, grid.axes[along].points[i]))
+  }
+
+  profile.meets_on_the_way(values, before, peak, wanted)
+  profile.meets_on_the_way(values, peak, after, wanted)
+}
+
+// Returns the answers that C reads from a solution, or none if it's flagged as unreachable.
+spec fn answers_of(solution: Solution) -> Answers? {
+  Solution { lowest, highest, flags: raised } = solution
+  if flags.has(raised, flags.unreachable) { return none }
+
+  Answers { lowest, highest, are_several: flags.has(raised, flags.several) }
+}
+
+// Says that a lookup at an answer isn't refused. Only several answers can reach to infinity.
+pub spec fn can_be_looked_up(solution: Solution, grid: Grid, along: Size, point: [F64]) -> Bool {
+  flags.has(solution.flags, flags.refused) or every x in [solution.lowest, solution.highest] {
+    if x.is_finite() {
+      has_value_at(x, grid, along, point)
+    } else {
+      flags.has(solution.flags, flags.several)
+    }
+  }
+}
+
+spec fn has_value_at(x: F64, grid: Grid, along: Size, point: [F64]) -> Bool {
+  point.size == grid.axes.size
+    and along < point.size
+    and not grid.axes[along].must_refuse(x)
+    and not value_at(grid, point.with_item_at(along, x)).is_nan()
+}
+
+pub spec fn another_clamps(axes: [Axis], along: Size, point: [F64]) -> Bool {
+  any k in 0..min(axes.size, point.size) { k != along and axes[k].must_clamp(point[k]) }
+}
+
+pub spec fn another_extends(axes: [Axis], along: Size, point: [F64]) -> Bool {
+  any k in 0..min(axes.size, point.size) { k != along and axes[k].must_extend(point[k]) }
+}
+
+pub spec fn another_refuses(axes: [Axis], along: Size, point: [F64]) -> Bool {
+  any k in 0..min(axes.size, point.size) { k != along and axes[k].must_refuse(point[k]) }
+}
