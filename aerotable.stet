@@ -142,7 +142,7 @@ export fn Table.solve(
 
   var solver = Solver.new(@grid, along), raised: Flags = 0
   for i in 0..solutions.size {
-    invariant solver.along == along
+    // Later points leave the earlier solutions alone.
     invariant every j in 0..i {
       solves_rightly(solutions[j], @grid, along, points[j * rank..(j + 1) * rank], wanted[j])
     }

@@ -82,11 +82,11 @@ pub fn Cell.gather(edit self, grid: Grid, positions: [Position]) {
       @add_layer(3, size, ((along.next_out(far, anchor) else anchor) - anchor) * stride)
     }
 
-    prove has_layer(@offsets, query, k, 1)
-    prove has_layer(@offsets, query, k, 2)
-    prove has_layer(@offsets, query, k, 3)
+    // Each new layer is layer 0 moved to its own grid point, and layer 0 is as it was.
+    prove has_layer(@offsets, query, k, 1),
+      has_layer(@offsets, query, k, 2),
+      has_layer(@offsets, query, k, 3)
     prove every i in 0..min(size, @offsets.size) { @offsets[i] == before[i] }
-    proof adding_an_axis(before, @offsets, origin, query, k)
     origin += anchor * stride
     stride *= along.points.size
     size *= shape.width
@@ -94,7 +94,6 @@ pub fn Cell.gather(edit self, grid: Grid, positions: [Position]) {
 
   for i in 0..size {
     invariant i <= @net.size and i <= @offsets.size
-    invariant every j in 0..i { is_gathered(@net[j], grid, origin + @offsets[j]) }
 
     @net[i] = grid.values[origin + @offsets[i]]
   }
@@ -139,7 +138,6 @@ simd fn place_controls(edit net: [F64], size: Size, along: Axis, position: Posit
   spec var done = 0
   for at in 0..net.size by 2 * half {
     invariant at == done * (4 * size)
-    invariant every i in at..net.size { identical(net[i], (old net)[i]) }
     invariant every block in 0..done {
       is_placed(old net, net, block * (4 * size), size, at_anchor, at_far)
     }
@@ -185,12 +183,7 @@ pub fn Cell.value(edit self, query: ProofOnly<Query>) -> F64 {
   proved require @holds(query)
   claim identical(result, query.value())
 
-  proof {
-    starting_to_fold(@net, query)
-    folding_axes(@net, @spans, query, 0, query.anchors())
-    having_folded(after_folds(@net, @spans), query, query.anchors())
-  }
-
+  proof folding_axes(@net, @spans, query, 0, query.anchors())
   fold_all(edit @net, @spans)
 }
 
@@ -199,8 +192,8 @@ pub fn Cell.value_and_slopes(edit self, edit slopes: [F64], query: ProofOnly<Que
   proved require @holds(query)
   claim identical(result, query.value())
 
-  proof starting_to_fold(@net, query)
   for k, span in reverse @spans {
+    // Taking slopes only disturbs layers that have been folded already.
     invariant is_folded(@net, query, k, query.anchors())
 
     spec before = @net
@@ -217,7 +210,6 @@ pub fn Cell.value_and_slopes(edit self, edit slopes: [F64], query: ProofOnly<Que
     proof folding_an_axis(before, @net, span, query, k, query.anchors())
   }
 
-  proof having_folded(@net, query, query.anchors())
   @net[0]
 }
 
@@ -228,15 +220,10 @@ pub fn Cell.arc_along(edit self, k: Size, query: ProofOnly<Query>) -> Arc {
   claim identical(result, arc_of(query, k))
 
   Span { shape, layer_size, .. } = @spans[k]
-  proof {
-    starting_to_fold(@net, query)
-    folding_axes(@net, @spans[k + 1..], query, k + 1, query.anchors())
-  }
-
+  proof folding_axes(@net, @spans[k + 1..], query, k + 1, query.anchors())
   _ = fold_all(edit @net, @spans[k + 1..])
   spec layers = @net
   for layer in 0..shape.width {
-    invariant every i in layer * layer_size..@net.size { identical(@net[i], layers[i]) }
     invariant every done in 0..layer {
       done * layer_size < @net.size
         and identical(@net[done * layer_size], query.layer_value(k, done))

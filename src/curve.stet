@@ -94,6 +94,8 @@ pub inline fn Cubic.at(self, t: F64) -> F64 {
   if t == 0.0 { return @start }
 
   s = 1.0 - t
+
+  // No term overflows, so none is NaN.
   proof if @is_in_range() and 0.0 <= t <= 1.0 {
     floats.difference_is_finite(@near_start, @start)
     floats.difference_is_finite(@near_end, @start)

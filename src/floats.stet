@@ -28,14 +28,14 @@ proof fn differences_keep_order(a: F64, b: F64, c: F64, d: F64) {
   require a.is_finite(), b.is_finite(), c.is_finite(), d.is_finite(), a <= c, d <= b
   claim a - b <= c - d
 
-  prove a - b <= c - b
-  prove c - b <= c - d
+  // Change one side at a time.
+  prove a - b <= c - b <= c - d
 }
 
 proof fn sums_keep_order(a: F64, b: F64, c: F64, d: F64) {
   require a.is_finite(), b.is_finite(), c.is_finite(), d.is_finite(), a <= c, b <= d
   claim a + b <= c + d
 
-  prove a + b <= c + b
-  prove c + b <= c + d
+  // Change one side at a time.
+  prove a + b <= c + b <= c + d
 }

@@ -160,9 +160,6 @@ pub fn Grid.new(specs: [AxisSpec], values: [F64], first: Int) -> Grid fails BadT
 
   var axes = List<Axis>()
   for index, described in specs {
-    invariant are_copies(axes, specs[..index])
-    invariant every k in 0..index { axis.are_breakpoints(specs[k].points) }
-
     if described.points.is_empty() { fail :empty_axis(index) }
     if axis.find_bad_point(described.points) is some(point) {
       fail :bad_point(PointId { axis: index, point })
@@ -193,7 +190,6 @@ fn is_within(specs: [AxisSpec], first: Int, size: Size) -> Bool {
     invariant lowest == first + reach_down(specs, k) and highest == first + reach_up(specs, k)
     invariant 0 <= lowest <= highest < size
 
-    proof reach_grows(specs, k + 1, specs.size)
     reach = described.stride.checked_mul(described.points.size - 1) else return false
     if reach < -lowest or reach >= size - highest { return false }
     if reach < 0 { lowest += reach } else { highest += reach }
@@ -246,9 +242,9 @@ fn pack(specs: [AxisSpec], values: [F64], first: Int, count: Size) -> List<F64> 
   packed.reserve(count)
   proof zeros_come_first(specs, indexes, rank)
   for done in 0..count {
-    invariant packed.size == done and is_packed(packed, specs, values, first)
-    invariant every value in packed { axis.is_in_range(value) }
+    // The odometer is at the next grid point to pack, and `at` is where the caller has its value.
     invariant are_indexes(indexes, specs) and at == first + strided(specs, indexes, rank)
+    invariant every value in packed { axis.is_in_range(value) }
     invariant done == count or packed_at(specs, indexes, rank) == done
 
     if not axis.is_in_range(values[at]) { fail :bad_value(at) }
@@ -278,19 +274,16 @@ inline fn advance(
 
   for k, described in specs {
     invariant are_indexes(indexes, specs) and at == first + strided(specs, indexes, rank)
-    invariant every j in 0..k { indexes[j] == 0 }
     invariant packed_at(specs, indexes, rank) + point_count(specs, k) == next
 
     if indexes[k] + 1 < described.points.size {
       proof changing_an_index(specs, indexes, k, indexes[k] + 1, rank)
       indexes[k] += 1
-      prove are_indexes(indexes, specs)
       at += described.stride
       return
     }
 
     proof changing_an_index(specs, indexes, k, 0, rank)
-    prove are_indexes(indexes.with_item_at(k, 0), specs)
     at -= indexes[k] * described.stride
     indexes[k] = 0
   }

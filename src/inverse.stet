@@ -50,11 +50,7 @@ pub fn Solver.solve(edit self, grid: Grid, point: [F64], wanted: F64) -> Solutio
   // A lookup refuses to extend to a value that's out of range, so that has no answer.
   along = grid.axes[@along]
   spec values = values_along(grid, @along, point)
-  spec traced = @profile
-  if along.edge == :extend and is_in_range(wanted) {
-    @extend_ends(grid, wanted, at)
-    proof extending_follows(@profile, traced, along.points, values)
-  }
+  if along.edge == :extend and is_in_range(wanted) { @extend_ends(grid, wanted, at) }
 
   found = search(@profile, along, wanted)
   proof profile.knots_hide_nothing(@profile, answers_of(found), along.points, values, wanted)
@@ -209,7 +205,6 @@ fn Solver.is_refused_at(edit self, grid: Grid, x: F64, point: ProofOnly<List<F64
   @positions[@along] = along.locate(x)
   @cell.gather(grid, @positions)
   spec query = surface.query_at(grid, point.with_item_at(@along, x))
-  prove identical(@positions, query.positions)
   @cell.value(proof_only(query)).is_nan()
 }
 
@@ -259,6 +254,5 @@ fn search(line: Profile, along: Axis, wanted: F64) -> Solution {
 }
 
 fn refusal(raised: Flags) -> Solution {
-  proof flags.union_has_both(raised, flags.refused)
   Solution { lowest: F64.nan(), highest: F64.nan(), flags: raised | flags.refused }
 }

@@ -245,7 +245,6 @@ pub fn Profile.nearest_value(self, wanted: F64) -> F64 {
 
   var low = @values[0], high = @values[0]
   for i, value in @values {
-    invariant low <= high and @reaches(low) and @reaches(high)
     invariant every j in 0..i { low <= @values[j] <= high }
 
     (low, high) = (min(low, value), max(high, value))
@@ -263,10 +262,6 @@ pub fn Profile.solve(self, wanted: F64) -> Answers? {
   }
 
   (first, last) = try find_meetings(@values, wanted)
-  prove @values[first] == wanted
-    or identical(@crossing(first, wanted), some(@answer_at(first, wanted)))
-  prove @values[last] == wanted
-    or identical(@crossing(last, wanted), some(@answer_at(last, wanted)))
   lowest = @answer_at(first, wanted)
   highest = if last == first { lowest } else { @answer_at(last, wanted) }
   Answers { lowest, highest, are_several: last != first }

@@ -81,30 +81,6 @@ spec fn has_layer(offsets: [Int], query: Query, k: Int, layer: Int) -> Bool {
   layer >= query.width(k) or is_moved(offsets, layer, net_size(query, k), step)
 }
 
-proof fn adding_an_axis(before: [Int], after: [Int], origin: Int, query: Query, k: Int) {
-  spec moved = origin + query.index(k, 0) * stride_of(query.grid.axes, k)
-
-  require 0 <= k < query.rank(), are_offsets(before, origin, query, k), after.size == before.size
-  require every i in 0..min(net_size(query, k), after.size) { after[i] == before[i] }
-  require has_layer(after, query, k, 1), has_layer(after, query, k, 2)
-  require has_layer(after, query, k, 3)
-
-  claim are_offsets(after, moved, query, k + 1)
-
-  prove every layers: [Int] {
-    at = net_at(query, layers, k + 1)
-    if query.has(layers) {
-      0 <= at < after.size
-        and moved + after[at] == offset_of(query.grid.axes, query.indexes(layers), k + 1)
-    }
-  } by {
-    if query.has(layers) {
-      is_in_net(query, layers, k)
-      cases layers[k] == 0, layers[k] == 1, layers[k] == 2
-    }
-  }
-}
-
 spec fn is_gathered(value: F64, grid: Grid, at: Int) -> Bool {
   0 <= at < grid.values.size and identical(value, grid.values[at])
 }

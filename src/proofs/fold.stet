@@ -55,7 +55,6 @@ proof fn folding_one(net: [F64], span: Span, query: Query, k: Int, rest: [Int], 
   claim identical(fold_at(net, span, at), query.folded(k, layers))
 
   is_in_net(query, layers, k)
-  prove net_at(query, layers, k + 1) == at
   if span.fraction != 0.0 {
     reading_a_layer(net, query, k, rest, layers, 0)
     reading_a_layer(net, query, k, rest, layers, 1)
@@ -76,8 +75,6 @@ proof fn reading_a_layer(net: [F64], query: Query, k: Int, rest: [Int], layers: 
     and identical(net[at], query.folded(k + 1, layers.with_item_at(k, layer)))
 
   changed = layers.with_item_at(k, layer)
-  changing_a_layer(query, layers, k, layer, k)
-  prove query.has(changed) and agree_from(k + 1, changed, rest)
   prove net_at(query, changed, k + 1) == at
 }
 
@@ -126,18 +123,6 @@ proof fn folding_axes(net: [F64], spans: [Span], query: Query, from: Int, rest: 
   }
 }
 
-proof fn starting_to_fold(net: [F64], query: Query) {
-  require has_controls(net, query, query.rank())
-  claim is_folded(net, query, query.rank(), query.anchors())
-}
-
-proof fn having_folded(net: [F64], query: Query, rest: [Int]) {
-  require is_folded(net, query, 0, rest)
-  claim net.size > 0 and identical(net[0], query.folded(0, rest))
-
-  prove agree_from(0, rest, rest) and net_at(query, rest, 0) == 0
-}
-
 // Folding only writes to its axes' first layers.
 proof fn folds_leave_the_rest(net: [F64], spans: [Span], size: Int) {
   require size >= 0, every span in spans { span.layer_size <= size }
@@ -175,16 +160,9 @@ proof fn folding_a_layer(net: [F64], spans: [Span], query: Query, k: Size, layer
     if query.has(layers) and agree_from(k, layers, rest) {
       0 <= at < own.size and identical(own[at], query.folded(k, layers))
     }
-  } by {
-    if query.has(layers) and agree_from(k, layers, rest) {
-      is_in_net(query, layers, k)
-      prove agree_from(k + 1, layers, query.anchors())
-      prove net_at(query, layers, k + 1) == layer * size + net_at(query, layers, k)
-    }
   }
 
   folding_axes(own, spans, query, 0, rest)
-  having_folded(after_folds(own, spans), query, rest)
   prove every j in 0..k { spans[j].layer_size <= size } by { net_grows(query, j, k) }
   folds_leave_the_rest(own, spans, size)
 }

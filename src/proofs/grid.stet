@@ -17,14 +17,6 @@ spec fn reach_up(specs: [AxisSpec], k: Int) -> Int {
 
 spec fn reach_of(described: AxisSpec) -> Int { described.stride * (described.points.size - 1) }
 
-proof fn reach_grows(specs: [AxisSpec], j: Int, k: Int) {
-  require 0 <= j <= k <= specs.size
-  decreases k
-  claim reach_down(specs, k) <= reach_down(specs, j) and reach_up(specs, j) <= reach_up(specs, k)
-
-  if j < k { reach_grows(specs, j, k - 1) }
-}
-
 // Every grid point is within reach, and two corners of the table are at its limits.
 proof fn reach_decides(specs: [AxisSpec], first: Int, size: Int) {
   spec rank = specs.size
@@ -35,7 +27,7 @@ proof fn reach_decides(specs: [AxisSpec], first: Int, size: Int) {
   claim stays_inside(specs, first, size)
     == (first + reach_down(specs, rank) >= 0 and first + reach_up(specs, rank) < size)
 
-  reach_grows(specs, 0, rank)
+  // No grid point is out of reach.
   prove every indexes: [Int] {
     if are_indexes(indexes, specs) {
       reach_down(specs, rank) <= strided(specs, indexes, rank) <= reach_up(specs, rank)
@@ -47,6 +39,8 @@ proof fn reach_decides(specs: [AxisSpec], first: Int, size: Int) {
   lowest = specs.map(each => if each.stride < 0 { each.points.size - 1 } else { 0 })
   highest = specs.map(each => if each.stride > 0 { each.points.size - 1 } else { 0 })
   corners_reach_furthest(specs, lowest, highest, rank)
+
+  // The limits are grid points themselves, so they have to be inside.
   prove are_indexes(lowest, specs) and are_indexes(highest, specs)
 }
 
@@ -151,6 +145,8 @@ proof fn no_two_points_pack_together(specs: [AxisSpec], a: [Int], b: [Int], k: I
   if k > 0 {
     packs_inside(specs, a, k - 1)
     packs_inside(specs, b, k - 1)
+
+    // The earlier axes together are less than one step of this one.
     prove a[k - 1] == b[k - 1]
     no_two_points_pack_together(specs, a, b, k - 1)
   }

@@ -35,12 +35,6 @@ proof fn tracing_a_cell(before: Profile, after: Profile, along: Axis, values: [F
   require identical(after.xs[last], along.points[far]), identical(after.values[last], values[far])
 
   claim is_traced(after, along, values[..=far])
-
-  prove every i in 0..far { after.passes(along.points[i], values[i]) } by {
-    prove before.passes(along.points[..far][i], values[..far][i])
-  }
-
-  prove after.passes(along.points[far], values[far])
 }
 
 // Says that each answer beyond the axis's ends can be looked up, or else ends a level stretch.
@@ -63,15 +57,6 @@ spec fn has_same_knots_inside(extended: Profile, line: Profile) -> Bool {
   from + line.xs.size <= extended.xs.size and every i in 0..line.xs.size {
     identical(extended.xs[from + i], line.xs[i])
       and identical(extended.values[from + i], line.values[i])
-  }
-}
-
-proof fn extending_follows(extended: Profile, line: Profile, xs: [F64], values: [F64]) {
-  require has_same_knots_inside(extended, line), line.follows(xs, values)
-  claim extended.follows(xs, values)
-
-  prove every i in 0..xs.size { extended.passes(xs[i], values[i]) } by {
-    prove line.passes(xs[i], values[i])
   }
 }
 

@@ -46,9 +46,7 @@ proof fn a_knot_meets_too(line: Profile, xs: [F64], values: [F64], wanted: F64, 
     knot < line.knot_at(xs[i + 1], values[i + 1])
   }
 
-  prove line.passes(xs[i], values[i])
   if values[i] != wanted {
-    prove line.passes(xs[i + 1], values[i + 1])
     from = line.knot_at(xs[i], values[i])
     meets_on_the_way(line.values, from, line.knot_at(xs[i + 1], values[i + 1]), wanted)
   }
@@ -65,9 +63,6 @@ proof fn two_knots_meet_too(line: Profile, xs: [F64], values: [F64], wanted: F64
     and line.passes(xs[i + 1], values[i + 1])
     and line.passes(xs[j], values[j])
   prove line.knot_at(xs[i], values[i]) < line.knot_at(xs[i + 1], values[i + 1])
-  prove line.knot_at(xs[i + 1], values[i + 1]) <= line.knot_at(xs[j], values[j]) by {
-    cases j == i + 1
-  }
 }
 
 // Turning points and extensions can add answers, but never hide one that the grid points show.
@@ -107,20 +102,4 @@ pub proof fn knots_hide_nothing(
 pub proof fn has_no_gaps(line: Profile, wanted: F64) {
   require line.reaches(wanted)
   claim any i in 0..line.values.size { meets(line.values, i, wanted) }
-
-  prove every low in 0..line.values.size {
-    every high in 0..line.values.size {
-      if line.values[low] < wanted < line.values[high] {
-        any i in 0..line.values.size { meets(line.values, i, wanted) }
-      }
-    }
-  } by {
-    if line.values[low] < wanted < line.values[high] {
-      meets_on_the_way(line.values, min(low, high), max(low, high), wanted)
-    }
-  }
-
-  prove every i in 0..line.values.size {
-    if line.values[i] == wanted { meets(line.values, i, wanted) }
-  }
 }

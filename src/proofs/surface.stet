@@ -69,6 +69,8 @@ proof fn controls_are_in_range(query: Query, done: Int, layers: [Int]) {
       end = query.control(k, layers.with_item_at(k, 1))
       Position { anchor, far, .. } = query.positions[k]
       control_is_between(here, start, end, query.grid.axes[k], anchor, far)
+
+      // Layer 3 is the same, seen from the far point.
       control_is_between(here, end, start, query.grid.axes[k], far, anchor)
     }
   }
@@ -100,6 +102,7 @@ proof fn controls_stay_within(query: Query, point: [F64], done: Int, layers: [In
   k = done - 1
   controls_are_in_range(query, done, layers)
   if done == 0 {
+    // With no control values left, the layers name a corner.
     prove is_corner(query.indexes(layers), query.grid.axes, point)
   } else if layers[k] < 2 {
     controls_stay_within(query, point, k, layers)
