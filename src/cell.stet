@@ -54,7 +54,7 @@ pub fn Cell.new(grid: Grid) -> Cell {
 
 // Fills the net for a position on each axis.
 pub fn Cell.gather(edit self, grid: Grid, positions: [Position]) {
-  spec query = Query { grid, positions }
+  spec query = surface.query_of(grid, positions)
   require positions.size == @spans.size, positions.size == grid.axes.size
   proved require every k in 0..min(positions.size, grid.axes.size) {
     grid.axes[k].has(positions[k])

@@ -158,7 +158,7 @@ fn Solver.arc_between(
 
   @positions[@along] = Position { anchor, far, fraction: 0.0 }
   @cell.gather(grid, @positions)
-  query: ProofOnly<Query> = proof_only(Query { grid, positions: @positions })
+  query: ProofOnly<Query> = proof_only(surface.query_of(grid, @positions))
   proof {
     surface.ends_agree_with_lookups(query, @along, point, 0)
     surface.ends_agree_with_lookups(query, @along, point, far - anchor)

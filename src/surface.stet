@@ -12,9 +12,16 @@ import ./floats
 import ./grid { Grid, has_a_value_at }
 
 // A position on each axis of a grid.
-pub spec data Query { grid: Grid, positions: List<Position> }
-  where positions.size == grid.axes.size
-    and every k in 0..positions.size { grid.axes[k].has(positions[k]) }
+pub spec type Query { pub readonly grid: Grid, pub readonly positions: List<Position> }
+  claim @positions.size == @grid.axes.size
+    and every k in 0..@positions.size { @grid.axes[k].has(@positions[k]) }
+
+pub spec fn query_of(grid: Grid, positions: [Position]) -> Query {
+  require positions.size == grid.axes.size
+  require every k in 0..positions.size { grid.axes[k].has(positions[k]) }
+
+  Query { grid, positions }
+}
 
 pub spec fn Query.rank(self) -> Int { @positions.size }
 
