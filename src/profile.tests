@@ -1,5 +1,7 @@
 // Joins the values with straight lines, at x = 0, 1, 2 and so on.
 fn zigzag(values: [F64]) -> Profile {
+  require values.size > 0, values.all(is_in_range)
+
   var profile = Profile.new()
   profile.start(0.0, values[0])
   for i in 1..values.size {
@@ -10,6 +12,8 @@ fn zigzag(values: [F64]) -> Profile {
 }
 
 fn one_cubic(start: F64, near_start: F64, near_end: F64, end: F64) -> Profile {
+  require [start, near_start, near_end, end].all(is_in_range)
+
   var profile = Profile.new()
   profile.start(0.0, start)
   profile.add_cell(1.0, :curved(Cubic { start, near_start, near_end, end }))
@@ -54,6 +58,22 @@ test "three crossings inside one cell are found" {
   answers = one_cubic(-9.0, 13.0, -13.0, 9.0).solve(0.0) else panic("it has three answers")
   expect answers.are_several
   expect answers.lowest.is_near(0.25, 1e-14) and answers.highest.is_near(0.75, 1e-14)
+}
+
+test "three crossings are found when they're close together, or close to an end" {
+  gap = each(0.1, 1e-2, 1e-3, 1e-4)
+  middle = each(1.5 * gap, 0.3, 0.5, 1.0 - 1.5 * gap)
+  (a, b, c) = (middle - gap, middle, middle + gap)
+
+  // These are the Bezier values of (t - a) (t - b) (t - c).
+  (start, end) = (-a * b * c, (1.0 - a) * (1.0 - b) * (1.0 - c))
+  near_start = start + (a * b + b * c + a * c) / 3.0
+  near_end = end - ((1.0 - a) * (1.0 - b) + (1.0 - b) * (1.0 - c) + (1.0 - a) * (1.0 - c)) / 3.0
+  sign = each(1.0, -1.0)
+  profile = one_cubic(sign * start, sign * near_start, sign * near_end, sign * end)
+  answers = profile.solve(0.0) else panic("it has three answers")
+  expect answers.are_several
+  expect answers.lowest.is_near(a, gap / 1000.0) and answers.highest.is_near(c, gap / 1000.0)
 }
 
 test "a level end isn't counted twice" {

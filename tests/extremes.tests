@@ -47,6 +47,7 @@ test "extreme tables give honest results" (seed: u64, edges: [Edge; 2], curves: 
     point = [odd_query(edit rng), odd_query(edit rng)]
     Reading { value, flags: raised } = reading_at(sheet, point)
     expect if flags.has(raised, flags.refused) { value.is_nan() } else { value.is_finite() }
+    if value.is_nan() { expect slopes_at(sheet, point).all(slope => slope.is_nan()) }
     if raised == 0 or raised == flags.clamped {
       expect values.any(stored => stored <= value) and values.any(stored => stored >= value)
       expect not slopes_at(sheet, point).any(slope => slope.is_nan())

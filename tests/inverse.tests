@@ -49,6 +49,13 @@ test "a value that's never reached follows the axis's policy" {
   expect is_refused(angle_for(lift(:extend), -F64.infinity()), flags.unreachable)
 }
 
+test "the nearest value may itself be reached in several places" {
+  twin_peaks =
+    one_axis([0.0, 1.0, 2.0, 3.0, 4.0], [0.0, 2.0, 1.0, 2.0, 0.5], :clamp, each(Curve.all))
+  raised = flags.clamped | flags.unreachable | flags.several
+  expect angle_for(twin_peaks, 3.0) == Solution { lowest: 1.0, highest: 3.0, flags: raised }
+}
+
 test "answers on an extension count, and are flagged" {
   both = flags.several | flags.extended
   expect angle_for(lift(:extend), 0.625) == Solution { lowest: 4.0, highest: 23.0, flags: both }
@@ -62,7 +69,8 @@ test "answers on an extension count, and are flagged" {
 test "an extension has no answer where a lookup would be refused" {
   ramp = one_axis([0.0, 1.0], [0.0, 1e-300], :extend)
   expect is_refused(angle_for(ramp, each(1e10, -1e10)), flags.unreachable)
-  expect angle_for(ramp, 1e-10).lowest.is_near(1e290, 1e276)
+  sign = each(1.0, -1.0)
+  expect angle_for(ramp, sign * 1e-10).lowest.is_near(sign * 1e290, 1e276)
 
   // The answers that can be looked up are still given.
   (points, far) = ([0.0, 1.0, 2.0], F64.infinity())

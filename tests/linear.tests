@@ -55,6 +55,13 @@ test "extending out of range is refused" {
   expect reading.value.is_nan() and reading.flags == flags.extended | flags.refused
 }
 
+test "an extension reaches right up to the largest value allowed" {
+  sheet = one_axis([0.0, 1.0], [0.0, 5e299], edge: :extend)
+  x = each(2.0, -2.0)
+  expect reading_at(sheet, [x]) == Reading { value: x * 5e299, flags: flags.extended }
+  expect reading_at(sheet, [x * 1.000001]).flags == flags.extended | flags.refused
+}
+
 test "a batch of the wrong size is refused, and nothing is written" {
   var readings = blank_readings(2), slopes = List<F64>()
   points = List.filled(each(0, 2, 3, 5, 6), 2.0)

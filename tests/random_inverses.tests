@@ -4,7 +4,7 @@ import random
 import /aerotable { Table }
 import /src/flags
 import /src/grid { AxisSpec }
-import ./helpers { solution_at, value_along, value_at }
+import ./helpers { blank_solutions, solution_at, value_along, value_at }
 import ./model { random_model }
 
 test "an answer gives the wanted value, and no crossing is missed" (seed: u64) {
@@ -78,5 +78,25 @@ test "rows that all rise along the only smooth axis have one answer" (seed: u64)
     point = [4.0 * rng.float(), 9.0 * rng.float()]
     found = solution_at(sheet, 1, point, value_at(sheet, point))
     expect found.flags == 0 and found.lowest.is_near(point[1], 1e-5)
+  }
+}
+
+test "a batch gives each point the solution that it gets alone" (seed: u64) {
+  var rng = random.new(seed)
+  plain = random_model(edit rng)
+  (sheet, rank) = (plain.build(), plain.axes.size)
+  along = rng.below(rank)
+  var points = List<F64>(), wanted = List<F64>(), solutions = blank_solutions(12)
+  for _ in 0..12 {
+    points.append(plain.random_point(edit rng, 0.5))
+    wanted.push(F64(rng.below(9) - 3) * 0.7)
+  }
+
+  _ = sheet.solve(along, points, wanted, edit solutions)
+  for i, found in solutions {
+    alone = solution_at(sheet, along, points[i * rank..(i + 1) * rank], wanted[i])
+    expect found.lowest.bits() == alone.lowest.bits()
+      and found.highest.bits() == alone.highest.bits()
+    expect found.flags == alone.flags
   }
 }
