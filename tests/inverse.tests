@@ -66,6 +66,12 @@ test "answers on an extension count, and are flagged" {
   expect angle_for(ramp, 1.0) == only(2.0)
 }
 
+test "a value just beyond the table's is flagged, though the nearest double is the axis's end" {
+  ramp = one_axis([1000.0, 1001.0], [0.0, 1.0], :extend)
+  expect angle_for(ramp, -1e-14) == only(F64(1000.0).nextafter(0.0), flags.extended)
+  expect angle_for(ramp, 1.0 + 1e-14) == only(F64(1001.0).nextafter(2000.0), flags.extended)
+}
+
 test "an extension has no answer where a lookup would be refused" {
   ramp = one_axis([0.0, 1.0], [0.0, 1e-300], :extend)
   expect is_refused(angle_for(ramp, each(1e10, -1e10)), flags.unreachable)
