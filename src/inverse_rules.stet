@@ -44,7 +44,7 @@ pub spec fn is_in_order(solution: Solution, along: Axis) -> Bool {
 
 // Judges a solution by what lookups give at the grid points of the axis that it's solved along.
 // Wherever those meet the wanted value, the answers span it, and if they meet it twice, it's
-// flagged as several. If straight lines join them and don't extend, it has no other answers.
+// flagged as several. If straight lines join them, any other answer is outside the axis.
 pub spec fn agrees_with_lookups(
   solution: Solution,
   grid: Grid,
@@ -66,11 +66,15 @@ pub spec fn agrees_with_lookups(
   found = answers_of(solution)
   misses_none(found, own.points, values, wanted)
     and (not is_refused or own.edge != :clamp)
-    and if found is some(answers) and not own.is_curved() and own.edge != :extend {
+    and if found is some(answers) and not own.is_curved() and is_inside(answers, own) {
       invents_none(answers, own.points, values, wanted)
     } else {
       true
     }
+}
+
+spec fn is_inside(answers: Answers, along: Axis) -> Bool {
+  not along.is_outside(answers.lowest) and not along.is_outside(answers.highest)
 }
 
 // The harm: if lookups rise past the wanted value and fall back, as at a stall, C is never handed
