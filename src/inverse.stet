@@ -47,18 +47,7 @@ pub fn Solver.solve(edit self, grid: Grid, point: [F64], wanted: F64) -> Solutio
   at: ProofOnly<List<F64>> = proof_only(point)
   if not @trace(grid, at) { return refusal(raised) }
 
-  // A lookup refuses to extend to a value that's out of range, so that has no answer.
-  along = grid.axes[@along]
-  spec values = values_along(grid, @along, point)
-  if along.edge == :extend and is_in_range(wanted) { @extend_ends(grid, wanted, at) }
-
-  found = search(@profile, along, wanted)
-  proof profile.knots_hide_nothing(@profile, answers_of(found), along.points, values, wanted)
-
-  proof if not flags.has(found.flags, flags.refused) {
-    answer_has_a_value(found.lowest, @profile, grid, @along, point, wanted)
-    answer_has_a_value(found.highest, @profile, grid, @along, point, wanted)
-  }
+  found = @find(grid, wanted, at)
 
   // A lookup rounds in another order, so it may go out of range where the traced curve just didn't.
   if flags.has(raised, flags.extended) {
@@ -173,6 +162,43 @@ fn Solver.arc_between(
   @cell.arc_along(@along, query)
 }
 
+// Solves the traced curve under its own axis's policy.
+fn Solver.find(edit self, grid: Grid, wanted: F64, point: ProofOnly<List<F64>>) -> Solution {
+  spec values = values_along(grid, old @along, point)
+  proved require @is_at(grid, point), runs_along(@profile, grid.axes[@along])
+  proved require is_traced(@profile, grid.axes[@along], values_along(grid, @along, point))
+  proved require not wanted.is_nan(), not another_refuses(grid.axes, @along, point)
+  claim @is_at(grid, point) and @along == old @along
+  claim is_flagged_by(result, grid.axes[@along]) and is_in_order(result, grid.axes[@along])
+  claim agrees_with_lookups(result, grid, @along, point, wanted)
+  claim flags.has(result.flags, flags.refused) or every x in [result.lowest, result.highest] {
+    if x.is_finite() {
+      another_extends(grid.axes, @along, point) or has_value_at(x, grid, @along, point)
+    } else {
+      flags.has(result.flags, flags.several)
+    }
+  }
+
+  // A lookup refuses to extend to a value that's out of range, so that has no answer.
+  along = grid.axes[@along]
+  if along.edge == :extend and is_in_range(wanted) { @extend_ends(grid, wanted, point) }
+
+  found = search(@profile, along, wanted)
+  proof profile.knots_hide_nothing(@profile, answers_of(found), along.points, values, wanted)
+  proof if answers_of(found) is some(answers)
+      and not along.is_curved()
+      and is_inside(answers, along) {
+    profile.extensions_add_none_inside(@profile, answers, along.points, values, wanted)
+  }
+
+  proof if not flags.has(found.flags, flags.refused) {
+    answer_has_a_value(found.lowest, @profile, grid, @along, point, wanted)
+    answer_has_a_value(found.highest, @profile, grid, @along, point, wanted)
+  }
+
+  found
+}
+
 // Extends the curve past each end, unless it would cross the wanted value so far out that a lookup
 // is refused. No coordinate there gives that value, so it isn't an answer.
 fn Solver.extend_ends(edit self, grid: Grid, wanted: F64, point: ProofOnly<List<F64>>) {
@@ -180,6 +206,7 @@ fn Solver.extend_ends(edit self, grid: Grid, wanted: F64, point: ProofOnly<List<
   proved require grid.axes[@along].edge == :extend, is_in_range(wanted)
   claim @is_at(grid, point) and @along == old @along
   claim has_same_knots_inside(@profile, old @profile)
+  claim @profile.only_extends((old @profile).xs, (old @profile).values)
   claim extends_soundly(@profile, grid, @along, point, wanted)
 
   @profile.extend_ends()
@@ -210,22 +237,13 @@ fn Solver.is_refused_at(edit self, grid: Grid, x: F64, point: ProofOnly<List<F64
 
 // Finds the wanted value on the curve, or the nearest one if the axis clamps.
 fn search(line: Profile, along: Axis, wanted: F64) -> Solution {
-  claim if flags.has(result.flags, flags.refused) {
-    result.flags == flags.refused | flags.unreachable
-      and result.lowest.is_nan()
-      and result.highest.is_nan()
-  } else {
-    flags.has(result.flags, flags.extended)
-        == (along.is_outside(result.lowest) or along.is_outside(result.highest))
-      and flags.has(result.flags, flags.clamped) == flags.has(result.flags, flags.unreachable)
-      and (along.edge == :clamp or not flags.has(result.flags, flags.unreachable))
-  }
-
+  claim is_flagged_by(result, along)
   claim if along.edge == :extend or runs_along(line, along) { is_in_order(result, along) }
 
   claim misses_none(answers_of(result), line.xs, line.values, wanted)
   claim if answers_of(result) is some(answers) {
     invents_none(answers, line.xs, line.values, wanted)
+      and profile.shows_extensions(answers, line.xs, line.values, wanted)
   }
 
   claim if along.edge == :clamp and not wanted.is_nan() {

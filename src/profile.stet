@@ -255,7 +255,9 @@ pub fn Profile.nearest_value(self, wanted: F64) -> F64 {
 
 pub fn Profile.solve(self, wanted: F64) -> Answers? {
   claim misses_none(result, @xs, @values, wanted)
-  claim if result is some(answers) { invents_none(answers, @xs, @values, wanted) }
+  claim if result is some(answers) {
+    invents_none(answers, @xs, @values, wanted) and shows_extensions(answers, @xs, @values, wanted)
+  }
 
   claim if result is some(answers) {
     @is_answer(answers.lowest, wanted) and @is_answer(answers.highest, wanted)
@@ -288,6 +290,20 @@ pub spec fn invents_none(answers: Answers, xs: [F64], values: [F64], wanted: F64
     and is_at_a_meeting(highest, xs, values, wanted)
     and lowest <= highest
     and if are_several { meets_twice(values, wanted) } else { identical(lowest, highest) }
+}
+
+// Says that if an extension meets the wanted value, an answer is past the knot that it starts from.
+pub spec fn shows_extensions(answers: Answers, xs: [F64], values: [F64], wanted: F64) -> Bool {
+  if xs.size < 2 or values.size != xs.size { return true }
+
+  last = xs.size - 1
+  is_met_below = xs[0] == -F64.infinity() and xs[1].is_finite() and meets(values, 0, wanted)
+  is_met_above = xs[last] == F64.infinity()
+    and xs[last - 1].is_finite()
+    and (values[last] == wanted or (values[last - 1] != wanted and meets(values, last - 1, wanted)))
+
+  (not is_met_below or answers.lowest < xs[1])
+    and (not is_met_above or answers.highest > xs[last - 1])
 }
 
 spec fn is_at_a_meeting(x: F64, xs: [F64], values: [F64], wanted: F64) -> Bool {
@@ -361,6 +377,11 @@ fn Profile.answer_at(self, knot: Size, wanted: F64) -> F64 {
     @xs[knot] <= result <= @xs[meeting_end(@values, knot, wanted)]
   }
 
+  claim if crosses(@values, knot, wanted) and @xs[knot] < @xs[knot + 1] {
+    (@xs[knot] != -F64.infinity() or result < @xs[knot + 1])
+      and (@xs[knot + 1] != F64.infinity() or result > @xs[knot])
+  }
+
   if @values[knot] == wanted { return @xs[knot] }
 
   piece = @pieces[knot]
@@ -371,6 +392,11 @@ fn Profile.answer_at(self, knot: Size, wanted: F64) -> F64 {
     :curved(cubic) => cubic.solve(wanted, piece.low_t, piece.high_t, @values[knot] < wanted)
   }
 
-  // The clamp only takes off rounding, which could put an answer just outside the table.
-  (piece.origin + t * (piece.far - piece.origin)).clamp(@xs[knot], @xs[knot + 1])
+  // The clamp only takes off rounding, which could put an answer from inside the table just outside
+  // it, or one from an extension on the table's end, where it wouldn't be flagged.
+  (low, high) = (@xs[knot], @xs[knot + 1])
+  x = (piece.origin + t * (piece.far - piece.origin)).clamp(low, high)
+  if low == -F64.infinity() and x == high { return high.nextafter(low) }
+  if high == F64.infinity() and x == low { return low.nextafter(high) }
+  x
 }

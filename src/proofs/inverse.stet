@@ -37,6 +37,18 @@ proof fn tracing_a_cell(before: Profile, after: Profile, along: Axis, values: [F
   claim is_traced(after, along, values[..=far])
 }
 
+// Says that a solution has just the flags that come from the axis that it's solved along.
+spec fn is_flagged_by(solution: Solution, along: Axis) -> Bool {
+  Solution { lowest, highest, flags: raised } = solution
+  if flags.has(raised, flags.refused) {
+    return raised == flags.refused | flags.unreachable and lowest.is_nan() and highest.is_nan()
+  }
+
+  flags.has(raised, flags.extended) == (along.is_outside(lowest) or along.is_outside(highest))
+    and flags.has(raised, flags.clamped) == flags.has(raised, flags.unreachable)
+    and (along.edge == :clamp or not flags.has(raised, flags.unreachable))
+}
+
 // Says that each answer beyond the axis's ends can be looked up, or else ends a level stretch.
 spec fn extends_soundly(line: Profile, grid: Grid, along: Size, point: [F64], wanted: F64) -> Bool {
   along < grid.axes.size and every i in 0..line.xs.size {

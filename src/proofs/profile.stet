@@ -98,6 +98,40 @@ pub proof fn knots_hide_nothing(
   }
 }
 
+// Says that a curve's knots are just these, and any at infinity.
+pub spec fn Profile.only_extends(self, xs: [F64], values: [F64]) -> Bool {
+  from = if @xs[0] == -F64.infinity() { 1 } else { 0 }
+  to = if @xs[@xs.size - 1] == F64.infinity() { @xs.size - 1 } else { @xs.size }
+  xs.size == to - from and values.size == xs.size and every i in 0..xs.size {
+    identical(@xs[from + i], xs[i]) and identical(@values[from + i], values[i])
+  }
+}
+
+// If neither answer is on an extension, the grid points account for them.
+pub proof fn extensions_add_none_inside(
+  line: Profile,
+  answers: Answers,
+  xs: [F64],
+  values: [F64],
+  wanted: F64,
+) {
+  require axis.are_breakpoints(xs), line.only_extends(xs, values)
+  require invents_none(answers, line.xs, line.values, wanted)
+  require shows_extensions(answers, line.xs, line.values, wanted)
+  require xs[0] <= answers.lowest, answers.highest <= xs[xs.size - 1]
+  claim invents_none(answers, xs, values, wanted)
+
+  from = if line.xs[0] == -F64.infinity() { 1 } else { 0 }
+  prove every i in 0..line.xs.size {
+    if meets(line.values, i, wanted) {
+      meets(values, i - from, wanted)
+        and line.xs[i] == xs[i - from]
+        and line.xs[meeting_end(line.values, i, wanted)]
+          == xs[meeting_end(values, i - from, wanted)]
+    }
+  }
+}
+
 // A curve reaches every value between two that it has.
 pub proof fn has_no_gaps(line: Profile, wanted: F64) {
   require line.reaches(wanted)
