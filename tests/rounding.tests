@@ -1,12 +1,14 @@
 // Between grid lines, values are blended from several rows, and two that should be equal often
 // round apart. Tables of round numbers are full of such ties, and random doubles have none.
 
+import random { Rng }
 import /aerotable { Table }
 import /src/axis { Curve, Edge }
 import /src/flags
 import /src/grid { AxisSpec }
 import /src/inverse { Solution }
-import ./helpers { solution_at, value_at }
+import ./helpers { solution_at, value_along, value_at }
+import ./model { Model, ModelAxis }
 
 // Solves halfway between two rows, which have their values at x = 0, 1, 2 and so on.
 fn solve_between(
@@ -46,4 +48,71 @@ test "a value that a lookup gave isn't unreachable" {
   sheet = Table.new([x, AxisSpec { points: [-3.0, 1.0], stride: 2 }], [1.3, 1.2, 0.4, 1.5], 0)
   point = [-0.25, -2.0]
   expect solution_at(sheet, 1, point, value_at(sheet, point)) == from_to(-3.0, 1.0)
+}
+
+// Makes a table such as a person might type, with whole numbers for points and tenths for values.
+fn round_model(edit rng: Rng) -> Model {
+  var axes = List<ModelAxis>(), size = 1
+  for _ in 0..2 + rng.below(2) {
+    var points: List<F64> = [F64(rng.below(10) - 5)]
+    for i in 0..=rng.below(4) { points.push(points[i] + [1.0, 2.0, 5.0, 10.0][rng.below(4)]) }
+    (edge, curve) = (Edge.all[rng.below(3)], Curve.all[rng.below(2)])
+    axes.push(ModelAxis { points, edge, curve, stride: size })
+    size *= points.size
+  }
+
+  var values = List<F64>()
+  for _ in 0..size { values.push(F64(rng.below(16)) / 10.0) }
+  Model { axes, values, first: 0 }
+}
+
+// Returns each quarter of each cell, and a quarter beyond each end if the axis extends.
+fn quarters(axis: ModelAxis) -> List<F64> {
+  (xs, last) = (axis.points, axis.points.size - 1)
+  var all: List<F64> = [xs[last]]
+  for i in 0..last {
+    for quarter in 0..4 { all.push(xs[i] + (xs[i + 1] - xs[i]) * F64(quarter) / 4.0) }
+  }
+
+  if axis.edge == :extend {
+    all.extend([xs[0] - (xs[1] - xs[0]) / 4.0, xs[last] + (xs[last] - xs[last - 1]) / 4.0])
+  }
+
+  all
+}
+
+fn round_point(plain: Model, edit rng: Rng) -> List<F64> {
+  var point = List<F64>()
+  for axis in plain.axes {
+    choices = quarters(axis)
+    point.push(choices[rng.below(choices.size)])
+  }
+
+  point
+}
+
+test "in a table of round numbers, the answers span every coordinate that gives the value" (
+  seed: u64,
+) {
+  var rng = random.new(seed)
+  plain = round_model(edit rng)
+  sheet = plain.build()
+  for _ in 0..20 {
+    point = round_point(plain, edit rng)
+    along = rng.below(point.size)
+    xs = quarters(plain.axes[along])
+    values = xs.map(x => value_along(sheet, along, point, x))
+    for wanted in values {
+      found = solution_at(sheet, along, point, wanted)
+      expect not flags.has(found.flags, flags.unreachable)
+      expect found.lowest == found.highest or flags.has(found.flags, flags.several)
+
+      // Where a smooth curve flattens out, rounding moves a crossing by up to its cube root.
+      for i, x in xs {
+        if values[i].is_near(wanted, 1e-15) {
+          expect found.lowest - 1e-3 <= x <= found.highest + 1e-3
+        }
+      }
+    }
+  }
 }
