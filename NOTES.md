@@ -6,6 +6,7 @@
 - **Does an answer on an extended axis count, when the table itself has one too?** Decided: yes, since a lookup there gives the wanted value. The result is flagged as several and extended.
 - **How much shape does a curve keep in several dimensions?** Decided: along a grid line it rises, falls and stays level just where the stored values do, and everywhere it stays within its cell's corners. Between grid lines, the smooth curves of two rows that nearly touch may cross, so the surface can dip along another axis where the stored values only rise. An inverse lookup reports the extra answers that this makes.
 - **How exactly does an inverse's answer give the wanted value (rule 6)?** Decided: as nearly as doubles allow. It may miss by the change from one double to the next along the axis, and by a lookup's own rounding, and that isn't flagged. An infinite `lowest` or `highest` isn't a coordinate to look up. It only says that an extended level stretch has no end.
+- **When are two values the same, for an inverse lookup?** Decided: at a grid point, only if they're equal. A value that's blended from several rows also counts as the wanted one if it misses by no more than its rounding, which is about 1e-15 of the values that it's blended from, and more on an extension. So where rows that slope opposite ways cancel, the curve is level and has several answers.
 
 ## Rules that must always hold
 

@@ -47,10 +47,15 @@ export fn BadTable.message(self) -> Text {
   }
 }
 
-// The values are packed, with the first axis varying fastest.
-pub type Grid { pub readonly axes: List<Axis>, pub readonly values: List<F64> }
+// The values are packed, with the first axis varying fastest. `largest` is the size of the largest.
+pub type Grid {
+  pub readonly axes: List<Axis>,
+  pub readonly values: List<F64>,
+  pub readonly largest: F64,
+}
   claim @axes.size > 0 and @values.size == stride_of(@axes, @axes.size)
   claim every value in @values { axis.is_in_range(value) }
+  claim @largest == 0.0 or any value in @values { value.abs() == @largest }
 
 // Returns the distance in the packed values between neighbors on axis k.
 pub spec fn stride_of(axes: [Axis], k: Int) -> Int {
@@ -171,9 +176,22 @@ pub fn Grid.new(specs: [AxisSpec], values: [F64], first: Int) -> Grid fails BadT
   if not is_within(specs, first, values.size) { fail :out_of_bounds }
   count = count_points(specs) else fail :too_large
   proof copies_pack_alike(axes, specs, [], specs.size)
-  packed = Grid { axes, values: pack(specs, values, first, count) }
+  copied = pack(specs, values, first, count)
+  packed = Grid { axes, largest: largest_size(copied), values: copied }
   proof packing_makes_a_copy(packed, specs, values, first)
   packed
+}
+
+fn largest_size(values: [F64]) -> F64 {
+  claim never panics
+  claim result == 0.0 or any value in values { value.abs() == result }
+
+  var largest = 0.0
+  for value in values {
+    if value.abs() > largest { largest = value.abs() }
+  }
+
+  largest
 }
 
 // Says whether every grid point's position is in an array of this size.

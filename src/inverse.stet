@@ -7,6 +7,7 @@ import ./cell { Cell }
 import ./flags { Flags }
 import ./grid { Grid }
 import ./profile { Answers, Arc, Profile, invents_none, misses_none }
+import ./rounding { Line }
 import ./surface { Query, value_at, values_along }
 
 // The lowest and highest coordinates that give a wanted value. They're the same unless the flags
@@ -47,7 +48,8 @@ pub fn Solver.solve(edit self, grid: Grid, point: [F64], wanted: F64) -> Solutio
   at: ProofOnly<List<F64>> = proof_only(point)
   if not @trace(grid, at) { return refusal(raised) }
 
-  found = @find(grid, wanted, at)
+  exact = @find(grid, wanted, at)
+  found = @allow_for_rounding(grid, exact, wanted, at)
 
   // A lookup rounds in another order, so it may go out of range where the traced curve just didn't.
   if flags.has(raised, flags.extended) {
@@ -169,15 +171,7 @@ fn Solver.find(edit self, grid: Grid, wanted: F64, point: ProofOnly<List<F64>>) 
   proved require is_traced(@profile, grid.axes[@along], values_along(grid, @along, point))
   proved require not wanted.is_nan(), not another_refuses(grid.axes, @along, point)
   claim @is_at(grid, point) and @along == old @along
-  claim is_flagged_by(result, grid.axes[@along]) and is_in_order(result, grid.axes[@along])
-  claim agrees_with_lookups(result, grid, @along, point, wanted)
-  claim flags.has(result.flags, flags.refused) or every x in [result.lowest, result.highest] {
-    if x.is_finite() {
-      another_extends(grid.axes, @along, point) or has_value_at(x, grid, @along, point)
-    } else {
-      flags.has(result.flags, flags.several)
-    }
-  }
+  claim @keeps_grid_points(grid, point) and is_sound(result, grid, @along, point, wanted)
 
   // A lookup refuses to extend to a value that's out of range, so that has no answer.
   along = grid.axes[@along]
@@ -197,6 +191,57 @@ fn Solver.find(edit self, grid: Grid, wanted: F64, point: ProofOnly<List<F64>>) 
   }
 
   found
+}
+
+// Adds the answers that only rounding keeps from giving the wanted value, or the nearest one.
+fn Solver.allow_for_rounding(
+  self,
+  grid: Grid,
+  found: Solution,
+  wanted: F64,
+  point: ProofOnly<List<F64>>,
+) -> Solution {
+  proved require @is_at(grid, point), @keeps_grid_points(grid, point)
+  proved require not wanted.is_nan(), not another_refuses(grid.axes, @along, point)
+  proved require is_sound(found, grid, @along, point, wanted)
+  claim is_sound(result, grid, @along, point, wanted)
+
+  along = grid.axes[@along]
+  Solution { lowest, highest, flags: raised } = found
+  answers = Answers { lowest, highest, are_several: flags.has(raised, flags.several) }
+  reached: Answers? = if flags.has(raised, flags.unreachable) { none } else { answers }
+  if @with_ties(grid, reached, wanted, point) is some(all) { return solution_of(all, along, 0) }
+  if not flags.has(raised, flags.clamped) { return found }
+
+  nearest = @with_ties(grid, answers, @profile.nearest_value(wanted), point) else return found
+  solution_of(nearest, along, flags.clamped | flags.unreachable)
+}
+
+// Returns the answers for a value together with the knots that are tied with it, if there are any.
+fn Solver.with_ties(
+  self,
+  grid: Grid,
+  found: Answers?,
+  value: F64,
+  point: ProofOnly<List<F64>>,
+) -> Answers? {
+  proved require @is_at(grid, point), @keeps_grid_points(grid, point)
+  proved require not another_refuses(grid.axes, @along, point)
+  proved require if found is some(answers) { can_be_given(answers, grid, @along, point) }
+  claim if result is some(all) { can_be_given(all, grid, @along, point) }
+  claim if result is some(all) and match_lookups(found, grid, @along, point, value) {
+    match_lookups(all, grid, @along, point, value)
+  }
+
+  ties = try Line { grid, along: @along, positions: @positions }.ties(@profile, value)
+  proof inside_has_a_value(ties.lowest, grid, @along, point)
+  proof inside_has_a_value(ties.highest, grid, @along, point)
+  prove can_be_given(ties, grid, @along, point)
+  proof if match_lookups(found, grid, @along, point, value) {
+    ties_agree_with_lookups(self, grid, point, found, ties, value)
+  }
+
+  if found is some(answers) { @profile.with_knots(answers, ties) } else { ties }
 }
 
 // Extends the curve past each end, unless it would cross the wanted value so far out that a lookup
@@ -261,8 +306,19 @@ fn search(line: Profile, along: Axis, wanted: F64) -> Solution {
   proof if along.edge == :clamp and not wanted.is_nan() { profile.has_no_gaps(line, target) }
   answers = line.solve(target) else return refusal(flags.unreachable)
 
-  var raised: Flags = 0
-  if target != wanted { raised |= flags.clamped | flags.unreachable }
+  solution_of(answers, along, if target == wanted { 0 } else { flags.clamped | flags.unreachable })
+}
+
+fn solution_of(answers: Answers, along: Axis, already: Flags) -> Solution {
+  proved require already == 0
+    or (already == flags.clamped | flags.unreachable and along.edge == :clamp)
+  proved require answers.lowest <= answers.highest
+  claim is_flagged_by(result, along) and not flags.has(result.flags, flags.refused)
+  claim identical(result.lowest, answers.lowest) and identical(result.highest, answers.highest)
+  claim flags.has(result.flags, flags.several) == answers.are_several
+  claim flags.has(result.flags, flags.unreachable) == (already != 0)
+
+  var raised = already
   if answers.are_several { raised |= flags.several }
   if not (along.covers(answers.lowest) and along.covers(answers.highest)) {
     raised |= flags.extended

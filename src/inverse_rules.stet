@@ -44,7 +44,8 @@ pub spec fn is_in_order(solution: Solution, along: Axis) -> Bool {
 
 // Judges a solution by what lookups give at the grid points of the axis that it's solved along.
 // Wherever those meet the wanted value, the answers span it, and if they meet it twice, it's
-// flagged as several. If straight lines join them, any other answer is outside the axis.
+// flagged as several. If straight lines join them, any other answer is outside the axis, or
+// else comes from rounding between grid lines.
 pub spec fn agrees_with_lookups(
   solution: Solution,
   grid: Grid,
@@ -61,16 +62,45 @@ pub spec fn agrees_with_lookups(
     return another_extends(grid.axes, along, point)
   }
 
+  (not is_refused or grid.axes[along].edge != :clamp)
+    and match_lookups(answers_of(solution), grid, along, point, wanted)
+}
+
+spec fn match_lookups(found: Answers?, grid: Grid, along: Size, point: [F64], wanted: F64) -> Bool {
+  require point.size == grid.axes.size, along < point.size
+
   own = grid.axes[along]
   values = values_along(grid, along, point)
-  found = answers_of(solution)
   misses_none(found, own.points, values, wanted)
-    and (not is_refused or own.edge != :clamp)
     and if found is some(answers) and not own.is_curved() and is_inside(answers, own) {
       invents_none(answers, own.points, values, wanted)
+        or (another_blends(grid.axes, along, point)
+          and owes_to_rounding(answers, own.points, values, wanted, grid))
     } else {
       true
     }
+}
+
+// Says that one of these values just misses the wanted one, and that each answer is at such a value
+// or at a place where they meet it.
+spec fn owes_to_rounding(
+  answers: Answers,
+  xs: [F64],
+  values: [F64],
+  wanted: F64,
+  grid: Grid,
+) -> Bool {
+  xs.size == values.size
+    and (any value in values { value != wanted and is_close(value, wanted, grid) })
+    and every x in [answers.lowest, answers.highest] {
+      profile.is_at_a_meeting(x, xs, values, wanted)
+        or any i in 0..xs.size { xs[i] == x and is_close(values[i], wanted, grid) }
+    }
+}
+
+// Says that two values are within a billionth of the table's largest of each other.
+spec fn is_close(a: F64, b: F64, grid: Grid) -> Bool {
+  any stored in grid.values { (a - b).abs() <= 1e-9 * stored.abs() }
 }
 
 spec fn is_inside(answers: Answers, along: Axis) -> Bool {
@@ -132,6 +162,12 @@ spec fn has_value_at(x: F64, grid: Grid, along: Size, point: [F64]) -> Bool {
     and along < point.size
     and not grid.axes[along].must_refuse(x)
     and not value_at(grid, point.with_item_at(along, x)).is_nan()
+}
+
+spec fn another_blends(axes: [Axis], along: Size, point: [F64]) -> Bool {
+  any k in 0..min(axes.size, point.size) {
+    k != along and not axes[k].points.has(point[k]) and not axes[k].must_clamp(point[k])
+  }
 }
 
 pub spec fn another_clamps(axes: [Axis], along: Size, point: [F64]) -> Bool {

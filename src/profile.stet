@@ -269,6 +269,17 @@ pub fn Profile.solve(self, wanted: F64) -> Answers? {
   Answers { lowest, highest, are_several: last != first }
 }
 
+// Returns the answers together with a span of knots that count as answers too.
+pub fn Profile.with_knots(self, answers: Answers, knots: Answers) -> Answers {
+  (lowest, highest) = (min(answers.lowest, knots.lowest), max(answers.highest, knots.highest))
+
+  // A knot and a crossing beside it are the same answer.
+  is_one = not answers.are_several
+    and not knots.are_several
+    and not @xs.any(x => lowest <= x <= highest and x != knots.lowest)
+  if is_one { knots } else { Answers { lowest, highest, are_several: true } }
+}
+
 // Says that the answers span every place where these values meet the wanted one, and are several
 // if there's more than one such place.
 pub spec fn misses_none(found: Answers?, xs: [F64], values: [F64], wanted: F64) -> Bool {
@@ -306,7 +317,7 @@ pub spec fn shows_extensions(answers: Answers, xs: [F64], values: [F64], wanted:
     and (not is_met_above or answers.highest > xs[last - 1])
 }
 
-spec fn is_at_a_meeting(x: F64, xs: [F64], values: [F64], wanted: F64) -> Bool {
+pub spec fn is_at_a_meeting(x: F64, xs: [F64], values: [F64], wanted: F64) -> Bool {
   xs.size == values.size and any i in 0..xs.size {
     meets(values, i, wanted) and xs[i] <= x <= xs[meeting_end(values, i, wanted)]
   }

@@ -4,7 +4,7 @@ import random { Rng }
 import /src/axis { Curve, Edge }
 import /src/flags
 import /src/lookup { Reading }
-import ./helpers { reading_at, slopes_at, solution_at, value_along }
+import ./helpers { reading_at, slopes_at, solution_at, value_along, value_at }
 import ./model { Model, ModelAxis, combinations }
 
 const sizes = [0.0, 5e-324, 1e-310, 1e-300, 1e-17, 1.0, 1.0000000000000002, 3.0, 1e17, 9e299, 1e300]
@@ -85,7 +85,10 @@ test "a lookup at an extreme table's answer gives the wanted value" (
         expect flags.has(found.flags, flags.several) and flags.has(found.flags, flags.extended)
         (end, inner) = if x < 0.0 { (0, 1) } else { (axis.points.size - 1, axis.points.size - 2) }
         for i in [end, inner.clamp(0, axis.points.size - 1)] {
-          expect value_along(sheet, along, point, axis.points[i]) == wanted
+          there = point[..along] + [axis.points[i]] + point[along + 1..]
+          is_blended = not plain.axes[1 - along].points.has(point[1 - along])
+          allowed = if is_blended { rounding_at(plain, there) } else { 0.0 }
+          expect (value_at(sheet, there) - wanted).abs() <= allowed
         }
 
         continue

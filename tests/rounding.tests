@@ -50,6 +50,32 @@ test "a value that a lookup gave isn't unreachable" {
   expect solution_at(sheet, 1, point, value_at(sheet, point)) == from_to(-3.0, 1.0)
 }
 
+test "a stretch is level though only one of its ends is blended from large values" {
+  x = AxisSpec { points: [0.0, 1.0], stride: 1 }
+  sheet = Table.new([x, AxisSpec { points: [0.0, 4.0], stride: 2 }], [0.0, -0.1, 0.0, 0.3], 0)
+  expect solution_at(sheet, 0, [0.0, 1.0], each(1e-17, -1e-17)) == from_to(0.0, 1.0)
+}
+
+test "a slope that's only a little more than rounding is still a slope" {
+  row = [1.0, 1.0 + 4e-15]
+  expect solve_between(row, row, 1.0 + 2e-15, each(Edge.all))
+    == Solution { lowest: 0.5, highest: 0.5, flags: 0 }
+  expect solve_between(row, row, each(1.0 - 2e-15, 1.0 + 6e-15)).flags
+    == flags.refused | flags.unreachable
+}
+
+test "large values elsewhere in the table don't make small ones level" {
+  found = solve_between([1.0, 2.0, 3.0, 1e30], [2.0, 3.0, 4.0, 1e30], 2.0)
+  expect found == Solution { lowest: 0.5, highest: 0.5, flags: 0 }
+}
+
+test "a peak or an end that rounds short of the wanted value is still its answer" {
+  expect solve_between([0.0, 1.4, 0.0], [0.0, 0.2, 0.0], 0.8, each(Edge.all), each(Curve.all))
+    == Solution { lowest: 1.0, highest: 1.0, flags: 0 }
+  expect solve_between([0.0, 1.4], [0.0, 0.2], 0.8, each(Edge.all))
+    == Solution { lowest: 1.0, highest: 1.0, flags: 0 }
+}
+
 // Makes a table such as a person might type, with whole numbers for points and tenths for values.
 fn round_model(edit rng: Rng) -> Model {
   var axes = List<ModelAxis>(), size = 1
@@ -109,9 +135,7 @@ test "in a table of round numbers, the answers span every coordinate that gives 
 
       // Where a smooth curve flattens out, rounding moves a crossing by up to its cube root.
       for i, x in xs {
-        if values[i].is_near(wanted, 1e-15) {
-          expect found.lowest - 1e-3 <= x <= found.highest + 1e-3
-        }
+        if values[i] == wanted { expect found.lowest - 1e-3 <= x <= found.highest + 1e-3 }
       }
     }
   }

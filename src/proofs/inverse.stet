@@ -37,6 +37,41 @@ proof fn tracing_a_cell(before: Profile, after: Profile, along: Axis, values: [F
   claim is_traced(after, along, values[..=far])
 }
 
+// Says that the curve goes through what lookups give at the grid points. If the axis isn't curved,
+// its only other knots are at infinity.
+spec fn Solver.keeps_grid_points(self, grid: Grid, point: [F64]) -> Bool {
+  if point.size != grid.axes.size or @along >= point.size { return false }
+
+  (own, values) = (grid.axes[@along], values_along(grid, @along, point))
+  @profile.follows(own.points, values)
+    and (own.is_curved() or @profile.only_extends(own.points, values))
+}
+
+// Says that a solution keeps the rules, apart from those that the other axes' policies add.
+spec fn is_sound(solution: Solution, grid: Grid, along: Size, point: [F64], wanted: F64) -> Bool {
+  Solution { lowest, highest, flags: raised } = solution
+  answers = Answers { lowest, highest, are_several: flags.has(raised, flags.several) }
+  along < grid.axes.size
+    and is_flagged_by(solution, grid.axes[along])
+    and agrees_with_lookups(solution, grid, along, point, wanted)
+    and (flags.has(raised, flags.refused) or can_be_given(answers, grid, along, point))
+}
+
+// Says that answers are in order, and can be looked up unless another axis is extended.
+spec fn can_be_given(answers: Answers, grid: Grid, along: Size, point: [F64]) -> Bool {
+  Answers { lowest, highest, are_several } = answers
+  along < grid.axes.size
+    and lowest <= highest
+    and (are_several or identical(lowest, highest))
+    and (grid.axes[along].edge == :extend or is_inside(answers, grid.axes[along]))
+    and (if lowest.is_finite() { may_look_up(lowest, grid, along, point) } else { are_several })
+    and (if highest.is_finite() { may_look_up(highest, grid, along, point) } else { are_several })
+}
+
+spec fn may_look_up(x: F64, grid: Grid, along: Size, point: [F64]) -> Bool {
+  another_extends(grid.axes, along, point) or has_value_at(x, grid, along, point)
+}
+
 // Says that a solution has just the flags that come from the axis that it's solved along.
 spec fn is_flagged_by(solution: Solution, along: Axis) -> Bool {
   Solution { lowest, highest, flags: raised } = solution
@@ -86,12 +121,79 @@ proof fn answer_has_a_value(
   require grid.axes[along].covers(x)
     or (line.is_answer(x, wanted) and extends_soundly(line, grid, along, point, wanted))
   claim if x.is_finite() {
-    another_extends(grid.axes, along, point) or has_value_at(x, grid, along, point)
+    may_look_up(x, grid, along, point)
   } else {
     profile.meets_twice(line.values, wanted) and not grid.axes[along].covers(x)
   }
 
+  inside_has_a_value(x, grid, along, point)
+}
+
+proof fn inside_has_a_value(x: F64, grid: Grid, along: Size, point: [F64]) {
+  require point.size == grid.axes.size,
+    along < point.size,
+    not another_refuses(grid.axes, along, point)
+  claim if grid.axes[along].covers(x) { may_look_up(x, grid, along, point) }
+
   if grid.axes[along].covers(x) and not another_extends(grid.axes, along, point) {
     surface.never_overshoots(grid, point.with_item_at(along, x))
+  }
+}
+
+// Adding ties hides no answer, and on a straight axis it only adds grid points that just miss.
+proof fn ties_agree_with_lookups(
+  solver: Solver,
+  grid: Grid,
+  point: [F64],
+  found: Answers?,
+  ties: Answers,
+  wanted: F64,
+) {
+  spec (curve, along) = (solver.profile, solver.along)
+  spec line = Line { grid, along, positions: solver.positions }
+  spec all = if found is some(answers) { curve.with_knots(answers, ties) } else { ties }
+
+  require solver.is_at(grid, point), solver.keeps_grid_points(grid, point)
+  require line.spans(ties, curve, wanted), match_lookups(found, grid, along, point, wanted)
+  require if found is some(answers) { answers.lowest <= answers.highest }
+
+  claim match_lookups(all, grid, along, point, wanted)
+
+  (own, values) = (grid.axes[along], values_along(grid, along, point))
+  if found is some(answers) {
+    profile.knots_lose_nothing(curve, answers, ties, own.points, values, wanted)
+  }
+
+  prove misses_none(all, own.points, values, wanted)
+  if not own.is_curved() and is_inside(all, own) {
+    ties_are_at_grid_points(solver, grid, point, wanted)
+    prove owes_to_rounding(all, own.points, values, wanted, grid)
+  }
+}
+
+proof fn ties_are_at_grid_points(solver: Solver, grid: Grid, point: [F64], wanted: F64) {
+  spec (curve, along) = (solver.profile, solver.along)
+  spec line = Line { grid, along, positions: solver.positions }
+  spec (xs, values) = (grid.axes[along].points, values_along(grid, along, point))
+
+  require solver.is_at(grid, point), solver.keeps_grid_points(grid, point)
+  require not grid.axes[along].is_curved(), line.just_misses(curve, wanted)
+
+  claim another_blends(grid.axes, along, point)
+  claim any value in values { value != wanted and is_close(value, wanted, grid) }
+  claim every x: F64 {
+    if line.is_near_at(x, curve, wanted) {
+      any i in 0..xs.size { xs[i] == x and is_close(values[i], wanted, grid) }
+    }
+  }
+
+  from = if curve.xs[0] == -F64.infinity() { 1 } else { 0 }
+  prove every knot in 0..curve.xs.size {
+    if line.may_tie(curve, knot, wanted) {
+      0 <= knot - from < xs.size
+        and identical(xs[knot - from], curve.xs[knot])
+        and identical(values[knot - from], curve.values[knot])
+        and is_close(values[knot - from], wanted, grid)
+    }
   }
 }

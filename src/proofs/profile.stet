@@ -132,6 +132,24 @@ pub proof fn extensions_add_none_inside(
   }
 }
 
+// Counting knots as answers never hides an answer that the grid points show.
+pub proof fn knots_lose_nothing(
+  line: Profile,
+  answers: Answers,
+  knots: Answers,
+  xs: [F64],
+  values: [F64],
+  wanted: F64,
+) {
+  require axis.are_breakpoints(xs),
+    line.follows(xs, values),
+    misses_none(answers, xs, values, wanted)
+  require answers.lowest <= answers.highest, knots.lowest <= knots.highest
+  claim misses_none(line.with_knots(answers, knots), xs, values, wanted)
+
+  prove every i in 0..xs.size { line.passes(xs[i], values[i]) }
+}
+
 // A curve reaches every value between two that it has.
 pub proof fn has_no_gaps(line: Profile, wanted: F64) {
   require line.reaches(wanted)

@@ -1,0 +1,131 @@
+// Finds the knots of a curve that only rounding keeps from having a wanted value.
+//
+// Between grid lines, a value is blended from several rows. Two that should be equal often round
+// apart, as where rows that slope opposite ways cancel, and that mustn't be mistaken for a slope.
+
+import ./axis { Position }
+import ./grid { Grid }
+import ./profile { Answers, Profile }
+
+// What a stored value adds to a margin, for its size. It covers the rounding of a decimal number to
+// a double, and of the arithmetic afterward.
+const unit = 4.0 * F64.epsilon()
+
+// A line through a grid, along one axis and at a position on each of the others.
+pub data Line { grid: read Grid, along: Size, positions: [Position] }
+
+// Returns the span of the knots that have the wanted value to within rounding, or none if rounding
+// makes no difference to which those are.
+pub fn Line.ties(self, curve: Profile, wanted: F64) -> Answers? {
+  require @along < @grid.axes.size
+  claim if result is some(ties) { @spans(ties, curve, wanted) }
+
+  var tied = List<F64>(), are_exact = true
+  for knot, value in curve.values {
+    invariant every x in tied { @is_near_at(x, curve, wanted) }
+    invariant are_exact or @just_misses(curve, wanted)
+
+    if not @may_tie(curve, knot, wanted) { continue }
+
+    if value == wanted {
+      tied.push(curve.xs[knot])
+    } else if not @is_grid_point(curve.xs[knot]) and @is_tied(curve, knot, wanted) {
+      tied.push(curve.xs[knot])
+      are_exact = false
+    }
+  }
+
+  if are_exact { return none }
+
+  // If both of an end cell's grid points are tied, its extension is level too.
+  var lowest = tied[0], highest = tied[tied.size - 1]
+  along = @grid.axes[@along]
+  if along.edge == :extend {
+    (xs, last) = (along.points, along.points.size - 1)
+    if tied.has(xs[0]) and tied.has(xs[min(1, last)]) { lowest = -F64.infinity() }
+    if tied.has(xs[last]) and tied.has(xs[max(last - 1, 0)]) { highest = F64.infinity() }
+  }
+
+  are_several = lowest < highest
+  Answers { lowest, highest: if are_several { highest } else { lowest }, are_several }
+}
+
+// Says that each end of a span is a knot that's near the wanted value, or ends a level extension.
+pub spec fn Line.spans(self, ties: Answers, curve: Profile, wanted: F64) -> Bool {
+  Answers { lowest, highest, are_several } = ties
+  is_open = are_several and @grid.axes[@along].edge == :extend
+  @just_misses(curve, wanted)
+    and (if are_several { lowest < highest } else { identical(lowest, highest) })
+    and (@is_near_at(lowest, curve, wanted) or (is_open and lowest == -F64.infinity()))
+    and (@is_near_at(highest, curve, wanted) or (is_open and highest == F64.infinity()))
+}
+
+pub spec fn Line.is_near_at(self, x: F64, curve: Profile, wanted: F64) -> Bool {
+  any knot in 0..curve.xs.size { curve.xs[knot] == x and @may_tie(curve, knot, wanted) }
+}
+
+// Says that a blended value is near the wanted one without being equal to it.
+pub spec fn Line.just_misses(self, curve: Profile, wanted: F64) -> Bool {
+  any knot in 0..curve.xs.size {
+    @may_tie(curve, knot, wanted)
+      and curve.values[knot] != wanted
+      and not @is_grid_point(curve.xs[knot])
+  }
+}
+
+// Says that a knot is inside the axis, and near enough to the wanted value to be worth a closer
+// look. That also limits the margin where another axis is extended very far.
+pub inline fn Line.may_tie(self, curve: Profile, knot: Size, wanted: F64) -> Bool {
+  (curve.values[knot] - wanted).abs() <= 1e-9 * @grid.largest
+    and @grid.axes[@along].covers(curve.xs[knot])
+}
+
+// Says whether a knot is within its own margin of the wanted value, or within that of a neighbor
+// which is tied as well. The values between the two are blended from the corners of both.
+fn Line.is_tied(self, curve: Profile, knot: Size, wanted: F64) -> Bool {
+  miss = (curve.values[knot] - wanted).abs()
+  for other in max(knot - 1, 0)..min(knot + 2, curve.xs.size) {
+    if not @may_tie(curve, other, wanted) { continue }
+    if max(miss, (curve.values[other] - wanted).abs()) <= @margin_at(curve.xs[other]) {
+      return true
+    }
+  }
+
+  false
+}
+
+// Says that the value at x is a stored one, which hasn't been rounded.
+pub fn Line.is_grid_point(self, x: F64) -> Bool {
+  every k in 0..@grid.axes.size { @position(k, x).fraction == 0.0 }
+}
+
+// A corner's place in the grid's values, and how much of its size goes into a margin.
+data Corner { offset: Int, weight: F64 }
+
+// Returns how far rounding may move the value at x.
+fn Line.margin_at(self, x: F64) -> F64 {
+  var corners: List<Corner> = [Corner { offset: 0, weight: unit }], stride = 1
+  for k, each_axis in @grid.axes {
+    Position { anchor, far, fraction } = @position(k, x)
+
+    // The anchor's value is added in whole, and an extension magnifies it.
+    (at_anchor, at_far) = (1.0 - min(fraction, 0.0), fraction.abs())
+    for i in 0..corners.size {
+      Corner { offset, weight } = corners[i]
+      corners[i] = Corner { offset: offset + anchor * stride, weight: weight * at_anchor }
+      if at_far > 0.0 {
+        corners.push(Corner { offset: offset + far * stride, weight: weight * at_far })
+      }
+    }
+
+    stride *= each_axis.points.size
+  }
+
+  var margin = 0.0
+  for corner in corners { margin += corner.weight * @grid.values[corner.offset].abs() }
+  margin
+}
+
+fn Line.position(self, k: Size, x: F64) -> Position {
+  if k == @along { @grid.axes[k].locate(x) } else { @positions[k] }
+}
