@@ -56,6 +56,22 @@ test "a stretch is level though only one of its ends is blended from large value
   expect solution_at(sheet, 0, [0.0, 1.0], each(1e-17, -1e-17)) == from_to(0.0, 1.0)
 }
 
+test "rounding doesn't tilt a level extension into an answer" {
+  (falling, rising) = ([1.4, 1.2], [0.2, 0.4])
+  expect solve_between(falling, rising, each(0.0, 1.0), :extend).flags
+    == flags.refused | flags.unreachable
+  expect solve_between([0.0, 1.2, 1.4], [0.0, 0.4, 0.2], 0.4, :extend)
+    == Solution { lowest: 0.5, highest: 0.5, flags: 0 }
+}
+
+test "an answer on an extension isn't made of another coordinate's rounding" {
+  // The rows cancel at Mach 0.825, but no double is just halfway between the two speeds.
+  mach = AxisSpec { points: [0.82, 0.83], stride: 2 }
+  x = AxisSpec { points: [0.0, 1.0], stride: 1, edge: :extend }
+  sheet = Table.new([mach, x], [1.4, 0.2, 0.2, 1.4], 0)
+  expect solution_at(sheet, 1, [0.825, 0.0], 1.0).flags == flags.refused | flags.unreachable
+}
+
 test "a slope that's only a little more than rounding is still a slope" {
   row = [1.0, 1.0 + 4e-15]
   expect solve_between(row, row, 1.0 + 2e-15, each(Edge.all))
