@@ -156,3 +156,22 @@ test "in a table of round numbers, the answers span every coordinate that gives 
     }
   }
 }
+
+// The allowance is fixed, since one that grew with an answer's distance would excuse any miss.
+test "in a table of round numbers, a lookup at an answer gives the wanted value" (seed: u64) {
+  var rng = random.new(seed)
+  plain = round_model(edit rng)
+  sheet = plain.build()
+  for _ in 0..200 {
+    point = round_point(plain, edit rng)
+    (along, wanted) = (rng.below(point.size), F64(rng.below(80) - 20) / 20.0)
+    found = solution_at(sheet, along, point, wanted)
+    if flags.has(found.flags, flags.unreachable) { continue }
+
+    for x in [found.lowest, found.highest] {
+      if x.is_finite() {
+        expect value_along(sheet, along, point, x).is_near(wanted, 1e-6)
+      }
+    }
+  }
+}
