@@ -29,3 +29,4 @@
 - A level stretch at the wanted value is several answers, and `lowest` and `highest` include its ends. If it's extended, that end is infinite. The level values beyond an axis that clamps aren't answers.
 - An inverse lookup is refused if another axis is extended so far that any part of the curve is out of range, or that a lookup at an answer would be refused.
 - An extension is refused if any row that it's worked out from goes past 1e300, or if the coordinate is more cell widths out than a double can count. An inverse has no answer there, so if it has none elsewhere, the wanted value is unreachable.
+- Between grid lines, an inverse also has no answer that's over 100 million cell widths out, if rounding there could spoil the wanted value's seventh digit.

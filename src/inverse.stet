@@ -245,7 +245,7 @@ fn Solver.with_ties(
 }
 
 // Extends the curve past each end, unless it would cross the wanted value so far out that a lookup
-// is refused. No coordinate there gives that value, so it isn't an answer.
+// doesn't give that value.
 fn Solver.extend_ends(edit self, grid: Grid, wanted: F64, point: ProofOnly<List<F64>>) {
   proved require @is_at(grid, point), runs_along(@profile, grid.axes[@along])
   proved require grid.axes[@along].edge == :extend, is_in_range(wanted)
@@ -255,14 +255,29 @@ fn Solver.extend_ends(edit self, grid: Grid, wanted: F64, point: ProofOnly<List<
   claim extends_soundly(@profile, grid, @along, point, wanted)
 
   @profile.extend_ends()
-  if @profile.crossing(0, wanted) is some(x) and @is_refused_at(grid, x, point) {
+  if @profile.crossing(0, wanted) is some(x) and @is_too_far(grid, x, wanted, point) {
     @profile.drop_first()
   }
 
   last = @profile.xs.size - 2
-  if @profile.crossing(last, wanted) is some(x) and @is_refused_at(grid, x, point) {
+  if @profile.crossing(last, wanted) is some(x) and @is_too_far(grid, x, wanted, point) {
     @profile.drop_last()
   }
+}
+
+fn Solver.is_too_far(
+  edit self,
+  grid: Grid,
+  x: F64,
+  wanted: F64,
+  point: ProofOnly<List<F64>>,
+) -> Bool {
+  proved require @is_at(grid, point)
+  claim @is_at(grid, point) and @along == old @along and identical(@profile, old @profile)
+  claim result or has_value_at(x, grid, @along, point)
+
+  @is_refused_at(grid, x, point)
+    or Line { grid, along: @along, positions: @positions }.is_lost_at(x, wanted)
 }
 
 // Says whether a lookup would be refused at x, with the other coordinates where they are.

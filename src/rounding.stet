@@ -1,4 +1,4 @@
-// Finds the knots of a curve that only rounding keeps from having a wanted value.
+// Keeps rounding from hiding an inverse lookup's answers, or making them up.
 //
 // Between grid lines, a value is blended from several rows. Two that should be equal often round
 // apart, as where rows that slope opposite ways cancel, and that mustn't be mistaken for a slope.
@@ -10,6 +10,11 @@ import ./profile { Answers, Profile }
 // What a stored value adds to a margin, for its size. It covers the rounding of a decimal number to
 // a double, and of the arithmetic afterward.
 const unit = 4.0 * F64.epsilon()
+
+// An extension magnifies rounding by its length in cells. Up to `sure_cells` of them, that's still
+// less than `sure_share` of the values that it's worked out from.
+const sure_cells = 1e8
+const sure_share = 2e-7
 
 // A line through a grid, along one axis and at a position on each of the others.
 pub data Line { grid: read Grid, along: Size, positions: [Position] }
@@ -92,6 +97,16 @@ fn Line.is_tied(self, curve: Profile, knot: Size, wanted: F64) -> Bool {
   }
 
   false
+}
+
+// Says that x is so far out on the extension of a blended cell that rounding hides whether it has
+// the wanted value. That's where a level cell seems to reach any value, if its ends round apart.
+pub fn Line.is_lost_at(self, x: F64, wanted: F64) -> Bool {
+  along = @grid.axes[@along]
+  Position { anchor, fraction, .. } = along.locate(x)
+  fraction < -sure_cells
+    and not @is_grid_point(along.points[anchor])
+    and @margin_at(x) > sure_share * wanted.abs()
 }
 
 // Says that the value at x is a stored one, which hasn't been rounded.

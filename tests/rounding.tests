@@ -7,7 +7,7 @@ import /src/axis { Curve, Edge }
 import /src/flags
 import /src/grid { AxisSpec }
 import /src/inverse { Solution }
-import ./helpers { solution_at, value_along, value_at }
+import ./helpers { one_axis, solution_at, value_along, value_at }
 import ./model { Model, ModelAxis }
 
 // Solves halfway between two rows, which have their values at x = 0, 1, 2 and so on.
@@ -70,6 +70,15 @@ test "an answer on an extension isn't made of another coordinate's rounding" {
   x = AxisSpec { points: [0.0, 1.0], stride: 1, edge: :extend }
   sheet = Table.new([mach, x], [1.4, 0.2, 0.2, 1.4], 0)
   expect solution_at(sheet, 1, [0.825, 0.0], 1.0).flags == flags.refused | flags.unreachable
+}
+
+test "a far answer is still given where a lookup can tell that it's right" {
+  // These are a steep line, a shallow one that's nearer, and one that isn't blended.
+  expect solve_between([0.0, 1.0], [1.0, 2.0], 1e12 + 0.5, :extend).lowest == 1e12
+  step = F64(2.0).powi(-26)
+  expect solve_between([0.0, step], [2.0, 2.0 + step], 0.0, :extend).lowest == -1.0 / step
+  stored = one_axis([0.0, 1.0], [1.0, 1.0 + F64.epsilon()], :extend)
+  expect solution_at(stored, 0, [0.0], 2.0).lowest == 1.0 / F64.epsilon()
 }
 
 test "a slope that's only a little more than rounding is still a slope" {
