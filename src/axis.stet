@@ -8,6 +8,9 @@ export const max_magnitude = 1e300
 
 pub fn is_in_range(number: F64) -> Bool { number.abs() <= max_magnitude }
 
+// Other claims use the code's own `is_in_range`, so this holds it to the documented limit.
+claim every number: F64 { is_in_range(number) == (-1e300 <= number <= 1e300) }
+
 // What happens to a coordinate that's beyond an axis's ends. `refuse` is first so that an axis
 // which C has zeroed gets it.
 pub type Edge = refuse | clamp | extend

@@ -123,11 +123,12 @@ pub spec fn stays_inside(specs: [AxisSpec], first: Int, size: Int) -> Bool {
   }
 }
 
-// Says that there's nothing wrong with a caller's table.
+// Says that there's nothing wrong with a caller's table. The limit is written out, so that the
+// code's can't change without this.
 pub spec fn is_good_table(specs: [AxisSpec], values: [F64], first: Int) -> Bool {
   specs.size > 0
     and (every described in specs { axis.are_breakpoints(described.points) })
-    and point_count(specs, specs.size) <= max_grid_points
+    and point_count(specs, specs.size) <= 1 << 48
     and stays_inside(specs, first, values.size)
     and are_values_in_range(specs, values, first)
 }

@@ -71,8 +71,9 @@ spec fn match_lookups(found: Answers?, grid: Grid, along: Size, point: [F64], wa
 
   own = grid.axes[along]
   values = values_along(grid, along, point)
+  is_straight = own.curve == :linear or own.points.size <= 2
   misses_none(found, own.points, values, wanted)
-    and if found is some(answers) and not own.is_curved() and is_inside(answers, own) {
+    and if found is some(answers) and is_straight and is_inside(answers, own) {
       invents_none(answers, own.points, values, wanted)
         or (another_blends(grid.axes, along, point)
           and owes_to_rounding(answers, own.points, values, wanted, grid))

@@ -65,6 +65,7 @@ pub spec fn is_flagged_rightly(reading: Reading, axes: [Axis], point: [F64]) -> 
     and flags.has(reading.flags, flags.extended)
       == (any k in 0..axes.size { axes[k].must_extend(point[k]) })
     and flags.has(reading.flags, flags.refused) == reading.value.is_nan()
+    and reading.flags <= flags.clamped | flags.extended | flags.refused
     and (every k in 0..axes.size {
       if axes[k].must_refuse(point[k]) { reading.value.is_nan() }
     })
