@@ -92,6 +92,19 @@ test "a slope that's only a little more than rounding is still a slope" {
 test "large values elsewhere in the table don't make small ones level" {
   found = solve_between([1.0, 2.0, 3.0, 1e30], [2.0, 3.0, 4.0, 1e30], 2.0)
   expect found == Solution { lowest: 0.5, highest: 0.5, flags: 0 }
+
+  // Large values cancel at x = 1, but not so nearly that the cell is level.
+  expect solve_between([0.0, 1e6], [0.0, -1e6 + 2e-4], -1e-10).flags
+    == flags.refused | flags.unreachable
+}
+
+test "the margin for rounding grows as another axis is extended" {
+  x = AxisSpec { points: [0.0, 1.0], stride: 1 }
+  y = AxisSpec { points: [0.0, 1.0], stride: 2, edge: :extend }
+  sheet = Table.new([x, y], [0.0, 0.0, 0.0, 0.1], 0)
+  wanted = value_at(sheet, [1.0, 1000.0]).nextafter(F64.infinity())
+  expect solution_at(sheet, 0, [0.0, 1000.0], wanted)
+    == Solution { lowest: 1.0, highest: 1.0, flags: flags.extended }
 }
 
 test "a peak or an end that rounds short of the wanted value is still its answer" {
