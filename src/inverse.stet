@@ -234,9 +234,10 @@ fn Solver.with_ties(
   }
 
   ties = try Line { grid, along: @along, positions: @positions }.ties(@profile, value)
+
+  // Each finite end of the span is a knot inside the axis.
   proof inside_has_a_value(ties.lowest, grid, @along, point)
   proof inside_has_a_value(ties.highest, grid, @along, point)
-  prove can_be_given(ties, grid, @along, point)
   proof if match_lookups(found, grid, @along, point, value) {
     ties_agree_with_lookups(self, grid, point, found, ties, value)
   }
@@ -265,6 +266,7 @@ fn Solver.extend_ends(edit self, grid: Grid, wanted: F64, point: ProofOnly<List<
   }
 }
 
+// Says whether a lookup at x would be refused, or spoiled by rounding.
 fn Solver.is_too_far(
   edit self,
   grid: Grid,

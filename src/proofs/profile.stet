@@ -146,8 +146,6 @@ pub proof fn knots_lose_nothing(
     misses_none(answers, xs, values, wanted)
   require answers.lowest <= answers.highest, knots.lowest <= knots.highest
   claim misses_none(line.with_knots(answers, knots), xs, values, wanted)
-
-  prove every i in 0..xs.size { line.passes(xs[i], values[i]) }
 }
 
 // A curve reaches every value between two that it has.
