@@ -59,6 +59,7 @@ pub fn Solver.solve(edit self, grid: Grid, point: [F64], wanted: F64) -> Solutio
   }
 
   proof flags.union_has_both(found.flags, raised)
+  proof flags_add_up(found, raised, grid.axes, @along, point, wanted)
   prove identical(answers_of(Solution { ..found, flags: found.flags | raised }), answers_of(found))
   Solution { ..found, flags: found.flags | raised }
 }

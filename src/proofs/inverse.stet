@@ -84,6 +84,32 @@ spec fn is_flagged_by(solution: Solution, along: Axis) -> Bool {
     and (along.edge == :clamp or not flags.has(raised, flags.unreachable))
 }
 
+// A solution's own flags and those of the other axes together are what C is promised. This step
+// keeps the solver's proof well inside the prover's limit.
+proof fn flags_add_up(
+  found: Solution,
+  raised: Flags,
+  axes: [Axis],
+  along: Size,
+  point: [F64],
+  wanted: F64,
+) {
+  require point.size == axes.size, along < axes.size, is_flagged_by(found, axes[along])
+  require not wanted.is_nan(), not another_refuses(axes, along, point)
+  require flags.has(raised, flags.clamped) == another_clamps(axes, along, point)
+  require flags.has(raised, flags.extended) == another_extends(axes, along, point)
+  require not flags.has(raised, flags.refused), not flags.has(raised, flags.unreachable)
+  claim is_flagged_rightly(
+    Solution { ..found, flags: found.flags | raised },
+    axes,
+    along,
+    point,
+    wanted,
+  )
+
+  flags.union_has_both(found.flags, raised)
+}
+
 // Says that each answer beyond the axis's ends can be looked up, or else ends a level stretch.
 spec fn extends_soundly(line: Profile, grid: Grid, along: Size, point: [F64], wanted: F64) -> Bool {
   along < grid.axes.size and every i in 0..line.xs.size {
