@@ -8,6 +8,14 @@ import ./helpers { blank_solutions, solution_at, value_along, value_at }
 import ./model { random_model }
 
 test "an answer gives the wanted value, and no crossing is missed" (seed: u64) {
+  expect_right_answers(seed)
+}
+
+test "a crossing within rounding of a sample may fall on either side of it" {
+  expect_right_answers(7542021351783764581)
+}
+
+fn expect_right_answers(seed: u64) {
   var rng = random.new(seed)
   plain = random_model(edit rng)
   (sheet, along) = (plain.build(), rng.below(plain.axes.size))
@@ -46,7 +54,10 @@ test "an answer gives the wanted value, and no crossing is missed" (seed: u64) {
     expect flags.has(found.flags, flags.several) == (found.lowest < found.highest)
     for i in 1..xs.size {
       if (samples[i - 1] - wanted) * (samples[i] - wanted) < -1e-20 {
-        expect found.lowest <= xs[i] and xs[i - 1] <= found.highest
+        // A sample that's within rounding of the wanted value doesn't say which side that's on.
+        before = if samples[i - 1].is_near(wanted, 1e-13) { 1e-4 } else { 0.0 }
+        after = if samples[i].is_near(wanted, 1e-13) { 1e-4 } else { 0.0 }
+        expect found.lowest <= xs[i] + after and xs[i - 1] - before <= found.highest
       }
     }
   }
