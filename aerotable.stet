@@ -3,6 +3,7 @@
 import ./src/flags { Flags }
 import ./src/grid { AxisSpec, BadTable, Grid }
 import ./src/inverse { Solution, Solver }
+import ./src/listing { Answer, Lister, Tally }
 import ./src/lookup { Reader, Reading }
 
 // Why a whole batch was refused. Nothing has been written.
@@ -11,10 +12,12 @@ pub type BadBatch =
   | wrong_points_size
   // The slopes are neither empty nor the same size as the points.
   | wrong_slopes_size
-  // There isn't one wanted value for each solution.
+  // There isn't one wanted value for each solution or tally.
   | wrong_wanted_size
   // The axis to solve along isn't one of the table's.
   | no_such_axis
+  // There isn't just the room that was stated, for each tally.
+  | wrong_answers_size
 
 // A table never changes once it's made, so any number of threads can query it at once.
 pub type Table { grid: Grid }
@@ -170,6 +173,34 @@ spec fn solves_rightly(
     and inverse.is_in_order(solution, stored.axes[along])
     and inverse.agrees_with_lookups(solution, stored, along, point, wanted)
     and inverse.can_be_looked_up(solution, stored, along, point)
+}
+
+// Takes a batch as `solve` does, and lists each point's answers from lowest to highest. `answers`
+// has `room` places for the first point, then as many for the second, and so on. Writes a tally for
+// each point, and returns the flags of all the tallies together.
+export fn Table.list_answers(
+  self,
+  along: Int,
+  points: [F64],
+  wanted: [F64],
+  room: Int,
+  edit tallies: [Tally],
+  edit answers: [Answer],
+) -> Flags fails BadBatch {
+  rank = @grid.axes.size
+  if not 0 <= along < rank { fail :no_such_axis }
+  if not has_rows(points, tallies.size, rank) { fail :wrong_points_size }
+  if wanted.size != tallies.size { fail :wrong_wanted_size }
+  if room < 0 or room.checked_mul(tallies.size) != answers.size { fail :wrong_answers_size }
+
+  var lister = Lister.new(@grid, along), raised: Flags = 0
+  for i in 0..tallies.size {
+    point = points[i * rank..(i + 1) * rank]
+    tallies[i] = lister.list(@grid, point, wanted[i], edit answers[i * room..(i + 1) * room])
+    raised |= tallies[i].flags
+  }
+
+  raised
 }
 
 fn has_rows(numbers: [F64], count: Size, rank: Size) -> Bool {

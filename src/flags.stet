@@ -20,7 +20,10 @@ export const several: Flags = 8
 // No coordinate gives the wanted value. This comes with `clamped` or `refused`.
 export const unreachable: Flags = 16
 
-pub const all = [clamped, extended, refused, several, unreachable]
+// A list has more answers than its room, so only the lowest were written.
+export const truncated: Flags = 64
+
+pub const all = [clamped, extended, refused, several, unreachable, truncated]
 
 pub fn has(flags: Flags, flag: Flags) -> Bool { (flags & flag) != 0 }
 

@@ -19,7 +19,9 @@ pub type Solver {
   pub readonly along: Size,
   positions: List<Position>,
   cell: Cell,
-  profile: Profile,
+
+  // The curve through the last point that was solved.
+  pub readonly profile: Profile,
 }
 
 pub fn Solver.new(grid: Grid, along: Size) -> Solver {
@@ -62,6 +64,11 @@ pub fn Solver.solve(edit self, grid: Grid, point: [F64], wanted: F64) -> Solutio
   proof flags_add_up(found, raised, grid.axes, @along, point, wanted)
   prove identical(answers_of(Solution { ..found, flags: found.flags | raised }), answers_of(found))
   Solution { ..found, flags: found.flags | raised }
+}
+
+// Returns the line through the last point that was solved.
+pub inline fn Solver.line(self, grid: Grid) -> Line {
+  Line { grid, along: @along, positions: @positions }
 }
 
 // Applies the edge policies of every axis but the one that's solved along.
@@ -234,7 +241,7 @@ fn Solver.with_ties(
     match_lookups(all, grid, @along, point, value)
   }
 
-  ties = try Line { grid, along: @along, positions: @positions }.ties(@profile, value)
+  ties = try @line(grid).ties(@profile, value)
 
   // Each finite end of the span is a knot inside the axis.
   proof inside_has_a_value(ties.lowest, grid, @along, point)
@@ -279,8 +286,7 @@ fn Solver.is_too_far(
   claim @is_at(grid, point) and @along == old @along and identical(@profile, old @profile)
   claim result or has_value_at(x, grid, @along, point)
 
-  @is_refused_at(grid, x, point)
-    or Line { grid, along: @along, positions: @positions }.is_lost_at(x, wanted)
+  @is_refused_at(grid, x, point) or @line(grid).is_lost_at(x, wanted)
 }
 
 // Says whether a lookup would be refused at x, with the other coordinates where they are.

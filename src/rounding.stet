@@ -30,13 +30,9 @@ pub fn Line.ties(self, curve: Profile, wanted: F64) -> Answers? {
     invariant every x in tied { @is_near_at(x, curve, wanted) }
     invariant are_exact or @just_misses(curve, wanted)
 
-    if not @may_tie(curve, knot, wanted) { continue }
-
-    if value == wanted {
+    if @counts_as(curve, knot, wanted) {
       tied.push(curve.xs[knot])
-    } else if not @is_grid_point(curve.xs[knot]) and @is_tied(curve, knot, wanted) {
-      tied.push(curve.xs[knot])
-      are_exact = false
+      if value != wanted { are_exact = false }
     }
   }
 
@@ -76,6 +72,13 @@ pub spec fn Line.just_misses(self, curve: Profile, wanted: F64) -> Bool {
       and curve.values[knot] != wanted
       and not @is_grid_point(curve.xs[knot])
   }
+}
+
+// Says that a knot inside the axis has the wanted value, or is blended and misses it by rounding.
+pub inline fn Line.counts_as(self, curve: Profile, knot: Size, wanted: F64) -> Bool {
+  @may_tie(curve, knot, wanted)
+    and (curve.values[knot] == wanted
+      or (not @is_grid_point(curve.xs[knot]) and @is_tied(curve, knot, wanted)))
 }
 
 // Says that a knot is inside the axis, and near enough to the wanted value to be worth a closer

@@ -7,7 +7,7 @@ import /src/axis { Curve, Edge }
 import /src/flags
 import /src/grid { AxisSpec }
 import /src/inverse { Solution }
-import ./helpers { one_axis, solution_at, value_along, value_at }
+import ./helpers { one_axis, solution_at, two_rows, value_along, value_at }
 import ./model { Model, ModelAxis }
 
 // Solves halfway between two rows, which have their values at x = 0, 1, 2 and so on.
@@ -18,9 +18,7 @@ fn solve_between(
   edge: Edge = :refuse,
   curve: Curve = :linear,
 ) -> Solution {
-  x = AxisSpec { points: List.filled_by(one.size, i => F64(i)), stride: 1, edge, curve }
-  sheet = Table.new([x, AxisSpec { points: [0.0, 1.0], stride: one.size }], one + other, 0)
-  solution_at(sheet, 0, [0.0, 0.5], wanted)
+  solution_at(two_rows(one, other, edge, curve), 0, [0.0, 0.5], wanted)
 }
 
 fn from_to(lowest: F64, highest: F64, raised: u32 = 0) -> Solution {
