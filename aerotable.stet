@@ -3,8 +3,9 @@
 import ./src/flags { Flags }
 import ./src/grid { AxisSpec, BadTable, Grid }
 import ./src/inverse { Solution, Solver }
-import ./src/listing { Answer, Lister, Tally }
+import ./src/listing { Answer, Lister, Question, Tally }
 import ./src/lookup { Reader, Reading }
+import ./src/places { Interval }
 
 // Why a whole batch was refused. Nothing has been written.
 pub type BadBatch =
@@ -18,6 +19,8 @@ pub type BadBatch =
   | no_such_axis
   // There isn't just the room that was stated, for each tally.
   | wrong_answers_size
+  // There isn't one range for each tally.
+  | wrong_ranges_size
 
 // A table never changes once it's made, so any number of threads can query it at once.
 pub type Table { grid: Grid }
@@ -175,14 +178,15 @@ spec fn solves_rightly(
     and inverse.can_be_looked_up(solution, stored, along, point)
 }
 
-// Takes a batch as `solve` does, and lists each point's answers from lowest to highest. `answers`
-// has `room` places for the first point, then as many for the second, and so on. Writes a tally for
-// each point, and returns the flags of all the tallies together.
+// Takes a batch as `solve` does, and lists each point's answers in its own range, from lowest to
+// highest. `answers` has `room` places for the first point, then as many for the second, and so on.
+// Writes a tally for each point, and returns the flags of all the tallies together.
 export fn Table.list_answers(
   self,
   along: Int,
   points: [F64],
   wanted: [F64],
+  ranges: [Interval],
   room: Int,
   edit tallies: [Tally],
   edit answers: [Answer],
@@ -191,12 +195,14 @@ export fn Table.list_answers(
   if not 0 <= along < rank { fail :no_such_axis }
   if not has_rows(points, tallies.size, rank) { fail :wrong_points_size }
   if wanted.size != tallies.size { fail :wrong_wanted_size }
+  if ranges.size != tallies.size { fail :wrong_ranges_size }
   if room < 0 or room.checked_mul(tallies.size) != answers.size { fail :wrong_answers_size }
 
   var lister = Lister.new(@grid, along), raised: Flags = 0
   for i in 0..tallies.size {
     point = points[i * rank..(i + 1) * rank]
-    tallies[i] = lister.list(@grid, point, wanted[i], edit answers[i * room..(i + 1) * room])
+    asked = Question { grid: @grid, along, point, wanted: wanted[i] }
+    tallies[i] = lister.list(asked, ranges[i], edit answers[i * room..(i + 1) * room])
     raised |= tallies[i].flags
   }
 

@@ -5,7 +5,7 @@
 // arrays for results are often uninitialized.
 pub type Flags = u32
 
-// A coordinate or a wanted value was beyond an axis that clamps, and the nearest one was used.
+// A coordinate, a range or a wanted value was beyond an axis that clamps, and the nearest was used.
 export const clamped: Flags = 1
 
 // A coordinate or an answer is outside an axis that extends, on a straight line from its end.
@@ -14,16 +14,20 @@ export const extended: Flags = 2
 // There's no result, and NaN stands in its place.
 export const refused: Flags = 4
 
-// More than one coordinate gives the wanted value.
+// More than one coordinate gives the wanted value. A list only counts those in its range.
 export const several: Flags = 8
 
-// No coordinate gives the wanted value. This comes with `clamped` or `refused`.
+// No coordinate gives the wanted value, or none in a list's range. This comes with `clamped` or
+// `refused`.
 export const unreachable: Flags = 16
+
+// The wanted value has an answer, or part of one, outside a list's range.
+export const elsewhere: Flags = 32
 
 // A list has more answers than its room, so only the lowest were written.
 export const truncated: Flags = 64
 
-pub const all = [clamped, extended, refused, several, unreachable, truncated]
+pub const all = [clamped, extended, refused, several, unreachable, elsewhere, truncated]
 
 pub fn has(flags: Flags, flag: Flags) -> Bool { (flags & flag) != 0 }
 

@@ -72,7 +72,7 @@ pub inline fn Solver.line(self, grid: Grid) -> Line {
 }
 
 // Applies the edge policies of every axis but the one that's solved along.
-fn other_flags(axes: [Axis], along: Size, point: [F64]) -> Flags {
+pub fn other_flags(axes: [Axis], along: Size, point: [F64]) -> Flags {
   require point.size == axes.size
   claim flags.has(result, flags.clamped) == another_clamps(axes, along, point)
   claim flags.has(result, flags.extended) == another_extends(axes, along, point)

@@ -3,8 +3,9 @@
 import ./axis { Axis }
 import ./flags { Flags }
 import ./grid { Grid }
-import ./inverse { Solver }
-import ./places { Place, Places, Side }
+import ./inverse { Solution, Solver }
+import ./lookup { Reader }
+import ./places { Interval, Place, Places, Side }
 import ./profile { Answers }
 
 // What the curve does at an answer. Like the flags, it's a number so that C needn't initialize it.
@@ -33,47 +34,143 @@ pub data Answer { first: F64, last: F64, shape: Shape, flags: Flags }
 // the flags have `refused`.
 pub data Tally { count: Int, flags: Flags }
 
-// Scratch space, which is made once for a batch.
-pub type Lister { solver: Solver, places: Places, found: List<Answer> }
+// One point of a batch.
+pub data Question { grid: read Grid, along: Size, point: [F64], wanted: F64 }
 
-pub fn Lister.new(grid: Grid, along: Size) -> Lister {
-  Lister { solver: Solver.new(grid, along), places: Places.new(), found: [] }
+// Scratch space, which is made once for a batch. The probe is the point that's being looked up.
+pub type Lister {
+  solver: Solver,
+  reader: Reader,
+  probe: List<F64>,
+  places: Places,
+  found: List<Answer>,
 }
 
-// Fills the room with the lowest answers.
-pub fn Lister.list(edit self, grid: Grid, point: [F64], wanted: F64, edit room: [Answer]) -> Tally {
-  var raised = @search(grid, point, wanted)
-  if @found.size > room.size { raised |= flags.truncated }
+pub fn Lister.new(grid: Grid, along: Size) -> Lister {
+  Lister {
+    solver: Solver.new(grid, along),
+    reader: Reader.new(grid),
+    probe: [],
+    places: Places.new(),
+    found: [],
+  }
+}
 
+// Fills the room with the lowest answers in the range.
+pub fn Lister.list(edit self, asked: Question, range: Interval, edit room: [Answer]) -> Tally {
+  var raised = inverse.other_flags(asked.grid.axes, asked.along, asked.point)
+  raised |= range_flags(range, asked.own_axis())
+
+  @found.clear()
+  if not flags.has(raised, flags.refused) {
+    raised |= @search(asked, clamped_range(range, asked.own_axis()))
+  }
+
+  raised |= flags_of(@found, room.size)
   unused = Answer { first: F64.nan(), last: F64.nan(), shape: 0, flags: 0 }
   for i in 0..room.size { room[i] = @found.get(i) else unused }
   Tally { count: @found.size, flags: raised }
 }
 
-// Finds all the answers, and returns their flags.
-fn Lister.search(edit self, grid: Grid, point: [F64], wanted: F64) -> Flags {
-  @found.clear()
-  solution = @solver.solve(grid, point, wanted)
-  if flags.has(solution.flags, flags.refused) { return solution.flags }
+inline fn Question.own_axis(self) -> read Axis { @grid.axes[@along] }
 
-  are_several = flags.has(solution.flags, flags.several)
-  span = Answers { lowest: solution.lowest, highest: solution.highest, are_several }
-  value = if flags.has(solution.flags, flags.unreachable) {
-    @solver.profile.nearest_value(wanted)
-  } else {
-    wanted
+// Applies the edge policy to a range that's wholly outside, and refuses one that's out of order.
+fn range_flags(range: Interval, along: Axis) -> Flags {
+  if not range.low <= range.high { return flags.refused }
+  if range.high >= along.points[0] and range.low <= along.points[along.points.size - 1] { return 0 }
+
+  match along.edge {
+    :refuse => flags.refused
+    :clamp => flags.clamped
+    :extend => 0
   }
-
-  @places.find(@solver.line(grid), @solver.profile, value, span)
-  for place in @places.all { @found.push(answer_at(place, grid.axes[@solver.along])) }
-  solution.flags
 }
 
-fn answer_at(place: Place, along: Axis) -> Answer {
-  Place { first, last, before, after } = place
-  shape = if place.is_level() { level } else { shape_between(before, after) }
-  is_inside = along.covers(first) and along.covers(last)
-  Answer { first, last, shape, flags: if is_inside { 0 } else { flags.extended } }
+// Leaves out the part of a range where the axis has no answers, or moves it to the nearer end.
+fn clamped_range(range: Interval, along: Axis) -> Interval {
+  if along.edge == :extend { return range }
+
+  (low, high) = (along.points[0], along.points[along.points.size - 1])
+  Interval { low: range.low.clamp(low, high), high: range.high.clamp(low, high) }
+}
+
+// Returns the flags that the answers themselves call for.
+fn flags_of(found: [Answer], room: Size) -> Flags {
+  if found.is_empty() { return flags.refused }
+
+  var raised: Flags = 0
+  if found.size > 1 or found[0].first < found[0].last { raised |= flags.several }
+  if found.any(answer => answer.flags != 0) { raised |= flags.extended }
+  if found.size > room { raised |= flags.truncated }
+  raised
+}
+
+// Finds the answers in the range, or the nearest places if there are none and the axis clamps.
+fn Lister.search(edit self, asked: Question, range: Interval) -> Flags {
+  is_elsewhere = @collect(asked, range) else return 0
+  var raised = if is_elsewhere { flags.elsewhere } else { 0 }
+  if not @found.is_empty() { return raised }
+
+  if asked.own_axis().edge == :clamp and @nearest_value(asked, range) is some(nearest) {
+    _ = @collect(Question { ..asked, wanted: nearest }, range)
+    if not @found.is_empty() { raised |= flags.clamped }
+  }
+
+  raised | flags.unreachable
+}
+
+// Finds the answers in the range, and says whether there's any more outside it. Returns none if an
+// inverse lookup is refused for some other reason than that there's no answer.
+fn Lister.collect(edit self, asked: Question, range: Interval) -> Bool? {
+  Solution { lowest, highest, flags: raised } = @solver.solve(asked.grid, asked.point, asked.wanted)
+  is_reached = not flags.has(raised, flags.unreachable)
+  if is_reached and flags.has(raised, flags.refused) { return none }
+
+  span = Answers { lowest, highest, are_several: flags.has(raised, flags.several) }
+  line = @solver.line(asked.grid)
+  @places.find(line, @solver.profile, asked.wanted, if is_reached { span } else { none })
+
+  var is_elsewhere = false
+  for place in @places.all {
+    if not (range.has(place.first) and range.has(place.last)) { is_elsewhere = true }
+    if place.cut_to(range) is some(part) { @found.push(answer_at(place, part, asked.own_axis())) }
+  }
+
+  is_elsewhere
+}
+
+// Returns the value in the range that's nearest to the wanted one. It's at a knot or at an end.
+fn Lister.nearest_value(edit self, asked: Question, range: Interval) -> F64? {
+  var values: List<F64> = [@value_at(asked, range.low), @value_at(asked, range.high)]
+  values.retain(value => not value.is_nan())
+  for knot, x in @solver.profile.xs {
+    if range.has(x) { values.push(@solver.profile.values[knot]) }
+  }
+
+  // Distances from a far-off value would all round to the same number.
+  target = asked.wanted.clamp(try values.min(), try values.max())
+  values.min_by(value => (value - target).abs())
+}
+
+// Returns what a lookup gives at x, with the other coordinates where they are.
+fn Lister.value_at(edit self, asked: Question, x: F64) -> F64 {
+  @probe.clear()
+  @probe.extend(asked.point)
+  @probe[asked.along] = x
+
+  var no_slopes = List<F64>()
+  @reader.read(asked.grid, @probe, edit no_slopes).value
+}
+
+fn answer_at(place: Place, part: Interval, along: Axis) -> Answer {
+  shape = if place.is_level() { level } else { shape_between(place.before, place.after) }
+  is_inside = along.covers(part.low) and along.covers(part.high)
+  Answer {
+    first: part.low,
+    last: part.high,
+    shape,
+    flags: if is_inside { 0 } else { flags.extended },
+  }
 }
 
 // At an end of the axis, the one side decides.

@@ -3,6 +3,11 @@
 import ./profile { Answers, Profile }
 import ./rounding { Line }
 
+// A range of coordinates. It includes its ends, which may be infinite.
+pub data Interval { low: F64, high: F64 }
+
+pub fn Interval.has(self, x: F64) -> Bool { @low <= x <= @high }
+
 // Where the curve is, compared with the value. Past its ends, it's on neither side.
 pub type Side = below | neither | above
 
@@ -82,6 +87,12 @@ fn Places.agree_with(edit self, span: Answers) {
 
 pub fn Place.is_level(self) -> Bool {
   @first < @last or (@before == :neither and @after == :neither)
+}
+
+// Returns the part of a place that's in a range, if there is any.
+pub fn Place.cut_to(self, range: Interval) -> Interval? {
+  (low, high) = (max(@first, range.low), min(@last, range.high))
+  if low <= high { Interval { low, high } } else { none }
 }
 
 // Moves a place to x, or stretches a level one to take x in. Only those reach to infinity.

@@ -6,6 +6,7 @@ import /src/grid { AxisSpec }
 import /src/inverse { Solution }
 import /src/listing { Answer, Shape, Tally }
 import /src/lookup { Reading }
+import /src/places { Interval }
 
 pub fn one_axis(
   points: [F64],
@@ -63,9 +64,18 @@ pub fn is_unused(answer: Answer) -> Bool {
 // All of one point's answers, and its flags.
 pub data Listed { answers: List<Answer>, flags: u32 }
 
-pub fn list_at(sheet: Table, along: Int, point: [F64], wanted: F64) -> Listed {
+pub fn from_to(low: F64, high: F64) -> Interval { Interval { low, high } }
+pub const unlimited = from_to(-F64.infinity(), F64.infinity())
+
+pub fn list_at(
+  sheet: Table,
+  along: Int,
+  point: [F64],
+  wanted: F64,
+  range: Interval = unlimited,
+) -> Listed {
   var tallies = blank_tallies(1), answers = blank_answers(24)
-  raised = sheet.list_answers(along, point, [wanted], 24, edit tallies, edit answers)
+  raised = sheet.list_answers(along, point, [wanted], [range], 24, edit tallies, edit answers)
   count = tallies[0].count
   expect raised == tallies[0].flags and answers[count..].all(is_unused)
   Listed { answers: answers[..count], flags: raised }

@@ -7,7 +7,7 @@ import /src/grid { AxisSpec }
 import /src/listing { Tally, falls, level, peak, rises, trough }
 import ./helpers {
   Listed, at, blank_answers, blank_tallies, is_unused, list_at, listed, one_axis, stretch, two_rows,
-  two_stalls, zigzag,
+  two_stalls, unlimited, zigzag,
 }
 
 const far = F64.infinity()
@@ -19,7 +19,7 @@ test "the lowest answers fill the room, and the tally describes them all" {
   all = [at(8.0, rises), at(20.0, falls), at(28.0, rises), at(36.0, falls)]
   room = each(0..=6)
   var tallies = blank_tallies(1), answers = blank_answers(room)
-  raised = two_stalls().list_answers(0, [0.0], [1.0], room, edit tallies, edit answers)
+  raised = two_stalls().list_answers(0, [0.0], [1.0], [unlimited], room, edit tallies, edit answers)
   expect raised == if room < 4 { several | truncated } else { several }
   expect tallies == [Tally { count: 4, flags: raised }]
 
@@ -115,6 +115,7 @@ test "a bad batch is turned away, and nothing is written" {
     each(-1, 1),
     [0.0],
     [1.0],
+    [unlimited],
     2,
     edit tallies,
     edit answers,
@@ -123,16 +124,26 @@ test "a bad batch is turned away, and nothing is written" {
     0,
     [0.0, 0.0],
     [1.0],
+    [unlimited],
     2,
     edit tallies,
     edit answers,
   ) fails :wrong_points_size
-  expect sheet.list_answers(0, [0.0], [], 2, edit tallies, edit answers) fails :wrong_wanted_size
+  expect sheet.list_answers(
+    0,
+    [0.0],
+    [],
+    [unlimited],
+    2,
+    edit tallies,
+    edit answers,
+  ) fails :wrong_wanted_size
   room = each(-2, 0, 1, 3, Int.max_value())
   expect sheet.list_answers(
     0,
     [0.0],
     [1.0],
+    [unlimited],
     room,
     edit tallies,
     edit answers,
