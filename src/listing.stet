@@ -5,8 +5,8 @@ import ./flags { Flags }
 import ./grid { Grid }
 import ./inverse { Solution, Solver }
 import ./lookup { Reader }
-import ./places { Interval, Place, Places, Side }
-import ./profile { Answers }
+import ./places { End, Interval, Place, Places, Side }
+import ./profile { Answers, Profile }
 
 // What the curve does at an answer. Like the flags, it's a number so that C needn't initialize it.
 pub type Shape = u32
@@ -107,12 +107,18 @@ fn flags_of(found: [Answer], room: Size) -> Flags {
 
 // Finds the answers in the range, or the nearest places if there are none and the axis clamps.
 fn Lister.search(edit self, asked: Question, range: Interval) -> Flags {
-  is_elsewhere = @collect(asked, range) else return 0
+  ends = [
+    End { x: range.low, value: @value_at(asked, range.low), is_low: true },
+    End { x: range.high, value: @value_at(asked, range.high), is_low: false },
+  ]
+
+  is_elsewhere = @collect(asked, range, ends) else return 0
   var raised = if is_elsewhere { flags.elsewhere } else { 0 }
   if not @found.is_empty() { return raised }
 
-  if asked.own_axis().edge == :clamp and @nearest_value(asked, range) is some(nearest) {
-    _ = @collect(Question { ..asked, wanted: nearest }, range)
+  if asked.own_axis().edge == :clamp
+      and nearest_value(@solver.profile, asked.wanted, range, ends) is some(nearest) {
+    _ = @collect(Question { ..asked, wanted: nearest }, range, ends)
     if not @found.is_empty() { raised |= flags.clamped }
   }
 
@@ -121,14 +127,19 @@ fn Lister.search(edit self, asked: Question, range: Interval) -> Flags {
 
 // Finds the answers in the range, and says whether there's any more outside it. Returns none if an
 // inverse lookup is refused for some other reason than that there's no answer.
-fn Lister.collect(edit self, asked: Question, range: Interval) -> Bool? {
+fn Lister.collect(edit self, asked: Question, range: Interval, ends: [End]) -> Bool? {
   Solution { lowest, highest, flags: raised } = @solver.solve(asked.grid, asked.point, asked.wanted)
   is_reached = not flags.has(raised, flags.unreachable)
   if is_reached and flags.has(raised, flags.refused) { return none }
 
   span = Answers { lowest, highest, are_several: flags.has(raised, flags.several) }
-  line = @solver.line(asked.grid)
-  @places.find(line, @solver.profile, asked.wanted, if is_reached { span } else { none })
+  (line, curve) = (@solver.line(asked.grid), @solver.profile)
+  @places.find(line, curve, asked.wanted, if is_reached { span } else { none })
+  for end in ends {
+    if not line.is_spoiled_at(end.x, end.value, asked.wanted) {
+      @places.settle_end(line, curve, asked.wanted, range, end)
+    }
+  }
 
   var is_elsewhere = false
   for place in @places.all {
@@ -140,15 +151,15 @@ fn Lister.collect(edit self, asked: Question, range: Interval) -> Bool? {
 }
 
 // Returns the value in the range that's nearest to the wanted one. It's at a knot or at an end.
-fn Lister.nearest_value(edit self, asked: Question, range: Interval) -> F64? {
-  var values: List<F64> = [@value_at(asked, range.low), @value_at(asked, range.high)]
+fn nearest_value(curve: Profile, wanted: F64, range: Interval, ends: [End]) -> F64? {
+  var values = ends.map(end => end.value)
   values.retain(value => not value.is_nan())
-  for knot, x in @solver.profile.xs {
-    if range.has(x) { values.push(@solver.profile.values[knot]) }
+  for knot, x in curve.xs {
+    if range.has(x) { values.push(curve.values[knot]) }
   }
 
   // Distances from a far-off value would all round to the same number.
-  target = asked.wanted.clamp(try values.min(), try values.max())
+  target = wanted.clamp(try values.min(), try values.max())
   values.min_by(value => (value - target).abs())
 }
 

@@ -12,8 +12,12 @@ pub fn Interval.has(self, x: F64) -> Bool { @low <= x <= @high }
 pub type Side = below | neither | above
 
 // A place is one coordinate, or a level stretch. The curve is on one side of the value before it,
-// and on one after it.
-pub data Place { first: F64, last: F64, before: Side, after: Side }
+// and on one after it. Within `around`, which reaches to the next knot each way, the curve only
+// comes toward the place and then goes away.
+pub data Place { first: F64, last: F64, before: Side, after: Side, around: Interval }
+
+// One end of a range, and the value that a lookup gives there.
+pub data End { x: F64, value: F64, is_low: Bool }
 
 // Scratch space, which is made once for a batch.
 pub type Places { pub readonly all: List<Place> = [], sides: List<Side> = [] }
@@ -30,12 +34,16 @@ pub fn Places.find(edit self, line: Line, curve: Profile, wanted: F64, span: Ans
     (before, after) = (side_at(@sides, knot - 1), side_at(@sides, knot + 1))
     if @sides[knot] != :neither {
       if after != :neither and curve.crossing(knot, wanted) is some(at) {
-        @all.push(Place { first: at, last: at, before: @sides[knot], after })
+        around = between_knots(curve, knot, knot + 1)
+        @all.push(Place { first: at, last: at, before: @sides[knot], after, around })
       }
     } else if knot > 0 and before == :neither {
-      @all[@all.size - 1] = Place { ..@all[@all.size - 1], last: x, after }
+      edit stretch = @all[@all.size - 1]
+      (stretch.last, stretch.after) = (x, after)
+      stretch.around.high = between_knots(curve, knot, knot + 1).high
     } else {
-      @all.push(Place { first: x, last: x, before, after })
+      around = between_knots(curve, knot - 1, knot + 1)
+      @all.push(Place { first: x, last: x, before, after, around })
     }
   }
 
@@ -68,8 +76,8 @@ fn Places.agree_with(edit self, span: Answers) {
   Answers { lowest, highest, are_several } = span
   (before, after) = (@all[0].before, @all[@all.size - 1].after)
   if not are_several {
-    @all.clear()
-    @all.push(Place { first: lowest, last: lowest, before, after })
+    @all.truncate(1)
+    @all[0] = Place { ..@all[0], first: lowest, last: lowest, after }
     return
   }
 
@@ -83,6 +91,61 @@ fn Places.agree_with(edit self, span: Answers) {
 
   if lowest < @all[0].first { @all[0].move_to(lowest) }
   if highest > @all[@all.size - 1].last { @all[@all.size - 1].move_to(highest) }
+}
+
+// Lets a lookup at an end of the range say whether a place is there. Its coordinate is rounded, and
+// so could be on the wrong side of the end.
+pub fn Places.settle_end(
+  edit self,
+  line: Line,
+  curve: Profile,
+  wanted: F64,
+  range: Interval,
+  end: End,
+) {
+  End { x, value, is_low } = end
+  next = @all.find_where(place => place.last >= x) else @all.size
+  if next < @all.size and @all[next].first <= x { return }
+
+  below: Int? = if next > 0 and @all[next - 1].around.has(x) { next - 1 } else { none }
+  above: Int? = if next < @all.size and @all[next].around.has(x) { next } else { none }
+  (inner, outer) = if is_low { (above, below) } else { (below, above) }
+  if value == wanted {
+    nearby = inner else outer
+    some(i) = nearby else {
+      @all.insert(next, place_at(x, curve))
+      return
+    }
+
+    // One answer can't be at both ends, unless it's level.
+    is_at_other_end = @all[i].first == range.low or @all[i].first == range.high
+    if @all[i].is_level() or not is_at_other_end { @all[i].move_to(x) }
+    return
+  }
+
+  if inner is some(i) and @all[i].cut_to(range) is not none { return }
+
+  // By the lookup, the curve may still be at the value, or may not have come to it yet.
+  some(i) = outer else return
+  facing = if i < next { @all[i].after } else { @all[i].before }
+  if side_of(value, wanted) == opposite(facing) or line.ties_at(x, value, wanted) {
+    @all[i].move_to(x)
+  }
+}
+
+// Makes a place for a coordinate where a lookup gives the value, though the knots don't show it.
+fn place_at(x: F64, curve: Profile) -> Place {
+  knot = max(min(curve.xs.count(each_x => each_x <= x), curve.xs.size - 1) - 1, 0)
+  before = side_of(curve.values[knot], curve.values[min(knot + 1, curve.xs.size - 1)])
+  around = between_knots(curve, if x < curve.xs[0] { -1 } else { knot }, knot + 1)
+  Place { first: x, last: x, before, after: opposite(before), around }
+}
+
+fn between_knots(curve: Profile, from: Int, to: Int) -> Interval {
+  Interval {
+    low: curve.xs.get(from) else -F64.infinity(),
+    high: curve.xs.get(to) else F64.infinity(),
+  }
 }
 
 pub fn Place.is_level(self) -> Bool {

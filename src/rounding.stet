@@ -102,6 +102,20 @@ fn Line.is_tied(self, curve: Profile, knot: Size, wanted: F64) -> Bool {
   false
 }
 
+// Says that a lookup's value at x is blended from several rows, and is the wanted one but for that.
+pub fn Line.ties_at(self, x: F64, value: F64, wanted: F64) -> Bool {
+  miss = (value - wanted).abs()
+  miss <= 1e-9 * @grid.largest
+    and not @is_grid_point(@grid.axes[@along].points[0])
+    and miss <= @margin_at(x)
+}
+
+// Says that a lookup at x was refused, or is so far out that rounding has taken it off the wanted
+// value, if it ever had that.
+pub fn Line.is_spoiled_at(self, x: F64, value: F64, wanted: F64) -> Bool {
+  value.is_nan() or ((value - wanted).abs() > sure_share * wanted.abs() and @is_lost_at(x, wanted))
+}
+
 // Says that x is so far out on the extension of a blended cell that rounding hides whether it has
 // the wanted value. That's where a level cell seems to reach any value, if its ends round apart.
 pub fn Line.is_lost_at(self, x: F64, wanted: F64) -> Bool {

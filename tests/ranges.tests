@@ -5,8 +5,8 @@ import /src/axis { Curve, Edge }
 import /src/flags { clamped, elsewhere, extended, refused, several, truncated, unreachable }
 import /src/listing { Tally, falls, peak, rises }
 import ./helpers {
-  Listed, at, blank_answers, blank_tallies, from_to, is_unused, list_at, listed, stretch, two_rows,
-  two_stalls, unlimited, zigzag,
+  Listed, at, blank_answers, blank_tallies, from_to, is_unused, list_at, listed, one_axis,
+  solution_at, value_at, stretch, two_rows, two_stalls, unlimited, zigzag,
 }
 
 const far = F64.infinity()
@@ -115,4 +115,63 @@ test "a batch with too few ranges is turned away, and nothing is written" {
     edit answers,
   ) fails :wrong_ranges_size
   expect tallies == blank_tallies(3) and answers == blank_answers(18)
+}
+
+test "if a lookup at an end gives the wanted value, the answer is there and not elsewhere" {
+  sheet = one_axis([0.1, 0.7, 2.3], [0.3, 0.9, 1.0], each(Edge.all), each(Curve.all))
+  x = 0.1 + F64(each(0..=40)) * 0.05
+  range = each(from_to(x, x), from_to(x, far), from_to(-far, x))
+  expect list_at(sheet, 0, [0.0], value_at(sheet, [x]), range) == listed([at(x, rises)])
+}
+
+test "the nearest place is at the range's end, wherever its value solves back to" {
+  sheet = one_axis([0.1, 0.7, 2.3], [0.3, 0.9, 1.0], :clamp, each(Curve.all))
+  x = 0.1 + F64(each(0..=40)) * 0.05
+  expect list_in(sheet, 5.0, -far, x) == listed([at(x, rises)], clamped | unreachable)
+}
+
+test "one answer is counted once, though lookups at both ends give its value" {
+  sheet = zigzag([1.0, 1.0 + 2.0 * F64.epsilon()])
+  expect list_in(sheet, 1.0 + F64.epsilon(), 0.4, 0.6) == listed([at(0.4, rises)])
+}
+
+test "an end where a smooth curve has flattened out is at the peak, or on the stretch" {
+  x = 1.0 + 1e-10
+  expect list_in(zigzag([0.0, 1.0, 0.0], :refuse, :smooth), 1.0, x, 2.0) == listed([at(x, peak)])
+  expect list_in(zigzag([1.0, 1.0, 0.0], :refuse, :smooth), 1.0, x, 2.0)
+    == listed([stretch(x, x)], elsewhere)
+}
+
+test "an answer that rounds to outside the range is in it, if lookups at its ends say so" {
+  sheet = one_axis([-1.0, 1.0], [-1.0, 1.0])
+  expect solution_at(sheet, 0, [0.0], -1e-18).lowest == 0.0 and value_at(sheet, [-1e-17]) == 0.0
+  expect list_in(sheet, -1e-18, -1.0, -1e-17) == listed([at(-1e-17, rises)])
+  expect list_in(sheet, 1e-18, 1e-17, 1.0) == listed([at(1e-17, rises)])
+}
+
+test "at an end, a blended value counts if it misses only by rounding, and no other does" {
+  blended = two_rows([0.0, 2.8], [0.0, 0.4])
+  expect value_at(blended, [0.5, 0.5]) < 0.8
+  expect list_at(blended, 0, [0.0, 0.5], 0.8, from_to(each(0.0, 0.5), 0.5))
+    == listed([at(0.5, rises)])
+
+  missed = listed([], refused | unreachable | elsewhere)
+  expect list_at(blended, 0, [0.0, 0.5], 0.8 + 1e-14, from_to(0.0, 0.5)) == missed
+  expect list_at(blended, 0, [0.0, 0.0], F64(1.4).nextafter(2.0), from_to(0.0, 0.5)) == missed
+}
+
+test "a range of just a blended peak has one answer, though the peak rounds past the value" {
+  sheet = two_rows([0.0, 1.2, 0.0], [0.0, 0.4, 0.0], curve: :smooth)
+  expect list_at(sheet, 0, [0.0, 0.5], 0.7999999999999999, from_to(1.0, 1.0))
+    == listed([at(1.0, rises)], elsewhere)
+}
+
+test "an end has an answer where only a lookup's rounding gives the value" {
+  // Halfway between the rows, an inverse takes the tilt of this extension for rounding.
+  sheet = two_rows([1.4, 1.2], [0.2, 0.4], :extend)
+  end = each(1e12, -1e12)
+  wanted = value_at(sheet, [end, 0.5])
+  expect solution_at(sheet, 0, [0.0, 0.5], wanted).flags == refused | unreachable
+  expect list_at(sheet, 0, [0.0, 0.5], wanted, from_to(end, end))
+    == listed([at(end, rises, extended)], extended)
 }
