@@ -3,9 +3,10 @@
 import ./src/flags { Flags }
 import ./src/grid { AxisSpec, BadTable, Grid }
 import ./src/inverse { Solution, Solver }
-import ./src/listing { Answer, Lister, Question, Tally }
+import ./src/listing { Answer, Lister, Tally }
 import ./src/lookup { Reader, Reading }
 import ./src/places { Interval }
+import ./src/probe { Question }
 
 // Why a whole batch was refused. Nothing has been written.
 pub type BadBatch =

@@ -4,8 +4,8 @@ import ./axis { Axis }
 import ./flags { Flags }
 import ./grid { Grid }
 import ./inverse { Solution, Solver }
-import ./lookup { Reader }
 import ./places { End, Interval, Place, Places, Side }
+import ./probe { Probe, Question }
 import ./profile { Answers, Profile }
 
 // What the curve does at an answer. Like the flags, it's a number so that C needn't initialize it.
@@ -34,23 +34,13 @@ pub data Answer { first: F64, last: F64, shape: Shape, flags: Flags }
 // the flags have `refused`.
 pub data Tally { count: Int, flags: Flags }
 
-// One point of a batch.
-pub data Question { grid: read Grid, along: Size, point: [F64], wanted: F64 }
-
-// Scratch space, which is made once for a batch. The probe is the point that's being looked up.
-pub type Lister {
-  solver: Solver,
-  reader: Reader,
-  probe: List<F64>,
-  places: Places,
-  found: List<Answer>,
-}
+// Scratch space, which is made once for a batch.
+pub type Lister { solver: Solver, probe: Probe, places: Places, found: List<Answer> }
 
 pub fn Lister.new(grid: Grid, along: Size) -> Lister {
   Lister {
     solver: Solver.new(grid, along),
-    reader: Reader.new(grid),
-    probe: [],
+    probe: Probe.new(grid),
     places: Places.new(),
     found: [],
   }
@@ -71,8 +61,6 @@ pub fn Lister.list(edit self, asked: Question, range: Interval, edit room: [Answ
   for i in 0..room.size { room[i] = @found.get(i) else unused }
   Tally { count: @found.size, flags: raised }
 }
-
-inline fn Question.own_axis(self) -> read Axis { @grid.axes[@along] }
 
 // Applies the edge policy to a range that's wholly outside, and refuses one that's out of order.
 fn range_flags(range: Interval, along: Axis) -> Flags {
@@ -108,8 +96,8 @@ fn flags_of(found: [Answer], room: Size) -> Flags {
 // Finds the answers in the range, or the nearest places if there are none and the axis clamps.
 fn Lister.search(edit self, asked: Question, range: Interval) -> Flags {
   ends = [
-    End { x: range.low, value: @value_at(asked, range.low), is_low: true },
-    End { x: range.high, value: @value_at(asked, range.high), is_low: false },
+    End { x: range.low, value: @probe.value_at(asked, range.low), is_low: true },
+    End { x: range.high, value: @probe.value_at(asked, range.high), is_low: false },
   ]
 
   is_elsewhere = @collect(asked, range, ends) else return 0
@@ -144,7 +132,19 @@ fn Lister.collect(edit self, asked: Question, range: Interval, ends: [End]) -> B
   var is_elsewhere = false
   for place in @places.all {
     if not (range.has(place.first) and range.has(place.last)) { is_elsewhere = true }
-    if place.cut_to(range) is some(part) { @found.push(answer_at(place, part, asked.own_axis())) }
+    cut = place.cut_to(range) else continue
+    part = @probe.sure_part(asked, line, cut) else continue
+    @found.push(answer_at(place, part, asked.own_axis()))
+  }
+
+  // A lookup rounds in another order, so it may go out of range where the traced curve just didn't.
+  if flags.has(raised, flags.extended)
+      and @found.any(
+        answer => @probe.is_refused_at(asked, answer.first)
+          or @probe.is_refused_at(asked, answer.last)
+      ) {
+    @found.clear()
+    return none
   }
 
   is_elsewhere
@@ -161,16 +161,6 @@ fn nearest_value(curve: Profile, wanted: F64, range: Interval, ends: [End]) -> F
   // Distances from a far-off value would all round to the same number.
   target = wanted.clamp(try values.min(), try values.max())
   values.min_by(value => (value - target).abs())
-}
-
-// Returns what a lookup gives at x, with the other coordinates where they are.
-fn Lister.value_at(edit self, asked: Question, x: F64) -> F64 {
-  @probe.clear()
-  @probe.extend(asked.point)
-  @probe[asked.along] = x
-
-  var no_slopes = List<F64>()
-  @reader.read(asked.grid, @probe, edit no_slopes).value
 }
 
 fn answer_at(place: Place, part: Interval, along: Axis) -> Answer {

@@ -3,6 +3,7 @@
 import /aerotable { Table }
 import /src/axis { Curve, Edge }
 import /src/flags { clamped, elsewhere, extended, refused, several, truncated, unreachable }
+import /src/grid { AxisSpec }
 import /src/listing { Tally, falls, peak, rises }
 import ./helpers {
   Listed, at, blank_answers, blank_tallies, from_to, is_unused, list_at, listed, one_axis,
@@ -174,4 +175,47 @@ test "an end has an answer where only a lookup's rounding gives the value" {
   expect solution_at(sheet, 0, [0.0, 0.5], wanted).flags == refused | unreachable
   expect list_at(sheet, 0, [0.0, 0.5], wanted, from_to(end, end))
     == listed([at(end, rises, extended)], extended)
+}
+
+test "a level extension is cut to a far-off end, if a lookup there gives its value" {
+  sheet = zigzag([0.0, 1.0, 1.0], :extend)
+  raised = several | extended | elsewhere
+  expect list_in(sheet, 1.0, 0.0, 1e308) == listed([stretch(1.0, 1e308, extended)], raised)
+  expect list_in(sheet, 1.0, far, far) == listed([], refused | unreachable | elsewhere)
+
+  blended = two_rows([0.3, 0.3], [0.4, 0.4], :extend)
+  expect list_at(blended, 0, [0.0, 0.5], 0.35, from_to(-1e300, 1e300))
+    == listed([stretch(-1e300, 1e300, extended)], raised)
+}
+
+test "a level extension stops short of an end where a lookup would be refused" {
+  sheet = one_axis([0.0, 0.5], [1.0, 1.0], :extend)
+  (most, raised) = (F64.max_value(), several | extended | elsewhere)
+  expect list_in(sheet, 1.0, -most, most)
+    == listed([stretch(-most / 2.0, most / 2.0, extended)], raised)
+  expect list_in(sheet, 1.0, 0.75 * most, each(most, far))
+    == listed([], refused | unreachable | elsewhere)
+}
+
+test "a level extension stops short of an end where rounding has tilted it off the value" {
+  sheet = two_rows([1.4, 1.2], [0.2, 0.4], :extend)
+  expect not value_at(sheet, [1e15, 0.5]).is_near(0.8, 0.01)
+
+  found = list_at(sheet, 0, [0.0, 0.5], 0.8, from_to(0.0, 1e15))
+  expect found.flags == several | extended | elsewhere and found.answers.size == 1
+  expect found.answers[0].first == 0.0 and found.answers[0].last >= 1e8
+  expect value_at(sheet, [found.answers[0].last, 0.5]).is_near(0.8, 2e-7)
+}
+
+test "a point is refused if another axis is extended so far that one of its answers would be" {
+  x = AxisSpec { points: [0.0, 1.0], stride: 4, edge: :extend }
+  y = AxisSpec { points: [0.0, 1.0, 2.0, 3.0], stride: 1 }
+  sheet = Table.new([x, y], [1e299, 0.0, 1e300, 1e299, 1e299, 1e284, 1e300, 1e299], 0)
+  expect value_at(sheet, [-1e16, 1.55]).is_nan()
+
+  // An inverse only looks up the lowest and the highest.
+  expect solution_at(sheet, 1, [-1e16, 0.0], 1e299).flags == several | extended
+  expect list_at(sheet, 1, [-1e16, 0.0], 1e299) == listed([], refused | extended)
+  expect list_at(sheet, 1, [-1e16, 0.0], 1e299, from_to(2.0, 3.0))
+    == listed([at(3.0, falls)], extended | elsewhere)
 }

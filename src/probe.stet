@@ -1,0 +1,62 @@
+// Looks up coordinates along the axis that's solved, so that a list agrees with lookups.
+
+import ./axis { Axis }
+import ./grid { Grid }
+import ./lookup { Reader }
+import ./places { Interval }
+import ./rounding { Line }
+
+// One point of a batch.
+pub data Question { grid: read Grid, along: Size, point: [F64], wanted: F64 }
+
+pub inline fn Question.own_axis(self) -> read Axis { @grid.axes[@along] }
+
+// Scratch space, which is made once for a batch.
+pub type Probe { reader: Reader, point: List<F64> }
+
+pub fn Probe.new(grid: Grid) -> Probe { Probe { reader: Reader.new(grid), point: [] } }
+
+// Returns what a lookup gives at x, with the other coordinates where they are.
+pub fn Probe.value_at(edit self, asked: Question, x: F64) -> F64 {
+  @point.clear()
+  @point.extend(asked.point)
+  @point[asked.along] = x
+
+  var no_slopes = List<F64>()
+  @reader.read(asked.grid, @point, edit no_slopes).value
+}
+
+// Says that a lookup at x would be refused. An infinite x isn't one to look up.
+pub fn Probe.is_refused_at(edit self, asked: Question, x: F64) -> Bool {
+  x.is_finite() and @value_at(asked, x).is_nan()
+}
+
+// Returns the part of an answer whose ends can be looked up. That's all of it, unless the range has
+// cut a level extension very far out.
+pub fn Probe.sure_part(edit self, asked: Question, line: Line, cut: Interval) -> Interval? {
+  Interval { low, high } = cut
+  for start in [asked.own_axis().points[0].clamp(low, high), low, high] {
+    if start.is_finite() and @is_sure_at(asked, line, start) {
+      first = @last_sure(asked, line, start, low)
+      return Interval { low: first, high: @last_sure(asked, line, start, high) }
+    }
+  }
+
+  none
+}
+
+// Goes from `start` toward `end` for as long as lookups work.
+fn Probe.last_sure(edit self, asked: Question, line: Line, start: F64, end: F64) -> F64 {
+  if end == start or not end.is_finite() or @is_sure_at(asked, line, end) { return end }
+
+  var sure = start, spoiled = end
+  loop {
+    middle = 0.5 * sure + 0.5 * spoiled
+    if not min(sure, spoiled) < middle < max(sure, spoiled) { return sure }
+    if @is_sure_at(asked, line, middle) { sure = middle } else { spoiled = middle }
+  }
+}
+
+fn Probe.is_sure_at(edit self, asked: Question, line: Line, x: F64) -> Bool {
+  asked.own_axis().covers(x) or not line.is_spoiled_at(x, @value_at(asked, x), asked.wanted)
+}
