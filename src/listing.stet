@@ -131,9 +131,10 @@ fn Lister.collect(edit self, asked: Question, range: Interval, ends: [End]) -> B
 
   var is_elsewhere = false
   for place in @places.all {
-    if not (range.has(place.first) and range.has(place.last)) { is_elsewhere = true }
+    is_whole = range.has(place.first) and range.has(place.last)
+    if not is_whole { is_elsewhere = true }
     cut = place.cut_to(range) else continue
-    part = @probe.sure_part(asked, line, cut) else continue
+    part = if is_whole { cut } else { @probe.sure_part(asked, line, cut) else continue }
     @found.push(answer_at(place, part, asked.own_axis()))
   }
 

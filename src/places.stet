@@ -1,5 +1,6 @@
 // Every place where a traced curve has one value, from lowest to highest.
 
+import arrays
 import ./profile { Answers, Profile }
 import ./rounding { Line }
 
@@ -12,7 +13,7 @@ pub fn Interval.has(self, x: F64) -> Bool { @low <= x <= @high }
 pub type Side = below | neither | above
 
 // A place is one coordinate, or a level stretch. The curve is on one side of the value before it,
-// and on one after it. Within `around`, which reaches to the next knot each way, the curve only
+// and on one after it. Within `around`, which is the pieces that it touches, the curve only
 // comes toward the place and then goes away.
 pub data Place { first: F64, last: F64, before: Side, after: Side, around: Interval }
 
@@ -30,21 +31,26 @@ pub fn Places.find(edit self, line: Line, curve: Profile, wanted: F64, span: Ans
   some(answers) = span else return
 
   take_sides(edit @sides, line, curve, wanted, answers)
+  var before = Side.neither, from = -1
   for knot, x in curve.xs {
-    (before, after) = (side_at(@sides, knot - 1), side_at(@sides, knot + 1))
-    if @sides[knot] != :neither {
-      if after != :neither and curve.crossing(knot, wanted) is some(at) {
-        around = between_knots(curve, knot, knot + 1)
-        @all.push(Place { first: at, last: at, before: @sides[knot], after, around })
+    (near, far) = piece_sides(@sides, line, curve, knot, wanted)
+    if @sides[knot] == :neither {
+      (after, to) = if near == :neither { (far, knot + 1) } else { (near, knot) }
+      around = between_knots(curve, from, to)
+      if knot > 0 and before == :neither {
+        edit stretch = @all[@all.size - 1]
+        (stretch.last, stretch.after, stretch.around.high) = (x, after, around.high)
+      } else {
+        @all.push(Place { first: x, last: x, before, after, around })
       }
-    } else if knot > 0 and before == :neither {
-      edit stretch = @all[@all.size - 1]
-      (stretch.last, stretch.after) = (x, after)
-      stretch.around.high = between_knots(curve, knot, knot + 1).high
-    } else {
-      around = between_knots(curve, knot - 1, knot + 1)
-      @all.push(Place { first: x, last: x, before, after, around })
     }
+
+    if near != :neither and far != :neither and curve.crossing(knot, wanted) is some(at) {
+      around = between_knots(curve, knot, knot + 1)
+      @all.push(Place { first: at, last: at, before: near, after: far, around })
+    }
+
+    (before, from) = if far == :neither { (near, knot) } else { (far, knot + 1) }
   }
 
   @agree_with(answers)
@@ -53,21 +59,40 @@ pub fn Places.find(edit self, line: Line, curve: Profile, wanted: F64, span: Ans
 // Works out which side each knot is on. One that's tied with the value is on neither, and so stands
 // for any crossing beside it.
 fn take_sides(edit sides: List<Side>, line: Line, curve: Profile, wanted: F64, span: Answers) {
+  points = line.grid.axes[line.along].points
   sides.clear()
-  for knot, value in curve.values {
-    is_met = value == wanted or line.counts_as(curve, knot, wanted)
-    sides.push(if is_met { :neither } else { side_of(value, wanted) })
+  for knot, x in curve.xs {
+    // An extension may be level to within rounding, though its knot's value is infinite.
+    is_tied = line.counts_as(curve, knot, wanted)
+      or (span.lowest == -F64.infinity() and x <= points[0])
+      or (span.highest == F64.infinity() and x >= points[points.size - 1])
+    sides.push(if is_tied { :neither } else { side_of(curve.values[knot], wanted) })
   }
-
-  // An extension may be level to within rounding, though its knot's value is infinite.
-  if span.lowest == -F64.infinity() { sides[0] = :neither }
-  if span.highest == F64.infinity() { sides[sides.size - 1] = :neither }
 
   // Just short of a peak there are two crossings, however little the peak passes the value.
   for knot in 1..sides.size - 1 {
     own = side_of(curve.values[knot], wanted)
     if sides[knot - 1] == opposite(own) and sides[knot + 1] == opposite(own) { sides[knot] = own }
   }
+}
+
+// Returns the sides that a piece starts and ends on. A knot that's only tied by the rounding in the
+// piece beyond it isn't tied in this one.
+fn piece_sides(
+  sides: [Side],
+  line: Line,
+  curve: Profile,
+  piece: Size,
+  wanted: F64,
+) -> (Side, Side) {
+  if piece + 1 == sides.size { return (:neither, :neither) }
+
+  [start, end] = arrays.map([piece, piece + 1], knot => {
+    is_tied = sides[knot] == :neither and line.is_tied_in(curve, piece, curve.values[knot], wanted)
+    if is_tied { Side.neither } else { side_of(curve.values[knot], wanted) }
+  })
+
+  (start, end)
 }
 
 // Makes the list start and end where an inverse lookup's answers do, and be several when they are.
@@ -111,15 +136,12 @@ pub fn Places.settle_end(
   above: Int? = if next < @all.size and @all[next].around.has(x) { next } else { none }
   (inner, outer) = if is_low { (above, below) } else { (below, above) }
   if value == wanted {
-    nearby = inner else outer
-    some(i) = nearby else {
+    if (inner else outer) is some(i) {
+      @all[i].move_to(x)
+    } else {
       @all.insert(next, place_at(x, curve))
-      return
     }
 
-    // One answer can't be at both ends, unless it's level.
-    is_at_other_end = @all[i].first == range.low or @all[i].first == range.high
-    if @all[i].is_level() or not is_at_other_end { @all[i].move_to(x) }
     return
   }
 
@@ -135,9 +157,12 @@ pub fn Places.settle_end(
 
 // Makes a place for a coordinate where a lookup gives the value, though the knots don't show it.
 fn place_at(x: F64, curve: Profile) -> Place {
-  knot = max(min(curve.xs.count(each_x => each_x <= x), curve.xs.size - 1) - 1, 0)
-  before = side_of(curve.values[knot], curve.values[min(knot + 1, curve.xs.size - 1)])
-  around = between_knots(curve, if x < curve.xs[0] { -1 } else { knot }, knot + 1)
+  next = curve.xs.count(knot_x => knot_x <= x)
+  around = between_knots(curve, next - 1, next)
+
+  // An extension that was dropped goes the same way as the piece that it starts from.
+  to = min(max(next, 1), curve.xs.size - 1)
+  before = side_of(curve.values[max(to - 1, 0)], curve.values[to])
   Place { first: x, last: x, before, after: opposite(before), around }
 }
 
@@ -170,8 +195,6 @@ fn Place.move_to(edit self, x: F64) {
 fn side_of(value: F64, wanted: F64) -> Side {
   if value < wanted { :below } else if value > wanted { :above } else { :neither }
 }
-
-fn side_at(sides: [Side], knot: Int) -> Side { sides.get(knot) else :neither }
 
 table opposite(side: Side) -> Side {
   :below   => :above

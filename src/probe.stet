@@ -31,8 +31,9 @@ pub fn Probe.is_refused_at(edit self, asked: Question, x: F64) -> Bool {
   x.is_finite() and @value_at(asked, x).is_nan()
 }
 
-// Returns the part of an answer whose ends can be looked up. That's all of it, unless the range has
-// cut a level extension very far out.
+// Returns the part of a level stretch, as a range has cut it, that has the wanted value at its
+// ends. That's all of it, unless a lookup on an extension is refused there or has drifted off the
+// value.
 pub fn Probe.sure_part(edit self, asked: Question, line: Line, cut: Interval) -> Interval? {
   Interval { low, high } = cut
   for start in [asked.own_axis().points[0].clamp(low, high), low, high] {
@@ -58,5 +59,5 @@ fn Probe.last_sure(edit self, asked: Question, line: Line, start: F64, end: F64)
 }
 
 fn Probe.is_sure_at(edit self, asked: Question, line: Line, x: F64) -> Bool {
-  asked.own_axis().covers(x) or not line.is_spoiled_at(x, @value_at(asked, x), asked.wanted)
+  asked.own_axis().covers(x) or line.stays_level_at(x, @value_at(asked, x), asked.wanted)
 }

@@ -102,6 +102,26 @@ fn Line.is_tied(self, curve: Profile, knot: Size, wanted: F64) -> Bool {
   false
 }
 
+// Says that a tied knot's value is also tied by the rounding in one of the pieces beside it. An
+// extension's rounding takes in its whole cell's, and a piece of no width has none of its own.
+pub fn Line.is_tied_in(self, curve: Profile, piece: Size, value: F64, wanted: F64) -> Bool {
+  (start, end) = (curve.xs[piece], curve.xs[piece + 1])
+  if value == wanted or start == end or not (start.is_finite() and end.is_finite()) { return true }
+
+  (value - wanted).abs() <= max(@margin_at(start), @margin_at(end))
+}
+
+// Says that a level extension still has the wanted value at x, where a lookup gives this one. The
+// stretch may miss it by a margin, and the lookup's own rounding comes on top of that.
+pub fn Line.stays_level_at(self, x: F64, value: F64, wanted: F64) -> Bool {
+  if value == wanted { return true }
+  if @is_spoiled_at(x, value, wanted) { return false }
+
+  along = @grid.axes[@along]
+  inner = along.points[along.locate(x).far]
+  (value - wanted).abs() <= 2.0 * max(@margin_at(x), @margin_at(inner))
+}
+
 // Says that a lookup's value at x is blended from several rows, and is the wanted one but for that.
 pub fn Line.ties_at(self, x: F64, value: F64, wanted: F64) -> Bool {
   miss = (value - wanted).abs()

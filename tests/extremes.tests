@@ -17,7 +17,7 @@ fn odd_points(edit rng: Rng) -> List<F64> {
   points.sorted_by(point => point)
 }
 
-fn odd_query(edit rng: Rng) -> F64 {
+pub fn odd_query(edit rng: Rng) -> F64 {
   match rng.below(12) {
     0 => F64.nan()
     1 => F64.infinity().copysign(odd_number(edit rng))
@@ -27,7 +27,7 @@ fn odd_query(edit rng: Rng) -> F64 {
   }
 }
 
-fn odd_model(edit rng: Rng, edges: [Edge; 2], curves: [Curve; 2]) -> Model {
+pub fn odd_model(edit rng: Rng, edges: [Edge; 2], curves: [Curve; 2]) -> Model {
   xs = odd_points(edit rng)
   ys = odd_points(edit rng)
   var values = List<F64>()
@@ -111,7 +111,7 @@ test "a lookup at an extreme table's answer gives the wanted value" (
 
 // Returns a bound on the rounding in a lookup. It's a few units in the last place of the largest
 // corner of the cells at the point, and each extension magnifies it by its length in cells.
-fn rounding_at(plain: Model, point: [F64]) -> F64 {
+pub fn rounding_at(plain: Model, point: [F64]) -> F64 {
   var largest = 0.0
   for corner in combinations(List.filled_by(2, k => nearest_indexes(plain.axes[k], point[k]))) {
     largest = max(largest, plain.stored(corner).abs())

@@ -108,6 +108,27 @@ test "a blended peak that rounds just past the value has two answers, as in an i
     == [rises, falls, rises, falls]
 }
 
+test "a level extension starts at the axis's end, though a turning point rounds to that too" {
+  x = AxisSpec {
+    points: [-1e17, -1e-300, 1.0, 1.0000000000000002],
+    stride: 1,
+    edge: :extend,
+    curve: :smooth,
+  }
+
+  y = AxisSpec { points: [-1e300, -1.0000000000000002, 5e-324, 1e-310], stride: 4, curve: :smooth }
+  sheet = Table.new(
+    [x, y],
+    [
+      -1.0000000000000002, -9e299, 1.0, -1e-17, -1.0000000000000002, -1e-17, -9e299, 1e-17, -1e300,
+      -1e-17, -5e-324, -1e-310, 0.0, 3.0, 5e-324, -1e17,
+    ],
+    0,
+  )
+  expect list_at(sheet, 0, [0.0, 0.0], -1e-17)
+    == listed([stretch(-1e-300, far, extended)], several | extended)
+}
+
 test "a bad batch is turned away, and nothing is written" {
   var tallies = blank_tallies(1), answers = blank_answers(2)
   sheet = two_stalls()

@@ -133,7 +133,7 @@ test "the nearest place is at the range's end, wherever its value solves back to
 
 test "one answer is counted once, though lookups at both ends give its value" {
   sheet = zigzag([1.0, 1.0 + 2.0 * F64.epsilon()])
-  expect list_in(sheet, 1.0 + F64.epsilon(), 0.4, 0.6) == listed([at(0.4, rises)])
+  expect list_in(sheet, 1.0 + F64.epsilon(), 0.4, 0.6) == listed([at(0.6, rises)])
 }
 
 test "an end where a smooth curve has flattened out is at the peak, or on the stretch" {
@@ -218,4 +218,33 @@ test "a point is refused if another axis is extended so far that one of its answ
   expect list_at(sheet, 1, [-1e16, 0.0], 1e299) == listed([], refused | extended)
   expect list_at(sheet, 1, [-1e16, 0.0], 1e299, from_to(2.0, 3.0))
     == listed([at(3.0, falls)], extended | elsewhere)
+}
+
+test "an end that gives the value has its answer, though that's worked out to be at the other end" {
+  sheet = one_axis([-1e17, 0.0, 1.0], [-1.0, 5e-324, -9.0])
+  expect value_at(sheet, [-0.25]) == 0.0
+  expect list_in(sheet, 0.0, -0.25, 0.0) == listed([at(-0.25, rises), at(0.0, falls)], several)
+}
+
+test "a sloping cell isn't level, though the next cell's rounding is more than its rise" {
+  (one, other) = ([0.0, 1.0, 1e17], [0.0, 1.0, -1e17])
+  expect list_at(two_rows(one, other), 0, [0.0, 0.5], 0.0)
+    == listed([at(0.0, rises), stretch(1.0, 2.0)], several)
+
+  expect list_at(two_rows([-1.0, 1.0, 1e17], [-1.0, 1.0, -1e17]), 0, [0.0, 0.5], 0.0)
+    == listed([at(0.5, rises), stretch(1.0, 2.0)], several)
+
+  expect list_at(
+    two_rows([0.0, 1.0, 1e17], [0.0, 1.0, -1e17]),
+    0,
+    [0.0, 0.5],
+    0.25,
+    from_to(0.1, 0.25),
+  ) == listed([at(0.25, rises)], elsewhere)
+
+  // An inverse takes that cell's extension for level, but a range isn't given a point on it.
+  sheet = two_rows(one, other, :extend)
+  expect solution_at(sheet, 0, [0.0, 0.5], 0.0).lowest == -far
+  expect list_at(sheet, 0, [0.0, 0.5], 0.0, from_to(-5.0, -4.0)).flags
+    == refused | unreachable | elsewhere
 }

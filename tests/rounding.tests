@@ -113,7 +113,7 @@ test "a peak or an end that rounds short of the wanted value is still its answer
 }
 
 // Makes a table such as a person might type, with whole numbers for points and tenths for values.
-fn round_model(edit rng: Rng) -> Model {
+pub fn round_model(edit rng: Rng) -> Model {
   var axes = List<ModelAxis>(), size = 1
   for _ in 0..2 + rng.below(2) {
     var points: List<F64> = [F64(rng.below(10) - 5)]
@@ -129,7 +129,7 @@ fn round_model(edit rng: Rng) -> Model {
 }
 
 // Returns each quarter of each cell, and a quarter beyond each end if the axis extends.
-fn quarters(axis: ModelAxis) -> List<F64> {
+pub fn quarters(axis: ModelAxis) -> List<F64> {
   (xs, last) = (axis.points, axis.points.size - 1)
   var all: List<F64> = [xs[last]]
   for i in 0..last {
@@ -143,7 +143,7 @@ fn quarters(axis: ModelAxis) -> List<F64> {
   all
 }
 
-fn round_point(plain: Model, edit rng: Rng) -> List<F64> {
+pub fn round_point(plain: Model, edit rng: Rng) -> List<F64> {
   var point = List<F64>()
   for axis in plain.axes {
     choices = quarters(axis)

@@ -1,0 +1,290 @@
+// The rules for lists, judged by lookups and inverses. The tables have random numbers, round ones
+// that are full of ties, or extreme ones.
+
+import random { Rng }
+import /aerotable { BadBatch, Table }
+import /src/axis { Curve, Edge }
+import /src/flags { elsewhere, extended, refused, several, unreachable }
+import /src/grid { BadTable }
+import /src/listing { Answer, falls, level, peak, rises, trough }
+import /src/places { Interval }
+import ./extremes { odd_model, odd_query, rounding_at }
+import ./helpers {
+  Listed, blank_answers, blank_tallies, from_to, list_at, solution_at, unlimited, value_along,
+}
+import ./model { Model, random_model }
+import ./rounding { quarters, round_model, round_point }
+
+type Numbers = ordinary | round | extreme
+
+// A line through a table.
+data Trial { numbers: Numbers, plain: Model, sheet: Table, along: Size, point: List<F64> }
+
+fn new_trial(edit rng: Rng, numbers: Numbers) -> Trial {
+  edges = [Edge.all[rng.below(3)], Edge.all[rng.below(3)]]
+  curves = [Curve.all[rng.below(2)], Curve.all[rng.below(2)]]
+  plain = match numbers {
+    :ordinary => random_model(edit rng)
+    :round => round_model(edit rng)
+    :extreme => odd_model(edit rng, edges, curves)
+  }
+
+  Trial { numbers, plain, sheet: plain.build(), along: 0, point: [] }
+}
+
+fn Trial.move_on(edit self, edit rng: Rng) {
+  @point = @some_point(edit rng)
+  @along = rng.below(@point.size)
+}
+
+fn Trial.some_point(self, edit rng: Rng) -> List<F64> {
+  match @numbers {
+    :ordinary => @plain.random_point(edit rng, 0.3)
+    :round => round_point(@plain, edit rng)
+    :extreme => [odd_query(edit rng), odd_query(edit rng)]
+  }
+}
+
+// Ends are often a double or two from a round coordinate, where rounding matters most.
+fn Trial.some_x(self, edit rng: Rng) -> F64 {
+  var x = @some_point(edit rng)[@along]
+  way = F64.infinity().copysign(rng.float() - 0.5)
+  if rng.below(3) == 0 {
+    for _ in 0..=rng.below(2) { x = x.nextafter(way) }
+  }
+
+  if x.is_nan() { way } else { x }
+}
+
+fn Trial.some_wanted(self, edit rng: Rng) -> F64 {
+  if rng.below(2) == 0 { return @value(@some_x(edit rng)) }
+
+  match @numbers {
+    :ordinary => F64(rng.below(9) - 3) * 0.7
+    :round => F64(rng.below(40) - 4) / 20.0
+    :extreme => odd_query(edit rng)
+  }
+}
+
+fn Trial.some_range(self, edit rng: Rng) -> Interval {
+  (a, b) = (@some_x(edit rng), @some_x(edit rng))
+  [
+    from_to(a, a),
+    from_to(a, unlimited.high),
+    from_to(unlimited.low, a),
+    from_to(min(a, b), max(a, b)),
+  ][min(rng.below(6), 3)]
+}
+
+fn Trial.value(self, x: F64) -> F64 { value_along(@sheet, @along, @point, x) }
+
+fn Trial.list(self, wanted: F64, range: Interval) -> Listed {
+  list_at(@sheet, @along, @point, wanted, range)
+}
+
+// Says that the point is refused whatever the range, as an inverse would be.
+fn Trial.is_hopeless(self, wanted: F64) -> Bool {
+  (solution_at(@sheet, @along, @point, wanted).flags & (refused | unreachable)) == refused
+}
+
+// Says that a coordinate is one that a lookup takes as it is.
+fn Trial.takes(self, x: F64) -> Bool {
+  axis = @plain.axes[@along]
+  (axis.edge == :extend or axis.low() <= x <= axis.high()) and not @value(x).is_nan()
+}
+
+fn Trial.gives(self, x: F64, wanted: F64) -> Bool {
+  value = @value(x)
+  if @numbers != :extreme { return value.is_near(wanted, 1e-6) }
+
+  var step = 0.0
+  for neighbor in [x.nextafter(-F64.infinity()), x.nextafter(F64.infinity())] {
+    step = step.max_ignoring_nan((@value(neighbor) - value).abs())
+  }
+
+  there = @point[..@along] + [x] + @point[@along + 1..]
+  (value - wanted).abs() <= step + rounding_at(@plain, there)
+}
+
+fn try_many<E>(seed: u64, numbers: Numbers, check: fn(Trial, F64, Interval) fails E)
+    fails E | BadTable | BadBatch {
+  var rng = random.new(seed)
+  var trial = new_trial(edit rng, numbers)
+  for _ in 0..60 {
+    trial.move_on(edit rng)
+    check(trial, trial.some_wanted(edit rng), trial.some_range(edit rng))
+  }
+}
+
+test "an unlimited list starts and ends where an inverse does, and has its flags" (
+  seed: u64,
+  numbers: Numbers,
+) {
+  try_many(seed, numbers, (trial, wanted, _) => {
+    Listed { answers, flags: raised } = trial.list(wanted, unlimited)
+    solution = solution_at(trial.sheet, trial.along, trial.point, wanted)
+    expect raised == solution.flags
+    if not answers.is_empty() {
+      expect answers[0].first == solution.lowest
+      expect answers[answers.size - 1].last == solution.highest
+    }
+  })
+}
+
+test "answers are in order and in the range, and lookups there give the wanted value" (
+  seed: u64,
+  numbers: Numbers,
+) {
+  try_many(seed, numbers, (trial, wanted, range) => {
+    Listed { answers, flags: raised } = trial.list(wanted, range)
+    axis = trial.plain.axes[trial.along]
+    var low = range.low, high = range.high
+    if axis.edge == :clamp { (low, high) = (min(low, axis.high()), max(high, axis.low())) }
+    for Answer { first, last, shape, flags: own } in answers {
+      expect low <= first <= last <= high and (first == last or shape == level)
+      expect (own == extended) == (first < axis.low() or last > axis.high())
+      for x in [first, last] {
+        expect if x.is_finite() { trial.takes(x) } else { first < last }
+        if x.is_finite() and not flags.has(raised, unreachable) { expect trial.gives(x, wanted) }
+      }
+
+      low = last
+    }
+  })
+}
+
+test "lookups at a range's ends that give the value, or are on either side of it, show an answer" (
+  seed: u64,
+  numbers: Numbers,
+) {
+  try_many(seed, numbers, (trial, other, range) => {
+    if not (trial.takes(range.low) and trial.takes(range.high)) { return }
+
+    (at_low, at_high) = (trial.value(range.low), trial.value(range.high))
+    for wanted in [at_low, at_high, other] {
+      if trial.is_hopeless(wanted) { continue }
+
+      Listed { answers, flags: raised } = trial.list(wanted, range)
+      if wanted == at_low or wanted == at_high {
+        expect not flags.has(raised, refused | unreachable)
+        is_at_low = answers[0].first == range.low
+        is_at_high = answers[answers.size - 1].last == range.high
+        is_shared = answers.size == 1 and (is_at_low or is_at_high)
+        expect is_at_low or wanted != at_low or is_shared
+        expect is_at_high or wanted != at_high or is_shared
+      } else if numbers != :extreme and min(at_low, at_high) < wanted < max(at_low, at_high) {
+        expect not flags.has(raised, refused | unreachable)
+      }
+    }
+  })
+}
+
+// An answer that's missed or counted twice would break the alternation, or the samples' sides.
+test "between its answers, the curve is on the side that their shapes say" (
+  seed: u64,
+  is_round: Bool,
+) {
+  try_many(seed, if is_round { :round } else { :ordinary }, (trial, wanted, _) => {
+    Listed { answers, flags: raised } = trial.list(wanted, unlimited)
+    axis = trial.plain.axes[trial.along]
+    if flags.has(raised, refused | unreachable) or axis.points.size == 1 { return }
+
+    for i in 1..answers.size {
+      (one, next) = (answers[i - 1].shape, answers[i].shape)
+      if one != level and next != level { expect ends_above(one) == starts_above(next) }
+    }
+
+    for x in quarters(axis) {
+      miss = trial.value(x) - wanted
+      is_on_stretch = answers.any(answer => answer.first < x < answer.last)
+      if miss == 0.0 {
+        expect answers.any(answer => answer.first - 1e-2 <= x <= answer.last + 1e-2)
+      }
+
+      // A sample that's within rounding of the wanted value doesn't say which side the curve is on.
+      if miss.abs() <= 1e-12 { continue }
+
+      expect not is_on_stretch
+      if answers.last_where(answer => answer.last < x) is some(before) and before.shape != level {
+        expect ends_above(before.shape) == (miss > 0.0)
+      }
+
+      if answers.first_where(answer => answer.first > x) is some(after) and after.shape != level {
+        expect starts_above(after.shape) == (miss > 0.0)
+      }
+    }
+  })
+}
+
+fn starts_above(shape: u32) -> Bool { shape == falls or shape == trough }
+fn ends_above(shape: u32) -> Bool { shape == rises or shape == trough }
+
+test "a range that ends clear of every answer only picks from the whole list" (
+  seed: u64,
+  is_round: Bool,
+) {
+  try_many(seed, if is_round { :round } else { :ordinary }, (trial, wanted, range) => {
+    whole = trial.list(wanted, unlimited)
+    if flags.has(whole.flags, refused | unreachable) { return }
+    for x in [range.low, range.high] {
+      if x.is_finite() and not (trial.takes(x) and (trial.value(x) - wanted).abs() > 1e-9) {
+        return
+      }
+    }
+
+    picked = whole.answers.filter(answer => range.has(answer.first))
+    found = trial.list(wanted, range)
+    expect flags.has(found.flags, unreachable) == picked.is_empty()
+    expect flags.has(found.flags, elsewhere) == (picked.size < whole.answers.size)
+    if not picked.is_empty() { expect found.answers == picked }
+  })
+}
+
+test "nowhere in the range is nearer than the places that a clamping axis lists" (
+  seed: u64,
+  is_round: Bool,
+) {
+  try_many(seed, if is_round { :round } else { :ordinary }, (trial, wanted, range) => {
+    found = trial.list(wanted, range)
+    axis = trial.plain.axes[trial.along]
+    if axis.edge != :clamp or axis.points.size == 1 or trial.is_hopeless(wanted) { return }
+
+    expect not found.answers.is_empty()
+    for x in quarters(axis).filter(x => range.has(x)) + [range.low, range.high] {
+      miss = (trial.value(x) - wanted).abs()
+      expect found.answers.all(answer => (trial.value(answer.first) - wanted).abs() <= miss + 1e-12)
+    }
+  })
+}
+
+test "a batch gives each point the list that it gets alone" (seed: u64, numbers: Numbers) {
+  var rng = random.new(seed)
+  var trial = new_trial(edit rng, numbers)
+  trial.move_on(edit rng)
+  var points = List<F64>(), wanted = List<F64>(), ranges = List<Interval>(), alone = List<Listed>()
+  for i in 0..12 {
+    trial.point = trial.some_point(edit rng)
+    points.extend(trial.point)
+    wanted.push(trial.some_wanted(edit rng))
+    ranges.push(trial.some_range(edit rng))
+    alone.push(trial.list(wanted[i], ranges[i]))
+  }
+
+  room = rng.below(4)
+  var tallies = blank_tallies(12), answers = blank_answers(12 * room)
+  _ = trial.sheet.list_answers(
+    trial.along,
+    points,
+    wanted,
+    ranges,
+    room,
+    edit tallies,
+    edit answers,
+  )
+  for i, Listed { answers: all, flags: raised } in alone {
+    expect tallies[i].count == all.size
+    expect tallies[i].flags == if all.size > room { raised | flags.truncated } else { raised }
+    written = min(all.size, room)
+    expect answers[i * room..i * room + written] == all[..written]
+  }
+}
