@@ -1,5 +1,6 @@
 // A small caller. It keeps lift and drag side by side in one array, as a simulator might, looks
-// both up for a batch of flight states, and solves for the angle that gives a wanted lift.
+// both up for a batch of flight states, solves for the angle that gives a wanted lift, and trims
+// the aircraft below the stall.
 #include <math.h>
 #include <stdio.h>
 #include <stdlib.h>
@@ -74,10 +75,12 @@ static void check_batch(aerotable_U32OrBadBatch result) {
 }
 
 static void print_flags(uint32_t flags) {
-  printf("%s%s%s%s%s\n", flags & aerotable_clamped ? " clamped" : "",
+  printf("%s%s%s%s%s%s%s\n", flags & aerotable_clamped ? " clamped" : "",
          flags & aerotable_extended ? " extended" : "", flags & aerotable_refused ? " refused" : "",
          flags & aerotable_several ? " several" : "",
-         flags & aerotable_unreachable ? " unreachable" : "");
+         flags & aerotable_unreachable ? " unreachable" : "",
+         flags & aerotable_elsewhere ? " elsewhere" : "",
+         flags & aerotable_truncated ? " truncated" : "");
 }
 
 static void show_forces(const aerotable_Table *lift, const aerotable_Table *drag) {
@@ -123,11 +126,41 @@ static void show_angles(const aerotable_Table *lift) {
   }
 }
 
+// The same states, with a range that stops at the stall. That leaves one angle to fly at.
+static void show_trim(const aerotable_Table *lift) {
+  static const double states[][AXES] = {{60, 0, 0, 0}, {30, 0, 0, 0}, {22, 0, 0, 0}};
+  enum { STATES = COUNT(states), ROOM = 1 };
+  static const double weights[STATES] = {10, 10, 10};
+  static const char *const shapes[] = {
+      [aerotable_rises] = "rises",   [aerotable_falls] = "falls", [aerotable_peak] = "peak",
+      [aerotable_trough] = "trough", [aerotable_level] = "level",
+  };
+  aerotable_Interval ranges[STATES];
+  for (int i = 0; i < STATES; i++) ranges[i] = (aerotable_Interval){.low = -INFINITY, .high = 16};
+  aerotable_Tally tallies[STATES];
+  aerotable_Answer answers[STATES * ROOM];
+
+  check_batch(aerotable_Table_list_answers(
+      lift, ANGLE, (aerotable_F64Slice){(const double *)states, STATES * AXES},
+      (aerotable_F64Slice){weights, STATES}, (aerotable_IntervalSlice){ranges, STATES}, ROOM,
+      (aerotable_MutableTallySlice){tallies, STATES},
+      (aerotable_MutableAnswerSlice){answers, STATES * ROOM}));
+
+  puts("\nspeed  trim for 10 kN of lift, below the stall");
+  for (int i = 0; i < STATES; i++) {
+    const aerotable_Answer *trim = &answers[i * ROOM];
+    printf("%5.0f", states[i][SPEED]);
+    if (tallies[i].count > 0) printf("  %.2f %s", trim->first, shapes[trim->shape]);
+    print_flags(tallies[i].flags);
+  }
+}
+
 int main(void) {
   load_forces();
   aerotable_Table lift = make_table(LIFT), drag = make_table(DRAG);
   show_forces(&lift, &drag);
   show_angles(&lift);
+  show_trim(&lift);
   aerotable_drop_Table(&lift);
   aerotable_drop_Table(&drag);
 }

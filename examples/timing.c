@@ -6,13 +6,16 @@
 
 #include "aerotable.h"
 
-enum { RANK = 4, VALUES = 30 * 20 * 5 * 10, POINTS = 20000, ROUNDS = 7 };
-enum Job { VALUE, SLOPES, ONE_PER_CALL, INVERSE, JOBS };
+enum { RANK = 4, VALUES = 30 * 20 * 5 * 10, POINTS = 20000, ROUNDS = 7, ROOM = 2 };
+enum Job { VALUE, SLOPES, ONE_PER_CALL, INVERSE, LIST, JOBS };
 
 static const size_t sizes[RANK] = {30, 20, 5, 10};
 static double xs[30], values[VALUES], points[POINTS * RANK], slopes[POINTS * RANK], wanted[POINTS];
 static aerotable_Reading readings[POINTS];
 static aerotable_Solution solutions[POINTS];
+static aerotable_Interval ranges[POINTS];
+static aerotable_Tally tallies[POINTS];
+static aerotable_Answer answers[POINTS * ROOM];
 
 static void look_up(const aerotable_Table *table, size_t from, size_t count, size_t slope_count) {
   aerotable_U32OrBadBatch result = aerotable_Table_lookup(
@@ -30,6 +33,14 @@ static void run(const aerotable_Table *table, enum Job job) {
     aerotable_U32OrBadBatch result = aerotable_Table_solve(
         table, 0, (aerotable_F64Slice){points, POINTS * RANK}, (aerotable_F64Slice){wanted, POINTS},
         (aerotable_MutableSolutionSlice){solutions, POINTS});
+    if (result.kind != aerotable_U32OrBadBatch_ok) abort();
+  }
+  if (job == LIST) {
+    aerotable_U32OrBadBatch result = aerotable_Table_list_answers(
+        table, 0, (aerotable_F64Slice){points, POINTS * RANK}, (aerotable_F64Slice){wanted, POINTS},
+        (aerotable_IntervalSlice){ranges, POINTS}, ROOM,
+        (aerotable_MutableTallySlice){tallies, POINTS},
+        (aerotable_MutableAnswerSlice){answers, POINTS * ROOM});
     if (result.kind != aerotable_U32OrBadBatch_ok) abort();
   }
 }
@@ -55,8 +66,9 @@ int main(void) {
   for (int at = 0; at < VALUES; at++) values[at] = sin(at % 30 / 12.0) * (1 + at / 30 * 0.001);
   for (int i = 0; i < POINTS * RANK; i++) points[i] = xs[sizes[i % RANK] - 1] * drand48();
   for (int i = 0; i < POINTS; i++) wanted[i] = drand48();
+  for (int i = 0; i < POINTS; i++) ranges[i] = (aerotable_Interval){.low = 0, .high = 25};
 
-  puts("Nanoseconds for each random point\nsmooth axes  value  with slopes  one per call  inverse");
+  puts("Nanoseconds for each random point\nsmooth axes  value  with slopes  one per call  inverse   list");
   for (int smooth = 0; smooth <= RANK; smooth++) {
     aerotable_AxisSpec axes[RANK];
     for (int k = 0, stride = 1; k < RANK; stride *= sizes[k++]) {
@@ -68,7 +80,7 @@ int main(void) {
                                                          (aerotable_F64Slice){values, VALUES}, 0);
     if (made.kind != aerotable_TableOrBadTable_ok) abort();
 
-    static const int widths[JOBS] = {7, 13, 14, 9};
+    static const int widths[JOBS] = {7, 13, 14, 9, 7};
     printf("%11d", smooth);
     for (enum Job job = 0; job < JOBS; job++) printf("%*.0f", widths[job], best_time(&made.ok, job));
     puts("");

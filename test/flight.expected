@@ -10,3 +10,8 @@ speed  angle for 10 kN of lift
    60  0.26
    30  9.63 or 20.84 several
    22  16.00 clamped unreachable
+
+speed  trim for 10 kN of lift, below the stall
+   60  0.26 rises
+   30  9.63 rises elsewhere
+   22  16.00 peak clamped unreachable

@@ -37,6 +37,16 @@ static aerotable_U32OrBadBatch solve(const aerotable_Table *table, int64_t along
                                (aerotable_MutableSolutionSlice){solutions, count});
 }
 
+static aerotable_U32OrBadBatch list(const aerotable_Table *table, int64_t along, const double *points,
+                                    size_t size, const double *wanted,
+                                    const aerotable_Interval *ranges, aerotable_Tally *tallies,
+                                    size_t count, aerotable_Answer *answers, size_t room) {
+  return aerotable_Table_list_answers(
+      table, along, (aerotable_F64Slice){points, size}, (aerotable_F64Slice){wanted, count},
+      (aerotable_IntervalSlice){ranges, count}, room, (aerotable_MutableTallySlice){tallies, count},
+      (aerotable_MutableAnswerSlice){answers, count * room});
+}
+
 static int is_ok(aerotable_U32OrBadBatch result, uint32_t flags) {
   return result.kind == aerotable_U32OrBadBatch_ok && result.ok == flags;
 }
@@ -66,6 +76,20 @@ static void test_the_table_is_copied_and_results_may_start_as_garbage(void) {
   memset(&found, 0xff, sizeof found);
   CHECK(is_ok(solve(&made.ok, 0, points, 1, (double[]){5.25}, &found, 1), aerotable_several));
   CHECK(found.lowest == 0.75 && found.highest == 2.75);
+
+  const aerotable_Interval range = {.low = -INFINITY, .high = INFINITY};
+  const uint32_t too_many = aerotable_several | aerotable_truncated;
+  aerotable_Tally tally;
+  aerotable_Answer answers[3], untouched;
+  memset(&tally, 0xff, sizeof tally);
+  memset(answers, 0xff, sizeof answers);
+  memset(&untouched, 0xff, sizeof untouched);
+  CHECK(is_ok(list(&made.ok, 0, points, 1, (double[]){5.25}, &range, &tally, 1, answers + 1, 1), too_many));
+  CHECK(tally.count == 2 && answers[1].first == 0.75 && answers[1].last == 0.75);
+  CHECK(answers[1].shape == aerotable_rises && answers[1].flags == 0);
+  CHECK(!memcmp(&answers[0], &untouched, sizeof untouched) && !memcmp(&answers[2], &untouched, sizeof untouched));
+  CHECK(is_ok(list(&made.ok, 0, points, 1, (double[]){5.25}, &range, &tally, 1, NULL, 0), too_many));
+  CHECK(is_ok(list(&made.ok, 0, NULL, 0, NULL, NULL, NULL, 0, NULL, 5), 0));
 
   CHECK(is_ok(lookup(&made.ok, NULL, 0, NULL, 0, NULL), 0));
   CHECK(is_bad(lookup(&made.ok, points, 2, readings, 3, NULL), aerotable_BadBatch_wrong_points_size));
@@ -115,7 +139,15 @@ static void *query_large_table(void *table) {
   CHECK(is_ok(solve(table, 2, points, BATCH * RANK, wanted, solutions, BATCH), 0));
   for (int i = 0; i < BATCH; i++) CHECK(fabs(solutions[i].lowest - points[i * RANK + 2]) < 1e-10);
 
+  aerotable_Interval *ranges = malloc(BATCH * sizeof *ranges);
+  aerotable_Tally *tallies = malloc(BATCH * sizeof *tallies);
+  aerotable_Answer *answers = malloc(BATCH * sizeof *answers);
+  for (int i = 0; i < BATCH; i++) ranges[i] = (aerotable_Interval){.low = 0, .high = points[i * RANK + 2] + 1};
+  CHECK(is_ok(list(table, 2, points, BATCH * RANK, wanted, ranges, tallies, BATCH, answers, 1), 0));
+  for (int i = 0; i < BATCH; i++) CHECK(tallies[i].count == 1 && answers[i].first == solutions[i].lowest);
+
   free(points), free(wanted), free(slopes), free(readings), free(solutions);
+  free(ranges), free(tallies), free(answers);
   return NULL;
 }
 
@@ -144,8 +176,30 @@ static void test_threads_share_a_large_table(void) {
   aerotable_drop_Table(&made.ok);
 }
 
+// The values go 0, 1, 0, 1 and so on, so every cell has an answer.
+static void test_a_long_axis_lists_a_million_answers(void) {
+  enum { CELLS = 1000000 };
+  double *xs = malloc((CELLS + 1) * sizeof *xs), *values = malloc((CELLS + 1) * sizeof *values);
+  for (int i = 0; i <= CELLS; i++) xs[i] = i, values[i] = i % 2;
+  aerotable_AxisSpec axis = {.points = {xs, CELLS + 1}, .stride = 1};
+  aerotable_TableOrBadTable made = make(&axis, 1, values, CELLS + 1, 0);
+  CHECK(made.kind == aerotable_TableOrBadTable_ok);
+
+  const aerotable_Interval range = {.low = 0, .high = CELLS};
+  aerotable_Tally tally;
+  aerotable_Answer *answers = malloc(CELLS * sizeof *answers);
+  CHECK(is_ok(list(&made.ok, 0, xs, 1, (double[]){0.5}, &range, &tally, 1, answers, CELLS), aerotable_several));
+  CHECK(tally.count == CELLS);
+  for (int i = 0; i < CELLS; i++)
+    CHECK(answers[i].first == i + 0.5 && answers[i].shape == (i % 2 ? aerotable_falls : aerotable_rises));
+
+  free(xs), free(values), free(answers);
+  aerotable_drop_Table(&made.ok);
+}
+
 int main(void) {
   test_the_table_is_copied_and_results_may_start_as_garbage();
   test_bad_tables_are_reported();
   test_threads_share_a_large_table();
+  test_a_long_axis_lists_a_million_answers();
 }
