@@ -192,6 +192,38 @@ export fn Table.list_answers(
   edit tallies: [Tally],
   edit answers: [Answer],
 ) -> Flags fails BadBatch {
+  spec axis_count = @grid.axes.size
+  claim succeeds
+    == (0 <= along < axis_count
+      and points.size == tallies.size * axis_count
+      and wanted.size == tallies.size
+      and ranges.size == tallies.size
+      and room >= 0
+      and answers.size == tallies.size * room)
+  claim if fails {
+    identical(tallies, old tallies) and identical(answers, old answers)
+  }
+
+  claim if succeeds {
+    every i, tally in tallies {
+      lists_rightly(
+        tally,
+        answers[i * room..(i + 1) * room],
+        @grid,
+        along,
+        points[i * axis_count..(i + 1) * axis_count],
+        wanted[i],
+        ranges[i],
+      )
+    }
+  }
+
+  claim if succeeds {
+    every flag in flags.all {
+      flags.has(result, flag) == any tally in tallies { flags.has(tally.flags, flag) }
+    }
+  }
+
   rank = @grid.axes.size
   if not 0 <= along < rank { fail :no_such_axis }
   if not has_rows(points, tallies.size, rank) { fail :wrong_points_size }
@@ -201,6 +233,24 @@ export fn Table.list_answers(
 
   var lister = Lister.new(@grid, along), raised: Flags = 0
   for i in 0..tallies.size {
+    // Later points leave the earlier lists alone.
+    invariant lister.solver.along == along
+    invariant every j in 0..i {
+      lists_rightly(
+        tallies[j],
+        answers[j * room..(j + 1) * room],
+        @grid,
+        along,
+        points[j * rank..(j + 1) * rank],
+        wanted[j],
+        ranges[j],
+      )
+    }
+
+    invariant every flag in flags.all {
+      flags.has(raised, flag) == any j in 0..i { flags.has(tallies[j].flags, flag) }
+    }
+
     point = points[i * rank..(i + 1) * rank]
     asked = Question { grid: @grid, along, point, wanted: wanted[i] }
     tallies[i] = lister.list(asked, ranges[i], edit answers[i * room..(i + 1) * room])
@@ -208,6 +258,21 @@ export fn Table.list_answers(
   }
 
   raised
+}
+
+spec fn lists_rightly(
+  tally: Tally,
+  room: [Answer],
+  stored: Grid,
+  along: Size,
+  point: [F64],
+  wanted: F64,
+  range: Interval,
+) -> Bool {
+  asked = Question { grid: stored, along, point, wanted }
+  along < stored.axes.size
+    and listing.fills_room(tally, room, stored.axes[along], range)
+    and listing.is_flagged_rightly(tally, room, asked, range)
 }
 
 fn has_rows(numbers: [F64], count: Size, rank: Size) -> Bool {

@@ -37,5 +37,7 @@ pub proof fn union_has_both(a: Flags, b: Flags) {
   claim has(a | b, refused) == (has(a, refused) or has(b, refused))
   claim has(a | b, several) == (has(a, several) or has(b, several))
   claim has(a | b, unreachable) == (has(a, unreachable) or has(b, unreachable))
+  claim has(a | b, elsewhere) == (has(a, elsewhere) or has(b, elsewhere))
+  claim has(a | b, truncated) == (has(a, truncated) or has(b, truncated))
   claim ((a | b) == 0) == (a == 0 and b == 0)
 }

@@ -78,6 +78,7 @@ pub fn other_flags(axes: [Axis], along: Size, point: [F64]) -> Flags {
   claim flags.has(result, flags.extended) == another_extends(axes, along, point)
   claim flags.has(result, flags.refused) == another_refuses(axes, along, point)
   claim not flags.has(result, flags.several) and not flags.has(result, flags.unreachable)
+  claim not flags.has(result, flags.elsewhere) and not flags.has(result, flags.truncated)
 
   var raised: Flags = 0
   for k, each_axis in axes {

@@ -1,5 +1,7 @@
 // Lists every answer of an inverse lookup, for one point at a time.
 
+part listing_rules
+
 import ./axis { Axis }
 import ./flags { Flags }
 import ./grid { Grid }
@@ -35,9 +37,11 @@ pub data Answer { first: F64, last: F64, shape: Shape, flags: Flags }
 pub data Tally { count: Int, flags: Flags }
 
 // Scratch space, which is made once for a batch.
-pub type Lister { solver: Solver, probe: Probe, places: Places, found: List<Answer> }
+pub type Lister { pub readonly solver: Solver, probe: Probe, places: Places, found: List<Answer> }
 
 pub fn Lister.new(grid: Grid, along: Size) -> Lister {
+  claim result.solver.along == along
+
   Lister {
     solver: Solver.new(grid, along),
     probe: Probe.new(grid),
@@ -48,18 +52,34 @@ pub fn Lister.new(grid: Grid, along: Size) -> Lister {
 
 // Fills the room with the lowest answers in the range.
 pub fn Lister.list(edit self, asked: Question, range: Interval, edit room: [Answer]) -> Tally {
-  var raised = inverse.other_flags(asked.grid.axes, asked.along, asked.point)
-  raised |= range_flags(range, asked.own_axis())
+  proved require @is_for(asked)
+  claim @solver.along == old @solver.along
+  claim fills_room(result, room, asked.own_axis(), range)
+  claim is_flagged_rightly(result, room, asked, range)
+
+  own = asked.own_axis()
+  from_others = inverse.other_flags(asked.grid.axes, asked.along, asked.point)
+  from_range = range_flags(range, own)
 
   @found.clear()
-  if not flags.has(raised, flags.refused) {
-    raised |= @search(asked, clamped_range(range, asked.own_axis()))
-  }
+  is_refused = flags.has(from_others | from_range, flags.refused)
+  from_search = if is_refused { 0 } else { @search(asked, clamped_range(range, own)) }
+  from_answers = flags_of(@found, room.size)
 
-  raised |= flags_of(@found, room.size)
+  proof flags.union_has_both(from_others, from_range)
+  proof flags.union_has_both(from_others | from_range, from_search)
+  proof flags.union_has_both(from_others | from_range | from_search, from_answers)
+  fill(edit room, @found)
+  Tally { count: @found.size, flags: from_others | from_range | from_search | from_answers }
+}
+
+fn fill(edit room: [Answer], found: [Answer]) {
+  spec count = min(found.size, room.size)
+  claim identical(room[..count], found[..count])
+  claim every i in count..room.size { room[i].first.is_nan() and room[i].last.is_nan() }
+
   unused = Answer { first: F64.nan(), last: F64.nan(), shape: 0, flags: 0 }
-  for i in 0..room.size { room[i] = @found.get(i) else unused }
-  Tally { count: @found.size, flags: raised }
+  for i in 0..room.size { room[i] = found.get(i) else unused }
 }
 
 // Applies the edge policy to a range that's wholly outside, and refuses one that's out of order.
@@ -84,6 +104,13 @@ fn clamped_range(range: Interval, along: Axis) -> Interval {
 
 // Returns the flags that the answers themselves call for.
 fn flags_of(found: [Answer], room: Size) -> Flags {
+  claim flags.has(result, flags.refused) == found.is_empty()
+  claim flags.has(result, flags.truncated) == (found.size > room)
+  claim flags.has(result, flags.extended) == any answer in found { answer.flags != 0 }
+  claim flags.has(result, flags.several)
+    == (found.size > 1 or any answer in found { answer.first < answer.last })
+  claim not flags.has(result, flags.clamped) and not flags.has(result, flags.unreachable)
+
   if found.is_empty() { return flags.refused }
 
   var raised: Flags = 0
@@ -95,6 +122,14 @@ fn flags_of(found: [Answer], room: Size) -> Flags {
 
 // Finds the answers in the range, or the nearest places if there are none and the axis clamps.
 fn Lister.search(edit self, asked: Question, range: Interval) -> Flags {
+  proved require @is_for(asked), @found.is_empty(), is_usable(range, asked.own_axis())
+  claim @is_for(asked) and are_listed(@found, asked.own_axis(), range)
+  claim (result & ~(flags.elsewhere | flags.unreachable | flags.clamped)) == 0
+  claim flags.has(result, flags.clamped)
+    == (flags.has(result, flags.unreachable) and not @found.is_empty())
+  claim asked.own_axis().edge == :clamp or not flags.has(result, flags.clamped)
+  claim if asked.wanted.is_nan() { @found.is_empty() }
+
   ends = [
     End { x: range.low, value: @probe.value_at(asked, range.low), is_low: true },
     End { x: range.high, value: @probe.value_at(asked, range.high), is_low: false },
@@ -116,6 +151,12 @@ fn Lister.search(edit self, asked: Question, range: Interval) -> Flags {
 // Finds the answers in the range, and says whether there's any more outside it. Returns none if an
 // inverse lookup is refused for some other reason than that there's no answer.
 fn Lister.collect(edit self, asked: Question, range: Interval, ends: [End]) -> Bool? {
+  proved require @is_for(asked), @found.is_empty(), is_usable(range, asked.own_axis())
+  proved require every end in ends { range.has(end.x) }
+  claim @is_for(asked) and are_listed(@found, asked.own_axis(), range)
+  claim result is not none or @found.is_empty()
+  claim if asked.wanted.is_nan() { result is none }
+
   Solution { lowest, highest, flags: raised } = @solver.solve(asked.grid, asked.point, asked.wanted)
   is_reached = not flags.has(raised, flags.unreachable)
   if is_reached and flags.has(raised, flags.refused) { return none }
@@ -130,7 +171,10 @@ fn Lister.collect(edit self, asked: Question, range: Interval, ends: [End]) -> B
   }
 
   var is_elsewhere = false
-  for place in @places.all {
+  for i, place in @places.all {
+    invariant are_listed(@found, asked.own_axis(), range)
+    invariant every answer in @found { i > 0 and answer.last <= @places.all[i - 1].last }
+
     is_whole = range.has(place.first) and range.has(place.last)
     if not is_whole { is_elsewhere = true }
     cut = place.cut_to(range) else continue

@@ -22,17 +22,29 @@ pub data End { x: F64, value: F64, is_low: Bool }
 
 // Scratch space, which is made once for a batch.
 pub type Places { pub readonly all: List<Place> = [], sides: List<Side> = [] }
+  claim are_in_order(@all)
+
+pub spec fn are_in_order(all: [Place]) -> Bool {
+  every j in 0..all.size {
+    all[j].first <= all[j].last and every i in 0..j { all[i].last <= all[j].first }
+  }
+}
 
 pub fn Places.new() -> Places { Places {} }
 
 // Finds the places, given the lowest and the highest as an inverse lookup has them.
 pub fn Places.find(edit self, line: Line, curve: Profile, wanted: F64, span: Answers?) {
+  proved require if span is some(answers) { answers.lowest <= answers.highest }
+
   @all.clear()
   some(answers) = span else return
 
   take_sides(edit @sides, line, curve, wanted, answers)
   var before = Side.neither, from = -1
   for knot, x in curve.xs {
+    invariant are_in_order(@all)
+    invariant every place in @all { place.last <= curve.xs[min(knot, curve.xs.size - 1)] }
+
     (near, far) = piece_sides(@sides, line, curve, knot, wanted)
     if @sides[knot] == :neither {
       (after, to) = if near == :neither { (far, knot + 1) } else { (near, knot) }
@@ -98,6 +110,8 @@ fn piece_sides(
 // Makes the list start and end where an inverse lookup's answers do, and be several when they are.
 // The two differ only by rounding, in whether a tied knot or the crossing beside it is the answer.
 fn Places.agree_with(edit self, span: Answers) {
+  proved require span.lowest <= span.highest
+
   Answers { lowest, highest, are_several } = span
   (before, after) = (@all[0].before, @all[@all.size - 1].after)
   if not are_several {
@@ -106,9 +120,12 @@ fn Places.agree_with(edit self, span: Answers) {
     return
   }
 
+  // An extension that was dropped has no knot, but may still be level.
+  if lowest == -F64.infinity() { @all[0].first = lowest }
+  if highest == F64.infinity() { @all[@all.size - 1].last = highest }
+
   // Knots that round to one coordinate can have several answers among them.
-  is_finite = lowest.is_finite() and highest.is_finite()
-  if @all.size == 1 and @all[0].first == @all[0].last and is_finite {
+  if @all.size == 1 and @all[0].first == @all[0].last {
     between = opposite(if before == :neither { after } else { before })
     @all.push(Place { ..@all[0], before: between })
     @all[0].after = between
@@ -128,6 +145,8 @@ pub fn Places.settle_end(
   range: Interval,
   end: End,
 ) {
+  proved require not end.x.is_nan()
+
   End { x, value, is_low } = end
   next = @all.find_where(place => place.last >= x) else @all.size
   if next < @all.size and @all[next].first <= x { return }
@@ -183,9 +202,9 @@ pub fn Place.cut_to(self, range: Interval) -> Interval? {
   if low <= high { Interval { low, high } } else { none }
 }
 
-// Moves a place to x, or stretches a level one to take x in. Only those reach to infinity.
+// Moves a place to x, or stretches a level one to take x in.
 fn Place.move_to(edit self, x: F64) {
-  if @is_level() or not x.is_finite() {
+  if @is_level() {
     (@first, @last) = (min(@first, x), max(@last, x))
   } else {
     (@first, @last) = (x, x)

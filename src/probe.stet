@@ -35,6 +35,9 @@ pub fn Probe.is_refused_at(edit self, asked: Question, x: F64) -> Bool {
 // ends. That's all of it, unless a lookup on an extension is refused there or has drifted off the
 // value.
 pub fn Probe.sure_part(edit self, asked: Question, line: Line, cut: Interval) -> Interval? {
+  proved require cut.low <= cut.high
+  claim if result is some(part) { cut.low <= part.low <= part.high <= cut.high }
+
   Interval { low, high } = cut
   for start in [asked.own_axis().points[0].clamp(low, high), low, high] {
     if start.is_finite() and @is_sure_at(asked, line, start) {
@@ -48,10 +51,15 @@ pub fn Probe.sure_part(edit self, asked: Question, line: Line, cut: Interval) ->
 
 // Goes from `start` toward `end` for as long as lookups work.
 fn Probe.last_sure(edit self, asked: Question, line: Line, start: F64, end: F64) -> F64 {
+  proved require start.is_finite(), not end.is_nan()
+  claim start <= result <= end or end <= result <= start
+
   if end == start or not end.is_finite() or @is_sure_at(asked, line, end) { return end }
 
   var sure = start, spoiled = end
   loop {
+    invariant start <= sure <= spoiled <= end or end <= spoiled <= sure <= start
+
     middle = 0.5 * sure + 0.5 * spoiled
     if not min(sure, spoiled) < middle < max(sure, spoiled) { return sure }
     if @is_sure_at(asked, line, middle) { sure = middle } else { spoiled = middle }
