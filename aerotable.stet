@@ -273,6 +273,8 @@ spec fn lists_rightly(
   along < stored.axes.size
     and listing.fills_room(tally, room, stored.axes[along], range)
     and listing.is_flagged_rightly(tally, room, asked, range)
+    and listing.hides_nothing(tally, asked, range)
+    and listing.can_be_looked_up(tally, room, asked)
 }
 
 fn has_rows(numbers: [F64], count: Size, rank: Size) -> Bool {

@@ -1,6 +1,6 @@
 // Lists every answer of an inverse lookup, for one point at a time.
 
-part listing_rules
+part listing_rules, proofs/listing
 
 import ./axis { Axis }
 import ./flags { Flags }
@@ -9,6 +9,7 @@ import ./inverse { Solution, Solver }
 import ./places { End, Interval, Place, Places, Side }
 import ./probe { Probe, Question }
 import ./profile { Answers, Profile }
+import ./surface
 
 // What the curve does at an answer. Like the flags, it's a number so that C needn't initialize it.
 pub type Shape = u32
@@ -56,21 +57,34 @@ pub fn Lister.list(edit self, asked: Question, range: Interval, edit room: [Answ
   claim @solver.along == old @solver.along
   claim fills_room(result, room, asked.own_axis(), range)
   claim is_flagged_rightly(result, room, asked, range)
+  claim hides_nothing(result, asked, range)
+  claim can_be_looked_up(result, room, asked)
 
-  own = asked.own_axis()
+  raised = @gather(asked, range)
+  from_answers = flags_of(@found, room.size)
+  proof flags.union_has_both(raised, from_answers)
+
+  fill(edit room, @found)
+  Tally { count: @found.size, flags: raised | from_answers }
+}
+
+// Applies the edge policies, and finds the answers unless those refuse the point.
+fn Lister.gather(edit self, asked: Question, range: Interval) -> Flags {
+  proved require @is_for(asked)
+  claim @is_for(asked) and is_gathered(@found, result, asked, range)
+  claim hides_none(@found, result, asked, range)
+
   from_others = inverse.other_flags(asked.grid.axes, asked.along, asked.point)
-  from_range = range_flags(range, own)
+  from_range = range_flags(range, asked.own_axis())
+  raised = from_others | from_range
+  proof flags.union_has_both(from_others, from_range)
 
   @found.clear()
-  is_refused = flags.has(from_others | from_range, flags.refused)
-  from_search = if is_refused { 0 } else { @search(asked, clamped_range(range, own)) }
-  from_answers = flags_of(@found, room.size)
+  if flags.has(raised, flags.refused) or asked.wanted.is_nan() { return raised }
 
-  proof flags.union_has_both(from_others, from_range)
-  proof flags.union_has_both(from_others | from_range, from_search)
-  proof flags.union_has_both(from_others | from_range | from_search, from_answers)
-  fill(edit room, @found)
-  Tally { count: @found.size, flags: from_others | from_range | from_search | from_answers }
+  from_search = @search(asked, clamped_range(range, asked.own_axis()))
+  proof flags.union_has_both(raised, from_search)
+  raised | from_search
 }
 
 fn fill(edit room: [Answer], found: [Answer]) {
@@ -122,13 +136,10 @@ fn flags_of(found: [Answer], room: Size) -> Flags {
 
 // Finds the answers in the range, or the nearest places if there are none and the axis clamps.
 fn Lister.search(edit self, asked: Question, range: Interval) -> Flags {
-  proved require @is_for(asked), @found.is_empty(), is_usable(range, asked.own_axis())
-  claim @is_for(asked) and are_listed(@found, asked.own_axis(), range)
-  claim (result & ~(flags.elsewhere | flags.unreachable | flags.clamped)) == 0
-  claim flags.has(result, flags.clamped)
-    == (flags.has(result, flags.unreachable) and not @found.is_empty())
-  claim asked.own_axis().edge == :clamp or not flags.has(result, flags.clamped)
-  claim if asked.wanted.is_nan() { @found.is_empty() }
+  proved require @is_ready(asked, range), not asked.wanted.is_nan()
+  claim @is_for(asked)
+    and are_listed(@found, asked, range)
+    and is_searched(@found, result, asked, range)
 
   ends = [
     End { x: range.low, value: @probe.value_at(asked, range.low), is_low: true },
@@ -150,12 +161,16 @@ fn Lister.search(edit self, asked: Question, range: Interval) -> Flags {
 
 // Finds the answers in the range, and says whether there's any more outside it. Returns none if an
 // inverse lookup is refused for some other reason than that there's no answer.
-fn Lister.collect(edit self, asked: Question, range: Interval, ends: [End]) -> Bool? {
-  proved require @is_for(asked), @found.is_empty(), is_usable(range, asked.own_axis())
-  proved require every end in ends { range.has(end.x) }
-  claim @is_for(asked) and are_listed(@found, asked.own_axis(), range)
-  claim result is not none or @found.is_empty()
-  claim if asked.wanted.is_nan() { result is none }
+fn Lister.collect(edit self, asked: Question, range: Interval, ends: [End; 2]) -> Bool? {
+  proved require @is_ready(asked, range), are_ends(ends, range)
+  claim @is_for(asked) and are_listed(@found, asked, range)
+  claim if result is some(is_elsewhere) {
+    (asked.wanted.is_nan() or shows_all(@found, is_elsewhere, asked)) and every end in ends {
+      if end.value == asked.wanted and asked.own_axis().covers(end.x) { not @found.is_empty() }
+    }
+  } else {
+    @found.is_empty() and (asked.wanted.is_nan() or is_extensible(asked))
+  }
 
   Solution { lowest, highest, flags: raised } = @solver.solve(asked.grid, asked.point, asked.wanted)
   is_reached = not flags.has(raised, flags.unreachable)
@@ -164,16 +179,39 @@ fn Lister.collect(edit self, asked: Question, range: Interval, ends: [End]) -> B
   span = Answers { lowest, highest, are_several: flags.has(raised, flags.several) }
   (line, curve) = (@solver.line(asked.grid), @solver.profile)
   @places.find(line, curve, asked.wanted, if is_reached { span } else { none })
-  for end in ends {
-    if not line.is_spoiled_at(end.x, end.value, asked.wanted) {
-      @places.settle_end(line, curve, asked.wanted, range, end)
-    }
+  @places.settle_ends(line, curve, asked.wanted, range, ends)
+  is_elsewhere = @cut_places(asked, range)
+
+  // A lookup rounds in another order, so it may go out of range where the traced curve just didn't.
+  is_extended = flags.has(raised, flags.extended) or @found.any(answer => answer.flags != 0)
+  if is_extended and not @can_look_up_all(asked) {
+    @found.clear()
+    return none
   }
 
+  proof if not is_extended { inside_can_be_looked_up(@found, asked) }
+  is_elsewhere
+}
+
+// Makes an answer of each place's part in the range, and says whether anything was left out.
+fn Lister.cut_places(edit self, asked: Question, range: Interval) -> Bool {
+  spec own = asked.own_axis()
+  proved require @is_ready(asked, range)
+  claim @is_for(asked) and are_in_range(@found, own, range) and identical(@places, old @places)
+  claim result or are_whole(@found, @places.all)
+  claim every x in [range.low, range.high] {
+    if own.covers(x) and places.is_held(@places.all, x, range) { not @found.is_empty() }
+  }
+
+  line = @solver.line(asked.grid)
   var is_elsewhere = false
   for i, place in @places.all {
-    invariant are_listed(@found, asked.own_axis(), range)
+    invariant are_in_range(@found, own, range)
     invariant every answer in @found { i > 0 and answer.last <= @places.all[i - 1].last }
+    invariant is_elsewhere or are_whole(@found, @places.all[..i])
+    invariant every x in [range.low, range.high] {
+      if own.covers(x) and places.is_held(@places.all[..i], x, range) { not @found.is_empty() }
+    }
 
     is_whole = range.has(place.first) and range.has(place.last)
     if not is_whole { is_elsewhere = true }
@@ -182,17 +220,23 @@ fn Lister.collect(edit self, asked: Question, range: Interval, ends: [End]) -> B
     @found.push(answer_at(place, part, asked.own_axis()))
   }
 
-  // A lookup rounds in another order, so it may go out of range where the traced curve just didn't.
-  if flags.has(raised, flags.extended)
-      and @found.any(
-        answer => @probe.is_refused_at(asked, answer.first)
-          or @probe.is_refused_at(asked, answer.last)
-      ) {
-    @found.clear()
-    return none
+  is_elsewhere
+}
+
+fn Lister.can_look_up_all(edit self, asked: Question) -> Bool {
+  proved require asked.is_open()
+  claim identical(self, Lister { ..old self, probe: @probe })
+  claim if result { have_values(@found, asked) }
+
+  for i, answer in @found {
+    invariant have_values(@found[..i], asked)
+
+    if @probe.is_refused_at(asked, answer.first) or @probe.is_refused_at(asked, answer.last) {
+      return false
+    }
   }
 
-  is_elsewhere
+  true
 }
 
 // Returns the value in the range that's nearest to the wanted one. It's at a knot or at an end.

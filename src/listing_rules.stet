@@ -79,6 +79,62 @@ pub spec fn is_flagged_rightly(
     })
 }
 
+// The harms: C is never told that there's one answer or none where lookups at the grid points show
+// more, and never told that a range has none where a lookup at its end, inside the axis, shows one.
+pub spec fn hides_nothing(tally: Tally, asked: Question, range: Interval) -> Bool {
+  if must_refuse(asked, range) or not asked.is_sound() { return true }
+
+  // The only other reason to give up is that an extension goes too far.
+  raised = tally.flags
+  if flags.has(raised, flags.refused) and not flags.has(raised, flags.unreachable) {
+    return is_extensible(asked)
+  }
+
+  is_elsewhere = flags.has(raised, flags.elsewhere)
+  is_unreachable = flags.has(raised, flags.unreachable)
+  (is_elsewhere or not is_unreachable or not is_met(asked))
+    and (is_elsewhere or flags.has(raised, flags.several) or not is_met_twice(asked))
+    and not (is_unreachable
+      and (is_answered_at(asked, range.low) or is_answered_at(asked, range.high)))
+}
+
+// Says that a lookup at an answer isn't refused.
+pub spec fn can_be_looked_up(tally: Tally, room: [Answer], asked: Question) -> Bool {
+  have_values(written(tally, room), asked)
+}
+
+spec fn have_values(answers: [Answer], asked: Question) -> Bool {
+  every answer in answers {
+    asked.has_value_at(answer.first) and asked.has_value_at(answer.last)
+  }
+}
+
+spec fn is_extensible(asked: Question) -> Bool {
+  require asked.is_sound()
+
+  asked.own_axis().edge == :extend
+    or inverse.another_extends(asked.grid.axes, asked.along, asked.point)
+}
+
+spec fn is_met(asked: Question) -> Bool {
+  require asked.is_sound()
+
+  values = surface.values_along(asked.grid, asked.along, asked.point)
+  any i in 0..values.size { profile.meets(values, i, asked.wanted) }
+}
+
+spec fn is_met_twice(asked: Question) -> Bool {
+  require asked.is_sound()
+
+  profile.meets_twice(surface.values_along(asked.grid, asked.along, asked.point), asked.wanted)
+}
+
+spec fn is_answered_at(asked: Question, x: F64) -> Bool {
+  require asked.is_sound()
+
+  asked.own_axis().covers(x) and asked.value_at(x) == asked.wanted
+}
+
 spec fn misses_axis(range: Interval, along: Axis) -> Bool {
   range.low <= range.high
     and (range.high < along.points[0] or range.low > along.points[along.points.size - 1])
@@ -93,22 +149,4 @@ spec fn must_refuse(asked: Question, range: Interval) -> Bool {
     or range.high.is_nan()
     or range.low > range.high
     or (misses_axis(range, grid.axes[along]) and grid.axes[along].edge == :refuse)
-}
-
-pub spec fn Lister.is_for(self, asked: Question) -> Bool {
-  @solver.along == asked.along
-    and asked.along < asked.point.size
-    and asked.point.size == asked.grid.axes.size
-}
-
-// Says that a range is in order, and only goes outside an axis that extends.
-spec fn is_usable(range: Interval, along: Axis) -> Bool {
-  range.low <= range.high
-    and (along.edge == :extend or (along.covers(range.low) and along.covers(range.high)))
-}
-
-spec fn are_listed(found: [Answer], along: Axis, range: Interval) -> Bool {
-  are_in_order(found) and every answer in found {
-    is_well_formed(answer, along) and range.low <= answer.first and answer.last <= range.high
-  }
 }

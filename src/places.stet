@@ -24,6 +24,17 @@ pub data End { x: F64, value: F64, is_low: Bool }
 pub type Places { pub readonly all: List<Place> = [], sides: List<Side> = [] }
   claim are_in_order(@all)
 
+pub spec fn are_several(all: [Place]) -> Bool {
+  all.size > 1 or (all.size == 1 and all[0].first < all[0].last)
+}
+
+// Says that a place takes in x, or else is wholly in the range.
+pub spec fn is_held(all: [Place], x: F64, range: Interval) -> Bool {
+  any place in all {
+    place.first <= x <= place.last or (range.has(place.first) and range.has(place.last))
+  }
+}
+
 pub spec fn are_in_order(all: [Place]) -> Bool {
   every j in 0..all.size {
     all[j].first <= all[j].last and every i in 0..j { all[i].last <= all[j].first }
@@ -35,6 +46,9 @@ pub fn Places.new() -> Places { Places {} }
 // Finds the places, given the lowest and the highest as an inverse lookup has them.
 pub fn Places.find(edit self, line: Line, curve: Profile, wanted: F64, span: Answers?) {
   proved require if span is some(answers) { answers.lowest <= answers.highest }
+  claim if span is some(answers) {
+    @all.size > 0 and (are_several(@all) or not answers.are_several)
+  }
 
   @all.clear()
   some(answers) = span else return
@@ -111,6 +125,7 @@ fn piece_sides(
 // The two differ only by rounding, in whether a tied knot or the crossing beside it is the answer.
 fn Places.agree_with(edit self, span: Answers) {
   proved require span.lowest <= span.highest
+  claim @all.size > 0 and (are_several(@all) or not span.are_several)
 
   Answers { lowest, highest, are_several } = span
   (before, after) = (@all[0].before, @all[@all.size - 1].after)
@@ -135,9 +150,30 @@ fn Places.agree_with(edit self, span: Answers) {
   if highest > @all[@all.size - 1].last { @all[@all.size - 1].move_to(highest) }
 }
 
-// Lets a lookup at an end of the range say whether a place is there. Its coordinate is rounded, and
-// so could be on the wrong side of the end.
-pub fn Places.settle_end(
+// Lets a lookup at each end of the range say whether a place is there. A place's coordinate is
+// rounded, and so could be on the wrong side of the end.
+pub fn Places.settle_ends(
+  edit self,
+  line: Line,
+  curve: Profile,
+  wanted: F64,
+  range: Interval,
+  ends: [End; 2],
+) {
+  proved require every end in ends { range.has(end.x) }
+  claim @all.size >= old @all.size and (are_several(@all) or not are_several(old @all))
+  claim every end in ends {
+    if end.value == wanted { is_held(@all, end.x, range) }
+  }
+
+  for end in ends {
+    if not line.is_spoiled_at(end.x, end.value, wanted) {
+      @settle_end(line, curve, wanted, range, end)
+    }
+  }
+}
+
+fn Places.settle_end(
   edit self,
   line: Line,
   curve: Profile,
@@ -145,7 +181,12 @@ pub fn Places.settle_end(
   range: Interval,
   end: End,
 ) {
-  proved require not end.x.is_nan()
+  proved require range.has(end.x)
+  claim @all.size >= old @all.size and (are_several(@all) or not are_several(old @all))
+  claim if end.value == wanted { is_held(@all, end.x, range) }
+  claim every other: F64 {
+    if is_held(old @all, other, range) { is_held(@all, other, range) }
+  }
 
   End { x, value, is_low } = end
   next = @all.find_where(place => place.last >= x) else @all.size

@@ -2,14 +2,37 @@
 
 import ./axis { Axis }
 import ./grid { Grid }
+import ./inverse
 import ./lookup { Reader }
 import ./places { Interval }
 import ./rounding { Line }
+import ./surface
 
 // One point of a batch.
 pub data Question { grid: read Grid, along: Size, point: [F64], wanted: F64 }
 
 pub inline fn Question.own_axis(self) -> read Axis { @grid.axes[@along] }
+
+pub spec fn Question.is_sound(self) -> Bool {
+  @along < @point.size and @point.size == @grid.axes.size
+}
+
+// Says that no other axis refuses the point.
+pub spec fn Question.is_open(self) -> Bool {
+  @is_sound() and not inverse.another_refuses(@grid.axes, @along, @point)
+}
+
+// Says that a lookup at x isn't refused. An infinite x isn't one to look up.
+pub spec fn Question.has_value_at(self, x: F64) -> Bool {
+  @is_open() and (not x.is_finite() or not (@own_axis().must_refuse(x) or @value_at(x).is_nan()))
+}
+
+// Returns what a lookup gives at x, unless an axis refuses it.
+pub spec fn Question.value_at(self, x: F64) -> F64 {
+  require @is_sound()
+
+  surface.value_at(@grid, @point.with_item_at(@along, x))
+}
 
 // Scratch space, which is made once for a batch.
 pub type Probe { reader: Reader, point: List<F64> }
@@ -18,6 +41,10 @@ pub fn Probe.new(grid: Grid) -> Probe { Probe { reader: Reader.new(grid), point:
 
 // Returns what a lookup gives at x, with the other coordinates where they are.
 pub fn Probe.value_at(edit self, asked: Question, x: F64) -> F64 {
+  proved require asked.is_open()
+  claim result.is_nan() == (asked.own_axis().must_refuse(x) or asked.value_at(x).is_nan())
+  claim result.is_nan() or result == asked.value_at(x)
+
   @point.clear()
   @point.extend(asked.point)
   @point[asked.along] = x
@@ -26,8 +53,10 @@ pub fn Probe.value_at(edit self, asked: Question, x: F64) -> F64 {
   @reader.read(asked.grid, @point, edit no_slopes).value
 }
 
-// Says that a lookup at x would be refused. An infinite x isn't one to look up.
 pub fn Probe.is_refused_at(edit self, asked: Question, x: F64) -> Bool {
+  proved require asked.is_open()
+  claim result != asked.has_value_at(x)
+
   x.is_finite() and @value_at(asked, x).is_nan()
 }
 
@@ -35,8 +64,11 @@ pub fn Probe.is_refused_at(edit self, asked: Question, x: F64) -> Bool {
 // ends. That's all of it, unless a lookup on an extension is refused there or has drifted off the
 // value.
 pub fn Probe.sure_part(edit self, asked: Question, line: Line, cut: Interval) -> Interval? {
-  proved require cut.low <= cut.high
+  proved require asked.is_open(), cut.low <= cut.high
   claim if result is some(part) { cut.low <= part.low <= part.high <= cut.high }
+  claim if asked.own_axis().covers(cut.low) or asked.own_axis().covers(cut.high) {
+    result is not none
+  }
 
   Interval { low, high } = cut
   for start in [asked.own_axis().points[0].clamp(low, high), low, high] {
@@ -51,7 +83,7 @@ pub fn Probe.sure_part(edit self, asked: Question, line: Line, cut: Interval) ->
 
 // Goes from `start` toward `end` for as long as lookups work.
 fn Probe.last_sure(edit self, asked: Question, line: Line, start: F64, end: F64) -> F64 {
-  proved require start.is_finite(), not end.is_nan()
+  proved require asked.is_open(), start.is_finite(), not end.is_nan()
   claim start <= result <= end or end <= result <= start
 
   if end == start or not end.is_finite() or @is_sure_at(asked, line, end) { return end }
@@ -67,5 +99,7 @@ fn Probe.last_sure(edit self, asked: Question, line: Line, start: F64, end: F64)
 }
 
 fn Probe.is_sure_at(edit self, asked: Question, line: Line, x: F64) -> Bool {
+  proved require asked.is_open()
+
   asked.own_axis().covers(x) or line.stays_level_at(x, @value_at(asked, x), asked.wanted)
 }
