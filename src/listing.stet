@@ -228,9 +228,7 @@ fn Lister.can_look_up_all(edit self, asked: Question) -> Bool {
   claim identical(self, Lister { ..old self, probe: @probe })
   claim if result { have_values(@found, asked) }
 
-  for i, answer in @found {
-    invariant have_values(@found[..i], asked)
-
+  for answer in @found {
     if @probe.is_refused_at(asked, answer.first) or @probe.is_refused_at(asked, answer.last) {
       return false
     }
