@@ -240,6 +240,24 @@ test "a range that ends clear of every answer only picks from the whole list" (
   })
 }
 
+test "a range from one answer to another counts each between them once" (
+  seed: u64,
+  is_round: Bool,
+) {
+  try_many(seed, if is_round { :round } else { :ordinary }, (trial, wanted, _) => {
+    whole = trial.list(wanted, unlimited)
+    if flags.has(whole.flags, unreachable) { return }
+
+    for i, from in whole.answers {
+      to = whole.answers[min(i + i % 2, whole.answers.size - 1)]
+      picked = whole.answers.filter(answer => answer.last >= from.first and answer.first <= to.last)
+      found = trial.list(wanted, from_to(from.first, to.last))
+      expect found.answers == picked
+      expect flags.has(found.flags, elsewhere) == (picked.size < whole.answers.size)
+    }
+  })
+}
+
 test "nowhere in the range is nearer than the places that a clamping axis lists" (
   seed: u64,
   is_round: Bool,
