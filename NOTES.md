@@ -2,8 +2,8 @@
 
 ## Open questions about the spec
 
-- **What if a lookup fails at a coordinate that a list would give?** Decided: rule 6 outranks the list's own rules. A level extension that the range would cut so far out that a lookup is refused, or has lost the wanted value's seventh digit, stops short where a lookup still works. And if another axis is extended so far that a lookup at any answer in the range is refused, so is the point, though an inverse only looks at the lowest and the highest.
-- **What if lookups at both ends of a range give the wanted value, and there's only one answer between them?** Decided: it's counted once, at one of the ends. That takes a range so narrow that rounding hides the curve's slope.
+- **What if a lookup fails at a coordinate that a list would give?** Decided: rule 6 outranks the list's own rules. If the range would cut a level extension where a lookup is refused, or has drifted off the wanted value by more than the rules below allow, the stretch stops short, where a lookup still works. And if another axis is extended so far that a lookup at any answer in the range is refused, so is the point, though an inverse only looks at the lowest and the highest.
+- **What if lookups at both ends of a range give the wanted value, and there's only one answer between them?** Decided: it's counted once, at the high end. That takes a range so narrow that rounding hides the curve's slope.
 
 ## Rules that must always hold
 
@@ -45,6 +45,7 @@
 ### Lists
 
 - A level stretch is one answer however many cells it spans, and is cut to the range. It's `several` only if its coordinates still differ.
+- A blended cell is part of a level stretch only if its own rounding covers the miss at both of its ends. The next cell's doesn't count, however large its values are.
 - An answer's shape goes by the curve on both sides, whatever the range. At the end of an axis that doesn't extend, the one side decides between rises, falls and level. An axis with one point is level.
 - A range includes its ends. If a lookup at an end gives the wanted value, an answer is at that end, and it isn't also `elsewhere`, unless it's a level stretch that goes on.
 - An answer that rounds to just outside the range is also moved to its end if a lookup there hasn't yet passed the wanted value, or is blended and misses it only by rounding.
