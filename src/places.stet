@@ -1,6 +1,5 @@
 // Every place where a traced curve has one value, from lowest to highest.
 
-import arrays
 import ./profile { Answers, Profile }
 import ./rounding { Line }
 
@@ -113,12 +112,13 @@ fn piece_sides(
 ) -> (Side, Side) {
   if piece + 1 == sides.size { return (:neither, :neither) }
 
-  [start, end] = arrays.map([piece, piece + 1], knot => {
-    is_tied = sides[knot] == :neither and line.is_tied_in(curve, piece, curve.values[knot], wanted)
-    if is_tied { Side.neither } else { side_of(curve.values[knot], wanted) }
-  })
+  var ends = [Side.neither; 2]
+  for i, value in curve.values[piece..piece + 2] {
+    is_tied = sides[piece + i] == :neither and line.is_tied_in(curve, piece, value, wanted)
+    if not is_tied { ends[i] = side_of(value, wanted) }
+  }
 
-  (start, end)
+  (ends[0], ends[1])
 }
 
 // Makes the list start and end where an inverse lookup's answers do, and be several when they are.
