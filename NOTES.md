@@ -2,8 +2,8 @@
 
 ## Open questions about the spec
 
-- **What if a lookup fails at a coordinate that a list would give?** Decided: rule 6 outranks the list's own rules. If the range would cut a level extension where a lookup is refused, or has drifted off the wanted value by more than the rules below allow, the stretch stops short, where a lookup still works. And if another axis is extended so far that a lookup at any answer in the range is refused, so is the point, though an inverse only looks at the lowest and the highest.
-- **What if lookups at both ends of a range give the wanted value, and there's only one answer between them?** Decided: it's counted once, at the high end. That takes a range so narrow that rounding hides the curve's slope.
+- **What if a stored value is below the floor?** The ticket doesn't say. A lookup there would have to give the stored number (rule 1), unflagged (rule 2), and also the floor, flagged (rules 10 and 11). Decided: the table is refused as bad, with its own reason, since nothing else keeps all four. So the floor only ever acts on an extension.
+- **What do slopes, inverses and lists do with a floor?** The ticket only speaks of values. Decided: they follow the values that lookups give (rules 4 to 6 and 8), as "Floors" below says. Only a lookup is flagged `floored`, since the others give coordinates and not values.
 
 ## Rules that must always hold
 
@@ -16,6 +16,8 @@
 7. A bad table or a wrongly sized batch is refused before anything is written, and never makes the library read outside my arrays.
 8. Every answer in my range is counted exactly once. Those listed are in order, inside my range, and never written beyond my room.
 9. With an unlimited range and enough room, a list starts and ends at the inverse's lowest and highest answers, and has its flags.
+10. No lookup ever gives a value below its table's floor.
+11. Whenever the floor changes a value, the point is flagged as floored.
 
 ## Other rules
 
@@ -53,3 +55,13 @@
 - A range that's wholly outside is refused if the axis refuses. If it clamps, the range is moved to that end and flagged as clamped, and `elsewhere` goes by the moved range. If it extends, a range with both ends at the same infinity has no answer.
 - With no answer in its range, a point is unreachable. An axis that clamps lists the places in the range where the curve comes nearest, and any other refuses the point. Either way, `elsewhere` is about the wanted value, and not the nearest one.
 - A refused point has a count of 0, and keeps the flags that its other axes and its range gave it.
+- Rule 6 outranks a list's own rules. If the range would cut a level extension where a lookup is refused, or has drifted off the wanted value by more than the rules above allow, the stretch stops short, where a lookup still works. And if another axis is extended so far that a lookup at any answer in the range is refused, so is the point, though an inverse only looks at the lowest and the highest.
+- If lookups at both ends of a range give the wanted value, and there's only one answer between them, it's counted once, at the high end. That takes a range so narrow that rounding hides the curve's slope.
+
+### Floors
+
+- The floor applies to the finished value, and not to the rows that it's worked out from. A value that's just at the floor isn't floored, and keeps its slopes. A refused point is never floored.
+- A floored point's slopes are all 0.
+- A wanted value below the floor is unreachable, however near it is.
+- Wherever the curve is floored, it's a level stretch at the floor, which ends where the curve comes back up. On an extension that doesn't come back up, or only so far out that an inverse has no answer there, that end is infinite.
+- An axis that clamps goes by the floored values too, for where the curve comes nearest.
