@@ -30,10 +30,25 @@ pub type Table { grid: Grid }
 // point (i, j, ...) is values[first + i * axes[0].stride + j * axes[1].stride + ...].
 export fn Table.new(axes: [AxisSpec], values: [F64], first: Int) -> Table fails BadTable {
   claim never panics
-  claim succeeds == grid.is_good_table(axes, values, first)
-  claim if succeeds { result.grid.is_copy_of(axes, values, first) }
+  claim succeeds == grid.is_good_table(axes, values, first, -F64.infinity())
+  claim if succeeds {
+    result.grid.is_copy_of(axes, values, first) and result.grid.floor == -F64.infinity()
+  }
 
   Table { grid: Grid.new(axes, values, first) }
+}
+
+// Makes a table as `new` does, but one whose lookups never give less than `floor`. None of its
+// values may be below that. A floor of minus infinity is the same as none.
+export fn Table.new_with_floor(axes: [AxisSpec], values: [F64], first: Int, floor: F64) -> Table
+    fails BadTable {
+  claim never panics
+  claim succeeds == grid.is_good_table(axes, values, first, floor)
+  claim if succeeds {
+    result.grid.is_copy_of(axes, values, first) and identical(result.grid.floor, floor)
+  }
+
+  Table { grid: Grid.new(axes, values, first, floor) }
 }
 
 // Writes a reading for each point, and returns the flags of all the readings together. `points` has

@@ -27,7 +27,11 @@ export const elsewhere: Flags = 32
 // A list has more answers than its room, so only the lowest were written.
 export const truncated: Flags = 64
 
-pub const all = [clamped, extended, refused, several, unreachable, elsewhere, truncated]
+// A lookup's value would have been below the table's floor, so it's the floor, and its slopes
+// are 0.
+export const floored: Flags = 128
+
+pub const all = [clamped, extended, refused, several, unreachable, elsewhere, truncated, floored]
 
 pub fn has(flags: Flags, flag: Flags) -> Bool { (flags & flag) != 0 }
 
@@ -39,5 +43,6 @@ pub proof fn union_has_both(a: Flags, b: Flags) {
   claim has(a | b, unreachable) == (has(a, unreachable) or has(b, unreachable))
   claim has(a | b, elsewhere) == (has(a, elsewhere) or has(b, elsewhere))
   claim has(a | b, truncated) == (has(a, truncated) or has(b, truncated))
+  claim has(a | b, floored) == (has(a, floored) or has(b, floored))
   claim ((a | b) == 0) == (a == 0 and b == 0)
 }

@@ -7,6 +7,9 @@ import ./axis { Axis, Curve, Edge }
 // The most items that a list has room for.
 const max_grid_points = 1 << 48
 
+// No value is below this, so it's the same as having no floor.
+pub const no_floor = -F64.infinity()
+
 // How the caller describes one axis.
 pub data AxisSpec {
   // The coordinates of the grid points, each above the one before. There must be at least one.
@@ -34,6 +37,11 @@ pub type BadTable =
   | bad_value(Size)
   // There are more grid points than memory could be addressed for.
   | too_large
+  // The floor is NaN, or is larger than max_magnitude and isn't minus infinity.
+  | bad_floor
+  // The value at this position in the caller's array is below the floor. A lookup there couldn't
+  // both give it back exactly and keep to the floor.
+  | below_floor(Size)
 
 // Says what's wrong, for a log. Free the text with aerotable_drop_Text.
 export fn BadTable.message(self) -> Text {
@@ -44,6 +52,8 @@ export fn BadTable.message(self) -> Text {
     :out_of_bounds => "the strides lead outside the values"
     :bad_value(at) => "value {at} is NaN or out of range"
     :too_large => "the table has too many grid points"
+    :bad_floor => "the floor is NaN or out of range"
+    :below_floor(at) => "value {at} is below the floor"
   }
 }
 
@@ -52,10 +62,12 @@ pub type Grid {
   pub readonly axes: List<Axis>,
   pub readonly values: List<F64>,
   pub readonly largest: F64,
+  pub readonly floor: F64,
 }
   claim @axes.size > 0 and @values.size == stride_of(@axes, @axes.size)
-  claim every value in @values { axis.is_in_range(value) }
+  claim every value in @values { is_good_value(value, @floor) }
   claim @largest == 0.0 or any value in @values { value.abs() == @largest }
+  claim is_good_floor(@floor)
 
 // Returns the distance in the packed values between neighbors on axis k.
 pub spec fn stride_of(axes: [Axis], k: Int) -> Int {
@@ -125,18 +137,23 @@ pub spec fn stays_inside(specs: [AxisSpec], first: Int, size: Int) -> Bool {
 
 // Says that there's nothing wrong with a caller's table. The limit is written out, so that the
 // code's can't change without this.
-pub spec fn is_good_table(specs: [AxisSpec], values: [F64], first: Int) -> Bool {
+pub spec fn is_good_table(specs: [AxisSpec], values: [F64], first: Int, floor: F64) -> Bool {
   specs.size > 0
     and (every described in specs { axis.are_breakpoints(described.points) })
     and point_count(specs, specs.size) <= 1 << 48
     and stays_inside(specs, first, values.size)
-    and are_values_in_range(specs, values, first)
+    and is_good_floor(floor)
+    and are_good_values(specs, values, first, floor)
 }
 
-spec fn are_values_in_range(specs: [AxisSpec], values: [F64], first: Int) -> Bool {
+spec fn is_good_floor(floor: F64) -> Bool { floor == -F64.infinity() or -1e300 <= floor <= 1e300 }
+
+spec fn is_good_value(value: F64, floor: F64) -> Bool { axis.is_in_range(value) and value >= floor }
+
+spec fn are_good_values(specs: [AxisSpec], values: [F64], first: Int, floor: F64) -> Bool {
   every indexes: [Int] {
     at = first + strided(specs, indexes, specs.size)
-    if are_indexes(indexes, specs) { 0 <= at < values.size and axis.is_in_range(values[at]) }
+    if are_indexes(indexes, specs) { 0 <= at < values.size and is_good_value(values[at], floor) }
   }
 }
 
@@ -157,12 +174,16 @@ spec fn are_copies(axes: [Axis], specs: [AxisSpec]) -> Bool {
   }
 }
 
-pub fn Grid.new(specs: [AxisSpec], values: [F64], first: Int) -> Grid fails BadTable {
+pub fn Grid.new(specs: [AxisSpec], values: [F64], first: Int, floor: F64 = no_floor) -> Grid
+    fails BadTable {
   claim never panics
-  claim succeeds == is_good_table(specs, values, first)
-  claim if succeeds { result.is_copy_of(specs, values, first) }
+  claim succeeds == is_good_table(specs, values, first, floor)
+  claim if succeeds {
+    result.is_copy_of(specs, values, first) and identical(result.floor, floor)
+  }
 
   if specs.is_empty() { fail :no_axes }
+  if floor != no_floor and not axis.is_in_range(floor) { fail :bad_floor }
 
   var axes = List<Axis>()
   for index, described in specs {
@@ -177,8 +198,8 @@ pub fn Grid.new(specs: [AxisSpec], values: [F64], first: Int) -> Grid fails BadT
   if not is_within(specs, first, values.size) { fail :out_of_bounds }
   count = count_points(specs) else fail :too_large
   proof copies_pack_alike(axes, specs, [], specs.size)
-  copied = pack(specs, values, first, count)
-  packed = Grid { axes, largest: largest_size(copied), values: copied }
+  copied = pack(specs, values, first, count, floor)
+  packed = Grid { axes, largest: largest_size(copied), values: copied, floor }
   proof packing_makes_a_copy(packed, specs, values, first)
   packed
 }
@@ -237,18 +258,19 @@ fn count_points(specs: [AxisSpec]) -> Size? {
 }
 
 // Only the values at grid points are read, so padding between them may hold anything.
-fn pack(specs: [AxisSpec], values: [F64], first: Int, count: Size) -> List<F64> fails BadTable {
+fn pack(specs: [AxisSpec], values: [F64], first: Int, count: Size, floor: F64) -> List<F64>
+    fails BadTable {
   spec rank = specs.size
   proved require have_points(specs), stays_inside(specs, first, values.size)
-  proved require count == point_count(specs, rank), count <= max_grid_points
+  proved require count == point_count(specs, rank), count <= max_grid_points, is_good_floor(floor)
   claim never panics
-  claim succeeds == are_values_in_range(specs, values, first)
+  claim succeeds == are_good_values(specs, values, first, floor)
   claim if succeeds {
     result.size == count and is_packed(result, specs, values, first)
   }
 
   claim if succeeds {
-    every value in result { axis.is_in_range(value) }
+    every value in result { is_good_value(value, floor) }
   }
 
   prove every other: [Int] {
@@ -263,10 +285,11 @@ fn pack(specs: [AxisSpec], values: [F64], first: Int, count: Size) -> List<F64> 
   for done in 0..count {
     // The odometer is at the next grid point to pack, and `at` is where the caller has its value.
     invariant are_indexes(indexes, specs) and at == first + strided(specs, indexes, rank)
-    invariant every value in packed { axis.is_in_range(value) }
+    invariant every value in packed { is_good_value(value, floor) }
     invariant done == count or packed_at(specs, indexes, rank) == done
 
     if not axis.is_in_range(values[at]) { fail :bad_value(at) }
+    if values[at] < floor { fail :below_floor(at) }
     proof packs_one_more(packed, specs, values, first, indexes)
     packed.push(values[at])
     advance(specs, edit indexes, edit at, proof_only(first), proof_only(values.size))

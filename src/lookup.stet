@@ -53,6 +53,10 @@ pub fn Reader.read(edit self, grid: Grid, point: [F64], edit slopes: [F64]) -> R
   }
 
   if value.is_nan() { return refuse(raised, edit slopes) }  // It was extended out of range.
+  if value < grid.floor {
+    slopes.fill(0.0)
+    return Reading { value: grid.floor, flags: raised | flags.floored }
+  }
 
   Reading { value, flags: raised }
 }

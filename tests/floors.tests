@@ -1,0 +1,96 @@
+// Tables with a floor.
+
+import /aerotable { Table }
+import /src/axis { Curve, Edge }
+import /src/flags { clamped, extended, floored, refused }
+import /src/grid { AxisSpec, BadTable }
+import /src/lookup { Reading }
+import ./helpers { blank_readings, one_axis, reading_at, slopes_at }
+
+const far = F64.infinity()
+const speeds = [20.0, 30.0, 40.0]
+
+// Without a floor, it's negative below a speed of 10.
+fn drag(floor: F64 = 0.0, edge: Edge = :extend) -> Table {
+  Table.new_with_floor([AxisSpec { points: speeds, stride: 1, edge }], [1.0, 2.0, 4.0], 0, floor)
+}
+
+// Has that drag at flap 0, and 2 more at flap 20.
+fn drag_with_flap() -> Table {
+  speed = AxisSpec { points: speeds, stride: 1, edge: :extend, curve: :smooth }
+  flap = AxisSpec { points: [0.0, 20.0], stride: 3, edge: :clamp }
+  Table.new_with_floor([speed, flap], [1.0, 2.0, 4.0, 3.0, 4.0, 6.0], 0, 0.0)
+}
+
+fn reading(value: F64, raised: u32 = 0) -> Reading { Reading { value, flags: raised } }
+
+test "a value below the floor is floored, and the rest of its batch is as it was" {
+  var readings = blank_readings(4), no_slopes = List<F64>()
+  expect drag().lookup([0.0, 15.0, 50.0, 25.0], edit readings, edit no_slopes) == extended | floored
+  expect readings == [
+    reading(0.0, extended | floored),
+    reading(0.5, extended),
+    reading(6.0, extended),
+    reading(1.5),
+  ]
+}
+
+test "a value that's just at the floor isn't floored" {
+  expect reading_at(drag(), [10.0]) == reading(0.0, extended)
+  expect reading_at(drag(0.25), [12.0]) == reading(0.25, extended | floored)
+  expect reading_at(drag(0.25), [12.5]) == reading(0.25, extended)
+  expect reading_at(drag(1.0), [20.0]) == reading(1.0)
+}
+
+test "a floor may be negative" {
+  expect reading_at(drag(-0.5), [7.5]) == reading(-0.25, extended)
+  expect reading_at(drag(-0.5), [0.0]) == reading(-0.5, extended | floored)
+}
+
+test "a floor of minus infinity is the same as none" {
+  expect reading_at(one_axis(speeds, [1.0, 2.0, 4.0], :extend), [0.0]) == reading(-1.0, extended)
+  expect reading_at(drag(-far), [0.0]) == reading(-1.0, extended)
+}
+
+test "the floor applies to the finished value, and not to its rows" {
+  sheet = drag_with_flap()
+  expect reading_at(sheet, [0.0, 15.0]) == reading(0.5, extended)
+  expect reading_at(sheet, [0.0, 5.0]) == reading(0.0, extended | floored)
+  expect reading_at(sheet, [0.0, -5.0]) == reading(0.0, clamped | extended | floored)
+}
+
+test "a refused point isn't floored" {
+  var readings = blank_readings(2), slopes = List.filled(2, -1.0)
+  raised = drag().lookup([each(F64.nan(), -far), 25.0], edit readings, edit slopes)
+  expect raised == refused and readings[1] == reading(1.5)
+  expect readings[0].value.is_nan() and readings[0].flags == refused and slopes[0].is_nan()
+
+  too_far = reading_at(drag(), [-1e305])
+  expect too_far.value.is_nan() and too_far.flags == extended | refused
+}
+
+test "a floored point is level along every axis" {
+  sheet = drag_with_flap()
+  expect slopes_at(sheet, [0.0, 5.0]) == [0.0, 0.0]
+  expect slopes_at(sheet, [0.0, each(10.0, 15.0)]) == [0.1, 0.1]
+}
+
+test "a floor has to be a number that's in range" {
+  expect drag(each(F64.nan(), far, -1e301, 1e301)) fails :bad_floor
+  expect BadTable.bad_floor.message() == "the floor is NaN or out of range"
+  expect reading_at(drag(-1e300), [0.0]) == reading(-1.0, extended)
+
+  highest = Table.new_with_floor([AxisSpec { points: speeds, stride: 0 }], [1e300], 0, 1e300)
+  expect reading_at(highest, [25.0]) == reading(1e300)
+}
+
+test "a table is refused if it stores a value below its floor, but not for its padding" {
+  expect drag(F64(1.0).nextafter(2.0)) fails :below_floor(0)
+  expect BadTable.below_floor(4).message() == "value 4 is below the floor"
+
+  axes = [AxisSpec { points: speeds, stride: 2 }]
+  expect Table.new_with_floor(axes, [1.0, -9.0, 2.0, -9.0, -1.0], 0, 0.0) fails :below_floor(4)
+  sheet = Table.new_with_floor(axes, [1.0, -9.0, 2.0, -9.0, -0.0], 0, 0.0)
+  Reading { value, flags: raised } = reading_at(sheet, [40.0])
+  expect value.bits() == F64(-0.0).bits() and raised == 0
+}
