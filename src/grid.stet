@@ -69,6 +69,11 @@ pub type Grid {
   claim @largest == 0.0 or any value in @values { value.abs() == @largest }
   claim is_good_floor(@floor)
 
+pub fn Grid.has_floor(self) -> Bool { @floor != no_floor }
+
+// Says that a value is the floor, which lookups also give wherever the surface is below it.
+pub fn Grid.is_floor(self, value: F64) -> Bool { @has_floor() and value == @floor }
+
 // Returns the distance in the packed values between neighbors on axis k.
 pub spec fn stride_of(axes: [Axis], k: Int) -> Int {
   if 0 < k <= axes.size { stride_of(axes, k - 1) * axes[k - 1].points.size } else { 1 }

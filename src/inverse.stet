@@ -20,7 +20,7 @@ pub type Solver {
   positions: List<Position>,
   cell: Cell,
 
-  // The curve through the last point that was solved.
+  // The curve through the last point that was solved, as it is without the floor.
   pub readonly profile: Profile,
 }
 
@@ -50,8 +50,7 @@ pub fn Solver.solve(edit self, grid: Grid, point: [F64], wanted: F64) -> Solutio
   at: ProofOnly<List<F64>> = proof_only(point)
   if not @trace(grid, at) { return refusal(raised) }
 
-  exact = @find(grid, wanted, at)
-  found = @allow_for_rounding(grid, exact, wanted, at)
+  found = @find_with_floor(grid, wanted, at)
 
   // A lookup rounds in another order, so it may go out of range where the traced curve just didn't.
   if flags.has(raised, flags.extended) {
@@ -171,6 +170,60 @@ fn Solver.arc_between(
   }
 
   @cell.arc_along(@along, query)
+}
+
+// Solves the traced curve as lookups have it. The floor makes no difference to a value above it.
+fn Solver.find_with_floor(
+  edit self,
+  grid: Grid,
+  wanted: F64,
+  point: ProofOnly<List<F64>>,
+) -> Solution {
+  target = @target_for(grid, wanted)
+  if target < grid.floor { return refusal(flags.unreachable) }
+
+  exact = @find(grid, target, point)
+  var found = @allow_for_rounding(grid, exact, target, point)
+  if grid.is_floor(target) { found = @add_floored(grid, found) }
+  if target != wanted { found.flags |= flags.clamped | flags.unreachable }
+  found
+}
+
+// Returns the value to solve for. That's the wanted one, unless the floor keeps lookups from it on
+// an axis that clamps. Then it's the nearest that they give.
+fn Solver.target_for(self, grid: Grid, wanted: F64) -> F64 {
+  if not grid.has_floor() or grid.axes[@along].edge != :clamp { return wanted }
+
+  nearest = @profile.nearest_value(wanted)
+  if nearest <= grid.floor { grid.floor } else if wanted < grid.floor { nearest } else { wanted }
+}
+
+// Given where the curve meets the floor, adds everywhere that it's below it.
+fn Solver.add_floored(self, grid: Grid, found: Solution) -> Solution {
+  (along, values) = (grid.axes[@along], @profile.values)
+  is_met = not flags.has(found.flags, flags.unreachable)
+  var lowest = F64.infinity(), highest = -F64.infinity()
+  if is_met { (lowest, highest) = (found.lowest, found.highest) }
+  for knot, x in @profile.xs {
+    if values[knot] < grid.floor and along.covers(x) {
+      (lowest, highest) = (min(lowest, x), max(highest, x))
+    }
+  }
+
+  if lowest > highest { return found }
+
+  // An extension that was dropped has no knot, but stays on the side that it starts on.
+  if along.edge == :extend {
+    if values[0] < grid.floor { lowest = -F64.infinity() }
+    if values[values.size - 1] < grid.floor { highest = F64.infinity() }
+  }
+
+  are_several = lowest < highest or (is_met and flags.has(found.flags, flags.several))
+  solution_of(
+    Answers { lowest, highest: if are_several { highest } else { lowest }, are_several },
+    along,
+    0,
+  )
 }
 
 // Solves the traced curve under its own axis's policy.

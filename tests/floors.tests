@@ -2,10 +2,11 @@
 
 import /aerotable { Table }
 import /src/axis { Curve, Edge }
-import /src/flags { clamped, extended, floored, refused }
+import /src/flags { clamped, extended, floored, refused, several, unreachable }
 import /src/grid { AxisSpec, BadTable }
+import /src/inverse { Solution }
 import /src/lookup { Reading }
-import ./helpers { blank_readings, one_axis, reading_at, slopes_at }
+import ./helpers { blank_readings, one_axis, reading_at, slopes_at, solution_at }
 
 const far = F64.infinity()
 const speeds = [20.0, 30.0, 40.0]
@@ -93,4 +94,64 @@ test "a table is refused if it stores a value below its floor, but not for its p
   sheet = Table.new_with_floor(axes, [1.0, -9.0, 2.0, -9.0, -0.0], 0, 0.0)
   Reading { value, flags: raised } = reading_at(sheet, [40.0])
   expect value.bits() == F64(-0.0).bits() and raised == 0
+}
+
+// Has these values at x = 0, 1, 2 and so on when y is -1, which is on an extension. So they can be
+// below the floor, which is 0.
+fn sunken(values: [F64], edge: Edge, curve: Curve = :linear) -> Table {
+  x = AxisSpec { points: List.filled_by(values.size, i => F64(i)), stride: 1, edge, curve }
+  y = AxisSpec { points: [0.0, 1.0], stride: values.size, edge: :extend }
+  Table.new_with_floor([x, y], values.map(_ => 8.0) + values.map(value => 16.0 - value), 0, 0.0)
+}
+
+fn speed_for(sheet: Table, wanted: F64) -> Solution { solution_at(sheet, 0, [0.0], wanted) }
+fn x_for(sheet: Table, wanted: F64) -> Solution { solution_at(sheet, 0, [0.0, -1.0], wanted) }
+fn only(x: F64, raised: u32 = 0) -> Solution { Solution { lowest: x, highest: x, flags: raised } }
+
+fn spanning(lowest: F64, highest: F64, raised: u32 = extended) -> Solution {
+  Solution { lowest, highest, flags: several | raised }
+}
+
+test "a value above the floor is solved as it is without one" {
+  expect speed_for(drag(), 0.5) == only(15.0, extended)
+  expect speed_for(drag(), 3.0) == only(35.0)
+  expect x_for(sunken([2.0, -2.0, 2.0], each(Edge.all)), 1.0) == spanning(0.25, 1.75)
+}
+
+test "a value below the floor is unreachable" {
+  too_little = each(-5e-324, -0.5, -far)
+  found = speed_for(drag(), too_little)
+  expect found.flags == refused | unreachable and found.lowest.is_nan() and found.highest.is_nan()
+  expect x_for(sunken([2.0, -2.0], :refuse), too_little).flags == extended | refused | unreachable
+  expect speed_for(drag(0.0, :clamp), too_little) == only(20.0, clamped | unreachable)
+}
+
+test "every coordinate that's floored is an answer for the floor" {
+  expect speed_for(drag(), 0.0) == spanning(-far, 10.0)
+  expect speed_for(drag(1.0), 1.0) == spanning(-far, 20.0)
+  expect x_for(sunken([2.0, -2.0], :extend), 0.0) == spanning(0.5, far)
+  expect x_for(sunken([-1.0, -2.0], :extend), 0.0) == spanning(-1.0, far)
+
+  edge = each(Edge.refuse, Edge.clamp)
+  expect x_for(sunken([2.0, -2.0, -1.0], edge), 0.0) == spanning(0.5, 2.0)
+  expect x_for(sunken([-1.0, -2.0], edge), 0.0) == spanning(0.0, 1.0)
+  expect x_for(sunken([-1.0], edge), 0.0) == only(0.0, extended)
+}
+
+test "a curve that only touches the floor has one answer, and one that's above it has none" {
+  expect speed_for(drag(1.0, each(Edge.refuse, Edge.clamp)), 1.0) == only(20.0)
+  expect x_for(sunken([2.0, 0.0, 2.0], each(Edge.all)), 0.0) == only(1.0, extended)
+  expect speed_for(drag(0.0, :refuse), 0.0).flags == refused | unreachable
+  expect speed_for(drag(0.0, :clamp), 0.0) == only(20.0, clamped | unreachable)
+}
+
+test "an axis that clamps comes nearest wherever it's floored" {
+  nearest = clamped | extended | unreachable
+  expect x_for(sunken([2.0, -2.0, -1.0], :clamp), -1.5) == spanning(0.5, 2.0, nearest)
+  expect x_for(sunken([-3.0, each(-1.0, 0.0), -2.0], :clamp), 5.0) == spanning(0.0, 2.0, nearest)
+  expect x_for(sunken([-3.0, 1.0, -2.0], :clamp), 5.0) == only(1.0, nearest)
+}
+
+test "a floored extension has no end if it comes back up too far out to tell" {
+  expect x_for(sunken([-1.0, -1.0 + each(0.0, 1e-12, -1e-12)], :extend), 0.0) == spanning(-far, far)
 }
