@@ -151,7 +151,7 @@ fn Lister.search(edit self, asked: Question, range: Interval) -> Flags {
   if not @found.is_empty() { return raised }
 
   if asked.own_axis().edge == :clamp
-      and nearest_value(@solver.profile, asked.wanted, range, ends) is some(nearest) {
+      and nearest_value(@solver.profile, asked, range, ends) is some(nearest) {
     _ = @collect(Question { ..asked, wanted: nearest }, range, ends)
     if not @found.is_empty() { raised |= flags.clamped }
   }
@@ -216,7 +216,7 @@ fn Lister.cut_places(edit self, asked: Question, range: Interval) -> Bool {
     is_whole = range.has(place.first) and range.has(place.last)
     if not is_whole { is_elsewhere = true }
     cut = place.cut_to(range) else continue
-    part = if is_whole { cut } else { @probe.sure_part(asked, line, cut) else continue }
+    part = if is_whole { cut } else { @probe.sure_part(asked, line, place, cut) else continue }
     @found.push(answer_at(place, part, asked.own_axis()))
   }
 
@@ -238,15 +238,15 @@ fn Lister.can_look_up_all(edit self, asked: Question) -> Bool {
 }
 
 // Returns the value in the range that's nearest to the wanted one. It's at a knot or at an end.
-fn nearest_value(curve: Profile, wanted: F64, range: Interval, ends: [End]) -> F64? {
+fn nearest_value(curve: Profile, asked: Question, range: Interval, ends: [End]) -> F64? {
   var values = ends.map(end => end.value)
   values.retain(value => not value.is_nan())
   for knot, x in curve.xs {
-    if range.has(x) { values.push(curve.values[knot]) }
+    if range.has(x) { values.push(max(curve.values[knot], asked.grid.floor)) }
   }
 
   // Distances from a far-off value would all round to the same number.
-  target = wanted.clamp(try values.min(), try values.max())
+  target = asked.wanted.clamp(try values.min(), try values.max())
   values.min_by(value => (value - target).abs())
 }
 

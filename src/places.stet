@@ -78,19 +78,66 @@ pub fn Places.find(edit self, line: Line, curve: Profile, wanted: F64, span: Ans
     (before, from) = if far == :neither { (near, knot) } else { (far, knot + 1) }
   }
 
+  if line.grid.is_floor(wanted) { @join_floored(answers) }
   @agree_with(answers)
+}
+
+// Given the places where the curve meets the floor, makes a level stretch of each part that's below
+// it. One that reaches an end of the curve goes as far as an inverse lookup's answers do.
+fn Places.join_floored(edit self, span: Answers) {
+  proved require span.lowest <= span.highest
+
+  if @all.is_empty() {
+    whole = Interval { low: span.lowest, high: span.highest }
+    @all.push(Place {
+      first: whole.low,
+      last: whole.high,
+      before: :neither,
+      after: :neither,
+      around: whole,
+    })
+  }
+
+  var last = 0
+  for i in 1..@all.size {
+    place = @all[i]
+    if place.before == :below {
+      edit stretch = @all[last]
+      (stretch.last, stretch.after, stretch.around.high) =
+        (place.last, place.after, place.around.high)
+    } else {
+      last += 1
+      @all[last] = place
+    }
+  }
+
+  @all.truncate(last + 1)
+  if @all[0].before == :below {
+    (@all[0].first, @all[0].before) = (min(@all[0].first, span.lowest), :neither)
+  }
+
+  if @all[last].after == :below {
+    (@all[last].last, @all[last].after) = (max(@all[last].last, span.highest), :neither)
+  }
 }
 
 // Works out which side each knot is on. One that's tied with the value is on neither, and so stands
 // for any crossing beside it.
 fn take_sides(edit sides: List<Side>, line: Line, curve: Profile, wanted: F64, span: Answers) {
   points = line.grid.axes[line.along].points
+
+  // An extension may be level to within rounding, though its knot's value is infinite. One that's
+  // floored has no end either, but may start well above the floor.
+  is_floor = line.grid.is_floor(wanted)
+  is_level_below = span.lowest == -F64.infinity() and not (is_floor and curve.values[0] < wanted)
+  is_level_above = span.highest == F64.infinity()
+    and not (is_floor and curve.values[curve.values.size - 1] < wanted)
+
   sides.clear()
   for knot, x in curve.xs {
-    // An extension may be level to within rounding, though its knot's value is infinite.
     is_tied = line.counts_as(curve, knot, wanted)
-      or (span.lowest == -F64.infinity() and x <= points[0])
-      or (span.highest == F64.infinity() and x >= points[points.size - 1])
+      or (is_level_below and x <= points[0])
+      or (is_level_above and x >= points[points.size - 1])
     sides.push(if is_tied { :neither } else { side_of(curve.values[knot], wanted) })
   }
 

@@ -4,7 +4,7 @@ import ./axis { Axis }
 import ./grid { Grid }
 import ./inverse
 import ./lookup { Reader }
-import ./places { Interval }
+import ./places { Interval, Place }
 import ./rounding { Line }
 import ./surface
 
@@ -63,7 +63,13 @@ pub fn Probe.is_refused_at(edit self, asked: Question, x: F64) -> Bool {
 // Returns the part of a level stretch, as a range has cut it, that has the wanted value at its
 // ends. That's all of it, unless a lookup on an extension is refused there or has drifted off the
 // value.
-pub fn Probe.sure_part(edit self, asked: Question, line: Line, cut: Interval) -> Interval? {
+pub fn Probe.sure_part(
+  edit self,
+  asked: Question,
+  line: Line,
+  place: Place,
+  cut: Interval,
+) -> Interval? {
   proved require asked.is_open(), cut.low <= cut.high
   claim if result is some(part) { cut.low <= part.low <= part.high <= cut.high }
   claim if asked.own_axis().covers(cut.low) or asked.own_axis().covers(cut.high) {
@@ -72,9 +78,9 @@ pub fn Probe.sure_part(edit self, asked: Question, line: Line, cut: Interval) ->
 
   Interval { low, high } = cut
   for start in [asked.own_axis().points[0].clamp(low, high), low, high] {
-    if start.is_finite() and @is_sure_at(asked, line, start) {
-      first = @last_sure(asked, line, start, low)
-      return Interval { low: first, high: @last_sure(asked, line, start, high) }
+    if start.is_finite() and @is_sure_at(asked, line, place, start) {
+      first = @last_sure(asked, line, place, start, low)
+      return Interval { low: first, high: @last_sure(asked, line, place, start, high) }
     }
   }
 
@@ -82,11 +88,18 @@ pub fn Probe.sure_part(edit self, asked: Question, line: Line, cut: Interval) ->
 }
 
 // Goes from `start` toward `end` for as long as lookups work.
-fn Probe.last_sure(edit self, asked: Question, line: Line, start: F64, end: F64) -> F64 {
+fn Probe.last_sure(
+  edit self,
+  asked: Question,
+  line: Line,
+  place: Place,
+  start: F64,
+  end: F64,
+) -> F64 {
   proved require asked.is_open(), start.is_finite(), not end.is_nan()
   claim start <= result <= end or end <= result <= start
 
-  if end == start or not end.is_finite() or @is_sure_at(asked, line, end) { return end }
+  if end == start or not end.is_finite() or @is_sure_at(asked, line, place, end) { return end }
 
   var sure = start, spoiled = end
   loop {
@@ -94,12 +107,15 @@ fn Probe.last_sure(edit self, asked: Question, line: Line, start: F64, end: F64)
 
     middle = 0.5 * sure + 0.5 * spoiled
     if not min(sure, spoiled) < middle < max(sure, spoiled) { return sure }
-    if @is_sure_at(asked, line, middle) { sure = middle } else { spoiled = middle }
+    if @is_sure_at(asked, line, place, middle) { sure = middle } else { spoiled = middle }
   }
 }
 
-fn Probe.is_sure_at(edit self, asked: Question, line: Line, x: F64) -> Bool {
+fn Probe.is_sure_at(edit self, asked: Question, line: Line, place: Place, x: F64) -> Bool {
   proved require asked.is_open()
+
+  // A floored stretch ends at a crossing, which may miss by the step from one double to the next.
+  if asked.grid.is_floor(asked.wanted) and (x == place.first or x == place.last) { return true }
 
   asked.own_axis().covers(x) or line.stays_level_at(x, @value_at(asked, x), asked.wanted)
 }

@@ -123,9 +123,11 @@ pub fn Line.stays_level_at(self, x: F64, value: F64, wanted: F64) -> Bool {
 }
 
 // Says that a lookup's value at x is blended from several rows, and is the wanted one but for that.
+// A lookup that gives the floor may be nowhere near a crossing.
 pub fn Line.ties_at(self, x: F64, value: F64, wanted: F64) -> Bool {
   miss = (value - wanted).abs()
   miss <= 1e-9 * @grid.largest
+    and not @grid.is_floor(value)
     and not @is_grid_point(@grid.axes[@along].points[0])
     and miss <= @margin_at(x)
 }

@@ -2,11 +2,16 @@
 
 import /aerotable { Table }
 import /src/axis { Curve, Edge }
-import /src/flags { clamped, extended, floored, refused, several, unreachable }
+import /src/flags { clamped, elsewhere, extended, floored, refused, several, unreachable }
 import /src/grid { AxisSpec, BadTable }
 import /src/inverse { Solution }
+import /src/listing { falls, level, peak, rises, trough }
 import /src/lookup { Reading }
-import ./helpers { blank_readings, one_axis, reading_at, slopes_at, solution_at }
+import /src/places { Interval }
+import ./helpers {
+  Listed, at, blank_readings, from_to, list_at, listed, one_axis, reading_at, slopes_at,
+  solution_at, stretch, unlimited, value_at,
+}
 
 const far = F64.infinity()
 const speeds = [20.0, 30.0, 40.0]
@@ -154,4 +159,60 @@ test "an axis that clamps comes nearest wherever it's floored" {
 
 test "a floored extension has no end if it comes back up too far out to tell" {
   expect x_for(sunken([-1.0, -1.0 + each(0.0, 1e-12, -1e-12)], :extend), 0.0) == spanning(-far, far)
+}
+
+fn speeds_for(sheet: Table, wanted: F64, range: Interval = unlimited) -> Listed {
+  list_at(sheet, 0, [0.0], wanted, range)
+}
+
+fn xs_for(sheet: Table, wanted: F64, range: Interval = unlimited) -> Listed {
+  list_at(sheet, 0, [0.0, -1.0], wanted, range)
+}
+
+test "a floored stretch is one level answer, which is cut to the range" {
+  expect speeds_for(drag(), 0.0) == listed([stretch(-far, 10.0, extended)], several | extended)
+  expect speeds_for(drag(), 0.0, from_to(0.0, 40.0))
+    == listed([stretch(0.0, 10.0, extended)], several | extended | elsewhere)
+  expect speeds_for(drag(), 0.0, from_to(10.0, 40.0))
+    == listed([at(10.0, level, extended)], extended | elsewhere)
+  expect speeds_for(drag(), 0.0, from_to(11.0, 40.0))
+    == listed([], refused | unreachable | elsewhere)
+  expect speeds_for(drag(), -0.5, each(unlimited, from_to(5.0, 5.0)))
+    == listed([], refused | unreachable)
+}
+
+test "floored stretches take in the level cells and the peaks that touch them" {
+  sheet = sunken([-1.0, 1.0, 0.0, 1.0, -1.0, 0.0, -1.0, 0.0, 0.0, 2.0, -2.0], :refuse)
+  expect xs_for(sheet, 0.0) == listed(
+    [stretch(0.0, 0.5), at(2.0, trough), stretch(3.5, 8.0), stretch(9.5, 10.0)],
+    several | extended,
+  )
+  expect xs_for(sunken([-1.0, -2.0], :extend), 0.0)
+    == listed([stretch(-1.0, far, extended)], several | extended)
+  expect xs_for(sunken([-1.0], :refuse), 0.0) == listed([at(0.0, level)], extended)
+}
+
+test "the nearest places in a range go by the floored values" {
+  sheet = sunken([-3.0, -1.0, -2.0, 2.0, 0.0], :clamp)
+  nearest = clamped | extended | unreachable
+  expect xs_for(sheet, 1.0, from_to(0.5, 2.0))
+    == listed([stretch(0.5, 2.0)], nearest | several | elsewhere)
+  expect xs_for(sheet, -1.0) == listed([stretch(0.0, 2.5), at(4.0, falls)], nearest | several)
+  expect xs_for(sheet, 3.0) == listed([at(3.0, peak)], nearest)
+}
+
+test "a floored stretch stops short where lookups are refused, and keeps its other end" {
+  axis = AxisSpec { points: [1000.0, 1001.0], stride: 1, edge: :extend }
+  sheet = Table.new_with_floor([axis], [1.0, each(4.0, 8.0, 12.0, 14.0)], 0, 0.0)
+  found = speeds_for(sheet, 0.0, from_to(-F64.max_value(), F64.max_value()))
+  expect found.answers.size == 1 and found.flags == several | extended | elsewhere
+  expect found.answers[0].first < -1e298 and value_at(sheet, [found.answers[0].first]) == 0.0
+  expect found.answers[0].last == speed_for(sheet, 0.0).highest
+}
+
+test "a value that's a hair above the floor isn't found where the curve is floored" {
+  sheet = drag_with_flap()
+  expect list_at(sheet, 0, [0.0, 5.0], 1e-20) == listed([at(5.0, rises, extended)], extended)
+  expect list_at(sheet, 0, [0.0, 5.0], 1e-20, from_to(-9.0, 0.0))
+    == listed([], refused | unreachable | elsewhere)
 }
