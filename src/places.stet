@@ -141,9 +141,11 @@ fn take_sides(edit sides: List<Side>, line: Line, curve: Profile, wanted: F64, s
     sides.push(if is_tied { :neither } else { side_of(curve.values[knot], wanted) })
   }
 
-  // Just short of a peak there are two crossings, however little the peak passes the value.
+  // Just short of a peak there are two crossings, however little the peak passes the value. But
+  // rounding alone doesn't split a floored stretch in two.
   for knot in 1..sides.size - 1 {
     own = side_of(curve.values[knot], wanted)
+    if is_floor and own == :above { continue }
     if sides[knot - 1] == opposite(own) and sides[knot + 1] == opposite(own) { sides[knot] = own }
   }
 }

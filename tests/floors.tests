@@ -192,6 +192,14 @@ test "floored stretches take in the level cells and the peaks that touch them" {
   expect xs_for(sunken([-1.0], :refuse), 0.0) == listed([at(0.0, level)], extended)
 }
 
+test "a peak that only rounding lifts above the floor doesn't split a floored stretch" {
+  x = AxisSpec { points: [0.0, 1.0, 2.0], stride: 1 }
+  y = AxisSpec { points: [0.0, 1.0], stride: 3, edge: :extend }
+  sheet = Table.new_with_floor([x, y], [0.1, 0.2, 0.1, 0.5, 0.3, 0.5], 0, 0.1)
+  expect 0.1 < value_at(sheet, [1.0, -1.0]) < 0.1 + 1e-16
+  expect xs_for(sheet, 0.1) == listed([stretch(0.0, 2.0)], several | extended)
+}
+
 test "the nearest places in a range go by the floored values" {
   sheet = sunken([-3.0, -1.0, -2.0, 2.0, 0.0], :clamp)
   nearest = clamped | extended | unreachable

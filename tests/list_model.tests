@@ -51,7 +51,8 @@ fn cut(all: [Answer], axis: ModelAxis, low: F64, high: F64) -> List<Answer> {
   })
 }
 
-fn plain_list(plain: Model, wanted: F64, range: Interval) -> Listed {
+// `others` has the coordinates on the axes after the first, whose flags are left out.
+fn plain_list(plain: Model, wanted: F64, range: Interval, others: [F64] = []) -> Listed {
   axis = plain.axes[0]
   var low = range.low, high = range.high, raised: u32 = 0
   if low > high { return listed([], refused) }
@@ -63,14 +64,14 @@ fn plain_list(plain: Model, wanted: F64, range: Interval) -> Listed {
   }
 
   xs = steps(axis)
-  values = xs.map(x => plain.value([x]))
+  values = xs.map(x => plain.value([x] + others))
   all = whole_list(xs, values, wanted)
   if all.any(answer => answer.first < low or answer.last > high) { raised |= elsewhere }
 
   var found = cut(all, axis, low, high)
   if found.is_empty() {
     if axis.edge != :clamp { return listed([], raised | refused | unreachable) }
-    in_range = xs.filter(x => low <= x <= high).map(x => plain.value([x]))
+    in_range = xs.filter(x => low <= x <= high).map(x => plain.value([x] + others))
     nearest = in_range.min_by(value => (value - wanted).abs()) else panic("the range has a step")
     found = cut(whole_list(xs, values, nearest), axis, low, high)
     raised |= clamped | unreachable
@@ -91,9 +92,33 @@ test "a list is just what the plain model gives" (seed: u64, edge: Edge) {
   plain = Model { axes: [axis], values, first: 0 }
   sheet = plain.build()
   for _ in 0..6 {
-    low = if rng.below(4) == 0 { -F64.infinity() } else { F64(rng.below(36) - 12) / 4.0 }
-    high = if rng.below(4) == 0 { F64.infinity() } else { F64(rng.below(44) - 4) / 4.0 }
-    (wanted, range) = (F64(rng.below(7) - 1) / 2.0, from_to(low, high))
+    (range, wanted) = (some_range(edit rng), F64(rng.below(7) - 1) / 2.0)
     expect list_at(sheet, 0, [0.0], wanted, range) == plain_list(plain, wanted, range)
   }
+}
+
+test "a list with a floor is just what the plain model gives" (seed: u64, edge: Edge) {
+  var rng = random.new(seed)
+  var values = List<F64>()
+  for _ in 0..=rng.below(7) { values.push(F64(rng.below(3))) }
+
+  // The curve has those values at y = -1, where it's extended from rows that are above the floor.
+  points = List.filled_by(values.size, i => F64(i))
+  x = ModelAxis { points, edge, curve: :linear, stride: 1 }
+  y = ModelAxis { points: [0.0, 1.0], edge: :extend, curve: :linear, stride: points.size }
+  rows = values.map(_ => 4.0) + values.map(value => 8.0 - value)
+  floor = F64(rng.below(7) - 1) / 2.0
+  plain = Model { axes: [x, y], values: rows, first: 0, floor }
+  sheet = plain.build()
+  for wanted in [floor, floor, floor - 0.5, F64(rng.below(7) - 1) / 2.0] {
+    range = some_range(edit rng)
+    Listed { answers, flags: raised } = plain_list(plain, wanted, range, [-1.0])
+    expect list_at(sheet, 0, [0.0, -1.0], wanted, range) == listed(answers, raised | extended)
+  }
+}
+
+fn some_range(edit rng: random.Rng) -> Interval {
+  low = if rng.below(4) == 0 { -F64.infinity() } else { F64(rng.below(36) - 12) / 4.0 }
+  high = if rng.below(4) == 0 { F64.infinity() } else { F64(rng.below(44) - 4) / 4.0 }
+  from_to(low, high)
 }

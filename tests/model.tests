@@ -7,7 +7,7 @@ import /src/axis { Curve, Edge }
 import /src/grid { AxisSpec }
 
 pub data ModelAxis { points: List<F64>, edge: Edge, curve: Curve, stride: Int = 0 }
-pub data Model { axes: List<ModelAxis>, values: List<F64>, first: Int }
+pub data Model { axes: List<ModelAxis>, values: List<F64>, first: Int, floor: F64? = none }
 
 // Makes a table of up to four axes, in a shuffled layout with reversed axes and NaN for padding.
 // Half of the tables have only a few different values, so that there are ties and plateaus.
@@ -63,7 +63,20 @@ pub fn Model.build(self) -> Table {
     })
   }
 
-  Table.new(specs, @values, @first)
+  some(floor) = @floor else return Table.new(specs, @values, @first)
+  Table.new_with_floor(specs, @values, @first, floor)
+}
+
+// Adds a floor at the lowest stored value or a little below it. Only an extension can reach that,
+// so more of the axes extend.
+pub fn Model.with_floor(self, edit rng: Rng) -> Model {
+  lowest = @grid_points().map(indexes => @stored(indexes)).min() else panic("there's a grid point")
+  var axes = copy @axes
+  for edit axis in axes {
+    if rng.below(2) == 0 { axis.edge = :extend }
+  }
+
+  Model { ..self, axes, floor: lowest - [0.0, 0.0, 0.1, 0.5][rng.below(4)] }
 }
 
 pub fn ModelAxis.low(self) -> F64 { @points[0] }
@@ -98,7 +111,7 @@ pub fn Model.value(self, point: [F64]) -> F64 {
     total += weight * @control(thirds)
   }
 
-  total
+  if @floor is some(floor) and total < floor { floor } else { total }
 }
 
 data Term { third: Int, weight: F64 }

@@ -1,5 +1,5 @@
 // The rules for lists, judged by lookups and inverses. The tables have random numbers, round ones
-// that are full of ties, or extreme ones.
+// that are full of ties, or extreme ones. Each is tried without a floor, and then with one.
 
 import random { Rng }
 import /aerotable { BadBatch, Table }
@@ -7,10 +7,12 @@ import /src/axis { Curve, Edge }
 import /src/flags { elsewhere, extended, refused, several, unreachable }
 import /src/grid { BadTable }
 import /src/listing { Answer, falls, level, peak, rises, trough }
+import /src/lookup { Reading }
 import /src/places { Interval }
 import ./extremes { odd_model, odd_query, rounding_at }
 import ./helpers {
-  Listed, blank_answers, blank_tallies, from_to, list_at, solution_at, unlimited, value_along,
+  Listed, blank_answers, blank_tallies, from_to, list_at, reading_at, slopes_at, solution_at,
+  unlimited, value_along,
 }
 import ./model { Model, random_model }
 import ./rounding { quarters, round_model, round_point }
@@ -32,9 +34,20 @@ fn new_trial(edit rng: Rng, numbers: Numbers) -> Trial {
   Trial { numbers, plain, sheet: plain.build(), along: 0, point: [] }
 }
 
+fn Trial.add_floor(edit self, edit rng: Rng) {
+  @plain = @plain.with_floor(edit rng)
+  @sheet = @plain.build()
+}
+
 fn Trial.move_on(edit self, edit rng: Rng) {
   @point = @some_point(edit rng)
   @along = rng.below(@point.size)
+
+  // Going out along another axis can take any part of the curve below the floor.
+  if @plain.floor is not none and @numbers != :extreme {
+    k = rng.below(@point.size)
+    if @plain.axes[k].edge == :extend { @point[k] += F64(rng.below(21) - 10) }
+  }
 }
 
 fn Trial.some_point(self, edit rng: Rng) -> List<F64> {
@@ -57,6 +70,15 @@ fn Trial.some_x(self, edit rng: Rng) -> F64 {
 }
 
 fn Trial.some_wanted(self, edit rng: Rng) -> F64 {
+  if @plain.floor is some(floor) and rng.below(2) == 0 {
+    return [
+      floor,
+      floor,
+      floor.nextafter(-F64.infinity()),
+      floor.nextafter(F64.infinity()),
+    ][rng.below(4)]
+  }
+
   if rng.below(2) == 0 { return @value(@some_x(edit rng)) }
 
   match @numbers {
@@ -110,10 +132,45 @@ fn try_many<E>(seed: u64, numbers: Numbers, check: fn(Trial, F64, Interval) fail
     fails E | BadTable | BadBatch {
   var rng = random.new(seed)
   var trial = new_trial(edit rng, numbers)
-  for _ in 0..60 {
+  for turn in 0..120 {
+    if turn == 60 { trial.add_floor(edit rng) }
     trial.move_on(edit rng)
     check(trial, trial.some_wanted(edit rng), trial.some_range(edit rng))
   }
+}
+
+test "a floor raises and flags the lookups that are below it, and changes no others" (
+  seed: u64,
+  numbers: Numbers,
+) {
+  try_many(seed, numbers, (trial, _, _) => {
+    some(floor) = trial.plain.floor else return
+    bare = Model { ..trial.plain, floor: none }.build()
+    var expected = reading_at(bare, trial.point), slopes = slopes_at(bare, trial.point)
+    if expected.value < floor {
+      expected = Reading { value: floor, flags: expected.flags | flags.floored }
+      slopes.fill(0.0)
+    }
+
+    reading = reading_at(trial.sheet, trial.point)
+    expect reading.value.bits() == expected.value.bits() and reading.flags == expected.flags
+    expect slopes_at(trial.sheet, trial.point).map(x => x.bits()) == slopes.map(x => x.bits())
+  })
+}
+
+test "a floor changes no answer for a value above it, and leaves none for a value below it" (
+  seed: u64,
+  numbers: Numbers,
+) {
+  try_many(seed, numbers, (trial, wanted, _) => {
+    some(floor) = trial.plain.floor else return
+    bare = Model { ..trial.plain, floor: none }.build()
+    found = trial.list(wanted, unlimited)
+    if wanted < floor { expect flags.has(found.flags, refused | unreachable) }
+    if wanted > floor and not flags.has(found.flags, unreachable) {
+      expect found == list_at(bare, trial.along, trial.point, wanted)
+    }
+  })
 }
 
 test "an unlimited list starts and ends where an inverse does, and has its flags" (
@@ -278,6 +335,7 @@ test "nowhere in the range is nearer than the places that a clamping axis lists"
 test "a batch gives each point the list that it gets alone" (seed: u64, numbers: Numbers) {
   var rng = random.new(seed)
   var trial = new_trial(edit rng, numbers)
+  if each(false, true) { trial.add_floor(edit rng) }
   trial.move_on(edit rng)
   var points = List<F64>(), wanted = List<F64>(), ranges = List<Interval>(), alone = List<Listed>()
   for i in 0..12 {
