@@ -35,7 +35,7 @@ static void load_forces(void) {
         }
 }
 
-static aerotable_Table make_table(int force) {
+static aerotable_Table make_table(int force, double least) {
   // Strides count doubles, not bytes.
   const aerotable_AxisSpec axes[AXES] = {
       [SPEED] = {.points = {speeds, COUNT(speeds)},
@@ -57,7 +57,7 @@ static aerotable_Table make_table(int force) {
   };
   aerotable_F64Slice values = {(const double *)forces, sizeof forces / sizeof(double)};
   aerotable_TableOrBadTable made =
-      aerotable_Table_new((aerotable_AxisSpecSlice){axes, AXES}, values, force);
+      aerotable_Table_new_with_floor((aerotable_AxisSpecSlice){axes, AXES}, values, force, least);
   if (made.kind == aerotable_TableOrBadTable_failed) {
     aerotable_Text message = aerotable_BadTable_message(&made.failed);
     fprintf(stderr, "bad table: %.*s\n", (int)message.size, message.data);
@@ -75,18 +75,20 @@ static void check_batch(aerotable_U32OrBadBatch result) {
 }
 
 static void print_flags(uint32_t flags) {
-  printf("%s%s%s%s%s%s%s\n", flags & aerotable_clamped ? " clamped" : "",
+  printf("%s%s%s%s%s%s%s%s\n", flags & aerotable_clamped ? " clamped" : "",
          flags & aerotable_extended ? " extended" : "", flags & aerotable_refused ? " refused" : "",
          flags & aerotable_several ? " several" : "",
          flags & aerotable_unreachable ? " unreachable" : "",
          flags & aerotable_elsewhere ? " elsewhere" : "",
-         flags & aerotable_truncated ? " truncated" : "");
+         flags & aerotable_truncated ? " truncated" : "",
+         flags & aerotable_floored ? " floored" : "");
 }
 
 static void show_forces(const aerotable_Table *lift, const aerotable_Table *drag) {
   static const double states[][AXES] = {
       {45, 6, 0, 1000}, {38, 8.5, 5, 600}, {30, 17, 0, 0},
       {80, 2, 0, 2000}, {50, 4, 0, 5000},  {30, 4, 40, 0},
+      {8, 0, 10, 0},  // On the takeoff roll, slower than the table starts.
   };
   enum { STATES = COUNT(states) };
   aerotable_F64Slice points = {(const double *)states, STATES * AXES};
@@ -157,7 +159,8 @@ static void show_trim(const aerotable_Table *lift) {
 
 int main(void) {
   load_forces();
-  aerotable_Table lift = make_table(LIFT), drag = make_table(DRAG);
+  // Lift can be negative, so it has no floor. Drag can't, even where its speeds are extended.
+  aerotable_Table lift = make_table(LIFT, -INFINITY), drag = make_table(DRAG, 0);
   show_forces(&lift, &drag);
   show_angles(&lift);
   show_trim(&lift);

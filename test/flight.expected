@@ -5,6 +5,7 @@ speed angle flap height   lift   drag  lift/degree
    80   2.0    0   2000  21.46   1.67         4.61 extended
    50   4.0    0   5000  10.33   0.72         1.54 clamped
    30   4.0   40      0    nan    nan          nan refused
+    8   0.0   10      0  -0.89   0.00        -0.18 extended floored
 
 speed  angle for 10 kN of lift
    60  0.26

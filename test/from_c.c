@@ -114,6 +114,29 @@ static void test_bad_tables_are_reported(void) {
   aerotable_drop_Text(&message);
 }
 
+static void test_a_floor_holds_up_an_extension(void) {
+  const double speeds[] = {20, 30, 40}, drags[] = {1, 2, 4}, points[] = {0, 15, 50, 25};
+  const aerotable_AxisSpec axis = {.points = {speeds, 3}, .stride = 1, .edge = aerotable_Edge_extend};
+  const aerotable_AxisSpecSlice axes = {&axis, 1};
+  const aerotable_F64Slice values = {drags, 3};
+  aerotable_TableOrBadTable made = aerotable_Table_new_with_floor(axes, values, 0, 0);
+  CHECK(made.kind == aerotable_TableOrBadTable_ok);
+
+  const uint32_t both = aerotable_extended | aerotable_floored;
+  aerotable_Reading readings[4];
+  double slopes[4];
+  CHECK(is_ok(lookup(&made.ok, points, 4, readings, 4, slopes), both));
+  CHECK(readings[0].value == 0 && readings[0].flags == both && slopes[0] == 0);
+  CHECK(readings[1].value == 0.5 && readings[1].flags == aerotable_extended && slopes[1] == 0.1);
+  aerotable_drop_Table(&made.ok);
+
+  made = aerotable_Table_new_with_floor(axes, values, 0, NAN);
+  CHECK(made.kind == aerotable_TableOrBadTable_failed && made.failed.kind == aerotable_BadTable_bad_floor);
+  made = aerotable_Table_new_with_floor(axes, values, 0, 1.5);
+  CHECK(made.kind == aerotable_TableOrBadTable_failed);
+  CHECK(made.failed.kind == aerotable_BadTable_below_floor && made.failed.below_floor == 0);
+}
+
 // The large table has a million values of a formula that both kinds of curve reproduce.
 enum { RANK = 6, SIDE = 10, VALUES = 1000000, THREADS = 4, BATCH = 5000 };
 
@@ -197,9 +220,36 @@ static void test_a_long_axis_lists_a_million_answers(void) {
   aerotable_drop_Table(&made.ok);
 }
 
+// At y = -1 the values go 1, -1, 1, -1 and so on, so every other grid point is floored.
+static void test_a_long_axis_lists_half_a_million_floored_stretches(void) {
+  enum { POINTS = 1000001, STRETCHES = POINTS / 2 };
+  double *xs = malloc(POINTS * sizeof *xs), *values = malloc(2 * POINTS * sizeof *values);
+  for (int i = 0; i < POINTS; i++) xs[i] = i, values[i] = 1, values[POINTS + i] = i % 2 ? 3 : 1;
+  const double ys[] = {0, 1}, point[] = {0, -1};
+  const aerotable_AxisSpec axes[] = {{.points = {xs, POINTS}, .stride = 1},
+                                     {.points = {ys, 2}, .stride = POINTS, .edge = aerotable_Edge_extend}};
+  aerotable_TableOrBadTable made = aerotable_Table_new_with_floor(
+      (aerotable_AxisSpecSlice){axes, 2}, (aerotable_F64Slice){values, 2 * POINTS}, 0, 0);
+  CHECK(made.kind == aerotable_TableOrBadTable_ok);
+
+  const aerotable_Interval range = {.low = 0, .high = POINTS};
+  aerotable_Tally tally;
+  aerotable_Answer *answers = malloc(STRETCHES * sizeof *answers);
+  CHECK(is_ok(list(&made.ok, 0, point, 2, (double[]){0}, &range, &tally, 1, answers, STRETCHES),
+              aerotable_several | aerotable_extended));
+  CHECK(tally.count == STRETCHES);
+  for (int i = 0; i < STRETCHES; i++)
+    CHECK(answers[i].first == 2 * i + 0.5 && answers[i].last == 2 * i + 1.5 && answers[i].shape == aerotable_level);
+
+  free(xs), free(values), free(answers);
+  aerotable_drop_Table(&made.ok);
+}
+
 int main(void) {
   test_the_table_is_copied_and_results_may_start_as_garbage();
   test_bad_tables_are_reported();
+  test_a_floor_holds_up_an_extension();
   test_threads_share_a_large_table();
   test_a_long_axis_lists_a_million_answers();
+  test_a_long_axis_lists_half_a_million_floored_stretches();
 }
