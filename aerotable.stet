@@ -102,22 +102,26 @@ export fn Table.lookup(self, points: [F64], edit readings: [Reading], edit slope
 spec fn keeps_rules(reading: Reading, stored: Grid, point: [F64]) -> Bool {
   lookup.is_flagged_rightly(reading, stored.axes, point)
     and lookup.is_on_surface(reading, stored, point)
+    and lookup.keeps_to_floor(reading, stored, point)
     and lookup.is_exact_on_grid(reading, stored, point)
     and lookup.is_answered_within_corners(reading, stored, point)
 }
 
-// What `new` and `lookup` claim adds up to the rule in the caller's own terms.
+// What `new_with_floor` and `lookup` claim adds up to the rule in the caller's own terms, whatever
+// the floor is.
 pub proof fn a_grid_point_gives_the_callers_bits(
   axes: [AxisSpec],
   values: [F64],
   first: Int,
+  floor: F64,
   indexes: [Int],
   point: [F64],
   reading: Reading,
 ) {
   require grid.are_indexes(indexes, axes), point.size == axes.size
   require every k in 0..axes.size { point[k] == axes[k].points[indexes[k]] }
-  claim if Table.new(axes, values, first) returns made and keeps_rules(reading, made.grid, point) {
+  claim if Table.new_with_floor(axes, values, first, floor) returns made
+      and keeps_rules(reading, made.grid, point) {
     identical(reading.value, values[first + grid.strided(axes, indexes, axes.size)])
       and reading.flags == 0
   }
@@ -289,6 +293,7 @@ spec fn lists_rightly(
     and listing.fills_room(tally, room, stored.axes[along], range)
     and listing.is_flagged_rightly(tally, room, asked, range)
     and listing.hides_nothing(tally, asked, range)
+    and listing.keeps_to_floor(tally, asked)
     and listing.can_be_looked_up(tally, room, asked)
 }
 

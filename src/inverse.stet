@@ -8,7 +8,7 @@ import ./flags { Flags }
 import ./grid { Grid }
 import ./profile { Answers, Arc, Profile, invents_none, misses_none }
 import ./rounding { Line }
-import ./surface { Query, value_at, values_along }
+import ./surface { Query, lookups_along, value_at, values_along }
 
 // The lowest and highest coordinates that give a wanted value. They're the same unless the flags
 // have `several`, and they're NaN just when the flags have `refused`.
@@ -179,14 +179,32 @@ fn Solver.find_with_floor(
   wanted: F64,
   point: ProofOnly<List<F64>>,
 ) -> Solution {
+  proved require @is_at(grid, point), runs_along(@profile, grid.axes[@along])
+  proved require is_traced(@profile, grid.axes[@along], values_along(grid, @along, point))
+  proved require not wanted.is_nan(), not another_refuses(grid.axes, @along, point)
+  claim @is_at(grid, point) and @along == old @along
+  claim is_well_formed(result, grid, @along, point)
+  claim match_lookups(answers_of(result), grid, @along, point, wanted)
+
   target = @target_for(grid, wanted)
+  proof if target != wanted or target < grid.floor {
+    the_floor_keeps_lookups_away(self, grid, point, wanted)
+  }
+
   if target < grid.floor { return refusal(flags.unreachable) }
 
   exact = @find(grid, target, point)
   var found = @allow_for_rounding(grid, exact, target, point)
-  if grid.is_floor(target) { found = @add_floored(grid, found) }
-  if target != wanted { found.flags |= flags.clamped | flags.unreachable }
-  found
+  proof if not grid.is_floor(target) {
+    the_floor_changes_nothing(answers_of(found), grid, @along, point, target)
+  }
+
+  if grid.is_floor(target) { found = @add_floored(grid, found, target, point) }
+  if target == wanted { return found }
+
+  Solution { lowest, highest, flags: raised } = found
+  nearest = Answers { lowest, highest, are_several: flags.has(raised, flags.several) }
+  solution_of(nearest, grid.axes[@along], flags.clamped | flags.unreachable)
 }
 
 // Returns the value to solve for. That's the wanted one, unless the floor keeps lookups from it on
@@ -199,23 +217,54 @@ fn Solver.target_for(self, grid: Grid, wanted: F64) -> F64 {
 }
 
 // Given where the curve meets the floor, adds everywhere that it's below it.
-fn Solver.add_floored(self, grid: Grid, found: Solution) -> Solution {
+fn Solver.add_floored(
+  self,
+  grid: Grid,
+  found: Solution,
+  floor: F64,
+  point: ProofOnly<List<F64>>,
+) -> Solution {
+  proved require @is_at(grid, point), @keeps_grid_points(grid, point)
+  proved require grid.is_floor(floor), not another_refuses(grid.axes, @along, point)
+  proved require is_sound(found, grid, @along, point, floor)
+  claim is_well_formed(result, grid, @along, point)
+  claim misses_none(
+    answers_of(result),
+    grid.axes[@along].points,
+    lookups_along(grid, @along, point),
+    floor,
+  )
+
   (along, values) = (grid.axes[@along], @profile.values)
   is_met = not flags.has(found.flags, flags.unreachable)
   var lowest = F64.infinity(), highest = -F64.infinity()
   if is_met { (lowest, highest) = (found.lowest, found.highest) }
+  spec met = (lowest, highest)
   for knot, x in @profile.xs {
-    if values[knot] < grid.floor and along.covers(x) {
+    invariant lowest <= met.0 and met.1 <= highest
+    invariant (identical(lowest, met.0) or along.covers(lowest))
+      and (identical(highest, met.1) or along.covers(highest))
+    invariant is_met
+      or identical((lowest, highest), met)
+      or (along.covers(lowest) and along.covers(highest))
+    invariant every i in 0..knot {
+      if values[i] < floor and along.covers(@profile.xs[i]) { lowest <= @profile.xs[i] <= highest }
+    }
+
+    if values[knot] < floor and along.covers(x) {
       (lowest, highest) = (min(lowest, x), max(highest, x))
     }
   }
 
+  proof inside_has_a_value(lowest, grid, @along, point)
+  proof inside_has_a_value(highest, grid, @along, point)
+  prove takes_in_floored(lowest, highest, grid, @along, point)
   if lowest > highest { return found }
 
   // An extension that was dropped has no knot, but stays on the side that it starts on.
   if along.edge == :extend {
-    if values[0] < grid.floor { lowest = -F64.infinity() }
-    if values[values.size - 1] < grid.floor { highest = F64.infinity() }
+    if values[0] < floor { lowest = -F64.infinity() }
+    if values[values.size - 1] < floor { highest = F64.infinity() }
   }
 
   are_several = lowest < highest or (is_met and flags.has(found.flags, flags.several))
@@ -291,8 +340,8 @@ fn Solver.with_ties(
   proved require not another_refuses(grid.axes, @along, point)
   proved require if found is some(answers) { can_be_given(answers, grid, @along, point) }
   claim if result is some(all) { can_be_given(all, grid, @along, point) }
-  claim if result is some(all) and match_lookups(found, grid, @along, point, value) {
-    match_lookups(all, grid, @along, point, value)
+  claim if result is some(all) and match_surface(found, grid, @along, point, value) {
+    match_surface(all, grid, @along, point, value)
   }
 
   ties = try @line(grid).ties(@profile, value)
@@ -300,7 +349,7 @@ fn Solver.with_ties(
   // Each finite end of the span is a knot inside the axis.
   proof inside_has_a_value(ties.lowest, grid, @along, point)
   proof inside_has_a_value(ties.highest, grid, @along, point)
-  proof if match_lookups(found, grid, @along, point, value) {
+  proof if match_surface(found, grid, @along, point, value) {
     ties_agree_with_lookups(self, grid, point, found, ties, value)
   }
 

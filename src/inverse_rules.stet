@@ -45,7 +45,7 @@ pub spec fn is_in_order(solution: Solution, along: Axis) -> Bool {
 // Judges a solution by what lookups give at the grid points of the axis that it's solved along.
 // Wherever those meet the wanted value, the answers span it, and if they meet it twice, it's
 // flagged as several. If straight lines join them, any other answer is outside the axis, or
-// else comes from rounding between grid lines.
+// else comes from rounding between grid lines, or is for the floor.
 pub spec fn agrees_with_lookups(
   solution: Solution,
   grid: Grid,
@@ -69,8 +69,26 @@ pub spec fn agrees_with_lookups(
 spec fn match_lookups(found: Answers?, grid: Grid, along: Size, point: [F64], wanted: F64) -> Bool {
   require point.size == grid.axes.size, along < point.size
 
+  values = lookups_along(grid, along, point)
+  if grid.is_floor(wanted) {
+    return misses_none(found, grid.axes[along].points, values, wanted)
+  }
+
+  (found is none or wanted >= grid.floor)
+    and match_values(found, values, grid, along, point, wanted)
+}
+
+spec fn match_values(
+  found: Answers?,
+  values: [F64],
+  grid: Grid,
+  along: Size,
+  point: [F64],
+  wanted: F64,
+) -> Bool {
+  require point.size == grid.axes.size, along < point.size
+
   own = grid.axes[along]
-  values = values_along(grid, along, point)
   is_straight = own.curve == :linear or own.points.size <= 2
   misses_none(found, own.points, values, wanted)
     and if found is some(answers) and is_straight and is_inside(answers, own) {
@@ -120,7 +138,7 @@ pub proof fn a_stall_is_flagged(
   peak: Size,
   after: Size,
 ) {
-  spec values = values_along(grid, along, point)
+  spec values = lookups_along(grid, along, point)
 
   require agrees_with_lookups(solution, grid, along, point, wanted)
   require not another_extends(grid.axes, along, point), not another_refuses(grid.axes, along, point)

@@ -58,6 +58,7 @@ pub fn Lister.list(edit self, asked: Question, range: Interval, edit room: [Answ
   claim fills_room(result, room, asked.own_axis(), range)
   claim is_flagged_rightly(result, room, asked, range)
   claim hides_nothing(result, asked, range)
+  claim keeps_to_floor(result, asked)
   claim can_be_looked_up(result, room, asked)
 
   raised = @gather(asked, range)
@@ -73,6 +74,9 @@ fn Lister.gather(edit self, asked: Question, range: Interval) -> Flags {
   proved require @is_for(asked)
   claim @is_for(asked) and is_gathered(@found, result, asked, range)
   claim hides_none(@found, result, asked, range)
+  claim if asked.wanted < asked.grid.floor {
+    @found.is_empty() or flags.has(result, flags.unreachable)
+  }
 
   from_others = inverse.other_flags(asked.grid.axes, asked.along, asked.point)
   from_range = range_flags(range, asked.own_axis())
@@ -140,6 +144,9 @@ fn Lister.search(edit self, asked: Question, range: Interval) -> Flags {
   claim @is_for(asked)
     and are_listed(@found, asked, range)
     and is_searched(@found, result, asked, range)
+  claim if asked.wanted < asked.grid.floor {
+    @found.is_empty() or flags.has(result, flags.unreachable)
+  }
 
   ends = [
     End { x: range.low, value: @probe.value_at(asked, range.low), is_low: true },
@@ -164,6 +171,10 @@ fn Lister.search(edit self, asked: Question, range: Interval) -> Flags {
 fn Lister.collect(edit self, asked: Question, range: Interval, ends: [End; 2]) -> Bool? {
   proved require @is_ready(asked, range), are_ends(ends, range)
   claim @is_for(asked) and are_listed(@found, asked, range)
+  claim if asked.wanted < asked.grid.floor and every end in ends { end.value != asked.wanted } {
+    @found.is_empty()
+  }
+
   claim if result is some(is_elsewhere) {
     (asked.wanted.is_nan() or shows_all(@found, is_elsewhere, asked)) and every end in ends {
       if end.value == asked.wanted and asked.own_axis().covers(end.x) { not @found.is_empty() }
@@ -199,6 +210,7 @@ fn Lister.cut_places(edit self, asked: Question, range: Interval) -> Bool {
   proved require @is_ready(asked, range)
   claim @is_for(asked) and are_in_range(@found, own, range) and identical(@places, old @places)
   claim result or are_whole(@found, @places.all)
+  claim @found.size <= @places.all.size
   claim every x in [range.low, range.high] {
     if own.covers(x) and places.is_held(@places.all, x, range) { not @found.is_empty() }
   }
@@ -206,7 +218,7 @@ fn Lister.cut_places(edit self, asked: Question, range: Interval) -> Bool {
   line = @solver.line(asked.grid)
   var is_elsewhere = false
   for i, place in @places.all {
-    invariant are_in_range(@found, own, range)
+    invariant are_in_range(@found, own, range) and @found.size <= i
     invariant every answer in @found { i > 0 and answer.last <= @places.all[i - 1].last }
     invariant is_elsewhere or are_whole(@found, @places.all[..i])
     invariant every x in [range.low, range.high] {

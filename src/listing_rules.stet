@@ -98,6 +98,15 @@ pub spec fn hides_nothing(tally: Tally, asked: Question, range: Interval) -> Boo
       and (is_answered_at(asked, range.low) or is_answered_at(asked, range.high)))
 }
 
+// Says that a value below the floor is never said to have an answer.
+pub spec fn keeps_to_floor(tally: Tally, asked: Question) -> Bool {
+  if asked.wanted < asked.grid.floor {
+    tally.count == 0 or flags.has(tally.flags, flags.unreachable)
+  } else {
+    true
+  }
+}
+
 // Says that a lookup at an answer isn't refused.
 pub spec fn can_be_looked_up(tally: Tally, room: [Answer], asked: Question) -> Bool {
   have_values(written(tally, room), asked)
@@ -119,14 +128,14 @@ spec fn is_extensible(asked: Question) -> Bool {
 spec fn is_met(asked: Question) -> Bool {
   require asked.is_sound()
 
-  values = surface.values_along(asked.grid, asked.along, asked.point)
+  values = surface.lookups_along(asked.grid, asked.along, asked.point)
   any i in 0..values.size { profile.meets(values, i, asked.wanted) }
 }
 
 spec fn is_met_twice(asked: Question) -> Bool {
   require asked.is_sound()
 
-  profile.meets_twice(surface.values_along(asked.grid, asked.along, asked.point), asked.wanted)
+  profile.meets_twice(surface.lookups_along(asked.grid, asked.along, asked.point), asked.wanted)
 }
 
 spec fn is_answered_at(asked: Question, x: F64) -> Bool {

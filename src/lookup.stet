@@ -22,10 +22,15 @@ pub fn Reader.read(edit self, grid: Grid, point: [F64], edit slopes: [F64]) -> R
   require point.size == grid.axes.size
   claim is_flagged_rightly(result, grid.axes, point)
   claim is_on_surface(result, grid, point)
+  claim keeps_to_floor(result, grid, point)
   claim is_exact_on_grid(result, grid, point)
   claim is_answered_within_corners(result, grid, point)
 
-  proof if surface.is_inside_or_clamped(grid.axes, point) { surface.never_overshoots(grid, point) }
+  proof if surface.is_inside_or_clamped(grid.axes, point) {
+    surface.never_overshoots(grid, point)
+    surface.inside_is_not_floored(grid, point)
+  }
+
   prove every indexes: [Int] {
     if grid.is_point(indexes, point) { grid.stores(indexes, value_at(grid, point)) }
   } by {
@@ -69,7 +74,7 @@ pub spec fn is_flagged_rightly(reading: Reading, axes: [Axis], point: [F64]) -> 
     and flags.has(reading.flags, flags.extended)
       == (any k in 0..axes.size { axes[k].must_extend(point[k]) })
     and flags.has(reading.flags, flags.refused) == reading.value.is_nan()
-    and reading.flags <= flags.clamped | flags.extended | flags.refused
+    and (reading.flags & ~flags.floored) <= flags.clamped | flags.extended | flags.refused
     and (every k in 0..axes.size {
       if axes[k].must_refuse(point[k]) { reading.value.is_nan() }
     })
@@ -78,13 +83,23 @@ pub spec fn is_flagged_rightly(reading: Reading, axes: [Axis], point: [F64]) -> 
     })
 }
 
-// Says that unless an axis refuses the point, the reading is the surface's value there.
+// Says that unless an axis refuses the point, the reading is the surface's value there, or the
+// floor if that's higher.
 pub spec fn is_on_surface(reading: Reading, grid: Grid, point: [F64]) -> Bool {
   if point.size != grid.axes.size { return false }
   if any k in 0..point.size { grid.axes[k].must_refuse(point[k]) } { return true }
 
-  value = value_at(grid, point)
+  value = surface.lookup_at(grid, point)
   if value.is_nan() { reading.value.is_nan() } else { identical(reading.value, value) }
+}
+
+// Says that a reading is never below the floor, and is floored just when it's a number that isn't
+// the one it would be with no floor.
+pub spec fn keeps_to_floor(reading: Reading, grid: Grid, point: [F64]) -> Bool {
+  point.size == grid.axes.size
+    and not reading.value < grid.floor
+    and flags.has(reading.flags, flags.floored)
+      == (not reading.value.is_nan() and not identical(reading.value, value_at(grid, point)))
 }
 
 // Says that if the point is a grid point, the reading is the stored value, with no flags.

@@ -47,6 +47,8 @@ pub fn Places.find(edit self, line: Line, curve: Profile, wanted: F64, span: Ans
   proved require if span is some(answers) { answers.lowest <= answers.highest }
   claim if span is some(answers) {
     @all.size > 0 and (are_several(@all) or not answers.are_several)
+  } else {
+    @all.is_empty()
   }
 
   @all.clear()
@@ -99,7 +101,11 @@ fn Places.join_floored(edit self, span: Answers) {
   }
 
   var last = 0
+  spec apart = @all
   for i in 1..@all.size {
+    invariant last < i and @all.size == apart.size and are_in_order(@all[..=last])
+    invariant identical(@all[last].last, apart[i - 1].last) and identical(@all[i..], apart[i..])
+
     place = @all[i]
     if place.before == :below {
       edit stretch = @all[last]
@@ -211,6 +217,10 @@ pub fn Places.settle_ends(
 ) {
   proved require every end in ends { range.has(end.x) }
   claim @all.size >= old @all.size and (are_several(@all) or not are_several(old @all))
+  claim if old @all.size == 0 {
+    @all.is_empty() or any end in ends { end.value == wanted }
+  }
+
   claim every end in ends {
     if end.value == wanted { is_held(@all, end.x, range) }
   }
@@ -232,7 +242,7 @@ fn Places.settle_end(
 ) {
   proved require range.has(end.x)
   claim @all.size >= old @all.size and (are_several(@all) or not are_several(old @all))
-  claim if end.value == wanted { is_held(@all, end.x, range) }
+  claim if end.value == wanted { is_held(@all, end.x, range) } else { @all.size == old @all.size }
   claim every other: F64 {
     if is_held(old @all, other, range) { is_held(@all, other, range) }
   }

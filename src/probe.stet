@@ -31,7 +31,7 @@ pub spec fn Question.has_value_at(self, x: F64) -> Bool {
 pub spec fn Question.value_at(self, x: F64) -> F64 {
   require @is_sound()
 
-  surface.value_at(@grid, @point.with_item_at(@along, x))
+  surface.lookup_at(@grid, @point.with_item_at(@along, x))
 }
 
 // Scratch space, which is made once for a batch.

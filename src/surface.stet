@@ -13,12 +13,14 @@ import ./grid { Grid, has_a_value_at }
 
 // A position on each axis of a grid.
 pub spec type Query { pub readonly grid: Grid, pub readonly positions: List<Position> }
-  claim @positions.size == @grid.axes.size
-    and every k in 0..@positions.size { @grid.axes[k].has(@positions[k]) }
+  claim are_on_axes(@positions, @grid.axes)
+
+spec fn are_on_axes(positions: [Position], axes: [Axis]) -> Bool {
+  positions.size == axes.size and every k in 0..positions.size { axes[k].has(positions[k]) }
+}
 
 pub spec fn query_of(grid: Grid, positions: [Position]) -> Query {
-  require positions.size == grid.axes.size
-  require every k in 0..positions.size { grid.axes[k].has(positions[k]) }
+  require are_on_axes(positions, grid.axes)
 
   Query { grid, positions }
 }
@@ -126,11 +128,22 @@ pub spec fn query_at(grid: Grid, point: [F64]) -> Query {
   Query { grid, positions: range_list(0, point.size).map(k => grid.axes[k].locate(point[k])) }
 }
 
-// Returns what a lookup gives at a point that no axis refuses.
+// Returns the value at a point that no axis refuses, as it is without the floor.
 pub spec fn value_at(grid: Grid, point: [F64]) -> F64 {
   require point.size == grid.axes.size
 
   query_at(grid, point).value()
+}
+
+// Returns what a lookup gives at a point that no axis refuses.
+pub spec fn lookup_at(grid: Grid, point: [F64]) -> F64 {
+  require point.size == grid.axes.size
+
+  floored(value_at(grid, point), grid)
+}
+
+pub spec fn floored(value: F64, grid: Grid) -> F64 {
+  if value < grid.floor { grid.floor } else { value }
 }
 
 pub proof fn a_grid_point_has_its_stored_value(grid: Grid, point: [F64], indexes: [Int]) {
@@ -183,7 +196,21 @@ pub proof fn never_overshoots(grid: Grid, point: [F64]) {
   folding_stays_within(query, point, 0, query.anchors())
 }
 
-// Returns what lookups give at each grid point of one axis, with the other coordinates fixed.
+// Only an extension can go below the floor, since no stored value is.
+pub proof fn inside_is_not_floored(grid: Grid, point: [F64]) {
+  require is_inside_or_clamped(grid.axes, point)
+  claim value_at(grid, point) >= grid.floor
+
+  never_overshoots(grid, point)
+  prove every indexes: [Int] {
+    if is_corner(indexes, grid.axes, point) { grid.stored(indexes) >= grid.floor }
+  } by {
+    if is_corner(indexes, grid.axes, point) { has_a_value_at(grid, indexes) }
+  }
+}
+
+// Returns the value at each grid point of one axis, with the other coordinates fixed, and without
+// the floor.
 pub spec fn values_along(grid: Grid, along: Size, point: [F64]) -> [F64] {
   spec xs = grid.axes[along].points
 
@@ -195,6 +222,18 @@ pub spec fn values_along(grid: Grid, along: Size, point: [F64]) -> [F64] {
   }
 
   grid.axes[along].points.map(x => value_at(grid, point.with_item_at(along, x)))
+}
+
+// Returns what lookups give at those grid points.
+pub spec fn lookups_along(grid: Grid, along: Size, point: [F64]) -> [F64] {
+  spec values = values_along(grid, along, point)
+
+  require point.size == grid.axes.size, along < point.size
+
+  claim result.size == values.size
+  claim every i in 0..values.size { identical(result[i], floored(values[i], grid)) }
+
+  values_along(grid, along, point).map(value => floored(value, grid))
 }
 
 // Says that a query is at the point on every axis but one, and at a grid point on that one.
@@ -214,7 +253,7 @@ pub spec fn Query.layer_value(self, along: Size, layer: Int) -> F64 {
   @folded(0, @anchors().with_item_at(along, layer))
 }
 
-// The ends of the curve across a cell are exactly what lookups give there.
+// The ends of the curve across a cell are exactly the surface's values there.
 pub proof fn ends_agree_with_lookups(query: Query, along: Size, point: [F64], layer: Int) {
   require query.is_along(along, point), 0 <= layer < min(query.width(along), 2)
   claim identical(

@@ -37,8 +37,8 @@ proof fn tracing_a_cell(before: Profile, after: Profile, along: Axis, values: [F
   claim is_traced(after, along, values[..=far])
 }
 
-// Says that the curve goes through what lookups give at the grid points. If the axis isn't curved,
-// its only other knots are at infinity.
+// Says that the curve goes through the surface's values at the grid points. If the axis isn't
+// curved, its only other knots are at infinity.
 spec fn Solver.keeps_grid_points(self, grid: Grid, point: [F64]) -> Bool {
   if point.size != grid.axes.size or @along >= point.size { return false }
 
@@ -47,14 +47,76 @@ spec fn Solver.keeps_grid_points(self, grid: Grid, point: [F64]) -> Bool {
     and (own.is_curved() or @profile.only_extends(own.points, values))
 }
 
-// Says that a solution keeps the rules, apart from those that the other axes' policies add.
+// Says that a solution keeps the rules, apart from those that the floor and the other axes'
+// policies add.
 spec fn is_sound(solution: Solution, grid: Grid, along: Size, point: [F64], wanted: F64) -> Bool {
+  is_well_formed(solution, grid, along, point)
+    and match_surface(answers_of(solution), grid, along, point, wanted)
+}
+
+// Says that a solution keeps the rules that hold whatever value was wanted.
+spec fn is_well_formed(solution: Solution, grid: Grid, along: Size, point: [F64]) -> Bool {
   Solution { lowest, highest, flags: raised } = solution
   answers = Answers { lowest, highest, are_several: flags.has(raised, flags.several) }
-  along < grid.axes.size
+  point.size == grid.axes.size
+    and along < point.size
     and is_flagged_by(solution, grid.axes[along])
-    and agrees_with_lookups(solution, grid, along, point, wanted)
-    and (flags.has(raised, flags.refused) or can_be_given(answers, grid, along, point))
+    and if flags.has(raised, flags.refused) {
+      grid.axes[along].edge != :clamp
+    } else {
+      can_be_given(answers, grid, along, point)
+    }
+}
+
+spec fn match_surface(found: Answers?, grid: Grid, along: Size, point: [F64], wanted: F64) -> Bool {
+  require point.size == grid.axes.size, along < point.size
+
+  match_values(found, values_along(grid, along, point), grid, along, point, wanted)
+}
+
+// Says that a span has every grid point where the surface is below the floor.
+spec fn takes_in_floored(lowest: F64, highest: F64, grid: Grid, along: Size, point: [F64]) -> Bool {
+  require point.size == grid.axes.size, along < point.size
+
+  every i, value in values_along(grid, along, point) {
+    if value < grid.floor { lowest <= grid.axes[along].points[i] <= highest }
+  }
+}
+
+// Lookups meet a value above the floor just where the surface does.
+proof fn the_floor_changes_nothing(
+  found: Answers?,
+  grid: Grid,
+  along: Size,
+  point: [F64],
+  wanted: F64,
+) {
+  require point.size == grid.axes.size, along < point.size
+  require wanted >= grid.floor,
+    not grid.is_floor(wanted),
+    match_surface(found, grid, along, point, wanted)
+  claim match_lookups(found, grid, along, point, wanted)
+
+  (values, lookups) = (values_along(grid, along, point), lookups_along(grid, along, point))
+  prove every i in 0..values.size {
+    profile.meets(lookups, i, wanted) == profile.meets(values, i, wanted)
+      and (lookups[i] == wanted) == (values[i] == wanted)
+  }
+
+  prove every i in 0..values.size {
+    if is_close(values[i], wanted, grid) { is_close(lookups[i], wanted, grid) }
+  }
+}
+
+// The wanted value is only passed over if no lookup at a grid point meets it.
+proof fn the_floor_keeps_lookups_away(solver: Solver, grid: Grid, point: [F64], wanted: F64) {
+  spec along = solver.along
+
+  require solver.is_at(grid, point), not wanted.is_nan()
+  require is_traced(solver.profile, grid.axes[along], values_along(grid, along, point))
+  require wanted < grid.floor or solver.target_for(grid, wanted) != wanted
+
+  claim match_lookups(none, grid, along, point, wanted)
 }
 
 // Says that answers are in order, and can be looked up unless another axis is extended.
@@ -180,10 +242,10 @@ proof fn ties_agree_with_lookups(
   spec all = if found is some(answers) { curve.with_knots(answers, ties) } else { ties }
 
   require solver.is_at(grid, point), solver.keeps_grid_points(grid, point)
-  require line.spans(ties, curve, wanted), match_lookups(found, grid, along, point, wanted)
+  require line.spans(ties, curve, wanted), match_surface(found, grid, along, point, wanted)
   require if found is some(answers) { answers.lowest <= answers.highest }
 
-  claim match_lookups(all, grid, along, point, wanted)
+  claim match_surface(all, grid, along, point, wanted)
 
   (own, values) = (grid.axes[along], values_along(grid, along, point))
   if found is some(answers) {
