@@ -62,6 +62,6 @@
 
 - The floor applies to the finished value, and not to the rows that it's worked out from. A value that's just at the floor isn't floored, and keeps its slopes. A refused point is never floored.
 - A floored point's slopes are all 0.
-- A wanted value below the floor is unreachable, however near it is.
-- Wherever the curve is floored, it's a level stretch at the floor, which ends where the curve comes back up. On an extension that doesn't come back up, or only so far out that an inverse has no answer there, that end is infinite.
+- A wanted value below the floor is unreachable, however near it is. A floored value is exact, so it doesn't count as a wanted one that's just above it.
+- Wherever the curve is floored, it's a level stretch at the floor, which ends where the curve comes back up by more than rounding. On an extension that doesn't come back up, or only so far out that an inverse has no answer there, that end is infinite.
 - An axis that clamps goes by the floored values too, for where the curve comes nearest.
