@@ -119,13 +119,18 @@ fn Trial.gives(self, x: F64, wanted: F64) -> Bool {
   value = @value(x)
   if @numbers != :extreme { return value.is_near(wanted, 1e-6) }
 
+  there = @point[..@along] + [x] + @point[@along + 1..]
+  (value - wanted).abs() <= @step_at(x) + rounding_at(@plain, there)
+}
+
+// Returns how much the value changes from x to the next double.
+fn Trial.step_at(self, x: F64) -> F64 {
   var step = 0.0
   for neighbor in [x.nextafter(-F64.infinity()), x.nextafter(F64.infinity())] {
-    step = step.max_ignoring_nan((@value(neighbor) - value).abs())
+    step = step.max_ignoring_nan((@value(neighbor) - @value(x)).abs())
   }
 
-  there = @point[..@along] + [x] + @point[@along + 1..]
-  (value - wanted).abs() <= step + rounding_at(@plain, there)
+  step
 }
 
 fn try_many<E>(seed: u64, numbers: Numbers, check: fn(Trial, F64, Interval) fails E)
@@ -327,7 +332,11 @@ test "nowhere in the range is nearer than the places that a clamping axis lists"
     expect not found.answers.is_empty()
     for x in quarters(axis).filter(x => range.has(x)) + [range.low, range.high] {
       miss = (trial.value(x) - wanted).abs()
-      expect found.answers.all(answer => (trial.value(answer.first) - wanted).abs() <= miss + 1e-12)
+      for Answer { first, .. } in found.answers {
+        // Trials with a floor go far out on other axes, where a curve can be very steep.
+        step = if trial.plain.floor is none { 0.0 } else { trial.step_at(first) }
+        expect (trial.value(first) - wanted).abs() <= miss + step + 1e-12
+      }
     }
   })
 }
