@@ -1,0 +1,75 @@
+// Two rows of decimals are drawn so that on paper, they blend to a curve that's known exactly.
+// Whatever doubles make of them, answers have to be that curve's.
+
+import random { Rng }
+import /aerotable { Table }
+import /src/axis { Edge }
+import /src/flags { several }
+import /src/grid { AxisSpec }
+import /src/inverse { Solution }
+import /src/places { Interval }
+import ./helpers { Listed, list_at, solution_at, unlimited }
+
+// At `y`, the rows blend to `hundredths` at each of `xs`. Either axis may come first.
+data Blend {
+  xs: List<F64>,
+  edge: Edge,
+  ys: List<F64>,
+  y: F64,
+  rows: List<F64>,
+  hundredths: List<Int>,
+  along: Size,
+}
+
+fn random_blend(edit rng: Rng, edge: Edge) -> Blend {
+  var xs: List<F64> = [F64(rng.below(10) - 5)], hundredths: List<Int> = [rng.below(200) - 50]
+  for i in 0..=rng.below(4) {
+    xs.push(xs[i] + [1.0, 2.0, 5.0, 10.0][rng.below(4)])
+    hundredths.push(hundredths[i] + 10 * [0, 0, 1, -1][rng.below(4)])
+  }
+
+  // The line is this many quarters of the way from the first row to the second.
+  quarters = [1, 2, 2, 3, -4, 12][rng.below(6)]
+  (start, width) = ([0, 0, -3, 24, 80, 240][rng.below(6)], [1, 2, 10, 20][rng.below(4)])
+  scale = [1.0, 10.0, 100.0][rng.below(3)]
+
+  var rows = List.filled(2 * xs.size, 0.0)
+  for i, value in hundredths {
+    step = 5 * (rng.below(17) - 8)
+    rows[i] = F64(value - quarters * step) / 100.0
+    rows[xs.size + i] = F64(value + (4 - quarters) * step) / 100.0
+  }
+
+  ys: List<F64> = [F64(start) / scale, F64(start + width) / scale]
+  y = F64(4 * start + quarters * width) / (4.0 * scale)
+  Blend { xs, edge, ys, y, rows, hundredths, along: rng.below(2) }
+}
+
+fn Blend.sheet(self) -> Table {
+  x = AxisSpec { points: @xs, stride: 1, edge: @edge }
+  y = AxisSpec { points: @ys, stride: @xs.size, edge: :extend }
+  Table.new(if @along == 0 { [x, y] } else { [y, x] }, @rows, 0)
+}
+
+fn Blend.level(self, i: Size) -> F64 { F64(@hundredths[i]) / 100.0 }
+
+fn Blend.solve(self, wanted: F64) -> Solution { solution_at(@sheet(), @along, [@y, @y], wanted) }
+
+fn Blend.list(self, wanted: F64, range: Interval = unlimited) -> Listed {
+  list_at(@sheet(), @along, [@y, @y], wanted, range)
+}
+
+test "a cell that's level on paper is part of a level answer" (seed: u64, edge: Edge) {
+  var rng = random.new(seed)
+  for _ in 0..10 {
+    blend = random_blend(edit rng, edge)
+    for i in 1..blend.xs.size {
+      if blend.hundredths[i - 1] != blend.hundredths[i] { continue }
+
+      (start, end, wanted) = (blend.xs[i - 1], blend.xs[i], blend.level(i))
+      found = blend.solve(wanted)
+      expect flags.has(found.flags, several) and found.lowest <= start and end <= found.highest
+      expect blend.list(wanted).answers.any(answer => answer.first <= start and end <= answer.last)
+    }
+  }
+}
