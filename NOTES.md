@@ -2,8 +2,7 @@
 
 ## Open questions about the spec
 
-- **What if a stored value is below the floor?** The ticket doesn't say. A lookup there would have to give the stored number (rule 1), unflagged (rule 2), and also the floor, flagged (rules 10 and 11). Decided: the table is refused as bad, with its own reason, since nothing else keeps all four. So the floor only ever acts on an extension.
-- **What do slopes, inverses and lists do with a floor?** The ticket only speaks of values. Decided: they follow the values that lookups give (rules 4 to 6 and 8), as "Floors" below says. Only a lookup is flagged `floored`, since the others give coordinates and not values.
+None.
 
 ## Rules that must always hold
 
@@ -60,6 +59,8 @@
 
 ### Floors
 
+- A table that stores a value below its floor is refused, since a lookup there couldn't keep rules 1 and 10. So the floor only ever acts on an extension.
+- Slopes, inverses and lists follow the floored values. Only a lookup is flagged `floored`, since the others give coordinates and not values.
 - The floor applies to the finished value, and not to the rows that it's worked out from. A value that's just at the floor isn't floored, and keeps its slopes. A refused point is never floored.
 - A floored point's slopes are all 0.
 - A wanted value below the floor is unreachable, however near it is. A floored value is exact, so it doesn't count as a wanted one that's just above it.
