@@ -11,6 +11,10 @@ import ./profile { Answers, Profile }
 // a double, and of the arithmetic afterward.
 const unit = 4.0 * F64.epsilon()
 
+// A grid point's size counts as at most this many cell widths, so that its rounding stays under a
+// billionth of the cell. Otherwise a very narrow cell would tie values that plainly differ.
+const most_widths = 1e6
+
 // An extension magnifies rounding by its length in cells. Up to `sure_cells` of them, that's still
 // less than `sure_share` of the values that it's worked out from.
 const sure_cells = 1e8
@@ -153,21 +157,72 @@ pub fn Line.is_grid_point(self, x: F64) -> Bool {
   every k in 0..@grid.axes.size { @position(k, x).fraction == 0.0 }
 }
 
-// A corner's place in the grid's values, and how much of its size goes into a margin.
+// Returns how far rounding may move the value at x. Another axis's coordinate is rounded too, as
+// are the grid points around it, and that moves the line a little way across its cell.
+fn Line.margin_at(self, x: F64) -> F64 {
+  var margin = @values_margin(x)
+  for k, each_axis in @grid.axes {
+    Position { anchor, far, fraction } = @positions[k]
+    if k == @along or fraction == 0.0 { continue }
+
+    width = (each_axis.points[far] - each_axis.points[anchor]).abs()
+    from = min(each_axis.points[anchor].abs() / width, most_widths)
+    to = min(each_axis.points[far].abs() / width, most_widths)
+    widths = min((1.0 - fraction) * from + fraction.abs() * to, F64.max_value())
+    (up, down) = @steps_across(k, x)
+    margin += widths * (up + down)
+  }
+
+  margin
+}
+
+// Returns the part of the margin at x that goes by the size of the stored values.
+fn Line.values_margin(self, x: F64) -> F64 {
+  var margin = 0.0
+  for Corner { offset, weight } in @corners(x) {
+    margin += weight.abs() * @grid.values[offset].abs()
+  }
+
+  margin
+}
+
+// Returns how much the corners at x go up across their cell on axis k, and how much they go down,
+// weighted as in a margin.
+fn Line.steps_across(self, k: Size, x: F64) -> (F64, F64) {
+  across = @stride_across(k, x)
+  var up = 0.0, down = 0.0
+  for Corner { offset, weight } in @corners(x, held: k) {
+    step = weight * (@grid.values[offset + across] - @grid.values[offset])
+    if step > 0.0 { up += step } else { down -= step }
+  }
+
+  (up, down)
+}
+
+// Returns how far it is in the grid's values from axis k's anchor to its far point.
+fn Line.stride_across(self, k: Size, x: F64) -> Int {
+  Position { anchor, far, .. } = @position(k, x)
+  var stride = far - anchor
+  for each_axis in @grid.axes[..k] { stride *= each_axis.points.size }
+  stride
+}
+
+// A corner's place in the grid's values, and how much of it goes into a margin. An extension gives
+// its far corners negative weights.
 data Corner { offset: Int, weight: F64 }
 
-// Returns how far rounding may move the value at x.
-fn Line.margin_at(self, x: F64) -> F64 {
+// Returns the corners that the value at x is blended from. An axis that's held stays at its anchor.
+fn Line.corners(self, x: F64, held: Size? = none) -> List<Corner> {
   var corners: List<Corner> = [Corner { offset: 0, weight: unit }], stride = 1
   for k, each_axis in @grid.axes {
     Position { anchor, far, fraction } = @position(k, x)
 
     // The anchor's value is added in whole, and an extension magnifies it.
-    (at_anchor, at_far) = (1.0 - min(fraction, 0.0), fraction.abs())
+    (at_anchor, at_far) = if held == k { (1.0, 0.0) } else { (1.0 - min(fraction, 0.0), fraction) }
     for i in 0..corners.size {
       Corner { offset, weight } = corners[i]
       corners[i] = Corner { offset: offset + anchor * stride, weight: weight * at_anchor }
-      if at_far > 0.0 {
+      if at_far != 0.0 {
         corners.push(Corner { offset: offset + far * stride, weight: weight * at_far })
       }
     }
@@ -175,9 +230,7 @@ fn Line.margin_at(self, x: F64) -> F64 {
     stride *= each_axis.points.size
   }
 
-  var margin = 0.0
-  for corner in corners { margin += corner.weight * @grid.values[corner.offset].abs() }
-  margin
+  corners
 }
 
 fn Line.position(self, k: Size, x: F64) -> Position {

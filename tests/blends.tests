@@ -2,7 +2,7 @@
 
 import /aerotable { Table }
 import /src/axis { Edge }
-import /src/flags { elsewhere, several }
+import /src/flags { elsewhere, extended, refused, several, unreachable }
 import /src/grid { AxisSpec }
 import /src/inverse { Solution }
 import ./helpers { from_to, list_at, listed, solution_at, stretch }
@@ -50,4 +50,9 @@ test "rows that cancel at a decimal coordinate are level across several cells" {
   sheet = rows([0.0, 5.0, 20.0, 25.0, 30.0], [2.4, 2.5], values)
   expect solved(sheet, 0, [0.0, 2.45], 2.5) == spanning(0.0, 20.0)
   expect list_at(sheet, 0, [0.0, 2.45], 2.5) == listed([stretch(0.0, 20.0)], several)
+}
+
+test "a coordinate's rounding doesn't overflow, however far it's extended" {
+  sheet = rows([0.0], [1.0, 3.0], [1e-300, -1e-17], y_edge: :extend)
+  expect solved(sheet, 0, [0.0, F64.max_value()], 0.0).flags == refused | unreachable | extended
 }

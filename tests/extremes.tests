@@ -87,7 +87,7 @@ test "a lookup at an extreme table's answer gives the wanted value" (
         for i in [end, inner.clamp(0, axis.points.size - 1)] {
           there = point[..along] + [axis.points[i]] + point[along + 1..]
           is_blended = not plain.axes[1 - along].points.has(point[1 - along])
-          allowed = if is_blended { rounding_at(plain, there) } else { 0.0 }
+          allowed = if is_blended { rounding_at(plain, along, there) } else { 0.0 }
           expect (value_at(sheet, there) - wanted).abs() <= allowed
         }
 
@@ -103,21 +103,28 @@ test "a lookup at an extreme table's answer gives the wanted value" (
         step = step.max_ignoring_nan((value_along(sheet, along, point, neighbor) - value).abs())
       }
 
-      rounding = rounding_at(plain, point[..along] + [x] + point[along + 1..])
+      rounding = rounding_at(plain, along, point[..along] + [x] + point[along + 1..])
       expect (value - wanted).abs() <= step + rounding
     }
   }
 }
 
 // Returns a bound on the rounding in a lookup. It's a few units in the last place of the largest
-// corner of the cells at the point, and each extension magnifies it by its length in cells.
-pub fn rounding_at(plain: Model, point: [F64]) -> F64 {
+// corner of the cells at the point, and each extension magnifies it by its length in cells. So does
+// the other axis's cell, if it's blended, by how many widths it is from 0, up to a million.
+pub fn rounding_at(plain: Model, along: Size, point: [F64]) -> F64 {
   var largest = 0.0
   for corner in combinations(List.filled_by(2, k => nearest_indexes(plain.axes[k], point[k]))) {
     largest = max(largest, plain.stored(corner).abs())
   }
 
   var rounding = 16.0 * max(F64.epsilon() * largest, 5e-324)
+  (other, y) = (plain.axes[1 - along], point[1 - along])
+  is_blended = not other.points.has(y) and (other.edge == :extend or other.low() < y < other.high())
+  if is_blended and nearest_indexes(other, y).map(i => other.points[i]) is [start, end] {
+    rounding *= 1.0 + min(min(start.abs(), end.abs()) / (end - start), 1e6)
+  }
+
   for k, axis in plain.axes {
     if axis.edge != :extend or axis.points.size == 1 { continue }
     below = (axis.low() - point[k]) / (axis.points[1] - axis.low())

@@ -120,7 +120,7 @@ fn Trial.gives(self, x: F64, wanted: F64) -> Bool {
   if @numbers != :extreme { return value.is_near(wanted, 1e-6) }
 
   there = @point[..@along] + [x] + @point[@along + 1..]
-  (value - wanted).abs() <= @step_at(x) + rounding_at(@plain, there)
+  (value - wanted).abs() <= @step_at(x) + rounding_at(@plain, @along, there)
 }
 
 // Returns how much the value changes from x to the next double.
