@@ -5,7 +5,10 @@ import /src/axis { Edge }
 import /src/flags { elsewhere, extended, refused, several, unreachable }
 import /src/grid { AxisSpec }
 import /src/inverse { Solution }
-import ./helpers { from_to, list_at, listed, solution_at, stretch }
+import /src/listing { rises }
+import ./helpers { at, from_to, list_at, listed, solution_at, stretch }
+
+const far = F64.infinity()
 
 // Makes a table whose rows run along x.
 fn rows(
@@ -55,4 +58,11 @@ test "rows that cancel at a decimal coordinate are level across several cells" {
 test "a coordinate's rounding doesn't overflow, however far it's extended" {
   sheet = rows([0.0], [1.0, 3.0], [1e-300, -1e-17], y_edge: :extend)
   expect solved(sheet, 0, [0.0, F64.max_value()], 0.0).flags == refused | unreachable | extended
+}
+
+test "huge values in one cell don't make the far extension level" {
+  sheet = rows([0.0, 1.0, 2.0], [0.0, 1.0], [0.0, 1.0, 1e16, 0.0, 1.0, -1e16 + 10.0], :extend)
+  expect solved(sheet, 0, [0.0, 0.5], 0.0).lowest == 0.0
+  expect list_at(sheet, 0, [0.0, 0.5], 0.0, from_to(-far, 0.5))
+    == listed([at(0.0, rises)], elsewhere)
 }
