@@ -8,7 +8,7 @@ import /src/flags { several }
 import /src/grid { AxisSpec }
 import /src/inverse { Solution }
 import /src/places { Interval }
-import ./helpers { Listed, list_at, solution_at, unlimited }
+import ./helpers { Listed, from_to, list_at, solution_at, unlimited }
 
 // At `y`, the rows blend to `hundredths` at each of `xs`. Either axis may come first.
 data Blend {
@@ -71,5 +71,31 @@ test "a cell that's level on paper is part of a level answer" (seed: u64, edge: 
       expect flags.has(found.flags, several) and found.lowest <= start and end <= found.highest
       expect blend.list(wanted).answers.any(answer => answer.first <= start and end <= answer.last)
     }
+  }
+}
+
+test "huge values that cancel at one end change no answer beyond the other" (seed: u64) {
+  var rng = random.new(seed)
+  for _ in 0..10 {
+    blend = random_blend(edit rng, :extend)
+    (xs, last) = (blend.xs, blend.xs.size - 1)
+    if last < 2 { continue }
+
+    (at, beyond) = if rng.below(2) == 0 {
+      (last, from_to(-F64.infinity(), xs[0] - 0.25))
+    } else {
+      (0, from_to(xs[last] + 0.25, F64.infinity()))
+    }
+
+    var spoiled = copy blend
+    (huge, share) =
+      (F64(10.0).powi(14 + rng.below(9)), (blend.y - blend.ys[0]) / (blend.ys[1] - blend.ys[0]))
+    (spoiled.rows[at], spoiled.rows[xs.size + at]) = (-share * huge, (1.0 - share) * huge)
+    wanted = blend.level(rng.below(xs.size))
+    expect spoiled.list(wanted, beyond).answers == blend.list(wanted, beyond).answers
+
+    (found, plain) = (spoiled.solve(wanted), blend.solve(wanted))
+    expect [found.lowest, found.highest].filter(x => beyond.has(x))
+      == [plain.lowest, plain.highest].filter(x => beyond.has(x))
   }
 }
