@@ -6,7 +6,7 @@ import ./axis { Axis, Position, is_in_range }
 import ./cell { Cell }
 import ./flags { Flags }
 import ./grid { Grid }
-import ./profile { Answers, Arc, Profile, invents_none, misses_none }
+import ./profile { Answers, Arc, Profile, Way, invents_none, misses_none }
 import ./rounding { Line }
 import ./surface { Query, lookups_along, value_at, values_along }
 
@@ -195,6 +195,11 @@ fn Solver.find_with_floor(
 
   exact = @find(grid, target, point)
   var found = @allow_for_rounding(grid, exact, target, point)
+  if grid.axes[@along].edge == :extend {
+    found = @add_level(grid, found, :down, target, point)
+    found = @add_level(grid, found, :up, target, point)
+  }
+
   proof if not grid.is_floor(target) {
     the_floor_changes_nothing(answers_of(found), grid, @along, point, target)
   }
@@ -346,7 +351,7 @@ fn Solver.with_ties(
 
   ties = try @line(grid).ties(@profile, value)
 
-  // Each finite end of the span is a knot inside the axis.
+  // Each end of the span is a knot inside the axis.
   proof inside_has_a_value(ties.lowest, grid, @along, point)
   proof inside_has_a_value(ties.highest, grid, @along, point)
   proof if match_surface(found, grid, @along, point, value) {
@@ -354,6 +359,31 @@ fn Solver.with_ties(
   }
 
   if found is some(answers) { @profile.with_knots(answers, ties) } else { ties }
+}
+
+// Adds the part of a level extension that has the wanted value to within rounding.
+fn Solver.add_level(
+  edit self,
+  grid: Grid,
+  found: Solution,
+  way: Way,
+  wanted: F64,
+  point: ProofOnly<List<F64>>,
+) -> Solution {
+  proved require @is_at(grid, point), grid.axes[@along].edge == :extend
+  proved require is_sound(found, grid, @along, point, wanted)
+  claim @is_at(grid, point) and @along == old @along and identical(@profile, old @profile)
+  claim is_sound(result, grid, @along, point, wanted)
+
+  start = @line(grid).level_from(@profile, way, wanted) else return found
+  if @is_refused_at(grid, start, point) { return found }
+
+  var lowest = min(start, way.infinity), highest = max(start, way.infinity)
+  if not flags.has(found.flags, flags.unreachable) {
+    (lowest, highest) = (min(lowest, found.lowest), max(highest, found.highest))
+  }
+
+  solution_of(Answers { lowest, highest, are_several: true }, grid.axes[@along], 0)
 }
 
 // Extends the curve past each end, unless it would cross the wanted value so far out that a lookup

@@ -54,7 +54,7 @@ pub fn Places.find(edit self, line: Line, curve: Profile, wanted: F64, span: Ans
   @all.clear()
   some(answers) = span else return
 
-  take_sides(edit @sides, line, curve, wanted, answers)
+  take_sides(edit @sides, line, curve, wanted)
   var before = Side.neither, from = -1
   for knot, x in curve.xs {
     invariant are_in_order(@all)
@@ -129,15 +129,12 @@ fn Places.join_floored(edit self, span: Answers) {
 
 // Works out which side each knot is on. One that's tied with the value is on neither, and so stands
 // for any crossing beside it.
-fn take_sides(edit sides: List<Side>, line: Line, curve: Profile, wanted: F64, span: Answers) {
+fn take_sides(edit sides: List<Side>, line: Line, curve: Profile, wanted: F64) {
   points = line.grid.axes[line.along].points
 
-  // An extension may be level to within rounding, though its knot's value is infinite. One that's
-  // floored has no end either, but may start well above the floor.
-  is_floor = line.grid.is_floor(wanted)
-  is_level_below = span.lowest == -F64.infinity() and not (is_floor and curve.values[0] < wanted)
-  is_level_above = span.highest == F64.infinity()
-    and not (is_floor and curve.values[curve.values.size - 1] < wanted)
+  // An extension may be level to within rounding, though its knot's value is infinite.
+  is_level_below = line.level_from(curve, :down, wanted) == points[0]
+  is_level_above = line.level_from(curve, :up, wanted) == points[points.size - 1]
 
   sides.clear()
   for knot, x in curve.xs {
@@ -151,7 +148,7 @@ fn take_sides(edit sides: List<Side>, line: Line, curve: Profile, wanted: F64, s
   // rounding alone doesn't split a floored stretch in two.
   for knot in 1..sides.size - 1 {
     own = side_of(curve.values[knot], wanted)
-    if is_floor and own == :above { continue }
+    if line.grid.is_floor(wanted) and own == :above { continue }
     if sides[knot - 1] == opposite(own) and sides[knot + 1] == opposite(own) { sides[knot] = own }
   }
 }

@@ -50,6 +50,12 @@ spec fn Piece.can_join(self, from: F64, to: F64) -> Bool {
 
 pub data Answers { lowest: F64, highest: F64, are_several: Bool }
 
+// Which way an extension goes from the axis.
+pub table Way | infinity: F64 {
+  down        | -F64.infinity()
+  up          | F64.infinity()
+}
+
 // Says that the curve has these ends, and so hasn't been extended.
 pub spec fn Profile.runs_between(self, low: F64, high: F64) -> Bool {
   @xs[0] == low
@@ -183,6 +189,13 @@ pub fn Profile.extend_ends(edit self) {
   @xs.insert(0, -F64.infinity())
   @values.insert(0, below.limit())
   @add_knot(above, F64.infinity(), above.limit())
+}
+
+// Returns how much an extension's value changes with each cell width that it goes out.
+pub fn Profile.drift(self, way: Way) -> F64 {
+  piece = (if way == :down { @pieces.first() } else { @pieces.last() }) else return 0.0
+  (start, end) = piece.arc.ends()
+  if (piece.origin < piece.far) == (way == :down) { start - end } else { end - start }
 }
 
 // Returns where a piece crosses the wanted value, if it does so between its knots.

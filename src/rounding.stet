@@ -5,7 +5,7 @@
 
 import ./axis { Position }
 import ./grid { Grid }
-import ./profile { Answers, Profile }
+import ./profile { Answers, Profile, Way }
 
 // What a stored value adds to a margin, for its size. It covers the rounding of a decimal number to
 // a double, and of the arithmetic afterward.
@@ -42,27 +42,18 @@ pub fn Line.ties(self, curve: Profile, wanted: F64) -> Answers? {
 
   if are_exact { return none }
 
-  // If both of an end cell's grid points are tied, its extension is level too.
-  var lowest = tied[0], highest = tied[tied.size - 1]
-  along = @grid.axes[@along]
-  if along.edge == :extend {
-    (xs, last) = (along.points, along.points.size - 1)
-    if tied.has(xs[0]) and tied.has(xs[min(1, last)]) { lowest = -F64.infinity() }
-    if tied.has(xs[last]) and tied.has(xs[max(last - 1, 0)]) { highest = F64.infinity() }
-  }
-
+  (lowest, highest) = (tied[0], tied[tied.size - 1])
   are_several = lowest < highest
   Answers { lowest, highest: if are_several { highest } else { lowest }, are_several }
 }
 
-// Says that each end of a span is a knot that's near the wanted value, or ends a level extension.
+// Says that each end of a span is a knot that's near the wanted value.
 pub spec fn Line.spans(self, ties: Answers, curve: Profile, wanted: F64) -> Bool {
   Answers { lowest, highest, are_several } = ties
-  is_open = are_several and @grid.axes[@along].edge == :extend
   @just_misses(curve, wanted)
     and (if are_several { lowest < highest } else { identical(lowest, highest) })
-    and (@is_near_at(lowest, curve, wanted) or (is_open and lowest == -F64.infinity()))
-    and (@is_near_at(highest, curve, wanted) or (is_open and highest == F64.infinity()))
+    and @is_near_at(lowest, curve, wanted)
+    and @is_near_at(highest, curve, wanted)
 }
 
 pub spec fn Line.is_near_at(self, x: F64, curve: Profile, wanted: F64) -> Bool {
@@ -113,6 +104,34 @@ pub fn Line.is_tied_in(self, curve: Profile, piece: Size, value: F64, wanted: F6
   if value == wanted or start == end or not (start.is_finite() and end.is_finite()) { return true }
 
   (value - wanted).abs() <= max(@margin_at(start), @margin_at(end))
+}
+
+// Says that a blended extension's slope is only rounding. That goes by its own cell's, and no
+// other.
+pub fn Line.is_level_beyond(self, curve: Profile, way: Way) -> Bool {
+  (end, inner) = @end_cell(way)
+  drift = curve.drift(way).abs()
+  @grid.axes[@along].edge == :extend
+    and drift <= 1e-9 * @grid.largest
+    and not @is_grid_point(end)
+    and drift <= @margin_at(end) + @margin_at(inner)
+}
+
+// Returns where a blended, level extension starts to have the wanted value, if it does.
+pub fn Line.level_from(self, curve: Profile, way: Way, wanted: F64) -> F64? {
+  (end, _) = @end_cell(way)
+  is_tied = any knot in 0..curve.xs.size {
+    curve.xs[knot] == end and @counts_as(curve, knot, wanted)
+  }
+
+  if is_tied and @is_level_beyond(curve, way) { end } else { none }
+}
+
+// Returns the grid point at one end of the axis, and the one next to it.
+fn Line.end_cell(self, way: Way) -> (F64, F64) {
+  xs = @grid.axes[@along].points
+  last = xs.size - 1
+  if way == :down { (xs[0], xs[min(1, last)]) } else { (xs[last], xs[max(last - 1, 0)]) }
 }
 
 // Says that a level extension still has the wanted value at x, where a lookup gives this one. The

@@ -242,9 +242,9 @@ test "a sloping cell isn't level, though the next cell's rounding is more than i
     from_to(0.1, 0.25),
   ) == listed([at(0.25, rises)], elsewhere)
 
-  // An inverse takes that cell's extension for level, but a range isn't given a point on it.
+  // Nor is that cell's extension.
   sheet = two_rows(one, other, :extend)
-  expect solution_at(sheet, 0, [0.0, 0.5], 0.0).lowest == -far
+  expect solution_at(sheet, 0, [0.0, 0.5], 0.0).lowest == 0.0
   expect list_at(sheet, 0, [0.0, 0.5], 0.0, from_to(-5.0, -4.0)).flags
     == refused | unreachable | elsewhere
 }
