@@ -5,8 +5,8 @@ import /src/axis { Edge }
 import /src/flags { elsewhere, extended, refused, several, unreachable }
 import /src/grid { AxisSpec }
 import /src/inverse { Solution }
-import /src/listing { rises }
-import ./helpers { at, from_to, list_at, listed, solution_at, stretch }
+import /src/listing { falls, rises }
+import ./helpers { at, from_to, list_at, listed, solution_at, stretch, value_at }
 
 const far = F64.infinity()
 
@@ -65,4 +65,42 @@ test "huge values in one cell don't make the far extension level" {
   expect solved(sheet, 0, [0.0, 0.5], 0.0).lowest == 0.0
   expect list_at(sheet, 0, [0.0, 0.5], 0.0, from_to(-far, 0.5))
     == listed([at(0.0, rises)], elsewhere)
+}
+
+test "a very wide range has no answer on a level extension, whatever a lookup at its end gives" {
+  sheet = rows([0.0, 1.0], [0.0, 20.0, 30.0], [1.0, 2.0, 2.0, 1.0, -1.0, -1.0], y_edge: :extend)
+  end = each(1e9, 1e18, 1e30, 3.4028234663852886e38, 1e300)
+  expect list_at(sheet, 1, [0.5, 0.0], 0.0, from_to(-end, end)) == listed([at(26.0, falls)])
+  expect list_at(sheet, 1, [0.5, 0.0], 0.0, from_to(-end, 0.0))
+    == listed([], refused | unreachable | elsewhere)
+  expect solved(sheet, 1, [0.5, 0.0], 0.0) == only(26.0)
+}
+
+test "a level extension has no answer for its value as a float keeps it" {
+  (xs, ys) = ([0.0, 10.0, 20.0], [0.0, 20.0])
+  sheet = rows(xs, ys, [0.0, 0.1, 0.2, 0.0, 0.24, 0.14], :extend)
+  expect solved(sheet, 0, [0.0, 10.0], 0.17000000178813934).flags == refused | unreachable
+  found = solved(sheet, 0, [0.0, 10.0], 0.17)
+  expect found.lowest.is_near(10.0, 1e-14) and found == spanning(found.lowest, far, extended)
+
+  higher = rows(xs, ys, [0.0, 0.1, 0.2, 0.0, 0.34, 0.24], :extend)
+  inside = solved(higher, 0, [0.0, 10.0], 0.2199999988079071)
+  expect inside.flags == 0 and inside.lowest.is_near(9.99999995, 1e-8)
+}
+
+test "a range has no answer that only rounding far out on another axis gives" {
+  sheet = rows([0.0, 1.0], [0.0, 1.0], [0.1, 0.2, 0.2, 0.3], :extend)
+  (x, y) = (1e17, 0.7)
+  wanted = value_at(sheet, [x, y])
+  expect solved(sheet, 1, [x, y], wanted).flags == refused | unreachable | extended
+  expect list_at(sheet, 1, [x, y], wanted, from_to(y, y))
+    == listed([], refused | unreachable | extended)
+}
+
+test "a range doesn't draw an answer across a level cell" {
+  sheet = rows([0.0, 2.0], [0.0, 2.0], [1.475, 1.375, 1.175, 1.475], :extend)
+  wanted = 1.4000000000000017
+  expect solved(sheet, 0, [0.0, 0.5], wanted) == spanning(-far, 0.0, extended)
+  expect list_at(sheet, 0, [0.0, 0.5], wanted, from_to(0.5, 4.0))
+    == listed([], refused | unreachable | elsewhere)
 }
