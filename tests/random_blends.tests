@@ -8,7 +8,7 @@ import /src/flags { several }
 import /src/grid { AxisSpec }
 import /src/inverse { Solution }
 import /src/places { Interval }
-import ./helpers { Listed, from_to, list_at, solution_at, unlimited }
+import ./helpers { Listed, from_to, list_at, solution_at, unlimited, value_along }
 
 // At `y`, the rows blend to `hundredths` at each of `xs`. Either axis may come first.
 data Blend {
@@ -52,6 +52,19 @@ fn Blend.sheet(self) -> Table {
 }
 
 fn Blend.level(self, i: Size) -> F64 { F64(@hundredths[i]) / 100.0 }
+
+fn Blend.value(self, x: F64) -> F64 { value_along(@sheet(), @along, [@y, @y], x) }
+
+// Returns a coordinate that's in one of the cells, or up to this many cell widths outside.
+fn Blend.some_x(self, edit rng: Rng, cells: F64) -> F64 {
+  (xs, last) = (@xs[..], @xs.size - 1)
+  out = cells.pow(min(1.1 * rng.float(), 1.0))
+  match rng.below(3) {
+    0 => xs[0] - out * (xs[1] - xs[0])
+    1 => xs[last] + out * (xs[last] - xs[last - 1])
+    else => xs[0] + F64(rng.below(17)) / 16.0 * (xs[last] - xs[0])
+  }
+}
 
 fn Blend.solve(self, wanted: F64) -> Solution { solution_at(@sheet(), @along, [@y, @y], wanted) }
 
@@ -97,5 +110,46 @@ test "huge values that cancel at one end change no answer beyond the other" (see
     (found, plain) = (spoiled.solve(wanted), blend.solve(wanted))
     expect [found.lowest, found.highest].filter(x => beyond.has(x))
       == [plain.lowest, plain.highest].filter(x => beyond.has(x))
+  }
+}
+
+test "an extension that's level on paper has no answer for any other value" (seed: u64) {
+  var rng = random.new(seed)
+  for _ in 0..20 {
+    blend = random_blend(edit rng, :extend)
+    (xs, last) = (blend.xs, blend.xs.size - 1)
+    end = [1e9, 1e18, 1e30, 1e300, F64.infinity()][rng.below(5)]
+    (outer, inner, range) = if rng.below(2) == 0 {
+      (0, 1, from_to(-end, xs[0]))
+    } else {
+      (last, last - 1, from_to(xs[last], end))
+    }
+
+    if blend.hundredths[outer] != blend.hundredths[inner] { continue }
+
+    offset = F64(10.0).powi(-rng.below(9)).copysign(rng.float() - 0.5)
+    for wanted in [blend.level(outer) + offset, blend.value(range.low), blend.value(range.high)] {
+      if (wanted - blend.level(outer)).abs() >= 5e-9 {
+        expect blend.list(wanted, range).answers.is_empty()
+      }
+    }
+  }
+}
+
+test "each of a range's answers is one that an unlimited range has" (seed: u64) {
+  var rng = random.new(seed)
+  for _ in 0..40 {
+    blend = random_blend(edit rng, :extend)
+    cells = [30.0, 1e30][rng.below(2)]
+    (a, b) = (blend.some_x(edit rng, cells), blend.some_x(edit rng, cells))
+    wanted = blend.value([a, blend.some_x(edit rng, cells)][rng.below(2)])
+    whole = blend.list(wanted).answers
+    found = blend.list(wanted, from_to(min(a, b), max(a, b))).answers
+    expect found.size <= whole.size
+    for answer in found {
+      // An answer may be moved to the range's end, by a lookup's rounding.
+      slack = 1e-9 * (1.0 + answer.first.abs())
+      expect whole.any(one => one.first - slack <= answer.first and answer.last <= one.last + slack)
+    }
   }
 }

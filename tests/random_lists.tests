@@ -241,6 +241,22 @@ test "lookups at a range's ends that give the value, or are on either side of it
   })
 }
 
+test "a range has no more answers than an unlimited one" (seed: u64, numbers: Numbers) {
+  try_many(seed, numbers, (trial, other, range) => {
+    for wanted in [trial.value(range.low), trial.value(range.high), other] {
+      (found, whole) = (trial.list(wanted, range), trial.list(wanted, unlimited))
+
+      // A list that's refused for going out of range doesn't say what answers there are.
+      if flags.has(found.flags, unreachable) or (whole.flags & (refused | unreachable)) == refused {
+        continue
+      }
+
+      expect found.answers.size
+        <= if flags.has(whole.flags, unreachable) { 0 } else { whole.answers.size }
+    }
+  })
+}
+
 // An answer that's missed or counted twice would break the alternation, or the samples' sides.
 test "between its answers, the curve is on the side that their shapes say" (
   seed: u64,
