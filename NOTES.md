@@ -17,6 +17,7 @@ None.
 9. With an unlimited range and enough room, a list starts and ends at the inverse's lowest and highest answers, and has its flags.
 10. No lookup ever gives a value below its table's floor.
 11. Whenever the floor changes a value, the point is flagged as floored.
+12. A range never has an answer that an unlimited range lacks.
 
 ## Other rules
 
@@ -37,7 +38,7 @@ None.
 - An answer gives the wanted value as nearly as doubles allow (rule 6). It may miss by the change from one double to the next along the axis, and by a lookup's own rounding, which goes by the size of the cell's corners and of the other axes' coordinates, and grows along an extension. That isn't flagged. An infinite coordinate isn't one to look up. It only says that an extended level stretch has no end.
 - At a grid point, a value is the wanted one only if they're equal. A value that's blended from several rows also counts if it misses by no more than its rounding, which is about 1e-15 of the values that it's blended from, and more on an extension. It includes the rounding of the other axes' coordinates, which is what moving each by about 1e-15 of its size would change, up to a billionth of its cell. So where rows that slope opposite ways cancel, the curve is level and has several answers.
 - A level stretch at the wanted value is flagged as several, and `lowest` and `highest` include its ends. If it's extended, that end is infinite. The level values beyond an axis that clamps aren't answers.
-- A blended extension is level if its cell's two ends differ by no more than their own rounding. The next cell's doesn't count, however large its values are.
+- A blended extension is level if its cell's two ends differ by no more than their own rounding. The next cell's doesn't count, however large its values are. It has no answer for any other value, whatever a lookup gives far out.
 - Just short of a peak there are several answers, even if `lowest` and `highest` round to the same double.
 - An answer on an extension is always outside the axis, if only by one double.
 - An inverse lookup is refused if another axis is extended so far that any part of the curve is out of range, or that a lookup at an answer would be refused.
@@ -49,8 +50,8 @@ None.
 - A level stretch is one answer however many cells it spans, and is cut to the range. It's `several` only if its coordinates still differ.
 - A blended cell is part of a level stretch only if its own rounding covers the miss at both of its ends. The next cell's doesn't count, however large its values are.
 - An answer's shape goes by the curve on both sides, whatever the range. At the end of an axis that doesn't extend, the one side decides between rises, falls and level. An axis with one point is level.
-- A range includes its ends. If a lookup at an end gives the wanted value, an answer is at that end, and it isn't also `elsewhere`, unless it's a level stretch that goes on.
-- An answer that rounds to just outside the range is also moved to its end if a lookup there hasn't yet passed the wanted value, or is blended and misses it only by rounding.
+- A range includes its ends. If a lookup at an end gives the wanted value, an answer is at that end, and it isn't also `elsewhere`, unless it's a level stretch that goes on. Outside the table, that takes a curve which has such an answer (rule 12).
+- An answer that rounds to just outside the range is also moved to its end if a lookup there hasn't yet passed the wanted value, or is blended, on a cell that isn't level, and misses it only by rounding.
 - A range with a NaN, or with its ends out of order, refuses its point. One that reaches past the axis takes in any extension, and isn't flagged for that.
 - A range that's wholly outside is refused if the axis refuses. If it clamps, the range is moved to that end and flagged as clamped, and `elsewhere` goes by the moved range. If it extends, a range with both ends at the same infinity has no answer.
 - With no answer in its range, a point is unreachable. An axis that clamps lists the places in the range where the curve comes nearest, and any other refuses the point. Either way, `elsewhere` is about the wanted value, and not the nearest one.

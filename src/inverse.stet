@@ -386,8 +386,7 @@ fn Solver.add_level(
   solution_of(Answers { lowest, highest, are_several: true }, grid.axes[@along], 0)
 }
 
-// Extends the curve past each end, unless it would cross the wanted value so far out that a lookup
-// doesn't give that value.
+// Extends the curve past each end, unless that would make up a crossing of the wanted value.
 fn Solver.extend_ends(edit self, grid: Grid, wanted: F64, point: ProofOnly<List<F64>>) {
   proved require @is_at(grid, point), runs_along(@profile, grid.axes[@along])
   proved require grid.axes[@along].edge == :extend, is_in_range(wanted)
@@ -397,21 +396,23 @@ fn Solver.extend_ends(edit self, grid: Grid, wanted: F64, point: ProofOnly<List<
   claim extends_soundly(@profile, grid, @along, point, wanted)
 
   @profile.extend_ends()
-  if @profile.crossing(0, wanted) is some(x) and @is_too_far(grid, x, wanted, point) {
+  if @profile.crossing(0, wanted) is some(x) and @is_made_up(grid, x, :down, wanted, point) {
     @profile.drop_first()
   }
 
   last = @profile.xs.size - 2
-  if @profile.crossing(last, wanted) is some(x) and @is_too_far(grid, x, wanted, point) {
+  if @profile.crossing(last, wanted) is some(x) and @is_made_up(grid, x, :up, wanted, point) {
     @profile.drop_last()
   }
 }
 
-// Says whether a lookup at x would be refused, or spoiled by rounding.
-fn Solver.is_too_far(
+// Says whether an extension only crosses the wanted value at x because rounding has tilted it, or x
+// is so far out that a lookup there would be refused, or spoiled by rounding.
+fn Solver.is_made_up(
   edit self,
   grid: Grid,
   x: F64,
+  way: Way,
   wanted: F64,
   point: ProofOnly<List<F64>>,
 ) -> Bool {
@@ -419,7 +420,9 @@ fn Solver.is_too_far(
   claim @is_at(grid, point) and @along == old @along and identical(@profile, old @profile)
   claim result or has_value_at(x, grid, @along, point)
 
-  @is_refused_at(grid, x, point) or @line(grid).is_lost_at(x, wanted)
+  @line(grid).is_level_beyond(@profile, way)
+    or @is_refused_at(grid, x, point)
+    or @line(grid).is_lost_at(x, wanted)
 }
 
 // Says whether a lookup would be refused at x, with the other coordinates where they are.

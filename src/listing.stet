@@ -148,9 +148,9 @@ fn Lister.search(edit self, asked: Question, range: Interval) -> Flags {
     @found.is_empty() or flags.has(result, flags.unreachable)
   }
 
-  ends = [
-    End { x: range.low, value: @probe.value_at(asked, range.low), is_low: true },
-    End { x: range.high, value: @probe.value_at(asked, range.high), is_low: false },
+  var ends = [
+    @probe.end_at(asked, range.low, is_low: true),
+    @probe.end_at(asked, range.high, is_low: false),
   ]
 
   is_elsewhere = @collect(asked, range, ends) else return 0
@@ -159,6 +159,8 @@ fn Lister.search(edit self, asked: Question, range: Interval) -> Flags {
 
   if asked.own_axis().edge == :clamp
       and nearest_value(@solver.profile, asked, range, ends) is some(nearest) {
+    // The nearest value may be one that only a lookup gives, and still needs its place.
+    (ends[0].is_trusted, ends[1].is_trusted) = (true, true)
     _ = @collect(Question { ..asked, wanted: nearest }, range, ends)
     if not @found.is_empty() { raised |= flags.clamped }
   }
@@ -177,7 +179,9 @@ fn Lister.collect(edit self, asked: Question, range: Interval, ends: [End; 2]) -
 
   claim if result is some(is_elsewhere) {
     (asked.wanted.is_nan() or shows_all(@found, is_elsewhere, asked)) and every end in ends {
-      if end.value == asked.wanted and asked.own_axis().covers(end.x) { not @found.is_empty() }
+      if end.is_trusted and end.value == asked.wanted and asked.own_axis().covers(end.x) {
+        not @found.is_empty()
+      }
     }
   } else {
     @found.is_empty() and (asked.wanted.is_nan() or is_extensible(asked))

@@ -80,7 +80,8 @@ pub spec fn is_flagged_rightly(
 }
 
 // The harms: C is never told that there's one answer or none where lookups at the grid points show
-// more, and never told that a range has none where a lookup at its end, inside the axis, shows one.
+// more, and never told that a range has none where a lookup at its end, inside the axis and within
+// reach on the others, shows one.
 pub spec fn hides_nothing(tally: Tally, asked: Question, range: Interval) -> Bool {
   if must_refuse(asked, range) or not asked.is_sound() { return true }
 
@@ -141,7 +142,7 @@ spec fn is_met_twice(asked: Question) -> Bool {
 spec fn is_answered_at(asked: Question, x: F64) -> Bool {
   require asked.is_sound()
 
-  asked.own_axis().covers(x) and asked.value_at(x) == asked.wanted
+  asked.own_axis().covers(x) and asked.value_at(x) == asked.wanted and asked.is_within_reach()
 }
 
 spec fn misses_axis(range: Interval, along: Axis) -> Bool {

@@ -16,8 +16,9 @@ pub type Side = below | neither | above
 // comes toward the place and then goes away.
 pub data Place { first: F64, last: F64, before: Side, after: Side, around: Interval }
 
-// One end of a range, and the value that a lookup gives there.
-pub data End { x: F64, value: F64, is_low: Bool }
+// One end of a range, and the value that a lookup gives there. A lookup that's trusted has a place
+// at its value, whether or not the curve shows one.
+pub data End { x: F64, value: F64, is_low: Bool, is_trusted: Bool }
 
 // Scratch space, which is made once for a batch.
 pub type Places { pub readonly all: List<Place> = [], sides: List<Side> = [] }
@@ -215,11 +216,11 @@ pub fn Places.settle_ends(
   proved require every end in ends { range.has(end.x) }
   claim @all.size >= old @all.size and (are_several(@all) or not are_several(old @all))
   claim if old @all.size == 0 {
-    @all.is_empty() or any end in ends { end.value == wanted }
+    @all.is_empty() or any end in ends { end.is_trusted and end.value == wanted }
   }
 
   claim every end in ends {
-    if end.value == wanted { is_held(@all, end.x, range) }
+    if end.is_trusted and end.value == wanted { is_held(@all, end.x, range) }
   }
 
   for end in ends {
@@ -239,12 +240,17 @@ fn Places.settle_end(
 ) {
   proved require range.has(end.x)
   claim @all.size >= old @all.size and (are_several(@all) or not are_several(old @all))
-  claim if end.value == wanted { is_held(@all, end.x, range) } else { @all.size == old @all.size }
+  claim if end.is_trusted and end.value == wanted {
+    is_held(@all, end.x, range)
+  } else {
+    @all.size == old @all.size
+  }
+
   claim every other: F64 {
     if is_held(old @all, other, range) { is_held(@all, other, range) }
   }
 
-  End { x, value, is_low } = end
+  End { x, value, is_low, is_trusted } = end
   next = @all.find_where(place => place.last >= x) else @all.size
   if next < @all.size and @all[next].first <= x { return }
 
@@ -254,7 +260,7 @@ fn Places.settle_end(
   if value == wanted {
     if (inner else outer) is some(i) {
       @all[i].move_to(x)
-    } else {
+    } else if is_trusted {
       @all.insert(next, place_at(x, curve))
     }
 
@@ -266,7 +272,7 @@ fn Places.settle_end(
   // By the lookup, the curve may still be at the value, or may not have come to it yet.
   some(i) = outer else return
   facing = if i < next { @all[i].after } else { @all[i].before }
-  if side_of(value, wanted) == opposite(facing) or line.ties_at(x, value, wanted) {
+  if side_of(value, wanted) == opposite(facing) or line.ties_at(curve, x, value, wanted) {
     @all[i].move_to(x)
   }
 }
@@ -276,8 +282,8 @@ fn place_at(x: F64, curve: Profile) -> Place {
   next = curve.xs.count(knot_x => knot_x <= x)
   around = between_knots(curve, next - 1, next)
 
-  // An extension that was dropped goes the same way as the piece that it starts from.
-  to = min(max(next, 1), curve.xs.size - 1)
+  // The last knot goes the same way as the piece before it.
+  to = min(next, curve.xs.size - 1)
   before = side_of(curve.values[max(to - 1, 0)], curve.values[to])
   Place { first: x, last: x, before, after: opposite(before), around }
 }

@@ -4,8 +4,8 @@ import ./axis { Axis }
 import ./grid { Grid }
 import ./inverse
 import ./lookup { Reader }
-import ./places { Interval, Place }
-import ./rounding { Line }
+import ./places { End, Interval, Place }
+import ./rounding { Line, reach_cells }
 import ./surface
 
 // One point of a batch.
@@ -20,6 +20,13 @@ pub spec fn Question.is_sound(self) -> Bool {
 // Says that no other axis refuses the point.
 pub spec fn Question.is_open(self) -> Bool {
   @is_sound() and not inverse.another_refuses(@grid.axes, @along, @point)
+}
+
+// Says that no other axis is extended by more than 1,000 cell widths.
+pub spec fn Question.is_within_reach(self) -> Bool {
+  @is_sound() and every k in 0..@point.size {
+    k == @along or not @grid.axes[k].locate(@point[k]).fraction < -1000.0
+  }
 }
 
 // Says that a lookup at x isn't refused. An infinite x isn't one to look up.
@@ -40,7 +47,7 @@ pub type Probe { reader: Reader, point: List<F64> }
 pub fn Probe.new(grid: Grid) -> Probe { Probe { reader: Reader.new(grid), point: [] } }
 
 // Returns what a lookup gives at x, with the other coordinates where they are.
-pub fn Probe.value_at(edit self, asked: Question, x: F64) -> F64 {
+fn Probe.value_at(edit self, asked: Question, x: F64) -> F64 {
   proved require asked.is_open()
   claim result.is_nan() == (asked.own_axis().must_refuse(x) or asked.value_at(x).is_nan())
   claim result.is_nan() or result == asked.value_at(x)
@@ -51,6 +58,21 @@ pub fn Probe.value_at(edit self, asked: Question, x: F64) -> F64 {
 
   var no_slopes = List<F64>()
   @reader.read(asked.grid, @point, edit no_slopes).value
+}
+
+// Looks up one end of a range. Rounding can take a lookup to a value that the curve doesn't have,
+// on the solved axis's extension or far out on another's, so it isn't trusted there.
+pub fn Probe.end_at(edit self, asked: Question, x: F64, is_low: Bool) -> End {
+  proved require asked.is_open()
+
+  var is_trusted = asked.own_axis().covers(x)
+  for k, other in asked.grid.axes {
+    if k != asked.along and other.locate(asked.point[k]).fraction < -reach_cells {
+      is_trusted = false
+    }
+  }
+
+  End { x, value: @value_at(asked, x), is_low, is_trusted }
 }
 
 pub fn Probe.is_refused_at(edit self, asked: Question, x: F64) -> Bool {

@@ -20,6 +20,9 @@ const most_widths = 1e6
 const sure_cells = 1e8
 const sure_share = 2e-7
 
+// A value that a lookup gives can be solved for, up to this many cell widths outside each axis.
+pub const reach_cells = 1000.0
+
 // A line through a grid, along one axis and at a position on each of the others.
 pub data Line { grid: read Grid, along: Size, positions: [Position] }
 
@@ -146,13 +149,24 @@ pub fn Line.stays_level_at(self, x: F64, value: F64, wanted: F64) -> Bool {
 }
 
 // Says that a lookup's value at x is blended from several rows, and is the wanted one but for that.
-// A lookup that gives the floor may be nowhere near a crossing.
-pub fn Line.ties_at(self, x: F64, value: F64, wanted: F64) -> Bool {
+// A lookup that gives the floor, or is on a level piece, may be nowhere near a crossing.
+pub fn Line.ties_at(self, curve: Profile, x: F64, value: F64, wanted: F64) -> Bool {
   miss = (value - wanted).abs()
   miss <= 1e-9 * @grid.largest
     and not @grid.is_floor(value)
     and not @is_grid_point(@grid.axes[@along].points[0])
     and miss <= @margin_at(x)
+    and not @is_level_at(curve, x)
+}
+
+// Says that x is on a piece inside the axis whose slope is only rounding.
+fn Line.is_level_at(self, curve: Profile, x: F64) -> Bool {
+  along = @grid.axes[@along]
+  if not along.points[0] <= x < along.points[along.points.size - 1] { return false }
+
+  next = curve.xs.count(knot_x => knot_x <= x)
+  (curve.values[next] - curve.values[next - 1]).abs()
+    <= @margin_at(curve.xs[next - 1]) + @margin_at(curve.xs[next])
 }
 
 // Says that a lookup at x was refused, or is so far out that rounding has taken it off the wanted
@@ -162,7 +176,7 @@ pub fn Line.is_spoiled_at(self, x: F64, value: F64, wanted: F64) -> Bool {
 }
 
 // Says that x is so far out on the extension of a blended cell that rounding hides whether it has
-// the wanted value. That's where a level cell seems to reach any value, if its ends round apart.
+// the wanted value.
 pub fn Line.is_lost_at(self, x: F64, wanted: F64) -> Bool {
   along = @grid.axes[@along]
   Position { anchor, fraction, .. } = along.locate(x)

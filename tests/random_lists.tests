@@ -115,6 +115,23 @@ fn Trial.takes(self, x: F64) -> Bool {
   (axis.edge == :extend or axis.low() <= x <= axis.high()) and not @value(x).is_nan()
 }
 
+// Says that a value which a lookup gives at x has to be found again. That's so up to 1,000 cell
+// widths outside each axis, and along a grid line until the answer could overflow.
+fn Trial.is_sure_at(self, x: F64) -> Bool {
+  var is_blended = false, is_far = false
+  for k, axis in @plain.axes {
+    (xs, at) = (axis.points[..], if k == @along { x } else { @point[k] })
+    if k != @along and not xs.has(at) { is_blended = true }
+    if axis.edge == :extend and xs.size > 1 {
+      below = (axis.low() - at) / (xs[1] - axis.low())
+      above = (at - axis.high()) / (axis.high() - xs[xs.size - 2])
+      if max(below, above) > 1000.0 { is_far = true }
+    }
+  }
+
+  not (is_far and (is_blended or x.abs() > 1e308))
+}
+
 fn Trial.gives(self, x: F64, wanted: F64) -> Bool {
   value = @value(x)
   if @numbers != :extreme { return value.is_near(wanted, 1e-6) }
@@ -225,6 +242,8 @@ test "lookups at a range's ends that give the value, or are on either side of it
     (at_low, at_high) = (trial.value(range.low), trial.value(range.high))
     for wanted in [at_low, at_high, other] {
       if trial.is_hopeless(wanted) { continue }
+      if wanted == at_low and not trial.is_sure_at(range.low) { continue }
+      if wanted == at_high and not trial.is_sure_at(range.high) { continue }
 
       Listed { answers, flags: raised } = trial.list(wanted, range)
       if wanted == at_low or wanted == at_high {

@@ -167,14 +167,14 @@ test "a range of just a blended peak has one answer, though the peak rounds past
     == listed([at(1.0, rises)], elsewhere)
 }
 
-test "an end has an answer where only a lookup's rounding gives the value" {
+test "a far end has no answer where only a lookup's rounding gives the value" {
   // Halfway between the rows, an inverse takes the tilt of this extension for rounding.
   sheet = two_rows([1.4, 1.2], [0.2, 0.4], :extend)
   end = each(1e12, -1e12)
   wanted = value_at(sheet, [end, 0.5])
   expect solution_at(sheet, 0, [0.0, 0.5], wanted).flags == refused | unreachable
   expect list_at(sheet, 0, [0.0, 0.5], wanted, from_to(end, end))
-    == listed([at(end, rises, extended)], extended)
+    == listed([], refused | unreachable)
 }
 
 test "a level extension is cut to a far-off end, if a lookup there gives its value" {
