@@ -6,7 +6,7 @@ import /src/flags { elsewhere, extended, refused, several, unreachable }
 import /src/grid { AxisSpec }
 import /src/inverse { Solution }
 import /src/listing { falls, rises }
-import ./helpers { at, from_to, list_at, listed, solution_at, stretch, value_at }
+import ./helpers { at, from_to, list_at, listed, solution_at, stretch, value_at, reading_at }
 
 const far = F64.infinity()
 
@@ -103,4 +103,75 @@ test "a range doesn't draw an answer across a level cell" {
   expect solved(sheet, 0, [0.0, 0.5], wanted) == spanning(-far, 0.0, extended)
   expect list_at(sheet, 0, [0.0, 0.5], wanted, from_to(0.5, 4.0))
     == listed([], refused | unreachable | elsewhere)
+}
+
+test "a value that a lookup gave on a level extension has a level answer there" {
+  drifting = rows([0.0, 1.0], [0.0, 1.0], [1.4, 1.2, 0.2, 0.4], :extend)
+  scattered = rows([0.0, 1.0], [0.0, 1.0], [0.1, 0.2, 0.2, 0.1], y_edge: :extend)
+  expect value_at(drifting, [15.0, 0.5]) == 0.8000000000000016
+  expect value_at(scattered, [0.5, 21.0]) == 0.15000000000000036
+
+  x = each(15.0, 21.0, 1001.0, -1000.0)
+  expect_level_at(drifting, 0, [x, 0.5])
+  expect_level_at(scattered, 1, [0.5, x])
+}
+
+fn expect_level_at(sheet: Table, along: Size, point: [F64]) {
+  wanted = value_at(sheet, point)
+  expect solved(sheet, along, point, wanted).flags == several | extended
+  expect list_at(sheet, along, point, wanted).answers
+    .any(answer => answer.first <= point[along] <= answer.last and answer.shape == listing.level)
+}
+
+test "an extension of level rows has no value but its own, however near" {
+  sheet = rows([0.0, 1.0], [0.0, 1.0], [0.1, 0.2, 0.1, 0.2], y_edge: :extend)
+  expect solved(sheet, 1, [0.5, 0.0], 0.15 + each(1e-14, -1e-14)).flags == refused | unreachable
+}
+
+test "a floor doesn't hide a value that rounds to just above it" {
+  (xs, ys, values, floor, point, wanted) = each(
+    ([20.0, 30.0], [0.0, 10.0], [8.0, 18.0, 3.2, 7.2], 0.0, [12.0, 3.0], 8.881784197001252e-16),
+    ([2.0, 6.0], [1.0, 4.0], [0.5, 0.5, 0.8, 1.1], 0.5, [-2.0, 3.25], 0.5000000000000001),
+  )
+
+  x = AxisSpec { points: xs, stride: 1, edge: :extend }
+  sheet =
+    Table.new_with_floor([x, AxisSpec { points: ys, stride: 2, edge: :clamp }], values, 0, floor)
+  expect value_at(sheet, point) == wanted and reading_at(sheet, point).flags == extended
+  expect solved(sheet, 1, point, wanted) == spanning(ys[0], ys[1], extended)
+}
+
+fn expect_found_again(sheet: Table, along: Size, point: [F64]) {
+  found = solved(sheet, along, point, value_at(sheet, point))
+  expect not flags.has(found.flags, refused | unreachable)
+}
+
+test "a value that a lookup rounds to just past the axis's last one is found again" {
+  sheet = rows([0.0, 1.0], [0.0, 10.0], [0.7, -0.2, 0.0, 0.0])
+  expect value_at(sheet, [0.75, 9.999999999999998]) < 0.0
+  expect_found_again(sheet, 1, [0.75, 9.999999999999998])
+}
+
+test "a value that a smooth curve rounds to just past a peak or a trough is found again" {
+  x = AxisSpec { points: [-1.0, -1e-17, 1e-310], stride: 1, curve: :smooth }
+  y = AxisSpec { points: [0.0, 1e17], stride: 3 }
+  bulging = Table.new([x, y], [-1e-300, 1.0000000000000002, 9e299, 9e299, 0.0, 3.0], 0)
+  expect_found_again(bulging, 0, [-1.0000000000000004e-17, 5e16])
+
+  across = AxisSpec { points: [-1e17, 1e17], stride: 1 }
+  along = AxisSpec { points: [-1.0, -1e-17, 0.0, 3.0], stride: 2, curve: :smooth }
+  values = [-9e299, 1.0000000000000002, -1e-17, -1e-310, 5e-324, -1.0000000000000002, 1e-310, -1.0]
+  expect_found_again(Table.new([across, along], values, 0), 1, [-5e16, -9.891865816735294e-12])
+}
+
+test "a value that a lookup gave is found again with three other axes far out" {
+  specs = [1, 2, 4].map(stride => AxisSpec { points: [0.0, 1.0], stride, edge: :extend })
+  values = [0.7, 0.5, 0.4, 0.2, 0.5, 0.7, 0.4, 0.2, 0.8, 0.6, 0.5, 0.3, 0.6, 0.8, 0.5, 0.3]
+  sheet = Table.new(specs + [AxisSpec { points: [0.0, 1.0], stride: 8 }], values, 0)
+  expect_found_again(sheet, 3, [1000.0, 1000.0, 1000.0, 1e-9])
+}
+
+test "a value that a lookup gave is found again though it's too small for full precision" {
+  sheet = rows([0.0, 3.0], [-1.0, 1.0], [-1e-310, -5e-324, 0.0, -1e-310])
+  expect_found_again(sheet, 1, [1.5, 0.0])
 }
