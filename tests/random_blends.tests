@@ -4,7 +4,7 @@
 import random { Rng }
 import /aerotable { Table }
 import /src/axis { Edge }
-import /src/flags { several }
+import /src/flags { refused, several, unreachable }
 import /src/grid { AxisSpec }
 import /src/inverse { Solution }
 import /src/places { Interval }
@@ -150,6 +150,28 @@ test "each of a range's answers is one that an unlimited range has" (seed: u64) 
       // An answer may be moved to the range's end, by a lookup's rounding.
       slack = 1e-9 * (1.0 + answer.first.abs())
       expect whole.any(one => one.first - slack <= answer.first and answer.last <= one.last + slack)
+    }
+  }
+}
+
+test "a value that a lookup gives on a level extension has a level answer there" (seed: u64) {
+  var rng = random.new(seed)
+  for _ in 0..40 {
+    blend = random_blend(edit rng, :extend)
+    x = blend.some_x(edit rng, 1000.0)
+    wanted = blend.value(x)
+    expect not flags.has(blend.solve(wanted).flags, refused | unreachable)
+    expect blend.list(wanted, from_to(x, x)).answers.size > 0
+
+    // Lookups at the ends of each answer give the value too.
+    whole = blend.list(wanted).answers
+    for end in whole.flat_map(answer => [answer.first, answer.last]) {
+      if end.is_finite() { expect blend.value(end).is_near(wanted, 1e-9) }
+    }
+
+    cell = blend.xs.count(point => point <= x).clamp(1, blend.xs.size - 1)
+    if blend.hundredths[cell - 1] == blend.hundredths[cell] {
+      expect whole.any(answer => answer.first <= x <= answer.last and answer.first < answer.last)
     }
   }
 }

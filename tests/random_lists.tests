@@ -260,6 +260,34 @@ test "lookups at a range's ends that give the value, or are on either side of it
   })
 }
 
+test "a value that a lookup gives, up to 1,000 cell widths out, is never unreachable there" (
+  seed: u64,
+  is_round: Bool,
+) {
+  var rng = random.new(seed)
+  var trial = new_trial(edit rng, if is_round { :round } else { :ordinary })
+  for turn in 0..120 {
+    if turn == 60 { trial.add_floor(edit rng) }
+    trial.move_on(edit rng)
+    trial.point[trial.along] = trial.some_x(edit rng)
+    for k, axis in trial.plain.axes {
+      if axis.edge != :extend or axis.points.size == 1 or rng.below(2) == 0 { continue }
+
+      (xs, last) = (axis.points[..], axis.points.size - 1)
+      (end, inner) = [(xs[0], xs[1]), (xs[last], xs[last - 1])][rng.below(2)]
+      trial.point[k] = end + [1.0, 3.0, 1000.0, F64(rng.below(1000))][rng.below(4)] * (end - inner)
+    }
+
+    x = trial.point[trial.along]
+    if not trial.takes(x) { continue }
+
+    wanted = trial.value(x)
+    found = solution_at(trial.sheet, trial.along, trial.point, wanted)
+    expect not flags.has(found.flags, refused | unreachable)
+    expect not flags.has(trial.list(wanted, from_to(x, x)).flags, refused | unreachable)
+  }
+}
+
 test "a range has no more answers than an unlimited one" (seed: u64, numbers: Numbers) {
   try_many(seed, numbers, (trial, other, range) => {
     for wanted in [trial.value(range.low), trial.value(range.high), other] {
