@@ -1,6 +1,6 @@
 // Every place where a traced curve has one value, from lowest to highest.
 
-import ./profile { Answers, Profile }
+import ./profile { Answers, Profile, Way }
 import ./rounding { Line }
 
 // A range of coordinates. It includes its ends, which may be infinite.
@@ -81,8 +81,32 @@ pub fn Places.find(edit self, line: Line, curve: Profile, wanted: F64, span: Ans
     (before, from) = if far == :neither { (near, knot) } else { (far, knot + 1) }
   }
 
+  if far_stretch(line, curve, :down, wanted, answers) is some(place) { @insert(0, place) }
+  if far_stretch(line, curve, :up, wanted, answers) is some(place) { @insert(@all.size, place) }
   if line.grid.is_floor(wanted) { @join_floored(answers) }
   @agree_with(answers)
+}
+
+// Returns the part of a level extension that has the value, if that starts outside the axis. The
+// knots don't show it, and the extension has no other place.
+fn far_stretch(line: Line, curve: Profile, way: Way, wanted: F64, span: Answers) -> Place? {
+  if span.lowest != way.infinity and span.highest != way.infinity { return none }
+
+  start = try line.level_from(curve, way, wanted)
+  if line.grid.axes[line.along].covers(start) { return none }
+
+  side = side_of(curve.end_value(way), wanted)
+  (before, after) = if way == :down { (Side.neither, side) } else { (side, Side.neither) }
+  (first, last) = (min(start, way.infinity), max(start, way.infinity))
+  Place { first, last, before, after, around: Interval { low: first, high: last } }
+}
+
+fn Places.insert(edit self, at: Size, place: Place) {
+  require at <= @all.size, place.first <= place.last
+  require at == 0 or @all[at - 1].last <= place.first
+  require at == @all.size or place.last <= @all[at].first
+
+  @all.insert(at, place)
 }
 
 // Given the places where the curve meets the floor, makes a level stretch of each part that's below

@@ -191,6 +191,12 @@ pub fn Profile.extend_ends(edit self) {
   @add_knot(above, F64.infinity(), above.limit())
 }
 
+// Returns the value at an end of the axis, whether or not the curve is extended there.
+pub fn Profile.end_value(self, way: Way) -> F64 {
+  (outer, inward) = if way == :down { (0, 1) } else { (@xs.size - 1, -1) }
+  @values[if @xs[outer].is_finite() { outer } else { outer + inward }]
+}
+
 // Returns how much an extension's value changes with each cell width that it goes out.
 pub fn Profile.drift(self, way: Way) -> F64 {
   piece = (if way == :down { @pieces.first() } else { @pieces.last() }) else return 0.0

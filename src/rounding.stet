@@ -120,14 +120,53 @@ pub fn Line.is_level_beyond(self, curve: Profile, way: Way) -> Bool {
     and drift <= @margin_at(end) + @margin_at(inner)
 }
 
-// Returns where a blended, level extension starts to have the wanted value, if it does.
+// Returns where a blended, level extension starts to have the wanted value, if it does. That's the
+// axis's end if it's tied, or else the nearest that lookups within reach could round to the value.
 pub fn Line.level_from(self, curve: Profile, way: Way, wanted: F64) -> F64? {
-  (end, _) = @end_cell(way)
+  // Within reach, a level extension's lookups stray by at most three limits for each cell width.
+  limit = 1e-9 * @grid.largest
+  miss = wanted - curve.end_value(way)
+  if miss.abs() > 4.0 * reach_cells * limit or not @is_level_beyond(curve, way) { return none }
+
+  (end, inner) = @end_cell(way)
   is_tied = any knot in 0..curve.xs.size {
     curve.xs[knot] == end and @counts_as(curve, knot, wanted)
   }
 
-  if is_tied and @is_level_beyond(curve, way) { end } else { none }
+  if is_tied { return end }
+
+  // This is how much nearer lookups may come with each cell width. The little extra keeps the
+  // rounding here from starting the stretch just past one that gives the value.
+  toward = if miss > 0.0 { curve.drift(way) } else { -curve.drift(way) }
+  gain = (toward + min(@scatter(end, inner), 2.0 * limit)) * (1.0 + 1e-9)
+  cells = (miss.abs() - min(@margin_at(end), limit)) / gain
+  if not (gain > 0.0 and cells <= reach_cells) { return none }
+
+  x = end + cells * (end - inner)
+  if @grid.axes[@along].covers(x) { end.nextafter(way.infinity) } else { x }
+}
+
+// Returns how far lookups may stray from an extension's traced line, for each cell width out.
+fn Line.scatter(self, end: F64, inner: F64) -> F64 {
+  if not @blends_last() or @has_level_rows(end) { return 0.0 }
+  @values_margin(end) + @values_margin(inner)
+}
+
+// Says that a lookup follows each row along the line before it blends them, and so doesn't round as
+// the traced curve does. It takes the axes from last to first.
+fn Line.blends_last(self) -> Bool {
+  @positions[..@along].any(position => position.fraction != 0.0)
+}
+
+// Says that each row at x is level across its cell, and that there's no smooth blend, which would
+// depend on rows further off.
+fn Line.has_level_rows(self, x: F64) -> Bool {
+  if any k in 0..@grid.axes.size { @grid.axes[k].is_curved() and @position(k, x).fraction > 0.0 } {
+    return false
+  }
+
+  (values, across) = (@grid.values[..], @stride_across(@along, x))
+  @corners(x, held: @along).all(corner => values[corner.offset] == values[corner.offset + across])
 }
 
 // Returns the grid point at one end of the axis, and the one next to it.
