@@ -217,6 +217,9 @@ fn Solver.find_with_floor(
 fn Solver.target_for(self, grid: Grid, wanted: F64) -> F64 {
   if not grid.has_floor() or grid.axes[@along].edge != :clamp { return wanted }
 
+  // The curve may have a value that's just above the floor, though its knots round to the floor.
+  if wanted > grid.floor and @line(grid).ties(@profile, wanted) is not none { return wanted }
+
   nearest = @profile.nearest_value(wanted)
   if nearest <= grid.floor { grid.floor } else if wanted < grid.floor { nearest } else { wanted }
 }
