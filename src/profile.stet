@@ -204,6 +204,13 @@ pub fn Profile.drift(self, way: Way) -> F64 {
   if (piece.origin < piece.far) == (way == :down) { start - end } else { end - start }
 }
 
+// Returns how far the control values of the cell before a knot go on past the cell's end, or at
+// most 0 if they don't.
+pub fn Profile.bulge_before(self, knot: Size) -> F64 {
+  :curved(Cubic { start, near_start, near_end, end }) = @pieces[knot - 1].arc else return 0.0
+  if start < end { max(near_start, near_end) - end } else { end - min(near_start, near_end) }
+}
+
 // Returns where a piece crosses the wanted value, if it does so between its knots.
 pub fn Profile.crossing(self, piece: Size, wanted: F64) -> F64? {
   claim never panics

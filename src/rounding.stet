@@ -20,6 +20,10 @@ const most_widths = 1e6
 const sure_cells = 1e8
 const sure_share = 2e-7
 
+// A smooth row that flattens out rounds to its end a little early, by the cube root of its
+// rounding. In that time, another row changes by less than this share of its step across the cell.
+const flat_share = 1e-4
+
 // A value that a lookup gives can be solved for, up to this many cell widths outside each axis.
 pub const reach_cells = 1000.0
 
@@ -87,7 +91,8 @@ pub inline fn Line.may_tie(self, curve: Profile, knot: Size, wanted: F64) -> Boo
 }
 
 // Says whether a knot is within its own margin of the wanted value, or within that of a neighbor
-// which is tied as well. The values between the two are blended from the corners of both.
+// which is tied as well. The values between the two are blended from the corners of both. It's also
+// tied with any value that lookups could overshoot to.
 fn Line.is_tied(self, curve: Profile, knot: Size, wanted: F64) -> Bool {
   miss = (curve.values[knot] - wanted).abs()
   for other in max(knot - 1, 0)..min(knot + 2, curve.xs.size) {
@@ -97,7 +102,20 @@ fn Line.is_tied(self, curve: Profile, knot: Size, wanted: F64) -> Bool {
     }
   }
 
-  false
+  miss <= @overshoot_at(curve, knot)
+}
+
+// Returns how far lookups just below a knot may round past its value. They work from the other end
+// of the cell, and so have its rounding, but no curve ever goes beyond its own control values.
+fn Line.overshoot_at(self, curve: Profile, knot: Size) -> F64 {
+  (along, x) = (@grid.axes[@along], curve.xs[knot].nextafter(-F64.infinity()))
+  if not along.covers(x) { return 0.0 }
+
+  // Each row then stops at its own end, so only those that slope against the rest can overshoot.
+  (up, down) = @steps_across(@along, x)
+  against = if @blends_last() { min(up, down) } else { 0.0 }
+  by_rows = if along.is_curved() { against * (flat_share / unit) } else { against }
+  min(max(by_rows, curve.bulge_before(knot)), up + down)
 }
 
 // Says that a tied knot's value is also tied by the rounding in one of the pieces beside it. An
