@@ -67,7 +67,8 @@ pub fn Solver.solve(edit self, grid: Grid, point: [F64], wanted: F64) -> Solutio
 
 // Returns the line through the last point that was solved.
 pub inline fn Solver.line(self, grid: Grid) -> Line {
-  Line { grid, along: @along, positions: @positions }
+  limit = rounding.limit_for(grid, @along, @positions)
+  Line { grid, along: @along, positions: @positions, limit }
 }
 
 // Applies the edge policies of every axis but the one that's solved along.

@@ -95,6 +95,7 @@ spec fn match_values(
       invents_none(answers, own.points, values, wanted)
         or (another_blends(grid.axes, along, point)
           and owes_to_rounding(answers, own.points, values, wanted, grid))
+        or two_others_extend(grid.axes, along, point)
     } else {
       true
     }
@@ -117,9 +118,12 @@ spec fn owes_to_rounding(
     }
 }
 
-// Says that two values are within a billionth of the table's largest of each other.
+// Says that two values are within a billionth of the table's largest of each other. A value that's
+// too small for full precision counts as the smallest that isn't.
 spec fn is_close(a: F64, b: F64, grid: Grid) -> Bool {
-  any stored in grid.values { (a - b).abs() <= 1e-9 * stored.abs() }
+  any stored in grid.values {
+    (a - b).abs() <= 1e-9 * max(stored.abs(), 2.2250738585072014e-308)
+  }
 }
 
 spec fn is_inside(answers: Answers, along: Axis) -> Bool {
@@ -195,6 +199,12 @@ pub spec fn another_clamps(axes: [Axis], along: Size, point: [F64]) -> Bool {
 
 pub spec fn another_extends(axes: [Axis], along: Size, point: [F64]) -> Bool {
   any k in 0..min(axes.size, point.size) { k != along and axes[k].must_extend(point[k]) }
+}
+
+spec fn two_others_extend(axes: [Axis], along: Size, point: [F64]) -> Bool {
+  any j in 0..min(axes.size, point.size) {
+    j != along and axes[j].must_extend(point[j]) and another_extends(axes[..j], along, point)
+  }
 }
 
 pub spec fn another_refuses(axes: [Axis], along: Size, point: [F64]) -> Bool {

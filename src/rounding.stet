@@ -27,8 +27,37 @@ const flat_share = 1e-4
 // A value that a lookup gives can be solved for, up to this many cell widths outside each axis.
 pub const reach_cells = 1000.0
 
-// A line through a grid, along one axis and at a position on each of the others.
-pub data Line { grid: read Grid, along: Size, positions: [Position] }
+// The smallest double that has full precision. Smaller ones are rounded as coarsely as it is.
+pub const least_size = 2.2250738585072014e-308
+
+// A line through a grid, along one axis and at a position on each of the others. However large its
+// margins are, no miss of more than `limit` is taken for rounding inside the axis.
+pub data Line { grid: read Grid, along: Size, positions: [Position], limit: F64 }
+
+// Returns a line's limit. A billionth of the table's largest value covers the rounding on one other
+// axis's extension, as far as its reach. Two or more magnify each other's, and so need more.
+pub fn limit_for(grid: Grid, along: Size, positions: [Position]) -> F64 {
+  claim result == 1e-9 * max(grid.largest, least_size) or are_two_extended(positions, along)
+
+  var cells = 1.0
+  for k, position in positions {
+    invariant cells == 1.0 or any i in 0..k { i != along and positions[i].fraction < 0.0 }
+    invariant cells <= reach_cells or are_two_extended(positions, along)
+
+    if k != along and position.fraction < -1.0 { cells *= min(-position.fraction, reach_cells) }
+  }
+
+  limit = 1e-9 * max(grid.largest, least_size)
+  if cells <= reach_cells { limit } else { limit * (cells / reach_cells) }
+}
+
+pub spec fn are_two_extended(positions: [Position], along: Size) -> Bool {
+  any j in 0..positions.size {
+    any i in 0..j {
+      i != along and j != along and positions[i].fraction < 0.0 and positions[j].fraction < 0.0
+    }
+  }
+}
 
 // Returns the span of the knots that have the wanted value to within rounding, or none if rounding
 // makes no difference to which those are.
@@ -86,8 +115,7 @@ pub inline fn Line.counts_as(self, curve: Profile, knot: Size, wanted: F64) -> B
 // Says that a knot is inside the axis, and near enough to the wanted value to be worth a closer
 // look. That also limits the margin where another axis is extended very far.
 pub inline fn Line.may_tie(self, curve: Profile, knot: Size, wanted: F64) -> Bool {
-  (curve.values[knot] - wanted).abs() <= 1e-9 * @grid.largest
-    and @grid.axes[@along].covers(curve.xs[knot])
+  (curve.values[knot] - wanted).abs() <= @limit and @grid.axes[@along].covers(curve.xs[knot])
 }
 
 // Says whether a knot is within its own margin of the wanted value, or within that of a neighbor
@@ -133,7 +161,7 @@ pub fn Line.is_level_beyond(self, curve: Profile, way: Way) -> Bool {
   (end, inner) = @end_cell(way)
   drift = curve.drift(way).abs()
   @grid.axes[@along].edge == :extend
-    and drift <= 1e-9 * @grid.largest
+    and drift <= @limit
     and not @is_grid_point(end)
     and drift <= @margin_at(end) + @margin_at(inner)
 }
@@ -142,9 +170,8 @@ pub fn Line.is_level_beyond(self, curve: Profile, way: Way) -> Bool {
 // axis's end if it's tied, or else the nearest that lookups within reach could round to the value.
 pub fn Line.level_from(self, curve: Profile, way: Way, wanted: F64) -> F64? {
   // Within reach, a level extension's lookups stray by at most three limits for each cell width.
-  limit = 1e-9 * @grid.largest
   miss = wanted - curve.end_value(way)
-  if miss.abs() > 4.0 * reach_cells * limit or not @is_level_beyond(curve, way) { return none }
+  if miss.abs() > 4.0 * reach_cells * @limit or not @is_level_beyond(curve, way) { return none }
 
   (end, inner) = @end_cell(way)
   is_tied = any knot in 0..curve.xs.size {
@@ -156,8 +183,8 @@ pub fn Line.level_from(self, curve: Profile, way: Way, wanted: F64) -> F64? {
   // This is how much nearer lookups may come with each cell width. The little extra keeps the
   // rounding here from starting the stretch just past one that gives the value.
   toward = if miss > 0.0 { curve.drift(way) } else { -curve.drift(way) }
-  gain = (toward + min(@scatter(end, inner), 2.0 * limit)) * (1.0 + 1e-9)
-  cells = (miss.abs() - min(@margin_at(end), limit)) / gain
+  gain = (toward + min(@scatter(end, inner), 2.0 * @limit)) * (1.0 + 1e-9)
+  cells = (miss.abs() - min(@margin_at(end), @limit)) / gain
   if not (gain > 0.0 and cells <= reach_cells) { return none }
 
   x = end + cells * (end - inner)
@@ -209,7 +236,7 @@ pub fn Line.stays_level_at(self, x: F64, value: F64, wanted: F64) -> Bool {
 // A lookup that gives the floor, or is on a level piece, may be nowhere near a crossing.
 pub fn Line.ties_at(self, curve: Profile, x: F64, value: F64, wanted: F64) -> Bool {
   miss = (value - wanted).abs()
-  miss <= 1e-9 * @grid.largest
+  miss <= @limit
     and not @grid.is_floor(value)
     and not @is_grid_point(@grid.axes[@along].points[0])
     and miss <= @margin_at(x)
@@ -270,7 +297,7 @@ fn Line.margin_at(self, x: F64) -> F64 {
 fn Line.values_margin(self, x: F64) -> F64 {
   var margin = 0.0
   for Corner { offset, weight } in @corners(x) {
-    margin += weight.abs() * @grid.values[offset].abs()
+    margin += weight.abs() * max(@grid.values[offset].abs(), least_size)
   }
 
   margin

@@ -238,7 +238,7 @@ proof fn ties_agree_with_lookups(
   wanted: F64,
 ) {
   spec (curve, along) = (solver.profile, solver.along)
-  spec line = Line { grid, along, positions: solver.positions }
+  spec line = solver.line(grid)
   spec all = if found is some(answers) { curve.with_knots(answers, ties) } else { ties }
 
   require solver.is_at(grid, point), solver.keeps_grid_points(grid, point)
@@ -261,7 +261,7 @@ proof fn ties_agree_with_lookups(
 
 proof fn ties_are_at_grid_points(solver: Solver, grid: Grid, point: [F64], wanted: F64) {
   spec (curve, along) = (solver.profile, solver.along)
-  spec line = Line { grid, along, positions: solver.positions }
+  spec line = solver.line(grid)
   spec (xs, values) = (grid.axes[along].points, values_along(grid, along, point))
 
   require solver.is_at(grid, point), solver.keeps_grid_points(grid, point)
