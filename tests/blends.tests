@@ -1,7 +1,7 @@
 // Curves between grid lines, in tables as a person would type them.
 
 import /aerotable { Table }
-import /src/axis { Edge }
+import /src/axis { Curve, Edge }
 import /src/flags { elsewhere, extended, refused, several, unreachable }
 import /src/grid { AxisSpec }
 import /src/inverse { Solution }
@@ -174,4 +174,21 @@ test "a value that a lookup gave is found again with three other axes far out" {
 test "a value that a lookup gave is found again though it's too small for full precision" {
   sheet = rows([0.0, 3.0], [-1.0, 1.0], [-1e-310, -5e-324, 0.0, -1e-310])
   expect_found_again(sheet, 1, [1.5, 0.0])
+}
+
+test "one of several answers isn't pushed past the axis's end" {
+  sheet = rows([0.0, 10.0, 20.0], [0.0, 20.0], [0.4, 0.8, 0.5, 0.2, 0.7, 0.1], :extend)
+  expect solved(sheet, 0, [0.0, 10.0], 0.3) == spanning(0.0, 20.0)
+  expect list_at(sheet, 0, [0.0, 10.0], 0.3) == listed([at(0.0, rises), at(20.0, falls)], several)
+}
+
+test "a flat-topped stall ends just at its grid points" {
+  x = AxisSpec { points: [0.0, 14.0, 16.0, 20.0], stride: 1, curve: each(Curve.all) }
+  y = AxisSpec { points: [0.0, 20.0], stride: 4 }
+  sheet = Table.new([x, y], [0.2, 1.1, 1.1, 0.9, 0.7, 1.8, 1.8, 1.2], 0)
+  expect solved(sheet, 0, [0.0, 10.0], 1.45) == spanning(14.0, 16.0)
+  expect list_at(sheet, 0, [0.0, 10.0], 1.45, from_to(0.0, 16.0))
+    == listed([stretch(14.0, 16.0)], several)
+  expect list_at(sheet, 0, [0.0, 10.0], 1.45, from_to(16.001, 20.0))
+    == listed([], refused | unreachable | elsewhere)
 }
