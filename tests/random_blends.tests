@@ -4,11 +4,12 @@
 import random { Rng }
 import /aerotable { Table }
 import /src/axis { Edge }
-import /src/flags { refused, several, unreachable }
+import /src/flags { extended, refused, several, unreachable }
 import /src/grid { AxisSpec }
 import /src/inverse { Solution }
+import /src/listing { peak, trough }
 import /src/places { Interval }
-import ./helpers { Listed, from_to, list_at, solution_at, unlimited, value_along }
+import ./helpers { Listed, from_to, list_at, one_axis, solution_at, unlimited, value_along }
 
 // At `y`, the rows blend to `hundredths` at each of `xs`. Either axis may come first.
 data Blend {
@@ -172,6 +173,36 @@ test "a value that a lookup gives on a level extension has a level answer there"
     cell = blend.xs.count(point => point <= x).clamp(1, blend.xs.size - 1)
     if blend.hundredths[cell - 1] == blend.hundredths[cell] {
       expect whole.any(answer => answer.first <= x <= answer.last and answer.first < answer.last)
+    }
+  }
+}
+
+// Whole numbers along a grid line don't round, so the same curve in hundredths says what's right.
+test "a blended list has the answers and the flags that it has on paper" (seed: u64, edge: Edge) {
+  var rng = random.new(seed)
+  for _ in 0..20 {
+    blend = random_blend(edit rng, edge)
+    exact = one_axis(blend.xs, blend.hundredths.map(value => F64(value)), edge)
+    (i, a, b) = (rng.below(blend.xs.size), rng.below(blend.xs.size), rng.below(blend.xs.size))
+
+    // A peak that rounds past the value has two answers (NOTES.md).
+    whole = list_at(exact, 0, [0.0], F64(blend.hundredths[i]))
+    if whole.answers.any(answer => answer.shape == peak or answer.shape == trough) { continue }
+
+    for range in [unlimited, from_to(blend.xs[min(a, b)], blend.xs[max(a, b)])] {
+      on_paper = list_at(exact, 0, [0.0], F64(blend.hundredths[i]), range)
+      if flags.has(on_paper.flags, unreachable) and edge == :clamp { continue }
+
+      found = blend.list(blend.level(i), range)
+      from_y = if blend.ys[0] <= blend.y <= blend.ys[1] { 0 } else { extended }
+      expect found.flags == on_paper.flags | from_y and found.answers.size == on_paper.answers.size
+      for n, right in on_paper.answers {
+        answer = found.answers[n]
+        expect answer == right
+          or (not blend.xs.has(right.first)
+            and answer.first.is_near(right.first, 1e-9)
+            and answer.shape == right.shape)
+      }
     }
   }
 }
