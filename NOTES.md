@@ -38,6 +38,7 @@ None.
 - An answer on an extension counts, even when the table itself has one too. The result is flagged as several and extended.
 - An answer gives the wanted value as nearly as doubles allow (rule 6). It may miss by the change from one double to the next along the axis, and by a lookup's own rounding, which goes by the size of the cell's corners and of the other axes' coordinates, and grows along an extension. That isn't flagged. An infinite coordinate isn't one to look up. It only says that an extended level stretch has no end.
 - At a grid point, a value is the wanted one only if they're equal. A value that's blended from several rows also counts if it misses by no more than its rounding, which is about 1e-15 of the values that it's blended from, and more on an extension. It includes the rounding of the other axes' coordinates, which is what moving each by about 1e-15 of its size would change, up to a billionth of its cell. So where rows that slope opposite ways cancel, the curve is level and has several answers.
+- Where a grid point's blended value counts as the wanted one, the answer is exactly that grid point, and not a crossing beside it. That's so however many answers there are, unless it's just short of a peak.
 - A level stretch at the wanted value is flagged as several, and `lowest` and `highest` include its ends. If it's extended, that end is infinite. The level values beyond an axis that clamps aren't answers.
 - A blended extension is level if its cell's two ends differ by no more than their own rounding. The next cell's doesn't count, however large its values are.
 - A level extension also has any value that its lookups could round to within 1,000 cell widths. If the axis's end misses that value, the answer is a level stretch that starts outside the axis, at the first place where they could, and has no end. It has no other values, whatever a lookup gives further out.

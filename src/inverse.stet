@@ -6,7 +6,7 @@ import ./axis { Axis, Position, is_in_range }
 import ./cell { Cell }
 import ./flags { Flags }
 import ./grid { Grid }
-import ./profile { Answers, Arc, Profile, Way, invents_none, misses_none }
+import ./profile { Answers, Arc, Profile, Ties, Way, invents_none, misses_none }
 import ./rounding { Line }
 import ./surface { Query, lookups_along, value_at, values_along }
 
@@ -356,13 +356,13 @@ fn Solver.with_ties(
   ties = try @line(grid).ties(@profile, value)
 
   // Each end of the span is a knot inside the axis.
-  proof inside_has_a_value(ties.lowest, grid, @along, point)
-  proof inside_has_a_value(ties.highest, grid, @along, point)
+  proof inside_has_a_value(ties.span.lowest, grid, @along, point)
+  proof inside_has_a_value(ties.span.highest, grid, @along, point)
   proof if match_surface(found, grid, @along, point, value) {
     ties_agree_with_lookups(self, grid, point, found, ties, value)
   }
 
-  if found is some(answers) { @profile.with_knots(answers, ties) } else { ties }
+  if found is some(answers) { @profile.with_knots(answers, ties) } else { ties.span }
 }
 
 // Adds the part of a level extension that has the wanted value to within rounding.

@@ -163,18 +163,15 @@ fn take_sides(edit sides: List<Side>, line: Line, curve: Profile, wanted: F64) {
 
   sides.clear()
   for knot, x in curve.xs {
-    is_tied = line.counts_as(curve, knot, wanted)
-      or (is_level_below and x <= points[0])
-      or (is_level_above and x >= points[points.size - 1])
-    sides.push(if is_tied { :neither } else { side_of(curve.values[knot], wanted) })
-  }
-
-  // Just short of a peak there are two crossings, however little the peak passes the value. But
-  // rounding alone doesn't split a floored stretch in two.
-  for knot in 1..sides.size - 1 {
     own = side_of(curve.values[knot], wanted)
-    if line.grid.is_floor(wanted) and own == :above { continue }
-    if sides[knot - 1] == opposite(own) and sides[knot + 1] == opposite(own) { sides[knot] = own }
+
+    // Rounding alone doesn't split a floored stretch in two.
+    is_joined = line.grid.is_floor(wanted) and own == :above
+    is_tied = line.counts_as(curve, knot, wanted)
+      and (is_joined or not line.turns_past(curve, knot, wanted))
+    is_level =
+      (is_level_below and x <= points[0]) or (is_level_above and x >= points[points.size - 1])
+    sides.push(if is_tied or is_level { :neither } else { own })
   }
 }
 

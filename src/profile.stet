@@ -50,6 +50,10 @@ spec fn Piece.can_join(self, from: F64, to: F64) -> Bool {
 
 pub data Answers { lowest: F64, highest: F64, are_several: Bool }
 
+// The span of some knots that count as answers, and whether it stands for a crossing in the piece
+// before it, and for one in the piece after it.
+pub data Ties { span: Answers, takes_before: Bool, takes_after: Bool }
+
 // Which way an extension goes from the axis.
 pub table Way | infinity: F64 {
   down        | -F64.infinity()
@@ -295,15 +299,16 @@ pub fn Profile.solve(self, wanted: F64) -> Answers? {
   Answers { lowest, highest, are_several: last != first }
 }
 
-// Returns the answers together with a span of knots that count as answers too.
-pub fn Profile.with_knots(self, answers: Answers, knots: Answers) -> Answers {
-  (lowest, highest) = (min(answers.lowest, knots.lowest), max(answers.highest, knots.highest))
+// Returns the answers together with some knots that count as answers too.
+pub fn Profile.with_knots(self, answers: Answers, ties: Ties) -> Answers {
+  knots = ties.span
+  var lowest = min(answers.lowest, knots.lowest), highest = max(answers.highest, knots.highest)
 
   // A knot and a crossing beside it are the same answer.
-  is_one = not answers.are_several
-    and not knots.are_several
-    and not @xs.any(x => lowest <= x <= highest and x != knots.lowest)
-  if is_one { knots } else { Answers { lowest, highest, are_several: true } }
+  if ties.takes_before and not @xs.any(x => lowest <= x < knots.lowest) { lowest = knots.lowest }
+  if ties.takes_after and not @xs.any(x => knots.highest < x <= highest) { highest = knots.highest }
+  are_several = answers.are_several or lowest < highest
+  if are_several { Answers { lowest, highest, are_several } } else { knots }
 }
 
 // Says that the answers span every place where these values meet the wanted one, and are several

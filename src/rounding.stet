@@ -5,7 +5,7 @@
 
 import ./axis { Position }
 import ./grid { Grid }
-import ./profile { Answers, Profile, Way }
+import ./profile { Answers, Profile, Ties, Way }
 
 // What a stored value adds to a margin, for its size. It covers the rounding of a decimal number to
 // a double, and of the arithmetic afterward.
@@ -59,28 +59,53 @@ pub spec fn are_two_extended(positions: [Position], along: Size) -> Bool {
   }
 }
 
-// Returns the span of the knots that have the wanted value to within rounding, or none if rounding
-// makes no difference to which those are.
-pub fn Line.ties(self, curve: Profile, wanted: F64) -> Answers? {
+// Returns the knots that have the wanted value to within rounding, or none if rounding makes no
+// difference to which those are.
+pub fn Line.ties(self, curve: Profile, wanted: F64) -> Ties? {
   require @along < @grid.axes.size
-  claim if result is some(ties) { @spans(ties, curve, wanted) }
+  claim if result is some(ties) { @spans(ties.span, curve, wanted) }
 
-  var tied = List<F64>(), are_exact = true
+  var tied: (Size, Size)? = none, are_exact = true
   for knot, value in curve.values {
-    invariant every x in tied { @is_near_at(x, curve, wanted) }
+    invariant if tied is some((first, last)) {
+      first <= last < knot and @may_tie(curve, first, wanted) and @may_tie(curve, last, wanted)
+    }
+
     invariant are_exact or @just_misses(curve, wanted)
 
     if @counts_as(curve, knot, wanted) {
-      tied.push(curve.xs[knot])
+      tied = (if tied is some((first, _)) { first } else { knot }, knot)
       if value != wanted { are_exact = false }
     }
   }
 
   if are_exact { return none }
 
-  (lowest, highest) = (tied[0], tied[tied.size - 1])
+  (first, last) = try tied
+  (lowest, highest) = (curve.xs[first], curve.xs[last])
   are_several = lowest < highest
-  Answers { lowest, highest: if are_several { highest } else { lowest }, are_several }
+  Ties {
+    span: Answers { lowest, highest: if are_several { highest } else { lowest }, are_several },
+    takes_before: first > 0 and @stands_for(curve, first, first - 1, wanted),
+    takes_after: last + 1 < curve.xs.size and @stands_for(curve, last, last, wanted),
+  }
+}
+
+// Says that a tied knot is the answer, in place of any crossing in one of the pieces beside it.
+fn Line.stands_for(self, curve: Profile, knot: Size, piece: Size, wanted: F64) -> Bool {
+  curve.xs[piece] < curve.xs[piece + 1]
+    and @is_tied_in(curve, piece, curve.values[knot], wanted)
+    and not @turns_past(curve, knot, wanted)
+}
+
+// Says that the curve passes the wanted value on its way to a knot, and turns back there. Just
+// short of a peak there are two crossings, however little the peak passes the value.
+pub fn Line.turns_past(self, curve: Profile, knot: Size, wanted: F64) -> Bool {
+  knot > 0
+    and curve.crossing(knot - 1, wanted) is not none
+    and curve.crossing(knot, wanted) is not none
+    and not @counts_as(curve, knot - 1, wanted)
+    and not @counts_as(curve, knot + 1, wanted)
 }
 
 // Says that each end of a span is a knot that's near the wanted value.

@@ -80,8 +80,7 @@ test "a level extension has no answer for its value as a float keeps it" {
   (xs, ys) = ([0.0, 10.0, 20.0], [0.0, 20.0])
   sheet = rows(xs, ys, [0.0, 0.1, 0.2, 0.0, 0.24, 0.14], :extend)
   expect solved(sheet, 0, [0.0, 10.0], 0.17000000178813934).flags == refused | unreachable
-  found = solved(sheet, 0, [0.0, 10.0], 0.17)
-  expect found.lowest.is_near(10.0, 1e-14) and found == spanning(found.lowest, far, extended)
+  expect solved(sheet, 0, [0.0, 10.0], 0.17) == spanning(10.0, far, extended)
 
   higher = rows(xs, ys, [0.0, 0.1, 0.2, 0.0, 0.34, 0.24], :extend)
   inside = solved(higher, 0, [0.0, 10.0], 0.2199999988079071)

@@ -234,15 +234,15 @@ proof fn ties_agree_with_lookups(
   grid: Grid,
   point: [F64],
   found: Answers?,
-  ties: Answers,
+  ties: Ties,
   wanted: F64,
 ) {
   spec (curve, along) = (solver.profile, solver.along)
   spec line = solver.line(grid)
-  spec all = if found is some(answers) { curve.with_knots(answers, ties) } else { ties }
+  spec all = if found is some(answers) { curve.with_knots(answers, ties) } else { ties.span }
 
   require solver.is_at(grid, point), solver.keeps_grid_points(grid, point)
-  require line.spans(ties, curve, wanted), match_surface(found, grid, along, point, wanted)
+  require line.spans(ties.span, curve, wanted), match_surface(found, grid, along, point, wanted)
   require if found is some(answers) { answers.lowest <= answers.highest }
 
   claim match_surface(all, grid, along, point, wanted)

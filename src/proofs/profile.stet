@@ -136,7 +136,7 @@ pub proof fn extensions_add_none_inside(
 pub proof fn knots_lose_nothing(
   line: Profile,
   answers: Answers,
-  knots: Answers,
+  ties: Ties,
   xs: [F64],
   values: [F64],
   wanted: F64,
@@ -144,8 +144,8 @@ pub proof fn knots_lose_nothing(
   require axis.are_breakpoints(xs),
     line.follows(xs, values),
     misses_none(answers, xs, values, wanted)
-  require answers.lowest <= answers.highest, knots.lowest <= knots.highest
-  claim misses_none(line.with_knots(answers, knots), xs, values, wanted)
+  require answers.lowest <= answers.highest, ties.span.lowest <= ties.span.highest
+  claim misses_none(line.with_knots(answers, ties), xs, values, wanted)
 }
 
 // A curve reaches every value between two that it has.
