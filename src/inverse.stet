@@ -292,6 +292,7 @@ fn Solver.find(edit self, grid: Grid, wanted: F64, point: ProofOnly<List<F64>>) 
   proved require not wanted.is_nan(), not another_refuses(grid.axes, @along, point)
   claim @is_at(grid, point) and @along == old @along
   claim @keeps_grid_points(grid, point) and is_sound(result, grid, @along, point, wanted)
+  claim meet_inside(answers_of(result), grid, @along, point, wanted)
 
   // A lookup refuses to extend to a value that's out of range, so that has no answer.
   along = grid.axes[@along]
@@ -303,6 +304,11 @@ fn Solver.find(edit self, grid: Grid, wanted: F64, point: ProofOnly<List<F64>>) 
       and not along.is_curved()
       and is_inside(answers, along) {
     profile.extensions_add_none_inside(@profile, answers, along.points, values, wanted)
+  }
+
+  proof if answers_of(found) is some(answers) and not along.is_curved() {
+    profile.inside_is_at_a_meeting(@profile, answers.lowest, along.points, values, wanted)
+    profile.inside_is_at_a_meeting(@profile, answers.highest, along.points, values, wanted)
   }
 
   proof if not flags.has(found.flags, flags.refused) {
@@ -324,6 +330,7 @@ fn Solver.allow_for_rounding(
   proved require @is_at(grid, point), @keeps_grid_points(grid, point)
   proved require not wanted.is_nan(), not another_refuses(grid.axes, @along, point)
   proved require is_sound(found, grid, @along, point, wanted)
+  proved require meet_inside(answers_of(found), grid, @along, point, wanted)
   claim is_sound(result, grid, @along, point, wanted)
 
   along = grid.axes[@along]
@@ -345,20 +352,20 @@ fn Solver.with_ties(
   value: F64,
   point: ProofOnly<List<F64>>,
 ) -> Answers? {
+  spec is_right = match_surface(found, grid, @along, point, value)
+    and meet_inside(found, grid, @along, point, value)
   proved require @is_at(grid, point), @keeps_grid_points(grid, point)
   proved require not another_refuses(grid.axes, @along, point)
   proved require if found is some(answers) { can_be_given(answers, grid, @along, point) }
   claim if result is some(all) { can_be_given(all, grid, @along, point) }
-  claim if result is some(all) and match_surface(found, grid, @along, point, value) {
-    match_surface(all, grid, @along, point, value)
-  }
+  claim if result is some(all) and is_right { match_surface(all, grid, @along, point, value) }
 
   ties = try @line(grid).ties(@profile, value)
 
   // Each end of the span is a knot inside the axis.
   proof inside_has_a_value(ties.span.lowest, grid, @along, point)
   proof inside_has_a_value(ties.span.highest, grid, @along, point)
-  proof if match_surface(found, grid, @along, point, value) {
+  proof if is_right {
     ties_agree_with_lookups(self, grid, point, found, ties, value)
   }
 
@@ -459,7 +466,7 @@ fn search(line: Profile, along: Axis, wanted: F64) -> Solution {
     not flags.has(result.flags, flags.refused)
   }
 
-  claim if along.edge == :extend and answers_of(result) is some(answers) {
+  claim if answers_of(result) is some(answers) {
     line.is_answer(answers.lowest, wanted) and line.is_answer(answers.highest, wanted)
   }
 

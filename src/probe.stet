@@ -64,6 +64,10 @@ fn Probe.value_at(edit self, asked: Question, x: F64) -> F64 {
 // on the solved axis's extension or far out on another's, so it isn't trusted there.
 pub fn Probe.end_at(edit self, asked: Question, x: F64, is_low: Bool) -> End {
   proved require asked.is_open()
+  claim identical(result.x, x)
+    and result.is_trusted == (asked.own_axis().covers(x) and asked.is_within_reach())
+  claim result.value.is_nan() == (asked.own_axis().must_refuse(x) or asked.value_at(x).is_nan())
+  claim result.value.is_nan() or result.value == asked.value_at(x)
 
   var is_trusted = asked.own_axis().covers(x)
   for k, other in asked.grid.axes {

@@ -74,6 +74,18 @@ spec fn match_surface(found: Answers?, grid: Grid, along: Size, point: [F64], wa
   match_values(found, values_along(grid, along, point), grid, along, point, wanted)
 }
 
+// Says that on a straight axis, an answer inside it is where the grid points meet the wanted value,
+// wherever the other answer is.
+spec fn meet_inside(found: Answers?, grid: Grid, along: Size, point: [F64], wanted: F64) -> Bool {
+  require point.size == grid.axes.size, along < point.size
+
+  some(answers) = found else return true
+  (own, values) = (grid.axes[along], values_along(grid, along, point))
+  own.is_curved() or every x in [answers.lowest, answers.highest] {
+    if own.covers(x) { profile.is_at_a_meeting(x, own.points, values, wanted) }
+  }
+}
+
 // Says that a span has every grid point where the surface is below the floor.
 spec fn takes_in_floored(lowest: F64, highest: F64, grid: Grid, along: Size, point: [F64]) -> Bool {
   require point.size == grid.axes.size, along < point.size
@@ -242,8 +254,10 @@ proof fn ties_agree_with_lookups(
   spec all = if found is some(answers) { curve.with_knots(answers, ties) } else { ties.span }
 
   require solver.is_at(grid, point), solver.keeps_grid_points(grid, point)
+  require not another_refuses(grid.axes, along, point)
   require line.spans(ties.span, curve, wanted), match_surface(found, grid, along, point, wanted)
   require if found is some(answers) { answers.lowest <= answers.highest }
+  require meet_inside(found, grid, along, point, wanted)
 
   claim match_surface(all, grid, along, point, wanted)
 
@@ -253,9 +267,36 @@ proof fn ties_agree_with_lookups(
   }
 
   prove misses_none(all, own.points, values, wanted)
-  if not own.is_curved() and is_inside(all, own) {
+  if not own.is_curved()
+      and is_inside(all, own)
+      and not two_others_extend(grid.axes, along, point) {
+    the_limit_is_a_billionth(solver, grid, point)
     ties_are_at_grid_points(solver, grid, point, wanted)
     prove owes_to_rounding(all, own.points, values, wanted, grid)
+  }
+}
+
+spec fn is_close_enough(limit: F64, grid: Grid) -> Bool {
+  any stored in grid.values { limit <= 1e-9 * max(stored.abs(), rounding.least_size) }
+}
+
+proof fn has_a_value(axes: [Axis], k: Int) {
+  decreases k
+  claim grid.stride_of(axes, k) > 0
+
+  if k > 0 { has_a_value(axes, k - 1) }
+}
+
+proof fn the_limit_is_a_billionth(solver: Solver, grid: Grid, point: [F64]) {
+  require solver.is_at(grid, point), not another_refuses(grid.axes, solver.along, point)
+  require not two_others_extend(grid.axes, solver.along, point)
+  claim is_close_enough(solver.line(grid).limit, grid)
+
+  prove solver.line(grid).limit == 1e-9 * max(grid.largest, rounding.least_size)
+
+  has_a_value(grid.axes, grid.axes.size)
+  if grid.largest == 0.0 {
+    prove rounding.least_size <= max(grid.values[0].abs(), rounding.least_size)
   }
 }
 
@@ -266,6 +307,7 @@ proof fn ties_are_at_grid_points(solver: Solver, grid: Grid, point: [F64], wante
 
   require solver.is_at(grid, point), solver.keeps_grid_points(grid, point)
   require not grid.axes[along].is_curved(), line.just_misses(curve, wanted)
+  require is_close_enough(line.limit, grid)
 
   claim another_blends(grid.axes, along, point)
   claim any value in values { value != wanted and is_close(value, wanted, grid) }

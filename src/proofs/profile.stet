@@ -132,6 +132,23 @@ pub proof fn extensions_add_none_inside(
   }
 }
 
+// An extension's answers are all outside the axis, so the grid points account for one that's
+// inside.
+pub proof fn inside_is_at_a_meeting(line: Profile, x: F64, xs: [F64], values: [F64], wanted: F64) {
+  require axis.are_breakpoints(xs), line.only_extends(xs, values), line.is_answer(x, wanted)
+  claim if xs[0] <= x <= xs[xs.size - 1] { is_at_a_meeting(x, xs, values, wanted) }
+
+  from = if line.xs[0] == -F64.infinity() { 1 } else { 0 }
+  prove every i in 0..line.xs.size {
+    is_here =
+      (line.values[i] == wanted and line.xs[i] == x) or identical(line.crossing(i, wanted), some(x))
+    if is_here and xs[0] <= x <= xs[xs.size - 1] {
+      meets(values, i - from, wanted)
+        and xs[i - from] <= x <= xs[meeting_end(values, i - from, wanted)]
+    }
+  }
+}
+
 // Counting knots as answers never hides an answer that the grid points show.
 pub proof fn knots_lose_nothing(
   line: Profile,
