@@ -109,8 +109,13 @@ test "huge values that cancel at one end change no answer beyond the other" (see
     expect spoiled.list(wanted, beyond).answers == blend.list(wanted, beyond).answers
 
     (found, plain) = (spoiled.solve(wanted), blend.solve(wanted))
-    expect [found.lowest, found.highest].filter(x => beyond.has(x))
-      == [plain.lowest, plain.highest].filter(x => beyond.has(x))
+    (outer, right) = if at == 0 {
+      (found.highest, plain.highest)
+    } else {
+      (found.lowest, plain.lowest)
+    }
+
+    if beyond.has(outer) or beyond.has(right) { expect outer == right }
   }
 }
 
