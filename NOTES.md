@@ -2,7 +2,7 @@
 
 ## Open questions about the spec
 
-None.
+- **May a range have answers when the unlimited list is refused for going out of range?** Rule 12 could be read to forbid it. It takes another axis that's extended until a lookup at one of the answers passes 1e300. Decided: a range that leaves that answer out still lists the rest, since the refusal doesn't say that they're missing.
 
 ## Rules that must always hold
 
@@ -18,7 +18,7 @@ None.
 10. No lookup ever gives a value below its table's floor.
 11. Whenever the floor changes a value, the point is flagged as floored.
 12. A range never has an answer that an unlimited range lacks.
-13. A value that a lookup gives, up to 1,000 cell widths out, is never unreachable there.
+13. A value that a lookup gives, up to 1,000 cell widths out, is never unreachable there. README.md gives the limits of these two in extreme tables.
 
 ## Other rules
 

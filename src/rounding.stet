@@ -20,8 +20,9 @@ const most_widths = 1e6
 const sure_cells = 1e8
 const sure_share = 2e-7
 
-// A smooth row that flattens out rounds to its end a little early, by the cube root of its
-// rounding. In that time, another row changes by less than this share of its step across the cell.
+// A smooth row that flattens out rounds to its end early, by up to the cube root of `unit` in
+// cells. Over that distance, another row changes by less than this share of its step across the
+// cell.
 const flat_share = 1e-4
 
 // A value that a lookup gives can be solved for, up to this many cell widths outside each axis.
@@ -180,8 +181,7 @@ pub fn Line.is_tied_in(self, curve: Profile, piece: Size, value: F64, wanted: F6
   (value - wanted).abs() <= max(@margin_at(start), @margin_at(end))
 }
 
-// Says that a blended extension's slope is only rounding. That goes by its own cell's, and no
-// other.
+// Says that a blended extension's slope is only rounding, going by its own cell's.
 pub fn Line.is_level_beyond(self, curve: Profile, way: Way) -> Bool {
   (end, inner) = @end_cell(way)
   drift = curve.drift(way).abs()
