@@ -1,25 +1,14 @@
 // Curves between grid lines, in tables as a person would type them.
 
 import /aerotable { Table }
-import /src/axis { Curve, Edge }
+import /src/axis { Curve }
 import /src/flags { elsewhere, extended, refused, several, unreachable }
 import /src/grid { AxisSpec }
 import /src/inverse { Solution }
 import /src/listing { falls, rises }
-import ./helpers { at, from_to, list_at, listed, solution_at, stretch, value_at, reading_at }
-
-const far = F64.infinity()
-
-// Makes a table whose rows run along x.
-fn rows(
-  xs: [F64],
-  ys: [F64],
-  values: [F64],
-  x_edge: Edge = :refuse,
-  y_edge: Edge = :refuse,
-) -> Table {
-  x = AxisSpec { points: xs, stride: 1, edge: x_edge }
-  Table.new([x, AxisSpec { points: ys, stride: xs.size, edge: y_edge }], values, 0)
+import ./helpers {
+  at, far, from_to, list_at, listed, only, reading_at, rows, solution_at, spanning, stretch,
+  value_at,
 }
 
 // Solves, and expects a list with an unlimited range to agree.
@@ -31,12 +20,6 @@ fn solved(sheet: Table, along: Size, point: [F64], wanted: F64) -> Solution {
   }
 
   found
-}
-
-fn only(x: F64, raised: u32 = 0) -> Solution { Solution { lowest: x, highest: x, flags: raised } }
-
-fn spanning(lowest: F64, highest: F64, raised: u32 = 0) -> Solution {
-  Solution { lowest, highest, flags: several | raised }
 }
 
 test "rows that cancel at a decimal Mach number are level, but not just beside it" {

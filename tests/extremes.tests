@@ -4,7 +4,7 @@ import random { Rng }
 import /src/axis { Curve, Edge }
 import /src/flags
 import /src/lookup { Reading }
-import ./helpers { reading_at, slopes_at, solution_at, value_along, value_at }
+import ./helpers { reading_at, slopes_at, solution_at, step_at, value_along, value_at }
 import ./model { Model, ModelAxis, combinations }
 
 const sizes = [0.0, 5e-324, 1e-310, 1e-300, 1e-17, 1.0, 1.0000000000000002, 3.0, 1e17, 9e299, 1e300]
@@ -98,11 +98,7 @@ test "a lookup at an extreme table's answer gives the wanted value" (
       expect not value.is_nan()
 
       // The exact answer is seldom a double, so it may miss by the step to a neighboring one.
-      var step = 0.0
-      for neighbor in [x.nextafter(-F64.infinity()), x.nextafter(F64.infinity())] {
-        step = step.max_ignoring_nan((value_along(sheet, along, point, neighbor) - value).abs())
-      }
-
+      step = step_at(sheet, along, point, x)
       rounding = rounding_at(plain, along, point[..along] + [x] + point[along + 1..])
       expect (value - wanted).abs() <= step + rounding
     }

@@ -9,11 +9,10 @@ import /src/listing { falls, level, peak, rises, trough }
 import /src/lookup { Reading }
 import /src/places { Interval }
 import ./helpers {
-  Listed, at, blank_readings, from_to, list_at, listed, one_axis, reading_at, slopes_at,
-  solution_at, stretch, unlimited, value_at,
+  Listed, at, blank_readings, far, from_to, list_at, listed, one_axis, only, reading_at, slopes_at,
+  solution_at, spanning, stretch, unlimited, value_at,
 }
 
-const far = F64.infinity()
 const speeds = [20.0, 30.0, 40.0]
 
 // Without a floor, it's negative below a speed of 10.
@@ -111,16 +110,11 @@ fn sunken(values: [F64], edge: Edge, curve: Curve = :linear) -> Table {
 
 fn speed_for(sheet: Table, wanted: F64) -> Solution { solution_at(sheet, 0, [0.0], wanted) }
 fn x_for(sheet: Table, wanted: F64) -> Solution { solution_at(sheet, 0, [0.0, -1.0], wanted) }
-fn only(x: F64, raised: u32 = 0) -> Solution { Solution { lowest: x, highest: x, flags: raised } }
-
-fn spanning(lowest: F64, highest: F64, raised: u32 = extended) -> Solution {
-  Solution { lowest, highest, flags: several | raised }
-}
 
 test "a value above the floor is solved as it is without one" {
   expect speed_for(drag(), 0.5) == only(15.0, extended)
   expect speed_for(drag(), 3.0) == only(35.0)
-  expect x_for(sunken([2.0, -2.0, 2.0], each(Edge.all)), 1.0) == spanning(0.25, 1.75)
+  expect x_for(sunken([2.0, -2.0, 2.0], each(Edge.all)), 1.0) == spanning(0.25, 1.75, extended)
 }
 
 test "a value below the floor is unreachable" {
@@ -132,14 +126,14 @@ test "a value below the floor is unreachable" {
 }
 
 test "every coordinate that's floored is an answer for the floor" {
-  expect speed_for(drag(), 0.0) == spanning(-far, 10.0)
-  expect speed_for(drag(1.0), 1.0) == spanning(-far, 20.0)
-  expect x_for(sunken([2.0, -2.0], :extend), 0.0) == spanning(0.5, far)
-  expect x_for(sunken([-1.0, -2.0], :extend), 0.0) == spanning(-1.0, far)
+  expect speed_for(drag(), 0.0) == spanning(-far, 10.0, extended)
+  expect speed_for(drag(1.0), 1.0) == spanning(-far, 20.0, extended)
+  expect x_for(sunken([2.0, -2.0], :extend), 0.0) == spanning(0.5, far, extended)
+  expect x_for(sunken([-1.0, -2.0], :extend), 0.0) == spanning(-1.0, far, extended)
 
   edge = each(Edge.refuse, Edge.clamp)
-  expect x_for(sunken([2.0, -2.0, -1.0], edge), 0.0) == spanning(0.5, 2.0)
-  expect x_for(sunken([-1.0, -2.0], edge), 0.0) == spanning(0.0, 1.0)
+  expect x_for(sunken([2.0, -2.0, -1.0], edge), 0.0) == spanning(0.5, 2.0, extended)
+  expect x_for(sunken([-1.0, -2.0], edge), 0.0) == spanning(0.0, 1.0, extended)
   expect x_for(sunken([-1.0], edge), 0.0) == only(0.0, extended)
 }
 
@@ -158,7 +152,8 @@ test "an axis that clamps comes nearest wherever it's floored" {
 }
 
 test "a floored extension has no end if it comes back up too far out to tell" {
-  expect x_for(sunken([-1.0, -1.0 + each(0.0, 1e-12, -1e-12)], :extend), 0.0) == spanning(-far, far)
+  expect x_for(sunken([-1.0, -1.0 + each(0.0, 1e-12, -1e-12)], :extend), 0.0)
+    == spanning(-far, far, extended)
 }
 
 fn speeds_for(sheet: Table, wanted: F64, range: Interval = unlimited) -> Listed {

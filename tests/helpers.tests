@@ -2,11 +2,14 @@
 
 import /aerotable { Table }
 import /src/axis { Curve, Edge }
+import /src/flags { several }
 import /src/grid { AxisSpec }
 import /src/inverse { Solution }
 import /src/listing { Answer, Shape, Tally }
 import /src/lookup { Reading }
 import /src/places { Interval }
+
+pub const far = F64.infinity()
 
 pub fn one_axis(
   points: [F64],
@@ -39,6 +42,17 @@ pub fn value_along(sheet: Table, along: Size, point: [F64], x: F64) -> F64 {
   value_at(sheet, point[..along] + [x] + point[along + 1..])
 }
 
+// Returns how much the value changes from x to the next double, either way.
+pub fn step_at(sheet: Table, along: Size, point: [F64], x: F64) -> F64 {
+  value = value_along(sheet, along, point, x)
+  var step = 0.0
+  for neighbor in [x.nextafter(-far), x.nextafter(far)] {
+    step = step.max_ignoring_nan((value_along(sheet, along, point, neighbor) - value).abs())
+  }
+
+  step
+}
+
 pub fn blank_solutions(count: Size) -> List<Solution> {
   List.filled(count, Solution { lowest: -1.0, highest: -1.0, flags: 99 })
 }
@@ -47,6 +61,14 @@ pub fn solution_at(sheet: Table, along: Int, point: [F64], wanted: F64) -> Solut
   var solutions = blank_solutions(1)
   _ = sheet.solve(along, point, [wanted], edit solutions)
   solutions[0]
+}
+
+pub fn only(x: F64, raised: u32 = 0) -> Solution {
+  Solution { lowest: x, highest: x, flags: raised }
+}
+
+pub fn spanning(lowest: F64, highest: F64, raised: u32 = 0) -> Solution {
+  Solution { lowest, highest, flags: several | raised }
 }
 
 pub fn blank_tallies(count: Size) -> List<Tally> {
@@ -65,7 +87,7 @@ pub fn is_unused(answer: Answer) -> Bool {
 pub data Listed { answers: List<Answer>, flags: u32 }
 
 pub fn from_to(low: F64, high: F64) -> Interval { Interval { low, high } }
-pub const unlimited = from_to(-F64.infinity(), F64.infinity())
+pub const unlimited = from_to(-far, far)
 
 pub fn list_at(
   sheet: Table,
@@ -101,8 +123,20 @@ pub fn zigzag(values: [F64], edge: Edge = :clamp, curve: Curve = :linear) -> Tab
   one_axis(List.filled_by(values.size, i => F64(i)), values, edge, curve)
 }
 
-// Has two such rows, at y = 0 and 1.
+// Has a row of values along x for each of `ys`, one after another.
+pub fn rows(
+  xs: [F64],
+  ys: [F64],
+  values: [F64],
+  x_edge: Edge = :refuse,
+  y_edge: Edge = :refuse,
+  x_curve: Curve = :linear,
+) -> Table {
+  x = AxisSpec { points: xs, stride: 1, edge: x_edge, curve: x_curve }
+  Table.new([x, AxisSpec { points: ys, stride: xs.size, edge: y_edge }], values, 0)
+}
+
+// Has these rows at y = 0 and 1, with their values at x = 0, 1, 2 and so on.
 pub fn two_rows(one: [F64], other: [F64], edge: Edge = :refuse, curve: Curve = :linear) -> Table {
-  x = AxisSpec { points: List.filled_by(one.size, i => F64(i)), stride: 1, edge, curve }
-  Table.new([x, AxisSpec { points: [0.0, 1.0], stride: one.size }], one + other, 0)
+  rows(List.filled_by(one.size, i => F64(i)), [0.0, 1.0], one + other, edge, x_curve: curve)
 }

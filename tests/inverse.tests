@@ -3,7 +3,7 @@ import /src/axis { Curve, Edge }
 import /src/flags
 import /src/grid { AxisSpec }
 import /src/inverse { Solution }
-import ./helpers { blank_solutions, one_axis, solution_at, value_at }
+import ./helpers { blank_solutions, far, one_axis, only, solution_at, spanning, value_at }
 
 // Lift that stalls at 16 degrees.
 fn lift(edge: Edge, curve: Curve = :linear) -> Table {
@@ -11,7 +11,6 @@ fn lift(edge: Edge, curve: Curve = :linear) -> Table {
 }
 
 fn angle_for(sheet: Table, wanted: F64) -> Solution { solution_at(sheet, 0, [F64.nan()], wanted) }
-fn only(x: F64, raised: u32 = 0) -> Solution { Solution { lowest: x, highest: x, flags: raised } }
 
 fn is_refused(solution: Solution, other_flags: u32) -> Bool {
   solution.lowest.is_nan()
@@ -23,8 +22,8 @@ test "below the stall there's one answer, and around it there are several" {
   sheet = lift(each(Edge.refuse, Edge.clamp))
   expect angle_for(sheet, 0.25) == only(0.0)
   expect angle_for(sheet, 0.625) == only(4.0)
-  expect angle_for(sheet, 1.0) == Solution { lowest: 8.0, highest: 20.0, flags: flags.several }
-  expect angle_for(sheet, 1.25) == Solution { lowest: 12.0, highest: 18.0, flags: flags.several }
+  expect angle_for(sheet, 1.0) == spanning(8.0, 20.0)
+  expect angle_for(sheet, 1.25) == spanning(12.0, 18.0)
 }
 
 test "the peak is one answer, and the next double down is several" {
@@ -52,14 +51,12 @@ test "a value that's never reached follows the axis's policy" {
 test "the nearest value may itself be reached in several places" {
   twin_peaks =
     one_axis([0.0, 1.0, 2.0, 3.0, 4.0], [0.0, 2.0, 1.0, 2.0, 0.5], :clamp, each(Curve.all))
-  raised = flags.clamped | flags.unreachable | flags.several
-  expect angle_for(twin_peaks, 3.0) == Solution { lowest: 1.0, highest: 3.0, flags: raised }
+  expect angle_for(twin_peaks, 3.0) == spanning(1.0, 3.0, flags.clamped | flags.unreachable)
 }
 
 test "answers on an extension count, and are flagged" {
-  both = flags.several | flags.extended
-  expect angle_for(lift(:extend), 0.625) == Solution { lowest: 4.0, highest: 23.0, flags: both }
-  expect angle_for(lift(:extend), -0.5) == Solution { lowest: -8.0, highest: 32.0, flags: both }
+  expect angle_for(lift(:extend), 0.625) == spanning(4.0, 23.0, flags.extended)
+  expect angle_for(lift(:extend), -0.5) == spanning(-8.0, 32.0, flags.extended)
 
   ramp = one_axis([0.0, 2.0], [0.0, 1.0], :extend)
   expect angle_for(ramp, 3.0) == only(6.0, flags.extended)
@@ -79,11 +76,11 @@ test "an extension has no answer where a lookup would be refused" {
   expect angle_for(ramp, sign * 1e-10).lowest.is_near(sign * 1e290, 1e276)
 
   // The answers that can be looked up are still given.
-  (points, far) = ([0.0, 1.0, 2.0], F64.infinity())
+  points = [0.0, 1.0, 2.0]
   expect angle_for(one_axis(points, [0.0, 1e-300, -2e10], :extend), -1e10) == only(1.5)
   expect angle_for(one_axis(points, [-2e10, 1e-300, 0.0], :extend), -1e10) == only(0.5)
   expect angle_for(one_axis([0.0, 1.0, 2.0, 3.0], [0.0, 1e-300, -1e10, -1e10], :extend), -1e10)
-    == Solution { lowest: 2.0, highest: far, flags: flags.several | flags.extended }
+    == spanning(2.0, far, flags.extended)
 }
 
 test "an answer isn't given where a lookup would extend a row out of range" {
@@ -108,9 +105,7 @@ test "an axis with one point can be solved along" {
   expect angle_for(one_axis([3.0], [7.0], :clamp), 8.0)
     == only(3.0, flags.clamped | flags.unreachable)
 
-  far = F64.infinity()
-  expect angle_for(one_axis([3.0], [7.0], :extend), 7.0)
-    == Solution { lowest: -far, highest: far, flags: flags.several | flags.extended }
+  expect angle_for(one_axis([3.0], [7.0], :extend), 7.0) == spanning(-far, far, flags.extended)
 }
 
 // Holds x + 10 y.

@@ -6,11 +6,9 @@ import /src/flags { clamped, extended, refused, several, truncated, unreachable 
 import /src/grid { AxisSpec }
 import /src/listing { Tally, falls, level, peak, rises, trough }
 import ./helpers {
-  Listed, at, blank_answers, blank_tallies, is_unused, list_at, listed, one_axis, stretch, two_rows,
-  two_stalls, unlimited, zigzag,
+  Listed, at, blank_answers, blank_tallies, far, is_unused, list_at, listed, one_axis, stretch,
+  two_rows, two_stalls, unlimited, zigzag,
 }
-
-const far = F64.infinity()
 
 fn list_for(sheet: Table, wanted: F64) -> Listed { list_at(sheet, 0, [F64.nan()], wanted) }
 fn list_between(sheet: Table, wanted: F64) -> Listed { list_at(sheet, 0, [0.0, 0.5], wanted) }

@@ -12,7 +12,7 @@ import /src/places { Interval }
 import ./extremes { odd_model, odd_query, rounding_at }
 import ./helpers {
   Listed, blank_answers, blank_tallies, from_to, list_at, reading_at, slopes_at, solution_at,
-  unlimited, value_along,
+  step_at, unlimited, value_along,
 }
 import ./model { Model, random_model }
 import ./rounding { quarters, round_model, round_point }
@@ -137,17 +137,7 @@ fn Trial.gives(self, x: F64, wanted: F64) -> Bool {
   if @numbers != :extreme { return value.is_near(wanted, 1e-6) }
 
   there = @point[..@along] + [x] + @point[@along + 1..]
-  (value - wanted).abs() <= @step_at(x) + rounding_at(@plain, @along, there)
-}
-
-// Returns how much the value changes from x to the next double.
-fn Trial.step_at(self, x: F64) -> F64 {
-  var step = 0.0
-  for neighbor in [x.nextafter(-F64.infinity()), x.nextafter(F64.infinity())] {
-    step = step.max_ignoring_nan((@value(neighbor) - @value(x)).abs())
-  }
-
-  step
+  (value - wanted).abs() <= step_at(@sheet, @along, @point, x) + rounding_at(@plain, @along, there)
 }
 
 fn try_many<E>(seed: u64, numbers: Numbers, check: fn(Trial, F64, Interval) fails E)
@@ -397,7 +387,12 @@ test "nowhere in the range is nearer than the places that a clamping axis lists"
       miss = (trial.value(x) - wanted).abs()
       for Answer { first, .. } in found.answers {
         // Trials with a floor go far out on other axes, where a curve can be very steep.
-        step = if trial.plain.floor is none { 0.0 } else { trial.step_at(first) }
+        step = if trial.plain.floor is none {
+          0.0
+        } else {
+          step_at(trial.sheet, trial.along, trial.point, first)
+        }
+
         expect (trial.value(first) - wanted).abs() <= miss + step + 1e-12
       }
     }

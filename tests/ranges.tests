@@ -6,11 +6,9 @@ import /src/flags { clamped, elsewhere, extended, refused, several, truncated, u
 import /src/grid { AxisSpec }
 import /src/listing { Tally, falls, peak, rises }
 import ./helpers {
-  Listed, at, blank_answers, blank_tallies, from_to, is_unused, list_at, listed, one_axis,
-  solution_at, value_at, stretch, two_rows, two_stalls, unlimited, zigzag,
+  Listed, at, blank_answers, blank_tallies, far, from_to, is_unused, list_at, listed, one_axis,
+  solution_at, stretch, two_rows, two_stalls, unlimited, value_at, zigzag,
 }
-
-const far = F64.infinity()
 
 fn list_in(sheet: Table, wanted: F64, low: F64, high: F64) -> Listed {
   list_at(sheet, 0, [F64.nan()], wanted, from_to(low, high))
