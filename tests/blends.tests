@@ -6,7 +6,7 @@ import /src/flags { elsewhere, extended, refused, several, unreachable }
 import /src/grid { AxisSpec }
 import /src/inverse { Solution }
 import /src/listing { falls, rises }
-import ./helpers {
+import ./support/helpers {
   at, far, from_to, list_at, listed, only, reading_at, rows, solution_at, spanning, stretch,
   value_at,
 }

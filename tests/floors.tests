@@ -8,7 +8,7 @@ import /src/inverse { Solution }
 import /src/listing { falls, level, peak, rises, trough }
 import /src/lookup { Reading }
 import /src/places { Interval }
-import ./helpers {
+import ./support/helpers {
   Listed, at, blank_readings, far, from_to, list_at, listed, one_axis, only, reading_at, slopes_at,
   solution_at, spanning, stretch, unlimited, value_at,
 }

@@ -3,7 +3,7 @@ import /src/axis { Curve, Edge }
 import /src/flags
 import /src/grid { AxisSpec }
 import /src/inverse { Solution }
-import ./helpers { blank_solutions, far, one_axis, only, solution_at, spanning, value_at }
+import ./support/helpers { blank_solutions, far, one_axis, only, solution_at, spanning, value_at }
 
 // Lift that stalls at 16 degrees.
 fn lift(edge: Edge, curve: Curve = :linear) -> Table {

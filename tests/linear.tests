@@ -3,7 +3,7 @@ import /src/axis { Edge }
 import /src/flags
 import /src/grid { AxisSpec }
 import /src/lookup { Reading }
-import ./helpers { blank_readings, one_axis, reading_at, slopes_at, value_at }
+import ./support/helpers { blank_readings, one_axis, reading_at, slopes_at, value_at }
 
 // Holds x * y + 10, which linear interpolation gives exactly.
 fn saddle(x_edge: Edge, y_edge: Edge) -> Table {

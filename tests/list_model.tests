@@ -6,8 +6,8 @@ import /src/axis { Edge }
 import /src/flags { clamped, elsewhere, extended, refused, several, unreachable }
 import /src/listing { Answer, Shape, falls, level, peak, rises, trough }
 import /src/places { Interval }
-import ./helpers { Listed, from_to, list_at, listed }
-import ./model { Model, ModelAxis }
+import ./support/helpers { Listed, from_to, list_at, listed }
+import ./support/model { Model, ModelAxis }
 
 const step = 0.0625
 

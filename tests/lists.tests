@@ -5,7 +5,7 @@ import /src/axis { Curve, Edge }
 import /src/flags { clamped, extended, refused, several, truncated, unreachable }
 import /src/grid { AxisSpec }
 import /src/listing { Tally, falls, level, peak, rises, trough }
-import ./helpers {
+import ./support/helpers {
   Listed, at, blank_answers, blank_tallies, far, is_unused, list_at, listed, one_axis, stretch,
   two_rows, two_stalls, unlimited, zigzag,
 }

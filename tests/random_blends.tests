@@ -9,7 +9,7 @@ import /src/grid { AxisSpec }
 import /src/inverse { Solution }
 import /src/listing { peak, trough }
 import /src/places { Interval }
-import ./helpers { Listed, from_to, list_at, one_axis, solution_at, unlimited, value_along }
+import ./support/helpers { Listed, from_to, list_at, one_axis, solution_at, unlimited, value_along }
 
 // At `y`, the rows blend to `hundredths` at each of `xs`. Either axis may come first.
 data Blend {

@@ -4,8 +4,8 @@ import random
 import /aerotable { Table }
 import /src/flags
 import /src/grid { AxisSpec }
-import ./helpers { blank_solutions, solution_at, value_along, value_at }
-import ./model { random_model }
+import ./support/generators { random_model }
+import ./support/helpers { blank_solutions, solution_at, value_along, value_at }
 
 test "an answer gives the wanted value, and no crossing is missed" (seed: u64) {
   expect_right_answers(seed)

@@ -9,13 +9,14 @@ import /src/grid { BadTable }
 import /src/listing { Answer, falls, level, peak, rises, trough }
 import /src/lookup { Reading }
 import /src/places { Interval }
-import ./extremes { odd_model, odd_query, rounding_at }
-import ./helpers {
+import ./support/generators {
+  odd_model, odd_query, quarters, random_model, round_model, round_point,
+}
+import ./support/helpers {
   Listed, blank_answers, blank_tallies, from_to, list_at, reading_at, slopes_at, solution_at,
   step_at, unlimited, value_along,
 }
-import ./model { Model, random_model }
-import ./rounding { quarters, round_model, round_point }
+import ./support/model { Model, rounding_at }
 
 type Numbers = ordinary | round | extreme
 

@@ -2,8 +2,9 @@
 
 import random
 import /src/flags
-import ./helpers { blank_readings, reading_at, slopes_at, value_at }
-import ./model { combinations, random_model }
+import ./support/generators { random_model }
+import ./support/helpers { blank_readings, reading_at, slopes_at, value_at }
+import ./support/model { combinations }
 
 fn is_close(a: F64, b: F64, tolerance: F64) -> Bool { a.is_near(b, tolerance * (1.0 + b.abs())) }
 

@@ -5,7 +5,7 @@ import /src/axis { Curve, Edge }
 import /src/flags { clamped, elsewhere, extended, refused, several, truncated, unreachable }
 import /src/grid { AxisSpec }
 import /src/listing { Tally, falls, peak, rises }
-import ./helpers {
+import ./support/helpers {
   Listed, at, blank_answers, blank_tallies, far, from_to, is_unused, list_at, listed, one_axis,
   solution_at, stretch, two_rows, two_stalls, unlimited, value_at, zigzag,
 }

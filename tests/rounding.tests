@@ -1,14 +1,16 @@
 // Between grid lines, values are blended from several rows, and two that should be equal often
 // round apart. Tables of round numbers are full of such ties, and random doubles have none.
 
-import random { Rng }
+import random
 import /aerotable { Table }
 import /src/axis { Curve, Edge }
 import /src/flags
 import /src/grid { AxisSpec }
 import /src/inverse { Solution }
-import ./helpers { far, one_axis, only, solution_at, spanning, two_rows, value_along, value_at }
-import ./model { Model, ModelAxis }
+import ./support/generators { quarters, round_model, round_point }
+import ./support/helpers {
+  far, one_axis, only, solution_at, spanning, two_rows, value_along, value_at,
+}
 
 // Solves halfway between two rows, which have their values at x = 0, 1, 2 and so on.
 fn solve_between(
@@ -101,47 +103,6 @@ test "a peak or an end that rounds short of the wanted value is still its answer
   expect solve_between([0.0, 1.4, 0.0], [0.0, 0.2, 0.0], 0.8, each(Edge.all), each(Curve.all))
     == only(1.0)
   expect solve_between([0.0, 1.4], [0.0, 0.2], 0.8, each(Edge.all)) == only(1.0)
-}
-
-// Makes a table such as a person might type, with whole numbers for points and tenths for values.
-pub fn round_model(edit rng: Rng) -> Model {
-  var axes = List<ModelAxis>(), size = 1
-  for _ in 0..2 + rng.below(2) {
-    var points: List<F64> = [F64(rng.below(10) - 5)]
-    for i in 0..=rng.below(4) { points.push(points[i] + [1.0, 2.0, 5.0, 10.0][rng.below(4)]) }
-    (edge, curve) = (Edge.all[rng.below(3)], Curve.all[rng.below(2)])
-    axes.push(ModelAxis { points, edge, curve, stride: size })
-    size *= points.size
-  }
-
-  var values = List<F64>()
-  for _ in 0..size { values.push(F64(rng.below(16)) / 10.0) }
-  Model { axes, values, first: 0 }
-}
-
-// Returns each quarter of each cell, and a quarter beyond each end if the axis extends.
-pub fn quarters(axis: ModelAxis) -> List<F64> {
-  (xs, last) = (axis.points, axis.points.size - 1)
-  var all: List<F64> = [xs[last]]
-  for i in 0..last {
-    for quarter in 0..4 { all.push(xs[i] + (xs[i + 1] - xs[i]) * F64(quarter) / 4.0) }
-  }
-
-  if axis.edge == :extend {
-    all.extend([xs[0] - (xs[1] - xs[0]) / 4.0, xs[last] + (xs[last] - xs[last - 1]) / 4.0])
-  }
-
-  all
-}
-
-pub fn round_point(plain: Model, edit rng: Rng) -> List<F64> {
-  var point = List<F64>()
-  for axis in plain.axes {
-    choices = quarters(axis)
-    point.push(choices[rng.below(choices.size)])
-  }
-
-  point
 }
 
 test "in a table of round numbers, the answers span every coordinate that gives the value" (

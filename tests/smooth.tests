@@ -1,6 +1,6 @@
 import /aerotable { Table }
 import /src/grid { AxisSpec }
-import ./helpers { one_axis, slopes_at, value_at }
+import ./support/helpers { one_axis, slopes_at, value_at }
 
 // Lift that rises unevenly, stalls at 14 degrees, and levels off.
 const angles = [-4.0, 0.0, 8.0, 12.0, 14.0, 15.0, 20.0, 30.0]

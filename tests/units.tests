@@ -2,8 +2,9 @@
 // tests of ordinary tables also speak for tables of very large and very small numbers.
 
 import random
-import ./helpers { reading_at, slopes_at, solution_at }
-import ./model { Model, random_model }
+import ./support/generators { random_model }
+import ./support/helpers { reading_at, slopes_at, solution_at }
+import ./support/model { Model }
 
 // The factors for a table's coordinates and for its values.
 data Units { x: F64, value: F64 }

@@ -1,5 +1,5 @@
-// A slow, plain interpolator, written from the textbook formulas, and random tables to try it on.
-// It shares no code with the library, and uses it only to make the table that it's compared with.
+// A slow, plain interpolator, written from the textbook formulas. It shares no code with the
+// library, and uses it only to make the table that it's compared with.
 
 import random { Rng }
 import /aerotable { Table }
@@ -8,37 +8,6 @@ import /src/grid { AxisSpec }
 
 pub data ModelAxis { points: List<F64>, edge: Edge, curve: Curve, stride: Int = 0 }
 pub data Model { axes: List<ModelAxis>, values: List<F64>, first: Int, floor: F64? = none }
-
-// Makes a table of up to four axes, in a shuffled layout with reversed axes and NaN for padding.
-// Half of the tables have only a few different values, so that there are ties and plateaus.
-pub fn random_model(edit rng: Rng) -> Model {
-  var axes = List<ModelAxis>()
-  for _ in 0..=rng.below(4) { axes.push(random_axis(edit rng)) }
-
-  var order = List.filled_by(axes.size, k => k), size = 1 + rng.below(2), first = 0
-  rng.shuffle(edit order)
-  for k in order {
-    is_reversed = rng.below(3) == 0
-    axes[k].stride = if is_reversed { -size } else { size }
-    if is_reversed { first += size * (axes[k].points.size - 1) }
-    size = size * axes[k].points.size + rng.below(2)
-  }
-
-  var model = Model { axes, values: List.filled(size, F64.nan()), first }
-  has_ties = rng.below(2) == 0
-  for indexes in model.grid_points() {
-    at = model.offset(indexes)
-    model.values[at] = if has_ties { F64(rng.below(4)) * 0.7 } else { 20.0 * rng.float() - 10.0 }
-  }
-
-  model
-}
-
-fn random_axis(edit rng: Rng) -> ModelAxis {
-  var points: List<F64> = [10.0 * rng.float() - 5.0]
-  for i in 0..rng.below(6) { points.push(points[i] + 0.25 + 3.0 * rng.float()) }
-  ModelAxis { points, edge: Edge.all[rng.below(3)], curve: Curve.all[rng.below(2)] }
-}
 
 // Each coordinate is a grid point, or else anywhere up to `margin` beyond the axis's ends.
 pub fn Model.random_point(self, edit rng: Rng, margin: F64) -> List<F64> {
@@ -92,7 +61,7 @@ pub fn Model.grid_points(self) -> List<List<Int>> {
   combinations(@axes.map(axis => List.filled_by(axis.points.size, i => i)))
 }
 
-fn Model.offset(self, indexes: [Int]) -> Int {
+pub fn Model.offset(self, indexes: [Int]) -> Int {
   var at = @first
   for k, index in indexes { at += index * @axes[k].stride }
   at
@@ -155,4 +124,38 @@ fn tangent(xs: [F64], ys: [F64]) -> F64 {
   (h0, h1) = (xs[1] - xs[0], xs[2] - xs[1])
   (w0, w1) = (2.0 * h1 + h0, h1 + 2.0 * h0)
   (w0 + w1) / (w0 / left + w1 / right)
+}
+
+// Returns a bound on the rounding in a lookup. It's a few units in the last place of the largest
+// corner of the cells at the point, and each extension magnifies it by its length in cells. So does
+// the other axis's cell, if it's blended, by how many widths it is from 0, up to a million.
+pub fn rounding_at(plain: Model, along: Size, point: [F64]) -> F64 {
+  var largest = 0.0
+  for corner in combinations(List.filled_by(2, k => nearest_indexes(plain.axes[k], point[k]))) {
+    largest = max(largest, plain.stored(corner).abs())
+  }
+
+  var rounding = 16.0 * max(F64.epsilon() * largest, 5e-324)
+  (other, y) = (plain.axes[1 - along], point[1 - along])
+  is_blended = not other.points.has(y) and (other.edge == :extend or other.low() < y < other.high())
+  if is_blended and nearest_indexes(other, y).map(i => other.points[i]) is [start, end] {
+    rounding *= 1.0 + min(min(start.abs(), end.abs()) / (end - start), 1e6)
+  }
+
+  for k, axis in plain.axes {
+    if axis.edge != :extend or axis.points.size == 1 { continue }
+    below = (axis.low() - point[k]) / (axis.points[1] - axis.low())
+    above = (point[k] - axis.high()) / (axis.high() - axis.points[axis.points.size - 2])
+    rounding *= 1.0 + max(max(below, above), 0.0)
+  }
+
+  rounding
+}
+
+// Returns the ends of the cell that x is in or beyond, or of both cells if x is where they meet.
+fn nearest_indexes(axis: ModelAxis, x: F64) -> List<Int> {
+  last = axis.points.size - 1
+  from = max(min(axis.points.count(point => point < x), last) - 1, 0)
+  to = min(max(axis.points.count(point => point <= x), 1), last)
+  List.filled_by(to - from + 1, i => from + i)
 }
