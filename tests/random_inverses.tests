@@ -4,7 +4,7 @@ import random
 import /aerotable { Table }
 import /src/flags
 import /src/grid { AxisSpec }
-import ./support/generators { random_model }
+import ./support/generators { quarters, random_model, round_model, round_point }
 import ./support/helpers { blank_solutions, solution_at, value_along, value_at }
 
 test "an answer gives the wanted value, and no crossing is missed" (seed: u64) {
@@ -109,5 +109,48 @@ test "a batch gives each point the solution that it gets alone" (seed: u64) {
     expect found.lowest.bits() == alone.lowest.bits()
       and found.highest.bits() == alone.highest.bits()
     expect found.flags == alone.flags
+  }
+}
+
+test "in a table of round numbers, the answers span every coordinate that gives the value" (
+  seed: u64,
+) {
+  var rng = random.new(seed)
+  plain = round_model(edit rng)
+  sheet = plain.build()
+  for _ in 0..20 {
+    point = round_point(plain, edit rng)
+    along = rng.below(point.size)
+    xs = quarters(plain.axes[along])
+    values = xs.map(x => value_along(sheet, along, point, x))
+    for wanted in values {
+      found = solution_at(sheet, along, point, wanted)
+      expect not flags.has(found.flags, flags.unreachable)
+      expect found.lowest == found.highest or flags.has(found.flags, flags.several)
+
+      // Where a smooth curve flattens out, rounding moves a crossing by up to its cube root.
+      for i, x in xs {
+        if values[i] == wanted { expect found.lowest - 1e-3 <= x <= found.highest + 1e-3 }
+      }
+    }
+  }
+}
+
+// The allowance is fixed, since one that grew with an answer's distance would excuse any miss.
+test "in a table of round numbers, a lookup at an answer gives the wanted value" (seed: u64) {
+  var rng = random.new(seed)
+  plain = round_model(edit rng)
+  sheet = plain.build()
+  for _ in 0..200 {
+    point = round_point(plain, edit rng)
+    (along, wanted) = (rng.below(point.size), F64(rng.below(80) - 20) / 20.0)
+    found = solution_at(sheet, along, point, wanted)
+    if flags.has(found.flags, flags.unreachable) { continue }
+
+    for x in [found.lowest, found.highest] {
+      if x.is_finite() {
+        expect value_along(sheet, along, point, x).is_near(wanted, 1e-6)
+      }
+    }
   }
 }

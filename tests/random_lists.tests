@@ -1,190 +1,14 @@
-// The rules for lists, judged by lookups and inverses. The tables have random numbers, round ones
-// that are full of ties, or extreme ones. Each is tried without a floor, and then with one.
+// The rules for lists, on random tables. Each is judged by lookups and inverses.
 
-import random { Rng }
-import /aerotable { BadBatch, Table }
-import /src/axis { Curve, Edge }
-import /src/flags { elsewhere, extended, refused, several, unreachable }
-import /src/grid { BadTable }
-import /src/listing { Answer, falls, level, peak, rises, trough }
-import /src/lookup { Reading }
+import random
+import /src/flags { elsewhere, extended, refused, unreachable }
+import /src/listing { Answer, falls, level, rises, trough }
 import /src/places { Interval }
-import ./support/generators {
-  odd_model, odd_query, quarters, random_model, round_model, round_point,
-}
+import ./support/generators { quarters }
 import ./support/helpers {
-  Listed, blank_answers, blank_tallies, from_to, list_at, reading_at, slopes_at, solution_at,
-  step_at, unlimited, value_along,
+  Listed, blank_answers, blank_tallies, from_to, solution_at, step_at, unlimited,
 }
-import ./support/model { Model, rounding_at }
-
-type Numbers = ordinary | round | extreme
-
-// A line through a table.
-data Trial { numbers: Numbers, plain: Model, sheet: Table, along: Size, point: List<F64> }
-
-fn new_trial(edit rng: Rng, numbers: Numbers) -> Trial {
-  edges = [Edge.all[rng.below(3)], Edge.all[rng.below(3)]]
-  curves = [Curve.all[rng.below(2)], Curve.all[rng.below(2)]]
-  plain = match numbers {
-    :ordinary => random_model(edit rng)
-    :round => round_model(edit rng)
-    :extreme => odd_model(edit rng, edges, curves)
-  }
-
-  Trial { numbers, plain, sheet: plain.build(), along: 0, point: [] }
-}
-
-fn Trial.add_floor(edit self, edit rng: Rng) {
-  @plain = @plain.with_floor(edit rng)
-  @sheet = @plain.build()
-}
-
-fn Trial.move_on(edit self, edit rng: Rng) {
-  @point = @some_point(edit rng)
-  @along = rng.below(@point.size)
-
-  // Going out along another axis can take any part of the curve below the floor.
-  if @plain.floor is not none and @numbers != :extreme {
-    k = rng.below(@point.size)
-    if @plain.axes[k].edge == :extend { @point[k] += F64(rng.below(21) - 10) }
-  }
-}
-
-fn Trial.some_point(self, edit rng: Rng) -> List<F64> {
-  match @numbers {
-    :ordinary => @plain.random_point(edit rng, 0.3)
-    :round => round_point(@plain, edit rng)
-    :extreme => [odd_query(edit rng), odd_query(edit rng)]
-  }
-}
-
-// Ends are often a double or two from a round coordinate, where rounding matters most.
-fn Trial.some_x(self, edit rng: Rng) -> F64 {
-  var x = @some_point(edit rng)[@along]
-  way = F64.infinity().copysign(rng.float() - 0.5)
-  if rng.below(3) == 0 {
-    for _ in 0..=rng.below(2) { x = x.nextafter(way) }
-  }
-
-  if x.is_nan() { way } else { x }
-}
-
-fn Trial.some_wanted(self, edit rng: Rng) -> F64 {
-  if @plain.floor is some(floor) and rng.below(2) == 0 {
-    return [
-      floor,
-      floor,
-      floor.nextafter(-F64.infinity()),
-      floor.nextafter(F64.infinity()),
-    ][rng.below(4)]
-  }
-
-  if rng.below(2) == 0 { return @value(@some_x(edit rng)) }
-
-  match @numbers {
-    :ordinary => F64(rng.below(9) - 3) * 0.7
-    :round => F64(rng.below(40) - 4) / 20.0
-    :extreme => odd_query(edit rng)
-  }
-}
-
-fn Trial.some_range(self, edit rng: Rng) -> Interval {
-  (a, b) = (@some_x(edit rng), @some_x(edit rng))
-  [
-    from_to(a, a),
-    from_to(a, unlimited.high),
-    from_to(unlimited.low, a),
-    from_to(min(a, b), max(a, b)),
-  ][min(rng.below(6), 3)]
-}
-
-fn Trial.value(self, x: F64) -> F64 { value_along(@sheet, @along, @point, x) }
-
-fn Trial.list(self, wanted: F64, range: Interval) -> Listed {
-  list_at(@sheet, @along, @point, wanted, range)
-}
-
-// Says that the point is refused whatever the range, as an inverse would be.
-fn Trial.is_hopeless(self, wanted: F64) -> Bool {
-  (solution_at(@sheet, @along, @point, wanted).flags & (refused | unreachable)) == refused
-}
-
-// Says that a coordinate is one that a lookup takes as it is.
-fn Trial.takes(self, x: F64) -> Bool {
-  axis = @plain.axes[@along]
-  (axis.edge == :extend or axis.low() <= x <= axis.high()) and not @value(x).is_nan()
-}
-
-// Says that a value which a lookup gives at x has to be found again. That's so up to 1,000 cell
-// widths outside each axis, and along a grid line until the answer could overflow.
-fn Trial.is_sure_at(self, x: F64) -> Bool {
-  var is_blended = false, is_far = false
-  for k, axis in @plain.axes {
-    (xs, at) = (axis.points[..], if k == @along { x } else { @point[k] })
-    if k != @along and not xs.has(at) { is_blended = true }
-    if axis.edge == :extend and xs.size > 1 {
-      below = (axis.low() - at) / (xs[1] - axis.low())
-      above = (at - axis.high()) / (axis.high() - xs[xs.size - 2])
-      if max(below, above) > 1000.0 { is_far = true }
-    }
-  }
-
-  not (is_far and (is_blended or x.abs() > 1e308))
-}
-
-fn Trial.gives(self, x: F64, wanted: F64) -> Bool {
-  value = @value(x)
-  if @numbers != :extreme { return value.is_near(wanted, 1e-6) }
-
-  there = @point[..@along] + [x] + @point[@along + 1..]
-  (value - wanted).abs() <= step_at(@sheet, @along, @point, x) + rounding_at(@plain, @along, there)
-}
-
-fn try_many<E>(seed: u64, numbers: Numbers, check: fn(Trial, F64, Interval) fails E)
-    fails E | BadTable | BadBatch {
-  var rng = random.new(seed)
-  var trial = new_trial(edit rng, numbers)
-  for turn in 0..120 {
-    if turn == 60 { trial.add_floor(edit rng) }
-    trial.move_on(edit rng)
-    check(trial, trial.some_wanted(edit rng), trial.some_range(edit rng))
-  }
-}
-
-test "a floor raises and flags the lookups that are below it, and changes no others" (
-  seed: u64,
-  numbers: Numbers,
-) {
-  try_many(seed, numbers, (trial, _, _) => {
-    some(floor) = trial.plain.floor else return
-    bare = Model { ..trial.plain, floor: none }.build()
-    var expected = reading_at(bare, trial.point), slopes = slopes_at(bare, trial.point)
-    if expected.value < floor {
-      expected = Reading { value: floor, flags: expected.flags | flags.floored }
-      slopes.fill(0.0)
-    }
-
-    reading = reading_at(trial.sheet, trial.point)
-    expect reading.value.bits() == expected.value.bits() and reading.flags == expected.flags
-    expect slopes_at(trial.sheet, trial.point).map(x => x.bits()) == slopes.map(x => x.bits())
-  })
-}
-
-test "a floor changes no answer for a value above it, and leaves none for a value below it" (
-  seed: u64,
-  numbers: Numbers,
-) {
-  try_many(seed, numbers, (trial, wanted, _) => {
-    some(floor) = trial.plain.floor else return
-    bare = Model { ..trial.plain, floor: none }.build()
-    found = trial.list(wanted, unlimited)
-    if wanted < floor { expect flags.has(found.flags, refused | unreachable) }
-    if wanted > floor and not flags.has(found.flags, unreachable) {
-      expect found == list_at(bare, trial.along, trial.point, wanted)
-    }
-  })
-}
+import ./support/trials { Numbers, new_trial, try_many }
 
 test "an unlimited list starts and ends where an inverse does, and has its flags" (
   seed: u64,

@@ -1,16 +1,12 @@
 // Between grid lines, values are blended from several rows, and two that should be equal often
 // round apart. Tables of round numbers are full of such ties, and random doubles have none.
 
-import random
 import /aerotable { Table }
 import /src/axis { Curve, Edge }
 import /src/flags
 import /src/grid { AxisSpec }
 import /src/inverse { Solution }
-import ./support/generators { quarters, round_model, round_point }
-import ./support/helpers {
-  far, one_axis, only, solution_at, spanning, two_rows, value_along, value_at,
-}
+import ./support/helpers { far, one_axis, only, solution_at, spanning, two_rows, value_at }
 
 // Solves halfway between two rows, which have their values at x = 0, 1, 2 and so on.
 fn solve_between(
@@ -103,47 +99,4 @@ test "a peak or an end that rounds short of the wanted value is still its answer
   expect solve_between([0.0, 1.4, 0.0], [0.0, 0.2, 0.0], 0.8, each(Edge.all), each(Curve.all))
     == only(1.0)
   expect solve_between([0.0, 1.4], [0.0, 0.2], 0.8, each(Edge.all)) == only(1.0)
-}
-
-test "in a table of round numbers, the answers span every coordinate that gives the value" (
-  seed: u64,
-) {
-  var rng = random.new(seed)
-  plain = round_model(edit rng)
-  sheet = plain.build()
-  for _ in 0..20 {
-    point = round_point(plain, edit rng)
-    along = rng.below(point.size)
-    xs = quarters(plain.axes[along])
-    values = xs.map(x => value_along(sheet, along, point, x))
-    for wanted in values {
-      found = solution_at(sheet, along, point, wanted)
-      expect not flags.has(found.flags, flags.unreachable)
-      expect found.lowest == found.highest or flags.has(found.flags, flags.several)
-
-      // Where a smooth curve flattens out, rounding moves a crossing by up to its cube root.
-      for i, x in xs {
-        if values[i] == wanted { expect found.lowest - 1e-3 <= x <= found.highest + 1e-3 }
-      }
-    }
-  }
-}
-
-// The allowance is fixed, since one that grew with an answer's distance would excuse any miss.
-test "in a table of round numbers, a lookup at an answer gives the wanted value" (seed: u64) {
-  var rng = random.new(seed)
-  plain = round_model(edit rng)
-  sheet = plain.build()
-  for _ in 0..200 {
-    point = round_point(plain, edit rng)
-    (along, wanted) = (rng.below(point.size), F64(rng.below(80) - 20) / 20.0)
-    found = solution_at(sheet, along, point, wanted)
-    if flags.has(found.flags, flags.unreachable) { continue }
-
-    for x in [found.lowest, found.highest] {
-      if x.is_finite() {
-        expect value_along(sheet, along, point, x).is_near(wanted, 1e-6)
-      }
-    }
-  }
 }

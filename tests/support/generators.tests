@@ -37,6 +37,7 @@ fn random_axis(edit rng: Rng) -> ModelAxis {
 }
 
 // Makes a table such as a person might type, with whole numbers for points and tenths for values.
+// Its blends are full of ties, where random doubles have none.
 pub fn round_model(edit rng: Rng) -> Model {
   var axes = List<ModelAxis>(), size = 1
   for _ in 0..2 + rng.below(2) {
