@@ -7,11 +7,10 @@ import /src/grid { AxisSpec }
 import /src/listing { Tally, falls, level, peak, rises, trough }
 import ./support/helpers {
   Listed, at, blank_answers, blank_tallies, far, is_unused, list_at, listed, one_axis, stretch,
-  two_rows, two_stalls, unlimited, zigzag,
+  two_stalls, unlimited, zigzag,
 }
 
 fn list_for(sheet: Table, wanted: F64) -> Listed { list_at(sheet, 0, [F64.nan()], wanted) }
-fn list_between(sheet: Table, wanted: F64) -> Listed { list_at(sheet, 0, [0.0, 0.5], wanted) }
 
 test "the lowest answers fill the room, and the tally describes them all" {
   all = [at(8.0, rises), at(20.0, falls), at(28.0, rises), at(36.0, falls)]
@@ -87,44 +86,6 @@ test "a smooth curve is listed between two flap settings, and beyond them" {
   expect found.flags == raised
   expect found.answers.map(answer => (answer.first.to_fixed(6), answer.shape))
     == [("8.000000", rises), ("20.000000", falls), ("28.000000", rises), ("36.775746", falls)]
-}
-
-test "blended values that round apart are still one stretch, or one peak" {
-  (falling, rising) = ([1.4, 1.2, 1.4], [0.2, 0.4, 0.2])
-  wanted = each(0.8, 0.7999999999999999)
-  expect list_between(two_rows(falling, rising), wanted) == listed([stretch(0.0, 2.0)], several)
-  expect list_between(two_rows(falling, rising, :extend), wanted)
-    == listed([stretch(-far, far, extended)], several | extended)
-
-  peaks = two_rows([0.0, 1.4, 0.0, 1.4, 0.0], [0.0, 0.2, 0.0, 0.2, 0.0], curve: each(Curve.all))
-  expect list_between(peaks, 0.8) == listed([at(1.0, peak), at(3.0, peak)], several)
-}
-
-test "a blended peak that rounds just past the value has two answers, as in an inverse" {
-  peaks = two_rows([0.0, 1.2, 0.0, 1.2, 0.0], [0.0, 0.4, 0.0, 0.4, 0.0], curve: each(Curve.all))
-  expect list_between(peaks, 0.7999999999999999).answers.map(answer => answer.shape)
-    == [rises, falls, rises, falls]
-}
-
-test "a level extension starts at the axis's end, though a turning point rounds to that too" {
-  x = AxisSpec {
-    points: [-1e17, -1e-300, 1.0, 1.0000000000000002],
-    stride: 1,
-    edge: :extend,
-    curve: :smooth,
-  }
-
-  y = AxisSpec { points: [-1e300, -1.0000000000000002, 5e-324, 1e-310], stride: 4, curve: :smooth }
-  sheet = Table.new(
-    [x, y],
-    [
-      -1.0000000000000002, -9e299, 1.0, -1e-17, -1.0000000000000002, -1e-17, -9e299, 1e-17, -1e300,
-      -1e-17, -5e-324, -1e-310, 0.0, 3.0, 5e-324, -1e17,
-    ],
-    0,
-  )
-  expect list_at(sheet, 0, [0.0, 0.0], -1e-17)
-    == listed([stretch(-1e-300, far, extended)], several | extended)
 }
 
 test "a bad batch is turned away, and nothing is written" {

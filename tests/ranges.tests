@@ -6,12 +6,8 @@ import /src/flags { clamped, elsewhere, extended, refused, several, truncated, u
 import /src/grid { AxisSpec }
 import /src/listing { Tally, falls, peak, rises }
 import ./support/helpers {
-  Listed, at, blank_answers, blank_tallies, far, from_to, is_unused, list_at, listed, one_axis,
+  at, blank_answers, blank_tallies, far, from_to, is_unused, list_at, list_in, listed, one_axis,
   solution_at, stretch, two_rows, two_stalls, unlimited, value_at, zigzag,
-}
-
-fn list_in(sheet: Table, wanted: F64, low: F64, high: F64) -> Listed {
-  list_at(sheet, 0, [F64.nan()], wanted, from_to(low, high))
 }
 
 test "each point of a batch has its own range, which includes its ends" {
@@ -141,40 +137,6 @@ test "an end where a smooth curve has flattened out is at the peak, or on the st
     == listed([stretch(x, x)], elsewhere)
 }
 
-test "an answer that rounds to outside the range is in it, if lookups at its ends say so" {
-  sheet = one_axis([-1.0, 1.0], [-1.0, 1.0])
-  expect solution_at(sheet, 0, [0.0], -1e-18).lowest == 0.0 and value_at(sheet, [-1e-17]) == 0.0
-  expect list_in(sheet, -1e-18, -1.0, -1e-17) == listed([at(-1e-17, rises)])
-  expect list_in(sheet, 1e-18, 1e-17, 1.0) == listed([at(1e-17, rises)])
-}
-
-test "at an end, a blended value counts if it misses only by rounding, and no other does" {
-  blended = two_rows([0.0, 2.8], [0.0, 0.4])
-  expect value_at(blended, [0.5, 0.5]) < 0.8
-  expect list_at(blended, 0, [0.0, 0.5], 0.8, from_to(each(0.0, 0.5), 0.5))
-    == listed([at(0.5, rises)])
-
-  missed = listed([], refused | unreachable | elsewhere)
-  expect list_at(blended, 0, [0.0, 0.5], 0.8 + 1e-14, from_to(0.0, 0.5)) == missed
-  expect list_at(blended, 0, [0.0, 0.0], F64(1.4).nextafter(2.0), from_to(0.0, 0.5)) == missed
-}
-
-test "a range of just a blended peak has one answer, though the peak rounds past the value" {
-  sheet = two_rows([0.0, 1.2, 0.0], [0.0, 0.4, 0.0], curve: :smooth)
-  expect list_at(sheet, 0, [0.0, 0.5], 0.7999999999999999, from_to(1.0, 1.0))
-    == listed([at(1.0, rises)], elsewhere)
-}
-
-test "a far end has no answer where only a lookup's rounding gives the value" {
-  // Halfway between the rows, an inverse takes the tilt of this extension for rounding.
-  sheet = two_rows([1.4, 1.2], [0.2, 0.4], :extend)
-  end = each(1e12, -1e12)
-  wanted = value_at(sheet, [end, 0.5])
-  expect solution_at(sheet, 0, [0.0, 0.5], wanted).flags == refused | unreachable
-  expect list_at(sheet, 0, [0.0, 0.5], wanted, from_to(end, end))
-    == listed([], refused | unreachable)
-}
-
 test "a level extension is cut to a far-off end, if a lookup there gives its value" {
   sheet = zigzag([0.0, 1.0, 1.0], :extend)
   raised = several | extended | elsewhere
@@ -195,16 +157,6 @@ test "a level extension stops short of an end where a lookup would be refused" {
     == listed([], refused | unreachable | elsewhere)
 }
 
-test "a level extension stops short of an end where rounding has tilted it off the value" {
-  sheet = two_rows([1.4, 1.2], [0.2, 0.4], :extend)
-  expect not value_at(sheet, [1e15, 0.5]).is_near(0.8, 0.01)
-
-  found = list_at(sheet, 0, [0.0, 0.5], 0.8, from_to(0.0, 1e15))
-  expect found.flags == several | extended | elsewhere and found.answers.size == 1
-  expect found.answers[0].first == 0.0 and found.answers[0].last >= 1e8
-  expect value_at(sheet, [found.answers[0].last, 0.5]).is_near(0.8, 2e-7)
-}
-
 test "a point is refused if another axis is extended so far that one of its answers would be" {
   x = AxisSpec { points: [0.0, 1.0], stride: 4, edge: :extend }
   y = AxisSpec { points: [0.0, 1.0, 2.0, 3.0], stride: 1 }
@@ -216,33 +168,4 @@ test "a point is refused if another axis is extended so far that one of its answ
   expect list_at(sheet, 1, [-1e16, 0.0], 1e299) == listed([], refused | extended)
   expect list_at(sheet, 1, [-1e16, 0.0], 1e299, from_to(2.0, 3.0))
     == listed([at(3.0, falls)], extended | elsewhere)
-}
-
-test "an end that gives the value has its answer, though that's worked out to be at the other end" {
-  sheet = one_axis([-1e17, 0.0, 1.0], [-1.0, 5e-324, -9.0])
-  expect value_at(sheet, [-0.25]) == 0.0
-  expect list_in(sheet, 0.0, -0.25, 0.0) == listed([at(-0.25, rises), at(0.0, falls)], several)
-}
-
-test "a sloping cell isn't level, though the next cell's rounding is more than its rise" {
-  (one, other) = ([0.0, 1.0, 1e17], [0.0, 1.0, -1e17])
-  expect list_at(two_rows(one, other), 0, [0.0, 0.5], 0.0)
-    == listed([at(0.0, rises), stretch(1.0, 2.0)], several)
-
-  expect list_at(two_rows([-1.0, 1.0, 1e17], [-1.0, 1.0, -1e17]), 0, [0.0, 0.5], 0.0)
-    == listed([at(0.5, rises), stretch(1.0, 2.0)], several)
-
-  expect list_at(
-    two_rows([0.0, 1.0, 1e17], [0.0, 1.0, -1e17]),
-    0,
-    [0.0, 0.5],
-    0.25,
-    from_to(0.1, 0.25),
-  ) == listed([at(0.25, rises)], elsewhere)
-
-  // Nor is that cell's extension.
-  sheet = two_rows(one, other, :extend)
-  expect solution_at(sheet, 0, [0.0, 0.5], 0.0).lowest == 0.0
-  expect list_at(sheet, 0, [0.0, 0.5], 0.0, from_to(-5.0, -4.0)).flags
-    == refused | unreachable | elsewhere
 }

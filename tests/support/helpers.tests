@@ -103,6 +103,11 @@ pub fn list_at(
   Listed { answers: answers[..count], flags: raised }
 }
 
+// Lists a range of a table that has one axis.
+pub fn list_in(sheet: Table, wanted: F64, low: F64, high: F64) -> Listed {
+  list_at(sheet, 0, [F64.nan()], wanted, from_to(low, high))
+}
+
 pub fn listed(answers: [Answer], raised: u32 = 0) -> Listed { Listed { answers, flags: raised } }
 
 pub fn at(x: F64, shape: Shape, raised: u32 = 0) -> Answer {
