@@ -100,6 +100,17 @@ test "a table is refused if it stores a value below its floor, but not for its p
   expect value.bits() == F64(-0.0).bits() and raised == 0
 }
 
+test "a table with several faults is refused for the first that's met" {
+  nan = F64.nan()
+  expect Table.new_with_floor([], [1.0], 0, nan) fails :no_axes
+  expect Table.new_with_floor([AxisSpec { points: [], stride: 1 }], [1.0], 0, nan) fails :bad_floor
+
+  axes = [AxisSpec { points: [0.0, 1.0, 2.0], stride: 1 }]
+  expect Table.new_with_floor(axes, [-1.0, nan], 0, 0.0) fails :out_of_bounds
+  expect Table.new_with_floor(axes, [1.0, -1.0, nan], 0, 0.0) fails :below_floor(1)
+  expect Table.new_with_floor(axes, [1.0, -far, -1.0], 0, 0.0) fails :bad_value(1)
+}
+
 // Has these values at x = 0, 1, 2 and so on when y is -1, which is on an extension. So they can be
 // below the floor, which is 0.
 fn sunken(values: [F64], edge: Edge, curve: Curve = :linear) -> Table {

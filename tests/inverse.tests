@@ -127,6 +127,24 @@ test "the other axes follow their own policies" {
   expect is_refused(solution_at(plane(:clamp), 1, [0.0, 0.0], F64.nan()), 0)
 }
 
+test "two other axes that are extended add no answer, and hide none" {
+  // This holds a stall along x, plus y, plus twice z.
+  x = AxisSpec { points: [0.0, 8.0, 16.0, 24.0], stride: 1 }
+  y = AxisSpec { points: [0.0, 1.0], stride: 4, edge: :extend }
+  values = List.filled_by(16, i => [0.0, 1.0, 1.5, 0.5][i % 4] + F64(i / 4))
+  sheet = Table.new([x, y, AxisSpec { ..y, stride: 8 }], values, 0)
+
+  (near, distant) = ([0.0, 2.0, 3.0], [0.0, 1000.0, 1000.0])
+  expect solution_at(sheet, 0, near, 8.25) == only(2.0, flags.extended)
+  expect solution_at(sheet, 0, near, 9.5) == only(16.0, flags.extended)
+  expect solution_at(sheet, 0, near, 9.0) == spanning(8.0, 20.0, flags.extended)
+  expect solution_at(sheet, 0, distant, 3001.5) == only(16.0, flags.extended)
+
+  missed = flags.unreachable | flags.extended
+  expect is_refused(solution_at(sheet, 0, near, 9.500001), missed)
+  expect is_refused(solution_at(sheet, 0, distant, 3001.500001), missed)
+}
+
 test "each point of a batch has its own wanted value" {
   var solutions = blank_solutions(2)
   expect plane(:clamp).solve(0, [0.0, 0.5, 0.0, 3.0], [6.0, 13.0], edit solutions) == flags.clamped
@@ -140,6 +158,12 @@ test "a bad batch is refused, and nothing is written" {
   expect sheet.solve(0, [0.0], [1.0], edit solutions) fails :wrong_points_size
   expect sheet.solve(0, [0.0, 0.0], [1.0, 1.0], edit solutions) fails :wrong_wanted_size
   expect solutions == blank_solutions(1)
+}
+
+test "an empty batch is fine, if its axis is one of the table's" {
+  var solutions = blank_solutions(0)
+  expect lift(:refuse).solve(0, [], [], edit solutions) == 0
+  expect lift(:refuse).solve(1, [], [], edit solutions) fails :no_such_axis
 }
 
 test "two answers inside one cell are found, though no grid point shows them" {

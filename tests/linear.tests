@@ -3,7 +3,7 @@ import /src/axis { Edge }
 import /src/flags
 import /src/grid { AxisSpec }
 import /src/lookup { Reading }
-import ./support/helpers { blank_readings, one_axis, reading_at, slopes_at, value_at }
+import ./support/helpers { blank_readings, one_axis, reading_at, slopes_at, two_rows, value_at }
 
 // Holds x * y + 10, which linear interpolation gives exactly.
 fn saddle(x_edge: Edge, y_edge: Edge) -> Table {
@@ -94,4 +94,13 @@ test "a grid point has the slope of the cell above it, or below it at the last o
 test "a slope too steep for a double is infinite" {
   sheet = one_axis([0.0, 1e-300], [1e300, 0.0])
   expect slopes_at(sheet, [5e-301]) == [-F64.infinity()]
+}
+
+test "a slope that's worked out from numbers past 1e300 is NaN, and doesn't refuse its point" {
+  sheet = two_rows([0.0, 1e300], [0.0, -1e300], :extend)
+  var readings = blank_readings(1), slopes = List.filled(2, -1.0)
+  expect sheet.lookup([2.0, 0.5], edit readings, edit slopes) == flags.extended
+  expect readings[0] == Reading { value: 0.0, flags: flags.extended }
+  expect reading_at(sheet, [2.0, 0.5]) == readings[0]
+  expect slopes[0] == 0.0 and slopes[1].is_nan()
 }

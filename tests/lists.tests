@@ -5,6 +5,7 @@ import /src/axis { Curve, Edge }
 import /src/flags { clamped, extended, refused, several, truncated, unreachable }
 import /src/grid { AxisSpec }
 import /src/listing { Tally, falls, level, peak, rises, trough }
+import /src/places { Interval }
 import ./support/helpers {
   Listed, at, blank_answers, blank_tallies, far, is_unused, list_at, listed, one_axis, stretch,
   two_stalls, unlimited, zigzag,
@@ -129,4 +130,18 @@ test "a bad batch is turned away, and nothing is written" {
     edit answers,
   ) fails :wrong_answers_size
   expect tallies == blank_tallies(1) and answers == blank_answers(2)
+}
+
+// Lists for one tally with a room of 2, but with no places for answers.
+fn list_without_answers(along: Int, points: [F64], wanted: [F64], ranges: [Interval]) -> u32 {
+  var tallies = blank_tallies(1), answers = blank_answers(0)
+  two_stalls().list_answers(along, points, wanted, ranges, 2, edit tallies, edit answers)
+}
+
+test "a batch with several faults is turned away for the first that's met" {
+  expect list_without_answers(1, [], [], []) fails :no_such_axis
+  expect list_without_answers(0, [], [], []) fails :wrong_points_size
+  expect list_without_answers(0, [0.0], [], []) fails :wrong_wanted_size
+  expect list_without_answers(0, [0.0], [1.0], []) fails :wrong_ranges_size
+  expect list_without_answers(0, [0.0], [1.0], [unlimited]) fails :wrong_answers_size
 }

@@ -3,13 +3,13 @@
 
 import /aerotable { Table }
 import /src/axis { Curve, Edge }
-import /src/flags { clamped, elsewhere, extended, refused, several, unreachable }
+import /src/flags { clamped, elsewhere, extended, refused, several, truncated, unreachable }
 import /src/grid { AxisSpec }
 import /src/inverse { Solution }
-import /src/listing { falls, peak, rises }
+import /src/listing { Tally, falls, peak, rises }
 import ./support/helpers {
-  Listed, at, far, from_to, list_at, list_in, listed, one_axis, only, reading_at, rows, solution_at,
-  spanning, stretch, two_rows, value_at,
+  Listed, at, blank_answers, blank_tallies, far, from_to, list_at, list_in, listed, one_axis, only,
+  reading_at, rows, solution_at, spanning, stretch, two_rows, unlimited, value_at,
 }
 
 // Solves, and expects a list with an unlimited range to agree.
@@ -77,6 +77,13 @@ test "rows that cancel at a decimal coordinate are level across several cells" {
   sheet = rows([0.0, 5.0, 20.0, 25.0, 30.0], [2.4, 2.5], values)
   expect solved(sheet, 0, [0.0, 2.45], 2.5) == spanning(0.0, 20.0)
   expect list_at(sheet, 0, [0.0, 2.45], 2.5) == listed([stretch(0.0, 20.0)], several)
+}
+
+test "a coordinate's rounding counts for at most a billionth of its cell" {
+  sheet = rows([0.0, 10.0], [1e12, 1e12 + 1.0], [1.0, 2.0, 2.0, 1.0])
+  y = 1e12 + 0.5
+  expect solved(sheet, 0, [0.0, y], 1.5) == spanning(0.0, 10.0)
+  expect solved(sheet, 0, [0.0, y.nextafter(far)], 1.5) == only(5.0)
 }
 
 test "a stretch is level though only one of its ends is blended from large values" {
@@ -244,6 +251,24 @@ test "a value that a lookup gave on a level extension has a level answer there" 
   x = each(15.0, 21.0, 1001.0, -1000.0)
   expect_level_at(drifting, 0, [x, 0.5])
   expect_level_at(scattered, 1, [0.5, x])
+}
+
+test "a value that only a level extension's lookups give has a stretch beyond each end" {
+  sheet = rows([0.0, 1.0], [0.0, 1.0], [0.1, 0.2, 0.2, 0.1], y_edge: :extend)
+  (point, wanted) = ([0.5, 0.0], 0.15000000000000036)
+  found = list_at(sheet, 1, point, wanted)
+  (below, above) = (found.answers[0].last, found.answers[1].first)
+  expect below.is_near(-0.277778, 1e-6) and above.is_near(1.166667, 1e-6)
+  expect found
+    == listed([stretch(-far, below, extended), stretch(above, far, extended)], several | extended)
+
+  var tallies = blank_tallies(1), answers = blank_answers(1)
+  _ = sheet.list_answers(1, point, [wanted], [unlimited], 1, edit tallies, edit answers)
+  expect tallies == [Tally { count: 2, flags: several | extended | truncated }]
+  expect answers == found.answers[..1]
+
+  expect list_at(sheet, 1, point, wanted, from_to(0.0, 1.0))
+    == listed([], refused | unreachable | elsewhere)
 }
 
 fn expect_level_at(sheet: Table, along: Size, point: [F64]) {

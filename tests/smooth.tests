@@ -1,6 +1,9 @@
 import /aerotable { Table }
 import /src/grid { AxisSpec }
-import ./support/helpers { one_axis, slopes_at, value_at }
+import /src/listing { falls }
+import ./support/helpers {
+  at, list_at, listed, one_axis, reading_at, slopes_at, two_rows, value_at,
+}
 
 // Lift that rises unevenly, stalls at 14 degrees, and levels off.
 const angles = [-4.0, 0.0, 8.0, 12.0, 14.0, 15.0, 20.0, 30.0]
@@ -68,4 +71,15 @@ test "two smooth axes reproduce x * y" {
   slopes = slopes_at(sheet, [x, y])
   expect value_at(sheet, [x, y]).is_near(x * y, 1e-13)
   expect slopes[0].is_near(y, 1e-13) and slopes[1].is_near(x, 1e-13)
+}
+
+test "two smooth rows may cross between grid lines, and a list follows the dip" {
+  sheet = two_rows([0.0, 10.0, 20.0, 21.0], [10.0, 11.0, 21.0, 50.0], curve: :smooth)
+  (lower, upper) = (reading_at(sheet, [1.5, 0.0]), reading_at(sheet, [1.5, 1.0]))
+  expect lower.value.is_near(705.0 / 44.0, 1e-13) and lower.flags == 0
+  expect upper.value.is_near(6164.0 / 429.0, 1e-13) and upper.flags == 0
+
+  found = list_at(sheet, 1, [1.5, 0.0], 15.0)
+  y = found.answers[0].first
+  expect y.is_near(0.618175, 1e-6) and found == listed([at(y, falls)])
 }
