@@ -6,7 +6,7 @@ import ./axis { Axis, Position, is_in_range }
 import ./cell { Cell }
 import ./flags { Flags }
 import ./grid { Grid }
-import ./profile { Answers, Arc, Profile, Ties, Way, invents_none, misses_none }
+import ./profile { Arc, Extent, Profile, Ties, Way, has_no_gaps, invents_none, is_at_a_meeting, knots_lose_nothing, meets, meets_twice, misses_none, shows_extensions }
 import ./rounding { Line }
 import ./surface { Query, lookups_along, value_at, values_along }
 
@@ -61,7 +61,7 @@ pub fn Solver.solve(edit self, grid: Grid, point: [F64], wanted: F64) -> Solutio
 
   proof flags.union_has_both(found.flags, raised)
   proof flags_add_up(found, raised, grid.axes, @along, point, wanted)
-  prove identical(answers_of(Solution { ..found, flags: found.flags | raised }), answers_of(found))
+  prove identical(extent_of(Solution { ..found, flags: found.flags | raised }), extent_of(found))
   Solution { ..found, flags: found.flags | raised }
 }
 
@@ -146,10 +146,10 @@ fn Solver.arc_between(
   far: Size,
   point: ProofOnly<List<F64>>,
 ) -> Arc {
-  spec line = values_along(grid, old @along, point)
-  proved require @is_at(grid, point), anchor <= far <= anchor + 1, far < line.size
+  spec values = values_along(grid, old @along, point)
+  proved require @is_at(grid, point), anchor <= far <= anchor + 1, far < values.size
   claim @is_at(grid, point) and @along == old @along and identical(@profile, old @profile)
-  claim identical(result.ends(), (line[anchor], line[far]))
+  claim identical(result.ends(), (values[anchor], values[far]))
   claim if not grid.axes[@along].is_curved() { result is :straight(_, _) }
   claim result.has_nan() != result.is_in_range()
   claim if result.has_nan() {
@@ -185,7 +185,7 @@ fn Solver.find_with_floor(
   proved require not wanted.is_nan(), not another_refuses(grid.axes, @along, point)
   claim @is_at(grid, point) and @along == old @along
   claim is_well_formed(result, grid, @along, point)
-  claim match_lookups(answers_of(result), grid, @along, point, wanted)
+  claim match_lookups(extent_of(result), grid, @along, point, wanted)
 
   target = @target_for(grid, wanted)
   proof if target != wanted or target < grid.floor {
@@ -202,14 +202,14 @@ fn Solver.find_with_floor(
   }
 
   proof if not grid.is_floor(target) {
-    the_floor_changes_nothing(answers_of(found), grid, @along, point, target)
+    the_floor_changes_nothing(extent_of(found), grid, @along, point, target)
   }
 
   if grid.is_floor(target) { found = @add_floored(grid, found, target, point) }
   if target == wanted { return found }
 
   Solution { lowest, highest, flags: raised } = found
-  nearest = Answers { lowest, highest, are_several: flags.has(raised, flags.several) }
+  nearest = Extent { lowest, highest, are_several: flags.has(raised, flags.several) }
   solution_of(nearest, grid.axes[@along], flags.clamped | flags.unreachable)
 }
 
@@ -238,7 +238,7 @@ fn Solver.add_floored(
   proved require is_sound(found, grid, @along, point, floor)
   claim is_well_formed(result, grid, @along, point)
   claim misses_none(
-    answers_of(result),
+    extent_of(result),
     grid.axes[@along].points,
     lookups_along(grid, @along, point),
     floor,
@@ -278,7 +278,7 @@ fn Solver.add_floored(
 
   are_several = lowest < highest or (is_met and flags.has(found.flags, flags.several))
   solution_of(
-    Answers { lowest, highest: if are_several { highest } else { lowest }, are_several },
+    Extent { lowest, highest: if are_several { highest } else { lowest }, are_several },
     along,
     0,
   )
@@ -292,23 +292,23 @@ fn Solver.find(edit self, grid: Grid, wanted: F64, point: ProofOnly<List<F64>>) 
   proved require not wanted.is_nan(), not another_refuses(grid.axes, @along, point)
   claim @is_at(grid, point) and @along == old @along
   claim @keeps_grid_points(grid, point) and is_sound(result, grid, @along, point, wanted)
-  claim meet_inside(answers_of(result), grid, @along, point, wanted)
+  claim meet_inside(extent_of(result), grid, @along, point, wanted)
 
   // A lookup refuses to extend to a value that's out of range, so that has no answer.
   along = grid.axes[@along]
   if along.edge == :extend and is_in_range(wanted) { @extend_ends(grid, wanted, point) }
 
   found = search(@profile, along, wanted)
-  proof profile.knots_hide_nothing(@profile, answers_of(found), along.points, values, wanted)
-  proof if answers_of(found) is some(answers)
+  proof profile.knots_hide_nothing(@profile, extent_of(found), along.points, values, wanted)
+  proof if extent_of(found) is some(extent)
       and not along.is_curved()
-      and is_inside(answers, along) {
-    profile.extensions_add_none_inside(@profile, answers, along.points, values, wanted)
+      and is_inside(extent, along) {
+    profile.extensions_add_none_inside(@profile, extent, along.points, values, wanted)
   }
 
-  proof if answers_of(found) is some(answers) and not along.is_curved() {
-    profile.inside_is_at_a_meeting(@profile, answers.lowest, along.points, values, wanted)
-    profile.inside_is_at_a_meeting(@profile, answers.highest, along.points, values, wanted)
+  proof if extent_of(found) is some(extent) and not along.is_curved() {
+    profile.inside_is_at_a_meeting(@profile, extent.lowest, along.points, values, wanted)
+    profile.inside_is_at_a_meeting(@profile, extent.highest, along.points, values, wanted)
   }
 
   proof if not flags.has(found.flags, flags.refused) {
@@ -330,17 +330,17 @@ fn Solver.allow_for_rounding(
   proved require @is_at(grid, point), @keeps_grid_points(grid, point)
   proved require not wanted.is_nan(), not another_refuses(grid.axes, @along, point)
   proved require is_sound(found, grid, @along, point, wanted)
-  proved require meet_inside(answers_of(found), grid, @along, point, wanted)
+  proved require meet_inside(extent_of(found), grid, @along, point, wanted)
   claim is_sound(result, grid, @along, point, wanted)
 
   along = grid.axes[@along]
   Solution { lowest, highest, flags: raised } = found
-  answers = Answers { lowest, highest, are_several: flags.has(raised, flags.several) }
-  reached: Answers? = if flags.has(raised, flags.unreachable) { none } else { answers }
+  extent = Extent { lowest, highest, are_several: flags.has(raised, flags.several) }
+  reached: Extent? = if flags.has(raised, flags.unreachable) { none } else { extent }
   if @with_ties(grid, reached, wanted, point) is some(all) { return solution_of(all, along, 0) }
   if not flags.has(raised, flags.clamped) { return found }
 
-  nearest = @with_ties(grid, answers, @profile.nearest_value(wanted), point) else return found
+  nearest = @with_ties(grid, extent, @profile.nearest_value(wanted), point) else return found
   solution_of(nearest, along, flags.clamped | flags.unreachable)
 }
 
@@ -348,15 +348,15 @@ fn Solver.allow_for_rounding(
 fn Solver.with_ties(
   self,
   grid: Grid,
-  found: Answers?,
+  found: Extent?,
   value: F64,
   point: ProofOnly<List<F64>>,
-) -> Answers? {
+) -> Extent? {
   spec is_right = match_surface(found, grid, @along, point, value)
     and meet_inside(found, grid, @along, point, value)
   proved require @is_at(grid, point), @keeps_grid_points(grid, point)
   proved require not another_refuses(grid.axes, @along, point)
-  proved require if found is some(answers) { can_be_given(answers, grid, @along, point) }
+  proved require if found is some(extent) { can_be_given(extent, grid, @along, point) }
   claim if result is some(all) { can_be_given(all, grid, @along, point) }
   claim if result is some(all) and is_right { match_surface(all, grid, @along, point, value) }
 
@@ -369,7 +369,7 @@ fn Solver.with_ties(
     ties_agree_with_lookups(self, grid, point, found, ties, value)
   }
 
-  if found is some(answers) { @profile.with_knots(answers, ties) } else { ties.span }
+  if found is some(extent) { @profile.with_knots(extent, ties) } else { ties.span }
 }
 
 // Adds the part of a level extension that has the wanted value to within rounding.
@@ -394,7 +394,7 @@ fn Solver.add_level(
     (lowest, highest) = (min(lowest, found.lowest), max(highest, found.highest))
   }
 
-  solution_of(Answers { lowest, highest, are_several: true }, grid.axes[@along], 0)
+  solution_of(Extent { lowest, highest, are_several: true }, grid.axes[@along], 0)
 }
 
 // Extends the curve past each end, unless that would make up a crossing of the wanted value.
@@ -452,50 +452,50 @@ fn Solver.is_refused_at(edit self, grid: Grid, x: F64, point: ProofOnly<List<F64
 }
 
 // Finds the wanted value on the curve, or the nearest one if the axis clamps.
-fn search(line: Profile, along: Axis, wanted: F64) -> Solution {
+fn search(profile: Profile, along: Axis, wanted: F64) -> Solution {
   claim is_flagged_by(result, along)
-  claim if along.edge == :extend or runs_along(line, along) { is_in_order(result, along) }
+  claim if along.edge == :extend or runs_along(profile, along) { is_in_order(result, along) }
 
-  claim misses_none(answers_of(result), line.xs, line.values, wanted)
-  claim if answers_of(result) is some(answers) {
-    invents_none(answers, line.xs, line.values, wanted)
-      and profile.shows_extensions(answers, line.xs, line.values, wanted)
+  claim misses_none(extent_of(result), profile.xs, profile.values, wanted)
+  claim if extent_of(result) is some(extent) {
+    invents_none(extent, profile.xs, profile.values, wanted)
+      and shows_extensions(extent, profile.xs, profile.values, wanted)
   }
 
   claim if along.edge == :clamp and not wanted.is_nan() {
     not flags.has(result.flags, flags.refused)
   }
 
-  claim if answers_of(result) is some(answers) {
-    line.is_answer(answers.lowest, wanted) and line.is_answer(answers.highest, wanted)
+  claim if extent_of(result) is some(extent) {
+    profile.is_answer(extent.lowest, wanted) and profile.is_answer(extent.highest, wanted)
   }
 
   claim along.edge == :clamp
-    or flags.has(result.flags, flags.refused) == (answers_of(result) is none)
+    or flags.has(result.flags, flags.refused) == (extent_of(result) is none)
 
-  target = if along.edge == :clamp { line.nearest_value(wanted) } else { wanted }
-  proof if along.edge == :clamp and not wanted.is_nan() { profile.has_no_gaps(line, target) }
-  answers = line.solve(target) else return refusal(flags.unreachable)
+  target = if along.edge == :clamp { profile.nearest_value(wanted) } else { wanted }
+  proof if along.edge == :clamp and not wanted.is_nan() { has_no_gaps(profile, target) }
+  extent = profile.solve(target) else return refusal(flags.unreachable)
 
-  solution_of(answers, along, if target == wanted { 0 } else { flags.clamped | flags.unreachable })
+  solution_of(extent, along, if target == wanted { 0 } else { flags.clamped | flags.unreachable })
 }
 
-fn solution_of(answers: Answers, along: Axis, already: Flags) -> Solution {
+fn solution_of(extent: Extent, along: Axis, already: Flags) -> Solution {
   proved require already == 0
     or (already == flags.clamped | flags.unreachable and along.edge == :clamp)
-  proved require answers.lowest <= answers.highest
+  proved require extent.lowest <= extent.highest
   claim is_flagged_by(result, along) and not flags.has(result.flags, flags.refused)
-  claim identical(result.lowest, answers.lowest) and identical(result.highest, answers.highest)
-  claim flags.has(result.flags, flags.several) == answers.are_several
+  claim identical(result.lowest, extent.lowest) and identical(result.highest, extent.highest)
+  claim flags.has(result.flags, flags.several) == extent.are_several
   claim flags.has(result.flags, flags.unreachable) == (already != 0)
 
   var raised = already
-  if answers.are_several { raised |= flags.several }
-  if not (along.covers(answers.lowest) and along.covers(answers.highest)) {
+  if extent.are_several { raised |= flags.several }
+  if not (along.covers(extent.lowest) and along.covers(extent.highest)) {
     raised |= flags.extended
   }
 
-  Solution { lowest: answers.lowest, highest: answers.highest, flags: raised }
+  Solution { lowest: extent.lowest, highest: extent.highest, flags: raised }
 }
 
 fn refusal(raised: Flags) -> Solution {

@@ -63,10 +63,10 @@ pub spec fn agrees_with_lookups(
   }
 
   (not is_refused or grid.axes[along].edge != :clamp)
-    and match_lookups(answers_of(solution), grid, along, point, wanted)
+    and match_lookups(extent_of(solution), grid, along, point, wanted)
 }
 
-spec fn match_lookups(found: Answers?, grid: Grid, along: Size, point: [F64], wanted: F64) -> Bool {
+spec fn match_lookups(found: Extent?, grid: Grid, along: Size, point: [F64], wanted: F64) -> Bool {
   require point.size == grid.axes.size, along < point.size
 
   values = lookups_along(grid, along, point)
@@ -79,7 +79,7 @@ spec fn match_lookups(found: Answers?, grid: Grid, along: Size, point: [F64], wa
 }
 
 spec fn match_values(
-  found: Answers?,
+  found: Extent?,
   values: [F64],
   grid: Grid,
   along: Size,
@@ -91,10 +91,10 @@ spec fn match_values(
   own = grid.axes[along]
   is_straight = own.curve == :linear or own.points.size <= 2
   misses_none(found, own.points, values, wanted)
-    and if found is some(answers) and is_straight and is_inside(answers, own) {
-      invents_none(answers, own.points, values, wanted)
+    and if found is some(extent) and is_straight and is_inside(extent, own) {
+      invents_none(extent, own.points, values, wanted)
         or (another_blends(grid.axes, along, point)
-          and owes_to_rounding(answers, own.points, values, wanted, grid))
+          and owes_to_rounding(extent, own.points, values, wanted, grid))
         or two_others_extend(grid.axes, along, point)
     } else {
       true
@@ -104,7 +104,7 @@ spec fn match_values(
 // Says that one of these values just misses the wanted one, and that each answer is at such a value
 // or at a place where they meet it.
 spec fn owes_to_rounding(
-  answers: Answers,
+  extent: Extent,
   xs: [F64],
   values: [F64],
   wanted: F64,
@@ -112,8 +112,8 @@ spec fn owes_to_rounding(
 ) -> Bool {
   xs.size == values.size
     and (any value in values { value != wanted and is_close(value, wanted, grid) })
-    and every x in [answers.lowest, answers.highest] {
-      profile.is_at_a_meeting(x, xs, values, wanted)
+    and every x in [extent.lowest, extent.highest] {
+      is_at_a_meeting(x, xs, values, wanted)
         or any i in 0..xs.size { xs[i] == x and is_close(values[i], wanted, grid) }
     }
 }
@@ -126,8 +126,8 @@ spec fn is_close(a: F64, b: F64, grid: Grid) -> Bool {
   }
 }
 
-spec fn is_inside(answers: Answers, along: Axis) -> Bool {
-  not along.is_outside(answers.lowest) and not along.is_outside(answers.highest)
+spec fn is_inside(extent: Extent, along: Axis) -> Bool {
+  not along.is_outside(extent.lowest) and not along.is_outside(extent.highest)
 }
 
 // The harm: if lookups rise past the wanted value and fall back, as at a stall, C is never handed
@@ -162,11 +162,11 @@ pub proof fn a_stall_is_flagged(
 }
 
 // Returns the answers that C reads from a solution, or none if it's flagged as unreachable.
-spec fn answers_of(solution: Solution) -> Answers? {
+spec fn extent_of(solution: Solution) -> Extent? {
   Solution { lowest, highest, flags: raised } = solution
   if flags.has(raised, flags.unreachable) { return none }
 
-  Answers { lowest, highest, are_several: flags.has(raised, flags.several) }
+  Extent { lowest, highest, are_several: flags.has(raised, flags.several) }
 }
 
 // Says that a lookup at an answer isn't refused. Only several answers can reach to infinity.

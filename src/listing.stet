@@ -8,7 +8,7 @@ import ./grid { Grid }
 import ./inverse { Solution, Solver }
 import ./places { End, Interval, Place, Places, Side }
 import ./probe { Probe, Question }
-import ./profile { Answers, Profile }
+import ./profile { Extent, Profile }
 import ./surface
 
 // What the curve does at an answer. Like the flags, it's a number so that C needn't initialize it.
@@ -191,10 +191,10 @@ fn Lister.collect(edit self, asked: Question, range: Interval, ends: [End; 2]) -
   is_reached = not flags.has(raised, flags.unreachable)
   if is_reached and flags.has(raised, flags.refused) { return none }
 
-  span = Answers { lowest, highest, are_several: flags.has(raised, flags.several) }
-  (line, curve) = (@solver.line(asked.grid), @solver.profile)
-  @places.find(line, curve, asked.wanted, if is_reached { span } else { none })
-  @places.settle_ends(line, curve, asked.wanted, range, ends)
+  extent = Extent { lowest, highest, are_several: flags.has(raised, flags.several) }
+  (line, profile) = (@solver.line(asked.grid), @solver.profile)
+  @places.find(line, profile, asked.wanted, if is_reached { extent } else { none })
+  @places.settle_ends(line, profile, asked.wanted, range, ends)
   is_elsewhere = @cut_places(asked, range)
 
   // A lookup rounds in another order, so it may go out of range where the traced curve just didn't.
@@ -254,11 +254,11 @@ fn Lister.can_look_up_all(edit self, asked: Question) -> Bool {
 }
 
 // Returns the value in the range that's nearest to the wanted one. It's at a knot or at an end.
-fn nearest_value(curve: Profile, asked: Question, range: Interval, ends: [End]) -> F64? {
+fn nearest_value(profile: Profile, asked: Question, range: Interval, ends: [End]) -> F64? {
   var values = ends.map(end => end.value)
   values.retain(value => not value.is_nan())
-  for knot, x in curve.xs {
-    if range.has(x) { values.push(max(curve.values[knot], asked.grid.floor)) }
+  for knot, x in profile.xs {
+    if range.has(x) { values.push(max(profile.values[knot], asked.grid.floor)) }
   }
 
   // Distances from a far-off value would all round to the same number.

@@ -1,6 +1,6 @@
 // Every place where a traced curve has one value, from lowest to highest.
 
-import ./profile { Answers, Profile, Way }
+import ./profile { Extent, Profile, Way }
 import ./rounding { Line }
 
 // A range of coordinates. It includes its ends, which may be infinite.
@@ -44,27 +44,27 @@ pub spec fn are_in_order(all: [Place]) -> Bool {
 pub fn Places.new() -> Places { Places {} }
 
 // Finds the places, given the lowest and the highest as an inverse lookup has them.
-pub fn Places.find(edit self, line: Line, curve: Profile, wanted: F64, span: Answers?) {
-  proved require if span is some(answers) { answers.lowest <= answers.highest }
-  claim if span is some(answers) {
-    @all.size > 0 and (are_several(@all) or not answers.are_several)
+pub fn Places.find(edit self, line: Line, profile: Profile, wanted: F64, found: Extent?) {
+  proved require if found is some(extent) { extent.lowest <= extent.highest }
+  claim if found is some(extent) {
+    @all.size > 0 and (are_several(@all) or not extent.are_several)
   } else {
     @all.is_empty()
   }
 
   @all.clear()
-  some(answers) = span else return
+  some(extent) = found else return
 
-  take_sides(edit @sides, line, curve, wanted)
+  take_sides(edit @sides, line, profile, wanted)
   var before = Side.neither, from = -1
-  for knot, x in curve.xs {
+  for knot, x in profile.xs {
     invariant are_in_order(@all)
-    invariant every place in @all { place.last <= curve.xs[min(knot, curve.xs.size - 1)] }
+    invariant every place in @all { place.last <= profile.xs[min(knot, profile.xs.size - 1)] }
 
-    (near, far) = piece_sides(@sides, line, curve, knot, wanted)
+    (near, far) = piece_sides(@sides, line, profile, knot, wanted)
     if @sides[knot] == :neither {
       (after, to) = if near == :neither { (far, knot + 1) } else { (near, knot) }
-      around = between_knots(curve, from, to)
+      around = between_knots(profile, from, to)
       if knot > 0 and before == :neither {
         edit stretch = @all[@all.size - 1]
         (stretch.last, stretch.after, stretch.around.high) = (x, after, around.high)
@@ -73,29 +73,29 @@ pub fn Places.find(edit self, line: Line, curve: Profile, wanted: F64, span: Ans
       }
     }
 
-    if near != :neither and far != :neither and curve.crossing(knot, wanted) is some(at) {
-      around = between_knots(curve, knot, knot + 1)
+    if near != :neither and far != :neither and profile.crossing(knot, wanted) is some(at) {
+      around = between_knots(profile, knot, knot + 1)
       @all.push(Place { first: at, last: at, before: near, after: far, around })
     }
 
     (before, from) = if far == :neither { (near, knot) } else { (far, knot + 1) }
   }
 
-  if far_stretch(line, curve, :down, wanted, answers) is some(place) { @insert(0, place) }
-  if far_stretch(line, curve, :up, wanted, answers) is some(place) { @insert(@all.size, place) }
-  if line.grid.is_floor(wanted) { @join_floored(answers) }
-  @agree_with(answers)
+  if far_stretch(line, profile, :down, wanted, extent) is some(place) { @insert(0, place) }
+  if far_stretch(line, profile, :up, wanted, extent) is some(place) { @insert(@all.size, place) }
+  if line.grid.is_floor(wanted) { @join_floored(extent) }
+  @agree_with(extent)
 }
 
 // Returns the part of a level extension that has the value, if that starts outside the axis. The
 // knots don't show it, and the extension has no other place.
-fn far_stretch(line: Line, curve: Profile, way: Way, wanted: F64, span: Answers) -> Place? {
-  if span.lowest != way.infinity and span.highest != way.infinity { return none }
+fn far_stretch(line: Line, profile: Profile, way: Way, wanted: F64, extent: Extent) -> Place? {
+  if extent.lowest != way.infinity and extent.highest != way.infinity { return none }
 
-  start = try line.level_from(curve, way, wanted)
+  start = try line.level_from(profile, way, wanted)
   if line.grid.axes[line.along].covers(start) { return none }
 
-  side = side_of(curve.end_value(way), wanted)
+  side = side_of(profile.end_value(way), wanted)
   (before, after) = if way == :down { (Side.neither, side) } else { (side, Side.neither) }
   (first, last) = (min(start, way.infinity), max(start, way.infinity))
   Place { first, last, before, after, around: Interval { low: first, high: last } }
@@ -111,11 +111,11 @@ fn Places.insert(edit self, at: Size, place: Place) {
 
 // Given the places where the curve meets the floor, makes a level stretch of each part that's below
 // it. One that reaches an end of the curve goes as far as an inverse lookup's answers do.
-fn Places.join_floored(edit self, span: Answers) {
-  proved require span.lowest <= span.highest
+fn Places.join_floored(edit self, extent: Extent) {
+  proved require extent.lowest <= extent.highest
 
   if @all.is_empty() {
-    whole = Interval { low: span.lowest, high: span.highest }
+    whole = Interval { low: extent.lowest, high: extent.highest }
     @all.push(Place {
       first: whole.low,
       last: whole.high,
@@ -144,31 +144,31 @@ fn Places.join_floored(edit self, span: Answers) {
 
   @all.truncate(last + 1)
   if @all[0].before == :below {
-    (@all[0].first, @all[0].before) = (min(@all[0].first, span.lowest), :neither)
+    (@all[0].first, @all[0].before) = (min(@all[0].first, extent.lowest), :neither)
   }
 
   if @all[last].after == :below {
-    (@all[last].last, @all[last].after) = (max(@all[last].last, span.highest), :neither)
+    (@all[last].last, @all[last].after) = (max(@all[last].last, extent.highest), :neither)
   }
 }
 
 // Works out which side each knot is on. One that's tied with the value is on neither, and so stands
 // for any crossing beside it.
-fn take_sides(edit sides: List<Side>, line: Line, curve: Profile, wanted: F64) {
+fn take_sides(edit sides: List<Side>, line: Line, profile: Profile, wanted: F64) {
   points = line.grid.axes[line.along].points
 
   // An extension may be level to within rounding, though its knot's value is infinite.
-  is_level_below = line.level_from(curve, :down, wanted) == points[0]
-  is_level_above = line.level_from(curve, :up, wanted) == points[points.size - 1]
+  is_level_below = line.level_from(profile, :down, wanted) == points[0]
+  is_level_above = line.level_from(profile, :up, wanted) == points[points.size - 1]
 
   sides.clear()
-  for knot, x in curve.xs {
-    own = side_of(curve.values[knot], wanted)
+  for knot, x in profile.xs {
+    own = side_of(profile.values[knot], wanted)
 
     // Rounding alone doesn't split a floored stretch in two.
     is_joined = line.grid.is_floor(wanted) and own == :above
-    is_tied = line.counts_as(curve, knot, wanted)
-      and (is_joined or not line.turns_past(curve, knot, wanted))
+    is_tied = line.counts_as(profile, knot, wanted)
+      and (is_joined or not line.turns_past(profile, knot, wanted))
     is_level =
       (is_level_below and x <= points[0]) or (is_level_above and x >= points[points.size - 1])
     sides.push(if is_tied or is_level { :neither } else { own })
@@ -180,15 +180,15 @@ fn take_sides(edit sides: List<Side>, line: Line, curve: Profile, wanted: F64) {
 fn piece_sides(
   sides: [Side],
   line: Line,
-  curve: Profile,
+  profile: Profile,
   piece: Size,
   wanted: F64,
 ) -> (Side, Side) {
   if piece + 1 == sides.size { return (:neither, :neither) }
 
   var ends = [Side.neither; 2]
-  for i, value in curve.values[piece..piece + 2] {
-    is_tied = sides[piece + i] == :neither and line.is_tied_in(curve, piece, value, wanted)
+  for i, value in profile.values[piece..piece + 2] {
+    is_tied = sides[piece + i] == :neither and line.is_tied_in(profile, piece, value, wanted)
     if not is_tied { ends[i] = side_of(value, wanted) }
   }
 
@@ -197,11 +197,11 @@ fn piece_sides(
 
 // Makes the list start and end where an inverse lookup's answers do, and be several when they are.
 // The two differ only by rounding, in whether a tied knot or the crossing beside it is the answer.
-fn Places.agree_with(edit self, span: Answers) {
-  proved require span.lowest <= span.highest
-  claim @all.size > 0 and (are_several(@all) or not span.are_several)
+fn Places.agree_with(edit self, extent: Extent) {
+  proved require extent.lowest <= extent.highest
+  claim @all.size > 0 and (are_several(@all) or not extent.are_several)
 
-  Answers { lowest, highest, are_several } = span
+  Extent { lowest, highest, are_several } = extent
   (before, after) = (@all[0].before, @all[@all.size - 1].after)
   if not are_several {
     @all.truncate(1)
@@ -229,7 +229,7 @@ fn Places.agree_with(edit self, span: Answers) {
 pub fn Places.settle_ends(
   edit self,
   line: Line,
-  curve: Profile,
+  profile: Profile,
   wanted: F64,
   range: Interval,
   ends: [End; 2],
@@ -246,7 +246,7 @@ pub fn Places.settle_ends(
 
   for end in ends {
     if not line.is_spoiled_at(end.x, end.value, wanted) {
-      @settle_end(line, curve, wanted, range, end)
+      @settle_end(line, profile, wanted, range, end)
     }
   }
 }
@@ -254,7 +254,7 @@ pub fn Places.settle_ends(
 fn Places.settle_end(
   edit self,
   line: Line,
-  curve: Profile,
+  profile: Profile,
   wanted: F64,
   range: Interval,
   end: End,
@@ -282,7 +282,7 @@ fn Places.settle_end(
     if (inner else outer) is some(i) {
       @all[i].move_to(x)
     } else if is_trusted {
-      @all.insert(next, place_at(x, curve))
+      @all.insert(next, place_at(x, profile))
     }
 
     return
@@ -293,26 +293,26 @@ fn Places.settle_end(
   // By the lookup, the curve may still be at the value, or may not have come to it yet.
   some(i) = outer else return
   facing = if i < next { @all[i].after } else { @all[i].before }
-  if side_of(value, wanted) == opposite(facing) or line.ties_at(curve, x, value, wanted) {
+  if side_of(value, wanted) == opposite(facing) or line.ties_at(profile, x, value, wanted) {
     @all[i].move_to(x)
   }
 }
 
 // Makes a place for a coordinate where a lookup gives the value, though the knots don't show it.
-fn place_at(x: F64, curve: Profile) -> Place {
-  next = curve.xs.count(knot_x => knot_x <= x)
-  around = between_knots(curve, next - 1, next)
+fn place_at(x: F64, profile: Profile) -> Place {
+  next = profile.xs.count(knot_x => knot_x <= x)
+  around = between_knots(profile, next - 1, next)
 
   // The last knot goes the same way as the piece before it.
-  to = min(next, curve.xs.size - 1)
-  before = side_of(curve.values[max(to - 1, 0)], curve.values[to])
+  to = min(next, profile.xs.size - 1)
+  before = side_of(profile.values[max(to - 1, 0)], profile.values[to])
   Place { first: x, last: x, before, after: opposite(before), around }
 }
 
-fn between_knots(curve: Profile, from: Int, to: Int) -> Interval {
+fn between_knots(profile: Profile, from: Int, to: Int) -> Interval {
   Interval {
-    low: curve.xs.get(from) else -F64.infinity(),
-    high: curve.xs.get(to) else F64.infinity(),
+    low: profile.xs.get(from) else -F64.infinity(),
+    high: profile.xs.get(to) else F64.infinity(),
   }
 }
 

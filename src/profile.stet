@@ -48,11 +48,13 @@ spec fn Piece.can_join(self, from: F64, to: F64) -> Bool {
   is_solvable and is_in_range(@origin) and is_in_range(@far) and @arc.is_in_range()
 }
 
-pub data Answers { lowest: F64, highest: F64, are_several: Bool }
+// How far a value's answers reach. They may be several though the lowest and the highest are the
+// same number, since two crossings can round to one coordinate.
+pub data Extent { lowest: F64, highest: F64, are_several: Bool }
 
 // The span of some knots that count as answers, and whether it stands for a crossing in the piece
 // before it, and for one in the piece after it.
-pub data Ties { span: Answers, takes_before: Bool, takes_after: Bool }
+pub data Ties { span: Extent, takes_before: Bool, takes_after: Bool }
 
 // Which way an extension goes from the axis.
 pub table Way | infinity: F64 {
@@ -283,51 +285,51 @@ pub fn Profile.nearest_value(self, wanted: F64) -> F64 {
   wanted.clamp(low, high)
 }
 
-pub fn Profile.solve(self, wanted: F64) -> Answers? {
+pub fn Profile.solve(self, wanted: F64) -> Extent? {
   claim misses_none(result, @xs, @values, wanted)
-  claim if result is some(answers) {
-    invents_none(answers, @xs, @values, wanted) and shows_extensions(answers, @xs, @values, wanted)
+  claim if result is some(extent) {
+    invents_none(extent, @xs, @values, wanted) and shows_extensions(extent, @xs, @values, wanted)
   }
 
-  claim if result is some(answers) {
-    @is_answer(answers.lowest, wanted) and @is_answer(answers.highest, wanted)
+  claim if result is some(extent) {
+    @is_answer(extent.lowest, wanted) and @is_answer(extent.highest, wanted)
   }
 
   (first, last) = try find_meetings(@values, wanted)
   lowest = @answer_at(first, wanted)
   highest = if last == first { lowest } else { @answer_at(last, wanted) }
-  Answers { lowest, highest, are_several: last != first }
+  Extent { lowest, highest, are_several: last != first }
 }
 
 // Returns the answers together with some knots that count as answers too.
-pub fn Profile.with_knots(self, answers: Answers, ties: Ties) -> Answers {
+pub fn Profile.with_knots(self, extent: Extent, ties: Ties) -> Extent {
   knots = ties.span
-  var lowest = min(answers.lowest, knots.lowest), highest = max(answers.highest, knots.highest)
+  var lowest = min(extent.lowest, knots.lowest), highest = max(extent.highest, knots.highest)
 
   // A knot and a crossing beside it are the same answer.
   if ties.takes_before and not @xs.any(x => lowest <= x < knots.lowest) { lowest = knots.lowest }
   if ties.takes_after and not @xs.any(x => knots.highest < x <= highest) { highest = knots.highest }
-  are_several = answers.are_several or lowest < highest
-  if are_several { Answers { lowest, highest, are_several } } else { knots }
+  are_several = extent.are_several or lowest < highest
+  if are_several { Extent { lowest, highest, are_several } } else { knots }
 }
 
 // Says that the answers span every place where these values meet the wanted one, and are several
 // if there's more than one such place.
-pub spec fn misses_none(found: Answers?, xs: [F64], values: [F64], wanted: F64) -> Bool {
-  some(answers) = found else return not any i in 0..values.size { meets(values, i, wanted) }
-  (answers.are_several or not meets_twice(values, wanted))
+pub spec fn misses_none(found: Extent?, xs: [F64], values: [F64], wanted: F64) -> Bool {
+  some(extent) = found else return not any i in 0..values.size { meets(values, i, wanted) }
+  (extent.are_several or not meets_twice(values, wanted))
     and xs.size == values.size
     and every i in 0..xs.size {
       if meets(values, i, wanted) {
-        answers.lowest <= xs[meeting_end(values, i, wanted)] and xs[i] <= answers.highest
+        extent.lowest <= xs[meeting_end(values, i, wanted)] and xs[i] <= extent.highest
       }
     }
 }
 
 // Says that each answer is at a place where these values meet the wanted one, and that they're
 // several only if there's more than one such place.
-pub spec fn invents_none(answers: Answers, xs: [F64], values: [F64], wanted: F64) -> Bool {
-  Answers { lowest, highest, are_several } = answers
+pub spec fn invents_none(extent: Extent, xs: [F64], values: [F64], wanted: F64) -> Bool {
+  Extent { lowest, highest, are_several } = extent
   is_at_a_meeting(lowest, xs, values, wanted)
     and is_at_a_meeting(highest, xs, values, wanted)
     and lowest <= highest
@@ -335,7 +337,7 @@ pub spec fn invents_none(answers: Answers, xs: [F64], values: [F64], wanted: F64
 }
 
 // Says that if an extension meets the wanted value, an answer is past the knot that it starts from.
-pub spec fn shows_extensions(answers: Answers, xs: [F64], values: [F64], wanted: F64) -> Bool {
+pub spec fn shows_extensions(extent: Extent, xs: [F64], values: [F64], wanted: F64) -> Bool {
   if xs.size < 2 or values.size != xs.size { return true }
 
   last = xs.size - 1
@@ -344,8 +346,8 @@ pub spec fn shows_extensions(answers: Answers, xs: [F64], values: [F64], wanted:
     and xs[last - 1].is_finite()
     and (values[last] == wanted or (values[last - 1] != wanted and meets(values, last - 1, wanted)))
 
-  (not is_met_below or answers.lowest < xs[1])
-    and (not is_met_above or answers.highest > xs[last - 1])
+  (not is_met_below or extent.lowest < xs[1])
+    and (not is_met_above or extent.highest > xs[last - 1])
 }
 
 pub spec fn is_at_a_meeting(x: F64, xs: [F64], values: [F64], wanted: F64) -> Bool {
@@ -403,15 +405,15 @@ pub spec fn meets(values: [F64], i: Int, wanted: F64) -> Bool {
 // The harm: a curve that passes the wanted value and comes back, as at a stall, is never said to
 // have one answer or none.
 pub proof fn a_stall_has_several_answers(
-  line: Profile,
+  profile: Profile,
   before: Size,
   peak: Size,
   after: Size,
   wanted: F64,
 ) {
-  require before < peak < after < line.values.size, line.values.all(value => not value.is_nan())
-  require line.values[before] < wanted < line.values[peak], line.values[after] < wanted
-  claim line.solve(wanted) is some(answers) and answers.are_several
+  require before < peak < after < profile.values.size, profile.values.all(value => not value.is_nan())
+  require profile.values[before] < wanted < profile.values[peak], profile.values[after] < wanted
+  claim profile.solve(wanted) is some(extent) and extent.are_several
 }
 
 fn Profile.answer_at(self, knot: Size, wanted: F64) -> F64 {

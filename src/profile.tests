@@ -20,8 +20,8 @@ fn one_cubic(start: F64, near_start: F64, near_end: F64, end: F64) -> Profile {
   profile
 }
 
-fn only(x: F64) -> Answers { Answers { lowest: x, highest: x, are_several: false } }
-fn several(lowest: F64, highest: F64) -> Answers { Answers { lowest, highest, are_several: true } }
+fn only(x: F64) -> Extent { Extent { lowest: x, highest: x, are_several: false } }
+fn several(lowest: F64, highest: F64) -> Extent { Extent { lowest, highest, are_several: true } }
 
 test "a grid point that two cells share is one answer" {
   expect zigzag([0.0, 2.0, 4.0]).solve(2.0) == only(1.0)
@@ -47,17 +47,17 @@ test "a hump inside one cell is found, at any scale" {
   // This is 12 t (1 - t), whose rate is linear.
   scale = each(1.0, -1.0, 1e290, 1e-290)
   profile = one_cubic(0.0, 4.0 * scale, 4.0 * scale, 0.0)
-  answers = profile.solve(2.25 * scale) else panic("it has two answers")
-  expect answers.are_several
-  expect answers.lowest.is_near(0.25, 1e-14) and answers.highest.is_near(0.75, 1e-14)
+  extent = profile.solve(2.25 * scale) else panic("it has two answers")
+  expect extent.are_several
+  expect extent.lowest.is_near(0.25, 1e-14) and extent.highest.is_near(0.75, 1e-14)
   expect profile.solve(3.01 * scale) is none
 }
 
 test "three crossings inside one cell are found" {
   // This is 96 (t - 1/4) (t - 1/2) (t - 3/4).
-  answers = one_cubic(-9.0, 13.0, -13.0, 9.0).solve(0.0) else panic("it has three answers")
-  expect answers.are_several
-  expect answers.lowest.is_near(0.25, 1e-14) and answers.highest.is_near(0.75, 1e-14)
+  extent = one_cubic(-9.0, 13.0, -13.0, 9.0).solve(0.0) else panic("it has three answers")
+  expect extent.are_several
+  expect extent.lowest.is_near(0.25, 1e-14) and extent.highest.is_near(0.75, 1e-14)
 }
 
 test "three crossings are found when they're close together, or close to an end" {
@@ -71,9 +71,9 @@ test "three crossings are found when they're close together, or close to an end"
   near_end = end - ((1.0 - a) * (1.0 - b) + (1.0 - b) * (1.0 - c) + (1.0 - a) * (1.0 - c)) / 3.0
   sign = each(1.0, -1.0)
   profile = one_cubic(sign * start, sign * near_start, sign * near_end, sign * end)
-  answers = profile.solve(0.0) else panic("it has three answers")
-  expect answers.are_several
-  expect answers.lowest.is_near(a, gap / 1000.0) and answers.highest.is_near(c, gap / 1000.0)
+  extent = profile.solve(0.0) else panic("it has three answers")
+  expect extent.are_several
+  expect extent.lowest.is_near(a, gap / 1000.0) and extent.highest.is_near(c, gap / 1000.0)
 }
 
 test "a level end isn't counted twice" {
@@ -83,6 +83,6 @@ test "a level end isn't counted twice" {
 }
 
 test "a crossing where the curve is level for an instant is one answer" {
-  answers = one_cubic(-1.0, 1.0, -1.0, 1.0).solve(1e-12) else panic("it has an answer")
-  expect not answers.are_several and answers.lowest.is_near(0.50005, 1e-8)
+  extent = one_cubic(-1.0, 1.0, -1.0, 1.0).solve(1e-12) else panic("it has an answer")
+  expect not extent.are_several and extent.lowest.is_near(0.50005, 1e-8)
 }

@@ -5,7 +5,7 @@
 
 import ./axis { Position }
 import ./grid { Grid }
-import ./profile { Answers, Profile, Ties, Way }
+import ./profile { Extent, Profile, Ties, Way }
 
 // What a stored value adds to a margin, for its size. It covers the rounding of a decimal number to
 // a double, and of the arithmetic afterward.
@@ -62,19 +62,19 @@ pub spec fn are_two_extended(positions: [Position], along: Size) -> Bool {
 
 // Returns the knots that have the wanted value to within rounding, or none if rounding makes no
 // difference to which those are.
-pub fn Line.ties(self, curve: Profile, wanted: F64) -> Ties? {
+pub fn Line.ties(self, profile: Profile, wanted: F64) -> Ties? {
   require @along < @grid.axes.size
-  claim if result is some(ties) { @spans(ties.span, curve, wanted) }
+  claim if result is some(ties) { @spans(ties.span, profile, wanted) }
 
   var tied: (Size, Size)? = none, are_exact = true
-  for knot, value in curve.values {
+  for knot, value in profile.values {
     invariant if tied is some((first, last)) {
-      first <= last < knot and @may_tie(curve, first, wanted) and @may_tie(curve, last, wanted)
+      first <= last < knot and @may_tie(profile, first, wanted) and @may_tie(profile, last, wanted)
     }
 
-    invariant are_exact or @just_misses(curve, wanted)
+    invariant are_exact or @just_misses(profile, wanted)
 
-    if @counts_as(curve, knot, wanted) {
+    if @counts_as(profile, knot, wanted) {
       tied = (if tied is some((first, _)) { first } else { knot }, knot)
       if value != wanted { are_exact = false }
     }
@@ -83,108 +83,108 @@ pub fn Line.ties(self, curve: Profile, wanted: F64) -> Ties? {
   if are_exact { return none }
 
   (first, last) = try tied
-  (lowest, highest) = (curve.xs[first], curve.xs[last])
+  (lowest, highest) = (profile.xs[first], profile.xs[last])
   are_several = lowest < highest
   Ties {
-    span: Answers { lowest, highest: if are_several { highest } else { lowest }, are_several },
-    takes_before: first > 0 and @stands_for(curve, first, first - 1, wanted),
-    takes_after: last + 1 < curve.xs.size and @stands_for(curve, last, last, wanted),
+    span: Extent { lowest, highest: if are_several { highest } else { lowest }, are_several },
+    takes_before: first > 0 and @stands_for(profile, first, first - 1, wanted),
+    takes_after: last + 1 < profile.xs.size and @stands_for(profile, last, last, wanted),
   }
 }
 
 // Says that a tied knot is the answer, in place of any crossing in one of the pieces beside it.
-fn Line.stands_for(self, curve: Profile, knot: Size, piece: Size, wanted: F64) -> Bool {
-  curve.xs[piece] < curve.xs[piece + 1]
-    and @is_tied_in(curve, piece, curve.values[knot], wanted)
-    and not @turns_past(curve, knot, wanted)
+fn Line.stands_for(self, profile: Profile, knot: Size, piece: Size, wanted: F64) -> Bool {
+  profile.xs[piece] < profile.xs[piece + 1]
+    and @is_tied_in(profile, piece, profile.values[knot], wanted)
+    and not @turns_past(profile, knot, wanted)
 }
 
 // Says that the curve passes the wanted value on its way to a knot, and turns back there. Just
 // short of a peak there are two crossings, however little the peak passes the value.
-pub fn Line.turns_past(self, curve: Profile, knot: Size, wanted: F64) -> Bool {
+pub fn Line.turns_past(self, profile: Profile, knot: Size, wanted: F64) -> Bool {
   knot > 0
-    and curve.crossing(knot - 1, wanted) is not none
-    and curve.crossing(knot, wanted) is not none
-    and not @counts_as(curve, knot - 1, wanted)
-    and not @counts_as(curve, knot + 1, wanted)
+    and profile.crossing(knot - 1, wanted) is not none
+    and profile.crossing(knot, wanted) is not none
+    and not @counts_as(profile, knot - 1, wanted)
+    and not @counts_as(profile, knot + 1, wanted)
 }
 
 // Says that each end of a span is a knot that's near the wanted value.
-pub spec fn Line.spans(self, ties: Answers, curve: Profile, wanted: F64) -> Bool {
-  Answers { lowest, highest, are_several } = ties
-  @just_misses(curve, wanted)
+pub spec fn Line.spans(self, ties: Extent, profile: Profile, wanted: F64) -> Bool {
+  Extent { lowest, highest, are_several } = ties
+  @just_misses(profile, wanted)
     and (if are_several { lowest < highest } else { identical(lowest, highest) })
-    and @is_near_at(lowest, curve, wanted)
-    and @is_near_at(highest, curve, wanted)
+    and @is_near_at(lowest, profile, wanted)
+    and @is_near_at(highest, profile, wanted)
 }
 
-pub spec fn Line.is_near_at(self, x: F64, curve: Profile, wanted: F64) -> Bool {
-  any knot in 0..curve.xs.size { curve.xs[knot] == x and @may_tie(curve, knot, wanted) }
+pub spec fn Line.is_near_at(self, x: F64, profile: Profile, wanted: F64) -> Bool {
+  any knot in 0..profile.xs.size { profile.xs[knot] == x and @may_tie(profile, knot, wanted) }
 }
 
 // Says that a blended value is near the wanted one without being equal to it.
-pub spec fn Line.just_misses(self, curve: Profile, wanted: F64) -> Bool {
-  any knot in 0..curve.xs.size {
-    @may_tie(curve, knot, wanted)
-      and curve.values[knot] != wanted
-      and not @is_grid_point(curve.xs[knot])
+pub spec fn Line.just_misses(self, profile: Profile, wanted: F64) -> Bool {
+  any knot in 0..profile.xs.size {
+    @may_tie(profile, knot, wanted)
+      and profile.values[knot] != wanted
+      and not @is_grid_point(profile.xs[knot])
   }
 }
 
 // Says that a knot inside the axis has the wanted value, or is blended and misses it by rounding.
-pub inline fn Line.counts_as(self, curve: Profile, knot: Size, wanted: F64) -> Bool {
-  @may_tie(curve, knot, wanted)
-    and (curve.values[knot] == wanted
-      or (not @is_grid_point(curve.xs[knot]) and @is_tied(curve, knot, wanted)))
+pub inline fn Line.counts_as(self, profile: Profile, knot: Size, wanted: F64) -> Bool {
+  @may_tie(profile, knot, wanted)
+    and (profile.values[knot] == wanted
+      or (not @is_grid_point(profile.xs[knot]) and @is_tied(profile, knot, wanted)))
 }
 
 // Says that a knot is inside the axis, and near enough to the wanted value to be worth a closer
 // look. That also limits the margin where another axis is extended very far.
-pub inline fn Line.may_tie(self, curve: Profile, knot: Size, wanted: F64) -> Bool {
-  (curve.values[knot] - wanted).abs() <= @limit and @grid.axes[@along].covers(curve.xs[knot])
+pub inline fn Line.may_tie(self, profile: Profile, knot: Size, wanted: F64) -> Bool {
+  (profile.values[knot] - wanted).abs() <= @limit and @grid.axes[@along].covers(profile.xs[knot])
 }
 
 // Says whether a knot is within its own margin of the wanted value, or within that of a neighbor
 // which is tied as well. The values between the two are blended from the corners of both. It's also
 // tied with any value that lookups could overshoot to.
-fn Line.is_tied(self, curve: Profile, knot: Size, wanted: F64) -> Bool {
-  miss = (curve.values[knot] - wanted).abs()
-  for other in max(knot - 1, 0)..min(knot + 2, curve.xs.size) {
-    if not @may_tie(curve, other, wanted) { continue }
-    if max(miss, (curve.values[other] - wanted).abs()) <= @margin_at(curve.xs[other]) {
+fn Line.is_tied(self, profile: Profile, knot: Size, wanted: F64) -> Bool {
+  miss = (profile.values[knot] - wanted).abs()
+  for other in max(knot - 1, 0)..min(knot + 2, profile.xs.size) {
+    if not @may_tie(profile, other, wanted) { continue }
+    if max(miss, (profile.values[other] - wanted).abs()) <= @margin_at(profile.xs[other]) {
       return true
     }
   }
 
-  miss <= @overshoot_at(curve, knot)
+  miss <= @overshoot_at(profile, knot)
 }
 
 // Returns how far lookups just below a knot may round past its value. They work from the other end
 // of the cell, and so have its rounding, but no curve ever goes beyond its own control values.
-fn Line.overshoot_at(self, curve: Profile, knot: Size) -> F64 {
-  (along, x) = (@grid.axes[@along], curve.xs[knot].nextafter(-F64.infinity()))
+fn Line.overshoot_at(self, profile: Profile, knot: Size) -> F64 {
+  (along, x) = (@grid.axes[@along], profile.xs[knot].nextafter(-F64.infinity()))
   if not along.covers(x) { return 0.0 }
 
   // Each row then stops at its own end, so only those that slope against the rest can overshoot.
   (up, down) = @steps_across(@along, x)
   against = if @blends_last() { min(up, down) } else { 0.0 }
   by_rows = if along.is_curved() { against * (flat_share / unit) } else { against }
-  min(max(by_rows, curve.bulge_before(knot)), up + down)
+  min(max(by_rows, profile.bulge_before(knot)), up + down)
 }
 
 // Says that a tied knot's value is also tied by the rounding in one of the pieces beside it. An
 // extension's rounding takes in its whole cell's, and a piece of no width has none of its own.
-pub fn Line.is_tied_in(self, curve: Profile, piece: Size, value: F64, wanted: F64) -> Bool {
-  (start, end) = (curve.xs[piece], curve.xs[piece + 1])
+pub fn Line.is_tied_in(self, profile: Profile, piece: Size, value: F64, wanted: F64) -> Bool {
+  (start, end) = (profile.xs[piece], profile.xs[piece + 1])
   if value == wanted or start == end or not (start.is_finite() and end.is_finite()) { return true }
 
   (value - wanted).abs() <= max(@margin_at(start), @margin_at(end))
 }
 
 // Says that a blended extension's slope is only rounding, going by its own cell's.
-pub fn Line.is_level_beyond(self, curve: Profile, way: Way) -> Bool {
+pub fn Line.is_level_beyond(self, profile: Profile, way: Way) -> Bool {
   (end, inner) = @end_cell(way)
-  drift = curve.drift(way).abs()
+  drift = profile.drift(way).abs()
   @grid.axes[@along].edge == :extend
     and drift <= @limit
     and not @is_grid_point(end)
@@ -193,21 +193,21 @@ pub fn Line.is_level_beyond(self, curve: Profile, way: Way) -> Bool {
 
 // Returns where a blended, level extension starts to have the wanted value, if it does. That's the
 // axis's end if it's tied, or else the nearest that lookups within reach could round to the value.
-pub fn Line.level_from(self, curve: Profile, way: Way, wanted: F64) -> F64? {
+pub fn Line.level_from(self, profile: Profile, way: Way, wanted: F64) -> F64? {
   // Within reach, a level extension's lookups stray by at most three limits for each cell width.
-  miss = wanted - curve.end_value(way)
-  if miss.abs() > 4.0 * reach_cells * @limit or not @is_level_beyond(curve, way) { return none }
+  miss = wanted - profile.end_value(way)
+  if miss.abs() > 4.0 * reach_cells * @limit or not @is_level_beyond(profile, way) { return none }
 
   (end, inner) = @end_cell(way)
-  is_tied = any knot in 0..curve.xs.size {
-    curve.xs[knot] == end and @counts_as(curve, knot, wanted)
+  is_tied = any knot in 0..profile.xs.size {
+    profile.xs[knot] == end and @counts_as(profile, knot, wanted)
   }
 
   if is_tied { return end }
 
   // This is how much nearer lookups may come with each cell width. The little extra keeps the
   // rounding here from starting the stretch just past one that gives the value.
-  toward = if miss > 0.0 { curve.drift(way) } else { -curve.drift(way) }
+  toward = if miss > 0.0 { profile.drift(way) } else { -profile.drift(way) }
   gain = (toward + min(@scatter(end, inner), 2.0 * @limit)) * (1.0 + 1e-9)
   cells = (miss.abs() - min(@margin_at(end), @limit)) / gain
   if not (gain > 0.0 and cells <= reach_cells) { return none }
@@ -259,23 +259,23 @@ pub fn Line.stays_level_at(self, x: F64, value: F64, wanted: F64) -> Bool {
 
 // Says that a lookup's value at x is blended from several rows, and is the wanted one but for that.
 // A lookup that gives the floor, or is on a level piece, may be nowhere near a crossing.
-pub fn Line.ties_at(self, curve: Profile, x: F64, value: F64, wanted: F64) -> Bool {
+pub fn Line.ties_at(self, profile: Profile, x: F64, value: F64, wanted: F64) -> Bool {
   miss = (value - wanted).abs()
   miss <= @limit
     and not @grid.is_floor(value)
     and not @is_grid_point(@grid.axes[@along].points[0])
     and miss <= @margin_at(x)
-    and not @is_level_at(curve, x)
+    and not @is_level_at(profile, x)
 }
 
 // Says that x is on a piece inside the axis whose slope is only rounding.
-fn Line.is_level_at(self, curve: Profile, x: F64) -> Bool {
+fn Line.is_level_at(self, profile: Profile, x: F64) -> Bool {
   along = @grid.axes[@along]
   if not along.points[0] <= x < along.points[along.points.size - 1] { return false }
 
-  next = curve.xs.count(knot_x => knot_x <= x)
-  (curve.values[next] - curve.values[next - 1]).abs()
-    <= @margin_at(curve.xs[next - 1]) + @margin_at(curve.xs[next])
+  next = profile.xs.count(knot_x => knot_x <= x)
+  (profile.values[next] - profile.values[next - 1]).abs()
+    <= @margin_at(profile.xs[next - 1]) + @margin_at(profile.xs[next])
 }
 
 // Says that a lookup at x was refused, or is so far out that rounding has taken it off the wanted

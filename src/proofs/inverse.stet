@@ -12,17 +12,17 @@ spec fn Solver.is_at(self, grid: Grid, point: [F64]) -> Bool {
     }
 }
 
-spec fn runs_along(line: Profile, along: Axis) -> Bool {
-  line.runs_between(along.points[0], along.points[along.points.size - 1])
+spec fn runs_along(profile: Profile, along: Axis) -> Bool {
+  profile.runs_between(along.points[0], along.points[along.points.size - 1])
 }
 
 // Says that a curve goes through these values at an axis's first grid points. If the axis isn't
 // curved, it has no other knots.
-spec fn is_traced(line: Profile, along: Axis, values: [F64]) -> Bool {
+spec fn is_traced(profile: Profile, along: Axis, values: [F64]) -> Bool {
   values.size <= along.points.size
-    and line.follows(along.points[..values.size], values)
+    and profile.follows(along.points[..values.size], values)
     and (along.is_curved()
-      or (identical(line.xs, along.points[..values.size]) and identical(line.values, values)))
+      or (identical(profile.xs, along.points[..values.size]) and identical(profile.values, values)))
 }
 
 proof fn tracing_a_cell(before: Profile, after: Profile, along: Axis, values: [F64], far: Int) {
@@ -51,24 +51,24 @@ spec fn Solver.keeps_grid_points(self, grid: Grid, point: [F64]) -> Bool {
 // policies add.
 spec fn is_sound(solution: Solution, grid: Grid, along: Size, point: [F64], wanted: F64) -> Bool {
   is_well_formed(solution, grid, along, point)
-    and match_surface(answers_of(solution), grid, along, point, wanted)
+    and match_surface(extent_of(solution), grid, along, point, wanted)
 }
 
 // Says that a solution keeps the rules that hold whatever value was wanted.
 spec fn is_well_formed(solution: Solution, grid: Grid, along: Size, point: [F64]) -> Bool {
   Solution { lowest, highest, flags: raised } = solution
-  answers = Answers { lowest, highest, are_several: flags.has(raised, flags.several) }
+  extent = Extent { lowest, highest, are_several: flags.has(raised, flags.several) }
   point.size == grid.axes.size
     and along < point.size
     and is_flagged_by(solution, grid.axes[along])
     and if flags.has(raised, flags.refused) {
       grid.axes[along].edge != :clamp
     } else {
-      can_be_given(answers, grid, along, point)
+      can_be_given(extent, grid, along, point)
     }
 }
 
-spec fn match_surface(found: Answers?, grid: Grid, along: Size, point: [F64], wanted: F64) -> Bool {
+spec fn match_surface(found: Extent?, grid: Grid, along: Size, point: [F64], wanted: F64) -> Bool {
   require point.size == grid.axes.size, along < point.size
 
   match_values(found, values_along(grid, along, point), grid, along, point, wanted)
@@ -76,13 +76,13 @@ spec fn match_surface(found: Answers?, grid: Grid, along: Size, point: [F64], wa
 
 // Says that on a straight axis, an answer inside it is where the grid points meet the wanted value,
 // wherever the other answer is.
-spec fn meet_inside(found: Answers?, grid: Grid, along: Size, point: [F64], wanted: F64) -> Bool {
+spec fn meet_inside(found: Extent?, grid: Grid, along: Size, point: [F64], wanted: F64) -> Bool {
   require point.size == grid.axes.size, along < point.size
 
-  some(answers) = found else return true
+  some(extent) = found else return true
   (own, values) = (grid.axes[along], values_along(grid, along, point))
-  own.is_curved() or every x in [answers.lowest, answers.highest] {
-    if own.covers(x) { profile.is_at_a_meeting(x, own.points, values, wanted) }
+  own.is_curved() or every x in [extent.lowest, extent.highest] {
+    if own.covers(x) { is_at_a_meeting(x, own.points, values, wanted) }
   }
 }
 
@@ -97,7 +97,7 @@ spec fn takes_in_floored(lowest: F64, highest: F64, grid: Grid, along: Size, poi
 
 // Lookups meet a value above the floor just where the surface does.
 proof fn the_floor_changes_nothing(
-  found: Answers?,
+  found: Extent?,
   grid: Grid,
   along: Size,
   point: [F64],
@@ -111,7 +111,7 @@ proof fn the_floor_changes_nothing(
 
   (values, lookups) = (values_along(grid, along, point), lookups_along(grid, along, point))
   prove every i in 0..values.size {
-    profile.meets(lookups, i, wanted) == profile.meets(values, i, wanted)
+    meets(lookups, i, wanted) == meets(values, i, wanted)
       and (lookups[i] == wanted) == (values[i] == wanted)
   }
 
@@ -132,12 +132,12 @@ proof fn the_floor_keeps_lookups_away(solver: Solver, grid: Grid, point: [F64], 
 }
 
 // Says that answers are in order, and can be looked up unless another axis is extended.
-spec fn can_be_given(answers: Answers, grid: Grid, along: Size, point: [F64]) -> Bool {
-  Answers { lowest, highest, are_several } = answers
+spec fn can_be_given(extent: Extent, grid: Grid, along: Size, point: [F64]) -> Bool {
+  Extent { lowest, highest, are_several } = extent
   along < grid.axes.size
     and lowest <= highest
     and (are_several or identical(lowest, highest))
-    and (grid.axes[along].edge == :extend or is_inside(answers, grid.axes[along]))
+    and (grid.axes[along].edge == :extend or is_inside(extent, grid.axes[along]))
     and (if lowest.is_finite() { may_look_up(lowest, grid, along, point) } else { are_several })
     and (if highest.is_finite() { may_look_up(highest, grid, along, point) } else { are_several })
 }
@@ -185,12 +185,12 @@ proof fn flags_add_up(
 }
 
 // Says that each answer beyond the axis's ends can be looked up, or else ends a level stretch.
-spec fn extends_soundly(line: Profile, grid: Grid, along: Size, point: [F64], wanted: F64) -> Bool {
-  along < grid.axes.size and every i in 0..line.xs.size {
+spec fn extends_soundly(profile: Profile, grid: Grid, along: Size, point: [F64], wanted: F64) -> Bool {
+  along < grid.axes.size and every i in 0..profile.xs.size {
     own = grid.axes[along]
-    is_level = not line.xs[i].is_finite() and profile.meets_twice(line.values, wanted)
-    (line.values[i] != wanted or own.covers(line.xs[i]) or is_level)
-      and if line.crossing(i, wanted) is some(x) {
+    is_level = not profile.xs[i].is_finite() and meets_twice(profile.values, wanted)
+    (profile.values[i] != wanted or own.covers(profile.xs[i]) or is_level)
+      and if profile.crossing(i, wanted) is some(x) {
         own.covers(x) or (x.is_finite() and has_value_at(x, grid, along, point))
       } else {
         true
@@ -199,17 +199,17 @@ spec fn extends_soundly(line: Profile, grid: Grid, along: Size, point: [F64], wa
 }
 
 // Says that a curve has all of another's knots, and at most one more before them.
-spec fn has_same_knots_inside(extended: Profile, line: Profile) -> Bool {
+spec fn has_same_knots_inside(extended: Profile, profile: Profile) -> Bool {
   from = if extended.xs[0].is_finite() { 0 } else { 1 }
-  from + line.xs.size <= extended.xs.size and every i in 0..line.xs.size {
-    identical(extended.xs[from + i], line.xs[i])
-      and identical(extended.values[from + i], line.values[i])
+  from + profile.xs.size <= extended.xs.size and every i in 0..profile.xs.size {
+    identical(extended.xs[from + i], profile.xs[i])
+      and identical(extended.values[from + i], profile.values[i])
   }
 }
 
 proof fn answer_has_a_value(
   x: F64,
-  line: Profile,
+  profile: Profile,
   grid: Grid,
   along: Size,
   point: [F64],
@@ -219,11 +219,11 @@ proof fn answer_has_a_value(
     along < point.size,
     not another_refuses(grid.axes, along, point)
   require grid.axes[along].covers(x)
-    or (line.is_answer(x, wanted) and extends_soundly(line, grid, along, point, wanted))
+    or (profile.is_answer(x, wanted) and extends_soundly(profile, grid, along, point, wanted))
   claim if x.is_finite() {
     may_look_up(x, grid, along, point)
   } else {
-    profile.meets_twice(line.values, wanted) and not grid.axes[along].covers(x)
+    meets_twice(profile.values, wanted) and not grid.axes[along].covers(x)
   }
 
   inside_has_a_value(x, grid, along, point)
@@ -245,25 +245,25 @@ proof fn ties_agree_with_lookups(
   solver: Solver,
   grid: Grid,
   point: [F64],
-  found: Answers?,
+  found: Extent?,
   ties: Ties,
   wanted: F64,
 ) {
-  spec (curve, along) = (solver.profile, solver.along)
+  spec (profile, along) = (solver.profile, solver.along)
   spec line = solver.line(grid)
-  spec all = if found is some(answers) { curve.with_knots(answers, ties) } else { ties.span }
+  spec all = if found is some(extent) { profile.with_knots(extent, ties) } else { ties.span }
 
   require solver.is_at(grid, point), solver.keeps_grid_points(grid, point)
   require not another_refuses(grid.axes, along, point)
-  require line.spans(ties.span, curve, wanted), match_surface(found, grid, along, point, wanted)
-  require if found is some(answers) { answers.lowest <= answers.highest }
+  require line.spans(ties.span, profile, wanted), match_surface(found, grid, along, point, wanted)
+  require if found is some(extent) { extent.lowest <= extent.highest }
   require meet_inside(found, grid, along, point, wanted)
 
   claim match_surface(all, grid, along, point, wanted)
 
   (own, values) = (grid.axes[along], values_along(grid, along, point))
-  if found is some(answers) {
-    profile.knots_lose_nothing(curve, answers, ties, own.points, values, wanted)
+  if found is some(extent) {
+    knots_lose_nothing(profile, extent, ties, own.points, values, wanted)
   }
 
   prove misses_none(all, own.points, values, wanted)
@@ -301,28 +301,28 @@ proof fn the_limit_is_a_billionth(solver: Solver, grid: Grid, point: [F64]) {
 }
 
 proof fn ties_are_at_grid_points(solver: Solver, grid: Grid, point: [F64], wanted: F64) {
-  spec (curve, along) = (solver.profile, solver.along)
+  spec (profile, along) = (solver.profile, solver.along)
   spec line = solver.line(grid)
   spec (xs, values) = (grid.axes[along].points, values_along(grid, along, point))
 
   require solver.is_at(grid, point), solver.keeps_grid_points(grid, point)
-  require not grid.axes[along].is_curved(), line.just_misses(curve, wanted)
+  require not grid.axes[along].is_curved(), line.just_misses(profile, wanted)
   require is_close_enough(line.limit, grid)
 
   claim another_blends(grid.axes, along, point)
   claim any value in values { value != wanted and is_close(value, wanted, grid) }
   claim every x: F64 {
-    if line.is_near_at(x, curve, wanted) {
+    if line.is_near_at(x, profile, wanted) {
       any i in 0..xs.size { xs[i] == x and is_close(values[i], wanted, grid) }
     }
   }
 
-  from = if curve.xs[0] == -F64.infinity() { 1 } else { 0 }
-  prove every knot in 0..curve.xs.size {
-    if line.may_tie(curve, knot, wanted) {
+  from = if profile.xs[0] == -F64.infinity() { 1 } else { 0 }
+  prove every knot in 0..profile.xs.size {
+    if line.may_tie(profile, knot, wanted) {
       0 <= knot - from < xs.size
-        and identical(xs[knot - from], curve.xs[knot])
-        and identical(values[knot - from], curve.values[knot])
+        and identical(xs[knot - from], profile.xs[knot])
+        and identical(values[knot - from], profile.values[knot])
         and is_close(values[knot - from], wanted, grid)
     }
   }

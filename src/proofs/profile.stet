@@ -33,67 +33,67 @@ spec fn Profile.knot_at(self, x: F64, value: F64) -> Int {
 }
 
 // Where two neighboring grid points' values meet the wanted one, so does a knot between them.
-proof fn a_knot_meets_too(line: Profile, xs: [F64], values: [F64], wanted: F64, i: Int) {
-  spec knot = next_meeting(line.values, line.knot_at(xs[i], values[i]), wanted)
+proof fn a_knot_meets_too(profile: Profile, xs: [F64], values: [F64], wanted: F64, i: Int) {
+  spec knot = next_meeting(profile.values, profile.knot_at(xs[i], values[i]), wanted)
 
-  require axis.are_breakpoints(xs), line.follows(xs, values), meets(values, i, wanted)
+  require axis.are_breakpoints(xs), profile.follows(xs, values), meets(values, i, wanted)
 
-  claim meets(line.values, knot, wanted) and xs[i] <= line.xs[knot]
-  claim line.xs[meeting_end(line.values, knot, wanted)] <= xs[meeting_end(values, i, wanted)]
+  claim meets(profile.values, knot, wanted) and xs[i] <= profile.xs[knot]
+  claim profile.xs[meeting_end(profile.values, knot, wanted)] <= xs[meeting_end(values, i, wanted)]
   claim if values[i] == wanted {
-    knot == line.knot_at(xs[i], values[i])
+    knot == profile.knot_at(xs[i], values[i])
   } else {
-    knot < line.knot_at(xs[i + 1], values[i + 1])
+    knot < profile.knot_at(xs[i + 1], values[i + 1])
   }
 
   if values[i] != wanted {
-    from = line.knot_at(xs[i], values[i])
-    meets_on_the_way(line.values, from, line.knot_at(xs[i + 1], values[i + 1]), wanted)
+    from = profile.knot_at(xs[i], values[i])
+    meets_on_the_way(profile.values, from, profile.knot_at(xs[i + 1], values[i + 1]), wanted)
   }
 }
 
-proof fn two_knots_meet_too(line: Profile, xs: [F64], values: [F64], wanted: F64, i: Int, j: Int) {
-  require axis.are_breakpoints(xs), line.follows(xs, values)
+proof fn two_knots_meet_too(profile: Profile, xs: [F64], values: [F64], wanted: F64, i: Int, j: Int) {
+  require axis.are_breakpoints(xs), profile.follows(xs, values)
   require i < j, meets(values, i, wanted), meets(values, j, wanted)
-  claim meets_twice(line.values, wanted)
+  claim meets_twice(profile.values, wanted)
 
-  a_knot_meets_too(line, xs, values, wanted, i)
-  a_knot_meets_too(line, xs, values, wanted, j)
-  prove line.passes(xs[i], values[i])
-    and line.passes(xs[i + 1], values[i + 1])
-    and line.passes(xs[j], values[j])
-  prove line.knot_at(xs[i], values[i]) < line.knot_at(xs[i + 1], values[i + 1])
+  a_knot_meets_too(profile, xs, values, wanted, i)
+  a_knot_meets_too(profile, xs, values, wanted, j)
+  prove profile.passes(xs[i], values[i])
+    and profile.passes(xs[i + 1], values[i + 1])
+    and profile.passes(xs[j], values[j])
+  prove profile.knot_at(xs[i], values[i]) < profile.knot_at(xs[i + 1], values[i + 1])
 }
 
 // Turning points and extensions can add answers, but never hide one that the grid points show.
 pub proof fn knots_hide_nothing(
-  line: Profile,
-  found: Answers?,
+  profile: Profile,
+  found: Extent?,
   xs: [F64],
   values: [F64],
   wanted: F64,
 ) {
-  require axis.are_breakpoints(xs), line.follows(xs, values)
-  require misses_none(found, line.xs, line.values, wanted)
+  require axis.are_breakpoints(xs), profile.follows(xs, values)
+  require misses_none(found, profile.xs, profile.values, wanted)
   claim misses_none(found, xs, values, wanted)
 
   prove every i in 0..xs.size {
     if meets(values, i, wanted) {
-      found is some(answers)
-        and answers.lowest <= xs[meeting_end(values, i, wanted)]
-        and xs[i] <= answers.highest
+      found is some(extent)
+        and extent.lowest <= xs[meeting_end(values, i, wanted)]
+        and xs[i] <= extent.highest
     }
   } by {
-    if meets(values, i, wanted) { a_knot_meets_too(line, xs, values, wanted, i) }
+    if meets(values, i, wanted) { a_knot_meets_too(profile, xs, values, wanted, i) }
   }
 
   prove every j in 0..xs.size {
     every i in 0..j {
-      if meets(values, i, wanted) and meets(values, j, wanted) { meets_twice(line.values, wanted) }
+      if meets(values, i, wanted) and meets(values, j, wanted) { meets_twice(profile.values, wanted) }
     }
   } by {
     if meets(values, i, wanted) and meets(values, j, wanted) {
-      two_knots_meet_too(line, xs, values, wanted, i, j)
+      two_knots_meet_too(profile, xs, values, wanted, i, j)
     }
   }
 }
@@ -109,24 +109,24 @@ pub spec fn Profile.only_extends(self, xs: [F64], values: [F64]) -> Bool {
 
 // If neither answer is on an extension, the grid points account for them.
 pub proof fn extensions_add_none_inside(
-  line: Profile,
-  answers: Answers,
+  profile: Profile,
+  extent: Extent,
   xs: [F64],
   values: [F64],
   wanted: F64,
 ) {
-  require axis.are_breakpoints(xs), line.only_extends(xs, values)
-  require invents_none(answers, line.xs, line.values, wanted)
-  require shows_extensions(answers, line.xs, line.values, wanted)
-  require xs[0] <= answers.lowest, answers.highest <= xs[xs.size - 1]
-  claim invents_none(answers, xs, values, wanted)
+  require axis.are_breakpoints(xs), profile.only_extends(xs, values)
+  require invents_none(extent, profile.xs, profile.values, wanted)
+  require shows_extensions(extent, profile.xs, profile.values, wanted)
+  require xs[0] <= extent.lowest, extent.highest <= xs[xs.size - 1]
+  claim invents_none(extent, xs, values, wanted)
 
-  from = if line.xs[0] == -F64.infinity() { 1 } else { 0 }
-  prove every i in 0..line.xs.size {
-    if meets(line.values, i, wanted) {
+  from = if profile.xs[0] == -F64.infinity() { 1 } else { 0 }
+  prove every i in 0..profile.xs.size {
+    if meets(profile.values, i, wanted) {
       meets(values, i - from, wanted)
-        and line.xs[i] == xs[i - from]
-        and line.xs[meeting_end(line.values, i, wanted)]
+        and profile.xs[i] == xs[i - from]
+        and profile.xs[meeting_end(profile.values, i, wanted)]
           == xs[meeting_end(values, i - from, wanted)]
     }
   }
@@ -134,14 +134,14 @@ pub proof fn extensions_add_none_inside(
 
 // An extension's answers are all outside the axis, so the grid points account for one that's
 // inside.
-pub proof fn inside_is_at_a_meeting(line: Profile, x: F64, xs: [F64], values: [F64], wanted: F64) {
-  require axis.are_breakpoints(xs), line.only_extends(xs, values), line.is_answer(x, wanted)
+pub proof fn inside_is_at_a_meeting(profile: Profile, x: F64, xs: [F64], values: [F64], wanted: F64) {
+  require axis.are_breakpoints(xs), profile.only_extends(xs, values), profile.is_answer(x, wanted)
   claim if xs[0] <= x <= xs[xs.size - 1] { is_at_a_meeting(x, xs, values, wanted) }
 
-  from = if line.xs[0] == -F64.infinity() { 1 } else { 0 }
-  prove every i in 0..line.xs.size {
+  from = if profile.xs[0] == -F64.infinity() { 1 } else { 0 }
+  prove every i in 0..profile.xs.size {
     is_here =
-      (line.values[i] == wanted and line.xs[i] == x) or identical(line.crossing(i, wanted), some(x))
+      (profile.values[i] == wanted and profile.xs[i] == x) or identical(profile.crossing(i, wanted), some(x))
     if is_here and xs[0] <= x <= xs[xs.size - 1] {
       meets(values, i - from, wanted)
         and xs[i - from] <= x <= xs[meeting_end(values, i - from, wanted)]
@@ -151,22 +151,22 @@ pub proof fn inside_is_at_a_meeting(line: Profile, x: F64, xs: [F64], values: [F
 
 // Counting knots as answers never hides an answer that the grid points show.
 pub proof fn knots_lose_nothing(
-  line: Profile,
-  answers: Answers,
+  profile: Profile,
+  extent: Extent,
   ties: Ties,
   xs: [F64],
   values: [F64],
   wanted: F64,
 ) {
   require axis.are_breakpoints(xs),
-    line.follows(xs, values),
-    misses_none(answers, xs, values, wanted)
-  require answers.lowest <= answers.highest, ties.span.lowest <= ties.span.highest
-  claim misses_none(line.with_knots(answers, ties), xs, values, wanted)
+    profile.follows(xs, values),
+    misses_none(extent, xs, values, wanted)
+  require extent.lowest <= extent.highest, ties.span.lowest <= ties.span.highest
+  claim misses_none(profile.with_knots(extent, ties), xs, values, wanted)
 }
 
 // A curve reaches every value between two that it has.
-pub proof fn has_no_gaps(line: Profile, wanted: F64) {
-  require line.reaches(wanted)
-  claim any i in 0..line.values.size { meets(line.values, i, wanted) }
+pub proof fn has_no_gaps(profile: Profile, wanted: F64) {
+  require profile.reaches(wanted)
+  claim any i in 0..line.values.size { meets(profile.values, i, wanted) }
 }
