@@ -4,11 +4,16 @@ part inverse_rules, proofs/inverse
 
 import ./axis { Axis, Position, is_in_range }
 import ./cell { Cell }
+import ./extensions
 import ./flags { Flags }
 import ./grid { Grid }
-import ./profile { Arc, Extent, Profile, Ties, Way, has_no_gaps, invents_none, is_at_a_meeting, knots_lose_nothing, meets, meets_twice, misses_none, shows_extensions }
-import ./rounding { Line }
+import ./margins { Line }
+import ./profile {
+  Arc, Extent, Profile, Ties, Way, has_no_gaps, invents_none, is_at_a_meeting, knots_lose_nothing,
+  meets, meets_twice, misses_none, shows_extensions,
+}
 import ./surface { Query, lookups_along, value_at, values_along }
+import ./ties { are_near_knots, has_near_miss, is_near_knot, is_within_limit, tied_knots }
 
 // The lowest and highest coordinates that give a wanted value. They're the same unless the flags
 // have `several`, and they're NaN just when the flags have `refused`.
@@ -67,7 +72,7 @@ pub fn Solver.solve(edit self, grid: Grid, point: [F64], wanted: F64) -> Solutio
 
 // Returns the line through the last point that was solved.
 pub inline fn Solver.line(self, grid: Grid) -> Line {
-  limit = rounding.limit_for(grid, @along, @positions)
+  limit = margins.limit_for(grid, @along, @positions)
   Line { grid, along: @along, positions: @positions, limit }
 }
 
@@ -219,7 +224,7 @@ fn Solver.target_for(self, grid: Grid, wanted: F64) -> F64 {
   if not grid.has_floor() or grid.axes[@along].edge != :clamp { return wanted }
 
   // The curve may have a value that's just above the floor, though its knots round to the floor.
-  if wanted > grid.floor and @line(grid).ties(@profile, wanted) is not none { return wanted }
+  if wanted > grid.floor and tied_knots(@line(grid), @profile, wanted) is not none { return wanted }
 
   nearest = @profile.nearest_value(wanted)
   if nearest <= grid.floor { grid.floor } else if wanted < grid.floor { nearest } else { wanted }
@@ -300,9 +305,7 @@ fn Solver.find(edit self, grid: Grid, wanted: F64, point: ProofOnly<List<F64>>) 
 
   found = search(@profile, along, wanted)
   proof profile.knots_hide_nothing(@profile, extent_of(found), along.points, values, wanted)
-  proof if extent_of(found) is some(extent)
-      and not along.is_curved()
-      and is_inside(extent, along) {
+  proof if extent_of(found) is some(extent) and not along.is_curved() and is_inside(extent, along) {
     profile.extensions_add_none_inside(@profile, extent, along.points, values, wanted)
   }
 
@@ -360,7 +363,7 @@ fn Solver.with_ties(
   claim if result is some(all) { can_be_given(all, grid, @along, point) }
   claim if result is some(all) and is_right { match_surface(all, grid, @along, point, value) }
 
-  ties = try @line(grid).ties(@profile, value)
+  ties = try tied_knots(@line(grid), @profile, value)
 
   // Each end of the span is a knot inside the axis.
   proof inside_has_a_value(ties.span.lowest, grid, @along, point)
@@ -386,7 +389,7 @@ fn Solver.add_level(
   claim @is_at(grid, point) and @along == old @along and identical(@profile, old @profile)
   claim is_sound(result, grid, @along, point, wanted)
 
-  start = @line(grid).level_from(@profile, way, wanted) else return found
+  start = extensions.level_from(@line(grid), @profile, way, wanted) else return found
   if @is_refused_at(grid, start, point) { return found }
 
   var lowest = min(start, way.infinity), highest = max(start, way.infinity)
@@ -407,19 +410,20 @@ fn Solver.extend_ends(edit self, grid: Grid, wanted: F64, point: ProofOnly<List<
   claim extends_soundly(@profile, grid, @along, point, wanted)
 
   @profile.extend_ends()
-  if @profile.crossing(0, wanted) is some(x) and @is_made_up(grid, x, :down, wanted, point) {
+  if @profile.crossing(0, wanted) is some(x) and @is_false_crossing(grid, x, :down, wanted, point) {
     @profile.drop_first()
   }
 
   last = @profile.xs.size - 2
-  if @profile.crossing(last, wanted) is some(x) and @is_made_up(grid, x, :up, wanted, point) {
+  if @profile.crossing(last, wanted) is some(x)
+      and @is_false_crossing(grid, x, :up, wanted, point) {
     @profile.drop_last()
   }
 }
 
 // Says whether an extension only crosses the wanted value at x because rounding has tilted it, or x
 // is so far out that a lookup there would be refused, or spoiled by rounding.
-fn Solver.is_made_up(
+fn Solver.is_false_crossing(
   edit self,
   grid: Grid,
   x: F64,
@@ -431,9 +435,9 @@ fn Solver.is_made_up(
   claim @is_at(grid, point) and @along == old @along and identical(@profile, old @profile)
   claim result or has_value_at(x, grid, @along, point)
 
-  @line(grid).is_level_beyond(@profile, way)
+  extensions.is_level(@line(grid), @profile, way)
     or @is_refused_at(grid, x, point)
-    or @line(grid).is_lost_at(x, wanted)
+    or extensions.is_too_far_to_tell(@line(grid), x, wanted)
 }
 
 // Says whether a lookup would be refused at x, with the other coordinates where they are.
@@ -491,9 +495,7 @@ fn solution_of(extent: Extent, along: Axis, already: Flags) -> Solution {
 
   var raised = already
   if extent.are_several { raised |= flags.several }
-  if not (along.covers(extent.lowest) and along.covers(extent.highest)) {
-    raised |= flags.extended
-  }
+  if not (along.covers(extent.lowest) and along.covers(extent.highest)) { raised |= flags.extended }
 
   Solution { lowest: extent.lowest, highest: extent.highest, flags: raised }
 }

@@ -1,7 +1,9 @@
 // Every place where a traced curve has one value, from lowest to highest.
 
+import ./extensions
+import ./margins { Line }
 import ./profile { Extent, Profile, Way }
-import ./rounding { Line }
+import ./ties
 
 // A range of coordinates. It includes its ends, which may be infinite.
 pub data Interval { low: F64, high: F64 }
@@ -92,8 +94,8 @@ pub fn Places.find(edit self, line: Line, profile: Profile, wanted: F64, found: 
 fn far_stretch(line: Line, profile: Profile, way: Way, wanted: F64, extent: Extent) -> Place? {
   if extent.lowest != way.infinity and extent.highest != way.infinity { return none }
 
-  start = try line.level_from(profile, way, wanted)
-  if line.grid.axes[line.along].covers(start) { return none }
+  start = try extensions.level_from(line, profile, way, wanted)
+  if line.own_axis().covers(start) { return none }
 
   side = side_of(profile.end_value(way), wanted)
   (before, after) = if way == :down { (Side.neither, side) } else { (side, Side.neither) }
@@ -155,11 +157,11 @@ fn Places.join_floored(edit self, extent: Extent) {
 // Works out which side each knot is on. One that's tied with the value is on neither, and so stands
 // for any crossing beside it.
 fn take_sides(edit sides: List<Side>, line: Line, profile: Profile, wanted: F64) {
-  points = line.grid.axes[line.along].points
+  points = line.own_axis().points
 
   // An extension may be level to within rounding, though its knot's value is infinite.
-  is_level_below = line.level_from(profile, :down, wanted) == points[0]
-  is_level_above = line.level_from(profile, :up, wanted) == points[points.size - 1]
+  is_level_below = extensions.level_from(line, profile, :down, wanted) == points[0]
+  is_level_above = extensions.level_from(line, profile, :up, wanted) == points[points.size - 1]
 
   sides.clear()
   for knot, x in profile.xs {
@@ -167,8 +169,8 @@ fn take_sides(edit sides: List<Side>, line: Line, profile: Profile, wanted: F64)
 
     // Rounding alone doesn't split a floored stretch in two.
     is_joined = line.grid.is_floor(wanted) and own == :above
-    is_tied = line.counts_as(profile, knot, wanted)
-      and (is_joined or not line.turns_past(profile, knot, wanted))
+    is_tied = ties.is_tied(line, profile, knot, wanted)
+      and (is_joined or not ties.turns_past(line, profile, knot, wanted))
     is_level =
       (is_level_below and x <= points[0]) or (is_level_above and x >= points[points.size - 1])
     sides.push(if is_tied or is_level { :neither } else { own })
@@ -188,7 +190,8 @@ fn piece_sides(
 
   var ends = [Side.neither; 2]
   for i, value in profile.values[piece..piece + 2] {
-    is_tied = sides[piece + i] == :neither and line.is_tied_in(profile, piece, value, wanted)
+    is_tied =
+      sides[piece + i] == :neither and ties.piece_hides_miss(line, profile, piece, value, wanted)
     if not is_tied { ends[i] = side_of(value, wanted) }
   }
 
@@ -245,7 +248,7 @@ pub fn Places.settle_ends(
   }
 
   for end in ends {
-    if not line.is_spoiled_at(end.x, end.value, wanted) {
+    if not extensions.lookup_is_useless(line, end.x, end.value, wanted) {
       @settle_end(line, profile, wanted, range, end)
     }
   }
@@ -293,7 +296,8 @@ fn Places.settle_end(
   // By the lookup, the curve may still be at the value, or may not have come to it yet.
   some(i) = outer else return
   facing = if i < next { @all[i].after } else { @all[i].before }
-  if side_of(value, wanted) == opposite(facing) or line.ties_at(profile, x, value, wanted) {
+  if side_of(value, wanted) == opposite(facing)
+      or ties.lookup_is_at_crossing(line, profile, x, value, wanted) {
     @all[i].move_to(x)
   }
 }

@@ -1,11 +1,12 @@
 // Looks up coordinates along the axis that's solved, so that a list agrees with lookups.
 
 import ./axis { Axis }
+import ./extensions
 import ./grid { Grid }
 import ./inverse
 import ./lookup { Reader }
+import ./margins { Line, reach_cells }
 import ./places { End, Interval, Place }
-import ./rounding { Line, reach_cells }
 import ./surface
 
 // One point of a batch.
@@ -143,5 +144,6 @@ fn Probe.is_sure_at(edit self, asked: Question, line: Line, place: Place, x: F64
   // A floored stretch ends at a crossing, which may miss by the step from one double to the next.
   if asked.grid.is_floor(asked.wanted) and (x == place.first or x == place.last) { return true }
 
-  asked.own_axis().covers(x) or line.stays_level_at(x, @value_at(asked, x), asked.wanted)
+  asked.own_axis().covers(x)
+    or extensions.stays_level_at(line, x, @value_at(asked, x), asked.wanted)
 }

@@ -411,7 +411,8 @@ pub proof fn a_stall_has_several_answers(
   after: Size,
   wanted: F64,
 ) {
-  require before < peak < after < profile.values.size, profile.values.all(value => not value.is_nan())
+  require before < peak < after < profile.values.size,
+    profile.values.all(value => not value.is_nan())
   require profile.values[before] < wanted < profile.values[peak], profile.values[after] < wanted
   claim profile.solve(wanted) is some(extent) and extent.are_several
 }

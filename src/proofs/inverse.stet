@@ -185,7 +185,13 @@ proof fn flags_add_up(
 }
 
 // Says that each answer beyond the axis's ends can be looked up, or else ends a level stretch.
-spec fn extends_soundly(profile: Profile, grid: Grid, along: Size, point: [F64], wanted: F64) -> Bool {
+spec fn extends_soundly(
+  profile: Profile,
+  grid: Grid,
+  along: Size,
+  point: [F64],
+  wanted: F64,
+) -> Bool {
   along < grid.axes.size and every i in 0..profile.xs.size {
     own = grid.axes[along]
     is_level = not profile.xs[i].is_finite() and meets_twice(profile.values, wanted)
@@ -255,7 +261,8 @@ proof fn ties_agree_with_lookups(
 
   require solver.is_at(grid, point), solver.keeps_grid_points(grid, point)
   require not another_refuses(grid.axes, along, point)
-  require line.spans(ties.span, profile, wanted), match_surface(found, grid, along, point, wanted)
+  require are_near_knots(line, ties.span, profile, wanted),
+    match_surface(found, grid, along, point, wanted)
   require if found is some(extent) { extent.lowest <= extent.highest }
   require meet_inside(found, grid, along, point, wanted)
 
@@ -277,7 +284,7 @@ proof fn ties_agree_with_lookups(
 }
 
 spec fn is_close_enough(limit: F64, grid: Grid) -> Bool {
-  any stored in grid.values { limit <= 1e-9 * max(stored.abs(), rounding.least_size) }
+  any stored in grid.values { limit <= 1e-9 * max(stored.abs(), margins.least_size) }
 }
 
 proof fn has_a_value(axes: [Axis], k: Int) {
@@ -292,11 +299,11 @@ proof fn the_limit_is_a_billionth(solver: Solver, grid: Grid, point: [F64]) {
   require not two_others_extend(grid.axes, solver.along, point)
   claim is_close_enough(solver.line(grid).limit, grid)
 
-  prove solver.line(grid).limit == 1e-9 * max(grid.largest, rounding.least_size)
+  prove solver.line(grid).limit == 1e-9 * max(grid.largest, margins.least_size)
 
   has_a_value(grid.axes, grid.axes.size)
   if grid.largest == 0.0 {
-    prove rounding.least_size <= max(grid.values[0].abs(), rounding.least_size)
+    prove margins.least_size <= max(grid.values[0].abs(), margins.least_size)
   }
 }
 
@@ -306,20 +313,20 @@ proof fn ties_are_at_grid_points(solver: Solver, grid: Grid, point: [F64], wante
   spec (xs, values) = (grid.axes[along].points, values_along(grid, along, point))
 
   require solver.is_at(grid, point), solver.keeps_grid_points(grid, point)
-  require not grid.axes[along].is_curved(), line.just_misses(profile, wanted)
+  require not grid.axes[along].is_curved(), has_near_miss(line, profile, wanted)
   require is_close_enough(line.limit, grid)
 
   claim another_blends(grid.axes, along, point)
   claim any value in values { value != wanted and is_close(value, wanted, grid) }
   claim every x: F64 {
-    if line.is_near_at(x, profile, wanted) {
+    if is_near_knot(line, x, profile, wanted) {
       any i in 0..xs.size { xs[i] == x and is_close(values[i], wanted, grid) }
     }
   }
 
   from = if profile.xs[0] == -F64.infinity() { 1 } else { 0 }
   prove every knot in 0..profile.xs.size {
-    if line.may_tie(profile, knot, wanted) {
+    if is_within_limit(line, profile, knot, wanted) {
       0 <= knot - from < xs.size
         and identical(xs[knot - from], profile.xs[knot])
         and identical(values[knot - from], profile.values[knot])

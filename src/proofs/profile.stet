@@ -52,7 +52,14 @@ proof fn a_knot_meets_too(profile: Profile, xs: [F64], values: [F64], wanted: F6
   }
 }
 
-proof fn two_knots_meet_too(profile: Profile, xs: [F64], values: [F64], wanted: F64, i: Int, j: Int) {
+proof fn two_knots_meet_too(
+  profile: Profile,
+  xs: [F64],
+  values: [F64],
+  wanted: F64,
+  i: Int,
+  j: Int,
+) {
   require axis.are_breakpoints(xs), profile.follows(xs, values)
   require i < j, meets(values, i, wanted), meets(values, j, wanted)
   claim meets_twice(profile.values, wanted)
@@ -89,7 +96,9 @@ pub proof fn knots_hide_nothing(
 
   prove every j in 0..xs.size {
     every i in 0..j {
-      if meets(values, i, wanted) and meets(values, j, wanted) { meets_twice(profile.values, wanted) }
+      if meets(values, i, wanted) and meets(values, j, wanted) {
+        meets_twice(profile.values, wanted)
+      }
     }
   } by {
     if meets(values, i, wanted) and meets(values, j, wanted) {
@@ -134,14 +143,20 @@ pub proof fn extensions_add_none_inside(
 
 // An extension's answers are all outside the axis, so the grid points account for one that's
 // inside.
-pub proof fn inside_is_at_a_meeting(profile: Profile, x: F64, xs: [F64], values: [F64], wanted: F64) {
+pub proof fn inside_is_at_a_meeting(
+  profile: Profile,
+  x: F64,
+  xs: [F64],
+  values: [F64],
+  wanted: F64,
+) {
   require axis.are_breakpoints(xs), profile.only_extends(xs, values), profile.is_answer(x, wanted)
   claim if xs[0] <= x <= xs[xs.size - 1] { is_at_a_meeting(x, xs, values, wanted) }
 
   from = if profile.xs[0] == -F64.infinity() { 1 } else { 0 }
   prove every i in 0..profile.xs.size {
-    is_here =
-      (profile.values[i] == wanted and profile.xs[i] == x) or identical(profile.crossing(i, wanted), some(x))
+    is_here = (profile.values[i] == wanted and profile.xs[i] == x)
+      or identical(profile.crossing(i, wanted), some(x))
     if is_here and xs[0] <= x <= xs[xs.size - 1] {
       meets(values, i - from, wanted)
         and xs[i - from] <= x <= xs[meeting_end(values, i - from, wanted)]
@@ -168,5 +183,5 @@ pub proof fn knots_lose_nothing(
 // A curve reaches every value between two that it has.
 pub proof fn has_no_gaps(profile: Profile, wanted: F64) {
   require profile.reaches(wanted)
-  claim any i in 0..line.values.size { meets(profile.values, i, wanted) }
+  claim any i in 0..profile.values.size { meets(profile.values, i, wanted) }
 }
