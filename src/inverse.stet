@@ -1,4 +1,7 @@
 // Solves backward along one axis of a grid, for one point at a time.
+//
+// The curve along the axis is traced into a profile. Each step of the search then widens an extent
+// of answers, and only `solution_of` turns what they come to into flags.
 
 part inverse_rules, proofs/inverse
 
@@ -19,6 +22,17 @@ import ./ties { are_near_knots, has_near_miss, is_near_knot, is_within_limit, ti
 // have `several`, and they're NaN just when the flags have `refused`.
 pub data Solution { lowest: F64, highest: F64, flags: Flags }
 
+// What the search for one point comes to.
+pub type Outcome =
+  // These are the wanted value's answers.
+  | reached(Extent)
+  // It has none and the axis clamps, so these are the answers for the nearest value.
+  | nearest(Extent)
+  // It has none, and the axis doesn't clamp.
+  | unreachable
+  // The wanted value is NaN, or another axis refuses the point or is extended too far.
+  | refused
+
 // Scratch space, which is made once for a batch.
 pub type Solver {
   pub readonly along: Size,
@@ -37,37 +51,65 @@ pub fn Solver.new(grid: Grid, along: Size) -> Solver {
 }
 
 pub fn Solver.solve(edit self, grid: Grid, point: [F64], wanted: F64) -> Solution {
-  require point.size == grid.axes.size, @positions.size == point.size, @along < point.size
+  require point.size == grid.axes.size, @along < point.size
   claim @along == old @along
   claim is_flagged_rightly(result, grid.axes, @along, point, wanted)
   claim is_in_order(result, grid.axes[@along])
   claim agrees_with_lookups(result, grid, @along, point, wanted)
   claim can_be_looked_up(result, grid, @along, point)
 
-  var raised = other_flags(grid.axes, @along, point)
-  if wanted.is_nan() { raised |= flags.refused }
-  if flags.has(raised, flags.refused) { return refusal(raised) }
+  others = other_flags(grid.axes, @along, point)
+  solution_of(@find(grid, point, wanted, others), grid.axes[@along], others)
+}
+
+// Puts an outcome as C reads it, together with the flags from the other axes.
+fn solution_of(outcome: Outcome, along: Axis, others: Flags) -> Solution {
+  (extent, own) = match outcome {
+    :reached(answers) => (answers, Flags(0))
+    :nearest(answers) => (answers, flags.clamped | flags.unreachable)
+    :unreachable => return refusal(others | flags.unreachable)
+    :refused => return refusal(others)
+  }
+
+  var raised = others | own
+  if extent.are_several { raised |= flags.several }
+  if not (along.covers(extent.lowest) and along.covers(extent.highest)) { raised |= flags.extended }
+  Solution { lowest: extent.lowest, highest: extent.highest, flags: raised }
+}
+
+fn refusal(raised: Flags) -> Solution {
+  Solution { lowest: F64.nan(), highest: F64.nan(), flags: raised | flags.refused }
+}
+
+// Traces the curve through a point and searches it. `others` is what `other_flags` gives there.
+pub fn Solver.find(edit self, grid: Grid, point: [F64], wanted: F64, others: Flags) -> Outcome {
+  require point.size == grid.axes.size, @positions.size == point.size, @along < point.size
+  proved require are_other_flags(others, grid.axes, @along, point)
+  claim @along == old @along and (result is :refused or @is_at(grid, point))
+  claim is_right(result, grid, @along, point, wanted)
+  claim if result is :reached(extent) | :nearest(extent) {
+    ends_have_values(extent.lowest, extent.highest, grid, @along, point)
+  }
+
+  if wanted.is_nan() or flags.has(others, flags.refused) { return :refused }
 
   for k, each_axis in grid.axes {
     if k != @along { @positions[k] = each_axis.locate(point[k]) }
   }
 
   at: ProofOnly<List<F64>> = proof_only(point)
-  if not @trace(grid, at) { return refusal(raised) }
+  if not @trace(grid, at) { return :refused }
 
-  found = @find_with_floor(grid, wanted, at)
+  outcome = @search(grid, wanted, at)
 
   // A lookup rounds in another order, so it may go out of range where the traced curve just didn't.
-  if flags.has(raised, flags.extended) {
-    for x in [found.lowest, found.highest] {
-      if x.is_finite() and @is_refused_at(grid, x, at) { return refusal(raised) }
-    }
+  if flags.has(others, flags.extended)
+      and outcome is :reached(extent) | :nearest(extent)
+      and not @can_look_up_ends(grid, extent.lowest, extent.highest, at) {
+    return :refused
   }
 
-  proof flags.union_has_both(found.flags, raised)
-  proof flags_add_up(found, raised, grid.axes, @along, point, wanted)
-  prove identical(extent_of(Solution { ..found, flags: found.flags | raised }), extent_of(found))
-  Solution { ..found, flags: found.flags | raised }
+  outcome
 }
 
 // Returns the line through the last point that was solved.
@@ -79,11 +121,7 @@ pub inline fn Solver.line(self, grid: Grid) -> Line {
 // Applies the edge policies of every axis but the one that's solved along.
 pub fn other_flags(axes: [Axis], along: Size, point: [F64]) -> Flags {
   require point.size == axes.size
-  claim flags.has(result, flags.clamped) == another_clamps(axes, along, point)
-  claim flags.has(result, flags.extended) == another_extends(axes, along, point)
-  claim flags.has(result, flags.refused) == another_refuses(axes, along, point)
-  claim not flags.has(result, flags.several) and not flags.has(result, flags.unreachable)
-  claim not flags.has(result, flags.elsewhere) and not flags.has(result, flags.truncated)
+  claim are_other_flags(result, axes, along, point)
 
   var raised: Flags = 0
   for k, each_axis in axes {
@@ -178,87 +216,155 @@ fn Solver.arc_between(
   @cell.arc_along(@along, query)
 }
 
-// Solves the traced curve as lookups have it. The floor makes no difference to a value above it.
-fn Solver.find_with_floor(
+// Finds the wanted value on the traced curve, or the nearest one if the axis clamps.
+fn Solver.search(edit self, grid: Grid, wanted: F64, point: ProofOnly<List<F64>>) -> Outcome {
+  proved require @has_traced(grid, point), not wanted.is_nan()
+  claim @is_at(grid, point) and @along == old @along
+  claim is_right(result, grid, @along, point, wanted)
+
+  if wanted >= grid.floor and @answers_for(grid, wanted, point) is some(extent) {
+    return :reached(extent)
+  }
+
+  if grid.axes[@along].edge == :clamp {
+    nearest = max(@profile.nearest_value(wanted), grid.floor)
+    if @answers_for(grid, nearest, point) is some(extent) { return :nearest(extent) }
+  }
+
+  :unreachable
+}
+
+// Returns the answers for a value that isn't below the floor, or none if lookups never give it.
+fn Solver.answers_for(edit self, grid: Grid, value: F64, point: ProofOnly<List<F64>>) -> Extent? {
+  proved require @has_traced(grid, point), value >= grid.floor
+  claim @is_at(grid, point) and @along == old @along
+  claim grid.axes[@along].edge == :extend or identical(@profile, old @profile)
+  claim if result is some(extent) { can_be_given(extent, grid, @along, point) }
+  claim match_lookups(result, grid, @along, point, value)
+  claim if grid.axes[@along].edge == :clamp and reaches_with_floor(@profile, grid, value) {
+    result is not none
+  }
+
+  exact = @exact_answers(grid, value, point)
+  var found = @with_ties(grid, exact, value, point)
+  if grid.axes[@along].edge == :extend {
+    found = @with_level_extension(grid, found, :down, value, point)
+    found = @with_level_extension(grid, found, :up, value, point)
+  }
+
+  if grid.is_floor(value) { return @with_floored(grid, found, point) }
+
+  proof the_floor_changes_nothing(found, grid, @along, point, value)
+  found
+}
+
+// Solves the traced curve as it is, and its extensions if the axis has them.
+fn Solver.exact_answers(
   edit self,
   grid: Grid,
   wanted: F64,
   point: ProofOnly<List<F64>>,
-) -> Solution {
-  proved require @is_at(grid, point), runs_along(@profile, grid.axes[@along])
-  proved require is_traced(@profile, grid.axes[@along], values_along(grid, @along, point))
-  proved require not wanted.is_nan(), not another_refuses(grid.axes, @along, point)
+) -> Extent? {
+  spec values = values_along(grid, old @along, point)
+  proved require @has_traced(grid, point), not wanted.is_nan()
   claim @is_at(grid, point) and @along == old @along
-  claim is_well_formed(result, grid, @along, point)
-  claim match_lookups(extent_of(result), grid, @along, point, wanted)
+  claim grid.axes[@along].edge == :extend or identical(@profile, old @profile)
+  claim @keeps_grid_points(grid, point) and is_sound(result, grid, @along, point, wanted)
+  claim meet_inside(result, grid, @along, point, wanted)
+  claim if @profile.reaches(wanted) { result is not none }
 
-  target = @target_for(grid, wanted)
-  proof if target != wanted or target < grid.floor {
-    the_floor_keeps_lookups_away(self, grid, point, wanted)
+  // A lookup refuses to extend to a value that's out of range, so that has no answer.
+  along = grid.axes[@along]
+  if along.edge == :extend and is_in_range(wanted) { @extend_ends(grid, wanted, point) }
+
+  found = @profile.solve(wanted)
+  proof if @profile.reaches(wanted) { has_no_gaps(@profile, wanted) }
+  proof profile.knots_hide_nothing(@profile, found, along.points, values, wanted)
+  proof if found is some(extent) {
+    answer_has_a_value(extent.lowest, @profile, grid, @along, point, wanted)
+    answer_has_a_value(extent.highest, @profile, grid, @along, point, wanted)
+    if not along.is_curved() {
+      profile.inside_is_at_a_meeting(@profile, extent.lowest, along.points, values, wanted)
+      profile.inside_is_at_a_meeting(@profile, extent.highest, along.points, values, wanted)
+      if is_inside(extent, along) {
+        profile.extensions_add_none_inside(@profile, extent, along.points, values, wanted)
+      }
+    }
   }
 
-  if target < grid.floor { return refusal(flags.unreachable) }
-
-  exact = @find(grid, target, point)
-  var found = @allow_for_rounding(grid, exact, target, point)
-  if grid.axes[@along].edge == :extend {
-    found = @add_level(grid, found, :down, target, point)
-    found = @add_level(grid, found, :up, target, point)
-  }
-
-  proof if not grid.is_floor(target) {
-    the_floor_changes_nothing(extent_of(found), grid, @along, point, target)
-  }
-
-  if grid.is_floor(target) { found = @add_floored(grid, found, target, point) }
-  if target == wanted { return found }
-
-  Solution { lowest, highest, flags: raised } = found
-  nearest = Extent { lowest, highest, are_several: flags.has(raised, flags.several) }
-  solution_of(nearest, grid.axes[@along], flags.clamped | flags.unreachable)
+  found
 }
 
-// Returns the value to solve for. That's the wanted one, unless the floor keeps lookups from it on
-// an axis that clamps. Then it's the nearest that they give.
-fn Solver.target_for(self, grid: Grid, wanted: F64) -> F64 {
-  if not grid.has_floor() or grid.axes[@along].edge != :clamp { return wanted }
+// Adds the knots that only rounding keeps from having the wanted value.
+fn Solver.with_ties(
+  self,
+  grid: Grid,
+  exact: Extent?,
+  wanted: F64,
+  point: ProofOnly<List<F64>>,
+) -> Extent? {
+  proved require @is_at(grid, point), @keeps_grid_points(grid, point)
+  proved require not another_refuses(grid.axes, @along, point)
+  proved require is_sound(exact, grid, @along, point, wanted)
+  proved require meet_inside(exact, grid, @along, point, wanted)
+  claim is_sound(result, grid, @along, point, wanted) and (exact is none or result is not none)
 
-  // The curve may have a value that's just above the floor, though its knots round to the floor.
-  if wanted > grid.floor and tied_knots(@line(grid), @profile, wanted) is not none { return wanted }
+  ties = tied_knots(@line(grid), @profile, wanted) else return exact
 
-  nearest = @profile.nearest_value(wanted)
-  if nearest <= grid.floor { grid.floor } else if wanted < grid.floor { nearest } else { wanted }
+  // Each end of the span is a knot inside the axis.
+  proof inside_has_a_value(ties.span.lowest, grid, @along, point)
+  proof inside_has_a_value(ties.span.highest, grid, @along, point)
+  proof ties_agree_with_lookups(self, grid, point, exact, ties, wanted)
+  if exact is some(extent) { @profile.with_knots(extent, ties) } else { ties.span }
+}
+
+// Adds the part of a level extension that has the wanted value to within rounding.
+fn Solver.with_level_extension(
+  edit self,
+  grid: Grid,
+  found: Extent?,
+  way: Way,
+  wanted: F64,
+  point: ProofOnly<List<F64>>,
+) -> Extent? {
+  proved require @is_at(grid, point), grid.axes[@along].edge == :extend
+  proved require is_sound(found, grid, @along, point, wanted)
+  claim @is_at(grid, point) and @along == old @along and identical(@profile, old @profile)
+  claim is_sound(result, grid, @along, point, wanted)
+
+  start = extensions.level_from(@line(grid), @profile, way, wanted) else return found
+  if @is_refused_at(grid, start, point) { return found }
+
+  var lowest = min(start, way.infinity), highest = max(start, way.infinity)
+  if found is some(extent) {
+    (lowest, highest) = (min(lowest, extent.lowest), max(highest, extent.highest))
+  }
+
+  Extent { lowest, highest, are_several: true }
 }
 
 // Given where the curve meets the floor, adds everywhere that it's below it.
-fn Solver.add_floored(
-  self,
-  grid: Grid,
-  found: Solution,
-  floor: F64,
-  point: ProofOnly<List<F64>>,
-) -> Solution {
+fn Solver.with_floored(self, grid: Grid, found: Extent?, point: ProofOnly<List<F64>>) -> Extent? {
+  spec own = grid.axes[@along]
   proved require @is_at(grid, point), @keeps_grid_points(grid, point)
-  proved require grid.is_floor(floor), not another_refuses(grid.axes, @along, point)
-  proved require is_sound(found, grid, @along, point, floor)
-  claim is_well_formed(result, grid, @along, point)
-  claim misses_none(
-    extent_of(result),
-    grid.axes[@along].points,
-    lookups_along(grid, @along, point),
-    floor,
-  )
+  proved require grid.has_floor(), not another_refuses(grid.axes, @along, point)
+  proved require is_sound(found, grid, @along, point, grid.floor)
+  claim if result is some(extent) { can_be_given(extent, grid, @along, point) }
+  claim misses_none(result, own.points, lookups_along(grid, @along, point), grid.floor)
+  claim if result is none {
+    found is none
+      and every i, x in @profile.xs { @profile.values[i] >= grid.floor or not own.covers(x) }
+  }
 
-  (along, values) = (grid.axes[@along], @profile.values)
-  is_met = not flags.has(found.flags, flags.unreachable)
+  (along, values, floor) = (grid.axes[@along], @profile.values, grid.floor)
   var lowest = F64.infinity(), highest = -F64.infinity()
-  if is_met { (lowest, highest) = (found.lowest, found.highest) }
+  if found is some(extent) { (lowest, highest) = (extent.lowest, extent.highest) }
   spec met = (lowest, highest)
   for knot, x in @profile.xs {
     invariant lowest <= met.0 and met.1 <= highest
     invariant (identical(lowest, met.0) or along.covers(lowest))
       and (identical(highest, met.1) or along.covers(highest))
-    invariant is_met
+    invariant found is not none
       or identical((lowest, highest), met)
       or (along.covers(lowest) and along.covers(highest))
     invariant every i in 0..knot {
@@ -273,7 +379,7 @@ fn Solver.add_floored(
   proof inside_has_a_value(lowest, grid, @along, point)
   proof inside_has_a_value(highest, grid, @along, point)
   prove takes_in_floored(lowest, highest, grid, @along, point)
-  if lowest > highest { return found }
+  if lowest > highest { return none }
 
   // An extension that was dropped has no knot, but stays on the side that it starts on.
   if along.edge == :extend {
@@ -281,123 +387,8 @@ fn Solver.add_floored(
     if values[values.size - 1] < floor { highest = F64.infinity() }
   }
 
-  are_several = lowest < highest or (is_met and flags.has(found.flags, flags.several))
-  solution_of(
-    Extent { lowest, highest: if are_several { highest } else { lowest }, are_several },
-    along,
-    0,
-  )
-}
-
-// Solves the traced curve under its own axis's policy.
-fn Solver.find(edit self, grid: Grid, wanted: F64, point: ProofOnly<List<F64>>) -> Solution {
-  spec values = values_along(grid, old @along, point)
-  proved require @is_at(grid, point), runs_along(@profile, grid.axes[@along])
-  proved require is_traced(@profile, grid.axes[@along], values_along(grid, @along, point))
-  proved require not wanted.is_nan(), not another_refuses(grid.axes, @along, point)
-  claim @is_at(grid, point) and @along == old @along
-  claim @keeps_grid_points(grid, point) and is_sound(result, grid, @along, point, wanted)
-  claim meet_inside(extent_of(result), grid, @along, point, wanted)
-
-  // A lookup refuses to extend to a value that's out of range, so that has no answer.
-  along = grid.axes[@along]
-  if along.edge == :extend and is_in_range(wanted) { @extend_ends(grid, wanted, point) }
-
-  found = search(@profile, along, wanted)
-  proof profile.knots_hide_nothing(@profile, extent_of(found), along.points, values, wanted)
-  proof if extent_of(found) is some(extent) and not along.is_curved() and is_inside(extent, along) {
-    profile.extensions_add_none_inside(@profile, extent, along.points, values, wanted)
-  }
-
-  proof if extent_of(found) is some(extent) and not along.is_curved() {
-    profile.inside_is_at_a_meeting(@profile, extent.lowest, along.points, values, wanted)
-    profile.inside_is_at_a_meeting(@profile, extent.highest, along.points, values, wanted)
-  }
-
-  proof if not flags.has(found.flags, flags.refused) {
-    answer_has_a_value(found.lowest, @profile, grid, @along, point, wanted)
-    answer_has_a_value(found.highest, @profile, grid, @along, point, wanted)
-  }
-
-  found
-}
-
-// Adds the answers that only rounding keeps from giving the wanted value, or the nearest one.
-fn Solver.allow_for_rounding(
-  self,
-  grid: Grid,
-  found: Solution,
-  wanted: F64,
-  point: ProofOnly<List<F64>>,
-) -> Solution {
-  proved require @is_at(grid, point), @keeps_grid_points(grid, point)
-  proved require not wanted.is_nan(), not another_refuses(grid.axes, @along, point)
-  proved require is_sound(found, grid, @along, point, wanted)
-  proved require meet_inside(extent_of(found), grid, @along, point, wanted)
-  claim is_sound(result, grid, @along, point, wanted)
-
-  along = grid.axes[@along]
-  Solution { lowest, highest, flags: raised } = found
-  extent = Extent { lowest, highest, are_several: flags.has(raised, flags.several) }
-  reached: Extent? = if flags.has(raised, flags.unreachable) { none } else { extent }
-  if @with_ties(grid, reached, wanted, point) is some(all) { return solution_of(all, along, 0) }
-  if not flags.has(raised, flags.clamped) { return found }
-
-  nearest = @with_ties(grid, extent, @profile.nearest_value(wanted), point) else return found
-  solution_of(nearest, along, flags.clamped | flags.unreachable)
-}
-
-// Returns the answers for a value together with the knots that are tied with it, if there are any.
-fn Solver.with_ties(
-  self,
-  grid: Grid,
-  found: Extent?,
-  value: F64,
-  point: ProofOnly<List<F64>>,
-) -> Extent? {
-  spec is_right = match_surface(found, grid, @along, point, value)
-    and meet_inside(found, grid, @along, point, value)
-  proved require @is_at(grid, point), @keeps_grid_points(grid, point)
-  proved require not another_refuses(grid.axes, @along, point)
-  proved require if found is some(extent) { can_be_given(extent, grid, @along, point) }
-  claim if result is some(all) { can_be_given(all, grid, @along, point) }
-  claim if result is some(all) and is_right { match_surface(all, grid, @along, point, value) }
-
-  ties = try tied_knots(@line(grid), @profile, value)
-
-  // Each end of the span is a knot inside the axis.
-  proof inside_has_a_value(ties.span.lowest, grid, @along, point)
-  proof inside_has_a_value(ties.span.highest, grid, @along, point)
-  proof if is_right {
-    ties_agree_with_lookups(self, grid, point, found, ties, value)
-  }
-
-  if found is some(extent) { @profile.with_knots(extent, ties) } else { ties.span }
-}
-
-// Adds the part of a level extension that has the wanted value to within rounding.
-fn Solver.add_level(
-  edit self,
-  grid: Grid,
-  found: Solution,
-  way: Way,
-  wanted: F64,
-  point: ProofOnly<List<F64>>,
-) -> Solution {
-  proved require @is_at(grid, point), grid.axes[@along].edge == :extend
-  proved require is_sound(found, grid, @along, point, wanted)
-  claim @is_at(grid, point) and @along == old @along and identical(@profile, old @profile)
-  claim is_sound(result, grid, @along, point, wanted)
-
-  start = extensions.level_from(@line(grid), @profile, way, wanted) else return found
-  if @is_refused_at(grid, start, point) { return found }
-
-  var lowest = min(start, way.infinity), highest = max(start, way.infinity)
-  if not flags.has(found.flags, flags.unreachable) {
-    (lowest, highest) = (min(lowest, found.lowest), max(highest, found.highest))
-  }
-
-  solution_of(Extent { lowest, highest, are_several: true }, grid.axes[@along], 0)
+  are_several = lowest < highest or (found is some(extent) and extent.are_several)
+  Extent { lowest, highest: if are_several { highest } else { lowest }, are_several }
 }
 
 // Extends the curve past each end, unless that would make up a crossing of the wanted value.
@@ -440,6 +431,26 @@ fn Solver.is_false_crossing(
     or extensions.is_too_far_to_tell(@line(grid), x, wanted)
 }
 
+// Says whether lookups accept both ends of some answers. An infinite end only says that a level
+// stretch goes on forever, and isn't a coordinate to look up.
+pub fn Solver.can_look_up_ends(
+  edit self,
+  grid: Grid,
+  first: F64,
+  last: F64,
+  point: ProofOnly<List<F64>>,
+) -> Bool {
+  proved require @is_at(grid, point)
+  claim @is_at(grid, point) and @along == old @along
+  claim result == ends_have_values(first, last, grid, @along, point)
+
+  for x in [first, last] {
+    if x.is_finite() and @is_refused_at(grid, x, point) { return false }
+  }
+
+  true
+}
+
 // Says whether a lookup would be refused at x, with the other coordinates where they are.
 fn Solver.is_refused_at(edit self, grid: Grid, x: F64, point: ProofOnly<List<F64>>) -> Bool {
   proved require @is_at(grid, point)
@@ -453,53 +464,4 @@ fn Solver.is_refused_at(edit self, grid: Grid, x: F64, point: ProofOnly<List<F64
   @cell.gather(grid, @positions)
   spec query = surface.query_at(grid, point.with_item_at(@along, x))
   @cell.value(proof_only(query)).is_nan()
-}
-
-// Finds the wanted value on the curve, or the nearest one if the axis clamps.
-fn search(profile: Profile, along: Axis, wanted: F64) -> Solution {
-  claim is_flagged_by(result, along)
-  claim if along.edge == :extend or runs_along(profile, along) { is_in_order(result, along) }
-
-  claim misses_none(extent_of(result), profile.xs, profile.values, wanted)
-  claim if extent_of(result) is some(extent) {
-    invents_none(extent, profile.xs, profile.values, wanted)
-      and shows_extensions(extent, profile.xs, profile.values, wanted)
-  }
-
-  claim if along.edge == :clamp and not wanted.is_nan() {
-    not flags.has(result.flags, flags.refused)
-  }
-
-  claim if extent_of(result) is some(extent) {
-    profile.is_answer(extent.lowest, wanted) and profile.is_answer(extent.highest, wanted)
-  }
-
-  claim along.edge == :clamp
-    or flags.has(result.flags, flags.refused) == (extent_of(result) is none)
-
-  target = if along.edge == :clamp { profile.nearest_value(wanted) } else { wanted }
-  proof if along.edge == :clamp and not wanted.is_nan() { has_no_gaps(profile, target) }
-  extent = profile.solve(target) else return refusal(flags.unreachable)
-
-  solution_of(extent, along, if target == wanted { 0 } else { flags.clamped | flags.unreachable })
-}
-
-fn solution_of(extent: Extent, along: Axis, already: Flags) -> Solution {
-  proved require already == 0
-    or (already == flags.clamped | flags.unreachable and along.edge == :clamp)
-  proved require extent.lowest <= extent.highest
-  claim is_flagged_by(result, along) and not flags.has(result.flags, flags.refused)
-  claim identical(result.lowest, extent.lowest) and identical(result.highest, extent.highest)
-  claim flags.has(result.flags, flags.several) == extent.are_several
-  claim flags.has(result.flags, flags.unreachable) == (already != 0)
-
-  var raised = already
-  if extent.are_several { raised |= flags.several }
-  if not (along.covers(extent.lowest) and along.covers(extent.highest)) { raised |= flags.extended }
-
-  Solution { lowest: extent.lowest, highest: extent.highest, flags: raised }
-}
-
-fn refusal(raised: Flags) -> Solution {
-  Solution { lowest: F64.nan(), highest: F64.nan(), flags: raised | flags.refused }
 }

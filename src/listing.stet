@@ -5,7 +5,7 @@ part listing_rules, proofs/listing
 import ./axis { Axis }
 import ./flags { Flags }
 import ./grid { Grid }
-import ./inverse { Solution, Solver }
+import ./inverse { Solver }
 import ./places { End, Interval, Place, Places, Side }
 import ./probe { Probe, Question }
 import ./profile { Extent, Profile }
@@ -187,18 +187,20 @@ fn Lister.collect(edit self, asked: Question, range: Interval, ends: [End; 2]) -
     @found.is_empty() and (asked.wanted.is_nan() or is_extensible(asked))
   }
 
-  Solution { lowest, highest, flags: raised } = @solver.solve(asked.grid, asked.point, asked.wanted)
-  is_reached = not flags.has(raised, flags.unreachable)
-  if is_reached and flags.has(raised, flags.refused) { return none }
+  others = inverse.other_flags(asked.grid.axes, asked.along, asked.point)
+  extent: Extent? = match @solver.find(asked.grid, asked.point, asked.wanted, others) {
+    :reached(answers) => answers
+    :nearest(_) | :unreachable => none
+    :refused => return none
+  }
 
-  extent = Extent { lowest, highest, are_several: flags.has(raised, flags.several) }
   (line, profile) = (@solver.line(asked.grid), @solver.profile)
-  @places.find(line, profile, asked.wanted, if is_reached { extent } else { none })
+  @places.find(line, profile, asked.wanted, extent)
   @places.settle_ends(line, profile, asked.wanted, range, ends)
   is_elsewhere = @cut_places(asked, range)
 
   // A lookup rounds in another order, so it may go out of range where the traced curve just didn't.
-  is_extended = flags.has(raised, flags.extended) or @found.any(answer => answer.flags != 0)
+  is_extended = flags.has(others, flags.extended) or @found.any(answer => answer.flags != 0)
   if is_extended and not @can_look_up_all(asked) {
     @found.clear()
     return none

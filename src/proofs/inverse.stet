@@ -3,7 +3,7 @@
 part of inverse
 
 // Says that every axis has the point's position, except the one that's solved along.
-spec fn Solver.is_at(self, grid: Grid, point: [F64]) -> Bool {
+pub spec fn Solver.is_at(self, grid: Grid, point: [F64]) -> Bool {
   point.size == grid.axes.size
     and @positions.size == point.size
     and @along < point.size
@@ -23,6 +23,15 @@ spec fn is_traced(profile: Profile, along: Axis, values: [F64]) -> Bool {
     and profile.follows(along.points[..values.size], values)
     and (along.is_curved()
       or (identical(profile.xs, along.points[..values.size]) and identical(profile.values, values)))
+}
+
+// Says that the profile is the whole curve through a point that no axis refuses, and that it hasn't
+// been extended.
+spec fn Solver.has_traced(self, grid: Grid, point: [F64]) -> Bool {
+  @is_at(grid, point)
+    and not another_refuses(grid.axes, @along, point)
+    and runs_along(@profile, grid.axes[@along])
+    and is_traced(@profile, grid.axes[@along], values_along(grid, @along, point))
 }
 
 proof fn tracing_a_cell(before: Profile, after: Profile, along: Axis, values: [F64], far: Int) {
@@ -47,25 +56,51 @@ spec fn Solver.keeps_grid_points(self, grid: Grid, point: [F64]) -> Bool {
     and (own.is_curved() or @profile.only_extends(own.points, values))
 }
 
-// Says that a solution keeps the rules, apart from those that the floor and the other axes'
-// policies add.
-spec fn is_sound(solution: Solution, grid: Grid, along: Size, point: [F64], wanted: F64) -> Bool {
-  is_well_formed(solution, grid, along, point)
-    and match_surface(extent_of(solution), grid, along, point, wanted)
-}
-
-// Says that a solution keeps the rules that hold whatever value was wanted.
-spec fn is_well_formed(solution: Solution, grid: Grid, along: Size, point: [F64]) -> Bool {
-  Solution { lowest, highest, flags: raised } = solution
-  extent = Extent { lowest, highest, are_several: flags.has(raised, flags.several) }
+// Says that answers keep the rules, apart from those that the floor adds.
+spec fn is_sound(found: Extent?, grid: Grid, along: Size, point: [F64], wanted: F64) -> Bool {
   point.size == grid.axes.size
     and along < point.size
-    and is_flagged_by(solution, grid.axes[along])
-    and if flags.has(raised, flags.refused) {
-      grid.axes[along].edge != :clamp
-    } else {
-      can_be_given(extent, grid, along, point)
-    }
+    and (if found is some(extent) { can_be_given(extent, grid, along, point) } else { true })
+    and match_surface(found, grid, along, point, wanted)
+}
+
+// Says that an outcome keeps the rules, in its own terms.
+pub spec fn is_right(outcome: Outcome, grid: Grid, along: Size, point: [F64], wanted: F64) -> Bool {
+  if point.size != grid.axes.size or along >= point.size { return false }
+  if wanted.is_nan() or another_refuses(grid.axes, along, point) { return outcome is :refused }
+
+  does_clamp = grid.axes[along].edge == :clamp
+  match outcome {
+    :reached(extent) =>
+      can_be_given(extent, grid, along, point) and match_lookups(extent, grid, along, point, wanted)
+    :nearest(extent) => does_clamp
+      and can_be_given(extent, grid, along, point)
+      and match_lookups(none, grid, along, point, wanted)
+    :unreachable => not does_clamp and match_lookups(none, grid, along, point, wanted)
+    :refused => another_extends(grid.axes, along, point)
+  }
+}
+
+// Says that these are just the flags that the other axes' policies give.
+pub spec fn are_other_flags(raised: Flags, axes: [Axis], along: Size, point: [F64]) -> Bool {
+  flags.has(raised, flags.clamped) == another_clamps(axes, along, point)
+    and flags.has(raised, flags.extended) == another_extends(axes, along, point)
+    and flags.has(raised, flags.refused) == another_refuses(axes, along, point)
+    and not flags.has(raised, flags.several)
+    and not flags.has(raised, flags.unreachable)
+    and not flags.has(raised, flags.elsewhere)
+    and not flags.has(raised, flags.truncated)
+}
+
+pub spec fn ends_have_values(first: F64, last: F64, grid: Grid, along: Size, point: [F64]) -> Bool {
+  every x in [first, last] {
+    if x.is_finite() { has_value_at(x, grid, along, point) }
+  }
+}
+
+// Says that a curve has a value, or goes below it where that's the floor.
+spec fn reaches_with_floor(profile: Profile, grid: Grid, value: F64) -> Bool {
+  profile.reaches(value) or (grid.is_floor(value) and any own in profile.values { own < value })
 }
 
 spec fn match_surface(found: Extent?, grid: Grid, along: Size, point: [F64], wanted: F64) -> Bool {
@@ -120,17 +155,6 @@ proof fn the_floor_changes_nothing(
   }
 }
 
-// The wanted value is only passed over if no lookup at a grid point meets it.
-proof fn the_floor_keeps_lookups_away(solver: Solver, grid: Grid, point: [F64], wanted: F64) {
-  spec along = solver.along
-
-  require solver.is_at(grid, point), not wanted.is_nan()
-  require is_traced(solver.profile, grid.axes[along], values_along(grid, along, point))
-  require wanted < grid.floor or solver.target_for(grid, wanted) != wanted
-
-  claim match_lookups(none, grid, along, point, wanted)
-}
-
 // Says that answers are in order, and can be looked up unless another axis is extended.
 spec fn can_be_given(extent: Extent, grid: Grid, along: Size, point: [F64]) -> Bool {
   Extent { lowest, highest, are_several } = extent
@@ -144,44 +168,6 @@ spec fn can_be_given(extent: Extent, grid: Grid, along: Size, point: [F64]) -> B
 
 spec fn may_look_up(x: F64, grid: Grid, along: Size, point: [F64]) -> Bool {
   another_extends(grid.axes, along, point) or has_value_at(x, grid, along, point)
-}
-
-// Says that a solution has just the flags that come from the axis that it's solved along.
-spec fn is_flagged_by(solution: Solution, along: Axis) -> Bool {
-  Solution { lowest, highest, flags: raised } = solution
-  if flags.has(raised, flags.refused) {
-    return raised == flags.refused | flags.unreachable and lowest.is_nan() and highest.is_nan()
-  }
-
-  flags.has(raised, flags.extended) == (along.is_outside(lowest) or along.is_outside(highest))
-    and flags.has(raised, flags.clamped) == flags.has(raised, flags.unreachable)
-    and (along.edge == :clamp or not flags.has(raised, flags.unreachable))
-}
-
-// A solution's own flags and those of the other axes together are what C is promised. This step
-// keeps the solver's proof well inside the prover's limit.
-proof fn flags_add_up(
-  found: Solution,
-  raised: Flags,
-  axes: [Axis],
-  along: Size,
-  point: [F64],
-  wanted: F64,
-) {
-  require point.size == axes.size, along < axes.size, is_flagged_by(found, axes[along])
-  require not wanted.is_nan(), not another_refuses(axes, along, point)
-  require flags.has(raised, flags.clamped) == another_clamps(axes, along, point)
-  require flags.has(raised, flags.extended) == another_extends(axes, along, point)
-  require not flags.has(raised, flags.refused), not flags.has(raised, flags.unreachable)
-  claim is_flagged_rightly(
-    Solution { ..found, flags: found.flags | raised },
-    axes,
-    along,
-    point,
-    wanted,
-  )
-
-  flags.union_has_both(found.flags, raised)
 }
 
 // Says that each answer beyond the axis's ends can be looked up, or else ends a level stretch.
