@@ -84,7 +84,7 @@ fn Lister.gather(edit self, asked: Question, range: Interval) -> Flags {
   proof flags.union_has_both(from_others, from_range)
 
   @found.clear()
-  if flags.has(raised, flags.refused) or asked.wanted.is_nan() { return raised }
+  if flags.has(raised, flags.refused) or asked.wanted.is_nan() { return raised | flags.refused }
 
   from_search = @search(asked, clamped_range(range, asked.own_axis()))
   proof flags.union_has_both(raised, from_search)
@@ -122,17 +122,14 @@ fn clamped_range(range: Interval, along: Axis) -> Interval {
 
 // Returns the flags that the answers themselves call for.
 fn flags_of(found: [Answer], room: Size) -> Flags {
-  claim flags.has(result, flags.refused) == found.is_empty()
   claim flags.has(result, flags.truncated) == (found.size > room)
   claim flags.has(result, flags.extended) == any answer in found { answer.flags != 0 }
   claim flags.has(result, flags.several)
     == (found.size > 1 or any answer in found { answer.first < answer.last })
-  claim not flags.has(result, flags.clamped) and not flags.has(result, flags.unreachable)
-
-  if found.is_empty() { return flags.refused }
+  claim (result & ~(flags.truncated | flags.extended | flags.several)) == 0
 
   var raised: Flags = 0
-  if found.size > 1 or found[0].first < found[0].last { raised |= flags.several }
+  if found.size > 1 or found.any(answer => answer.first < answer.last) { raised |= flags.several }
   if found.any(answer => answer.flags != 0) { raised |= flags.extended }
   if found.size > room { raised |= flags.truncated }
   raised
@@ -148,66 +145,70 @@ fn Lister.search(edit self, asked: Question, range: Interval) -> Flags {
     @found.is_empty() or flags.has(result, flags.unreachable)
   }
 
-  var ends = [
+  ends = [
     @probe.end_at(asked, range.low, is_low: true),
     @probe.end_at(asked, range.high, is_low: false),
   ]
 
-  is_elsewhere = @collect(asked, range, ends) else return 0
-  var raised = if is_elsewhere { flags.elsewhere } else { 0 }
-  if not @found.is_empty() { return raised }
+  raised = @collect(asked, range, ends, trusts_ends: probe.can_trust_lookups(asked))
+  if flags.has(raised, flags.refused) or not @found.is_empty() { return raised }
 
   if asked.own_axis().edge == :clamp
       and nearest_value(@solver.profile, asked, range, ends) is some(nearest) {
     // The nearest value may be one that only a lookup gives, and still needs its place.
-    (ends[0].is_trusted, ends[1].is_trusted) = (true, true)
-    _ = @collect(Question { ..asked, wanted: nearest }, range, ends)
-    if not @found.is_empty() { raised |= flags.clamped }
+    _ = @collect(Question { ..asked, wanted: nearest }, range, ends, trusts_ends: true)
   }
 
-  raised | flags.unreachable
+  raised | flags.unreachable | (if @found.is_empty() { flags.refused } else { flags.clamped })
 }
 
-// Finds the answers in the range, and says whether there's any more outside it. Returns none if an
-// inverse lookup is refused for some other reason than that there's no answer.
-fn Lister.collect(edit self, asked: Question, range: Interval, ends: [End; 2]) -> Bool? {
+// Finds the answers in the range. Returns `elsewhere` if there's any more outside it, or `refused`
+// if an extension goes too far to give them.
+fn Lister.collect(
+  edit self,
+  asked: Question,
+  range: Interval,
+  ends: [End; 2],
+  trusts_ends: Bool,
+) -> Flags {
   proved require @is_ready(asked, range), are_ends(ends, range)
   claim @is_for(asked) and are_listed(@found, asked, range)
+  claim result == 0 or result == flags.elsewhere or result == flags.refused
   claim if asked.wanted < asked.grid.floor and every end in ends { end.value != asked.wanted } {
     @found.is_empty()
   }
 
-  claim if result is some(is_elsewhere) {
-    (asked.wanted.is_nan() or shows_all(@found, is_elsewhere, asked)) and every end in ends {
-      if end.is_trusted and end.value == asked.wanted and asked.own_axis().covers(end.x) {
+  claim if result == flags.refused {
+    @found.is_empty() and (asked.wanted.is_nan() or is_extensible(asked))
+  } else {
+    shows_all(@found, result == flags.elsewhere, asked) and every end in ends {
+      if trusts_ends and end.value == asked.wanted and asked.own_axis().covers(end.x) {
         not @found.is_empty()
       }
     }
-  } else {
-    @found.is_empty() and (asked.wanted.is_nan() or is_extensible(asked))
   }
 
   others = inverse.other_flags(asked.grid.axes, asked.along, asked.point)
   extent: Extent? = match @solver.find(asked.grid, asked.point, asked.wanted, others) {
     :reached(answers) => answers
     :nearest(_) | :unreachable => none
-    :refused => return none
+    :refused => return flags.refused
   }
 
   (line, profile) = (@solver.line(asked.grid), @solver.profile)
   @places.find(line, profile, asked.wanted, extent)
-  @places.settle_ends(line, profile, asked.wanted, range, ends)
+  @places.settle_ends(line, profile, asked.wanted, range, ends, trusts_ends)
   is_elsewhere = @cut_places(asked, range)
 
   // A lookup rounds in another order, so it may go out of range where the traced curve just didn't.
   is_extended = flags.has(others, flags.extended) or @found.any(answer => answer.flags != 0)
   if is_extended and not @can_look_up_all(asked) {
     @found.clear()
-    return none
+    return flags.refused
   }
 
   proof if not is_extended { inside_can_be_looked_up(@found, asked) }
-  is_elsewhere
+  if is_elsewhere { flags.elsewhere } else { 0 }
 }
 
 // Makes an answer of each place's part in the range, and says whether anything was left out.
@@ -242,12 +243,12 @@ fn Lister.cut_places(edit self, asked: Question, range: Interval) -> Bool {
 }
 
 fn Lister.can_look_up_all(edit self, asked: Question) -> Bool {
-  proved require asked.is_open()
-  claim identical(self, Lister { ..old self, probe: @probe })
+  proved require @is_for(asked), asked.is_open(), @solver.is_at(asked.grid, asked.point)
+  claim @is_for(asked) and identical(@found, old @found)
   claim if result { have_values(@found, asked) }
 
-  for answer in @found {
-    if @probe.is_refused_at(asked, answer.first) or @probe.is_refused_at(asked, answer.last) {
+  for Answer { first, last, .. } in @found {
+    if not @solver.can_look_up_ends(asked.grid, first, last, proof_only(asked.point)) {
       return false
     }
   }

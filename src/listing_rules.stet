@@ -115,7 +115,8 @@ pub spec fn can_be_looked_up(tally: Tally, room: [Answer], asked: Question) -> B
 
 spec fn have_values(answers: [Answer], asked: Question) -> Bool {
   every answer in answers {
-    asked.has_value_at(answer.first) and asked.has_value_at(answer.last)
+    asked.is_open()
+      and inverse.ends_have_values(answer.first, answer.last, asked.grid, asked.along, asked.point)
   }
 }
 

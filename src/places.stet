@@ -18,9 +18,8 @@ pub type Side = below | neither | above
 // comes toward the place and then goes away.
 pub data Place { first: F64, last: F64, before: Side, after: Side, around: Interval }
 
-// One end of a range, and the value that a lookup gives there. A lookup that's trusted has a place
-// at its value, whether or not the curve shows one.
-pub data End { x: F64, value: F64, is_low: Bool, is_trusted: Bool }
+// One end of a range, and the value that a lookup gives there.
+pub data End { x: F64, value: F64, is_low: Bool }
 
 // Scratch space, which is made once for a batch.
 pub type Places { pub readonly all: List<Place> = [], sides: List<Side> = [] }
@@ -228,7 +227,8 @@ fn Places.agree_with(edit self, extent: Extent) {
 }
 
 // Lets a lookup at each end of the range say whether a place is there. A place's coordinate is
-// rounded, and so could be on the wrong side of the end.
+// rounded, and so could be on the wrong side of the end. With `trusts_ends`, a lookup inside the
+// axis that gives the wanted value has a place, whether or not the knots show one.
 pub fn Places.settle_ends(
   edit self,
   line: Line,
@@ -236,20 +236,24 @@ pub fn Places.settle_ends(
   wanted: F64,
   range: Interval,
   ends: [End; 2],
+  trusts_ends: Bool,
 ) {
   proved require every end in ends { range.has(end.x) }
   claim @all.size >= old @all.size and (are_several(@all) or not are_several(old @all))
   claim if old @all.size == 0 {
-    @all.is_empty() or any end in ends { end.is_trusted and end.value == wanted }
+    @all.is_empty() or (trusts_ends and any end in ends { end.value == wanted })
   }
 
   claim every end in ends {
-    if end.is_trusted and end.value == wanted { is_held(@all, end.x, range) }
+    if trusts_ends and line.own_axis().covers(end.x) and end.value == wanted {
+      is_held(@all, end.x, range)
+    }
   }
 
   for end in ends {
     if not extensions.lookup_is_useless(line, end.x, end.value, wanted) {
-      @settle_end(line, profile, wanted, range, end)
+      is_trusted = trusts_ends and line.own_axis().covers(end.x)
+      @settle_end(line, profile, wanted, range, end, is_trusted)
     }
   }
 }
@@ -261,10 +265,11 @@ fn Places.settle_end(
   wanted: F64,
   range: Interval,
   end: End,
+  is_trusted: Bool,
 ) {
   proved require range.has(end.x)
   claim @all.size >= old @all.size and (are_several(@all) or not are_several(old @all))
-  claim if end.is_trusted and end.value == wanted {
+  claim if is_trusted and end.value == wanted {
     is_held(@all, end.x, range)
   } else {
     @all.size == old @all.size
@@ -274,7 +279,7 @@ fn Places.settle_end(
     if is_held(old @all, other, range) { is_held(@all, other, range) }
   }
 
-  End { x, value, is_low, is_trusted } = end
+  End { x, value, is_low } = end
   next = @all.find_where(place => place.last >= x) else @all.size
   if next < @all.size and @all[next].first <= x { return }
 

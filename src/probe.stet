@@ -30,11 +30,6 @@ pub spec fn Question.is_within_reach(self) -> Bool {
   }
 }
 
-// Says that a lookup at x isn't refused. An infinite x isn't one to look up.
-pub spec fn Question.has_value_at(self, x: F64) -> Bool {
-  @is_open() and (not x.is_finite() or not (@own_axis().must_refuse(x) or @value_at(x).is_nan()))
-}
-
 // Returns what a lookup gives at x, unless an axis refuses it.
 pub spec fn Question.value_at(self, x: F64) -> F64 {
   require @is_sound()
@@ -61,30 +56,27 @@ fn Probe.value_at(edit self, asked: Question, x: F64) -> F64 {
   @reader.read(asked.grid, @point, edit no_slopes).value
 }
 
-// Looks up one end of a range. Rounding can take a lookup to a value that the curve doesn't have,
-// on the solved axis's extension or far out on another's, so it isn't trusted there.
+// Looks up one end of a range.
 pub fn Probe.end_at(edit self, asked: Question, x: F64, is_low: Bool) -> End {
   proved require asked.is_open()
   claim identical(result.x, x)
-    and result.is_trusted == (asked.own_axis().covers(x) and asked.is_within_reach())
   claim result.value.is_nan() == (asked.own_axis().must_refuse(x) or asked.value_at(x).is_nan())
   claim result.value.is_nan() or result.value == asked.value_at(x)
 
-  var is_trusted = asked.own_axis().covers(x)
-  for k, other in asked.grid.axes {
-    if k != asked.along and other.locate(asked.point[k]).fraction < -reach_cells {
-      is_trusted = false
-    }
-  }
-
-  End { x, value: @value_at(asked, x), is_low, is_trusted }
+  End { x, value: @value_at(asked, x), is_low }
 }
 
-pub fn Probe.is_refused_at(edit self, asked: Question, x: F64) -> Bool {
-  proved require asked.is_open()
-  claim result != asked.has_value_at(x)
+// Says whether a lookup inside the solved axis shows that the curve has its value. Far out on
+// another axis it doesn't, since rounding can take it to a value that the curve doesn't have.
+pub fn can_trust_lookups(asked: Question) -> Bool {
+  proved require asked.is_sound()
+  claim result == asked.is_within_reach()
 
-  x.is_finite() and @value_at(asked, x).is_nan()
+  for k, other in asked.grid.axes {
+    if k != asked.along and other.locate(asked.point[k]).fraction < -reach_cells { return false }
+  }
+
+  true
 }
 
 // Returns the part of a level stretch, as a range has cut it, that has the wanted value at its

@@ -50,12 +50,12 @@ spec fn leaves_the_rest(raised: Flags) -> Bool {
   not flags.has(raised, flags.several) and not flags.has(raised, flags.truncated)
 }
 
-// Says that a search raises its own three flags for the right reasons, and no others.
+// Says that a search raises its own four flags for the right reasons, and no others.
 spec fn is_searched(found: [Answer], raised: Flags, asked: Question, range: Interval) -> Bool {
   is_nearest = flags.has(raised, flags.unreachable) and not found.is_empty()
   asked.is_sound()
     and leaves_the_rest(raised)
-    and not flags.has(raised, flags.refused)
+    and flags.has(raised, flags.refused) == found.is_empty()
     and not flags.has(raised, flags.extended)
     and flags.has(raised, flags.clamped) == is_nearest
     and (asked.own_axis().edge == :clamp or not is_nearest)
@@ -95,7 +95,8 @@ spec fn is_gathered(found: [Answer], raised: Flags, asked: Question, range: Inte
     })
     and have_values(found, asked)
     and leaves_the_rest(raised)
-    and (found.is_empty() or not (must_refuse(asked, range) or flags.has(raised, flags.refused)))
+    and flags.has(raised, flags.refused) == found.is_empty()
+    and (found.is_empty() or not must_refuse(asked, range))
     and (own.edge == :clamp or not is_nearest)
     and flags.has(raised, flags.clamped)
       == (inverse.another_clamps(axes, asked.along, asked.point) or is_moved or is_nearest)
@@ -116,7 +117,7 @@ proof fn inside_can_be_looked_up(found: [Answer], asked: Question) {
   claim have_values(found, asked)
 
   prove every answer in found {
-    asked.has_value_at(answer.first) and asked.has_value_at(answer.last)
+    inverse.ends_have_values(answer.first, answer.last, asked.grid, asked.along, asked.point)
   } by {
     surface.never_overshoots(asked.grid, asked.point.with_item_at(asked.along, answer.first))
     surface.never_overshoots(asked.grid, asked.point.with_item_at(asked.along, answer.last))
