@@ -12,11 +12,11 @@ import ./flags { Flags }
 import ./grid { Grid }
 import ./margins { Line }
 import ./profile {
-  Arc, Extent, Profile, Ties, Way, has_no_gaps, invents_none, is_at_a_meeting, knots_lose_nothing,
-  meets, meets_twice, misses_none, shows_extensions,
+  Arc, Extent, Profile, Way, has_no_gaps, invents_none, is_at_a_meeting, knots_lose_nothing, meets,
+  meets_twice, misses_none,
 }
 import ./surface { Query, lookups_along, value_at, values_along }
-import ./ties { are_near_knots, has_near_miss, is_near_knot, is_within_limit, tied_knots }
+import ./ties { adds_near_knots, has_near_miss, is_near_knot, is_within_limit }
 
 // The lowest and highest coordinates that give a wanted value. They're the same unless the flags
 // have `several`, and they're NaN just when the flags have `refused`.
@@ -309,13 +309,15 @@ fn Solver.with_ties(
   proved require meet_inside(exact, grid, @along, point, wanted)
   claim is_sound(result, grid, @along, point, wanted) and (exact is none or result is not none)
 
-  ties = tied_knots(@line(grid), @profile, wanted) else return exact
+  found = ties.with_tied_knots(@line(grid), @profile, wanted, exact)
+  proof if found is some(all) and not identical(found, exact) {
+    // Each end that's new is a knot inside the axis.
+    inside_has_a_value(all.lowest, grid, @along, point)
+    inside_has_a_value(all.highest, grid, @along, point)
+    ties_agree_with_lookups(self, grid, point, exact, all, wanted)
+  }
 
-  // Each end of the span is a knot inside the axis.
-  proof inside_has_a_value(ties.span.lowest, grid, @along, point)
-  proof inside_has_a_value(ties.span.highest, grid, @along, point)
-  proof ties_agree_with_lookups(self, grid, point, exact, ties, wanted)
-  if exact is some(extent) { @profile.with_knots(extent, ties) } else { ties.span }
+  found
 }
 
 // Adds the part of a level extension that has the wanted value to within rounding.
@@ -387,8 +389,7 @@ fn Solver.with_floored(self, grid: Grid, found: Extent?, point: ProofOnly<List<F
     if values[values.size - 1] < floor { highest = F64.infinity() }
   }
 
-  are_several = lowest < highest or (found is some(extent) and extent.are_several)
-  Extent { lowest, highest: if are_several { highest } else { lowest }, are_several }
+  Extent.between(lowest, highest, has_several: found is some(extent) and extent.are_several)
 }
 
 // Extends the curve past each end, unless that would make up a crossing of the wanted value.

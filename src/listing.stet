@@ -6,10 +6,11 @@ import ./axis { Axis }
 import ./flags { Flags }
 import ./grid { Grid }
 import ./inverse { Solver }
-import ./places { End, Interval, Place, Places, Side }
+import ./places { End, Interval, Place, Places }
 import ./probe { Probe, Question }
 import ./profile { Extent, Profile }
 import ./surface
+import ./ties { Side }
 
 // What the curve does at an answer. Like the flags, it's a number so that C needn't initialize it.
 pub type Shape = u32

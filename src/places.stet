@@ -3,15 +3,12 @@
 import ./extensions
 import ./margins { Line }
 import ./profile { Extent, Profile, Way }
-import ./ties
+import ./ties { Side, side_of }
 
 // A range of coordinates. It includes its ends, which may be infinite.
 pub data Interval { low: F64, high: F64 }
 
 pub fn Interval.has(self, x: F64) -> Bool { @low <= x <= @high }
-
-// Where the curve is, compared with the value. Past its ends, it's on neither side.
-pub type Side = below | neither | above
 
 // A place is one coordinate, or a level stretch. The curve is on one side of the value before it,
 // and on one after it. Within `around`, which is the pieces that it touches, the curve only
@@ -22,7 +19,7 @@ pub data Place { first: F64, last: F64, before: Side, after: Side, around: Inter
 pub data End { x: F64, value: F64, is_low: Bool }
 
 // Scratch space, which is made once for a batch.
-pub type Places { pub readonly all: List<Place> = [], sides: List<Side> = [] }
+pub type Places { pub readonly all: List<Place> = [] }
   claim are_in_order(@all)
 
 pub spec fn are_several(all: [Place]) -> Bool {
@@ -56,14 +53,38 @@ pub fn Places.find(edit self, line: Line, profile: Profile, wanted: F64, found: 
   @all.clear()
   some(extent) = found else return
 
-  take_sides(edit @sides, line, profile, wanted)
+  @walk_knots(line, profile, wanted)
+  if far_stretch(line, profile, :down, wanted, extent) is some(place) { @insert(0, place) }
+  if far_stretch(line, profile, :up, wanted, extent) is some(place) { @insert(@all.size, place) }
+  if line.grid.is_floor(wanted) { @join_floored(extent) }
+
+  // An extension that was dropped has no knot, but may still be level.
+  if extent.lowest == -F64.infinity() { @all[0].first = extent.lowest }
+  if extent.highest == F64.infinity() { @all[@all.size - 1].last = extent.highest }
+  @fit_to(extent)
+}
+
+// Adds a place for each run of knots that are answers, and for each crossing that none stands for.
+fn Places.walk_knots(edit self, line: Line, profile: Profile, wanted: F64) {
+  proved require @all.is_empty()
+
+  level = level_ends(line, profile, wanted)
+  var sides = ties.sides_at(line, profile, 0, wanted, level.takes_in(profile.xs[0]))
   var before = Side.neither, from = -1
   for knot, x in profile.xs {
     invariant are_in_order(@all)
     invariant every place in @all { place.last <= profile.xs[min(knot, profile.xs.size - 1)] }
 
-    (near, far) = piece_sides(@sides, line, profile, knot, wanted)
-    if @sides[knot] == :neither {
+    // These are the sides that the piece after the knot starts and ends on.
+    is_answer = sides.own == :neither
+    var near = Side.neither, far = Side.neither
+    if profile.xs.get(knot + 1) is some(next) {
+      near = sides.after
+      sides = ties.sides_at(line, profile, knot + 1, wanted, level.takes_in(next))
+      far = sides.before
+    }
+
+    if is_answer {
       (after, to) = if near == :neither { (far, knot + 1) } else { (near, knot) }
       around = between_knots(profile, from, to)
       if knot > 0 and before == :neither {
@@ -81,11 +102,23 @@ pub fn Places.find(edit self, line: Line, profile: Profile, wanted: F64, found: 
 
     (before, from) = if far == :neither { (near, knot) } else { (far, knot + 1) }
   }
+}
 
-  if far_stretch(line, profile, :down, wanted, extent) is some(place) { @insert(0, place) }
-  if far_stretch(line, profile, :up, wanted, extent) is some(place) { @insert(@all.size, place) }
-  if line.grid.is_floor(wanted) { @join_floored(extent) }
-  @agree_with(extent)
+// The ends of the axis from which a level extension has the wanted value. It may be level only to
+// within rounding, and then its knot's value is infinite.
+data LevelEnds { low: F64?, high: F64? }
+
+fn level_ends(line: Line, profile: Profile, wanted: F64) -> LevelEnds {
+  points = line.own_axis().points
+  (low, high) = (points[0], points[points.size - 1])
+  LevelEnds {
+    low: if extensions.level_from(line, profile, :down, wanted) == low { low } else { none },
+    high: if extensions.level_from(line, profile, :up, wanted) == high { high } else { none },
+  }
+}
+
+fn LevelEnds.takes_in(self, x: F64) -> Bool {
+  (@low is some(low) and x <= low) or (@high is some(high) and x >= high)
 }
 
 // Returns the part of a level extension that has the value, if that starts outside the axis. The
@@ -153,77 +186,40 @@ fn Places.join_floored(edit self, extent: Extent) {
   }
 }
 
-// Works out which side each knot is on. One that's tied with the value is on neither, and so stands
-// for any crossing beside it.
-fn take_sides(edit sides: List<Side>, line: Line, profile: Profile, wanted: F64) {
-  points = line.own_axis().points
-
-  // An extension may be level to within rounding, though its knot's value is infinite.
-  is_level_below = extensions.level_from(line, profile, :down, wanted) == points[0]
-  is_level_above = extensions.level_from(line, profile, :up, wanted) == points[points.size - 1]
-
-  sides.clear()
-  for knot, x in profile.xs {
-    own = side_of(profile.values[knot], wanted)
-
-    // Rounding alone doesn't split a floored stretch in two.
-    is_joined = line.grid.is_floor(wanted) and own == :above
-    is_tied = ties.is_tied(line, profile, knot, wanted)
-      and (is_joined or not ties.turns_past(line, profile, knot, wanted))
-    is_level =
-      (is_level_below and x <= points[0]) or (is_level_above and x >= points[points.size - 1])
-    sides.push(if is_tied or is_level { :neither } else { own })
-  }
-}
-
-// Returns the sides that a piece starts and ends on. A knot that's only tied by the rounding in the
-// piece beyond it isn't tied in this one.
-fn piece_sides(
-  sides: [Side],
-  line: Line,
-  profile: Profile,
-  piece: Size,
-  wanted: F64,
-) -> (Side, Side) {
-  if piece + 1 == sides.size { return (:neither, :neither) }
-
-  var ends = [Side.neither; 2]
-  for i, value in profile.values[piece..piece + 2] {
-    is_tied =
-      sides[piece + i] == :neither and ties.piece_hides_miss(line, profile, piece, value, wanted)
-    if not is_tied { ends[i] = side_of(value, wanted) }
-  }
-
-  (ends[0], ends[1])
-}
-
-// Makes the list start and end where an inverse lookup's answers do, and be several when they are.
-// The two differ only by rounding, in whether a tied knot or the crossing beside it is the answer.
-fn Places.agree_with(edit self, extent: Extent) {
+// Gives the list an inverse lookup's ends, and makes it several just when that is. The two go by
+// the same sides, so they can only differ where knots and crossings have rounded to one coordinate.
+// An inverse then tells answers apart by their coordinates, and the walk by their knots.
+fn Places.fit_to(edit self, extent: Extent) {
   proved require extent.lowest <= extent.highest
   claim @all.size > 0 and (are_several(@all) or not extent.are_several)
 
-  Extent { lowest, highest, are_several } = extent
-  (before, after) = (@all[0].before, @all[@all.size - 1].after)
-  if not are_several {
-    @all.truncate(1)
-    @all[0] = Place { ..@all[0], first: lowest, last: lowest, after }
+  if not extent.are_several {
+    @merge_at(extent.lowest)
     return
   }
 
-  // An extension that was dropped has no knot, but may still be level.
-  if lowest == -F64.infinity() { @all[0].first = lowest }
-  if highest == F64.infinity() { @all[@all.size - 1].last = highest }
+  if @all.size == 1 and @all[0].first == @all[0].last { @split_in_two() }
+  if extent.lowest < @all[0].first { @all[0].move_to(extent.lowest) }
+  if extent.highest > @all[@all.size - 1].last { @all[@all.size - 1].move_to(extent.highest) }
+}
 
-  // Knots that round to one coordinate can have several answers among them.
-  if @all.size == 1 and @all[0].first == @all[0].last {
-    between = opposite(if before == :neither { after } else { before })
-    @all.push(Place { ..@all[0], before: between })
-    @all[0].after = between
-  }
+// Makes one place of them all.
+fn Places.merge_at(edit self, x: F64) {
+  proved require not x.is_nan()
 
-  if lowest < @all[0].first { @all[0].move_to(lowest) }
-  if highest > @all[@all.size - 1].last { @all[@all.size - 1].move_to(highest) }
+  after = @all[@all.size - 1].after
+  @all.truncate(1)
+  @all[0] = Place { ..@all[0], first: x, last: x, after }
+}
+
+// Makes two places of the only one, with the curve on the value's other side between them.
+fn Places.split_in_two(edit self) {
+  proved require @all.size == 1, @all[0].first == @all[0].last
+
+  only = @all[0]
+  between = opposite(if only.before == :neither { only.after } else { only.before })
+  @all[0].after = between
+  @all.push(Place { ..only, before: between })
 }
 
 // Lets a lookup at each end of the range say whether a place is there. A place's coordinate is
@@ -342,10 +338,6 @@ fn Place.move_to(edit self, x: F64) {
   } else {
     (@first, @last) = (x, x)
   }
-}
-
-fn side_of(value: F64, wanted: F64) -> Side {
-  if value < wanted { :below } else if value > wanted { :above } else { :neither }
 }
 
 table opposite(side: Side) -> Side {

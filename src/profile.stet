@@ -52,9 +52,11 @@ spec fn Piece.can_join(self, from: F64, to: F64) -> Bool {
 // same number, since two crossings can round to one coordinate.
 pub data Extent { lowest: F64, highest: F64, are_several: Bool }
 
-// The span of some knots that count as answers, and whether it stands for a crossing in the piece
-// before it, and for one in the piece after it.
-pub data Ties { span: Extent, takes_before: Bool, takes_after: Bool }
+// Returns the extent from `lowest` to `highest`, which has several answers if they differ.
+pub fn Extent.between(lowest: F64, highest: F64, has_several: Bool = false) -> Extent {
+  are_several = has_several or lowest < highest
+  Extent { lowest, highest: if are_several { highest } else { lowest }, are_several }
+}
 
 // Which way an extension goes from the axis.
 pub table Way | infinity: F64 {
@@ -299,18 +301,6 @@ pub fn Profile.solve(self, wanted: F64) -> Extent? {
   lowest = @answer_at(first, wanted)
   highest = if last == first { lowest } else { @answer_at(last, wanted) }
   Extent { lowest, highest, are_several: last != first }
-}
-
-// Returns the answers together with some knots that count as answers too.
-pub fn Profile.with_knots(self, extent: Extent, ties: Ties) -> Extent {
-  knots = ties.span
-  var lowest = min(extent.lowest, knots.lowest), highest = max(extent.highest, knots.highest)
-
-  // A knot and a crossing beside it are the same answer.
-  if ties.takes_before and not @xs.any(x => lowest <= x < knots.lowest) { lowest = knots.lowest }
-  if ties.takes_after and not @xs.any(x => knots.highest < x <= highest) { highest = knots.highest }
-  are_several = extent.are_several or lowest < highest
-  if are_several { Extent { lowest, highest, are_several } } else { knots }
 }
 
 // Says that the answers span every place where these values meet the wanted one, and are several

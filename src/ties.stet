@@ -1,7 +1,133 @@
 // Decides which of a profile's knots are tied with a wanted value, and so count as having it.
+//
+// A tied knot usually misses the value a little, so the curve also crosses the value just beside
+// it. `sides_at` says when those are one answer, for inverses and lists alike.
 
 import ./margins { Line }
-import ./profile { Extent, Profile, Ties }
+import ./profile { Extent, Profile }
+
+// Where the curve is, compared with the wanted value. Past its ends, it's on neither side.
+pub type Side = below | neither | above
+
+pub fn side_of(value: F64, wanted: F64) -> Side {
+  if value < wanted { :below } else if value > wanted { :above } else { :neither }
+}
+
+// The side that a knot counts as being on: in itself, in the piece before it, and in the piece
+// after it. A knot that's on neither is an answer, and stands for any crossing in such a piece.
+pub data Sides { own: Side, before: Side, after: Side }
+
+// `is_level` says that the knot is part of a level extension which has the wanted value.
+pub inline fn sides_at(
+  line: Line,
+  profile: Profile,
+  knot: Size,
+  wanted: F64,
+  is_level: Bool = false,
+) -> Sides {
+  side = side_of(profile.values[knot], wanted)
+  stands_in = side != :neither
+    and (is_level
+      or (is_tied(line, profile, knot, wanted) and not turns_past(line, profile, knot, wanted)))
+  if not stands_in { return Sides { own: side, before: side, after: side } }
+
+  (is_hidden_before, is_hidden_after) = pieces_hide_miss(line, profile, knot, wanted)
+  Sides {
+    own: :neither,
+    before: if is_hidden_before { :neither } else { side },
+    after: if is_hidden_after { :neither } else { side },
+  }
+}
+
+// Says that the curve passes the wanted value on its way to a knot, and turns back there. Just
+// short of a peak there are two crossings, however little the peak passes the value. But rounding
+// alone doesn't split a floored stretch in two.
+fn turns_past(line: Line, profile: Profile, knot: Size, wanted: F64) -> Bool {
+  if line.grid.is_floor(wanted) and profile.values[knot] > wanted { return false }
+
+  knot > 0
+    and profile.crossing(knot - 1, wanted) is not none
+    and profile.crossing(knot, wanted) is not none
+    and not is_tied(line, profile, knot - 1, wanted)
+    and not is_tied(line, profile, knot + 1, wanted)
+}
+
+// Says whether a knot's miss is within the rounding of the piece before it, and of the one after
+// it. It may be tied by just one of them, if the other has much smaller values.
+fn pieces_hide_miss(line: Line, profile: Profile, knot: Size, wanted: F64) -> (Bool, Bool) {
+  // An extension's rounding takes in its whole cell's, and a piece of no width has none of its own.
+  x = profile.xs[knot]
+  if not x.is_finite() { return (true, true) }
+
+  (miss, margin) = ((profile.values[knot] - wanted).abs(), line.margin_at(x))
+  var hides = [true, true]
+  for i, neighbor in [knot - 1, knot + 1] {
+    if profile.xs.get(neighbor) is some(end) and end != x and end.is_finite() {
+      hides[i] = miss <= max(margin, line.margin_at(end))
+    }
+  }
+
+  (hides[0], hides[1])
+}
+
+// Returns a profile's exact answers together with its tied knots.
+pub fn with_tied_knots(line: Line, profile: Profile, wanted: F64, exact: Extent?) -> Extent? {
+  require line.along < line.grid.axes.size
+  proved require if exact is some(found) { found.lowest <= found.highest }
+  claim identical(result, exact)
+    or (result is some(all) and adds_near_knots(line, profile, wanted, exact, all))
+
+  (first, last) = outermost_ties(line, profile, wanted) else return exact
+  knots = Extent.between(profile.xs[first], profile.xs[last])
+  some(found) = exact else return knots
+
+  var lowest = min(found.lowest, knots.lowest), highest = max(found.highest, knots.highest)
+  is_just_before = first > 0 and profile.xs[first - 1] < found.lowest <= knots.lowest
+  if is_just_before and sides_at(line, profile, first, wanted).before == :neither {
+    lowest = knots.lowest
+  }
+
+  is_just_after =
+    last + 1 < profile.xs.size and knots.highest <= found.highest < profile.xs[last + 1]
+  if is_just_after and sides_at(line, profile, last, wanted).after == :neither {
+    highest = knots.highest
+  }
+
+  if found.are_several or lowest < highest {
+    Extent { lowest, highest, are_several: true }
+  } else {
+    knots
+  }
+}
+
+// Returns the first and last tied knots, or none if rounding makes no difference to which are tied.
+fn outermost_ties(line: Line, profile: Profile, wanted: F64) -> (Size, Size)? {
+  require line.along < line.grid.axes.size
+  claim if result is some((first, last)) {
+    first <= last < profile.xs.size
+      and is_within_limit(line, profile, first, wanted)
+      and is_within_limit(line, profile, last, wanted)
+      and has_near_miss(line, profile, wanted)
+  }
+
+  var tied: (Size, Size)? = none, are_exact = true
+  for knot, value in profile.values {
+    invariant if tied is some((first, last)) {
+      first <= last < knot
+        and is_within_limit(line, profile, first, wanted)
+        and is_within_limit(line, profile, last, wanted)
+    }
+
+    invariant are_exact or has_near_miss(line, profile, wanted)
+
+    if is_tied(line, profile, knot, wanted) {
+      tied = (if tied is some((first, _)) { first } else { knot }, knot)
+      if value != wanted { are_exact = false }
+    }
+  }
+
+  if are_exact { none } else { tied }
+}
 
 // Says that a knot inside the axis has the wanted value, or is blended and misses it by rounding.
 pub inline fn is_tied(line: Line, profile: Profile, knot: Size, wanted: F64) -> Bool {
@@ -28,72 +154,6 @@ fn misses_by_rounding(line: Line, profile: Profile, knot: Size, wanted: F64) -> 
   }
 
   miss <= line.overshoot_at(profile, knot)
-}
-
-// Returns the knots that have the wanted value to within rounding, or none if rounding makes no
-// difference to which those are.
-pub fn tied_knots(line: Line, profile: Profile, wanted: F64) -> Ties? {
-  require line.along < line.grid.axes.size
-  claim if result is some(ties) { are_near_knots(line, ties.span, profile, wanted) }
-
-  var tied: (Size, Size)? = none, are_exact = true
-  for knot, value in profile.values {
-    invariant if tied is some((first, last)) {
-      first <= last < knot
-        and is_within_limit(line, profile, first, wanted)
-        and is_within_limit(line, profile, last, wanted)
-    }
-
-    invariant are_exact or has_near_miss(line, profile, wanted)
-
-    if is_tied(line, profile, knot, wanted) {
-      tied = (if tied is some((first, _)) { first } else { knot }, knot)
-      if value != wanted { are_exact = false }
-    }
-  }
-
-  if are_exact { return none }
-
-  (first, last) = try tied
-  (lowest, highest) = (profile.xs[first], profile.xs[last])
-  are_several = lowest < highest
-  Ties {
-    span: Extent { lowest, highest: if are_several { highest } else { lowest }, are_several },
-    takes_before: first > 0 and stands_for(line, profile, first, first - 1, wanted),
-    takes_after: last + 1 < profile.xs.size and stands_for(line, profile, last, last, wanted),
-  }
-}
-
-// Says that a tied knot is the answer, in place of any crossing in one of the pieces beside it.
-fn stands_for(line: Line, profile: Profile, knot: Size, piece: Size, wanted: F64) -> Bool {
-  profile.xs[piece] < profile.xs[piece + 1]
-    and piece_hides_miss(line, profile, piece, profile.values[knot], wanted)
-    and not turns_past(line, profile, knot, wanted)
-}
-
-// Says that the curve passes the wanted value on its way to a knot, and turns back there. Just
-// short of a peak there are two crossings, however little the peak passes the value.
-pub fn turns_past(line: Line, profile: Profile, knot: Size, wanted: F64) -> Bool {
-  knot > 0
-    and profile.crossing(knot - 1, wanted) is not none
-    and profile.crossing(knot, wanted) is not none
-    and not is_tied(line, profile, knot - 1, wanted)
-    and not is_tied(line, profile, knot + 1, wanted)
-}
-
-// Says that a tied knot's miss is also within the rounding of one of the pieces beside it. An
-// extension's rounding takes in its whole cell's, and a piece of no width has none of its own.
-pub fn piece_hides_miss(
-  line: Line,
-  profile: Profile,
-  piece: Size,
-  value: F64,
-  wanted: F64,
-) -> Bool {
-  (start, end) = (profile.xs[piece], profile.xs[piece + 1])
-  if value == wanted or start == end or not (start.is_finite() and end.is_finite()) { return true }
-
-  (value - wanted).abs() <= max(line.margin_at(start), line.margin_at(end))
 }
 
 // Says that a lookup's value at x is blended from several rows, and is the wanted one but for that.
@@ -123,16 +183,26 @@ fn is_on_level_piece(line: Line, profile: Profile, x: F64) -> Bool {
     <= line.margin_at(profile.xs[next - 1]) + line.margin_at(profile.xs[next])
 }
 
-// Says that each end of an extent is a knot that's near the wanted value.
-pub spec fn are_near_knots(line: Line, knots: Extent, profile: Profile, wanted: F64) -> Bool {
-  Extent { lowest, highest, are_several } = knots
+// Says that an extent has all the knots that the exact answers span, and that each of its ends is
+// one of theirs, or is a knot that's near the wanted value.
+pub spec fn adds_near_knots(
+  line: Line,
+  profile: Profile,
+  wanted: F64,
+  exact: Extent?,
+  all: Extent,
+) -> Bool {
   has_near_miss(line, profile, wanted)
-    and (if are_several { lowest < highest } else { identical(lowest, highest) })
-    and is_near_knot(line, lowest, profile, wanted)
-    and is_near_knot(line, highest, profile, wanted)
+    and all.lowest <= all.highest
+    and (all.are_several or identical(all.lowest, all.highest))
+    and (is_near_knot(line, profile, all.lowest, wanted)
+      or (exact is some(found) and all.are_several and identical(all.lowest, found.lowest)))
+    and (is_near_knot(line, profile, all.highest, wanted)
+      or (exact is some(found) and all.are_several and identical(all.highest, found.highest)))
+    and if exact is some(found) { profile.keeps_knots(all, found) } else { true }
 }
 
-pub spec fn is_near_knot(line: Line, x: F64, profile: Profile, wanted: F64) -> Bool {
+pub spec fn is_near_knot(line: Line, profile: Profile, x: F64, wanted: F64) -> Bool {
   any knot in 0..profile.xs.size {
     profile.xs[knot] == x and is_within_limit(line, profile, knot, wanted)
   }

@@ -160,6 +160,37 @@ test "a flat-topped stall ends just at its grid points" {
     == listed([], refused | unreachable | elsewhere)
 }
 
+test "a list has one answer where a tied knot and a crossing round to one coordinate" {
+  (x, step) = (1e12, F64(2.0).powi(-13))
+  along = AxisSpec { points: [x, x + step, x + 3.0 * step], stride: 1, curve: :smooth }
+  across = AxisSpec { points: [1e12, 1e12 + 2.0, 1e12 + 4.0], stride: 3, curve: :smooth }
+  sheet = Table.new([along, across], [3.0, 0.3, 3.0, 0.1, 0.0, -1e-300, 0.0, 0.3, 0.0], 0)
+  (point, wanted) = ([0.0, 1000000000002.4413], 0.06542746954551146)
+  expect solved(sheet, 0, point, wanted) == only(x)
+  expect list_at(sheet, 0, point, wanted) == listed([at(x, falls)])
+}
+
+test "a list has two answers where an inverse has several at one tied knot" {
+  y = F64(1e12).nextafter(far)
+  across = AxisSpec { points: [1e12, y], stride: 1, edge: :extend }
+  along = AxisSpec { points: [1e12, y, y + 1.0, y + 2.0], stride: 2, curve: :smooth }
+  sheet = Table.new([across, along], [1.0, -1e16, 0.0, 1.0, 1e15, 2.0, 1e14, 0.0], 0)
+  point = [1000000000000.1221, 0.0]
+  expect solved(sheet, 1, point, 1000.0) == spanning(y, y, extended)
+  expect list_at(sheet, 1, point, 1000.0).answers == [at(y, rises), at(y, falls)]
+}
+
+test "a stretch ends where an inverse does, though its last crossing rounds to the next knot" {
+  xs = [1000.0, 1001.0, 1003.0, 1005.0, 1005.0000000000001, 1005.0000000000002]
+  values = [
+    0.9, 0.9000000000000027, 0.9000000000000016, 0.9000000000000054, 0.9000000000000014,
+    0.9000000000000018, 0.9000000000000007, 0.9000000000000061, 0.9000000000000011,
+    0.9000000000000036, 0.9, 0.9000000000000027,
+  ]
+  sheet = rows(xs, [0.0, 1.0], values, :extend, :extend, :smooth)
+  expect solved(sheet, 0, [0.0, 2.0], 0.9000000000000007) == spanning(xs[0], xs[5], extended)
+}
+
 test "the margin for rounding grows as another axis is extended" {
   x = AxisSpec { points: [0.0, 1.0], stride: 1 }
   y = AxisSpec { points: [0.0, 1.0], stride: 2, edge: :extend }

@@ -238,16 +238,15 @@ proof fn ties_agree_with_lookups(
   grid: Grid,
   point: [F64],
   found: Extent?,
-  ties: Ties,
+  all: Extent,
   wanted: F64,
 ) {
   spec (profile, along) = (solver.profile, solver.along)
   spec line = solver.line(grid)
-  spec all = if found is some(extent) { profile.with_knots(extent, ties) } else { ties.span }
 
   require solver.is_at(grid, point), solver.keeps_grid_points(grid, point)
   require not another_refuses(grid.axes, along, point)
-  require are_near_knots(line, ties.span, profile, wanted),
+  require adds_near_knots(line, profile, wanted, found, all),
     match_surface(found, grid, along, point, wanted)
   require if found is some(extent) { extent.lowest <= extent.highest }
   require meet_inside(found, grid, along, point, wanted)
@@ -256,7 +255,7 @@ proof fn ties_agree_with_lookups(
 
   (own, values) = (grid.axes[along], values_along(grid, along, point))
   if found is some(extent) {
-    knots_lose_nothing(profile, extent, ties, own.points, values, wanted)
+    knots_lose_nothing(profile, extent, all, own.points, values, wanted)
   }
 
   prove misses_none(all, own.points, values, wanted)
@@ -305,7 +304,7 @@ proof fn ties_are_at_grid_points(solver: Solver, grid: Grid, point: [F64], wante
   claim another_blends(grid.axes, along, point)
   claim any value in values { value != wanted and is_close(value, wanted, grid) }
   claim every x: F64 {
-    if is_near_knot(line, x, profile, wanted) {
+    if is_near_knot(line, profile, x, wanted) {
       any i in 0..xs.size { xs[i] == x and is_close(values[i], wanted, grid) }
     }
   }

@@ -164,20 +164,25 @@ pub proof fn inside_is_at_a_meeting(
   }
 }
 
+// Says that one extent leaves out no knot that another reaches, and is several if that is.
+pub spec fn Profile.keeps_knots(self, all: Extent, found: Extent) -> Bool {
+  (all.are_several or not found.are_several) and every x in @xs {
+    (x < found.lowest or all.lowest <= x) and (x > found.highest or x <= all.highest)
+  }
+}
+
 // Counting knots as answers never hides an answer that the grid points show.
 pub proof fn knots_lose_nothing(
   profile: Profile,
-  extent: Extent,
-  ties: Ties,
+  found: Extent,
+  all: Extent,
   xs: [F64],
   values: [F64],
   wanted: F64,
 ) {
-  require axis.are_breakpoints(xs),
-    profile.follows(xs, values),
-    misses_none(extent, xs, values, wanted)
-  require extent.lowest <= extent.highest, ties.span.lowest <= ties.span.highest
-  claim misses_none(profile.with_knots(extent, ties), xs, values, wanted)
+  require profile.follows(xs, values), misses_none(found, xs, values, wanted)
+  require profile.keeps_knots(all, found)
+  claim misses_none(all, xs, values, wanted)
 }
 
 // A curve reaches every value between two that it has.
