@@ -58,7 +58,7 @@ pub fn Extent.between(lowest: F64, highest: F64, has_several: Bool = false) -> E
   Extent { lowest, highest: if are_several { highest } else { lowest }, are_several }
 }
 
-// Which way an extension goes from the axis.
+// A direction along the axis, such as the one that an extension goes in.
 pub table Way | infinity: F64 {
   down        | -F64.infinity()
   up          | F64.infinity()
@@ -360,6 +360,7 @@ pub spec fn meets_twice(values: [F64], wanted: F64) -> Bool {
 // Returns the first and last knots where the curve meets the wanted value, either at the knot or on
 // the way to the next. A level stretch meets it at both of its knots.
 fn find_meetings(values: [F64], wanted: F64) -> (Size, Size)? {
+  proved require every value in values { not value.is_nan() }
   claim (result is none) == not any i in 0..values.size { meets(values, i, wanted) }
   claim if result is some((first, last)) {
     first <= last < values.size
@@ -370,14 +371,11 @@ fn find_meetings(values: [F64], wanted: F64) -> (Size, Size)? {
       }
   }
 
-  var found: (Size, Size)? = none
-  for i, value in values {
-    if value == wanted or crosses(values, i, wanted) {
-      found = (if found is some((first, _)) { first } else { i }, i)
-    }
-  }
-
-  found
+  // The curve stays on one side of the value before its first meeting, and after its last.
+  arrival = max(try values.find_where(v => v >= wanted), try values.find_where(v => v <= wanted))
+  last =
+    min(try values.find_last_where(v => v >= wanted), try values.find_last_where(v => v <= wanted))
+  (if values[arrival] == wanted { arrival } else { arrival - 1 }, last)
 }
 
 inline fn crosses(values: [F64], knot: Size, wanted: F64) -> Bool {

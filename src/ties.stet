@@ -1,10 +1,10 @@
 // Decides which of a profile's knots are tied with a wanted value, and so count as having it.
 //
 // A tied knot usually misses the value a little, so the curve also crosses the value just beside
-// it. `sides_at` says when those are one answer, for inverses and lists alike.
+// it. `sides_of_tie` says when those are one answer, for inverses and lists alike.
 
 import ./margins { Line }
-import ./profile { Extent, Profile }
+import ./profile { Extent, Profile, Way }
 
 // Where the curve is, compared with the wanted value. Past its ends, it's on neither side.
 pub type Side = below | neither | above
@@ -17,26 +17,46 @@ pub fn side_of(value: F64, wanted: F64) -> Side {
 // after it. A knot that's on neither is an answer, and stands for any crossing in such a piece.
 pub data Sides { own: Side, before: Side, after: Side }
 
-// `is_level` says that the knot is part of a level extension which has the wanted value.
+// Returns a knot's sides. `is_level` says that it's on a level extension that has the wanted value.
 pub inline fn sides_at(
   line: Line,
   profile: Profile,
   knot: Size,
   wanted: F64,
+  is_level: Bool,
+) -> Sides {
+  side = side_of(profile.values[knot], wanted)
+  if side == :neither or not (is_level or is_tied(line, profile, knot, wanted)) {
+    return Sides { own: side, before: side, after: side }
+  }
+
+  sides_of_tie(line, profile, knot, wanted, [:down, :up], is_level)
+}
+
+// This is the rule for whether a tied knot is an answer, and for which crossings it stands for.
+// Margins are slow to work out, so it only stands for those in the ways that are asked about.
+inline fn sides_of_tie(
+  line: Line,
+  profile: Profile,
+  knot: Size,
+  wanted: F64,
+  ways: [Way],
   is_level: Bool = false,
 ) -> Sides {
   side = side_of(profile.values[knot], wanted)
-  stands_in = side != :neither
-    and (is_level
-      or (is_tied(line, profile, knot, wanted) and not turns_past(line, profile, knot, wanted)))
-  if not stands_in { return Sides { own: side, before: side, after: side } }
+  var sides = Sides { own: side, before: side, after: side }
+  if side == :neither or (not is_level and turns_past(line, profile, knot, wanted)) { return sides }
 
-  (is_hidden_before, is_hidden_after) = pieces_hide_miss(line, profile, knot, wanted)
-  Sides {
-    own: :neither,
-    before: if is_hidden_before { :neither } else { side },
-    after: if is_hidden_after { :neither } else { side },
+  sides.own = :neither
+  if ways.has(:down) and piece_hides_miss(line, profile, knot, knot - 1, wanted) {
+    sides.before = :neither
   }
+
+  if ways.has(:up) and piece_hides_miss(line, profile, knot, knot + 1, wanted) {
+    sides.after = :neither
+  }
+
+  sides
 }
 
 // Says that the curve passes the wanted value on its way to a knot, and turns back there. Just
@@ -52,22 +72,15 @@ fn turns_past(line: Line, profile: Profile, knot: Size, wanted: F64) -> Bool {
     and not is_tied(line, profile, knot + 1, wanted)
 }
 
-// Says whether a knot's miss is within the rounding of the piece before it, and of the one after
-// it. It may be tied by just one of them, if the other has much smaller values.
-fn pieces_hide_miss(line: Line, profile: Profile, knot: Size, wanted: F64) -> (Bool, Bool) {
+// Says that a knot's miss is within the rounding of the piece between it and a neighbor. It may be
+// tied by just one of its pieces, if the other has much smaller values.
+fn piece_hides_miss(line: Line, profile: Profile, knot: Size, neighbor: Int, wanted: F64) -> Bool {
+  (start, end) = (profile.xs[knot], profile.xs.get(neighbor) else return false)
+
   // An extension's rounding takes in its whole cell's, and a piece of no width has none of its own.
-  x = profile.xs[knot]
-  if not x.is_finite() { return (true, true) }
+  if start == end or not (start.is_finite() and end.is_finite()) { return true }
 
-  (miss, margin) = ((profile.values[knot] - wanted).abs(), line.margin_at(x))
-  var hides = [true, true]
-  for i, neighbor in [knot - 1, knot + 1] {
-    if profile.xs.get(neighbor) is some(end) and end != x and end.is_finite() {
-      hides[i] = miss <= max(margin, line.margin_at(end))
-    }
-  }
-
-  (hides[0], hides[1])
+  (profile.values[knot] - wanted).abs() <= max(line.margin_at(start), line.margin_at(end))
 }
 
 // Returns a profile's exact answers together with its tied knots.
@@ -83,13 +96,13 @@ pub fn with_tied_knots(line: Line, profile: Profile, wanted: F64, exact: Extent?
 
   var lowest = min(found.lowest, knots.lowest), highest = max(found.highest, knots.highest)
   is_just_before = first > 0 and profile.xs[first - 1] < found.lowest <= knots.lowest
-  if is_just_before and sides_at(line, profile, first, wanted).before == :neither {
+  if is_just_before and sides_of_tie(line, profile, first, wanted, [:down]).before == :neither {
     lowest = knots.lowest
   }
 
   is_just_after =
     last + 1 < profile.xs.size and knots.highest <= found.highest < profile.xs[last + 1]
-  if is_just_after and sides_at(line, profile, last, wanted).after == :neither {
+  if is_just_after and sides_of_tie(line, profile, last, wanted, [:up]).after == :neither {
     highest = knots.highest
   }
 
