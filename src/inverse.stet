@@ -64,6 +64,8 @@ pub fn Solver.solve(edit self, grid: Grid, point: [F64], wanted: F64) -> Solutio
 
 // Puts an outcome as C reads it, together with the flags from the other axes.
 fn solution_of(outcome: Outcome, along: Axis, others: Flags) -> Solution {
+  claim is_written_from(result, outcome, along, others)
+
   (extent, own) = match outcome {
     :reached(answers) => (answers, Flags(0))
     :nearest(answers) => (answers, flags.clamped | flags.unreachable)
@@ -252,7 +254,7 @@ fn Solver.answers_for(edit self, grid: Grid, value: F64, point: ProofOnly<List<F
     found = @with_level_extension(grid, found, :up, value, point)
   }
 
-  if grid.is_floor(value) { return @with_floored(grid, found, point) }
+  if grid.is_floor(value) { return @with_floored(grid, found, value, point) }
 
   proof the_floor_changes_nothing(found, grid, @along, point, value)
   found
@@ -346,19 +348,24 @@ fn Solver.with_level_extension(
 }
 
 // Given where the curve meets the floor, adds everywhere that it's below it.
-fn Solver.with_floored(self, grid: Grid, found: Extent?, point: ProofOnly<List<F64>>) -> Extent? {
+fn Solver.with_floored(
+  self,
+  grid: Grid,
+  found: Extent?,
+  floor: F64,
+  point: ProofOnly<List<F64>>,
+) -> Extent? {
   spec own = grid.axes[@along]
   proved require @is_at(grid, point), @keeps_grid_points(grid, point)
-  proved require grid.has_floor(), not another_refuses(grid.axes, @along, point)
-  proved require is_sound(found, grid, @along, point, grid.floor)
+  proved require grid.is_floor(floor), not another_refuses(grid.axes, @along, point)
+  proved require is_sound(found, grid, @along, point, floor)
   claim if result is some(extent) { can_be_given(extent, grid, @along, point) }
-  claim misses_none(result, own.points, lookups_along(grid, @along, point), grid.floor)
+  claim misses_none(result, own.points, lookups_along(grid, @along, point), floor)
   claim if result is none {
-    found is none
-      and every i, x in @profile.xs { @profile.values[i] >= grid.floor or not own.covers(x) }
+    found is none and every i, x in @profile.xs { @profile.values[i] >= floor or not own.covers(x) }
   }
 
-  (along, values, floor) = (grid.axes[@along], @profile.values, grid.floor)
+  (along, values) = (grid.axes[@along], @profile.values)
   var lowest = F64.infinity(), highest = -F64.infinity()
   if found is some(extent) { (lowest, highest) = (extent.lowest, extent.highest) }
   spec met = (lowest, highest)
@@ -389,7 +396,9 @@ fn Solver.with_floored(self, grid: Grid, found: Extent?, point: ProofOnly<List<F
     if values[values.size - 1] < floor { highest = F64.infinity() }
   }
 
-  Extent.between(lowest, highest, has_several: found is some(extent) and extent.are_several)
+  all = Extent.between(lowest, highest, has_several: found is some(extent) and extent.are_several)
+  proof floored_points_are_every_meeting(found, all, grid, @along, point, floor)
+  all
 }
 
 // Extends the curve past each end, unless that would make up a crossing of the wanted value.

@@ -81,6 +81,31 @@ pub spec fn is_right(outcome: Outcome, grid: Grid, along: Size, point: [F64], wa
   }
 }
 
+// Says that a solution has an outcome's answers, and adds just its flags to the other axes'.
+spec fn is_written_from(solution: Solution, outcome: Outcome, along: Axis, others: Flags) -> Bool {
+  Solution { lowest, highest, flags: raised } = solution
+  has_answers = outcome is :reached(_) | :nearest(_)
+  is_beyond = has_answers and (along.is_outside(lowest) or along.is_outside(highest))
+  is_unreachable = outcome is :nearest(_) | :unreachable
+
+  (raised != 0 or others == 0)
+    and adds_flag(raised, others, flags.clamped, outcome is :nearest(_))
+    and adds_flag(raised, others, flags.extended, is_beyond)
+    and adds_flag(raised, others, flags.refused, not has_answers)
+    and adds_flag(raised, others, flags.unreachable, is_unreachable)
+    and if outcome is :reached(extent) | :nearest(extent) {
+      identical(lowest, extent.lowest)
+        and identical(highest, extent.highest)
+        and adds_flag(raised, others, flags.several, extent.are_several)
+    } else {
+      lowest.is_nan() and highest.is_nan()
+    }
+}
+
+spec fn adds_flag(raised: Flags, others: Flags, flag: Flags, is_added: Bool) -> Bool {
+  flags.has(raised, flag) == (is_added or flags.has(others, flag))
+}
+
 // Says that these are just the flags that the other axes' policies give.
 pub spec fn are_other_flags(raised: Flags, axes: [Axis], along: Size, point: [F64]) -> Bool {
   flags.has(raised, flags.clamped) == another_clamps(axes, along, point)
@@ -127,6 +152,35 @@ spec fn takes_in_floored(lowest: F64, highest: F64, grid: Grid, along: Size, poi
 
   every i, value in values_along(grid, along, point) {
     if value < grid.floor { lowest <= grid.axes[along].points[i] <= highest }
+  }
+}
+
+// Lookups only meet the floor at grid points, where the surface is at it or below it.
+proof fn floored_points_are_every_meeting(
+  found: Extent?,
+  all: Extent,
+  grid: Grid,
+  along: Size,
+  point: [F64],
+  floor: F64,
+) {
+  spec xs = grid.axes[along].points
+
+  require point.size == grid.axes.size, along < point.size, grid.is_floor(floor)
+  require misses_none(found, xs, values_along(grid, along, point), floor)
+  require takes_in_floored(all.lowest, all.highest, grid, along, point)
+  require if found is some(met) { all.lowest <= met.lowest and met.highest <= all.highest }
+  require all.are_several or not all.lowest < all.highest
+
+  claim misses_none(all, xs, lookups_along(grid, along, point), floor)
+
+  (values, lookups) = (values_along(grid, along, point), lookups_along(grid, along, point))
+  prove every i in 0..xs.size {
+    if meets(lookups, i, floor) {
+      lookups[i] == floor
+        and (values[i] < floor or meets(values, i, floor))
+        and all.lowest <= xs[i] <= all.highest
+    }
   }
 }
 
