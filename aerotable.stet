@@ -292,7 +292,7 @@ spec fn lists_rightly(
   along < stored.axes.size
     and listing.fills_room(tally, room, stored.axes[along], range)
     and listing.is_flagged_rightly(tally, room, asked, range)
-    and listing.hides_nothing(tally, asked, range)
+    and listing.flags_agree_with_lookups(tally, asked, range)
     and listing.keeps_to_floor(tally, asked)
     and listing.can_be_looked_up(tally, room, asked)
 }

@@ -105,7 +105,7 @@ pub spec fn Grid.stores(self, indexes: [Int], value: F64) -> Bool {
   0 <= at < @values.size and identical(@values[at], value)
 }
 
-pub proof fn has_a_value_at(grid: Grid, indexes: [Int]) {
+pub proof fn every_grid_point_is_stored(grid: Grid, indexes: [Int]) {
   require indexes.size == grid.axes.size
   require every k in 0..indexes.size { 0 <= indexes[k] < grid.axes[k].points.size }
   claim grid.stores(indexes, grid.stored(indexes))

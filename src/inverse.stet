@@ -9,10 +9,10 @@ import ./axis { Axis, Position, is_in_range }
 import ./cell { Cell }
 import ./extensions
 import ./flags { Flags }
-import ./grid { Grid }
+import ./grid { Grid, stride_is_positive }
 import ./margins { Line }
 import ./profile {
-  Arc, Extent, Profile, Way, has_no_gaps, invents_none, is_at_a_meeting, knots_lose_nothing, meets,
+  Arc, Extent, Profile, Way, has_no_gaps, invents_none, is_at_a_meeting, ties_keep_meetings, meets,
   meets_twice, misses_none,
 }
 import ./surface { Query, lookups_along, value_at, values_along }
@@ -90,7 +90,7 @@ pub fn Solver.find(edit self, grid: Grid, point: [F64], wanted: F64, others: Fla
   claim @along == old @along and (result is :refused or @is_at(grid, point))
   claim is_right(result, grid, @along, point, wanted)
   claim if result is :reached(extent) | :nearest(extent) {
-    ends_have_values(extent.lowest, extent.highest, grid, @along, point)
+    lookups_accept_ends(extent.lowest, extent.highest, grid, @along, point)
   }
 
   if wanted.is_nan() or flags.has(others, flags.refused) { return :refused }
@@ -242,7 +242,7 @@ fn Solver.answers_for(edit self, grid: Grid, value: F64, point: ProofOnly<List<F
   claim @is_at(grid, point) and @along == old @along
   claim grid.axes[@along].edge == :extend or identical(@profile, old @profile)
   claim if result is some(extent) { can_be_given(extent, grid, @along, point) }
-  claim match_lookups(result, grid, @along, point, value)
+  claim solves_with_floor(result, grid, @along, point, value)
   claim if grid.axes[@along].edge == :clamp and reaches_with_floor(@profile, grid, value) {
     result is not none
   }
@@ -272,7 +272,7 @@ fn Solver.exact_answers(
   claim @is_at(grid, point) and @along == old @along
   claim grid.axes[@along].edge == :extend or identical(@profile, old @profile)
   claim @keeps_grid_points(grid, point) and is_sound(result, grid, @along, point, wanted)
-  claim meet_inside(result, grid, @along, point, wanted)
+  claim inside_ends_are_meetings(result, grid, @along, point, wanted)
   claim if @profile.reaches(wanted) { result is not none }
 
   // A lookup refuses to extend to a value that's out of range, so that has no answer.
@@ -281,10 +281,10 @@ fn Solver.exact_answers(
 
   found = @profile.solve(wanted)
   proof if @profile.reaches(wanted) { has_no_gaps(@profile, wanted) }
-  proof profile.knots_hide_nothing(@profile, found, along.points, values, wanted)
+  proof profile.extra_knots_keep_meetings(@profile, found, along.points, values, wanted)
   proof if found is some(extent) {
-    answer_has_a_value(extent.lowest, @profile, grid, @along, point, wanted)
-    answer_has_a_value(extent.highest, @profile, grid, @along, point, wanted)
+    lookups_accept_an_answer(extent.lowest, @profile, grid, @along, point, wanted)
+    lookups_accept_an_answer(extent.highest, @profile, grid, @along, point, wanted)
     if not along.is_curved() {
       profile.inside_is_at_a_meeting(@profile, extent.lowest, along.points, values, wanted)
       profile.inside_is_at_a_meeting(@profile, extent.highest, along.points, values, wanted)
@@ -308,14 +308,14 @@ fn Solver.with_ties(
   proved require @is_at(grid, point), @keeps_grid_points(grid, point)
   proved require not another_refuses(grid.axes, @along, point)
   proved require is_sound(exact, grid, @along, point, wanted)
-  proved require meet_inside(exact, grid, @along, point, wanted)
+  proved require inside_ends_are_meetings(exact, grid, @along, point, wanted)
   claim is_sound(result, grid, @along, point, wanted) and (exact is none or result is not none)
 
   found = ties.with_tied_knots(@line(grid), @profile, wanted, exact)
   proof if found is some(all) and not identical(found, exact) {
     // Each end that's new is a knot inside the axis.
-    inside_has_a_value(all.lowest, grid, @along, point)
-    inside_has_a_value(all.highest, grid, @along, point)
+    lookups_accept_the_inside(all.lowest, grid, @along, point)
+    lookups_accept_the_inside(all.highest, grid, @along, point)
     ties_agree_with_lookups(self, grid, point, exact, all, wanted)
   }
 
@@ -385,8 +385,8 @@ fn Solver.with_floored(
     }
   }
 
-  proof inside_has_a_value(lowest, grid, @along, point)
-  proof inside_has_a_value(highest, grid, @along, point)
+  proof lookups_accept_the_inside(lowest, grid, @along, point)
+  proof lookups_accept_the_inside(highest, grid, @along, point)
   prove takes_in_floored(lowest, highest, grid, @along, point)
   if lowest > highest { return none }
 
@@ -434,7 +434,7 @@ fn Solver.is_false_crossing(
 ) -> Bool {
   proved require @is_at(grid, point)
   claim @is_at(grid, point) and @along == old @along and identical(@profile, old @profile)
-  claim result or has_value_at(x, grid, @along, point)
+  claim result or lookup_accepts(x, grid, @along, point)
 
   extensions.is_level(@line(grid), @profile, way)
     or @is_refused_at(grid, x, point)
@@ -452,7 +452,7 @@ pub fn Solver.can_look_up_ends(
 ) -> Bool {
   proved require @is_at(grid, point)
   claim @is_at(grid, point) and @along == old @along
-  claim result == ends_have_values(first, last, grid, @along, point)
+  claim result == lookups_accept_ends(first, last, grid, @along, point)
 
   for x in [first, last] {
     if x.is_finite() and @is_refused_at(grid, x, point) { return false }
@@ -465,7 +465,7 @@ pub fn Solver.can_look_up_ends(
 fn Solver.is_refused_at(edit self, grid: Grid, x: F64, point: ProofOnly<List<F64>>) -> Bool {
   proved require @is_at(grid, point)
   claim @is_at(grid, point) and @along == old @along and identical(@profile, old @profile)
-  claim result != has_value_at(x, grid, @along, point)
+  claim result != lookup_accepts(x, grid, @along, point)
 
   along = grid.axes[@along]
   if along.flags_at(x) == flags.refused { return true }

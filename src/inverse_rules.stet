@@ -63,10 +63,17 @@ pub spec fn agrees_with_lookups(
   }
 
   (not is_refused or grid.axes[along].edge != :clamp)
-    and match_lookups(extent_of(solution), grid, along, point, wanted)
+    and solves_with_floor(extent_of(solution), grid, along, point, wanted)
 }
 
-spec fn match_lookups(found: Extent?, grid: Grid, along: Size, point: [F64], wanted: F64) -> Bool {
+// Judges answers by what lookups give at the grid points, which is never below the floor.
+spec fn solves_with_floor(
+  found: Extent?,
+  grid: Grid,
+  along: Size,
+  point: [F64],
+  wanted: F64,
+) -> Bool {
   require point.size == grid.axes.size, along < point.size
 
   values = lookups_along(grid, along, point)
@@ -75,10 +82,12 @@ spec fn match_lookups(found: Extent?, grid: Grid, along: Size, point: [F64], wan
   }
 
   (found is none or wanted >= grid.floor)
-    and match_values(found, values, grid, along, point, wanted)
+    and spans_just_the_meetings(found, values, grid, along, point, wanted)
 }
 
-spec fn match_values(
+// Says that the answers span every place where these values meet the wanted one. If straight lines
+// join the values and the answers are inside the axis, only rounding adds any other.
+spec fn spans_just_the_meetings(
   found: Extent?,
   values: [F64],
   grid: Grid,
@@ -173,14 +182,15 @@ spec fn extent_of(solution: Solution) -> Extent? {
 pub spec fn can_be_looked_up(solution: Solution, grid: Grid, along: Size, point: [F64]) -> Bool {
   flags.has(solution.flags, flags.refused) or every x in [solution.lowest, solution.highest] {
     if x.is_finite() {
-      has_value_at(x, grid, along, point)
+      lookup_accepts(x, grid, along, point)
     } else {
       flags.has(solution.flags, flags.several)
     }
   }
 }
 
-spec fn has_value_at(x: F64, grid: Grid, along: Size, point: [F64]) -> Bool {
+// Says that a lookup at x isn't refused, given that no other axis refuses the point.
+spec fn lookup_accepts(x: F64, grid: Grid, along: Size, point: [F64]) -> Bool {
   point.size == grid.axes.size
     and along < point.size
     and not grid.axes[along].must_refuse(x)

@@ -58,7 +58,7 @@ pub fn Lister.list(edit self, asked: Question, range: Interval, edit room: [Answ
   claim @solver.along == old @solver.along
   claim fills_room(result, room, asked.own_axis(), range)
   claim is_flagged_rightly(result, room, asked, range)
-  claim hides_nothing(result, asked, range)
+  claim flags_agree_with_lookups(result, asked, range)
   claim keeps_to_floor(result, asked)
   claim can_be_looked_up(result, room, asked)
 
@@ -74,7 +74,7 @@ pub fn Lister.list(edit self, asked: Question, range: Interval, edit room: [Answ
 fn Lister.gather(edit self, asked: Question, range: Interval) -> Flags {
   proved require @is_for(asked)
   claim @is_for(asked) and is_gathered(@found, result, asked, range)
-  claim hides_none(@found, result, asked, range)
+  claim must_refuse(asked, range) or accounts_for_lookups(@found, result, asked, range)
   claim if asked.wanted < asked.grid.floor {
     @found.is_empty() or flags.has(result, flags.unreachable)
   }
@@ -246,7 +246,7 @@ fn Lister.cut_places(edit self, asked: Question, range: Interval) -> Bool {
 fn Lister.can_look_up_all(edit self, asked: Question) -> Bool {
   proved require @is_for(asked), asked.is_open(), @solver.is_at(asked.grid, asked.point)
   claim @is_for(asked) and identical(@found, old @found)
-  claim if result { have_values(@found, asked) }
+  claim if result { lookups_accept_answers(@found, asked) }
 
   for Answer { first, last, .. } in @found {
     if not @solver.can_look_up_ends(asked.grid, first, last, proof_only(asked.point)) {

@@ -82,7 +82,7 @@ pub spec fn is_flagged_rightly(
 // The harms: C is never told that there's one answer or none where lookups at the grid points show
 // more, and never told that a range has none where a lookup at its end, inside the axis and within
 // reach on the others, shows one.
-pub spec fn hides_nothing(tally: Tally, asked: Question, range: Interval) -> Bool {
+pub spec fn flags_agree_with_lookups(tally: Tally, asked: Question, range: Interval) -> Bool {
   if must_refuse(asked, range) or not asked.is_sound() { return true }
 
   // The only other reason to give up is that an extension goes too far.
@@ -110,13 +110,15 @@ pub spec fn keeps_to_floor(tally: Tally, asked: Question) -> Bool {
 
 // Says that a lookup at an answer isn't refused.
 pub spec fn can_be_looked_up(tally: Tally, room: [Answer], asked: Question) -> Bool {
-  have_values(written(tally, room), asked)
+  lookups_accept_answers(written(tally, room), asked)
 }
 
-spec fn have_values(answers: [Answer], asked: Question) -> Bool {
+spec fn lookups_accept_answers(answers: [Answer], asked: Question) -> Bool {
   every answer in answers {
     asked.is_open()
-      and inverse.ends_have_values(answer.first, answer.last, asked.grid, asked.along, asked.point)
+      and inverse.lookups_accept_ends(
+        answer.first, answer.last, asked.grid, asked.along, asked.point,
+      )
   }
 }
 

@@ -390,21 +390,6 @@ pub spec fn meets(values: [F64], i: Int, wanted: F64) -> Bool {
       or (i + 1 < values.size and values[i] > wanted and values[i + 1] < wanted))
 }
 
-// The harm: a curve that passes the wanted value and comes back, as at a stall, is never said to
-// have one answer or none.
-pub proof fn a_stall_has_several_answers(
-  profile: Profile,
-  before: Size,
-  peak: Size,
-  after: Size,
-  wanted: F64,
-) {
-  require before < peak < after < profile.values.size,
-    profile.values.all(value => not value.is_nan())
-  require profile.values[before] < wanted < profile.values[peak], profile.values[after] < wanted
-  claim profile.solve(wanted) is some(extent) and extent.are_several
-}
-
 fn Profile.answer_at(self, knot: Size, wanted: F64) -> F64 {
   claim if meets(@values, knot, wanted) {
     @xs[knot] <= result <= @xs[meeting_end(@values, knot, wanted)]

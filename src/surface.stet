@@ -9,7 +9,7 @@ part proofs/surface
 import ./axis { Axis, Position, is_in_range }
 import ./curve { Cubic, Weights }
 import ./floats
-import ./grid { Grid, has_a_value_at }
+import ./grid { Grid, every_grid_point_is_stored }
 
 // A position on each axis of a grid.
 pub spec type Query { pub readonly grid: Grid, pub readonly positions: List<Position> }
@@ -154,7 +154,7 @@ pub proof fn a_grid_point_has_its_stored_value(grid: Grid, point: [F64], indexes
   nothing_is_folded(query, 0)
   anchors_are_kept(query, query.rank())
   prove query.indexes(query.anchors()) == indexes
-  has_a_value_at(grid, indexes)
+  every_grid_point_is_stored(grid, indexes)
 }
 
 // Says that no axis extends the point or refuses it.
@@ -205,7 +205,7 @@ pub proof fn inside_is_not_floored(grid: Grid, point: [F64]) {
   prove every indexes: [Int] {
     if is_corner(indexes, grid.axes, point) { grid.stored(indexes) >= grid.floor }
   } by {
-    if is_corner(indexes, grid.axes, point) { has_a_value_at(grid, indexes) }
+    if is_corner(indexes, grid.axes, point) { every_grid_point_is_stored(grid, indexes) }
   }
 }
 

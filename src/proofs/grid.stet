@@ -200,3 +200,10 @@ proof fn offset_is_inside(axes: [Axis], indexes: [Int], k: Int) {
 
   if k > 0 { offset_is_inside(axes, indexes, k - 1) }
 }
+
+pub proof fn stride_is_positive(axes: [Axis], k: Int) {
+  decreases k
+  claim stride_of(axes, k) > 0
+
+  if k > 0 { stride_is_positive(axes, k - 1) }
+}

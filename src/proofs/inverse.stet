@@ -61,7 +61,7 @@ spec fn is_sound(found: Extent?, grid: Grid, along: Size, point: [F64], wanted: 
   point.size == grid.axes.size
     and along < point.size
     and (if found is some(extent) { can_be_given(extent, grid, along, point) } else { true })
-    and match_surface(found, grid, along, point, wanted)
+    and solves_without_floor(found, grid, along, point, wanted)
 }
 
 // Says that an outcome keeps the rules, in its own terms.
@@ -71,12 +71,12 @@ pub spec fn is_right(outcome: Outcome, grid: Grid, along: Size, point: [F64], wa
 
   does_clamp = grid.axes[along].edge == :clamp
   match outcome {
-    :reached(extent) =>
-      can_be_given(extent, grid, along, point) and match_lookups(extent, grid, along, point, wanted)
+    :reached(extent) => can_be_given(extent, grid, along, point)
+      and solves_with_floor(extent, grid, along, point, wanted)
     :nearest(extent) => does_clamp
       and can_be_given(extent, grid, along, point)
-      and match_lookups(none, grid, along, point, wanted)
-    :unreachable => not does_clamp and match_lookups(none, grid, along, point, wanted)
+      and solves_with_floor(none, grid, along, point, wanted)
+    :unreachable => not does_clamp and solves_with_floor(none, grid, along, point, wanted)
     :refused => another_extends(grid.axes, along, point)
   }
 }
@@ -117,9 +117,16 @@ pub spec fn are_other_flags(raised: Flags, axes: [Axis], along: Size, point: [F6
     and not flags.has(raised, flags.truncated)
 }
 
-pub spec fn ends_have_values(first: F64, last: F64, grid: Grid, along: Size, point: [F64]) -> Bool {
+// An infinite end isn't one to look up.
+pub spec fn lookups_accept_ends(
+  first: F64,
+  last: F64,
+  grid: Grid,
+  along: Size,
+  point: [F64],
+) -> Bool {
   every x in [first, last] {
-    if x.is_finite() { has_value_at(x, grid, along, point) }
+    if x.is_finite() { lookup_accepts(x, grid, along, point) }
   }
 }
 
@@ -128,15 +135,29 @@ spec fn reaches_with_floor(profile: Profile, grid: Grid, value: F64) -> Bool {
   profile.reaches(value) or (grid.is_floor(value) and any own in profile.values { own < value })
 }
 
-spec fn match_surface(found: Extent?, grid: Grid, along: Size, point: [F64], wanted: F64) -> Bool {
+// Judges answers by the surface's values at the grid points, as they are before the floor is
+// applied.
+spec fn solves_without_floor(
+  found: Extent?,
+  grid: Grid,
+  along: Size,
+  point: [F64],
+  wanted: F64,
+) -> Bool {
   require point.size == grid.axes.size, along < point.size
 
-  match_values(found, values_along(grid, along, point), grid, along, point, wanted)
+  spans_just_the_meetings(found, values_along(grid, along, point), grid, along, point, wanted)
 }
 
 // Says that on a straight axis, an answer inside it is where the grid points meet the wanted value,
 // wherever the other answer is.
-spec fn meet_inside(found: Extent?, grid: Grid, along: Size, point: [F64], wanted: F64) -> Bool {
+spec fn inside_ends_are_meetings(
+  found: Extent?,
+  grid: Grid,
+  along: Size,
+  point: [F64],
+  wanted: F64,
+) -> Bool {
   require point.size == grid.axes.size, along < point.size
 
   some(extent) = found else return true
@@ -195,8 +216,8 @@ proof fn the_floor_changes_nothing(
   require point.size == grid.axes.size, along < point.size
   require wanted >= grid.floor,
     not grid.is_floor(wanted),
-    match_surface(found, grid, along, point, wanted)
-  claim match_lookups(found, grid, along, point, wanted)
+    solves_without_floor(found, grid, along, point, wanted)
+  claim solves_with_floor(found, grid, along, point, wanted)
 
   (values, lookups) = (values_along(grid, along, point), lookups_along(grid, along, point))
   prove every i in 0..values.size {
@@ -216,12 +237,20 @@ spec fn can_be_given(extent: Extent, grid: Grid, along: Size, point: [F64]) -> B
     and lowest <= highest
     and (are_several or identical(lowest, highest))
     and (grid.axes[along].edge == :extend or is_inside(extent, grid.axes[along]))
-    and (if lowest.is_finite() { may_look_up(lowest, grid, along, point) } else { are_several })
-    and (if highest.is_finite() { may_look_up(highest, grid, along, point) } else { are_several })
+    and (if lowest.is_finite() {
+      is_accepted_unless_extended(lowest, grid, along, point)
+    } else {
+      are_several
+    })
+    and (if highest.is_finite() {
+      is_accepted_unless_extended(highest, grid, along, point)
+    } else {
+      are_several
+    })
 }
 
-spec fn may_look_up(x: F64, grid: Grid, along: Size, point: [F64]) -> Bool {
-  another_extends(grid.axes, along, point) or has_value_at(x, grid, along, point)
+spec fn is_accepted_unless_extended(x: F64, grid: Grid, along: Size, point: [F64]) -> Bool {
+  another_extends(grid.axes, along, point) or lookup_accepts(x, grid, along, point)
 }
 
 // Says that each answer beyond the axis's ends can be looked up, or else ends a level stretch.
@@ -237,7 +266,7 @@ spec fn extends_soundly(
     is_level = not profile.xs[i].is_finite() and meets_twice(profile.values, wanted)
     (profile.values[i] != wanted or own.covers(profile.xs[i]) or is_level)
       and if profile.crossing(i, wanted) is some(x) {
-        own.covers(x) or (x.is_finite() and has_value_at(x, grid, along, point))
+        own.covers(x) or (x.is_finite() and lookup_accepts(x, grid, along, point))
       } else {
         true
       }
@@ -253,7 +282,7 @@ spec fn has_same_knots_inside(extended: Profile, profile: Profile) -> Bool {
   }
 }
 
-proof fn answer_has_a_value(
+proof fn lookups_accept_an_answer(
   x: F64,
   profile: Profile,
   grid: Grid,
@@ -267,19 +296,19 @@ proof fn answer_has_a_value(
   require grid.axes[along].covers(x)
     or (profile.is_answer(x, wanted) and extends_soundly(profile, grid, along, point, wanted))
   claim if x.is_finite() {
-    may_look_up(x, grid, along, point)
+    is_accepted_unless_extended(x, grid, along, point)
   } else {
     meets_twice(profile.values, wanted) and not grid.axes[along].covers(x)
   }
 
-  inside_has_a_value(x, grid, along, point)
+  lookups_accept_the_inside(x, grid, along, point)
 }
 
-proof fn inside_has_a_value(x: F64, grid: Grid, along: Size, point: [F64]) {
+proof fn lookups_accept_the_inside(x: F64, grid: Grid, along: Size, point: [F64]) {
   require point.size == grid.axes.size,
     along < point.size,
     not another_refuses(grid.axes, along, point)
-  claim if grid.axes[along].covers(x) { may_look_up(x, grid, along, point) }
+  claim if grid.axes[along].covers(x) { is_accepted_unless_extended(x, grid, along, point) }
 
   if grid.axes[along].covers(x) and not another_extends(grid.axes, along, point) {
     surface.never_overshoots(grid, point.with_item_at(along, x))
@@ -301,15 +330,15 @@ proof fn ties_agree_with_lookups(
   require solver.is_at(grid, point), solver.keeps_grid_points(grid, point)
   require not another_refuses(grid.axes, along, point)
   require adds_near_knots(line, profile, wanted, found, all),
-    match_surface(found, grid, along, point, wanted)
+    solves_without_floor(found, grid, along, point, wanted)
   require if found is some(extent) { extent.lowest <= extent.highest }
-  require meet_inside(found, grid, along, point, wanted)
+  require inside_ends_are_meetings(found, grid, along, point, wanted)
 
-  claim match_surface(all, grid, along, point, wanted)
+  claim solves_without_floor(all, grid, along, point, wanted)
 
   (own, values) = (grid.axes[along], values_along(grid, along, point))
   if found is some(extent) {
-    knots_lose_nothing(profile, extent, all, own.points, values, wanted)
+    ties_keep_meetings(profile, extent, all, own.points, values, wanted)
   }
 
   prove misses_none(all, own.points, values, wanted)
@@ -326,13 +355,6 @@ spec fn is_close_enough(limit: F64, grid: Grid) -> Bool {
   any stored in grid.values { limit <= 1e-9 * max(stored.abs(), margins.least_size) }
 }
 
-proof fn has_a_value(axes: [Axis], k: Int) {
-  decreases k
-  claim grid.stride_of(axes, k) > 0
-
-  if k > 0 { has_a_value(axes, k - 1) }
-}
-
 proof fn the_limit_is_a_billionth(solver: Solver, grid: Grid, point: [F64]) {
   require solver.is_at(grid, point), not another_refuses(grid.axes, solver.along, point)
   require not two_others_extend(grid.axes, solver.along, point)
@@ -340,7 +362,7 @@ proof fn the_limit_is_a_billionth(solver: Solver, grid: Grid, point: [F64]) {
 
   prove solver.line(grid).limit == 1e-9 * max(grid.largest, margins.least_size)
 
-  has_a_value(grid.axes, grid.axes.size)
+  stride_is_positive(grid.axes, grid.axes.size)
   if grid.largest == 0.0 {
     prove margins.least_size <= max(grid.values[0].abs(), margins.least_size)
   }

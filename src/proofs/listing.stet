@@ -27,7 +27,9 @@ spec fn are_in_range(found: [Answer], along: Axis, range: Interval) -> Bool {
 }
 
 spec fn are_listed(found: [Answer], asked: Question, range: Interval) -> Bool {
-  asked.is_sound() and are_in_range(found, asked.own_axis(), range) and have_values(found, asked)
+  asked.is_sound()
+    and are_in_range(found, asked.own_axis(), range)
+    and lookups_accept_answers(found, asked)
 }
 
 spec fn are_whole(found: [Answer], all: [Place]) -> Bool {
@@ -62,6 +64,7 @@ spec fn is_searched(found: [Answer], raised: Flags, asked: Question, range: Inte
     and accounts_for_lookups(found, raised, asked, range)
 }
 
+// Says what `flags_agree_with_lookups` does, before the answers' own flags have been added.
 spec fn accounts_for_lookups(
   found: [Answer],
   raised: Flags,
@@ -93,7 +96,7 @@ spec fn is_gathered(found: [Answer], raised: Flags, asked: Question, range: Inte
     and (every answer in found {
       is_well_formed(answer, own) and is_asked_for(answer, own, range)
     })
-    and have_values(found, asked)
+    and lookups_accept_answers(found, asked)
     and leaves_the_rest(raised)
     and flags.has(raised, flags.refused) == found.is_empty()
     and (found.is_empty() or not must_refuse(asked, range))
@@ -103,21 +106,16 @@ spec fn is_gathered(found: [Answer], raised: Flags, asked: Question, range: Inte
     and flags.has(raised, flags.extended) == inverse.another_extends(axes, asked.along, asked.point)
 }
 
-spec fn hides_none(found: [Answer], raised: Flags, asked: Question, range: Interval) -> Bool {
-  asked.is_sound()
-    and (must_refuse(asked, range) or accounts_for_lookups(found, raised, asked, range))
-}
-
 proof fn inside_can_be_looked_up(found: [Answer], asked: Question) {
   require asked.is_open(), not inverse.another_extends(asked.grid.axes, asked.along, asked.point)
   require every answer in found {
     asked.own_axis().covers(answer.first) and asked.own_axis().covers(answer.last)
   }
 
-  claim have_values(found, asked)
+  claim lookups_accept_answers(found, asked)
 
   prove every answer in found {
-    inverse.ends_have_values(answer.first, answer.last, asked.grid, asked.along, asked.point)
+    inverse.lookups_accept_ends(answer.first, answer.last, asked.grid, asked.along, asked.point)
   } by {
     surface.never_overshoots(asked.grid, asked.point.with_item_at(asked.along, answer.first))
     surface.never_overshoots(asked.grid, asked.point.with_item_at(asked.along, answer.last))

@@ -73,7 +73,7 @@ proof fn two_knots_meet_too(
 }
 
 // Turning points and extensions can add answers, but never hide one that the grid points show.
-pub proof fn knots_hide_nothing(
+pub proof fn extra_knots_keep_meetings(
   profile: Profile,
   found: Extent?,
   xs: [F64],
@@ -172,7 +172,7 @@ pub spec fn Profile.keeps_knots(self, all: Extent, found: Extent) -> Bool {
 }
 
 // Counting knots as answers never hides an answer that the grid points show.
-pub proof fn knots_lose_nothing(
+pub proof fn ties_keep_meetings(
   profile: Profile,
   found: Extent,
   all: Extent,
