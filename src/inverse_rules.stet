@@ -104,7 +104,7 @@ spec fn spans_just_the_meetings(
       invents_none(extent, own.points, values, wanted)
         or (another_blends(grid.axes, along, point)
           and owes_to_rounding(extent, own.points, values, wanted, grid))
-        or two_others_extend(grid.axes, along, point)
+        or others_are_far_out(grid.axes, along, point)
     } else {
       true
     }
@@ -211,10 +211,33 @@ pub spec fn another_extends(axes: [Axis], along: Size, point: [F64]) -> Bool {
   any k in 0..min(axes.size, point.size) { k != along and axes[k].must_extend(point[k]) }
 }
 
-spec fn two_others_extend(axes: [Axis], along: Size, point: [F64]) -> Bool {
-  any j in 0..min(axes.size, point.size) {
-    j != along and axes[j].must_extend(point[j]) and another_extends(axes[..j], along, point)
+// Says that the other axes are so far out that together they magnify rounding over 1,000 times.
+spec fn others_are_far_out(axes: [Axis], along: Size, point: [F64]) -> Bool {
+  widths_out(axes, along, point, axes.size) > 1000.0
+}
+
+// Multiplies together how many cell widths the point is outside each other axis among the first k.
+// Each counts as at least 1, and at most 1,000.
+spec fn widths_out(axes: [Axis], along: Size, point: [F64], k: Int) -> F64 {
+  claim result >= 1.0
+
+  if not 0 < k <= min(axes.size, point.size) { return 1.0 }
+
+  (earlier, own) =
+    (widths_out(axes, along, point, k - 1), -axes[k - 1].locate(point[k - 1]).fraction)
+  if k - 1 != along and own > 1.0 { earlier * min(own, 1000.0) } else { earlier }
+}
+
+// It takes at least two other axes to be that far out, however far one of them is extended.
+pub proof fn one_axis_is_never_far_out(axes: [Axis], along: Size, point: [F64], extended: Int) {
+  require point.size == axes.size, not another_refuses(axes, along, point)
+  require every k in 0..axes.size {
+    k == along or k == extended or not axes[k].must_extend(point[k])
   }
+
+  claim not others_are_far_out(axes, along, point)
+
+  only_one_axis_counts(axes, along, point, extended, axes.size)
 }
 
 pub spec fn another_refuses(axes: [Axis], along: Size, point: [F64]) -> Bool {

@@ -44,12 +44,13 @@ pub inline fn Line.own_axis(self) -> read Axis { @grid.axes[@along] }
 // Returns a line's limit. A billionth of the table's largest value covers the rounding on one other
 // axis's extension, as far as its reach. Two or more magnify each other's, and so need more.
 pub fn limit_for(grid: Grid, along: Size, positions: [Position]) -> F64 {
-  claim result == 1e-9 * max(grid.largest, least_size) or are_two_extended(positions, along)
+  claim if magnification(positions, along, positions.size) <= reach_cells {
+    result == 1e-9 * max(grid.largest, least_size)
+  }
 
   var cells = 1.0
   for k, position in positions {
-    invariant cells == 1.0 or any i in 0..k { i != along and positions[i].fraction < 0.0 }
-    invariant cells <= reach_cells or are_two_extended(positions, along)
+    invariant identical(cells, magnification(positions, along, k))
 
     if k != along and position.fraction < -1.0 { cells *= min(-position.fraction, reach_cells) }
   }
@@ -58,12 +59,12 @@ pub fn limit_for(grid: Grid, along: Size, positions: [Position]) -> F64 {
   if cells <= reach_cells { limit } else { limit * (cells / reach_cells) }
 }
 
-pub spec fn are_two_extended(positions: [Position], along: Size) -> Bool {
-  any j in 0..positions.size {
-    any i in 0..j {
-      i != along and j != along and positions[i].fraction < 0.0 and positions[j].fraction < 0.0
-    }
-  }
+// Returns how many times the other axes among the first k magnify rounding, within their reach.
+pub spec fn magnification(positions: [Position], along: Size, k: Int) -> F64 {
+  if not 0 < k <= positions.size { return 1.0 }
+
+  (earlier, fraction) = (magnification(positions, along, k - 1), positions[k - 1].fraction)
+  if k - 1 != along and fraction < -1.0 { earlier * min(-fraction, reach_cells) } else { earlier }
 }
 
 // Says that the value at x is a stored one, which hasn't been rounded.

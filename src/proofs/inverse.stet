@@ -344,7 +344,7 @@ proof fn ties_agree_with_lookups(
   prove misses_none(all, own.points, values, wanted)
   if not own.is_curved()
       and is_inside(all, own)
-      and not two_others_extend(grid.axes, along, point) {
+      and not others_are_far_out(grid.axes, along, point) {
     the_limit_is_a_billionth(solver, grid, point)
     ties_are_at_grid_points(solver, grid, point, wanted)
     prove owes_to_rounding(all, own.points, values, wanted, grid)
@@ -355,11 +355,35 @@ spec fn is_close_enough(limit: F64, grid: Grid) -> Bool {
   any stored in grid.values { limit <= 1e-9 * max(stored.abs(), margins.least_size) }
 }
 
+proof fn only_one_axis_counts(axes: [Axis], along: Size, point: [F64], extended: Int, k: Int) {
+  require point.size == axes.size, not another_refuses(axes, along, point), 0 <= k <= axes.size
+  require every j in 0..axes.size {
+    j == along or j == extended or not axes[j].must_extend(point[j])
+  }
+
+  decreases k
+  claim widths_out(axes, along, point, k) <= if 0 <= extended < k { 1000.0 } else { 1.0 }
+
+  if k > 0 { only_one_axis_counts(axes, along, point, extended, k - 1) }
+}
+
+proof fn positions_are_as_far_out(solver: Solver, grid: Grid, point: [F64], k: Int) {
+  require solver.is_at(grid, point), 0 <= k <= point.size
+  decreases k
+  claim identical(
+    margins.magnification(solver.positions, solver.along, k),
+    widths_out(grid.axes, solver.along, point, k),
+  )
+
+  if k > 0 { positions_are_as_far_out(solver, grid, point, k - 1) }
+}
+
 proof fn the_limit_is_a_billionth(solver: Solver, grid: Grid, point: [F64]) {
   require solver.is_at(grid, point), not another_refuses(grid.axes, solver.along, point)
-  require not two_others_extend(grid.axes, solver.along, point)
+  require not others_are_far_out(grid.axes, solver.along, point)
   claim is_close_enough(solver.line(grid).limit, grid)
 
+  positions_are_as_far_out(solver, grid, point, point.size)
   prove solver.line(grid).limit == 1e-9 * max(grid.largest, margins.least_size)
 
   stride_is_positive(grid.axes, grid.axes.size)
