@@ -1,5 +1,5 @@
 #!/bin/sh
-# Builds the library for C, and runs the example and the C tests. It runs in the package's folder.
+# Builds the library for C, and runs the examples and the C tests. It runs in the package's folder.
 set -eu
 
 stet build --lib c aerotable.stet -o dist/c
@@ -16,3 +16,13 @@ compile test/from_c.c dist/from_c
 dist/from_c
 
 compile examples/timing.c dist/timing
+
+# README.md's program has to print just what README.md says.
+block() {
+  sed -n "/^\`\`\`$1\$/,/^\`\`\`\$/p" README.md | sed '1d;$d'
+}
+
+block c > dist/lift.c
+compile dist/lift.c dist/lift
+dist/lift > dist/lift.out
+block text | diff - dist/lift.out
