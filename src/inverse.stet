@@ -12,8 +12,8 @@ import ./flags { Flags }
 import ./grid { Grid, stride_is_positive }
 import ./margins { Line }
 import ./profile {
-  Arc, Extent, Profile, Way, has_no_gaps, invents_none, is_at_a_meeting, ties_keep_meetings, meets,
-  meets_twice, misses_none,
+  Arc, Extent, Profile, Way, has_no_gaps, invents_none, is_at_a_meeting, meets, meets_twice,
+  misses_none, ties_keep_meetings,
 }
 import ./surface { Query, lookups_along, value_at, values_along }
 import ./ties { adds_near_knots, has_near_miss, is_near_knot, is_within_limit }

@@ -188,7 +188,6 @@ fn Places.join_floored(edit self, extent: Extent) {
 
 // Gives the list an inverse lookup's ends, and makes it several just when that is. The two go by
 // the same sides, so they can only differ where knots and crossings have rounded to one coordinate.
-// An inverse then tells answers apart by their coordinates, and the walk by their knots.
 fn Places.fit_to(edit self, extent: Extent) {
   proved require extent.lowest <= extent.highest
   claim @all.size > 0 and (are_several(@all) or not extent.are_several)

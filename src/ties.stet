@@ -34,7 +34,8 @@ pub inline fn sides_at(
 }
 
 // This is the rule for whether a tied knot is an answer, and for which crossings it stands for.
-// Margins are slow to work out, so it only stands for those in the ways that are asked about.
+// Margins are slow to work out, so it only looks at the pieces in `ways`, and the other piece keeps
+// the side of the knot's own value.
 inline fn sides_of_tie(
   line: Line,
   profile: Profile,
