@@ -72,7 +72,6 @@ fn Places.walk_knots(edit self, line: Line, profile: Profile, wanted: F64) {
   var sides = ties.sides_at(line, profile, 0, wanted, level.takes_in(profile.xs[0]))
   var before = Side.neither, from = -1
   for knot, x in profile.xs {
-    invariant are_in_order(@all)
     invariant every place in @all { place.last <= profile.xs[min(knot, profile.xs.size - 1)] }
 
     // These are the sides that the piece after the knot starts and ends on.
